@@ -1,0 +1,68 @@
+// The water forecast, and the depth that it gives each shoal at each minute.
+import json { Json }
+import ./river { Place }
+import ./units { day, week }
+
+pub const highest_stage = 80
+
+// What the gauge at Harlan reads, in tenths of a foot.
+pub type Stage = Int where 0 <= it <= highest_stage
+
+// A reading for each midnight, from the one that starts the week to the one that ends it.
+pub data Forecast { readings: [Stage; 8] }
+pub Forecast is Json
+
+// The minutes from `from` up to, but not including, `to`.
+pub data Span { from: Int, to: Int }
+
+// The gauge moves evenly between readings, and is rounded down, which is the safe side. Outside
+// the week it stays at the nearest reading.
+pub fn Forecast.stage(self, time: Int) -> Int {
+  claim every i, reading in @readings {
+    if time == i * day { result == reading }
+  }
+
+  // The forecast never promises more water than the readings on either side.
+  claim if 0 <= time < week {
+    result <= max(@readings[time / day], @readings[time / day + 1])
+  }
+
+  if time <= 0 { return @readings[0] }
+  if time >= week { return @readings[7] }
+  (earlier, later) = (@readings[time / day], @readings[time / day + 1])
+  earlier + ((later - earlier) * (time % day)).floor_div(day)
+}
+
+pub fn Forecast.depth(self, shoal: Place, time: Int) -> Int {
+  shoal.at_zero + @stage(time - shoal.lag)
+}
+
+// The times in the week when a shoal has less water than is needed. These are the hatched patches.
+pub fn Forecast.closures(self, shoal: Place, needed: Int) -> List<Span> {
+  claim every time in 0..week { covers(result, time) == (@depth(shoal, time) < needed) }
+
+  var spans = List<Span>()
+  var from = 0
+  for now in 0..week {
+    invariant 0 <= from <= now and spans.all(span => span.to <= from)
+    invariant every time in 0..from { covers(spans, time) == (@depth(shoal, time) < needed) }
+    invariant every time in from..now { @depth(shoal, time) < needed }
+
+    if @depth(shoal, now) < needed { continue }
+    if from < now { spans.push(Span { from, to: now }) }
+    from = now + 1
+  }
+
+  if from < week { spans.push(Span { from, to: week }) }
+  spans
+}
+
+spec fn covers(spans: [Span], time: Int) -> Bool { spans.any(span => span.from <= time < span.to) }
+
+// Needing more water never opens a shoal that was closed.
+pub proof fn patches_only_grow(forecast: Forecast, shoal: Place, less: Int, more: Int, time: Int) {
+  require less <= more and 0 <= time < week
+  claim if covers(forecast.closures(shoal, less), time) {
+    covers(forecast.closures(shoal, more), time)
+  }
+}

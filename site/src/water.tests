@@ -1,0 +1,29 @@
+import ./units { at }
+
+// The gauge falls a foot a day.
+const falling = Forecast { readings: [70, 60, 50, 40, 30, 20, 10, 0] }
+
+test "the gauge moves evenly between readings, and rounds down" {
+  expect falling.stage(at(:tue, 12)) == 55
+  expect falling.stage(at(:tue, 12) + 1) == 54
+  expect falling.stage(-day) == 70
+  expect falling.stage(week + day) == 0
+}
+
+test "a shoal feels the gauge some hours later" {
+  expect falling.depth(:widows_bar, at(:wed, 2)) == 62 + 50
+  expect falling.depth(:hogback, at(:wed, 14)) == 53 + 50
+}
+
+test "a deeper barge closes a shoal sooner" {
+  expect falling.closures(:hogback, 83) == [Span { from: at(:fri, 14) + 1, to: week }]
+  expect falling.closures(:hogback, 93) == [Span { from: at(:thu, 14) + 1, to: week }]
+  expect falling.closures(:hogback, 53) == []
+  expect falling.closures(:hogback, 124) == [Span { from: 0, to: week }]
+}
+
+test "a rise opens a window between two patches" {
+  rain = Forecast { readings: [20, 20, 20, 40, 20, 20, 20, 20] }
+  expect rain.closures(:widows_bar, 92)
+    == [Span { from: 0, to: at(:wed, 14) }, Span { from: at(:thu, 14) + 1, to: week }]
+}
