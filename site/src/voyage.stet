@@ -1,0 +1,95 @@
+// One tow's trip: how fast it runs, how long it stops, and when it's at each place.
+import ./river { Place, miles_between }
+import ./units { hour }
+
+// A lock's chamber takes a towboat and this many barges. A longer tow goes through in two parts.
+pub const chamber_barges = 6
+pub const whole_lockage = 90
+pub const two_part_lockage = 4 * hour
+pub const berth_minutes_per_barge = 40
+
+// Each full step of this many tons aboard adds a minute to every mile.
+pub const tons_per_step = 1000
+
+// The minutes that a mile takes.
+pub fn pace(is_upbound: Bool, tons: Int) -> Int {
+  (if is_upbound { 12 } else { 6 }) + tons / tons_per_step
+}
+
+// All that the traffic on the river needs to know about a tow.
+pub data Sailing { route: List<Place>, departure: Int, barges: Size, pace: Size }
+
+pub fn Sailing.locks_in_two_parts(self) -> Bool { @barges > chamber_barges }
+
+pub fn Sailing.berth_minutes(self) -> Int { @barges * berth_minutes_per_barge }
+
+// How long the tow holds the lock or the berth at a step of its route. It passes shoals, and the
+// docks between its own two, without stopping.
+pub fn Sailing.minutes_held(self, step: Int) -> Int {
+  if step == 0 or step == @route.size - 1 { return @berth_minutes() }
+  if @route[step].kind != :lock { return 0 }
+  if @locks_in_two_parts() { two_part_lockage } else { whole_lockage }
+}
+
+// A tow's time at one place. It waits its turn from `arrives` until `starts`.
+pub data Call { place: Place, arrives: Int, starts: Int, leaves: Int }
+
+pub fn Call.wait(self) -> Int { @starts - @arrives }
+
+pub fn Call.is_stop(self) -> Bool { @starts < @leaves }
+
+pub type Voyage {
+  pub readonly sailing: Sailing,
+  pub readonly calls: List<Call>,
+  pub readonly next_arrival: Int,
+}
+  claim @calls.size <= @sailing.route.size
+  claim every step, call in @calls {
+    call.place == @sailing.route[step]
+      and call.arrives <= call.starts
+      and call.leaves == call.starts + @sailing.minutes_held(step)
+  }
+  claim every step, call in @calls { call.arrives == arrival(@sailing, @calls, step) }
+  claim if @calls.size < @sailing.route.size {
+    @next_arrival == arrival(@sailing, @calls, @calls.size)
+  }
+
+// Loading is timed to end at the departure that was ordered. After that, each leg starts when the
+// tow really left the last place, so every wait is carried forward.
+spec fn arrival(sailing: Sailing, calls: [Call], step: Int) -> Int {
+  if step == 0 { return sailing.departure - sailing.berth_minutes() }
+  calls[step - 1].leaves
+    + miles_between(sailing.route[step - 1], sailing.route[step]) * sailing.pace
+}
+
+pub fn Voyage.new(sailing: Sailing) -> Voyage {
+  Voyage { sailing, calls: [], next_arrival: sailing.departure - sailing.berth_minutes() }
+}
+
+pub fn Voyage.is_over(self) -> Bool { @calls.size == @sailing.route.size }
+
+pub fn Voyage.next_place(self) -> Place { @sailing.route[@calls.size] }
+
+// Takes the tow through its next place, whose lock or berth is taken until `free_at`.
+pub fn Voyage.advance(edit self, free_at: Int) -> Call {
+  require not @is_over()
+
+  arrives = @next_arrival
+  held = @sailing.minutes_held(@calls.size)
+  starts = if held > 0 { max(arrives, free_at) } else { arrives }
+  call = Call { place: @next_place(), arrives, starts, leaves: starts + held }
+  @calls.push(call)
+  if @sailing.route.get(@calls.size) is some(next) {
+    @next_arrival = call.leaves + miles_between(call.place, next) * @sailing.pace
+  }
+
+  call
+}
+
+// When the tow really leaves its dock, which is later than ordered if the berth was busy.
+pub fn Voyage.casts_off(self) -> Int { @calls[0].leaves }
+
+// When the last of its cargo is ashore.
+pub fn Voyage.unloaded(self) -> Int { @calls[@calls.size - 1].leaves }
+
+pub fn Voyage.waiting(self) -> Int { @calls.sum(call => call.wait()) }
