@@ -23,7 +23,11 @@ pub fn Hull.tons_at(self, draft: Int) -> Int {
 
 pub fn Hull.capacity(self) -> Int { @tons_at(@full_draft) }
 
-pub data Barge { hull: Hull, tons: Int } where 0 <= tons <= hull.capacity()
+// The largest hull carries this much.
+pub const greatest_load = 2288
+
+pub type Load = Int where 0 <= it <= greatest_load
+pub data Barge { hull: Hull, tons: Load } where 0 <= tons <= hull.capacity()
 pub Barge is Json
 
 // A draft is rounded up, which is the safe side.
@@ -48,7 +52,9 @@ pub fn room_at(barges: [Barge], draft: Int) -> Int {
 // No hull sits deeper than this when it's full.
 pub const greatest_draft = 120
 
-claim every hull: Hull { hull.full_draft <= greatest_draft }
+claim every hull: Hull {
+  hull.full_draft <= greatest_draft and hull.capacity() <= greatest_load
+}
 
 pub fn deepest_draft(barges: [Barge]) -> Int {
   claim every barge in barges { barge.draft() <= result }

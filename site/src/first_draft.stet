@@ -1,0 +1,41 @@
+// The plan that the sheet opens with. It was drawn up before the river began to fall, so it has
+// trouble of every kind for the dispatcher to sort out.
+import ./barges { Barge, Hull }
+import ./plan { Plan }
+import ./tow { Tow }
+import ./units { at }
+import ./water { Forecast }
+
+pub fn first_draft() -> Plan {
+  tows = [
+    Tow {
+      boat: :ada_mae,
+      departure: at(:mon, 10),
+      barges: alike(2, :box, 1540) + alike(3, :rake, 1400),
+    },
+    Tow {
+      boat: :big_otter,
+      departure: at(:tue, 14),
+      barges: alike(4, :rake, 1380) + alike(3, :standard, 900),
+    },
+    Tow { boat: :cora_lee, departure: at(:mon, 16), barges: alike(4, :box, 1750) },
+    Tow {
+      boat: :dutchman,
+      departure: at(:wed, 18),
+      barges: alike(2, :rake, 1300) + alike(2, :standard, 900),
+    },
+    Tow { boat: :egret, departure: at(:thu, 22), barges: alike(5, :rake, 1480) },
+    Tow {
+      boat: :fair_dealer,
+      departure: at(:fri, 18),
+      barges: alike(2, :box, 1180) + alike(3, :rake, 1080),
+    },
+  ]
+
+  Plan.of(tows, Forecast { readings: [62, 56, 48, 41, 38, 28, 21, 16] })
+    else panic("the first draft has more cargo or barges than there are")
+}
+
+fn alike(count: Int, hull: Hull, tons: Int) -> List<Barge> {
+  List.filled(count, Barge { hull, tons })
+}

@@ -1,0 +1,133 @@
+// All that the dispatcher decides. Everything else on the sheet is worked out from a Plan.
+import json { Json }
+import ./barges { Barge, Hull, tons_aboard, trimmed }
+import ./fleet { Boat, Booking }
+import ./tow { Tow, departure_step, last_departure, most_barges }
+import ./water { Forecast, Stage }
+
+// `tows` is in the order of the boats, and `piles` has the tons left ashore for each booking.
+pub type Plan { pub readonly tows: [Tow; 6], piles: [Int; 5], pub readonly forecast: Forecast }
+  claim every i, tow in @tows { Int(tow.boat) == i }
+  // Tons loaded plus tons left ashore always equal tons booked.
+  claim every booking in Booking.all {
+    tons_loaded(@tows, booking) + @piles[Int(booking)] == booking.tons
+  }
+  // Nobody loads cargo that isn't there, or uses a barge that the company doesn't own.
+  claim every pile in @piles { pile >= 0 }
+  claim every hull in Hull.all { hulls_in_use(@tows, hull) <= hull.owned }
+
+pub Plan is Json
+
+fn tons_loaded(tows: [Tow; 6], booking: Booking) -> Int {
+  claim never panics
+
+  tows.sum(tow => if tow.boat.booking == booking { tow.tons() } else { 0 })
+}
+
+fn hulls_in_use(tows: [Tow; 6], hull: Hull) -> Int { tows.sum(tow => hull_count(tow.barges, hull)) }
+
+fn hull_count(barges: [Barge], hull: Hull) -> Int { barges.count(barge => barge.hull == hull) }
+
+// Returns none if the tows have more cargo than is booked, or more barges than are owned.
+pub fn Plan.of(tows: [Tow; 6], forecast: Forecast) -> Plan? {
+  var piles = [0; 5]
+  for i, booking in Booking.all { piles[i] = booking.tons - tons_loaded(tows, booking) }
+  for i, tow in tows {
+    if Int(tow.boat) != i { return none }
+  }
+
+  if piles.any(pile => pile < 0) { return none }
+  if Hull.all.any(hull => hulls_in_use(tows, hull) > hull.owned) { return none }
+  Plan { tows, piles, forecast }
+}
+
+pub fn Plan.tow(self, boat: Boat) -> read Tow { @tows[Int(boat)] }
+
+pub fn Plan.loaded(self, booking: Booking) -> Int { tons_loaded(@tows, booking) }
+
+pub fn Plan.ashore(self, booking: Booking) -> Int {
+  claim result >= 0 and @loaded(booking) + result == booking.tons
+
+  @piles[Int(booking)]
+}
+
+// The most cargo that a tow could have, without taking any from another.
+pub fn Plan.available(self, boat: Boat) -> Int { @tow(boat).tons() + @ashore(boat.booking) }
+
+pub fn Plan.spare(self, hull: Hull) -> Int { hull.owned - hulls_in_use(@tows, hull) }
+
+pub fn Plan.set_reading(edit self, midnight: Int, stage: Stage) {
+  @forecast.readings[midnight] = stage
+}
+
+// Orders the departure that's nearest to `time`, of those that the boat can make.
+pub fn Plan.depart(edit self, boat: Boat, time: Int) {
+  possible = time.clamp(boat.ready, last_departure)
+  @tows[Int(boat)].departure = (possible + departure_step / 2) / departure_step * departure_step
+}
+
+// Every change to a tow's barges comes through here, and settles up with the pile on the bank.
+fn Plan.set_barges(edit self, boat: Boat, barges: List<Barge>) {
+  proved require tons_aboard(barges) <= @available(boat)
+  proved require Hull.all.all(
+    hull => hull_count(barges, hull) <= hull_count(@tow(boat).barges, hull) + @spare(hull)
+  )
+
+  @piles[Int(boat.booking)] += tons_aboard(@tows[Int(boat)].barges) - tons_aboard(barges)
+  @tows[Int(boat)].barges = barges
+}
+
+// One barge's place in the plan. Positions count from zero.
+pub data Hold { boat: Boat, position: Int }
+
+pub fn Plan.barge(self, hold: Hold) -> Barge { @tow(hold.boat).barges[hold.position] }
+
+// Brings a barge as near to `tons` as its hull and the pile on the bank allow.
+pub fn Plan.load(edit self, hold: Hold, tons: Int) {
+  var barges = copy @tow(hold.boat).barges
+  edit barge = barges[hold.position]
+  barge.tons = tons.clamp(0, min(barge.hull.capacity(), barge.tons + @ashore(hold.boat.booking)))
+  @set_barges(hold.boat, barges)
+}
+
+// Moves as much of `tons` as one barge has and the other has room for, and returns how much that
+// was. Cargo only moves between barges of the same booking.
+pub fn Plan.shift(edit self, from: Hold, to: Hold, tons: Size) -> Int {
+  claim 0 <= result <= tons
+  claim @barge(from).tons == old @barge(from).tons - result
+  claim @barge(to).tons == old @barge(to).tons + result
+  claim every booking: Booking { @ashore(booking) == old @ashore(booking) }
+
+  if from == to or from.boat.booking != to.boat.booking { return 0 }
+  (source, target) = (@barge(from), @barge(to))
+  moved = min(tons, min(source.tons, target.hull.capacity() - target.tons))
+  @load(from, source.tons - moved)
+  @load(to, target.tons + moved)
+  moved
+}
+
+// Puts exactly `tons` aboard a tow, trimmed level.
+pub fn Plan.stow(edit self, boat: Boat, tons: Int) {
+  require tons <= @available(boat)
+  claim @tow(boat).tons() == tons
+
+  @set_barges(boat, trimmed(@tow(boat).barges, tons))
+}
+
+pub fn Plan.can_add_barge(self, boat: Boat, hull: Hull) -> Bool {
+  @tow(boat).barges.size < most_barges and @spare(hull) > 0
+}
+
+// The new barge is empty.
+pub fn Plan.add_barge(edit self, boat: Boat, hull: Hull) {
+  if not @can_add_barge(boat, hull) { return }
+  @set_barges(boat, @tow(boat).barges + [Barge { hull, tons: 0 }])
+}
+
+// The barge's cargo goes back ashore. A tow keeps its last barge.
+pub fn Plan.drop_barge(edit self, hold: Hold) {
+  var barges = copy @tow(hold.boat).barges
+  if barges.size == 1 { return }
+  _ = barges.remove(hold.position)
+  @set_barges(hold.boat, barges)
+}

@@ -1,0 +1,67 @@
+import ./first_draft { first_draft }
+import ./units { at }
+
+const ada_box = Hold { boat: :ada_mae, position: 0 }
+const otter_standard = Hold { boat: :big_otter, position: 6 }
+
+test "loading stops when the pile on the bank runs out" {
+  var plan = first_draft()
+  expect (plan.loaded(:wheat), plan.ashore(:wheat)) == (15_500, 500)
+  plan.load(ada_box, 2200)
+  expect (plan.barge(ada_box).tons, plan.ashore(:wheat)) == (2040, 0)
+}
+
+test "loading stops when the hull is full, and unloading when it's empty" {
+  var plan = first_draft()
+  plan.load(otter_standard, 1300)
+  expect (plan.barge(otter_standard).tons, plan.ashore(:wheat)) == (1036, 364)
+  plan.load(otter_standard, -5)
+  expect (plan.barge(otter_standard).tons, plan.ashore(:wheat)) == (0, 1400)
+}
+
+test "cargo shifts between tows of one booking, as far as there's room" {
+  var plan = first_draft()
+  expect plan.shift(otter_standard, ada_box, 800) == 748
+  expect (plan.barge(otter_standard).tons, plan.barge(ada_box).tons) == (152, 2288)
+}
+
+test "wheat is never shifted into a gravel barge, or onto itself" {
+  var plan = first_draft()
+  expect plan.shift(ada_box, Hold { boat: :cora_lee, position: 0 }, 100) == 0
+  expect plan.shift(ada_box, ada_box, 100) == 0
+  expect plan == first_draft()
+}
+
+test "a dropped barge's cargo goes ashore, and the last barge stays" {
+  var plan = first_draft()
+  for _ in 0..5 { plan.drop_barge(Hold { boat: :cora_lee, position: 0 }) }
+  expect (plan.tow(:cora_lee).barges.size, plan.ashore(:road_gravel), plan.spare(:box))
+    == (1, 5250, 5)
+}
+
+test "barges are added until the tow is nine long, or none is spare" {
+  var plan = first_draft()
+  for _ in 0..3 { plan.add_barge(:cora_lee, :box) }
+  expect (plan.tow(:cora_lee).barges.size, plan.spare(:box)) == (6, 0)
+  for _ in 0..5 { plan.add_barge(:cora_lee, :standard) }
+  expect (plan.tow(:cora_lee).barges.size, plan.spare(:standard)) == (9, 2)
+}
+
+test "a departure is on the half hour, after the boat is ready and within the week" {
+  var plan = first_draft()
+  for (asked, ordered) in [
+    (at(:thu, 3) + 14, at(:thu, 3)),
+    (at(:thu, 3) + 15, at(:thu, 3) + 30),
+    (-1, at(:wed, 18)),
+    (at(:sun, 99), at(:sun, 23) + 30),
+  ] {
+    plan.depart(:egret, asked)
+    expect plan.tow(:egret).departure == ordered
+  }
+}
+
+test "a saved plan reads back, unless its tons don't add up" {
+  saved = json.encode(first_draft())
+  expect json.try_decode<Plan>(saved) == first_draft()
+  expect json.try_decode<Plan>(saved.replace("1540", "1541")) is none
+}

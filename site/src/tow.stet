@@ -1,0 +1,44 @@
+// A towboat with its barges, and the time that it's ordered to leave.
+import json { Json }
+import ./barges { Barge, deepest_draft, greatest_load, squat, tons_aboard }
+import ./fleet { Boat }
+import ./river
+import ./units { week }
+import ./voyage { Sailing, pace }
+
+pub const most_barges = 9
+
+// Departures are ordered on the half hour.
+pub const departure_step = 30
+pub const last_departure = week - departure_step
+
+pub data Tow { key boat: Boat, departure: Int, barges: List<Barge> }
+  where boat.ready <= departure <= last_departure
+    and departure % departure_step == 0
+    and 1 <= barges.size <= most_barges
+
+pub Tow is Json
+
+pub fn Tow.tons(self) -> Int {
+  claim never panics
+  claim 0 <= result <= most_barges * greatest_load
+
+  tons_aboard(@barges)
+}
+
+pub fn Tow.draft(self) -> Int { deepest_draft(@barges) }
+
+pub fn Tow.water_needed(self) -> Int { @draft() + squat }
+
+pub fn Tow.sailing(self) -> Sailing { @sailing_with(@tons()) }
+
+// How this tow would sail if it had some other load aboard.
+pub fn Tow.sailing_with(self, tons: Int) -> Sailing {
+  booking = @boat.booking
+  Sailing {
+    route: river.route(booking.from, booking.to),
+    departure: @departure,
+    barges: @barges.size,
+    pace: pace(booking.is_upbound(), tons),
+  }
+}
