@@ -1,0 +1,41 @@
+// Puts the plan, the traffic and the water together, to judge whether a tow gets through.
+import ./barges { squat }
+import ./fleet { Boat }
+import ./plan { Plan }
+import ./tow { Tow }
+import ./traffic { timetable, tows_ahead }
+import ./voyage { Call, Sailing, Voyage }
+import ./water { Forecast }
+
+pub fn sailings(plan: Plan) -> List<Sailing> { plan.tows.map(tow => tow.sailing()) }
+
+// Every tow's voyage, in the order of the boats. No time is stored anywhere, so when a plan comes
+// back, so do all of its times.
+pub fn voyages(plan: Plan) -> List<Voyage> { timetable(sailings(plan)) }
+
+// The water that a tow finds, at the minute when it really gets there.
+pub fn water_found(forecast: Forecast, call: Call) -> Int {
+  forecast.depth(call.place, call.arrives)
+}
+
+// The shoals where a tow would touch bottom.
+pub fn groundings(tow: Tow, voyage: Voyage, forecast: Forecast) -> List<Call> {
+  claim every call in voyage.calls {
+    result.has(call)
+      == (call.place.kind == :shoal and any barge in tow.barges {
+        forecast.depth(call.place, call.arrives) < barge.draft() + squat
+      })
+  }
+
+  needed = tow.water_needed()
+  voyage.calls.filter(call => call.place.kind == :shoal and water_found(forecast, call) < needed)
+}
+
+// The shoal that has the least water when the tow gets to it.
+pub fn shallowest(voyage: Voyage, forecast: Forecast) -> Call? {
+  voyage.calls.filter(call => call.place.kind == :shoal).min_by(call => water_found(forecast, call))
+}
+
+pub fn boats_ahead(all: [Voyage], waiting: Call) -> List<Boat> {
+  tows_ahead(all, waiting).map(index => Boat.all[index])
+}
