@@ -4,7 +4,7 @@ import ./barges { Barge, deepest_draft, greatest_load, squat, tons_aboard }
 import ./fleet { Boat }
 import ./river
 import ./units { week }
-import ./voyage { Sailing, pace }
+import ./voyage { Sailing, pace, tons_per_class }
 
 pub const most_barges = 9
 
@@ -30,15 +30,15 @@ pub fn Tow.draft(self) -> Int { deepest_draft(@barges) }
 
 pub fn Tow.water_needed(self) -> Int { @draft() + squat }
 
-pub fn Tow.sailing(self) -> Sailing { @sailing_with(@tons()) }
+pub fn Tow.sailing(self) -> Sailing { @sailing_in(@tons() / tons_per_class) }
 
-// How this tow would sail if it had some other load aboard.
-pub fn Tow.sailing_with(self, tons: Int) -> Sailing {
+// How this tow would sail with a load of some other weight class.
+pub fn Tow.sailing_in(self, weight_class: Int) -> Sailing {
   booking = @boat.booking
   Sailing {
     route: river.route(booking.from, booking.to),
     departure: @departure,
     barges: @barges.size,
-    pace: pace(booking.is_upbound(), tons),
+    pace: pace(booking.is_upbound(), weight_class),
   }
 }

@@ -8,12 +8,12 @@ pub const whole_lockage = 90
 pub const two_part_lockage = 4 * hour
 pub const berth_minutes_per_barge = 40
 
-// Each full step of this many tons aboard adds a minute to every mile.
-pub const tons_per_step = 1000
+// A tow's weight class goes up by one for each full thousand tons, and adds a minute to every mile.
+pub const tons_per_class = 1000
 
 // The minutes that a mile takes.
-pub fn pace(is_upbound: Bool, tons: Int) -> Int {
-  (if is_upbound { 12 } else { 6 }) + tons / tons_per_step
+pub fn pace(is_upbound: Bool, weight_class: Int) -> Int {
+  (if is_upbound { 12 } else { 6 }) + weight_class
 }
 
 // All that the traffic on the river needs to know about a tow.

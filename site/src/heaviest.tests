@@ -1,0 +1,52 @@
+import ./barges { Hull }
+import ./first_draft { first_draft }
+import ./passage { groundings, voyages }
+import ./units { at, hour }
+import ./water { Stage }
+
+// Really loads the tow, and sails the whole plan.
+fn clears(plan: Plan, boat: Boat, tons: Int) -> Bool {
+  var loaded = copy plan
+  loaded.stow(boat, tons)
+  groundings(loaded.tow(boat), voyages(loaded)[Int(boat)], loaded.forecast).is_empty()
+}
+
+fn with_readings(readings: [Stage; 8]) -> Plan {
+  var plan = first_draft()
+  for midnight, stage in readings { plan.set_reading(midnight, stage) }
+  plan
+}
+
+// At 12 minutes a mile Egret finds 8.8 ft, so her five rakes may draw 8.3 ft, with 1,340 t each.
+test "the water limits one tow, and the cargo that's booked limits another" {
+  expect heaviest_load(first_draft(), :egret) == 6700
+  expect heaviest_load(first_draft(), :ada_mae) == 7280 + 500
+}
+
+test "on a rising river, a slow heavy tow clears where a lighter one comes too soon" {
+  var plan = with_readings([0, 0, 0, 0, 40, 80, 80, 80])
+  plan.depart(:egret, at(:fri, 0) + 30)
+  expect not clears(plan, :egret, 6999)
+  expect heaviest_load(plan, :egret) == 7000
+}
+
+type HourOfWeek = Int where 0 <= it < 168
+
+test "the answer clears when it's really loaded, and nothing heavier does" (
+  readings: [Stage; 8],
+  hours: [HourOfWeek; 6],
+  boat: Boat,
+  added: [Hull; 2],
+) {
+  var plan = with_readings(readings)
+  for i, other in Boat.all { plan.depart(other, hours[i] * hour) }
+  for hull in added { plan.add_barge(boat, hull) }
+
+  best =
+    heaviest_load(plan, boat) else panic("an empty barge floats even when the gauge is at zero")
+  expect clears(plan, boat, best)
+  most = min(plan.available(boat), room_at(plan.tow(boat).barges, greatest_draft))
+  for tons in best + 1..=most {
+    if tons == best + 1 or tons % 100 == 0 { expect not clears(plan, boat, tons) }
+  }
+}
