@@ -1,0 +1,29 @@
+import test_tabs { css, open_tab }
+
+with test_tabs
+
+// Midnight on Monday is at x = 142, an hour is 5 wide, mile 240 is at y = 56, and a mile is 1.6
+// high.
+test "a tow's line has a corner at each place, and is level at each stop" {
+  tab = open_tab("/")
+  expect tab.count(css(".track")) == 6
+
+  // Cora Lee loads from 13:20 to 16:00, and then takes 19 minutes a mile and 90 minutes a lock.
+  expect tab.attribute(css(".ink-cora_lee .track"), "points")
+    == "208.7,276.8 222.0,276.8 260.0,238.4 267.5,238.4 305.5,200.0 343.5,161.6 378.3,126.4 "
+      + "385.8,126.4 420.7,91.2 455.5,56.0 468.8,56.0"
+}
+
+test "a wait is drawn where a tow queues" {
+  tab = open_tab("/")
+  expect tab.count(css(".ink-ada_mae.wait")) == 0
+
+  // Big Otter waits half an hour for Cora Lee to clear Lock 3.
+  expect tab.attribute(css(".ink-big_otter.wait"), "width") == "2.5"
+}
+
+test "a lockage in two parts is drawn as two bars" {
+  tab = open_tab("/")
+  expect tab.count(css(".ink-ada_mae .stop")) == 2 + 3
+  expect tab.count(css(".ink-big_otter .stop")) == 2 + 3 * 2
+}

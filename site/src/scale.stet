@@ -1,0 +1,33 @@
+// Where times and river miles fall on the drawings, which all share one time axis.
+import ./river { Place }
+import ./units { week }
+import ./voyage { Voyage }
+
+pub const width = 1000.0
+pub const left = 142.0
+pub const top = 56.0
+
+const minutes_per_unit = 12.0
+const units_per_mile = 1.6
+
+pub const right = x_of(week)
+pub const bottom = y_of(:port_ansel)
+
+pub fn x_of(time: Int) -> F64 { left + F64(time) / minutes_per_unit }
+
+pub fn y_of(place: Place) -> F64 { top + F64(river.length - place.mile) * units_per_mile }
+
+// The corners of a tow's line between two times. The line is level wherever the tow is stopped.
+pub fn track(voyage: Voyage, from: Int, to: Int) -> Text {
+  var points = List<Text>()
+  for call in voyage.calls {
+    times: List<Int> = if call.is_stop() { [call.arrives, call.leaves] } else { [call.arrives] }
+    for time in times {
+      if from <= time <= to {
+        points.push("{x_of(time).to_fixed(1)},{y_of(call.place).to_fixed(1)}")
+      }
+    }
+  }
+
+  points.join(" ")
+}
