@@ -1,1 +1,1 @@
-svg { display: block; width: 100%; user-select: none }
+#chart { display: block; width: 100%; user-select: none }

@@ -2,8 +2,9 @@
 import ./desk
 import ./fleet { Boat }
 import ./grid { DayHeadings, PlaceRows, TimeRules }
-import ./scale { bottom, width }
-import ./tow_line { TowLine, Waits }
+import ./scale { bottom, right, width }
+import ./shallows { Hatching, Soundings }
+import ./tow_line { Deadlines, TowLine, Waits }
 
 const height = bottom + 28.0
 
@@ -12,7 +13,20 @@ pub view Chart() {
     <DayHeadings/>
     <TimeRules from_y={30.0} to_y={height - 1.0}/>
     <PlaceRows/>
-    for boat in Boat.all { <Waits boat={boat} voyage={desk.voyages[Int(boat)]}/> }
-    for boat in Boat.all { <TowLine boat={boat} voyage={desk.voyages[Int(boat)]}/> }
+    <Hatching/>
+    <Deadlines boat={desk.selected}/>
+    // An inner drawing clips the trips that run past the end of the week.
+    <svg width={right} height={height}>
+      for boat in Boat.all { <Waits boat={boat} voyage={desk.voyages[Int(boat)]}/> }
+      for boat in Boat.all {
+        <TowLine
+          boat={boat}
+          voyage={desk.voyages[Int(boat)]}
+          is_selected={boat == desk.selected}
+          on.pointerdown={desk.select(boat)}
+        />
+      }
+      <Soundings/>
+    </svg>
   </svg>
 }

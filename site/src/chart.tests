@@ -27,3 +27,26 @@ test "a lockage in two parts is drawn as two bars" {
   expect tab.count(css(".ink-ada_mae .stop")) == 2 + 3
   expect tab.count(css(".ink-big_otter .stop")) == 2 + 3 * 2
 }
+
+// Egret needs 9.5 ft. Crow Crossing has that until the gauge drops under 4.0 ft, just after
+// Thursday 08:00, and feels it 8 hours later.
+test "selecting a tow hatches the times when each shoal is too shallow for it" {
+  tab = open_tab("/")
+  expect tab.texts(css(".closures text"))
+    == ["closes Fri 14:01", "closes Thu 16:01", "closes Thu 10:35", "closes Fri 10:01"]
+  expect tab.attribute(css(".crow_crossing rect"), "x") == "582.1"
+  expect tab.attribute(css(".crow_crossing rect"), "width") == "399.9"
+  expect tab.texts(css(".sounding")) == ["−0.2 ft", "−0.7 ft", "−0.8 ft"]
+  expect tab.count(css(".sounding.lacking")) == 3
+
+  tab.click(css(".ink-cora_lee .grip"))
+  expect tab.texts(css(".crow_crossing text")) == ["closes Wed 14:52"]
+  expect tab.texts(css(".sounding")) == ["+0.9 ft", "+0.7 ft"]
+  expect tab.count(css(".sounding.lacking")) == 0
+}
+
+test "brackets mark when the selected tow is ready and when it's due" {
+  tab = open_tab("/")
+  expect tab.attribute(css("path.ready"), "d")?.starts_with("M472") == true
+  expect tab.attribute(css("path.due"), "d")?.starts_with("M862") == true
+}

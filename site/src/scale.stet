@@ -17,17 +17,15 @@ pub fn x_of(time: Int) -> F64 { left + F64(time) / minutes_per_unit }
 
 pub fn y_of(place: Place) -> F64 { top + F64(river.length - place.mile) * units_per_mile }
 
-// The corners of a tow's line between two times. The line is level wherever the tow is stopped.
-pub fn track(voyage: Voyage, from: Int, to: Int) -> Text {
+// The corners of a tow's line, which is level wherever the tow is stopped.
+pub fn track(voyage: Voyage) -> Text {
   var points = List<Text>()
   for call in voyage.calls {
-    times: List<Int> = if call.is_stop() { [call.arrives, call.leaves] } else { [call.arrives] }
-    for time in times {
-      if from <= time <= to {
-        points.push("{x_of(time).to_fixed(1)},{y_of(call.place).to_fixed(1)}")
-      }
-    }
+    points.push(point(call.arrives, call.place))
+    if call.is_stop() { points.push(point(call.leaves, call.place)) }
   }
 
   points.join(" ")
 }
+
+fn point(time: Int, place: Place) -> Text { "{x_of(time).to_fixed(1)},{y_of(place).to_fixed(1)}" }

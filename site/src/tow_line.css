@@ -2,3 +2,13 @@ polyline { fill: none; stroke: var(--tow); stroke-width: 1.5; stroke-linejoin: r
 .stop { fill: var(--tow) }
 .wait { fill: #ffd75e; stroke: var(--tow); stroke-width: 0.6 }
 .name { fill: var(--tow); font: 700 11px var(--typed) }
+.grip { fill: var(--paper); stroke: var(--tow); stroke-width: 2 }
+
+/* A wide, unseen copy of the line makes it easy to catch. */
+.reach { stroke-width: 14; stroke-linecap: round; opacity: 0 }
+.tow:hover .reach, .selected .reach { opacity: 0.12 }
+.selected .track { stroke-width: 2.8 }
+.selected .grip { fill: var(--tow); stroke: var(--paper); r: 7.5px }
+
+.deadlines path { fill: none; stroke: var(--tow); stroke-width: 1.5 }
+.deadlines text { fill: var(--tow); font: italic 11px var(--font-heading) }

@@ -5,9 +5,11 @@ import ./voyage { Call, Voyage }
 
 const part_gap = 2.0
 
-pub view TowLine(boat: Boat, voyage: Voyage) {
-  <g class="tow ink-{boat.name}">
-    <polyline class="track" points={track(voyage, 0, voyage.unloaded())}/>
+pub view TowLine(boat: Boat, voyage: Voyage, is_selected: Bool, ...g) {
+  points = track(voyage)
+  <g class="tow ink-{boat.name}" class.selected={is_selected} ...>
+    <polyline class="reach" points={points}/>
+    <polyline class="track" points={points}/>
     for call in voyage.calls key call.place {
       if call.is_stop() {
         <Stop
@@ -18,6 +20,7 @@ pub view TowLine(boat: Boat, voyage: Voyage) {
         />
       }
     }
+    <circle class="grip" cx={x_of(voyage.sailing.departure)} cy={y_of(boat.booking.from)} r="6"/>
     <text
       class="name haloed"
       x={x_of(voyage.sailing.departure) + 11.0}
@@ -56,4 +59,17 @@ pub view Waits(boat: Boat, voyage: Voyage) {
       height="16"
     />
   }
+}
+
+// Brackets for the earliest that a tow can leave, and the latest that it should be unloaded.
+pub view Deadlines(boat: Boat) {
+  (ready_x, ready_y) = (x_of(boat.ready), y_of(boat.booking.from))
+  (due_x, due_y) = (x_of(boat.booking.due), y_of(boat.booking.to))
+
+  <g class="deadlines ink-{boat.name}">
+    <path class="ready" d="M{ready_x} {ready_y} m4 -11 h-4 v22 h4"/>
+    <text class="haloed" x={ready_x - 4.0} y={ready_y - 7.0} text-anchor="end">"ready"</text>
+    <path class="due" d="M{due_x} {due_y} m-4 -11 h4 v22 h-4"/>
+    <text class="haloed" x={due_x + 4.0} y={due_y - 7.0}>"due"</text>
+  </g>
 }

@@ -44,6 +44,10 @@ pub fn feet(tenths: Int) -> Text {
   "{sign}{tenths.abs() / 10}.{tenths.abs() % 10} ft"
 }
 
+pub fn signed_feet(tenths: Int) -> Text {
+  if tenths > 0 { "+{feet(tenths)}" } else { feet(tenths) }
+}
+
 pub fn tonnage(tons: Int) -> Text { "{tons.with_commas()} t" }
 
 expect day_and_time(0) == "Mon 00:00"

@@ -1,0 +1,64 @@
+// What the chart adds for the selected tow: when each shoal is closed to it, and what it finds
+// there.
+import ./desk
+import ./passage { water_found }
+import ./river { Place, shoals }
+import ./scale { x_of, y_of }
+import ./units { day_and_time, signed_feet, week }
+import ./water { Span }
+
+pub view Hatching() {
+  // These are named so that the patches aren't worked out again when only a departure moves.
+  live needed = desk.tow.water_needed()
+  live forecast = desk.plan.forecast
+  live closures = shoals().map(shoal => (shoal, @forecast.closures(shoal, @needed)))
+
+  <pattern
+    id="hatch"
+    width="5"
+    height="5"
+    patternUnits="userSpaceOnUse"
+    patternTransform="rotate(45)"
+  >
+    <line x1="1" x2="1" y1="0" y2="5"/>
+  </pattern>
+  for (shoal, spans) in @closures key shoal {
+    <g class="closures {shoal.name}">
+      for i, span in spans key i {
+        <rect
+          fill="url(#hatch)"
+          x={x_of(span.from).to_fixed(1)}
+          y={y_of(shoal) - 11.0}
+          width={(x_of(span.to) - x_of(span.from)).to_fixed(1)}
+          height="22"
+        />
+      }
+      <text class.open={spans.is_empty()} x="31" y={y_of(shoal) + 14.0}>{outlook(spans)}</text>
+    </g>
+  }
+}
+
+// The first thing that happens to a shoal.
+fn outlook(closures: [Span]) -> Text {
+  first = closures.first() else return "open all week"
+  if first.from > 0 { return "closes {day_and_time(first.from)}" }
+  if first.to < week { "opens {day_and_time(first.to)}" } else { "closed all week" }
+}
+
+// The water that's to spare, or lacking, where the line crosses each shoal.
+pub view Soundings() {
+  for call in desk.voyage.calls key call.place {
+    if call.place.kind != :shoal { continue }
+    spare = water_found(desk.plan.forecast, call) - desk.tow.water_needed()
+    <g class="sounding" class.lacking={spare < 0}>
+      <circle cx={x_of(call.arrives)} cy={y_of(call.place)} r="3.5"/>
+      <text class="haloed" x={x_of(call.arrives) + 10.0} y={y_of(call.place) + 3.5}>
+        {signed_feet(spare)}
+      </text>
+    </g>
+  }
+}
+
+expect outlook([]) == "open all week"
+expect outlook([Span { from: 0, to: 90 }]) == "opens Mon 01:30"
+expect outlook([Span { from: 0, to: week }]) == "closed all week"
