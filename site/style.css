@@ -65,3 +65,10 @@ svg .haloed {
 @media screen {
   body { background: #33424c }
 }
+
+/* A row of the form's ruled boxes, each with a printed caption and a typed entry. */
+.boxes { display: flex; gap: 0; margin: 0; border: 1px solid var(--ink) }
+.boxes > div { flex: auto; padding: 0.15rem 0.5rem }
+.boxes > div + div { border-inline-start: 1px solid var(--ink) }
+.boxes dt { color: var(--faint-ink); font-size: 0.62rem; letter-spacing: 0.06em; text-transform: uppercase }
+.boxes dd { margin: 0; font: 700 0.88rem var(--typed) }

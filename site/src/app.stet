@@ -1,8 +1,11 @@
 import ./chart { Chart }
+import ./masthead { Masthead }
+import ./remark_views { RemarkList }
 
 view Page() {
   <main class="sheet light">
-    <h1>"Falling River Voyage Planner"</h1>
+    <Masthead/>
     <Chart/>
+    <RemarkList/>
   </main>
 }

@@ -2,6 +2,7 @@
 import ./desk
 import ./fleet { Boat }
 import ./grid { DayHeadings, PlaceRows, TimeRules }
+import ./remark_views { RemarkMarks }
 import ./scale { bottom, right, width }
 import ./shallows { Hatching, Soundings }
 import ./tow_line { Deadlines, TowLine, Waits }
@@ -28,5 +29,6 @@ pub view Chart() {
       }
       <Soundings/>
     </svg>
+    <RemarkMarks/>
   </svg>
 }

@@ -2,9 +2,11 @@
 import ./first_draft { first_draft }
 import ./fleet { Boat }
 import ./passage
+import ./remarks { remarks_on }
 
 pub var plan = first_draft()
 pub live voyages = passage.voyages(@plan)
+pub live numbered_remarks = remarks_on(@plan, @voyages)
 
 // The sheet opens on the tow that has the most to show.
 pub var selected = Boat.egret
