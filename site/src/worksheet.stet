@@ -1,0 +1,54 @@
+// The plan with its history. A change is first penciled in, as often as a drag calls for, and then
+// either inked as one step or rubbed out.
+import extra/undo
+import ./plan { Plan }
+
+pub type Worksheet {
+  pub readonly inked: Plan,
+  pub readonly penciled: Plan?,
+  history: undo.History<Plan>,
+}
+  claim @history.max_steps > 0
+
+pub fn Worksheet.new(plan: Plan) -> Worksheet {
+  Worksheet { inked: plan, penciled: none, history: undo.History<Plan>.new() }
+}
+
+pub fn Worksheet.shown(self) -> Plan { @penciled else @inked }
+
+pub fn Worksheet.pencil(edit self, plan: Plan) { @penciled = plan }
+
+pub fn Worksheet.rub_out(edit self) { @penciled = none }
+
+// Penciling that ends up where it began isn't a step.
+pub fn Worksheet.ink(edit self) {
+  plan = @penciled.take() else return
+  if plan != @inked { @history.record(replace(edit @inked, plan)) }
+}
+
+pub fn Worksheet.can_undo(self) -> Bool { @history.can_undo() }
+
+pub fn Worksheet.can_redo(self) -> Bool { @history.can_redo() }
+
+pub fn Worksheet.undo(edit self) {
+  @rub_out()
+  @history.undo(edit @inked)
+}
+
+pub fn Worksheet.redo(edit self) {
+  @rub_out()
+  @history.redo(edit @inked)
+}
+
+// Undoing a change restores the whole plan, and so the times of every tow that it delayed.
+pub proof fn undo_restores_every_tow(sheet: Worksheet, changed: Plan) {
+  require changed != sheet.inked
+  claim identical(changed_and_undone(sheet, changed).shown(), sheet.inked)
+}
+
+fn changed_and_undone(take sheet: Worksheet, changed: Plan) -> Worksheet {
+  sheet.pencil(changed)
+  sheet.ink()
+  sheet.undo()
+  sheet
+}
