@@ -1,9 +1,10 @@
 import ./chart { Chart }
+import ./commands
 import ./masthead { Masthead }
 import ./remark_views { RemarkList }
 
 view Page() {
-  <main class="sheet light">
+  <main class="sheet light" on.keydown={commands.press(event)}>
     <Masthead/>
     <Chart/>
     <RemarkList/>

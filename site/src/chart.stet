@@ -1,34 +1,83 @@
-// The time and distance chart.
+// The time and distance chart, on which departures are dragged.
 import ./desk
 import ./fleet { Boat }
 import ./grid { DayHeadings, PlaceRows, TimeRules }
 import ./remark_views { RemarkMarks }
-import ./scale { bottom, right, width }
+import ./scale { bottom, minutes_across, right, width }
 import ./shallows { Hatching, Soundings }
+import ./tow { departure_step, last_departure }
 import ./tow_line { Deadlines, TowLine, Waits }
+import ./units { day_and_time, hour }
 
 const height = bottom + 28.0
 
+// A hand may shake by this many pixels in a click, which shouldn't move a departure.
+const shake = 3.0
+
 pub view Chart() {
-  <svg id="chart" viewBox="0 0 {width} {height}" role="group" aria-label="Time and distance chart">
+  <svg
+    id="chart"
+    viewBox="0 0 {width} {height}"
+    role="group"
+    aria-label="Time and distance chart"
+    on.pointermove={drag(event)}
+    on.pointerup={desk.let_go(event)}
+    on.pointercancel={desk.cancel()}
+  >
     <DayHeadings/>
     <TimeRules from_y={30.0} to_y={height - 1.0}/>
     <PlaceRows/>
     <Hatching/>
     <Deadlines boat={desk.selected}/>
     // An inner drawing clips the trips that run past the end of the week.
-    <svg width={right} height={height}>
+    <svg width={right + 8.0} height={height}>
       for boat in Boat.all { <Waits boat={boat} voyage={desk.voyages[Int(boat)]}/> }
-      for boat in Boat.all {
-        <TowLine
-          boat={boat}
-          voyage={desk.voyages[Int(boat)]}
-          is_selected={boat == desk.selected}
-          on.pointerdown={desk.select(boat)}
-        />
-      }
+      for boat in Boat.all { <MovableTow boat={boat}/> }
       <Soundings/>
     </svg>
     <RemarkMarks/>
   </svg>
+}
+
+view MovableTow(boat: Boat) {
+  departure = desk.current.tow(boat).departure
+
+  <TowLine
+    boat={boat}
+    voyage={desk.voyages[Int(boat)]}
+    is_selected={boat == desk.selected}
+    role="slider"
+    tabindex="0"
+    aria-label="Departure of {boat.title}"
+    aria-valuemin={boat.ready}
+    aria-valuemax={last_departure}
+    aria-valuenow={departure}
+    aria-valuetext={day_and_time(departure)}
+    on.focus={desk.select(boat)}
+    on.pointerdown={
+      desk.select(boat)
+      desk.take_hold(:departure(boat), event)
+    }
+    on.pointermove={}
+    on.keydown={nudge(boat, event)}
+  />
+}
+
+fn drag(pointer: PointerEvent) {
+  grab = desk.held_by(pointer) else return
+  :departure(boat) = grab.handle
+  pixels = pointer.client_x - grab.x
+  minutes = if pixels.abs() < shake { 0 } else { minutes_across(pixels * width / pointer.width) }
+  desk.preview(plan => plan.put_off(boat, minutes))
+}
+
+fn nudge(boat: Boat, press: KeyEvent) {
+  step = if press.shift { 6 * hour } else { departure_step }
+  match press.key {
+    "ArrowLeft" => desk.change(plan => plan.put_off(boat, -step))
+    "ArrowRight" => desk.change(plan => plan.put_off(boat, step))
+    else => return
+  }
+
+  press.prevent_default()
 }

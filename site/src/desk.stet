@@ -2,15 +2,74 @@
 import ./first_draft { first_draft }
 import ./fleet { Boat }
 import ./passage
+import ./plan { Plan }
 import ./remarks { remarks_on }
+import ./worksheet { Worksheet }
 
-pub var plan = first_draft()
-pub live voyages = passage.voyages(@plan)
-pub live numbered_remarks = remarks_on(@plan, @voyages)
+var sheet = Worksheet(first_draft())
+
+pub live current = @sheet.shown()
+pub live voyages = passage.voyages(@current)
+pub live numbered_remarks = remarks_on(@current, @voyages)
+pub live can_undo = @sheet.can_undo()
+pub live can_redo = @sheet.can_redo()
 
 // The sheet opens on the tow that has the most to show.
 pub var selected = Boat.egret
-pub live tow = @plan.tow(@selected)
+pub live tow = @current.tow(@selected)
 pub live voyage = @voyages[Int(@selected)]
 
+// What a pointer is dragging, and where on the screen it took hold.
+pub type Handle = departure(Boat)
+pub data Grab { handle: Handle, pointer: Int, x: F64, y: F64 }
+
+var grab: Grab? = none
+
 pub fn select(boat: Boat) { @selected = boat }
+
+// Shows a change without keeping it. Each call starts again from the plan as it was last kept.
+pub fn preview(make_change: fn(edit Plan)) {
+  var changed = copy @sheet.inked
+  make_change(edit changed)
+  @sheet.pencil(changed)
+}
+
+pub fn keep() {
+  @grab = none
+  @sheet.ink()
+}
+
+pub fn cancel() {
+  @grab = none
+  @sheet.rub_out()
+}
+
+pub fn change(make_change: fn(edit Plan)) {
+  preview(make_change)
+  keep()
+}
+
+// In the middle of a drag, it's the drag that's taken back.
+pub fn undo() {
+  if @grab is none { @sheet.undo() }
+  cancel()
+}
+
+pub fn redo() {
+  cancel()
+  @sheet.redo()
+}
+
+pub fn take_hold(handle: Handle, press: PointerEvent) {
+  if press.button != 0 { return }
+  keep()
+  @grab = Grab { handle, pointer: press.id, x: press.client_x, y: press.client_y }
+}
+
+pub fn held_by(pointer: PointerEvent) -> Grab? {
+  if @grab is some(held) and held.pointer == pointer.id { held } else { none }
+}
+
+pub fn let_go(pointer: PointerEvent) {
+  if held_by(pointer) is not none { keep() }
+}

@@ -1,4 +1,5 @@
 // The head of the form, with the week's tally of tons.
+import icons { Icon }
 import ./desk
 import ./fleet { Booking }
 import ./units { tonnage }
@@ -10,15 +11,23 @@ pub view Masthead() {
       <h1>"Falling River Voyage Planner"</h1>
     </hgroup>
     <Tally/>
+    <div class="tools">
+      <button class="ghost" disabled={not desk.can_undo} on.click={desk.undo()}>
+        <Icon name={icons.undo_2}/>"Undo"
+      </button>
+      <button class="ghost" disabled={not desk.can_redo} on.click={desk.redo()}>
+        <Icon name={icons.redo_2}/>"Redo"
+      </button>
+    </div>
   </header>
 }
 
 view Tally() {
-  ashore = Booking.all.sum(booking => desk.plan.ashore(booking))
+  ashore = Booking.all.sum(booking => desk.current.ashore(booking))
 
   <dl class="tally boxes">
     <div>
-      <dt>"Loaded"</dt><dd>{tonnage(Booking.all.sum(booking => desk.plan.loaded(booking)))}</dd>
+      <dt>"Loaded"</dt><dd>{tonnage(Booking.all.sum(booking => desk.current.loaded(booking)))}</dd>
     </div>
     <div><dt>"+ Ashore"</dt><dd class.trouble={ashore > 0}>{tonnage(ashore)}</dd></div>
     <div><dt>"= Booked"</dt><dd>{tonnage(Booking.all.sum(booking => booking.tons))}</dd></div>

@@ -66,6 +66,10 @@ pub fn Plan.depart(edit self, boat: Boat, time: Int) {
   @tows[Int(boat)].departure = (possible + departure_step / 2) / departure_step * departure_step
 }
 
+pub fn Plan.put_off(edit self, boat: Boat, minutes: Int) {
+  @depart(boat, @tow(boat).departure + minutes)
+}
+
 // Every change to a tow's barges comes through here, and settles up with the pile on the bank.
 fn Plan.set_barges(edit self, boat: Boat, barges: List<Barge>) {
   proved require tons_aboard(barges) <= @available(boat)

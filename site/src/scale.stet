@@ -15,6 +15,10 @@ pub const bottom = y_of(:port_ansel)
 
 pub fn x_of(time: Int) -> F64 { left + F64(time) / minutes_per_unit }
 
+pub fn minutes_across(distance: F64) -> Int {
+  (distance * minutes_per_unit).to_int_clamped(-week, week)
+}
+
 pub fn y_of(place: Place) -> F64 { top + F64(river.length - place.mile) * units_per_mile }
 
 // The corners of a tow's line, which is level wherever the tow is stopped.

@@ -10,7 +10,7 @@ import ./water { Span }
 pub view Hatching() {
   // These are named so that the patches aren't worked out again when only a departure moves.
   live needed = desk.tow.water_needed()
-  live forecast = desk.plan.forecast
+  live forecast = desk.current.forecast
   live closures = shoals().map(shoal => (shoal, @forecast.closures(shoal, @needed)))
 
   <pattern
@@ -49,7 +49,7 @@ fn outlook(closures: [Span]) -> Text {
 pub view Soundings() {
   for call in desk.voyage.calls key call.place {
     if call.place.kind != :shoal { continue }
-    spare = water_found(desk.plan.forecast, call) - desk.tow.water_needed()
+    spare = water_found(desk.current.forecast, call) - desk.tow.water_needed()
     <g class="sounding" class.lacking={spare < 0}>
       <circle cx={x_of(call.arrives)} cy={y_of(call.place)} r="3.5"/>
       <text class="haloed" x={x_of(call.arrives) + 10.0} y={y_of(call.place) + 3.5}>

@@ -1,0 +1,59 @@
+import test_tabs { BrowserTab, css, open_tab }
+import ./helpers { departure_of, remarks_shown }
+
+with test_tabs
+
+const otter_waits = "Big Otter waits 2 h 40 min at Harlan Elevator from Tue 09:20, behind Ada Mae."
+
+// Drags Ada Mae from Monday 10:00 to Tuesday noon, and doesn't let go.
+fn drag_ada(tab: BrowserTab) {
+  tab.point_at(css("#chart"), 192.0, 56.0)
+  tab.pointer_down()
+  tab.point_at(css("#chart"), 250.0, 90.0)
+  tab.point_at(css("#chart"), 322.0, 70.0)
+}
+
+test "a drag shows its effects at once, and one Undo restores the tow that it delayed" {
+  tab = open_tab("/")
+  otter_before = tab.attribute(css(".ink-big_otter .track"), "points")
+  drag_ada(tab)
+  expect remarks_shown(tab).has(otter_waits)
+  tab.pointer_up()
+  tab.point_at(css("#chart"), 500.0, 70.0)
+  expect departure_of(tab, "Ada Mae") == "Tue 12:00"
+  expect tab.attribute(css(".ink-big_otter .track"), "points") != otter_before
+
+  tab.click("Undo")
+  expect departure_of(tab, "Ada Mae") == "Mon 10:00" and tab.is_disabled("Undo")
+  expect tab.attribute(css(".ink-big_otter .track"), "points") == otter_before
+  tab.press("ctrl+shift+z")
+  expect remarks_shown(tab).has(otter_waits) and tab.is_disabled("Redo")
+}
+
+test "Escape or Undo in the middle of a drag takes back only the drag" {
+  tab = open_tab("/")
+  tab.press_in("Departure of Egret", "left")
+  drag_ada(tab)
+  tab.press(each("escape", "ctrl+z"))
+  tab.point_at(css("#chart"), 400.0, 70.0)
+  tab.pointer_up()
+  expect departure_of(tab, "Ada Mae") == "Mon 10:00"
+  expect departure_of(tab, "Egret") == "Thu 21:30"
+}
+
+test "a shaky click selects a tow without moving it" {
+  tab = open_tab("/")
+  tab.point_at(css("#chart"), 192.0, 56.0)
+  tab.pointer_down()
+  tab.point_at(css("#chart"), 193.6, 56.0)
+  tab.pointer_up()
+  expect tab.texts(css(".tow.selected")) == ["Ada Mae"] and tab.is_disabled("Undo")
+}
+
+test "the arrow keys move a departure, but not to before the boat is ready" {
+  tab = open_tab("/")
+  tab.press_in("Departure of Ada Mae", "shift+right")
+  expect departure_of(tab, "Ada Mae") == "Mon 16:00"
+  for _ in 0..3 { tab.press("shift+left") }
+  expect departure_of(tab, "Ada Mae") == "Mon 06:00"
+}
