@@ -72,3 +72,20 @@ svg .haloed {
 .boxes > div + div { border-inline-start: 1px solid var(--ink) }
 .boxes dt { color: var(--faint-ink); font-size: 0.62rem; letter-spacing: 0.06em; text-transform: uppercase }
 .boxes dd { margin: 0; font: 700 0.88rem var(--typed) }
+
+/* A ruled-off part of the form, and a sentence with blanks to fill in. */
+.part { display: grid; grid-template-columns: minmax(0, 1fr); gap: 0.4rem; padding-top: 0.5rem; border-top: 1px solid var(--ink); outline: none }
+.part > header { display: flex; flex-wrap: wrap; gap: 0 1rem; align-items: baseline; justify-content: space-between }
+.line { display: flex; flex-wrap: wrap; gap: 0.35rem; align-items: center; font-size: 0.82rem }
+
+select, input:not([type="range"]) {
+  width: auto;
+  height: 1.7rem;
+  min-height: 0;
+  padding-block: 0;
+  padding-inline-start: 0.35rem;
+  background-color: #fffdf6;
+  font: 0.82rem var(--typed);
+}
+
+input:not([type="range"]) { padding-inline-end: 0.35rem }

@@ -1,6 +1,7 @@
 // The page's state: the plan, and all that's worked out from it.
 import ./first_draft { first_draft }
 import ./fleet { Boat }
+import ./heaviest { safe_draft }
 import ./passage
 import ./plan { Plan }
 import ./remarks { remarks_on }
@@ -18,6 +19,7 @@ pub live can_redo = @sheet.can_redo()
 pub var selected = Boat.egret
 pub live tow = @current.tow(@selected)
 pub live voyage = @voyages[Int(@selected)]
+pub live draft_limit = safe_draft(@voyage, @current.forecast)
 
 // What a pointer is dragging, and where on the screen it took hold.
 pub type Handle = departure(Boat)

@@ -1,0 +1,17 @@
+ol { display: grid; gap: 2px; margin: 0; padding: 0; list-style: none }
+
+li {
+  display: grid;
+  grid-template-columns: 4.4rem minmax(0, 1fr) 3.6rem 3.6rem 1.75rem;
+  gap: 0.4rem;
+  align-items: center;
+  margin: 0;
+  font-size: 0.82rem;
+  white-space: nowrap;
+}
+
+li input { width: 100%; min-width: 0; text-align: end; accent-color: var(--tow) }
+.draft { text-align: end }
+.draft.trouble { font-weight: 700 }
+.pile { font-size: 0.8rem }
+mark { background: #ffe9a3; color: var(--ink) }

@@ -1,0 +1,83 @@
+// The panel beside the chart, where the selected tow is made up and loaded.
+import widgets/tabs
+import ./barge_list { BargeList }
+import ./desk
+import ./fleet { Boat }
+import ./tow { departure_step }
+import ./units { Weekday, at, day, day_and_time, duration, feet, time_of_day, tonnage }
+
+pub view TowPanel() {
+  boat = desk.selected
+  booking = boat.booking
+
+  <aside class="ink-{boat.name}" aria-label="Selected tow">
+    <tabs.Tabs
+      id="tows"
+      aria-label="Tows"
+      items={Boat.all}
+      selected={boat}
+      on.select={desk.select(value)}
+    >
+      view label(choice) {
+        <span class="tab-name ink-{choice.name}">{choice.title}</span>
+      }
+    </tabs.Tabs>
+    <tabs.Panel id="tows">
+      <div class="parts" key={boat}>
+        <hgroup>
+          <h2>"M/V {boat.title}"</h2>
+          <p>
+            "{booking.title}, {booking.from.title} to {booking.to.title}, due {day_and_time(booking.due)}"
+          </p>
+        </hgroup>
+        <Departure boat={boat}/>
+        <Figures/>
+        <BargeList boat={boat}/>
+      </div>
+    </tabs.Panel>
+  </aside>
+}
+
+view Departure(boat: Boat) {
+  weekday = Weekday.all[desk.tow.departure / day]
+  minutes = desk.tow.departure % day
+
+  <div class="line">
+    "Departs"
+    <select
+      aria-label="Day of departure"
+      value={weekday}
+      on.change={desk.change(plan => plan.depart(boat, at(value, 0) + minutes))}
+    >
+      for choice in Weekday.all {
+        <option value={choice.name} disabled={at(choice, 24) <= boat.ready}>{choice.long}</option>
+      }
+    </select>
+    <select
+      aria-label="Time of departure"
+      value={minutes}
+      on.change={desk.change(plan => plan.depart(boat, at(weekday, 0) + value))}
+    >
+      for choice in 0..day by departure_step {
+        <option value="{choice}" disabled={at(weekday, 0) + choice < boat.ready}>
+          {time_of_day(choice)}
+        </option>
+      }
+    </select>
+    <span class="hint">"ready {day_and_time(boat.ready)}"</span>
+  </div>
+}
+
+view Figures() {
+  unloaded = desk.voyage.unloaded()
+
+  <dl class="figures boxes">
+    <div><dt>"Aboard"</dt><dd>{tonnage(desk.tow.tons())}</dd></div>
+    <div><dt>"Needs"</dt><dd>{feet(desk.tow.water_needed())}</dd></div>
+    <div><dt>"Waits"</dt><dd>{duration(desk.voyage.waiting())}</dd></div>
+    <div>
+      <dt>"Unloaded"</dt>
+      <dd class.trouble={unloaded > desk.selected.booking.due}>{day_and_time(unloaded)}</dd>
+    </div>
+  </dl>
+}
