@@ -11,6 +11,7 @@
   --rule: #c5cdc4;
   --red-pencil: #b3261e;
   --all-clear: #22683a;
+  --highlighter: #ffdf7e;
   --water: #cfe2e6;
   --deep-water: #2b6c88;
   --sand: #e4d2a2;
@@ -18,6 +19,7 @@
 
   --background: var(--paper);
   --foreground: var(--ink);
+  --secondary: #e9e0c4;
   --radius: 2px;
   --spacing: 3.5px;
   --font-size: 14px;
@@ -89,3 +91,4 @@ select, input:not([type="range"]) {
 }
 
 input:not([type="range"]) { padding-inline-end: 0.35rem }
+button[aria-pressed="true"] { background: var(--ink); color: var(--paper) }

@@ -1,6 +1,7 @@
 import widgets/toasts
-import ./chart { Chart }
+import ./chart { Chart, Legend }
 import ./commands
+import ./gauge { Gauge, Outlooks }
 import ./masthead { Masthead }
 import ./remark_views { RemarkList }
 import ./tow_panel { TowPanel }
@@ -10,7 +11,16 @@ view Page() {
     <Masthead/>
     <div class="desk">
       <div>
-        <Chart/>
+        <div class="scroller">
+          <div class="drawings">
+            <Chart/>
+            <Gauge/>
+          </div>
+        </div>
+        <div class="footing">
+          <Legend/>
+          <Outlooks/>
+        </div>
         <RemarkList/>
       </div>
       <TowPanel/>

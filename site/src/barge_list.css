@@ -10,8 +10,8 @@ li {
   white-space: nowrap;
 }
 
-li input { width: 100%; min-width: 0; text-align: end; accent-color: var(--tow) }
+li input { width: 100%; min-width: 0; text-align: end; --primary: var(--tow) }
 .draft { text-align: end }
 .draft.trouble { font-weight: 700 }
 .pile { font-size: 0.8rem }
-mark { background: #ffe9a3; color: var(--ink) }
+mark { background: var(--highlighter); color: var(--ink) }

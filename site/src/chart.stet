@@ -39,6 +39,15 @@ pub view Chart() {
   </svg>
 }
 
+pub view Legend() {
+  <ul class="hint">
+    <li>"Drag a tow’s line, or a gauge reading."</li>
+    <li><span class="swatch hatched"></span>"too shallow for {desk.selected.title}"</li>
+    <li><span class="swatch stopped"></span>"in lock or berth"</li>
+    <li><span class="swatch waiting"></span>"waiting"</li>
+  </ul>
+}
+
 view MovableTow(boat: Boat) {
   departure = desk.current.tow(boat).departure
 
@@ -65,7 +74,7 @@ view MovableTow(boat: Boat) {
 
 fn drag(pointer: PointerEvent) {
   grab = desk.held_by(pointer) else return
-  :departure(boat) = grab.handle
+  :departure(boat) = grab.handle else return
   pixels = pointer.client_x - grab.x
   minutes = if pixels.abs() < shake { 0 } else { minutes_across(pixels * width / pointer.width) }
   desk.preview(plan => plan.put_off(boat, minutes))

@@ -22,7 +22,7 @@ pub live voyage = @voyages[Int(@selected)]
 pub live draft_limit = safe_draft(@voyage, @current.forecast)
 
 // What a pointer is dragging, and where on the screen it took hold.
-pub type Handle = departure(Boat)
+pub type Handle = departure(Boat) | reading(midnight: Int)
 pub data Grab { handle: Handle, pointer: Int, x: F64, y: F64 }
 
 var grab: Grab? = none

@@ -4,7 +4,15 @@ import ./barges { Barge, Hull }
 import ./plan { Plan }
 import ./tow { Tow }
 import ./units { at }
-import ./water { Forecast }
+import ./water { Forecast, Stage }
+
+pub table Outlook | title: Str  | readings: [Stage; 8] {
+  issued          | "As issued" | [62, 56, 48, 41, 38, 28, 21, 16]
+  drought         | "Drought"   | [62, 52, 43, 35, 28, 21, 14, 8]
+  rain            | "Late rain" | [62, 52, 40, 30, 34, 58, 44, 28]
+}
+
+pub fn Outlook.forecast(self) -> Forecast { Forecast { readings: @readings } }
 
 pub fn first_draft() -> Plan {
   tows = [
@@ -32,7 +40,7 @@ pub fn first_draft() -> Plan {
     },
   ]
 
-  Plan.of(tows, Forecast { readings: [62, 56, 48, 41, 38, 28, 21, 16] })
+  Plan.of(tows, Outlook.issued.forecast())
     else panic("the first draft has more cargo or barges than there are")
 }
 

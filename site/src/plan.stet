@@ -56,6 +56,8 @@ pub fn Plan.available(self, boat: Boat) -> Int { @tow(boat).tons() + @ashore(boa
 
 pub fn Plan.spare(self, hull: Hull) -> Int { hull.owned - hulls_in_use(@tows, hull) }
 
+pub fn Plan.set_forecast(edit self, forecast: Forecast) { @forecast = forecast }
+
 pub fn Plan.set_reading(edit self, midnight: Int, stage: Stage) {
   @forecast.readings[midnight] = stage
 }

@@ -1,0 +1,98 @@
+// The water forecast, drawn on the chart's time axis. Its readings can be dragged or typed.
+import widgets/toasts
+import ./desk
+import ./first_draft { Outlook }
+import ./grid { TimeRules }
+import ./scale { left, right, width, x_of }
+import ./units { day, day_name, feet }
+import ./water { Stage, highest_stage }
+
+type Feet = Decimal(1)
+
+// A tenth of a foot is one unit high.
+const zero_y = 90.0
+
+fn y_of_stage(stage: Int) -> F64 { zero_y - F64(stage) }
+
+pub view Gauge() {
+  <section aria-label="Water forecast">
+    <Hydrograph/>
+    <div class="readings">
+      <span class="hint">"Feet at midnight"</span>
+      for midnight, stage in desk.current.forecast.readings key midnight {
+        <input
+          inputmode="decimal"
+          aria-label="Gauge on {day_name(midnight * day)}"
+          style.left="{x_of(midnight * day) * 100.0 / width}%"
+          value={Feet.units(stage)}
+          on.change={set_reading(midnight, value)}
+        />
+      }
+    </div>
+  </section>
+}
+
+view Hydrograph() {
+  readings = desk.current.forecast.readings
+  surface =
+    List.filled_by(readings.size, i => "{x_of(i * day)},{y_of_stage(readings[i])}").join(" ")
+
+  <svg
+    id="gauge"
+    viewBox="0 0 {width} {zero_y + 5.0}"
+    role="img"
+    aria-label="The gauge at Harlan through the week"
+    on.pointermove={drag(event)}
+    on.pointerup={desk.let_go(event)}
+    on.pointercancel={desk.cancel()}
+  >
+    <text class="heading" x="0" y="24">"FORECAST"</text>
+    <text class="caption" x="0" y="39">"Gauge at Harlan"</text>
+    <polygon points="{left},{zero_y} {surface} {right},{zero_y}"/>
+    <TimeRules from_y={y_of_stage(highest_stage)} to_y={zero_y}/>
+    for stage in 0..=highest_stage by 20 {
+      <text class="level" x={left - 9.0} y={y_of_stage(stage) + 3.0}>"{stage / 10}"</text>
+    }
+    <polyline points={surface}/>
+    for midnight, stage in readings key midnight {
+      <circle
+        cx={x_of(midnight * day)}
+        cy={y_of_stage(stage)}
+        r="5"
+        on.pointerdown={desk.take_hold(:reading(midnight), event)}
+        on.pointermove={}
+      />
+    }
+  </svg>
+}
+
+pub view Outlooks() {
+  <div class="line" role="group" aria-label="Forecasts to try">
+    <span class="hint">"Try a forecast:"</span>
+    for outlook in Outlook.all {
+      <button
+        class="small"
+        aria-pressed={desk.current.forecast == outlook.forecast()}
+        on.click={desk.change(plan => plan.set_forecast(outlook.forecast()))}
+      >
+        {outlook.title}
+      </button>
+    }
+  </div>
+}
+
+fn drag(pointer: PointerEvent) {
+  grab = desk.held_by(pointer) else return
+  :reading(midnight) = grab.handle else return
+  rise = ((grab.y - pointer.client_y) * width / pointer.width).round()
+  desk.preview(plan => {
+    stage = F64(plan.forecast.readings[midnight]) + rise
+    plan.set_reading(midnight, stage.to_int_clamped(0, highest_stage))
+  })
+}
+
+fn set_reading(midnight: Int, reading: Feet) {
+  stage = Stage.of(reading.units)
+    else return toasts.show("The gauge reads from 0 to {feet(highest_stage)}.")
+  desk.change(plan => plan.set_reading(midnight, stage))
+}
