@@ -88,6 +88,12 @@ pub data Hold { boat: Boat, position: Int }
 
 pub fn Plan.barge(self, hold: Hold) -> Barge { @tow(hold.boat).barges[hold.position] }
 
+// Every barge that carries a booking, in any of its tows.
+pub fn Plan.holds(self, booking: Booking) -> List<Hold> {
+  booking.boats()
+    .flat_map(boat => List.filled_by(@tow(boat).barges.size, position => Hold { boat, position }))
+}
+
 // Brings a barge as near to `tons` as its hull and the pile on the bank allow.
 pub fn Plan.load(edit self, hold: Hold, tons: Int) {
   var barges = copy @tow(hold.boat).barges

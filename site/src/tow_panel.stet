@@ -3,6 +3,7 @@ import widgets/tabs
 import ./barge_list { BargeList }
 import ./desk
 import ./fleet { Boat }
+import ./shifting { Shifting }
 import ./tow { departure_step }
 import ./units { Weekday, at, day, day_and_time, duration, feet, time_of_day, tonnage }
 
@@ -33,6 +34,7 @@ pub view TowPanel() {
         <Departure boat={boat}/>
         <Figures/>
         <BargeList boat={boat}/>
+        <Shifting boat={boat}/>
       </div>
     </tabs.Panel>
   </aside>

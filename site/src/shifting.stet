@@ -1,0 +1,80 @@
+// Moving cargo between barges, by hand or by trimming the whole tow level.
+import widgets/toasts
+import ./desk
+import ./fleet { Boat }
+import ./plan { Hold }
+import ./units { feet, tonnage }
+
+type Amount = Size where it >= 1, "Shift at least one ton."
+
+pub view Shifting(boat: Boat) {
+  var amount: Amount? = 100
+  var from_choice = Hold { boat, position: 0 }
+  var to_choice = Hold { boat, position: 1 }
+
+  live holds = desk.current.holds(boat.booking)
+
+  // These are none once the barge that was chosen has been dropped.
+  live from = @holds.find(@from_choice)
+  live to = @holds.find(@to_choice)
+
+  <form
+    class="part"
+    aria-label="Shift cargo"
+    on.submit={shift(@from_choice, @to_choice, @amount else return)}
+  >
+    <header>
+      <h3>"Shift cargo"</h3>
+      <button type="button" class="small" on.click={trim(boat)}>"Trim all level"</button>
+    </header>
+    <div class="line">
+      <input inputmode="numeric" aria-label="Tons to shift" value={edit @amount}/>
+      "t from"
+      <HoldPicker
+        boat={boat}
+        holds={@holds}
+        chosen={@from}
+        aria-label="From barge"
+        on.pick={@from_choice = value}
+      />
+      "to"
+      <HoldPicker
+        boat={boat}
+        holds={@holds}
+        chosen={@to}
+        aria-label="To barge"
+        on.pick={@to_choice = value}
+      />
+      <button
+        class="small"
+        disabled={@amount is none or @from is none or @to is none or @from == @to}
+      >
+        "Shift"
+      </button>
+    </div>
+  </form>
+}
+
+view HoldPicker(boat: Boat, holds: [Hold], chosen: Size?, on.pick: Hold, ...select) {
+  <select value={chosen} on.change={on.pick(holds[value else return])} ...>
+    for i, hold in holds key i {
+      <option value="{i}">
+        "{if hold.boat == boat { "No." } else { hold.boat.title }} {hold.position + 1}"
+      </option>
+    }
+  </select>
+}
+
+fn shift(from: Hold, to: Hold, tons: Amount) {
+  held = desk.current.barge(from).tons
+  desk.change(plan => _ = plan.shift(from, to, tons))
+  left = desk.current.barge(from).tons
+  if held - left == tons { return }
+  reason = if left == 0 { "the first barge is empty" } else { "the second barge is full" }
+  toasts.show("Shifted only {tonnage(held - left)}: {reason}.")
+}
+
+fn trim(boat: Boat) {
+  desk.change(plan => plan.stow(boat, plan.tow(boat).tons()))
+  toasts.show("{boat.title} is trimmed to {feet(desk.current.tow(boat).draft())}.")
+}
