@@ -1,6 +1,7 @@
 // The panel beside the chart, where the selected tow is made up and loaded.
 import widgets/tabs
 import ./barge_list { BargeList }
+import ./cross_section { CrossSection }
 import ./desk
 import ./fleet { Boat }
 import ./shifting { Shifting }
@@ -33,6 +34,7 @@ pub view TowPanel() {
         </hgroup>
         <Departure boat={boat}/>
         <Figures/>
+        <CrossSection/>
         <BargeList boat={boat}/>
         <Shifting boat={boat}/>
       </div>
