@@ -92,3 +92,13 @@ select, input:not([type="range"]) {
 
 input:not([type="range"]) { padding-inline-end: 0.35rem }
 button[aria-pressed="true"] { background: var(--ink); color: var(--paper) }
+
+/* A dialog is a slip of the same paper. */
+dialog.slip { display: grid; grid-template-columns: minmax(0, 1fr); gap: 0.8rem; background: var(--paper) }
+.slip > * { margin: 0 }
+.slip h2 { font-size: 1.15rem }
+.slip > footer { display: flex; flex-wrap: wrap; gap: 0.5rem; justify-content: end }
+
+@media screen {
+  dialog.slip { width: 48rem; max-width: calc(100vw - 1rem) }
+}

@@ -1,9 +1,11 @@
 // The panel beside the chart, where the selected tow is made up and loaded.
+import icons { Icon }
 import widgets/tabs
 import ./barge_list { BargeList }
 import ./cross_section { CrossSection }
 import ./desk
 import ./fleet { Boat }
+import ./offer_dialog { OfferDialog }
 import ./shifting { Shifting }
 import ./tow { departure_step }
 import ./units { Weekday, at, day, day_and_time, duration, feet, time_of_day, tonnage }
@@ -34,6 +36,7 @@ pub view TowPanel() {
         </hgroup>
         <Departure boat={boat}/>
         <Figures/>
+        <Questions boat={boat}/>
         <CrossSection/>
         <BargeList boat={boat}/>
         <Shifting boat={boat}/>
@@ -84,4 +87,17 @@ view Figures() {
       <dd class.trouble={unloaded > desk.selected.booking.due}>{day_and_time(unloaded)}</dd>
     </div>
   </dl>
+}
+
+view Questions(boat: Boat) {
+  var shows_offers = false
+
+  <div class="questions">
+    <button class="primary" on.click={@shows_offers = true}>
+      <Icon name={icons.weight}/>"Heaviest load"
+    </button>
+  </div>
+  if @shows_offers {
+    <OfferDialog boat={boat} on.close={@shows_offers = false}/>
+  }
 }

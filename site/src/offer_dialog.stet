@@ -1,0 +1,80 @@
+// The answer to "How much can she take?", for this departure and for the others in the week.
+import widgets/dialog
+import ./desk
+import ./fleet { Boat }
+import ./offers { Offer, offers_for }
+import ./passage
+import ./remarks { remarks_on }
+import ./units { day, day_and_time, day_name, feet, tonnage }
+
+pub view OfferDialog(boat: Boat, on.close) {
+  var departure = desk.current.tow(boat).departure
+
+  live choices = offers_for(desk.current, boat)
+  live chosen = @choices.first_where(offer => offer.departure == @departure)
+
+  fn accept(offer: Offer) {
+    desk.change(plan => plan = offer.taken)
+    on.close()
+  }
+
+  <dialog.Dialog aria-label="Heaviest load" class="slip ink-{boat.name}" on.close={on.close()}>
+    <h2>"Heaviest load for {boat.title}"</h2>
+    <Bars boat={boat} choices={@choices} departure={edit @departure}/>
+    if @chosen is some(offer) { <Answer boat={boat} offer={offer}/> }
+    <footer>
+      <button on.click={on.close()}>"Close"</button>
+      if @chosen is some(offer) {
+        <button class="primary" autofocus on.click={accept(offer)}>
+          "Load {tonnage(offer.tons)} for {day_and_time(offer.departure)}"
+        </button>
+      }
+    </footer>
+  </dialog.Dialog>
+}
+
+view Bars(boat: Boat, choices: [Offer], edit departure: Int) {
+  most = max(1, choices.map(offer => offer.tons).max() else 0)
+
+  <div class="bars" role="group" aria-label="Departures">
+    for offer in choices {
+      is_late = offer.unloaded > boat.booking.due
+      <button
+        class="plain"
+        class.late={is_late}
+        aria-label="{day_and_time(offer.departure)}: {tonnage(offer.tons)}{if is_late { ", late" } else { "" }}"
+        aria-pressed={offer.departure == @departure}
+        on.click={@departure = offer.departure}
+      >
+        <span class="bar" style.height="{offer.tons * 100 / most}%"></span>
+        <span class="tons typed">{offer.tons.with_commas()}</span>
+        if offer.departure % day == 0 { <span class="day">{day_name(offer.departure)}</span> }
+      </button>
+    }
+  </div>
+  <p class="hint">
+    "Each bar is a departure with her present barges. Choose one to try it. The striped ones would be late."
+  </p>
+}
+
+view Answer(boat: Boat, offer: Offer) {
+  reason: Text = match offer.limit {
+    :cargo => "There’s no more {boat.booking.cargo()} to load."
+    :hulls => "Every barge is full."
+    :shoal(place) => "One more ton would put her aground at {place.title}."
+  }
+
+  left = remarks_on(offer.taken, passage.voyages(offer.taken))
+
+  <p class="answer typed" role="status">
+    "Leaving {day_and_time(offer.departure)}, she clears the whole trip with "
+    <strong>{tonnage(offer.tons)}</strong>
+    ", trimmed to {feet(offer.taken.tow(boat).draft())}. {reason}"
+  </p>
+  <section class="part">
+    <h3>"The sheet would then have {left.size.with_noun("remark", "remarks")}"</h3>
+    <ol class="typed" tabindex="0" aria-label="Remarks with this load">
+      for i, remark in left key i { <li>{remark.sentence()}</li> }
+    </ol>
+  </section>
+}

@@ -1,0 +1,48 @@
+import test_tabs { css, open_tab }
+import ./helpers { departure_of, select_tow, tally }
+
+with test_tabs
+
+test "the heaviest load clears every shoal, and the rest stays ashore" {
+  tab = open_tab("/")
+  tab.click("Heaviest load")
+  expect tab.texts(css(".answer")) == [
+    "Leaving Thu 22:00, she clears the whole trip with 6,700 t, trimmed to 8.3 ft. "
+      + "One more ton would put her aground at Deacon Flats.",
+  ]
+  expect tab.has_text(css("dialog ol"), "700 t of corn is still at Marlow Landing")
+  tab.click("Load 6,700 t for Thu 22:00")
+  expect tab.texts(css(".sounding")) == ["+0.5 ft", "+0.1 ft", "0.0 ft"]
+  expect tally(tab) == ["39,200 t", "1,200 t", "40,400 t"]
+}
+
+test "taking another departure moves the tow and loads it, in one step" {
+  tab = open_tab("/")
+  tab.click("Heaviest load")
+  tab.click("Wed 18:00: 7,200 t")
+  tab.click("Load 7,200 t for Wed 18:00")
+  expect departure_of(tab, "Egret") == "Wed 18:00" and tab.value("Tons in barge 5") == "1440"
+  tab.click("Undo")
+  expect departure_of(tab, "Egret") == "Thu 22:00" and tab.value("Tons in barge 5") == "1480"
+}
+
+test "asking changes nothing, and marks the departures that would be late" {
+  tab = open_tab("/")
+  tab.click("Heaviest load")
+  expect tab.count(css(".bars button")) == 18 and tab.count(css(".bars .late")) == 10
+  tab.click(css(".bars button:last-child"))
+  tab.click("Close")
+  expect departure_of(tab, "Egret") == "Thu 22:00" and tab.is_disabled("Undo")
+}
+
+test "the answer says when it's the cargo or the hulls that run out" {
+  tab = open_tab("/")
+  select_tow(tab, "Ada Mae")
+  tab.click("Heaviest load")
+  expect tab.has_text(css(".answer"), "7,780 t, trimmed to 9.1 ft. There’s no more wheat to load.")
+  tab.click("Close")
+  tab.click("Add a standard barge")
+  for _ in 0..5 { tab.click("Drop barge 1") }
+  tab.click("Heaviest load")
+  expect tab.has_text(css(".answer"), "1,036 t, trimmed to 9.0 ft. Every barge is full.")
+}
