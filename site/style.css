@@ -102,3 +102,16 @@ dialog.slip { display: grid; grid-template-columns: minmax(0, 1fr); gap: 0.8rem;
 @media screen {
   dialog.slip { width: 48rem; max-width: calc(100vw - 1rem) }
 }
+
+/* Tables are ruled like the rest of the form. */
+.ruled { --row-background: var(--paper); margin: 0; padding: 0; border: 1px solid var(--ink); border-radius: 0; background: none }
+.ruled th, .ruled td { height: auto; padding: 0.25rem 0.55rem }
+.ruled thead th { background: var(--paper-shade); font-size: 0.72rem }
+.ruled tbody { font: 0.78rem / 1.35 var(--typed) }
+
+@media print {
+  :root { --paper: white; --paper-shade: white }
+
+  /* The sheet behind a dialog takes no room, so that no blank pages follow the orders. */
+  .sheet:has(dialog) :not(dialog, dialog *, :has(dialog)) { display: none !important }
+}

@@ -6,6 +6,7 @@ import ./cross_section { CrossSection }
 import ./desk
 import ./fleet { Boat }
 import ./offer_dialog { OfferDialog }
+import ./orders { Orders }
 import ./shifting { Shifting }
 import ./tow { departure_step }
 import ./units { Weekday, at, day, day_and_time, duration, feet, time_of_day, tonnage }
@@ -91,12 +92,15 @@ view Figures() {
 
 view Questions(boat: Boat) {
   var shows_offers = false
+  var shows_orders = false
 
   <div class="questions">
     <button class="primary" on.click={@shows_offers = true}>
       <Icon name={icons.weight}/>"Heaviest load"
     </button>
+    <button on.click={@shows_orders = true}><Icon name={icons.printer}/>"Captain’s orders"</button>
   </div>
+  if @shows_orders { <Orders boat={boat} on.close={@shows_orders = false}/> }
   if @shows_offers {
     <OfferDialog boat={boat} on.close={@shows_offers = false}/>
   }

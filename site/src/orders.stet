@@ -1,0 +1,79 @@
+// The captain's orders. While their dialog is open, it's all that the browser prints.
+import icons { Icon }
+import extra/data_table { column }
+import widgets/dialog
+import ./desk
+import ./fleet { Boat }
+import ./log
+import ./units { day_and_time, feet, tonnage }
+
+pub view Orders(boat: Boat, on.close) {
+  booking = boat.booking
+
+  <dialog.Dialog aria-label="Sailing orders" class="slip" on.close={on.close()}>
+    <header>
+      <h2 tabindex="-1" autofocus>"Sailing orders: M/V {boat.title}"</h2>
+      <span class="line buttons">
+        <button on.click={on.close()}>"Close"</button>
+        <button class="primary" on.click={Window.print()}>
+          <Icon name={icons.printer}/>"Print"
+        </button>
+      </span>
+    </header>
+    <p class="charge typed">
+      "Capt. {boat.captain}: take {tonnage(desk.current.tow(boat).tons())} of {booking.cargo()} "
+      "from {booking.from.title} to {booking.to.title}, due {day_and_time(booking.due)}."
+    </p>
+    <Cautions boat={boat}/>
+    <Stowage boat={boat}/>
+    <Itinerary boat={boat}/>
+    <p class="basis hint">
+      "Worked out for these midnight readings at Harlan, from Monday on: "
+      "{desk.current.forecast.readings.map(stage => feet(stage)).join(", ")}."
+    </p>
+    <div class="signatures hint">
+      <span>"Dispatcher, Sorrel River Towing Co."</span><span>"Master"</span>
+    </div>
+  </dialog.Dialog>
+}
+
+view Cautions(boat: Boat) {
+  own = desk.numbered_remarks.filter(remark => remark.boat == boat)
+
+  if own.is_empty() { return }
+  <div class="cautions trouble">
+    if own.any(remark => remark.trouble is :aground(_, _)) {
+      <strong>"Do not sail on these orders."</strong>
+    }
+    for i, remark in own key i { <p class="typed">{remark.sentence()}</p> }
+  </div>
+}
+
+view Stowage(boat: Boat) {
+  tow = desk.current.tow(boat)
+
+  <dl class="particulars boxes">
+    <div><dt>"Cast off"</dt><dd>{day_and_time(desk.voyages[Int(boat)].casts_off())}</dd></div>
+    <div><dt>"Deepest draft"</dt><dd>{feet(tow.draft())}</dd></div>
+    <div><dt>"Water needed"</dt><dd>{feet(tow.water_needed())}</dd></div>
+    <div><dt>"Pace"</dt><dd>"{tow.sailing().pace} min a mile"</dd></div>
+  </dl>
+  <ol class="stowage typed" aria-label="Stowage">
+    for i, barge in tow.barges key i {
+      <li>"{barge.hull.title} {tonnage(barge.tons)}, {feet(barge.draft())}"</li>
+    }
+  </ol>
+}
+
+view Itinerary(boat: Boat) {
+  live columns = [
+    column("place", "Place", sortable: false),
+    column("mile", "Mile", sortable: false),
+    column("time", "Arrive", sortable: false),
+    column("order", "Orders", sortable: false, cell_class: "wrap"),
+  ]
+  live table =
+    data_table.table(log.entries(desk.current, desk.voyages, boat), entry => entry.place, @columns)
+
+  <data_table.Table table={@table} label="Itinerary" class="ruled"/>
+}
