@@ -2,6 +2,7 @@
 import ./desk
 import ./fleet { Boat }
 import ./grid { DayHeadings, PlaceRows, TimeRules }
+import ./knock_on { FormerLines }
 import ./remark_views { RemarkMarks }
 import ./scale { bottom, minutes_across, right, width }
 import ./shallows { Hatching, Soundings }
@@ -31,6 +32,7 @@ pub view Chart() {
     <Deadlines boat={desk.selected}/>
     // An inner drawing clips the trips that run past the end of the week.
     <svg width={right + 8.0} height={height}>
+      <FormerLines/>
       for boat in Boat.all { <Waits boat={boat} voyage={desk.voyages[Int(boat)]}/> }
       for boat in Boat.all { <MovableTow boat={boat}/> }
       <Soundings/>

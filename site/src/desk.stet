@@ -11,6 +11,7 @@ var sheet = Worksheet(first_draft())
 
 pub live current = @sheet.shown()
 pub live voyages = passage.voyages(@current)
+pub live former_voyages = passage.voyages(@sheet.former())
 pub live numbered_remarks = remarks_on(@current, @voyages)
 pub live can_undo = @sheet.can_undo()
 pub live can_redo = @sheet.can_redo()

@@ -1,5 +1,4 @@
-.remarks { padding-top: 0.5rem; border-top: 1px solid var(--ink) }
-ol { margin: 0.25rem 0 0; padding: 0; list-style: none }
+ol { margin: 0; padding: 0; list-style: none }
 li { margin: 0; border-bottom: 1px solid var(--rule) }
 li.selected { background: var(--paper-shade) }
 

@@ -1,10 +1,11 @@
 // The remarks, as a numbered list and as the same numbers on the chart.
 import ./desk
+import ./knock_on { KnockOn }
 import ./scale { right, x_of, y_of }
 
 pub view RemarkList() {
-  <section class="remarks" aria-label="Remarks">
-    <h2>"Remarks"</h2>
+  <section class="remarks part" aria-label="Remarks">
+    <header><h2>"Remarks"</h2><KnockOn/></header>
     if desk.numbered_remarks.is_empty() {
       <p class="cleared typed">
         <strong>"Cleared to sail"</strong>

@@ -6,15 +6,22 @@ import ./plan { Plan }
 pub type Worksheet {
   pub readonly inked: Plan,
   pub readonly penciled: Plan?,
+  // What was inked before the latest change, undo or redo.
+  replaced: Plan,
   history: undo.History<Plan>,
 }
   claim @history.max_steps > 0
 
 pub fn Worksheet.new(plan: Plan) -> Worksheet {
-  Worksheet { inked: plan, penciled: none, history: undo.History<Plan>.new() }
+  Worksheet { inked: plan, penciled: none, replaced: plan, history: undo.History<Plan>.new() }
 }
 
 pub fn Worksheet.shown(self) -> Plan { @penciled else @inked }
+
+// What to compare the shown plan with, to see what the latest change did.
+pub fn Worksheet.former(self) -> Plan {
+  if @penciled is none { @replaced } else { @inked }
+}
 
 pub fn Worksheet.pencil(edit self, plan: Plan) { @penciled = plan }
 
@@ -23,7 +30,9 @@ pub fn Worksheet.rub_out(edit self) { @penciled = none }
 // Penciling that ends up where it began isn't a step.
 pub fn Worksheet.ink(edit self) {
   plan = @penciled.take() else return
-  if plan != @inked { @history.record(replace(edit @inked, plan)) }
+  if plan == @inked { return }
+  @replaced = replace(edit @inked, plan)
+  @history.record(@replaced)
 }
 
 pub fn Worksheet.can_undo(self) -> Bool { @history.can_undo() }
@@ -32,11 +41,13 @@ pub fn Worksheet.can_redo(self) -> Bool { @history.can_redo() }
 
 pub fn Worksheet.undo(edit self) {
   @rub_out()
+  if @can_undo() { @replaced = @inked }
   @history.undo(edit @inked)
 }
 
 pub fn Worksheet.redo(edit self) {
   @rub_out()
+  if @can_redo() { @replaced = @inked }
   @history.redo(edit @inked)
 }
 

@@ -1,0 +1,23 @@
+import test_tabs { css, open_tab }
+
+with test_tabs
+
+// In two parts, Egret is 2½ hours longer at Lock 2, so Fair Dealer no longer waits 12 minutes for
+// her at Lock 1. Egret waits 18 there instead, takes 2½ more, and finds the berth free.
+test "a change names each tow that it moved, and so does undoing it" {
+  tab = open_tab("/")
+  expect tab.count(css(".former")) == 0 and tab.count(css(".knock-on b")) == 0
+  tab.click("Add a rake barge")
+  expect tab.texts(css(".knock-on b")) == ["Egret finishes 40 min later."]
+  before = tab.attribute(css(".ink-fair_dealer .track"), "points")
+
+  tab.click("Add a rake barge")
+  expect tab.texts(css(".knock-on b"))
+    == ["Egret finishes 2 h 56 min later.", "Fair Dealer finishes 12 min sooner."]
+  expect tab.count(css(".former")) == 2
+  expect tab.attribute(css(".former.ink-fair_dealer"), "points") == before
+
+  tab.click("Undo")
+  expect tab.texts(css(".knock-on b"))
+    == ["Egret finishes 2 h 56 min sooner.", "Fair Dealer finishes 12 min later."]
+}
