@@ -1,4 +1,5 @@
 // The page's state: the plan, and all that's worked out from it.
+import storage
 import ./first_draft { first_draft }
 import ./fleet { Boat }
 import ./heaviest { safe_draft }
@@ -7,12 +8,14 @@ import ./plan { Plan }
 import ./remarks { remarks_on }
 import ./worksheet { Worksheet }
 
-var sheet = Worksheet(first_draft())
+live saved = storage.slot("plan", first_draft(), on.outside_change: follow_other_tab())
+var sheet = Worksheet(@saved.value)
 
 pub live current = @sheet.shown()
 pub live voyages = passage.voyages(@current)
 pub live former_voyages = passage.voyages(@sheet.former())
 pub live numbered_remarks = remarks_on(@current, @voyages)
+pub live is_save_unreadable = @saved.is_unreadable
 pub live can_undo = @sheet.can_undo()
 pub live can_redo = @sheet.can_redo()
 
@@ -40,6 +43,7 @@ pub fn preview(make_change: fn(edit Plan)) {
 pub fn keep() {
   @grab = none
   @sheet.ink()
+  save()
 }
 
 pub fn cancel() {
@@ -56,11 +60,25 @@ pub fn change(make_change: fn(edit Plan)) {
 pub fn undo() {
   if @grab is none { @sheet.undo() }
   cancel()
+  save()
 }
 
 pub fn redo() {
   cancel()
   @sheet.redo()
+  save()
+}
+
+pub fn start_over() { change(plan => plan = first_draft()) }
+
+fn save() {
+  if @sheet.inked != @saved.value { @saved.set(@sheet.inked) }
+}
+
+// The history goes too, or Undo would erase the other tab's work.
+fn follow_other_tab() {
+  @grab = none
+  @sheet = Worksheet(@saved.value)
 }
 
 pub fn take_hold(handle: Handle, press: PointerEvent) {

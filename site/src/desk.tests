@@ -1,4 +1,4 @@
-import test_tabs { BrowserTab, css, open_tab }
+import test_tabs { BrowserTab, css, open_blank_tab, open_tab }
 import ./helpers { departure_of, remarks_shown }
 
 with test_tabs
@@ -56,4 +56,48 @@ test "the arrow keys move a departure, but not to before the boat is ready" {
   expect departure_of(tab, "Ada Mae") == "Mon 16:00"
   for _ in 0..3 { tab.press("shift+left") }
   expect departure_of(tab, "Ada Mae") == "Mon 06:00"
+}
+
+test "a reload keeps what was changed, undone and redone, but not an unfinished drag" {
+  tab = open_tab("/")
+  for _ in 0..3 { tab.press_in("Departure of Egret", "left") }
+  tab.click("Undo")
+  if each(false, true) {
+    tab.click("Undo")
+    tab.click("Redo")
+  }
+
+  drag_ada(tab)
+  tab.reload()
+  expect departure_of(tab, "Egret") == "Thu 21:00"
+  expect departure_of(tab, "Ada Mae") == "Mon 10:00"
+}
+
+test "two tabs share one plan, and neither can undo the other's work" {
+  (first, second) = (open_tab("/"), open_tab("/"))
+  first.press_in("Departure of Egret", "left")
+  second.press_in("Departure of Dutchman", "left")
+  for tab in [first, second] {
+    expect departure_of(tab, "Egret") == "Thu 21:30"
+    expect departure_of(tab, "Dutchman") == "Wed 17:30"
+  }
+
+  expect first.is_disabled("Undo") and second.is_enabled("Undo")
+}
+
+test "a saved plan that can't be read gives a fresh sheet, and says so" {
+  tab = open_blank_tab()
+  tab.store(:local, "plan", `{"tows": []}`)
+  tab.visit("/")
+  expect tab.is_visible("The saved plan couldn’t be read, so this is a fresh sheet.")
+  expect remarks_shown(tab).size == 6
+}
+
+test "starting over can be undone" {
+  tab = open_tab("/")
+  tab.press_in("Departure of Egret", "left")
+  tab.click("Start over")
+  expect departure_of(tab, "Egret") == "Thu 22:00"
+  tab.click("Undo")
+  expect departure_of(tab, "Egret") == "Thu 21:30"
 }

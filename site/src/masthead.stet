@@ -18,8 +18,14 @@ pub view Masthead() {
       <button class="ghost" disabled={not desk.can_redo} on.click={desk.redo()}>
         <Icon name={icons.redo_2}/>"Redo"
       </button>
+      <button class="ghost" on.click={desk.start_over()}>
+        <Icon name={icons.eraser}/>"Start over"
+      </button>
     </div>
   </header>
+  if desk.is_save_unreadable {
+    <p class="alert warning">"The saved plan couldn’t be read, so this is a fresh sheet."</p>
+  }
 }
 
 view Tally() {
