@@ -19,6 +19,7 @@
 
   --background: var(--paper);
   --foreground: var(--ink);
+  --primary-text: #24435f;
   --secondary: #e9e0c4;
   --radius: 2px;
   --spacing: 3.5px;

@@ -3,6 +3,7 @@ import ./chart { Chart, Legend }
 import ./commands
 import ./gauge { Gauge, Outlooks }
 import ./masthead { Masthead }
+import ./reference { Reference }
 import ./remark_views { RemarkList }
 import ./tow_panel { TowPanel }
 
@@ -25,6 +26,7 @@ view Page() {
       </div>
       <TowPanel/>
     </div>
+    <Reference/>
     <toasts.ToastList/>
   </main>
 }

@@ -1,0 +1,120 @@
+// The foot of the form: the bookings, the loading table and the rules of the river.
+import fields
+import extra/data_table { column }
+import widgets/shortcuts
+import ./barges { Hull, light_draft, squat }
+import ./commands
+import ./desk
+import ./fleet { Booking, list_of_boats }
+import ./river { shoals }
+import ./units { day_and_time, duration, feet, tonnage }
+import ./voyage { berth_minutes_per_barge, pace, tons_per_class }
+
+data BookingRow {
+  cargo: Text,
+  route: Text,
+  boats: Text,
+  loaded: Int,
+  ashore: Int,
+  booked: Int,
+  due: Int,
+  unloaded: Int,
+}
+
+BookingRow is fields.Fields
+
+data DraftRow { draft: Int }
+DraftRow is fields.Fields
+
+pub view Reference() {
+  <div class="reference">
+    <section class="part bookings"><h2>"Bookings"</h2><Bookings/></section>
+    <section class="part loading"><h2>"Loading table"</h2><LoadingTable/></section>
+    <section class="part"><h2>"Standing rules"</h2><StandingRules/></section>
+    <section class="part keys">
+      <h2>"Keys"</h2>
+      <shortcuts.Sheet commands={commands.all}/>
+      <p>"On a tow’s line, ← and → move its departure half an hour, or six hours with Shift."</p>
+    </section>
+  </div>
+}
+
+fn booking_row(booking: Booking) -> BookingRow {
+  ends = booking.boats().map(boat => desk.voyages[Int(boat)].unloaded())
+  BookingRow {
+    cargo: booking.title,
+    route: "{booking.from.title} to {booking.to.title}",
+    boats: list_of_boats(booking.boats()),
+    loaded: desk.current.loaded(booking),
+    ashore: desk.current.ashore(booking),
+    booked: booking.tons,
+    due: booking.due,
+    unloaded: ends.max() else panic("every booking has a boat"),
+  }
+}
+
+view Bookings() {
+  live columns = [
+    column("cargo", "Cargo"),
+    column("route", "Route"),
+    column("boats", "Tows"),
+    column("loaded", "Loaded"),
+    column("ashore", "Ashore"),
+    column("booked", "Booked"),
+    column("due", "Due"),
+    column("unloaded", "Unloaded"),
+  ]
+  live table =
+    data_table.table(Booking.all.map(booking => booking_row(booking)), row => row.cargo, @columns)
+
+  <data_table.Table table={@table} label="Bookings" class="ruled">
+    view cell(row, field) {
+      match field {
+        "loaded" => "{tonnage(row.loaded)}"
+        "ashore" => <span class.trouble={row.ashore > 0}>{tonnage(row.ashore)}</span>
+        "booked" => "{tonnage(row.booked)}"
+        "due" => "{day_and_time(row.due)}"
+        "unloaded" => <span class.trouble={row.unloaded > row.due}>
+          {day_and_time(row.unloaded)}
+        </span>
+        else => "{@table.cell_text(row, field)}"
+      }
+    }
+  </data_table.Table>
+}
+
+view LoadingTable() {
+  live columns = [column("draft", "Draft", sortable: false)]
+    + Hull.all.map(hull => column(hull.name, hull.title, numeric: true, has_data: false))
+  live rows = [light_draft, 60, 70, 80, 90, 100, 110, 120].map(draft => DraftRow { draft })
+  live table = data_table.table(@rows, row => feet(row.draft), @columns)
+
+  <data_table.Table table={@table} label="Loading table" cards={false} class="ruled">
+    view cell(row, field) {
+      match Hull.from_name(field) {
+        none => "{feet(row.draft)}"
+        some(hull) if row.draft > hull.full_draft => "–"
+        some(hull) => "{tonnage(hull.tons_at(row.draft))}"
+      }
+    }
+  </data_table.Table>
+}
+
+view StandingRules() {
+  <ul>
+    <li>
+      "A tow needs the draft of its deepest barge and {feet(squat)} more, at the minute that it reaches each shoal."
+    </li>
+    <li>
+      "A shoal has the gauge’s reading from some hours before, and so much more: "
+      "{shoals().map(shoal => "{shoal.title} {duration(shoal.lag)} and {feet(shoal.at_zero)}").join(", ")}."
+    </li>
+    <li>
+      "A mile takes {pace(false, 0)} minutes down or {pace(true, 0)} up, and a minute more for each full {tonnage(tons_per_class)} aboard."
+    </li>
+    <li>
+      "Each lock and berth takes one tow at a time, in the order that they come. A barge takes {berth_minutes_per_barge} minutes to load or unload."
+    </li>
+    <li>"A tow that would ground is drawn on as if it hadn’t, so that all its troubles show."</li>
+  </ul>
+}
