@@ -50,6 +50,8 @@ pub view Legend() {
   </ul>
 }
 
+// A finger on a line drags it, and anywhere else scrolls. CSS can't say that for a part of a
+// drawing, so the touch itself is prevented.
 view MovableTow(boat: Boat) {
   departure = desk.current.tow(boat).departure
 
@@ -70,6 +72,7 @@ view MovableTow(boat: Boat) {
       desk.take_hold(:departure(boat), event)
     }
     on.pointermove={}
+    on.touchstart.prevent={}
     on.keydown={nudge(boat, event)}
   />
 }

@@ -3,7 +3,7 @@ polygon { fill: var(--water) }
 polyline { fill: none; stroke: var(--deep-water); stroke-width: 2 }
 
 /* The unseen rim makes a reading easy to catch. */
-circle { fill: var(--deep-water); stroke: transparent; stroke-width: 16; cursor: ns-resize; touch-action: none }
+circle { fill: var(--deep-water); stroke: transparent; stroke-width: 16; cursor: ns-resize }
 circle:hover { stroke: #2b6c8830 }
 
 .heading { font: 700 11px var(--font-heading); letter-spacing: 0.12em }

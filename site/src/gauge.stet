@@ -61,6 +61,7 @@ view Hydrograph() {
         r="5"
         on.pointerdown={desk.take_hold(:reading(midnight), event)}
         on.pointermove={}
+        on.touchstart.prevent={}
       />
     }
   </svg>

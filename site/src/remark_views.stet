@@ -1,7 +1,13 @@
 // The remarks, as a numbered list and as the same numbers on the chart.
 import ./desk
 import ./knock_on { KnockOn }
+import ./remarks { Remark }
 import ./scale { right, x_of, y_of }
+import ./units { week }
+
+const mark_width = 15.0
+
+data Spot { x: F64, y: F64 }
 
 pub view RemarkList() {
   <section class="remarks part" aria-label="Remarks">
@@ -28,22 +34,41 @@ pub view RemarkList() {
   </section>
 }
 
-// Each number stands on the side of its tow's line that has no labels. One that falls after the
-// end of the week goes in the margin.
 pub view RemarkMarks() {
-  for i, remark in desk.numbered_remarks key i {
-    ahead = if remark.boat.booking.is_upbound() { -1.0 } else { 1.0 }
-    (across, along) = match remark.trouble {
-      :aground(_, _) => (-15.0, 4.0)
-      :berth_busy(_, _) => (-10.0, 14.0)
-      :left_ashore(_) => (-6.0, 17.0)
-      :late => (11.0, 8.0)
-    }
-    x = min(x_of(remark.time) + across, right + 9.0)
-    y = y_of(remark.place) + along * if remark.trouble == :late { 1.0 } else { ahead }
+  for i, spot in spots(desk.numbered_remarks) key i {
     <g class="mark">
-      <circle cx={x.to_fixed(1)} cy={y.to_fixed(1)} r="7.5"/>
-      <text x={x} y={y + 3.5}>"{i + 1}"</text>
+      <circle cx={spot.x.to_fixed(1)} cy={spot.y.to_fixed(1)} r={mark_width / 2.0}/>
+      <text x={spot.x} y={spot.y + 3.5}>"{i + 1}"</text>
     </g>
   }
+}
+
+// A number that would cover an earlier one moves aside.
+fn spots(all: [Remark]) -> List<Spot> {
+  var taken = List<Spot>()
+  for remark in all {
+    var spot = natural_spot(remark)
+    while taken.any(other => max((other.x - spot.x).abs(), (other.y - spot.y).abs()) < mark_width) {
+      spot.x -= 2.0
+    }
+
+    taken.push(spot)
+  }
+
+  taken
+}
+
+// A number stands on the side of its tow's line that has no labels. One that falls after the end of
+// the week goes in the margin.
+fn natural_spot(remark: Remark) -> Spot {
+  ahead = if remark.boat.booking.is_upbound() { -1.0 } else { 1.0 }
+  (across, down) = match remark.trouble {
+    :aground(_, _) => (-15.0, 4.0 * ahead)
+    :berth_busy(_, _) => (-10.0, 14.0 * ahead)
+    :left_ashore(_) => (-6.0, 17.0 * ahead)
+    :late => (9.0, 10.0)
+  }
+
+  x = if remark.time > week { right + 9.0 } else { x_of(remark.time) + across }
+  Spot { x, y: y_of(remark.place) + down }
 }

@@ -19,3 +19,8 @@ test "choosing a remark selects its tow" {
   tab.click(css(".remarks li:nth-child(4) button"))
   expect tab.texts(css(".tow.selected")) == ["Dutchman"]
 }
+
+test "two numbers for the same place and time stand side by side" {
+  late = Remark { boat: :egret, place: :port_ansel, time: 2 * week, trouble: :late }
+  expect spots([late, late]).map(spot => spot.x) == [991.0, 975.0]
+}

@@ -13,5 +13,5 @@ polyline { fill: none; stroke: var(--tow); stroke-width: 1.5; stroke-linejoin: r
 .deadlines path { fill: none; stroke: var(--tow); stroke-width: 1.5 }
 .deadlines text { fill: var(--tow); font: italic 11px var(--font-heading) }
 
-.tow { cursor: ew-resize; outline: none; touch-action: none }
+.tow { cursor: ew-resize; outline: none }
 .tow:focus-visible .reach { opacity: 0.25 }

@@ -1,0 +1,51 @@
+import test_tabs { css, open_blank_tab, open_tab }
+import ./helpers { departure_of, remarks_shown, select_tow, tally }
+
+with test_tabs
+
+test "the week can be cleared without touching the forecast" {
+  tab = open_tab("/")
+  tab.click("Add a rake barge")
+  tab.click("Heaviest load")
+  tab.click("Thu 12:00: 7,400 t")
+  tab.click("Load 7,400 t for Thu 12:00")
+
+  select_tow(tab, "Ada Mae")
+  tab.click("Heaviest load")
+  tab.click("Load 7,780 t for Mon 10:00")
+  expect not tab.is_visible("Cleared to sail")
+
+  select_tow(tab, "Dutchman")
+  tab.type("Time of departure", "06:00")
+  expect remarks_shown(tab) == [] and tab.is_visible("Cleared to sail")
+  expect tally(tab) == ["40,400 t", "0 t", "40,400 t"]
+}
+
+test "a trip that runs past the end of the sheet is still judged" {
+  tab = open_tab("/")
+  tab.type("Day of departure", "Sunday")
+  expect remarks_shown(tab)
+    .has("Egret reaches Deacon Flats next Tue 08:38, needs 9.5 ft and finds 7.2 ft.")
+  expect tab.count(css(`.mark circle[cx="991.0"]`)) == 4
+}
+
+test "the sheet fits a phone, where a finger drags a tow, unless the touch is interrupted" {
+  tab = open_blank_tab()
+  tab.add_touch_screen()
+  tab.resize(390, 800)
+  tab.visit("/")
+  expect not tab.overflows_horizontally(css("html"))
+
+  tab.finger_down(css("#chart"), 192.0, 56.0)
+  tab.finger_move(css("#chart"), 222.0, 40.0)
+  tab.finger_move(css("#chart"), 252.0, 56.0)
+  expect departure_of(tab, "Ada Mae") == "Mon 22:00"
+  is_interrupted = each(false, true)
+  if is_interrupted { tab.cancel_touch() } else { tab.finger_up() }
+  expect departure_of(tab, "Ada Mae") == if is_interrupted { "Mon 10:00" } else { "Mon 22:00" }
+}
+
+test "random use never breaks the page" {
+  set_time_limit(120s)
+  open_tab("/").run_random_steps(60)
+}
