@@ -76,3 +76,14 @@ test "a dropped barge's cargo goes back ashore" {
   expect tally(tab) == ["33,980 t", "6,420 t", "40,400 t"]
   expect tab.is_disabled("Drop barge 1")
 }
+
+test "Undo while a slider is held takes back only the slider" {
+  tab = open_tab("/")
+  tab.click("Add a rake barge")
+  tab.point_at("Load barge 1", 20.0, 8.0)
+  tab.pointer_down()
+  expect tab.value("Tons in barge 1") != "1480"
+  tab.press("ctrl+z")
+  tab.pointer_up()
+  expect tab.value("Tons in barge 1") == "1480" and tab.count(css(".draft")) == 6
+}

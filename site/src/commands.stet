@@ -7,7 +7,7 @@ pub type Action = undo | redo | cancel
 pub const all = [
   Command { id: Action.undo, label: "Undo", keys: "mod+z" },
   Command { id: Action.redo, label: "Redo", keys: "mod+shift+z" },
-  Command { id: Action.cancel, label: "Let go of a drag, and change nothing", keys: "escape" },
+  Command { id: Action.cancel, label: "Cancel a drag on the chart or the gauge", keys: "escape" },
 ]
 
 var listener = shortcuts.Listener()

@@ -58,7 +58,7 @@ pub fn change(make_change: fn(edit Plan)) {
 
 // In the middle of a drag, it's the drag that's taken back.
 pub fn undo() {
-  if @grab is none { @sheet.undo() }
+  if @grab is none and @sheet.shown() == @sheet.inked { @sheet.undo() }
   cancel()
   save()
 }
