@@ -73,12 +73,34 @@ svg .haloed {
 .boxes { display: flex; gap: 0; margin: 0; border: 1px solid var(--ink) }
 .boxes > div { flex: auto; padding: 0.15rem 0.5rem }
 .boxes > div + div { border-inline-start: 1px solid var(--ink) }
-.boxes dt { color: var(--faint-ink); font-size: 0.62rem; letter-spacing: 0.06em; text-transform: uppercase }
+
+.boxes dt {
+  color: var(--faint-ink);
+  font-size: 0.62rem;
+  letter-spacing: 0.06em;
+  text-transform: uppercase;
+}
+
 .boxes dd { margin: 0; font: 700 0.88rem var(--typed) }
 
 /* A ruled-off part of the form, and a sentence with blanks to fill in. */
-.part { display: grid; grid-template-columns: minmax(0, 1fr); gap: 0.4rem; padding-top: 0.5rem; border-top: 1px solid var(--ink); outline: none }
-.part > header { display: flex; flex-wrap: wrap; gap: 0 1rem; align-items: baseline; justify-content: space-between }
+.part {
+  display: grid;
+  grid-template-columns: minmax(0, 1fr);
+  gap: 0.4rem;
+  padding-top: 0.5rem;
+  border-top: 1px solid var(--ink);
+  outline: none;
+}
+
+.part > header {
+  display: flex;
+  flex-wrap: wrap;
+  gap: 0 1rem;
+  align-items: baseline;
+  justify-content: space-between;
+}
+
 .line { display: flex; flex-wrap: wrap; gap: 0.35rem; align-items: center; font-size: 0.82rem }
 
 select, input:not([type="range"]) {
@@ -94,8 +116,16 @@ select, input:not([type="range"]) {
 input:not([type="range"]) { padding-inline-end: 0.35rem }
 button[aria-pressed="true"] { background: var(--ink); color: var(--paper) }
 
+.toasts { --toasts-inset: auto auto 1rem 1rem }
+
 /* A dialog is a slip of the same paper. */
-dialog.slip { display: grid; grid-template-columns: minmax(0, 1fr); gap: 0.8rem; background: var(--paper) }
+dialog.slip {
+  display: grid;
+  grid-template-columns: minmax(0, 1fr);
+  gap: 0.8rem;
+  background: var(--paper);
+}
+
 .slip > * { margin: 0 }
 .slip h2 { font-size: 1.15rem }
 .slip > footer { display: flex; flex-wrap: wrap; gap: 0.5rem; justify-content: end }
@@ -105,7 +135,15 @@ dialog.slip { display: grid; grid-template-columns: minmax(0, 1fr); gap: 0.8rem;
 }
 
 /* Tables are ruled like the rest of the form. */
-.ruled { --row-background: var(--paper); margin: 0; padding: 0; border: 1px solid var(--ink); border-radius: 0; background: none }
+.ruled {
+  --row-background: var(--paper);
+  margin: 0;
+  padding: 0;
+  border: 1px solid var(--ink);
+  border-radius: 0;
+  background: none;
+}
+
 .ruled th, .ruled td { height: auto; padding: 0.25rem 0.55rem }
 .ruled thead th { background: var(--paper-shade); font-size: 0.72rem }
 .ruled tbody { font: 0.78rem / 1.35 var(--typed) }

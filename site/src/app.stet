@@ -22,9 +22,9 @@ view Page() {
           <Legend/>
           <Outlooks/>
         </div>
-        <RemarkList/>
       </div>
-      <TowPanel/>
+      <div class="beside"><TowPanel/></div>
+      <RemarkList/>
     </div>
     <Reference/>
     <toasts.ToastList/>

@@ -10,7 +10,7 @@ li {
   white-space: nowrap;
 }
 
-li input { width: 100%; min-width: 0; text-align: end; --primary: var(--tow) }
+li input { width: 100%; min-width: 0; text-align: end }
 .draft { text-align: end }
 .draft.trouble { font-weight: 700 }
 .pile { font-size: 0.8rem }

@@ -3,6 +3,11 @@
 ul { display: flex; flex-wrap: wrap; gap: 0.2rem 0.8rem; padding: 0; list-style: none }
 li { display: flex; gap: 0.3rem; align-items: center; margin: 0 }
 .swatch { width: 0.9rem; height: 0.7rem; border: 1px solid }
-.hatched { color: var(--red-pencil); background: repeating-linear-gradient(-45deg, currentColor 0 1px, transparent 1px 4px) }
+
+.hatched {
+  color: var(--red-pencil);
+  background: repeating-linear-gradient(-45deg, currentColor 0 1px, transparent 1px 4px);
+}
+
 .stopped { height: 0.35rem; background: currentColor }
 .waiting { background: var(--highlighter) }

@@ -6,6 +6,12 @@ line { stroke: var(--red-pencil); stroke-dasharray: 4 3 }
 
 .heap { fill: #dcae45; stroke: var(--ink); stroke-width: 0.6 }
 .heap.road_gravel, .heap.pea_gravel { fill: #a5a39b }
-.barge rect { fill: color-mix(in srgb, var(--tow) 14%, var(--paper)); stroke: var(--tow); stroke-width: 1.2 }
+
+.barge rect {
+  fill: color-mix(in srgb, var(--tow) 14%, var(--paper));
+  stroke: var(--tow);
+  stroke-width: 1.2;
+}
+
 .barge text { font: 700 12px var(--typed); text-anchor: middle }
 .aground rect { fill: #f3d3c8; fill-opacity: 0.85; stroke: var(--red-pencil) }

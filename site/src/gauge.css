@@ -11,4 +11,13 @@ circle:hover { stroke: #2b6c8830 }
 .level { fill: var(--faint-ink); font: 10px var(--typed); text-anchor: end }
 
 .readings { position: relative; height: 1.6rem }
-.readings input { position: absolute; top: 0; width: 3.6%; height: 1.4rem; padding: 0; text-align: center; translate: -50% }
+
+.readings input {
+  position: absolute;
+  top: 0;
+  width: 3.6%;
+  height: 1.4rem;
+  padding: 0;
+  text-align: center;
+  translate: -50%;
+}

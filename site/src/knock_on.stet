@@ -18,7 +18,11 @@ pub view KnockOn() {
   moved = Boat.all.filter(boat => delay(boat) != 0)
 
   <p class="knock-on hint" role="status">
-    if not moved.is_empty() { "With that change: " }
+    if not moved.is_empty() {
+      "With that change: "
+    } else if not desk.numbered_remarks.is_empty() {
+      "The river is dropping. Move departures, barges and cargo until no remark is left."
+    }
     for boat in moved {
       <b class="ink-{boat.name}">
         "{boat.title} finishes {duration(delay(boat).abs())} {if delay(boat) > 0 { "later" } else { "sooner" }}. "

@@ -8,6 +8,14 @@ header {
 }
 
 hgroup { margin-inline-end: auto }
-hgroup p { margin: 0; color: var(--faint-ink); font-size: 0.66rem; letter-spacing: 0.14em; text-transform: uppercase }
+
+hgroup p {
+  margin: 0;
+  color: var(--faint-ink);
+  font-size: 0.66rem;
+  letter-spacing: 0.14em;
+  text-transform: uppercase;
+}
+
 h1 { margin: 0; font-size: 1.75rem; letter-spacing: 0; line-height: 1.1 }
 .tools { display: flex; flex-wrap: wrap }

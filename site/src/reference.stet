@@ -67,7 +67,7 @@ view Bookings() {
   live table =
     data_table.table(Booking.all.map(booking => booking_row(booking)), row => row.cargo, @columns)
 
-  <data_table.Table table={@table} label="Bookings" class="ruled">
+  <data_table.Table table={@table} label="Bookings" cards={false} class="ruled">
     view cell(row, field) {
       match field {
         "loaded" => "{tonnage(row.loaded)}"
@@ -106,8 +106,12 @@ view StandingRules() {
       "A tow needs the draft of its deepest barge and {feet(squat)} more, at the minute that it reaches each shoal."
     </li>
     <li>
-      "A shoal has the gauge’s reading from some hours before, and so much more: "
-      "{shoals().map(shoal => "{shoal.title} {duration(shoal.lag)} and {feet(shoal.at_zero)}").join(", ")}."
+      "The water over a shoal is an earlier reading of the gauge, plus its own depth."
+      for shoal in shoals() {
+        <div>
+          <i>"{shoal.title}: "</i>"{duration(shoal.lag)} earlier, plus {feet(shoal.at_zero)}"
+        </div>
+      }
     </li>
     <li>
       "A mile takes {pace(false, 0)} minutes down or {pace(true, 0)} up, and a minute more for each full {tonnage(tons_per_class)} aboard."

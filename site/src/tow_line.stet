@@ -68,7 +68,14 @@ pub view Deadlines(boat: Boat) {
 
   <g class="deadlines ink-{boat.name}">
     <path class="ready" d="M{ready_x} {ready_y} m4 -11 h-4 v22 h4"/>
-    <text class="haloed" x={ready_x - 4.0} y={ready_y - 7.0} text-anchor="end">"ready"</text>
+    <text
+      class="haloed"
+      x={ready_x - 4.0}
+      y={ready_y + if boat.booking.is_upbound() { -7.0 } else { 14.0 }}
+      text-anchor="end"
+    >
+      "ready"
+    </text>
     <path class="due" d="M{due_x} {due_y} m-4 -11 h4 v22 h-4"/>
     <text class="haloed" x={due_x + 4.0} y={due_y - 7.0}>"due"</text>
   </g>

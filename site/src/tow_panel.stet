@@ -29,18 +29,22 @@ pub view TowPanel() {
     </tabs.Tabs>
     <tabs.Panel id="tows">
       <div class="parts" key={boat}>
-        <hgroup>
-          <h2>"M/V {boat.title}"</h2>
-          <p>
-            "{booking.title}, {booking.from.title} to {booking.to.title}, due {day_and_time(booking.due)}"
-          </p>
-        </hgroup>
-        <Departure boat={boat}/>
-        <Figures/>
-        <Questions boat={boat}/>
-        <CrossSection/>
-        <BargeList boat={boat}/>
-        <Shifting boat={boat}/>
+        <div class="half">
+          <hgroup>
+            <h2>"M/V {boat.title}"</h2>
+            <p>
+              "{booking.title}, {booking.from.title} to {booking.to.title}, due {day_and_time(booking.due)}"
+            </p>
+          </hgroup>
+          <Departure boat={boat}/>
+          <Figures/>
+          <Questions boat={boat}/>
+          <CrossSection/>
+        </div>
+        <div class="half">
+          <BargeList boat={boat}/>
+          <Shifting boat={boat}/>
+        </div>
       </div>
     </tabs.Panel>
   </aside>
