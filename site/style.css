@@ -19,8 +19,8 @@
 
   --background: var(--paper);
   --foreground: var(--ink);
-  --primary-text: #24435f;
-  --secondary: #e9e0c4;
+  --primary-text: light-dark(#24435f, #9cc3e8);
+  --secondary: light-dark(#ece4ca, #2a2722);
   --radius: 2px;
   --spacing: 3.5px;
   --font-size: 14px;
@@ -146,6 +146,7 @@ dialog.slip {
 
 .ruled th, .ruled td { height: auto; padding: 0.25rem 0.55rem }
 .ruled thead th { background: var(--paper-shade); font-size: 0.72rem }
+.ruled td.wrap { grid-column: 1 / -1 }
 .ruled tbody { font: 0.78rem / 1.35 var(--typed) }
 
 @media print {

@@ -43,6 +43,7 @@ pub view Chart() {
 
 pub view Legend() {
   <ul class="hint">
+    <li class="narrow-only">"Swipe sideways for the rest of the week."</li>
     <li>"Drag a tow’s line, or a gauge reading."</li>
     <li><span class="swatch hatched"></span>"too shallow for {desk.selected.title}"</li>
     <li><span class="swatch stopped"></span>"in lock or berth"</li>
