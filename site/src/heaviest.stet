@@ -5,8 +5,9 @@
 // weight class have the same timetable, so it's enough to try each class once, heaviest first.
 import ./barges { greatest_draft, light_draft, room_at, squat }
 import ./fleet { Boat }
-import ./passage { sailings, shallowest, water_found }
+import ./passage { groundings, sailings, shallowest, water_found }
 import ./plan { Plan }
+import ./tow { Tow }
 import ./traffic { timetable }
 import ./voyage { Voyage, tons_per_class }
 import ./water { Forecast }
@@ -59,4 +60,10 @@ pub fn safe_draft(voyage: Voyage, forecast: Forecast) -> Int {
 
   call = shallowest(voyage, forecast) else return greatest_draft
   water_found(forecast, call) - squat
+}
+
+// The search and the remarks never disagree about whether a tow gets through.
+pub proof fn safe_means_no_grounding(tow: Tow, voyage: Voyage, forecast: Forecast) {
+  claim groundings(tow, voyage, forecast).is_empty()
+    == (tow.draft() <= safe_draft(voyage, forecast))
 }

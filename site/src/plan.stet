@@ -96,6 +96,10 @@ pub fn Plan.holds(self, booking: Booking) -> List<Hold> {
 
 // Brings a barge as near to `tons` as its hull and the pile on the bank allow.
 pub fn Plan.load(edit self, hold: Hold, tons: Int) {
+  // Loading one tow never takes cargo off another, and never puts on more than was asked for.
+  claim every other in Boat.all { other == hold.boat or @tow(other) == old @tow(other) }
+  claim @barge(hold).tons <= max(tons, 0)
+
   var barges = copy @tow(hold.boat).barges
   edit barge = barges[hold.position]
   barge.tons = tons.clamp(0, min(barge.hull.capacity(), barge.tons + @ashore(hold.boat.booking)))

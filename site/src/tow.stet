@@ -42,3 +42,9 @@ pub fn Tow.sailing_in(self, weight_class: Int) -> Sailing {
     pace: pace(booking.is_upbound(), weight_class),
   }
 }
+
+// However its cargo is spread, a tow never carries more than the tables give for its draft.
+pub proof fn no_stowage_beats_the_tables(tow: Tow, limit: Int) {
+  require tow.draft() <= limit
+  claim tow.tons() <= tow.barges.sum(barge => barge.hull.tons_at(limit))
+}
