@@ -21,6 +21,7 @@
   --foreground: var(--ink);
   --primary-text: light-dark(#24435f, #9cc3e8);
   --secondary: light-dark(#ece4ca, #2a2722);
+  --input: #7a776c;
   --radius: 2px;
   --spacing: 3.5px;
   --font-size: 14px;

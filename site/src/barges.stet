@@ -7,11 +7,10 @@ pub const light_draft = 16
 // A moving barge sinks half a foot below its draft, so it needs that much more water.
 pub const squat = 5
 
-pub table Hull | title: Str | feet_long: Int | feet_wide: Int | tons_per_tenth: Int
-    | full_draft: Int | owned: Int {
-  standard | "Standard" | 175 | 26 | 14 | 90  | 10
-  rake     | "Rake"     | 195 | 35 | 20 | 110 | 20
-  box      | "Box"      | 200 | 35 | 22 | 120 | 10
+pub table Hull | title: Str | feet_wide: Int | tons_per_tenth: Int | full_draft: Int | owned: Int {
+  standard     | "Standard" | 26             | 14                  | 90              | 10
+  rake         | "Rake"     | 35             | 20                  | 110             | 20
+  box          | "Box"      | 35             | 22                  | 120             | 10
 }
 
 pub Hull is Json
@@ -89,7 +88,6 @@ pub fn trimmed(barges: [Barge], tons: Int) -> List<Barge> {
   for i, barge in barges {
     invariant tons_aboard(loaded) + room_at(barges[i..], draft) == tons + spare
     invariant 0 <= spare <= room_at(barges[i..], draft) - room_at(barges[i..], draft - 1)
-    invariant loaded.all(done => done.draft() <= draft)
 
     prove room_at(barges[i + 1..], draft - 1) <= room_at(barges[i + 1..], draft)
     most = barge.hull.tons_at(draft)

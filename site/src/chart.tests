@@ -2,8 +2,7 @@ import test_tabs { css, open_tab }
 
 with test_tabs
 
-// Midnight on Monday is at x = 142, an hour is 5 wide, mile 240 is at y = 56, and a mile is 1.6
-// high.
+// Monday 00:00 is at x = 142, an hour is 5 wide, mile 240 is at y = 56, and a mile is 1.6 high.
 test "a tow's line has a corner at each place, and is level at each stop" {
   tab = open_tab("/")
   expect tab.count(css(".track")) == 6

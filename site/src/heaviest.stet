@@ -25,6 +25,7 @@ pub fn heaviest_load(plan: Plan, boat: Boat) -> Int? {
 
   available = plan.available(boat)
   for weight_class in reverse 0..=available / tons_per_class {
+    // No heavier class has a load that clears, so the first one found is the answer.
     invariant every tons in (weight_class + 1) * tons_per_class..=available {
       not can_clear(plan, boat, tons)
     }

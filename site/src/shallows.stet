@@ -1,5 +1,4 @@
-// What the chart adds for the selected tow: when each shoal is closed to it, and what it finds
-// there.
+// When each shoal is closed to the selected tow, and what water it finds there.
 import ./desk
 import ./passage { water_found }
 import ./river { Place, shoals }
