@@ -63,7 +63,8 @@ view BargeRow(hold: Hold, barge: Barge) {
       on.input={desk.preview(plan => plan.load(hold, value))}
       on.change={desk.keep()}
       on.pointerup={desk.keep()}
-      on.blur={desk.keep()}
+      on.pointercancel={desk.keep()}
+      on.keyup={desk.keep()}
     />
     <input
       inputmode="numeric"

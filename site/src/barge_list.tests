@@ -1,5 +1,5 @@
 import test_tabs { css, open_tab }
-import ./helpers { enter, select_tow, tally }
+import ./helpers { departure_of, enter, select_tow, tally }
 
 with test_tabs
 
@@ -86,4 +86,16 @@ test "Undo while a slider is held takes back only the slider" {
   tab.press("ctrl+z")
   tab.pointer_up()
   expect tab.value("Tons in barge 1") == "1480" and tab.count(css(".draft")) == 6
+}
+
+test "a slider's keys are kept too, and leaving it doesn't spoil a drag on the chart" {
+  tab = open_tab("/")
+  select_tow(tab, "Ada Mae")
+  tab.press_in("Load barge 1", "end")
+  expect tab.value("Tons in barge 1") == "2040" and tab.is_enabled("Undo")
+  tab.point_at(css("#chart"), 192.0, 56.0)
+  tab.pointer_down()
+  tab.point_at(css("#chart"), 222.0, 56.0)
+  tab.pointer_up()
+  expect departure_of(tab, "Ada Mae") == "Mon 16:00"
 }
