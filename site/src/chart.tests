@@ -34,6 +34,7 @@ test "selecting a tow hatches the times when each shoal is too shallow for it" {
   expect tab.texts(css(".closures text"))
     == ["closes Fri 14:01", "closes Thu 16:01", "closes Thu 10:35", "closes Fri 10:01"]
   expect tab.attribute(css(".crow_crossing rect"), "x") == "582.1"
+  expect tab.attribute(css(".crow_crossing rect"), "y") == "189"
   expect tab.attribute(css(".crow_crossing rect"), "width") == "399.9"
   expect tab.texts(css(".sounding")) == ["−0.2 ft", "−0.7 ft", "−0.8 ft"]
   expect tab.count(css(".sounding.lacking")) == 3
@@ -48,4 +49,10 @@ test "brackets mark when the selected tow is ready and when it's due" {
   tab = open_tab("/")
   expect tab.attribute(css("path.ready"), "d")?.starts_with("M472") == true
   expect tab.attribute(css("path.due"), "d")?.starts_with("M862") == true
+}
+
+test "the days and the places are labeled where they fall" {
+  tab = open_tab("/")
+  expect tab.attribute(css("#chart .day", text: "Tuesday"), "x") == "322"
+  expect tab.texts(css(`.place text[y="203"]`)) == ["150", "Crow Crossing"]
 }

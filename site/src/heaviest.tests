@@ -1,5 +1,5 @@
 import ./barges { Hull }
-import ./first_draft { first_draft }
+import ./first_draft { Outlook, first_draft }
 import ./passage { groundings, voyages }
 import ./units { at, hour }
 import ./water { Stage }
@@ -42,6 +42,21 @@ test "the answer clears when it's really loaded, and nothing heavier does" (
   for i, other in Boat.all { plan.depart(other, hours[i] * hour) }
   for hull in added { plan.add_barge(boat, hull) }
 
+  expect_heaviest(plan, boat)
+}
+
+// Generated plans seldom have a tow this heavy.
+test "the answer is also right for nine barges with all the wheat to draw on" {
+  var plan = with_readings(Outlook.all[each(0..3)].readings)
+  plan.stow(:ada_mae, 0)
+  for _ in 0..2 { plan.add_barge(:big_otter, :box) }
+  for hours in 24..168 by 7 {
+    plan.depart(:big_otter, hours * hour)
+    expect_heaviest(plan, :big_otter)
+  }
+}
+
+fn expect_heaviest(plan: Plan, boat: Boat) {
   best =
     heaviest_load(plan, boat) else panic("an empty barge floats even when the gauge is at zero")
   expect clears(plan, boat, best)

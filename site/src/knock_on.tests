@@ -21,3 +21,12 @@ test "a change names each tow that it moved, and so does undoing it" {
   expect tab.texts(css(".knock-on b"))
     == ["Egret finishes 2 h 56 min sooner.", "Fair Dealer finishes 12 min later."]
 }
+
+test "a drag is compared with where it began" {
+  tab = open_tab("/")
+  tab.click("Add a rake barge")
+  tab.point_at(css("#chart"), 192.0, 56.0)
+  tab.pointer_down()
+  tab.point_at(css("#chart"), 202.0, 56.0)
+  expect tab.texts(css(".knock-on b")) == ["Ada Mae finishes 2 h later."]
+}

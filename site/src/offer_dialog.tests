@@ -30,6 +30,9 @@ test "asking changes nothing, and marks the departures that would be late" {
   tab = open_tab("/")
   tab.click("Heaviest load")
   expect tab.count(css(".bars button")) == 18 and tab.count(css(".bars .late")) == 10
+
+  // The last departure takes 4,800 t, and the first takes 7,200 t.
+  expect tab.attribute(css(".bars button:last-child .bar"), "style")?.contains("66%") == true
   tab.click(css(".bars button:last-child"))
   tab.click("Close")
   expect departure_of(tab, "Egret") == "Thu 22:00" and tab.is_disabled("Undo")
