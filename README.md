@@ -66,5 +66,5 @@ It leaves out these parts:
 - **zoomable,** since it pans by dragging, and here a drag moves a tow.
 - **panes,** since they fill a box of fixed height, and the form is one sheet that scrolls.
 - **data_table for the barges,** which are a form of sliders and fields. The three tables use it.
-- **tooltips,** since each figure is written on the sheet, where a finger can't miss it.
+- **tooltips,** since each figure is written on the sheet, so that it shows on a touch screen too.
 - **sortable and menus,** since nothing is put in order by hand, and every choice is plain text.

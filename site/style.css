@@ -20,8 +20,7 @@
   --background: var(--paper);
   --foreground: var(--ink);
   --primary-text: light-dark(#24435f, #9cc3e8);
-  --secondary: light-dark(#ece4ca, #2a2722);
-  --input: #7a776c;
+  --secondary: light-dark(#f1ead4, #2a2722);
   --radius: 2px;
   --spacing: 3.5px;
   --font-size: 14px;

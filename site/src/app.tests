@@ -45,6 +45,14 @@ test "the sheet fits a phone, where a finger drags a tow, unless the touch is in
   expect departure_of(tab, "Ada Mae") == if is_interrupted { "Mon 10:00" } else { "Mon 22:00" }
 }
 
+test "only a narrow screen is told to swipe" {
+  tab = open_tab("/")
+  for (width, is_told) in [(390, true), (1440, false)] {
+    tab.resize(width, 800)
+    expect tab.is_visible("Swipe sideways for the rest of the week.") == is_told
+  }
+}
+
 test "random use never breaks the page" {
   set_time_limit(120s)
   open_tab("/").run_random_steps(60)

@@ -1,7 +1,8 @@
 #chart { display: block; width: 100%; user-select: none }
 
 ul { display: flex; flex-wrap: wrap; gap: 0.2rem 0.8rem; padding: 0; list-style: none }
-li { display: flex; gap: 0.3rem; align-items: center; margin: 0 }
+li { margin: 0 }
+li:has(.swatch) { display: flex; gap: 0.3rem; align-items: center }
 .swatch { width: 0.9rem; height: 0.7rem; border: 1px solid }
 
 .hatched {
