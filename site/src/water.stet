@@ -22,10 +22,21 @@ pub fn Forecast.stage(self, time: Int) -> Int {
     if time == i * day { result == reading }
   }
 
-  // The forecast never promises more water than the readings on either side.
+  // Each reading counts for more the nearer it is, and less than a tenth is lost in rounding.
   claim if 0 <= time < week {
-    result <= max(@readings[time / day], @readings[time / day + 1])
+    since = time % day
+    weighted = @readings[time / day] * (day - since) + @readings[time / day + 1] * since
+    result * day <= weighted < (result + 1) * day
   }
+
+  // The forecast never promises more water than the readings on either side, or less than both.
+  claim if 0 <= time < week {
+    (before, after) = (@readings[time / day], @readings[time / day + 1])
+    min(before, after) <= result <= max(before, after)
+  }
+
+  claim if time < 0 { result == @readings[0] }
+  claim if time > week { result == @readings[7] }
 
   if time <= 0 { return @readings[0] }
   if time >= week { return @readings[7] }
@@ -34,6 +45,13 @@ pub fn Forecast.stage(self, time: Int) -> Int {
 }
 
 pub fn Forecast.depth(self, shoal: Place, time: Int) -> Int {
+  // A shoal follows what the gauge read earlier, and never what it has yet to read.
+  claim every read_at: Int {
+    if time == read_at + shoal.lag {
+      read_at <= time and result - shoal.at_zero == @stage(read_at)
+    }
+  }
+
   shoal.at_zero + @stage(time - shoal.lag)
 }
 

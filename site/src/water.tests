@@ -15,6 +15,19 @@ test "a shoal feels the gauge some hours later" {
   expect falling.depth(:hogback, at(:wed, 14)) == 53 + 50
 }
 
+// No claim can say that the river's table has the right numbers in it.
+test "each shoal has its own depth, and its own lag to the minute" {
+  for (shoal, hours, depth) in [
+    (Place.widows_bar, 2, 112),
+    (Place.crow_crossing, 8, 105),
+    (Place.hogback, 14, 103),
+    (Place.deacon_flats, 18, 106),
+  ] {
+    expect falling.depth(shoal, at(:wed, hours)) == depth
+    expect falling.depth(shoal, at(:wed, hours) + 1) == depth - 1
+  }
+}
+
 test "a deeper barge closes a shoal sooner" {
   expect falling.closures(:hogback, 83) == [Span { from: at(:fri, 14) + 1, to: week }]
   expect falling.closures(:hogback, 93) == [Span { from: at(:thu, 14) + 1, to: week }]
