@@ -7,6 +7,7 @@ pub fn timetable(sailings: [Sailing]) -> List<Voyage> {
   claim result.size == sailings.size
   claim every tow, voyage in result { voyage.sailing == sailings[tow] and voyage.is_over() }
   claim take_turns(result)
+  claim wait_only_for_others(result)
 
   var voyages = sailings.map(sailing => Voyage(sailing))
   var free_at = Map<Place, Int>()
@@ -14,22 +15,30 @@ pub fn timetable(sailings: [Sailing]) -> List<Voyage> {
     invariant voyages.size == sailings.size
     invariant every tow, voyage in voyages { voyage.sailing == sailings[tow] }
     invariant take_turns(voyages)
+    invariant wait_only_for_others(voyages)
     invariant every voyage in voyages {
       every call in voyage.calls {
-        if call.is_stop() { call.leaves <= (free_at.get(call.place) else 0) }
+        if call.is_stop() {
+          free_at.get(call.place) is some(time) and call.leaves <= time
+        }
       }
     }
 
     // Calls are made in the order of their arrivals.
-    invariant every voyage in voyages {
+    invariant every i, voyage in voyages {
       every call in voyage.calls {
-        every other in voyages { other.is_over() or call.arrives <= other.next_arrival }
+        every j, other in voyages {
+          other.is_over() or i == j or comes_first(i, call.arrives, j, other.next_arrival)
+        }
       }
     }
 
+    // A place is only taken until some tow leaves it.
+    invariant every place, time in free_at { is_vacated(voyages, place, time) }
+
     next = next_to_arrive(voyages) else return voyages
     place = voyages[next].next_place()
-    made = voyages[next].advance(free_at.get(place) else 0)
+    made = voyages[next].advance(free_at.get(place) else voyages[next].next_arrival)
     if made.is_stop() { free_at[place] = made.leaves }
   }
 }
@@ -39,7 +48,11 @@ fn next_to_arrive(voyages: [Voyage]) -> Int? {
     none => voyages.all(voyage => voyage.is_over())
     some(tow) => 0 <= tow < voyages.size
       and not voyages[tow].is_over()
-      and voyages.all(other => other.is_over() or voyages[tow].next_arrival <= other.next_arrival)
+      and every j, other in voyages {
+        other.is_over()
+          or tow == j
+          or comes_first(tow, voyages[tow].next_arrival, j, other.next_arrival)
+      }
   }
 
   var first: Int? = none
@@ -57,16 +70,38 @@ spec fn take_turns(voyages: [Voyage]) -> Bool {
   every i, one in voyages {
     every j, other in voyages {
       every a in one.calls {
-        every b in other.calls { i == j or are_in_turn(a, b) }
+        every b in other.calls { i == j or are_in_turn(i, a, j, b) }
       }
     }
   }
 }
 
-spec fn are_in_turn(a: Call, b: Call) -> Bool {
+spec fn are_in_turn(i: Int, a: Call, j: Int, b: Call) -> Bool {
   if a.place != b.place or not a.is_stop() or not b.is_stop() { return true }
-  (a.arrives <= b.arrives and a.leaves <= b.starts)
-    or (b.arrives <= a.arrives and b.leaves <= a.starts)
+  if comes_first(i, a.arrives, j, b.arrives) { a.leaves <= b.starts } else { b.leaves <= a.starts }
+}
+
+spec fn comes_first(tow: Int, arrives: Int, other: Int, other_arrives: Int) -> Bool {
+  arrives < other_arrives or (arrives == other_arrives and tow < other)
+}
+
+// A tow only waits where it has to stop, and then goes in the very minute that another comes out.
+spec fn wait_only_for_others(voyages: [Voyage]) -> Bool {
+  every voyage in voyages {
+    every call in voyage.calls {
+      if call.arrives < call.starts {
+        call.is_stop() and is_vacated(voyages, call.place, call.starts)
+      }
+    }
+  }
+}
+
+spec fn is_vacated(voyages: [Voyage], place: Place, time: Int) -> Bool {
+  any voyage in voyages {
+    any call in voyage.calls {
+      call.place == place and call.is_stop() and call.leaves == time
+    }
+  }
 }
 
 // The tows that held a call's lock or berth while it waited, in the order that they did.

@@ -41,6 +41,10 @@ test "a tie goes to the tow that's listed first" {
   expect tows_ahead(voyages, voyages[2].calls[0]) == [0, 1]
 }
 
+test "a tow that starts loading before the week does finds the berth free" {
+  expect times(timetable([down(30, 3)])[0])[0] == (-90, -90, 30)
+}
+
 expect timetable([]).is_empty()
 
 type Dock = Int where 0 <= it <= 3
