@@ -3,7 +3,7 @@ import ./barges { squat }
 import ./fleet { Boat }
 import ./plan { Plan }
 import ./tow { Tow }
-import ./traffic { timetable, tows_ahead }
+import ./traffic { take_turns, timetable, tows_ahead, wait_only_for_others }
 import ./voyage { Call, Sailing, Voyage }
 import ./water { Forecast }
 
@@ -11,7 +11,16 @@ pub fn sailings(plan: Plan) -> List<Sailing> { plan.tows.map(tow => tow.sailing(
 
 // Every tow's voyage, in the order of the boats. No time is stored anywhere, so when a plan comes
 // back, so do all of its times.
-pub fn voyages(plan: Plan) -> List<Voyage> { timetable(sailings(plan)) }
+pub fn voyages(plan: Plan) -> List<Voyage> {
+  claim result.size == Boat.all.size
+  claim every boat: Boat {
+    result[Int(boat)].sailing == plan.tow(boat).sailing() and result[Int(boat)].is_over()
+  }
+
+  claim take_turns(result) and wait_only_for_others(result)
+
+  timetable(sailings(plan))
+}
 
 // The water that a tow finds, at the minute when it really gets there.
 pub fn water_found(forecast: Forecast, call: Call) -> Int {

@@ -30,6 +30,10 @@ pub fn route(from: Place, to: Place) -> List<Place> {
     result.has(place) == (min(from.mile, to.mile) <= place.mile <= max(from.mile, to.mile))
   }
 
+  claim every step in 1..result.size {
+    miles_between(result[step], to) < miles_between(result[step - 1], to)
+  }
+
   (first, last) = (Int(from), Int(to))
   List.filled_by(
     (last - first).abs() + 1,

@@ -30,7 +30,16 @@ pub fn Tow.draft(self) -> Int { deepest_draft(@barges) }
 
 pub fn Tow.water_needed(self) -> Int { @draft() + squat }
 
-pub fn Tow.sailing(self) -> Sailing { @sailing_in(@tons() / tons_per_class) }
+pub fn Tow.sailing(self) -> Sailing {
+  claim result.route == river.route(@boat.booking.from, @boat.booking.to)
+  claim result.departure == @departure and result.barges == @barges.size
+
+  // A mile takes 6 minutes down or 12 up, and a minute more for each full thousand tons.
+  claim result.pace
+    == (if @boat.booking.to.mile < @boat.booking.from.mile { 6 } else { 12 }) + @tons() / 1000
+
+  @sailing_in(@tons() / tons_per_class)
+}
 
 // How this tow would sail with a load of some other weight class.
 pub fn Tow.sailing_in(self, weight_class: Int) -> Sailing {

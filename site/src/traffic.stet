@@ -66,7 +66,7 @@ fn next_to_arrive(voyages: [Voyage]) -> Int? {
 }
 
 // Two tows never hold a lock or a berth at once, and neither gets in ahead of one that came sooner.
-spec fn take_turns(voyages: [Voyage]) -> Bool {
+pub spec fn take_turns(voyages: [Voyage]) -> Bool {
   every i, one in voyages {
     every j, other in voyages {
       every a in one.calls {
@@ -86,7 +86,7 @@ spec fn comes_first(tow: Int, arrives: Int, other: Int, other_arrives: Int) -> B
 }
 
 // A tow only waits where it has to stop, and then goes in the very minute that another comes out.
-spec fn wait_only_for_others(voyages: [Voyage]) -> Bool {
+pub spec fn wait_only_for_others(voyages: [Voyage]) -> Bool {
   every voyage in voyages {
     every call in voyage.calls {
       if call.arrives < call.starts {
