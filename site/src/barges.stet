@@ -29,6 +29,8 @@ pub type Load = Int where 0 <= it <= greatest_load
 pub data Barge { hull: Hull, tons: Load } where 0 <= tons <= hull.capacity()
 pub Barge is Json
 
+pub spec fn Barge.is_full(self) -> Bool { @tons == @hull.capacity() }
+
 // A draft is rounded up, which is the safe side.
 pub fn Barge.draft(self) -> Int {
   claim light_draft <= result <= @hull.full_draft

@@ -1,6 +1,6 @@
 // All that the dispatcher decides. Everything else on the sheet is worked out from a Plan.
 import json { Json }
-import ./barges { Barge, Hull, tons_aboard, trimmed }
+import ./barges { Barge, Hull, greatest_draft, light_draft, room_at, tons_aboard, trimmed }
 import ./fleet { Boat, Booking }
 import ./tow { Tow, departure_step, last_departure, most_barges }
 import ./water { Forecast, Stage }
@@ -56,6 +56,12 @@ pub fn Plan.available(self, boat: Boat) -> Int { @tow(boat).tons() + @ashore(boa
 
 pub fn Plan.spare(self, hull: Hull) -> Int { hull.owned - hulls_in_use(@tows, hull) }
 
+// Two plans have the same forecast, and the same departure and barges for every other boat.
+pub spec fn same_apart_from(boat: Boat, before: Plan, after: Plan) -> Bool {
+  after.forecast == before.forecast
+    and every other: Boat { other == boat or after.tow(other) == before.tow(other) }
+}
+
 pub fn Plan.set_forecast(edit self, forecast: Forecast) { @forecast = forecast }
 
 pub fn Plan.set_reading(edit self, midnight: Int, stage: Stage) {
@@ -64,6 +70,9 @@ pub fn Plan.set_reading(edit self, midnight: Int, stage: Stage) {
 
 // Orders the departure that's nearest to `time`, of those that the boat can make.
 pub fn Plan.depart(edit self, boat: Boat, time: Int) {
+  claim (@tow(boat).departure - time.clamp(boat.ready, last_departure)).abs() <= departure_step / 2
+  claim @tow(boat).barges == old @tow(boat).barges and same_apart_from(boat, old self, self)
+
   possible = time.clamp(boat.ready, last_departure)
   @tows[Int(boat)].departure = (possible + departure_step / 2) / departure_step * departure_step
 }
@@ -94,11 +103,29 @@ pub fn Plan.holds(self, booking: Booking) -> List<Hold> {
     .flat_map(boat => List.filled_by(@tow(boat).barges.size, position => Hold { boat, position }))
 }
 
+// Two plans have the same forecast, departures and hulls, and the same load in all but two holds.
+spec fn only_loads_differ(before: Plan, after: Plan, one: Hold, other: Hold) -> Bool {
+  after.forecast == before.forecast and every boat: Boat {
+    (was, now) = (before.tow(boat), after.tow(boat))
+    now.departure == was.departure
+      and now.barges.size == was.barges.size
+      and every position, barge in now.barges {
+        hold = Hold { boat, position }
+        barge.hull == was.barges[position].hull
+          and (hold == one or hold == other or barge.tons == was.barges[position].tons)
+      }
+  }
+}
+
 // Brings a barge as near to `tons` as its hull and the pile on the bank allow.
 pub fn Plan.load(edit self, hold: Hold, tons: Int) {
   // Loading one tow never takes cargo off another, and never puts on more than was asked for.
   claim every other in Boat.all { other == hold.boat or @tow(other) == old @tow(other) }
   claim @barge(hold).tons <= max(tons, 0)
+  claim only_loads_differ(old self, self, hold, hold)
+
+  // It only stops short if the barge is full, or the pile is gone.
+  claim if @barge(hold).tons < tons { @barge(hold).is_full() or @ashore(hold.boat.booking) == 0 }
 
   var barges = copy @tow(hold.boat).barges
   edit barge = barges[hold.position]
@@ -113,6 +140,14 @@ pub fn Plan.shift(edit self, from: Hold, to: Hold, tons: Size) -> Int {
   claim @barge(from).tons == old @barge(from).tons - result
   claim @barge(to).tons == old @barge(to).tons + result
   claim every booking: Booking { @ashore(booking) == old @ashore(booking) }
+  claim only_loads_differ(old self, self, from, to)
+
+  // It only stops short if one barge is empty, or the other is full.
+  claim if from == to or from.boat.booking != to.boat.booking {
+    result == 0
+  } else {
+    result == tons or @barge(from).tons == 0 or @barge(to).is_full()
+  }
 
   if from == to or from.boat.booking != to.boat.booking { return 0 }
   (source, target) = (@barge(from), @barge(to))
@@ -122,10 +157,22 @@ pub fn Plan.shift(edit self, from: Hold, to: Hold, tons: Size) -> Int {
   moved
 }
 
+// Two plans differ in nothing but the tons in one tow's barges.
+pub spec fn is_restowed(boat: Boat, before: Plan, after: Plan) -> Bool {
+  (was, now) = (before.tow(boat), after.tow(boat))
+  same_apart_from(boat, before, after)
+    and now.departure == was.departure
+    and now.barges.map(barge => barge.hull) == was.barges.map(barge => barge.hull)
+}
+
 // Puts exactly `tons` aboard a tow, trimmed level.
 pub fn Plan.stow(edit self, boat: Boat, tons: Int) {
   require tons <= @available(boat)
   claim @tow(boat).tons() == tons
+  claim is_restowed(boat, old self, self)
+  claim every limit in light_draft..=greatest_draft {
+    if tons <= room_at(old @tow(boat).barges, limit) { @tow(boat).draft() <= limit }
+  }
 
   @set_barges(boat, trimmed(@tow(boat).barges, tons))
 }
@@ -136,12 +183,28 @@ pub fn Plan.can_add_barge(self, boat: Boat, hull: Hull) -> Bool {
 
 // The new barge is empty.
 pub fn Plan.add_barge(edit self, boat: Boat, hull: Hull) {
+  spec was = old @tow(boat)
+  claim @tow(boat).departure == was.departure and same_apart_from(boat, old self, self)
+  claim if was.barges.size < most_barges and old @spare(hull) > 0 {
+    @tow(boat).barges == was.barges + [Barge { hull, tons: 0 }]
+  } else {
+    self == old self
+  }
+
   if not @can_add_barge(boat, hull) { return }
   @set_barges(boat, @tow(boat).barges + [Barge { hull, tons: 0 }])
 }
 
 // The barge's cargo goes back ashore. A tow keeps its last barge.
 pub fn Plan.drop_barge(edit self, hold: Hold) {
+  spec was = old @tow(hold.boat)
+  claim @tow(hold.boat).departure == was.departure and same_apart_from(hold.boat, old self, self)
+  claim if was.barges.size > 1 {
+    @tow(hold.boat).barges == was.barges[..hold.position] + was.barges[hold.position + 1..]
+  } else {
+    self == old self
+  }
+
   var barges = copy @tow(hold.boat).barges
   if barges.size == 1 { return }
   _ = barges.remove(hold.position)
