@@ -27,14 +27,17 @@ pub fn water_found(forecast: Forecast, call: Call) -> Int {
   forecast.depth(call.place, call.arrives)
 }
 
+// Some barge needs more water than a shoal has, at the minute when the tow gets there.
+pub spec fn touches_bottom(tow: Tow, call: Call, forecast: Forecast) -> Bool {
+  call.place.kind == :shoal and any barge in tow.barges {
+    forecast.depth(call.place, call.arrives) < barge.draft() + squat
+  }
+}
+
 // The shoals where a tow would touch bottom.
 pub fn groundings(tow: Tow, voyage: Voyage, forecast: Forecast) -> List<Call> {
-  claim every call in voyage.calls {
-    result.has(call)
-      == (call.place.kind == :shoal and any barge in tow.barges {
-        forecast.depth(call.place, call.arrives) < barge.draft() + squat
-      })
-  }
+  claim every call in voyage.calls { result.has(call) == touches_bottom(tow, call, forecast) }
+  claim every call in result { voyage.calls.has(call) }
 
   needed = tow.water_needed()
   voyage.calls.filter(call => call.place.kind == :shoal and water_found(forecast, call) < needed)
