@@ -50,6 +50,14 @@ pub fn room_at(barges: [Barge], draft: Int) -> Int {
   barges.sum(barge => barge.hull.tons_at(draft))
 }
 
+pub proof fn room_goes_by_hulls(some_barges: [Barge], others: [Barge]) {
+  require some_barges.map(barge => barge.hull) == others.map(barge => barge.hull)
+  claim every draft: Int { room_at(some_barges, draft) == room_at(others, draft) }
+
+  prove some_barges.size == others.size
+  prove every i in 0..others.size { some_barges[i].hull == others[i].hull }
+}
+
 // No hull sits deeper than this when it's full.
 pub const greatest_draft = 120
 

@@ -3,11 +3,13 @@
 // A heavier tow is slower, so it meets other queues and other water. On a rising river it may even
 // clear where a lighter one wouldn't, which rules out a search by halves. But all the loads in one
 // weight class have the same timetable, so it's enough to try each class once, heaviest first.
-import ./barges { greatest_draft, light_draft, room_at, squat }
+import ./barges { greatest_draft, light_draft, room_at, room_goes_by_hulls, squat }
 import ./fleet { Boat }
-import ./passage { groundings, sailings, shallowest, water_found }
-import ./plan { Plan }
-import ./tow { Tow }
+import ./passage {
+  groundings, sailings, shallowest, stays_afloat, touches_bottom, voyages, water_found,
+}
+import ./plan { Plan, is_restowed, restowing_takes_only_what_is_available }
+import ./tow { Tow, no_stowage_beats_the_tables }
 import ./traffic { timetable }
 import ./voyage { Voyage, tons_per_class }
 import ./water { Forecast }
@@ -16,18 +18,39 @@ import ./water { Forecast }
 // it has or that's ashore. It's none if no load at all gets through.
 pub fn heaviest_load(plan: Plan, boat: Boat) -> Int? {
   claim if result is some(best) {
-    0 <= best <= plan.available(boat) and can_clear(plan, boat, best)
+    0 <= best <= min(plan.available(boat), room_at(plan.tow(boat).barges, greatest_draft))
   }
 
-  claim every tons in 0..=plan.available(boat) {
-    if can_clear(plan, boat, tons) { result is some(best) and tons <= best }
+  // The answer gets through, when it's really loaded and trimmed level.
+  claim every loaded: Plan {
+    if is_restowed(boat, plan, loaded)
+        and loaded.tow(boat).is_level()
+        and result == loaded.tow(boat).tons()
+        and voyages(loaded) returns _ {
+      stays_afloat(loaded, boat)
+    }
+  }
+
+  // Nothing heavier does, however it's spread over the barges.
+  claim every loaded: Plan {
+    if is_restowed(boat, plan, loaded) and stays_afloat(loaded, boat) {
+      result is some(best) and loaded.tow(boat).tons() <= best
+    }
   }
 
   available = plan.available(boat)
+  prove every loaded: Plan {
+    if is_restowed(boat, plan, loaded) { loaded.tow(boat).tons() <= available }
+  } by {
+    restowing_takes_only_what_is_available(boat, plan, loaded)
+  }
+
   for weight_class in reverse 0..=available / tons_per_class {
     // No heavier class has a load that clears, so the first one found is the answer.
-    invariant every tons in (weight_class + 1) * tons_per_class..=available {
-      not can_clear(plan, boat, tons)
+    invariant every loaded: Plan {
+      if is_restowed(boat, plan, loaded) and stays_afloat(loaded, boat) {
+        loaded.tow(boat).tons() < (weight_class + 1) * tons_per_class
+      }
     }
 
     room = room_in_class(plan, boat, weight_class) else continue
@@ -40,23 +63,56 @@ pub fn heaviest_load(plan: Plan, boat: Boat) -> Int? {
   none
 }
 
-spec fn can_clear(plan: Plan, boat: Boat, tons: Int) -> Bool {
-  room_in_class(plan, boat, tons / tons_per_class) is some(room) and tons <= room
-}
-
 // The tons that would float over every shoal, if the tow sailed at this class's pace.
 fn room_in_class(plan: Plan, boat: Boat, weight_class: Int) -> Int? {
+  claim if result is some(room) { room <= room_at(plan.tow(boat).barges, greatest_draft) }
+  claim every loaded: Plan {
+    if is_restowed(boat, plan, loaded)
+        and loaded.tow(boat).tons() / tons_per_class == weight_class {
+      is_limit_for(result, loaded, boat)
+    }
+  }
+
   tow = plan.tow(boat)
   var trial = sailings(plan)
   trial[Int(boat)] = tow.sailing_in(weight_class)
   draft = safe_draft(timetable(trial)[Int(boat)], plan.forecast)
+  prove every loaded: Plan {
+    if is_restowed(boat, plan, loaded)
+        and loaded.tow(boat).tons() / tons_per_class == weight_class {
+      stays_afloat(loaded, boat) == (loaded.tow(boat).draft() <= draft)
+        and room_at(loaded.tow(boat).barges, draft) == room_at(tow.barges, draft)
+    }
+  } by {
+    prove sailings(loaded) == trial
+    prove voyages(loaded) == timetable(trial)
+    room_goes_by_hulls(loaded.tow(boat).barges, tow.barges)
+  }
+
+  prove every loaded: Tow {
+    if loaded.draft() <= draft { loaded.tons() <= room_at(loaded.barges, draft) }
+  } by {
+    no_stowage_beats_the_tables(loaded, draft)
+  }
+
   if draft < light_draft { none } else { room_at(tow.barges, draft) }
+}
+
+// A tow only gets through if its load fits in the room, and a level one always does.
+spec fn is_limit_for(room: Int?, loaded: Plan, boat: Boat) -> Bool {
+  fits = room is some(tons) and loaded.tow(boat).tons() <= tons
+  if stays_afloat(loaded, boat) { fits } else { not (fits and loaded.tow(boat).is_level()) }
 }
 
 // The deepest that a barge may sit on this voyage.
 pub fn safe_draft(voyage: Voyage, forecast: Forecast) -> Int {
   claim every call in voyage.calls {
     if call.place.kind == :shoal { result + squat <= forecast.depth(call.place, call.arrives) }
+  }
+
+  claim every tow: Tow {
+    (tow.draft() <= result)
+      == every call in voyage.calls { not touches_bottom(tow, call, forecast) }
   }
 
   call = shallowest(voyage, forecast) else return greatest_draft

@@ -34,6 +34,13 @@ pub spec fn touches_bottom(tow: Tow, call: Call, forecast: Forecast) -> Bool {
   }
 }
 
+// The tow floats over every shoal, when the whole plan is sailed as the sheet would draw it.
+pub spec fn stays_afloat(plan: Plan, boat: Boat) -> Bool {
+  every call in voyages(plan)[Int(boat)].calls {
+    not touches_bottom(plan.tow(boat), call, plan.forecast)
+  }
+}
+
 // The shoals where a tow would touch bottom.
 pub fn groundings(tow: Tow, voyage: Voyage, forecast: Forecast) -> List<Call> {
   claim every call in voyage.calls { result.has(call) == touches_bottom(tow, call, forecast) }

@@ -1,6 +1,6 @@
 // All that the dispatcher decides. Everything else on the sheet is worked out from a Plan.
 import json { Json }
-import ./barges { Barge, Hull, greatest_draft, light_draft, room_at, tons_aboard, trimmed }
+import ./barges { Barge, Hull, room_goes_by_hulls, tons_aboard, trimmed }
 import ./fleet { Boat, Booking }
 import ./tow { Tow, departure_step, last_departure, most_barges }
 import ./water { Forecast, Stage }
@@ -165,16 +165,24 @@ pub spec fn is_restowed(boat: Boat, before: Plan, after: Plan) -> Bool {
     and now.barges.map(barge => barge.hull) == was.barges.map(barge => barge.hull)
 }
 
+pub proof fn restowing_takes_only_what_is_available(boat: Boat, before: Plan, after: Plan) {
+  require is_restowed(boat, before, after)
+  claim after.tow(boat).tons() <= before.available(boat) by { cases boat }
+
+  prove after.loaded(boat.booking) <= before.loaded(boat.booking) + before.ashore(boat.booking)
+  prove every i in 0..6 { i == Int(boat) or after.tows[i] == before.tows[i] } by {
+    prove after.tow(Boat.all[i]) == after.tows[i]
+  }
+}
+
 // Puts exactly `tons` aboard a tow, trimmed level.
 pub fn Plan.stow(edit self, boat: Boat, tons: Int) {
   require tons <= @available(boat)
   claim @tow(boat).tons() == tons
-  claim is_restowed(boat, old self, self)
-  claim every limit in light_draft..=greatest_draft {
-    if tons <= room_at(old @tow(boat).barges, limit) { @tow(boat).draft() <= limit }
-  }
+  claim @tow(boat).is_level() and is_restowed(boat, old self, self)
 
   @set_barges(boat, trimmed(@tow(boat).barges, tons))
+  proof room_goes_by_hulls(@tow(boat).barges, old @tow(boat).barges)
 }
 
 pub fn Plan.can_add_barge(self, boat: Boat, hull: Hull) -> Bool {

@@ -1,6 +1,8 @@
 // A towboat with its barges, and the time that it's ordered to leave.
 import json { Json }
-import ./barges { Barge, deepest_draft, greatest_load, squat, tons_aboard }
+import ./barges {
+  Barge, deepest_draft, greatest_draft, greatest_load, light_draft, room_at, squat, tons_aboard,
+}
 import ./fleet { Boat }
 import ./river
 import ./units { week }
@@ -29,6 +31,13 @@ pub fn Tow.tons(self) -> Int {
 pub fn Tow.draft(self) -> Int { deepest_draft(@barges) }
 
 pub fn Tow.water_needed(self) -> Int { @draft() + squat }
+
+// Its deepest barge sits as high as the loading tables allow for its load.
+pub spec fn Tow.is_level(self) -> Bool {
+  every limit in light_draft..=greatest_draft {
+    if @tons() <= room_at(@barges, limit) { @draft() <= limit }
+  }
+}
 
 pub fn Tow.sailing(self) -> Sailing {
   claim result.route == river.route(@boat.booking.from, @boat.booking.to)

@@ -45,6 +45,8 @@ pub fn Forecast.stage(self, time: Int) -> Int {
 }
 
 pub fn Forecast.depth(self, shoal: Place, time: Int) -> Int {
+  claim never panics
+
   // A shoal follows what the gauge read earlier, and never what it has yet to read.
   claim every read_at: Int {
     if time == read_at + shoal.lag {
@@ -52,7 +54,8 @@ pub fn Forecast.depth(self, shoal: Place, time: Int) -> Int {
     }
   }
 
-  shoal.at_zero + @stage(time - shoal.lag)
+  // The gauge is steady before the week, so `max` only keeps the earliest times from overflowing.
+  shoal.at_zero + @stage(max(time, 0) - shoal.lag)
 }
 
 // The times in the week when a shoal has less water than is needed. These are the hatched patches.
