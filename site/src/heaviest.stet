@@ -17,9 +17,9 @@ import ./water { Forecast }
 // The most that a tow's present barges can carry from its present departure, out of the cargo that
 // it has or that's ashore. It's none if no load at all gets through.
 pub fn heaviest_load(plan: Plan, boat: Boat) -> Int? {
-  claim if result is some(best) {
-    0 <= best <= min(plan.available(boat), room_at(plan.tow(boat).barges, greatest_draft))
-  }
+  // On this river there's always an answer, since an empty barge floats with the gauge at zero.
+  claim result is some(best)
+    and 0 <= best <= min(plan.available(boat), room_at(plan.tow(boat).barges, greatest_draft))
 
   // The answer gets through, when it's really loaded and trimmed level.
   claim every loaded: Plan {
@@ -65,7 +65,7 @@ pub fn heaviest_load(plan: Plan, boat: Boat) -> Int? {
 
 // The tons that would float over every shoal, if the tow sailed at this class's pace.
 fn room_in_class(plan: Plan, boat: Boat, weight_class: Int) -> Int? {
-  claim if result is some(room) { room <= room_at(plan.tow(boat).barges, greatest_draft) }
+  claim result is some(room) and 0 <= room <= room_at(plan.tow(boat).barges, greatest_draft)
   claim every loaded: Plan {
     if is_restowed(boat, plan, loaded)
         and loaded.tow(boat).tons() / tons_per_class == weight_class {
@@ -106,6 +106,7 @@ spec fn is_limit_for(room: Int?, loaded: Plan, boat: Boat) -> Bool {
 
 // The deepest that a barge may sit on this voyage.
 pub fn safe_draft(voyage: Voyage, forecast: Forecast) -> Int {
+  claim result >= light_draft
   claim every call in voyage.calls {
     if call.place.kind == :shoal { result + squat <= forecast.depth(call.place, call.arrives) }
   }

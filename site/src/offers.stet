@@ -2,10 +2,10 @@
 import ./barges { greatest_draft, room_at }
 import ./fleet { Boat }
 import ./heaviest { heaviest_load }
-import ./passage { groundings, voyages }
-import ./plan { Plan }
+import ./passage { groundings, stays_afloat, voyages }
+import ./plan { Plan, is_restowed, same_apart_from }
 import ./river { Place }
-import ./tow { last_departure }
+import ./tow { departure_step, last_departure }
 import ./units { hour }
 
 pub type Limit = cargo | hulls | shoal(Place)
@@ -15,20 +15,61 @@ pub const spacing = 6 * hour
 
 // An offer for the tow's present departure, and one for every six hours from when it's ready.
 pub fn offers_for(plan: Plan, boat: Boat) -> List<Offer> {
+  claim every offer in result { is_honest(offer, plan, boat) }
+  claim any offer in result { offer.departure == plan.tow(boat).departure }
+
   var departures: List<Int> = [plan.tow(boat).departure]
   for time in boat.ready..=last_departure by spacing {
+    invariant departures.all(departure => can_be_ordered(boat, departure))
+    invariant departures.has(plan.tow(boat).departure)
+
+    prove boat.ready % departure_step == 0
     if not departures.has(time) { departures.push(time) }
   }
 
-  departures.sorted().filter_map(departure => offer_at(plan, boat, departure))
+  departures.sort()
+  prove departures.has(plan.tow(boat).departure)
+  departures.filter_map(departure => offer_at(plan, boat, departure))
 }
 
 fn offer_at(take plan: Plan, boat: Boat, departure: Int) -> Offer? {
+  proved require can_be_ordered(boat, departure)
+  claim result is some(offer) and offer.departure == departure and is_honest(offer, old plan, boat)
+
   plan.depart(boat, departure)
   tons = try heaviest_load(plan, boat)
+  spec departed = plan
   plan.stow(boat, tons)
+  prove every other: Plan {
+    is_restowed(boat, plan, other) == is_restowed(boat, departed, other)
+  }
+
   unloaded = voyages(plan)[Int(boat)].unloaded()
   Offer { departure, tons, limit: limit_on(plan, boat), unloaded, taken: plan }
+}
+
+spec fn can_be_ordered(boat: Boat, departure: Int) -> Bool {
+  boat.ready <= departure <= last_departure and departure % departure_step == 0
+}
+
+// The plan that the Load button takes has the departure and the tons that are written on it. It
+// changes nothing else, it gets the tow through, and no heavier load would.
+spec fn is_honest(offer: Offer, plan: Plan, boat: Boat) -> Bool {
+  tow = offer.taken.tow(boat)
+  tow.departure == offer.departure
+    and tow.tons() == offer.tons
+    and tow.barges.map(barge => barge.hull) == plan.tow(boat).barges.map(barge => barge.hull)
+    and same_apart_from(boat, plan, offer.taken)
+    and voyages(offer.taken) returns _
+    and offer.unloaded == voyages(offer.taken)[Int(boat)].calls.last()?.leaves
+    and stays_afloat(offer.taken, boat)
+    and every other: Plan {
+      if is_restowed(boat, offer.taken, other)
+          and voyages(other) returns _
+          and stays_afloat(other, boat) {
+        other.tow(boat).tons() <= offer.tons
+      }
+    }
 }
 
 // What stops a tow that has its heaviest load from taking one more ton.
