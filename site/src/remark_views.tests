@@ -1,4 +1,9 @@
 import test_tabs { css, open_tab }
+import ./helpers { remarks_shown }
+import ./passage
+import ./remarks { remarks_on }
+import ./samples { cleared_plan, sample_plan, show_plan }
+import ./units { at }
 
 with test_tabs
 
@@ -23,4 +28,32 @@ test "choosing a remark selects its tow" {
 test "two numbers for the same place and time stand side by side" {
   late = Remark { boat: :egret, place: :port_ansel, time: 2 * week, trouble: :late }
   expect spots([late, late]).map(spot => spot.x) == [991.0, 975.0]
+}
+
+test "the page lists a plan's remarks, and is cleared to sail only if there are none" {
+  set_time_limit(120s)
+  tab = open_tab("/")
+  for plan in [cleared_plan()] + List.filled_by(30, sample_plan) {
+    show_plan(tab, plan)
+    expected = remarks_on(plan, passage.voyages(plan))
+    expect remarks_shown(tab) == expected.map(remark => remark.sentence())
+    expect tab.count(css(".mark")) == expected.size
+    expect tab.is_visible("Cleared to sail") == expected.is_empty()
+  }
+}
+
+test "one remark of any kind, even on a tow that isn't selected, withholds the clearance" {
+  var plan = cleared_plan()
+  gravel = plan.holds(:road_gravel)
+  title = each("Aground", "Berth busy", "Late", "Left ashore")
+  match title {
+    "Aground" => _ = plan.shift(gravel[0], gravel[1], 170)
+    "Berth busy" => plan.depart(:fair_dealer, at(:fri, 12))
+    "Late" => plan.depart(:dutchman, at(:wed, 18))
+    else => plan.stow(:cora_lee, 6999)
+  }
+
+  tab = open_tab("/")
+  show_plan(tab, plan)
+  expect tab.texts(css(".remarks li b")) == [title] and not tab.is_visible("Cleared to sail")
 }

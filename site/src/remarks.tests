@@ -1,6 +1,8 @@
+import ./by_hand
 import ./first_draft { first_draft }
 import ./passage
 import ./plan { Hold }
+import ./samples { sample_plan }
 import ./units { at }
 
 fn sentences(plan: Plan) -> List<Text> {
@@ -51,4 +53,59 @@ test "a tow that's unloaded on the very minute that it's due isn't late" {
   expect not troubles(plan, :ada_mae).has(:late)
   plan.depart(:ada_mae, at(:thu, 2))
   expect troubles(plan, :ada_mae).has(:late)
+}
+
+// Each remark's minute and sentence. The model takes its times from the timetable, which is proved.
+fn remarks_by_hand(plan: Plan) -> List<(Int, Text)> {
+  voyages = passage.voyages(plan)
+  var found = List<(Int, Text)>()
+  for i, boat in Boat.all {
+    (name, needed) = (boat.title, by_hand.water_needed(plan, boat))
+    for call in voyages[i].calls {
+      (place, arrival) = (call.place.title, day_and_time(call.arrives))
+      if by_hand.water_found(plan, call) is some(water) and water < needed {
+        depths = "needs {feet(needed)} and finds {feet(water)}"
+        found.push((call.arrives, "{name} reaches {place} {arrival}, {depths}."))
+      }
+
+      if [boat.booking.from, boat.booking.to].has(call.place) and call.starts != call.arrives {
+        (wait, ahead) = (duration(call.starts - call.arrives), by_hand.names_ahead(voyages, call))
+        found.push((call.arrives, "{name} waits {wait} at {place} from {arrival}, behind {ahead}."))
+      }
+
+      if call.place == boat.booking.to and call.leaves > boat.booking.due {
+        times = "{day_and_time(call.leaves)}, {duration(call.leaves - boat.booking.due)}"
+        found.push((call.leaves, "{name} is unloaded at {place} {times} after she’s due."))
+      }
+    }
+  }
+
+  for booking in Booking.all {
+    tows = plan.tows.filter(tow => tow.boat.booking == booking)
+    left = booking.tons - tows.sum(tow => tow.barges.sum(barge => barge.tons))
+    if left == 0 { continue }
+    last = tows.sorted_by(tow => -voyages[Int(tow.boat)].calls[0].leaves)[0].boat
+    pile = "{tonnage(left)} of {booking.title.lower_ascii()} is still at {booking.from.title}"
+    found.push((voyages[Int(last)].calls[0].leaves, "{pile} when {last.title} sails."))
+  }
+
+  found.sorted()
+}
+
+test "any plan has the remarks that are worked out by hand, once each" (seed: Int) {
+  plan = sample_plan(seed)
+  written = remarks_on(plan, passage.voyages(plan)).map(remark => (remark.time, remark.sentence()))
+  expect written.sorted() == remarks_by_hand(plan)
+}
+
+test "the sample plans include a clear sheet, every kind of trouble, and a queue of three" {
+  sheets = List.filled_by(200, sample_plan).map(plan => remarks_on(plan, passage.voyages(plan)))
+  expect sheets.any(remarks => remarks.is_empty())
+  for title in ["Aground", "Berth busy", "Late", "Left ashore"] {
+    expect sheets.any(remarks => remarks.any(remark => remark.trouble.title == title))
+  }
+
+  expect sheets.any(
+    remarks => remarks.any(it => it.trouble is :berth_busy(_, behind) and behind.size > 1)
+  )
 }

@@ -1,0 +1,55 @@
+// A slow, plain model of the figures on the form. It has its own copy of the tables, and calls none
+// of the code that works out a draft, a depth or a queue.
+import ./barges { Barge }
+import ./fleet { Boat }
+import ./plan { Plan }
+import ./river { Place }
+import ./voyage { Call, Voyage }
+
+pub fn draft(barge: Barge) -> Int {
+  tons_per_tenth = match barge.hull { :standard => 14; :rake => 20; :box => 22 }
+  var tenths = 0
+  while tenths * tons_per_tenth < barge.tons { tenths += 1 }
+  16 + tenths
+}
+
+pub fn water_needed(plan: Plan, boat: Boat) -> Int {
+  plan.tow(boat).barges.map(barge => draft(barge) + 5).max() else panic("a tow has a barge")
+}
+
+// A shoal's depth with the gauge at zero, and its lag in hours.
+table sounding(place: Place) -> (Int, Int)? {
+  :widows_bar    => (62, 2)
+  :crow_crossing => (55, 8)
+  :hogback       => (53, 14)
+  :deacon_flats  => (56, 18)
+  else           => none
+}
+
+// This is none at a lock or a dock.
+pub fn water_found(plan: Plan, call: Call) -> Int? {
+  (at_zero, lag_hours) = try sounding(call.place)
+  read_at = (call.arrives - lag_hours * 60).clamp(0, 7 * 1440)
+
+  // A reading counts in full at its own midnight, and for nothing a day away.
+  var weighted = 0
+  for midnight, stage in plan.forecast.readings {
+    weighted += stage * max(0, 1440 - (read_at - midnight * 1440).abs())
+  }
+
+  at_zero + weighted / 1440
+}
+
+// Looks at who has the lock or the berth in each minute of a wait.
+pub fn names_ahead(voyages: [Voyage], waiting: Call) -> Text {
+  var names = List<Text>()
+  for minute in waiting.arrives..waiting.starts {
+    holder = voyages.find_where(
+      voyage => voyage.calls.any(it => it.place == waiting.place and it.starts <= minute < it.leaves)
+    ) else panic("a tow waits for an empty lock or berth")
+    name = Boat.all[holder].title
+    if not names.has(name) { names.push(name) }
+  }
+
+  names.join(" and ")
+}

@@ -1,0 +1,46 @@
+// Generated plans, for the tests of the remarks, the offers and the orders.
+import json
+import random { Rng }
+import test_tabs { BrowserTab }
+import ./barges { Hull, greatest_load }
+import ./first_draft { first_draft }
+import ./fleet { Boat }
+import ./plan { Hold, Plan }
+import ./units { at, day }
+import ./water { highest_stage }
+
+pub fn cleared_plan() -> Plan {
+  var plan = first_draft()
+  plan.add_barge(:egret, :rake)
+  plan.depart(:egret, at(:thu, 12))
+  plan.stow(:egret, 7400)
+  plan.stow(:ada_mae, 7780)
+  plan.depart(:dutchman, at(:wed, 6))
+  plan
+}
+
+// The cleared plan, changed a little or a lot. One that was wholly random would have every kind of
+// trouble at once, and never be cleared to sail.
+pub fn sample_plan(seed: Int) -> Plan {
+  var plan = cleared_plan(), rng = random.new(seed)
+  for _ in 0..[1, 2, 5, 20, 60, 200][rng.below(6)] { disturb(edit plan, edit rng) }
+  plan
+}
+
+fn disturb(edit plan: Plan, edit rng: Rng) {
+  boat = Boat.all[rng.below(6)]
+  hold = Hold { boat, position: rng.below(plan.tow(boat).barges.size) }
+  match rng.below(7) {
+    0 => plan.put_off(boat, rng.below(2 * day) - day)
+
+    // Leaving with another tow makes queues and ties.
+    1 => plan.depart(boat, plan.tows[rng.below(6)].departure)
+    2 => plan.add_barge(boat, Hull.all[rng.below(3)])
+    3 => plan.drop_barge(hold)
+    4 => plan.set_reading(rng.below(8), rng.below(highest_stage + 1))
+    else => plan.load(hold, rng.below(greatest_load + 1))
+  }
+}
+
+// Puts a plan on the page, as if another tab had saved it.
+pub fn show_plan(tab: BrowserTab, plan: Plan) { tab.store(:local, "plan", json.encode(plan)) }
