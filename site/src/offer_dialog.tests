@@ -1,5 +1,6 @@
 import test_tabs { css, open_tab }
-import ./helpers { departure_of, select_tow, tally }
+import ./helpers { departure_of, remarks_shown, select_tow, tally }
+import ./samples { sample_plan, saved_plan, show_plan }
 
 with test_tabs
 
@@ -48,4 +49,24 @@ test "the answer says when it's the cargo or the hulls that run out" {
   for _ in 0..5 { tab.click("Drop barge 1") }
   tab.click("Heaviest load")
   expect tab.has_text(css(".answer"), "1,036 t, trimmed to 9.0 ft. Every barge is full.")
+}
+
+test "the Load button takes the offer that it names, and leaves the remarks that it foretold" {
+  set_time_limit(120s)
+  tab = open_tab("/")
+  for seed in 0..12 {
+    (plan, boat) = (sample_plan(seed), Boat.all[seed % 6])
+    choices = offers_for(plan, boat)
+    bar = seed * 5 % choices.size
+    offer = choices[bar]
+
+    show_plan(tab, plan)
+    select_tow(tab, boat.title)
+    tab.click("Heaviest load")
+    tab.click(css(".bars button:nth-child({bar + 1})"))
+    foretold = tab.texts(css("dialog li"))
+    tab.click("Load {tonnage(offer.tons)} for {day_and_time(offer.departure)}")
+    expect saved_plan(tab) == offer.taken
+    expect remarks_shown(tab) == foretold
+  }
 }
