@@ -1,5 +1,10 @@
-import test_tabs { css, open_tab }
+import test_tabs { BrowserTab, css, open_tab }
+import ./by_hand
 import ./helpers { select_tow }
+import ./passage
+import ./plan { Plan }
+import ./remarks { remarks_on }
+import ./samples { sample_plan, show_plan }
 
 with test_tabs
 
@@ -47,4 +52,43 @@ test "only the orders go on paper" {
   tab.set_printing(true)
   expect tab.is_visible("Sailing orders: M/V Egret") and tab.is_visible(css(".cautions"))
   expect not tab.is_visible("Print") and not tab.is_visible(css("#chart"))
+}
+
+test "each tow's orders have its own figures, in generated plans" {
+  set_time_limit(120s)
+  tab = open_tab("/")
+  for seed in 0..24 {
+    (plan, boat) = (sample_plan(seed), Boat.all[seed % 6])
+    show_plan(tab, plan)
+    select_tow(tab, boat.title)
+    tab.click("Captain’s orders")
+    expect_stowage(tab, plan, boat)
+    expect_itinerary(tab, plan, boat)
+    tab.click("Close")
+  }
+}
+
+fn expect_stowage(tab: BrowserTab, plan: Plan, boat: Boat) {
+  barges = plan.tow(boat).barges
+  tons = barges.sum(barge => barge.tons)
+  needed = by_hand.water_needed(plan, boat)
+  casts_off = passage.voyages(plan)[Int(boat)].calls[0].leaves
+  pace = tons / 1000 + if boat is :cora_lee | :dutchman { 12 } else { 6 }
+
+  expect tab.has_text(css(".charge"), "Capt. {boat.captain}: take {tonnage(tons)} of")
+  expect tab.texts(css(".particulars dd"))
+    == [day_and_time(casts_off), feet(needed - 5), feet(needed), "{pace} min a mile"]
+  expect tab.texts(css(".stowage li"))
+    == barges.map(it => "{it.hull.title} {tonnage(it.tons)}, {feet(by_hand.draft(it))}")
+}
+
+fn expect_itinerary(tab: BrowserTab, plan: Plan, boat: Boat) {
+  voyages = passage.voyages(plan)
+  lines = log.entries(plan, voyages, boat)
+  expect tab.texts(css("dialog tbody tr > *"))
+    == lines.flat_map(line => [line.place, "{line.mile}", line.time, line.order])
+  expect tab.texts(css(".cautions p"))
+    == remarks_on(plan, voyages).filter(it => it.boat == boat).map(it => it.sentence())
+  expect tab.is_visible("Do not sail on these orders.")
+    == lines.any(line => line.order.starts_with("AGROUND"))
 }
