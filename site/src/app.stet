@@ -3,9 +3,12 @@ import ./chart { Chart, Legend }
 import ./commands
 import ./gauge { Gauge, Outlooks }
 import ./masthead { Masthead }
+import ./printer { BrowserPrinter, Printer }
 import ./reference { Reference }
 import ./remark_views { RemarkList }
 import ./tow_panel { TowPanel }
+
+with Printer = BrowserPrinter {}
 
 view Page() {
   <main class="sheet light" on.keydown={commands.press(event)}>

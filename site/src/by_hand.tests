@@ -7,7 +7,12 @@ import ./river { Place }
 import ./voyage { Call, Voyage }
 
 pub fn draft(barge: Barge) -> Int {
-  tons_per_tenth = match barge.hull { :standard => 14; :rake => 20; :box => 22 }
+  tons_per_tenth = match barge.hull {
+    :standard => 14
+    :rake => 20
+    :box => 22
+  }
+
   var tenths = 0
   while tenths * tons_per_tenth < barge.tons { tenths += 1 }
   16 + tenths
@@ -45,7 +50,9 @@ pub fn names_ahead(voyages: [Voyage], waiting: Call) -> Text {
   var names = List<Text>()
   for minute in waiting.arrives..waiting.starts {
     holder = voyages.find_where(
-      voyage => voyage.calls.any(it => it.place == waiting.place and it.starts <= minute < it.leaves)
+      voyage => voyage.calls.any(
+        it => it.place == waiting.place and it.starts <= minute < it.leaves
+      )
     ) else panic("a tow waits for an empty lock or berth")
     name = Boat.all[holder].title
     if not names.has(name) { names.push(name) }

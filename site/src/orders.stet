@@ -5,6 +5,7 @@ import widgets/dialog
 import ./desk
 import ./fleet { Boat }
 import ./log
+import ./printer { Printer }
 import ./units { day_and_time, feet, tonnage }
 
 pub view Orders(boat: Boat, on.close) {
@@ -15,7 +16,7 @@ pub view Orders(boat: Boat, on.close) {
       <h2 tabindex="-1" autofocus>"Sailing orders: M/V {boat.title}"</h2>
       <span class="line buttons">
         <button on.click={on.close()}>"Close"</button>
-        <button class="primary" on.click={Window.print()}>
+        <button class="primary" on.click={Printer.print()}>
           <Icon name={icons.printer}/>"Print"
         </button>
       </span>

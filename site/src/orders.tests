@@ -45,10 +45,27 @@ test "orders that would put a tow aground say not to sail" {
   expect tab.texts(css("dialog td.wrap"))[1] == "AGROUND: 9.3 ft of water, 0.2 ft short."
 }
 
+type FakePrinter {}
+
+FakePrinter is Printer {
+  fn print(self) {}
+}
+
+test "Print asks for one printing, and leaves the orders up for it" with Printer = FakePrinter {} {
+  tab = open_tab("/")
+  tab.click("Captain’s orders")
+  expect Printer.print.calls.size == 0
+  tab.click("Print")
+  expect Printer.print.calls.size == 1 and tab.is_visible("Sailing orders: M/V Egret")
+  tab.click("Close")
+  expect Printer.print.calls.size == 1
+}
+
 test "only the orders go on paper" {
   tab = open_tab("/")
   tab.click("Captain’s orders")
   expect tab.is_visible("Print")
+  tab.click("Print")
   tab.set_printing(true)
   expect tab.is_visible("Sailing orders: M/V Egret") and tab.is_visible(css(".cautions"))
   expect not tab.is_visible("Print") and not tab.is_visible(css("#chart"))

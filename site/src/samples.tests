@@ -45,4 +45,6 @@ fn disturb(edit plan: Plan, edit rng: Rng) {
 // Puts a plan on the page, as if another tab had saved it.
 pub fn show_plan(tab: BrowserTab, plan: Plan) { tab.store(:local, "plan", json.encode(plan)) }
 
-pub fn saved_plan(tab: BrowserTab) -> Plan? { json.try_decode<Plan>(try tab.stored(:local, "plan")) }
+pub fn saved_plan(tab: BrowserTab) -> Plan? {
+  json.try_decode<Plan>(try tab.stored(:local, "plan"))
+}
