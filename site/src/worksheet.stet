@@ -29,6 +29,13 @@ pub fn Worksheet.rub_out(edit self) { @penciled = none }
 
 // Penciling that ends up where it began isn't a step.
 pub fn Worksheet.ink(edit self) {
+  claim @inked == old @shown() and @penciled is none
+  claim if @inked == old @inked {
+    identical(@history, old @history)
+  } else {
+    @can_undo() and not @can_redo()
+  }
+
   plan = @penciled.take() else return
   if plan == @inked { return }
   @replaced = replace(edit @inked, plan)
@@ -61,5 +68,25 @@ fn changed_and_undone(take sheet: Worksheet, changed: Plan) -> Worksheet {
   sheet.pencil(changed)
   sheet.ink()
   sheet.undo()
+  sheet
+}
+
+// Undo and Redo take each other back, at any point in any history, and lose none of it.
+pub proof fn undo_and_redo_cancel_out(sheet: Worksheet) {
+  claim if sheet.can_undo() { is_at_same_step(redone(undone(sheet)), sheet) }
+  claim if sheet.can_redo() { is_at_same_step(undone(redone(sheet)), sheet) }
+}
+
+spec fn is_at_same_step(one: Worksheet, other: Worksheet) -> Bool {
+  identical(one.shown(), other.inked) and identical(one.history, other.history)
+}
+
+fn undone(take sheet: Worksheet) -> Worksheet {
+  sheet.undo()
+  sheet
+}
+
+fn redone(take sheet: Worksheet) -> Worksheet {
+  sheet.redo()
   sheet
 }
