@@ -1,0 +1,186 @@
+// Long sessions at the page, held to a plain list of the plans that they pass through.
+import random { Rng }
+import test_tabs { BrowserTab, css, open_tab }
+import ./barges { Hull }
+import ./first_draft { Outlook, first_draft }
+import ./fleet { Boat }
+import ./heaviest { heaviest_load }
+import ./helpers { departure_of, enter, remarks_shown, select_tow, tally }
+import ./passage
+import ./plan { Hold, Plan }
+import ./remarks { remarks_on }
+import ./samples { saved_plan }
+import ./scale { track, x_of, y_of }
+import ./units { at, day, day_and_time, day_name, tonnage }
+
+with test_tabs
+
+type Change =
+  | nudge
+  | drag_tow
+  | load
+  | slide
+  | add_barge
+  | drop_barge
+  | shift
+  | trim
+  | heaviest
+  | type_reading
+  | drag_reading
+  | outlook
+  | start_over
+
+test "a long mix of changes, Undo and Redo shows and saves each plan that it passes through" {
+  set_time_limit(300s)
+  tab = open_tab("/")
+  var rng = random.new(each(0..3))
+  var plans: List<Plan> = [first_draft()], place = 0
+  var changes = Change.all.flat_map(change => List.filled(3, change))
+  rng.shuffle(edit changes)
+  for change in changes {
+    var plan = copy plans[place]
+    make(change, tab, edit plan, edit rng)
+    if plan != plans[place] {
+      place += 1
+      plans.truncate(place)
+      plans.push(plan)
+    }
+
+    expect_at(tab, plans, place)
+
+    // The keys are used here, since they can be pressed when there's nothing to undo or redo.
+    while rng.chance(0.5) {
+      is_undo = rng.chance(0.5)
+      tab.press_in("Start over", if is_undo { "ctrl+z" } else { "ctrl+shift+z" })
+      place = (place + if is_undo { -1 } else { 1 }).clamp(0, plans.size - 1)
+      expect_at(tab, plans, place)
+    }
+  }
+
+  expect place >= 12
+  for earlier in reverse 0..place {
+    tab.click("Undo")
+    expect_at(tab, plans, earlier)
+  }
+
+  for later in 1..plans.size {
+    tab.click("Redo")
+    expect_at(tab, plans, later)
+  }
+}
+
+fn expect_at(tab: BrowserTab, plans: [Plan], place: Int) {
+  plan = plans[place]
+  voyages = passage.voyages(plan)
+  loaded = plan.tows.sum(tow => tow.tons())
+  expect (saved_plan(tab) else first_draft()) == plan
+  for i, boat in Boat.all {
+    expect tab.attribute(css(".ink-{boat.name} .track"), "points") == track(voyages[i])
+  }
+
+  expect remarks_shown(tab) == remarks_on(plan, voyages).map(remark => remark.sentence())
+  expect tally(tab) == [tonnage(loaded), tonnage(40_400 - loaded), "40,400 t"]
+  expect (tab.is_enabled("Undo"), tab.is_enabled("Redo")) == (place > 0, place < plans.size - 1)
+}
+
+// Makes the same change through the page's controls, and straight on the plan.
+fn make(change: Change, tab: BrowserTab, edit plan: Plan, edit rng: Rng) {
+  boat = Boat.all[rng.below(6)]
+  barges = plan.tow(boat).barges.size
+  hold = Hold { boat, position: rng.below(barges) }
+  midnight = rng.below(8)
+  select_tow(tab, boat.title)
+  match change {
+    :nudge => {
+      tab.press_in("Departure of {boat.title}", "shift+right")
+      plan.put_off(boat, 360)
+    }
+    :drag_tow => {
+      drag(tab, "#chart", x_of(plan.tow(boat).departure), y_of(boat.booking.from), right: -20.0)
+
+      // Where lines cross, the pointer takes hold of the one on top.
+      names = tab.texts(css(".tow.selected"))
+      held = Boat.all.first_where(it => names == [it.title]) else panic("one tow is selected")
+      plan.put_off(held, -240)
+    }
+    :load => {
+      tons = rng.below(2400)
+      enter(tab, "Tons in barge {hold.position + 1}", "{tons}")
+      plan.load(hold, tons)
+    }
+    :slide => {
+      tab.press_in("Load barge {hold.position + 1}", "end")
+      plan.load(hold, 9999)
+    }
+    :add_barge => {
+      hull = Hull.all[rng.below(3)]
+      if plan.can_add_barge(boat, hull) { tab.click("Add a {hull.name} barge") }
+      plan.add_barge(boat, hull)
+    }
+    :drop_barge => {
+      if barges > 1 { tab.click("Drop barge {hold.position + 1}") }
+      plan.drop_barge(hold)
+    }
+    :shift => if barges > 1 {
+      tab.click("Shift")
+      _ = plan.shift(Hold { boat, position: 0 }, Hold { boat, position: 1 }, 100)
+    }
+    :trim => {
+      tab.click("Trim all level")
+      plan.stow(boat, plan.tow(boat).tons())
+    }
+    :heaviest => {
+      tab.click("Heaviest load")
+      tab.click(css("dialog .primary"))
+      plan.stow(boat, heaviest_load(plan, boat) else panic("there's always an answer"))
+    }
+    :type_reading => {
+      whole_feet = rng.below(9)
+      enter(tab, "Gauge on {day_name(midnight * day)}", "{whole_feet}")
+      plan.set_reading(midnight, whole_feet * 10)
+    }
+    :drag_reading => {
+      stage = plan.forecast.readings[midnight]
+      drag(tab, "#gauge", x_of(midnight * day), 90.0 - F64(stage), down: 7.0)
+      plan.set_reading(midnight, max(stage - 7, 0))
+    }
+    :outlook => {
+      outlook = Outlook.all[rng.below(3)]
+      tab.click(outlook.title)
+      plan.set_forecast(outlook.forecast())
+    }
+    :start_over => {
+      tab.click("Start over")
+      plan = first_draft()
+    }
+  }
+}
+
+// Drags a handle in two moves, which have to make one step.
+fn drag(tab: BrowserTab, drawing: Str, x: F64, y: F64, right: F64 = 0.0, down: F64 = 0.0) {
+  tab.point_at(css(drawing), x, y)
+  tab.pointer_down()
+  tab.point_at(css(drawing), x + right / 2.0, y + down / 2.0)
+  tab.point_at(css(drawing), x + right, y + down)
+  tab.pointer_up()
+}
+
+test "after 1,001 changes, Undo goes back through the last 1,000" {
+  set_time_limit(300s)
+  tab = open_tab("/")
+  tab.focus("Departure of Ada Mae")
+  var departures: List<Int> = [at(:mon, 10)]
+  for made in 0..1001 {
+    is_later = made / 250 % 2 == 0
+    tab.press(if is_later { "right" } else { "left" })
+    departures.push(departures[made] + if is_later { 30 } else { -30 })
+  }
+
+  // Reading the page is slow, so it's the worksheet's own test that looks at every step.
+  for hundreds in reverse 0..10 {
+    for _ in 0..100 { tab.press("ctrl+z") }
+    expect departure_of(tab, "Ada Mae") == day_and_time(departures[hundreds * 100 + 1])
+  }
+
+  expect tab.is_disabled("Undo")
+}
