@@ -55,7 +55,6 @@ pub proof fn room_goes_by_hulls(some_barges: [Barge], others: [Barge]) {
   claim every draft: Int { room_at(some_barges, draft) == room_at(others, draft) }
 
   prove some_barges.size == others.size
-  prove every i in 0..others.size { some_barges[i].hull == others[i].hull }
 }
 
 // No hull sits deeper than this when it's full.

@@ -20,16 +20,10 @@ pub fn offers_for(plan: Plan, boat: Boat) -> List<Offer> {
 
   var departures: List<Int> = [plan.tow(boat).departure]
   for time in boat.ready..=last_departure by spacing {
-    invariant departures.all(departure => can_be_ordered(boat, departure))
-    invariant departures.has(plan.tow(boat).departure)
-
-    prove boat.ready % departure_step == 0
     if not departures.has(time) { departures.push(time) }
   }
 
-  departures.sort()
-  prove departures.has(plan.tow(boat).departure)
-  departures.filter_map(departure => offer_at(plan, boat, departure))
+  departures.sorted().filter_map(departure => offer_at(plan, boat, departure))
 }
 
 fn offer_at(take plan: Plan, boat: Boat, departure: Int) -> Offer? {
@@ -55,6 +49,8 @@ spec fn can_be_ordered(boat: Boat, departure: Int) -> Bool {
 // The plan that the Load button takes has the departure and the tons that are written on it. It
 // changes nothing else, it gets the tow through, and no heavier load would.
 spec fn is_honest(offer: Offer, plan: Plan, boat: Boat) -> Bool {
+  opaque
+
   tow = offer.taken.tow(boat)
   tow.departure == offer.departure
     and tow.tons() == offer.tons
@@ -63,13 +59,17 @@ spec fn is_honest(offer: Offer, plan: Plan, boat: Boat) -> Bool {
     and voyages(offer.taken) returns _
     and offer.unloaded == voyages(offer.taken)[Int(boat)].calls.last()?.leaves
     and stays_afloat(offer.taken, boat)
-    and every other: Plan {
-      if is_restowed(boat, offer.taken, other)
-          and voyages(other) returns _
-          and stays_afloat(other, boat) {
-        other.tow(boat).tons() <= offer.tons
-      }
+    and nothing_heavier_floats(offer.taken, boat)
+}
+
+spec fn nothing_heavier_floats(plan: Plan, boat: Boat) -> Bool {
+  opaque
+
+  every other: Plan {
+    if is_restowed(boat, plan, other) and voyages(other) returns _ and stays_afloat(other, boat) {
+      other.tow(boat).tons() <= plan.tow(boat).tons()
     }
+  }
 }
 
 // What stops a tow that has its heaviest load from taking one more ton.

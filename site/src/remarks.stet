@@ -27,15 +27,12 @@ pub fn remarks_on(plan: Plan, voyages: [Voyage]) -> List<Remark> {
   on_trips = Boat.all.flat_map(boat => trip_remarks(plan, voyages, boat))
   on_cargo = Booking.all.filter_map(booking => shortfall(plan, voyages, booking))
   prove every remark in on_trips { is_true(remark, plan, voyages[Int(remark.boat)]) }
-  prove every remark in on_cargo { is_true(remark, plan, voyages[Int(remark.boat)]) }
   spec of_trips = on_trips
   spec of_cargo = on_cargo
   in_order = (on_trips + on_cargo).sorted_by(remark => remark.time)
   prove every remark in of_trips { in_order.has(remark) }
-  prove every remark in of_cargo { in_order.has(remark) }
   prove every boat in Boat.all { tell_of_trip(in_order, plan, boat, voyages[Int(boat)]) } by {
     spec own = trip_remarks(plan, voyages, boat)
-    prove every remark in own { of_trips.has(remark) }
     more_remarks_tell_as_much(own, in_order, plan, boat, voyages[Int(boat)])
   }
 
@@ -58,7 +55,6 @@ fn trip_remarks(plan: Plan, voyages: [Voyage], boat: Boat) -> List<Remark> {
   var found = List<Remark>()
   aground = groundings(tow, voyage, plan.forecast)
   for i, call in aground {
-    invariant every remark in found { remark.boat == boat and is_true(remark, plan, voyage) }
     invariant tell_of_groundings(found, plan, boat, aground[..i])
 
     trouble = Trouble.aground(water_found(plan.forecast, call), tow.water_needed())
@@ -66,7 +62,6 @@ fn trip_remarks(plan: Plan, voyages: [Voyage], boat: Boat) -> List<Remark> {
   }
 
   for i, call in voyage.calls {
-    invariant every remark in found { remark.boat == boat and is_true(remark, plan, voyage) }
     invariant tell_of_groundings(found, plan, boat, voyage.calls)
     invariant tell_of_berths(found, boat, voyage.calls[..i])
 
@@ -212,7 +207,4 @@ spec fn gets_through(plan: Plan, boat: Boat, calls: [Call]) -> Bool {
 proof fn a_true_remark_means_trouble(remark: Remark, plan: Plan, voyages: [Voyage]) {
   require voyages.size == Boat.all.size and is_true(remark, plan, voyages[Int(remark.boat)])
   claim not is_all_well(plan, voyages)
-
-  prove Boat.all[Int(remark.boat)] == remark.boat
-  prove Booking.all[Int(remark.boat.booking)] == remark.boat.booking
 }

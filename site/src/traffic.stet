@@ -12,10 +12,9 @@ pub fn timetable(sailings: [Sailing]) -> List<Voyage> {
   var voyages = sailings.map(sailing => Voyage(sailing))
   var free_at = Map<Place, Int>()
   loop {
-    invariant voyages.size == sailings.size
-    invariant every tow, voyage in voyages { voyage.sailing == sailings[tow] }
-    invariant take_turns(voyages)
-    invariant wait_only_for_others(voyages)
+    // The rules hold for the calls made so far, and each place is taken until the last of them
+    // ends.
+    invariant take_turns(voyages) and wait_only_for_others(voyages)
     invariant every voyage in voyages {
       every call in voyage.calls {
         if call.is_stop() {
