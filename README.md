@@ -29,16 +29,25 @@ not past a reload or a change in another tab.
 
 | Rule | Proved | Only tested |
 |-|-|-|
-| Tons loaded plus tons ashore equal tons booked. | It holds for each booking in every plan, even one read from storage. No pile goes below zero, and no more barges are used than are owned. A shift takes from one barge just what it gives the other. | That loading and shifting move as much as they can. |
-| Depth is judged when a tow really reaches a shoal. | Each leg starts when the tow left the last place, after any wait. A shoal counts as a grounding exactly if some barge needs more water than it has at that minute. | The depth between readings, each shoal's lag, and turning groundings into remarks. |
-| Locks and berths are first come, first served. | Two tows never hold one at once, and none gets in ahead of one that came sooner. | That nobody waits for nothing, ties, and the length of each stop, against a model that ticks through every minute. A tow's pace. |
-| Undoing a change restores every tow that it delayed. | Undo straight after a change gives back the identical plan. No times are stored apart from departures, so the rest come back with it. | Redo, and that a whole drag is one step. |
+| Tons loaded plus tons ashore equal tons booked. | It holds for each booking in every plan. No pile goes below zero, and no more barges are used than are owned. | The tally that the page shows. |
+| A change to a tow does only what was asked. | Loading and shifting move as much as they can, and no more than was asked. Every other barge keeps its load. Moving a departure, trimming, and adding or dropping a barge leave the other tows' loads and departures alone. | That each control makes the right change. Editing the forecast. |
+| Depth is judged when a tow really reaches a shoal. | Each tow sails its whole route from its own departure, at the pace for its load. Each leg starts when it left the last place, after any wait. A shoal counts as a grounding exactly if some barge needs more water than it has at that minute. That water follows the gauge, after the shoal's lag, and the gauge moves evenly between readings, rounded down by less than a tenth of a foot. | The figures in the river's table and the loading tables, and the half foot to spare, which the claims share with the code. |
+| Locks and berths are first come, first served. | Two tows never hold one at once, none gets in ahead of one that came sooner, and a tie goes to the one listed first. A tow waits only where it stops, and goes in on the minute that another comes out. | Where a tow stops and for how long, against a model that ticks through every minute. |
+| "Cleared to sail" means that nothing is wrong. | A plan has no remarks exactly if no tow grounds, waits for a berth or is late, and no cargo is ashore. Each such trouble has a remark, each remark's place, time and figures are true, and they're in order of time. | That none is repeated, which tows it says are ahead, which wheat tow is named for wheat ashore, and the wording. That the page shows the remarks, or else the clearance. |
+| Undoing a change restores every tow that it delayed. | Undo straight after a change gives back the identical plan. No times are stored apart from departures, so the rest come back with it. Undo and Redo take each other back at any point in a history, and a new change leaves nothing to redo. | Long mixed runs of changes, Undo and Redo through the page, with the saved plan and every tow's line checked at each step. That a whole drag is one step, and the limit of 1,000. |
 | The hatching shows when a shoal is closed. | Its spans cover exactly the minutes of the week with too little water, and needing more water never shrinks them. | Drawing them. |
-| The heaviest load is the heaviest that clears. | By the loading tables, the answer floats at the pace that it gives the tow, and no heavier load that's to be had does. That test of depth agrees with the one for groundings. Trimming keeps every ton and gives the least draft, and no stowage beats the tables. | That those parts fit together, by loading the answer and heavier loads into generated plans. |
+| The heaviest load is the heaviest that clears. | The present departure always has an offer. Each offer's plan has the departure and the tons that it names, in the same barges, and leaves the forecast and the other tows' loads and departures alone. When that whole plan is sailed, the tow clears every shoal, and no heavier load that's to be had would, however it was stowed. | That the Load button takes the chosen offer's plan, the offers for every six hours, and the reason given for each limit. |
+| The captain's orders match the sheet. | Only the times and depths that they're written from, as above. | Every tow's stowage, itinerary and cautions, on generated plans, against a plain model. That Print asks to print once, and that the print styles show only the orders. |
 
-A proof says nothing about a call that panics. Late deliveries, busy berths, saving, and all that
-the page draws and prints are only tested. No test presses Print, though one checks what the print
-styles show.
+Where the proofs stop:
+
+- They cover the rules, and not the page. Its state, its saving, and all that it draws are only
+  tested. The one exception is that asking to print calls the browser's own printing. No test sees
+  the browser's print dialog, or the paper.
+- They say nothing about a call that panics or never ends. That the timetable always gets worked out
+  is only tested.
+- A saved plan is checked at run time, as it's read. If it breaks a rule of the first row, the page
+  opens a fresh sheet and says so.
 
 ## Where the brief was silent
 
@@ -58,7 +67,8 @@ The form's foot has the rules for pace, stops and depth. Besides those:
 
 In site/src, the rules have no vars or views. From the bottom up, they're `river`, `water`,
 `barges`, `voyage`, `traffic`, `fleet`, `tow`, `plan`, `passage`, `remarks`, `heaviest`, `offers`,
-`log` and `worksheet`. `desk` has the state, and `app` puts the views together.
+`log` and `worksheet`. `desk` has the state, and `app` puts the views together. Among the tests,
+`samples` generates plans, `by_hand` is the plain model, and `sessions` has the long runs of Undo.
 
 The page uses Stet's look, icons, dialogs, tabs, toasts, shortcuts, data tables and undo history.
 It leaves out these parts:
