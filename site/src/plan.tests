@@ -65,3 +65,13 @@ test "a saved plan reads back, unless its tons don't add up" {
   expect json.try_decode<Plan>(saved) == first_draft()
   expect json.try_decode<Plan>(saved.replace("1540", "1541")) is none
 }
+
+test "a saved plan is refused if it has cargo or barges that don't exist" {
+  saved = json.encode(first_draft())
+  for (tons, pile) in [(1749, 4), (1751, -4)] {
+    edited = saved.replace("1750", "{tons}").replace("[500,0,", "[500,{pile},")
+    expect (json.try_decode<Plan>(edited) is none) == (pile < 0)
+  }
+
+  expect json.try_decode<Plan>(saved.replace("rake", "box")) is none
+}

@@ -41,6 +41,12 @@ test "a tie goes to the tow that's listed first" {
   expect tows_ahead(voyages, voyages[2].calls[0]) == [0, 1]
 }
 
+test "a tow that leaves on the minute that another arrives isn't one that it waits for" {
+  voyages = timetable([down(1000, 3), down(1030, 3), down(1120, 3)])
+  expect voyages[2].calls[0].arrives == voyages[0].casts_off()
+  expect tows_ahead(voyages, voyages[2].calls[0]) == [1]
+}
+
 test "a tow that starts loading before the week does finds the berth free" {
   expect times(timetable([down(30, 3)])[0])[0] == (-90, -90, 30)
 }
