@@ -101,3 +101,10 @@ test "starting over can be undone" {
   tab.click("Undo")
   expect departure_of(tab, "Egret") == "Thu 21:30"
 }
+
+// A test can't kill the browser, but :unsent is the one area that outlasts that.
+test "a change is saved where a crash can't take it" {
+  tab = open_tab("/")
+  tab.press_in("Departure of Egret", "left")
+  expect tab.stored_keys(:unsent) == ["plan"]
+}
