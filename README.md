@@ -22,8 +22,8 @@ only been tried in Chromium.
 - **Heaviest load** answers for the present departure, and for every six hours of the week.
 - **Captain's orders** prints one tow's stowage and itinerary.
 
-The plan is saved in the browser, and shared by its tabs. Undo goes back up to 1,000 changes, but
-not past a reload or a change in another tab.
+The plan is saved in the browser, where it outlasts a crash, and is shared by its tabs. Undo goes
+back up to 1,000 changes, but not past a reload or a change in another tab.
 
 ## The rules that it keeps
 

@@ -8,14 +8,22 @@ import ./plan { Plan }
 import ./remarks { remarks_on }
 import ./worksheet { Worksheet }
 
-live saved = storage.slot("plan", first_draft(), on.outside_change: follow_other_tab())
-var sheet = Worksheet(@saved.value)
+// Only :unsent outlasts a crash. A plan that an earlier version left in :local is used until
+// something has been saved there.
+live saved =
+  storage.slot("plan", first_draft(), area: :unsent, on.outside_change: follow_other_tab())
+
+live earlier = storage.slot("plan", first_draft())
+live has_saved = @saved.found is not none or @saved.is_unreadable
+live stored = if @has_saved { @saved.value } else { @earlier.value }
+
+var sheet = Worksheet(@stored)
 
 pub live current = @sheet.shown()
 pub live voyages = passage.voyages(@current)
 pub live former_voyages = passage.voyages(@sheet.former())
 pub live numbered_remarks = remarks_on(@current, @voyages)
-pub live is_save_unreadable = @saved.is_unreadable
+pub live is_save_unreadable = if @has_saved { @saved.is_unreadable } else { @earlier.is_unreadable }
 pub live can_undo = @sheet.can_undo()
 pub live can_redo = @sheet.can_redo()
 
@@ -72,13 +80,13 @@ pub fn redo() {
 pub fn start_over() { change(plan => plan = first_draft()) }
 
 fn save() {
-  if @sheet.inked != @saved.value { @saved.set(@sheet.inked) }
+  if @sheet.inked != @stored { @saved.set(@sheet.inked) }
 }
 
 // The history goes too, or Undo would erase the other tab's work.
 fn follow_other_tab() {
   @grab = none
-  @sheet = Worksheet(@saved.value)
+  @sheet = Worksheet(@stored)
 }
 
 pub fn take_hold(handle: Handle, press: PointerEvent) {

@@ -1,5 +1,7 @@
+import json
 import test_tabs { BrowserTab, css, open_blank_tab, open_tab }
 import ./helpers { departure_of, remarks_shown }
+import ./samples { cleared_plan }
 
 with test_tabs
 
@@ -86,9 +88,9 @@ test "two tabs share one plan, and neither can undo the other's work" {
 }
 
 test "a saved plan that can't be read gives a fresh sheet, and says so" {
-  tab = open_blank_tab()
-  tab.store(:local, "plan", `{"tows": []}`)
-  tab.visit("/")
+  tab = open_tab("/")
+  tab.store(each(:unsent, :local), "plan", `{"tows": []}`, is_heard: false)
+  tab.reload()
   expect tab.is_visible("The saved plan couldn’t be read, so this is a fresh sheet.")
   expect remarks_shown(tab).size == 6
 }
@@ -107,4 +109,14 @@ test "a change is saved where a crash can't take it" {
   tab = open_tab("/")
   tab.press_in("Departure of Egret", "left")
   expect tab.stored_keys(:unsent) == ["plan"]
+}
+
+test "a plan that an earlier version saved is used until it's changed" {
+  tab = open_blank_tab()
+  tab.store(:local, "plan", json.encode(cleared_plan()))
+  tab.visit("/")
+  expect departure_of(tab, "Egret") == "Thu 12:00"
+  tab.click("Start over")
+  tab.reload()
+  expect departure_of(tab, "Egret") == "Thu 22:00"
 }

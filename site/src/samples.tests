@@ -43,7 +43,7 @@ fn disturb(edit plan: Plan, edit rng: Rng) {
 }
 
 // Puts a plan on the page, as if another tab had saved it.
-pub fn show_plan(tab: BrowserTab, plan: Plan) { tab.store(:local, "plan", json.encode(plan)) }
+pub fn show_plan(tab: BrowserTab, plan: Plan) { tab.store(:unsent, "plan", json.encode(plan)) }
 
 // A plan only counts as saved if it would outlast a crash.
 pub fn saved_plan(tab: BrowserTab) -> Plan? {
