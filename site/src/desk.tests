@@ -87,6 +87,17 @@ test "two tabs share one plan, and neither can undo the other's work" {
   expect first.is_disabled("Undo") and second.is_enabled("Undo")
 }
 
+test "a tab that slept through another's work doesn't erase it" {
+  tab = open_tab("/")
+  tab.hide()
+  tab.store(:unsent, "plan", json.encode(cleared_plan()), is_heard: false)
+  tab.show()
+  tab.press_in("Departure of Cora Lee", "left")
+  tab.reload()
+  expect departure_of(tab, "Egret") == "Thu 12:00"
+  expect departure_of(tab, "Cora Lee") == "Mon 15:30"
+}
+
 test "a saved plan that can't be read gives a fresh sheet, and says so" {
   tab = open_tab("/")
   tab.store(each(:unsent, :local), "plan", `{"tows": []}`, is_heard: false)
