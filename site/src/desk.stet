@@ -89,6 +89,14 @@ fn follow_other_tab() {
   @sheet = Worksheet(@stored)
 }
 
+// A tab that's frozen in the background doesn't hear the others save.
+task catch_up {
+  loop {
+    await Window.wait_for(["visibilitychange"])
+    @saved.read_again()
+  }
+}
+
 pub fn take_hold(handle: Handle, press: PointerEvent) {
   if press.button != 0 { return }
   keep()

@@ -98,6 +98,18 @@ test "a tab that slept through another's work doesn't erase it" {
   expect departure_of(tab, "Cora Lee") == "Mon 15:30"
 }
 
+test "coming back to a tab keeps its plan and its Undo, even if they couldn't be saved" {
+  tab = open_tab("/")
+  tab.press_in("Departure of Egret", "left")
+  is_full = each(false, true)
+  tab.set_storage_full(is_full)
+  tab.press("left")
+  expect tab.has_text(css("body"), "couldn't be saved") == is_full
+  tab.hide()
+  tab.show()
+  expect departure_of(tab, "Egret") == "Thu 21:00" and tab.is_enabled("Undo")
+}
+
 test "a saved plan that can't be read gives a fresh sheet, and says so" {
   tab = open_tab("/")
   tab.store(each(:unsent, :local), "plan", `{"tows": []}`, is_heard: false)
