@@ -36,7 +36,9 @@ test "a load that makes no sense changes nothing" {
 test "a load that's typed and left goes to the tow that it was typed for" {
   tab = open_tab("/")
   tab.type("Tons in barge 1", "1000")
-  tab.click(css(".ink-ada_mae .grip"))
+  grip = css(".ink-ada_mae .grip")
+  is_by_finger = each(false, true)
+  if is_by_finger { tab.tap(grip) } else { tab.click(grip) }
   expect tab.value("Tons in barge 1") == "1540"
   select_tow(tab, "Egret")
   expect tab.value("Tons in barge 1") == "1000"
