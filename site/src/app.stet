@@ -1,3 +1,4 @@
+import browser
 import widgets/toasts
 import ./chart { Chart, Legend }
 import ./commands
@@ -7,11 +8,12 @@ import ./printer { BrowserPrinter, Printer }
 import ./reference { Reference }
 import ./remark_views { RemarkList }
 import ./tow_panel { TowPanel }
+import ./typing { enter_before_drags }
 
 with Printer = BrowserPrinter {}
 
 view Page() {
-  <main class="sheet light" on.keydown={commands.press(event)}>
+  <main class="sheet light" on.mount={enter_before_drags(element)} on.keydown={commands.press(event)}>
     <Masthead/>
     <div class="desk">
       <div>
