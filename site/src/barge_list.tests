@@ -44,6 +44,14 @@ test "a load that's typed and left goes to the tow that it was typed for" {
   expect tab.value("Tons in barge 1") == "1000"
 }
 
+test "Ctrl+Z takes back a load that has just been entered" {
+  tab = open_tab("/")
+  enter(tab, "Tons in barge 1", "1000")
+  tab.press("ctrl+z")
+  expect tally(tab) == ["39,900 t", "500 t", "40,400 t"]
+  expect tab.value("Tons in barge 1") == "1480"
+}
+
 test "a slider that's dragged past the end of the pile is one step" {
   tab = open_tab("/")
   select_tow(tab, "Ada Mae")
