@@ -1,5 +1,6 @@
-import test_tabs { BrowserTab, css, open_blank_tab }
-import ./helpers { enter, select_tow }
+import test_tabs { BrowserTab, css, open_blank_tab, open_tab }
+import ./first_draft { first_draft }
+import ./helpers { departure_of, enter, select_tow }
 import ./plan { Plan }
 import ./samples { saved_plan }
 
@@ -40,4 +41,35 @@ test "typing and then dragging with a finger is the same as if Enter came betwee
       expect plan_after(tab, stroke) == expected
     }
   }
+}
+
+fn figures(tab: BrowserTab) -> (Text, Text) {
+  (tab.value("Tons in barge 1"), tab.value("Gauge on Fri"))
+}
+
+test "from any field, the keys undo and redo an entry, in both the plan and the field" {
+  tab = open_tab("/")
+  (field, text) =
+    each(("Tons in barge 1", "1000"), ("Gauge on Fri", "7.0"), ("Tons to shift", "50"))
+  before = figures(tab)
+  enter(tab, field, text)
+  (changed, after) = (saved_plan(tab), figures(tab))
+  expect after != before
+
+  for focused in [field, "Tons in barge 3", "Gauge on Sat", "Tons to shift"] {
+    tab.press_in(focused, "ctrl+z")
+    expect saved_plan(tab) == first_draft()
+    expect figures(tab) == before
+    tab.press("ctrl+shift+z")
+    expect saved_plan(tab) == changed
+    expect figures(tab) == after
+  }
+}
+
+test "Ctrl+Z in the middle of typing leaves the last change alone" {
+  tab = open_tab("/")
+  tab.press_in("Departure of Egret", "left")
+  tab.type(each("Tons in barge 1", "Gauge on Fri", "Tons to shift"), each("7", "lots"))
+  tab.press("ctrl+z")
+  expect departure_of(tab, "Egret") == "Thu 21:30"
 }
