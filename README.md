@@ -23,7 +23,8 @@ only been tried in Chromium.
 - **Captain's orders** prints one tow's stowage and itinerary.
 
 The plan is saved in the browser, where it outlasts a crash, and is shared by its tabs. Undo goes
-back up to 1,000 changes, but not past a reload or a change in another tab.
+back up to 1,000 changes, but not past a reload or a change in another tab. In a field, Ctrl+Z
+takes back the typing until that's entered, and then undoes as it does anywhere else.
 
 ## The rules that it keeps
 

@@ -8,12 +8,12 @@ import ./printer { BrowserPrinter, Printer }
 import ./reference { Reference }
 import ./remark_views { RemarkList }
 import ./tow_panel { TowPanel }
-import ./typing { enter_before_drags }
+import ./typing
 
 with Printer = BrowserPrinter {}
 
 view Page() {
-  <main class="sheet light" on.mount={enter_before_drags(element)} on.keydown={commands.press(event)}>
+  <main class="sheet light" on.mount={typing.watch(element)} on.keydown={commands.press(event)}>
     <Masthead/>
     <div class="desk">
       <div>

@@ -1,6 +1,7 @@
 // The keys that work anywhere on the sheet.
 import widgets/shortcuts { Command }
 import ./desk
+import ./typing
 
 pub type Action = undo | redo | cancel
 
@@ -13,7 +14,10 @@ pub const all = [
 var listener = shortcuts.Listener()
 
 pub fn press(key: KeyEvent) {
-  match @listener.press(key, all) else return {
+  // A field keeps Ctrl+Z only until its text is entered. After that, the browser's own undo would
+  // change the text and not the plan.
+  in_text_field = key.in_text_field and typing.is_under_way
+  match @listener.press(KeyEvent { ..key, in_text_field }, all) else return {
     :undo => desk.undo()
     :redo => desk.redo()
     :cancel => desk.cancel()

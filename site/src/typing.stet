@@ -1,11 +1,24 @@
-// A mouse's press takes the focus from a field, which enters what was typed there. A finger that
-// drags leaves the focus where it is, so the entry would be lost, or come late and spoil the drag.
+// Text that has been typed in one of the sheet's fields, and not yet entered.
 import browser
 
-// This listens ahead of the handlers inside the sheet, so that the entry is made first.
-pub fn enter_before_drags(sheet: HTMLElement) {
+// What the field held before that typing began.
+var text_before: Text? = none
+pub live is_under_way = @text_before is not none
+
+pub fn watch(sheet: HTMLElement) {
+  sheet.on_beforeinput(_ => if @text_before is none { @text_before = focused_field(sheet)?.value })
+  sheet.on_input(_ => if @text_before == focused_field(sheet)?.value { @text_before = none })
+  sheet.on_change(_ => if sheet.query_selector(":focus:invalid") is none { @text_before = none })
+  sheet.on_focusout(_ => @text_before = none)
+
+  // A mouse's press takes the focus from a field, which enters its text. A finger that drags
+  // doesn't, so that's done here, ahead of the drag's own handlers.
   sheet.on_pointerdown(press => {
     is_on_handle = press.target?.as<Element>()?.closest(`svg, [type="range"]`) is not none
-    if is_on_handle and sheet.query_selector("[inputmode]:focus") is some(field) { field.blur() }
+    if is_on_handle and focused_field(sheet) is some(field) { field.blur() }
   }, capture: true)
+}
+
+fn focused_field(sheet: HTMLElement) -> HTMLInputElement? {
+  sheet.query_selector("[inputmode]:focus")?.as<HTMLInputElement>()
 }

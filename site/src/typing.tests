@@ -73,3 +73,11 @@ test "Ctrl+Z in the middle of typing leaves the last change alone" {
   tab.press("ctrl+z")
   expect departure_of(tab, "Egret") == "Thu 21:30"
 }
+
+test "Ctrl+Z after an entry that couldn't be read leaves the last change alone" {
+  tab = open_tab("/")
+  tab.press_in("Departure of Egret", "left")
+  enter(tab, "Tons in barge 1", "lots")
+  tab.press("ctrl+z")
+  expect departure_of(tab, "Egret") == "Thu 21:30"
+}
