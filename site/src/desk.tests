@@ -60,6 +60,16 @@ test "the arrow keys move a departure, but not to before the boat is ready" {
   expect departure_of(tab, "Ada Mae") == "Mon 06:00"
 }
 
+test "an arrow that's part of a browser's shortcut doesn't move a departure" {
+  tab = open_tab("/")
+  for modifier in ["alt", "meta", "ctrl"] {
+    for arrow in ["right", "left"] {
+      tab.press_in("Departure of Egret", "{modifier}+{arrow}")
+      expect departure_of(tab, "Egret") == "Thu 22:00"
+    }
+  }
+}
+
 test "a reload keeps what was changed, undone and redone, but not an unfinished drag" {
   tab = open_tab("/")
   for _ in 0..3 { tab.press_in("Departure of Egret", "left") }
