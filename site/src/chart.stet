@@ -87,6 +87,7 @@ fn drag(pointer: PointerEvent) {
 }
 
 fn nudge(boat: Boat, press: KeyEvent) {
+  if press.alt or press.meta or press.ctrl { return }
   step = if press.shift { 6 * hour } else { departure_step }
   match press.key {
     "ArrowLeft" => desk.change(plan => plan.put_off(boat, -step))
