@@ -30,9 +30,9 @@ takes back the typing until that's entered, and then undoes as it does anywhere 
 
 | Rule | Proved | Only tested |
 |-|-|-|
-| Tons loaded plus tons ashore equal tons booked. | It holds for each booking in every plan. No pile goes below zero, and no more barges are used than are owned. | The tally that the page shows. |
-| A change to a tow does only what was asked. | Loading and shifting move as much as they can, and no more than was asked. Every other barge keeps its load. Moving a departure, trimming, and adding or dropping a barge leave the other tows' loads and departures alone. | That each control makes the right change. Editing the forecast. |
-| Depth is judged when a tow really reaches a shoal. | Each tow sails its whole route from its own departure, at the pace for its load. Each leg starts when it left the last place, after any wait. A shoal counts as a grounding exactly if some barge needs more water than it has at that minute. That water follows the gauge, after the shoal's lag, and the gauge moves evenly between readings, rounded down by less than a tenth of a foot. | The figures in the river's table and the loading tables, and the half foot to spare, which the claims share with the code. |
+| Tons loaded plus tons ashore equal tons booked. | It holds for each booking in every plan, counting each barge once. No pile goes below zero, and no more barges are used than are owned. | The tally that the page shows. |
+| A change to a tow does only what was asked. | Loading and shifting move as much as they can, and no more than was asked. Every other barge keeps its load. Moving a departure, trimming, and adding or dropping a barge leave the other tows' loads and departures alone. Editing the forecast changes only the readings that were edited. | That each control makes the right change. |
+| Depth is judged when a tow really reaches a shoal. | Each tow sails its whole route from its own departure, at the pace for its load. Each leg starts when it left the last place, after any wait. A shoal counts as a grounding exactly if some barge needs more water than it has at that minute. That water follows the gauge, after the shoal's lag, and the gauge moves evenly between readings, rounded down by less than a tenth of a foot. | The figures in the river's table and the loading tables, the miles between places, and the half foot to spare, which the claims share with the code. |
 | Locks and berths are first come, first served. | Two tows never hold one at once, none gets in ahead of one that came sooner, and a tie goes to the one listed first. A tow waits only where it stops, and goes in on the minute that another comes out. | Where a tow stops and for how long, against a model that ticks through every minute. |
 | "Cleared to sail" means that nothing is wrong. | A plan has no remarks exactly if no tow grounds, waits for a berth or is late, and no cargo is ashore. Each such trouble has a remark, each remark's place, time and figures are true, and they're in order of time. | That none is repeated, which tows it says are ahead, which wheat tow is named for wheat ashore, and the wording. That the page shows the remarks, or else the clearance. |
 | Undoing a change restores every tow that it delayed. | Undo straight after a change gives back the identical plan. No times are stored apart from departures, so the rest come back with it. Undo and Redo take each other back at any point in a history, and a new change leaves nothing to redo. | Long mixed runs of changes, Undo and Redo through the page, with the saved plan and every tow's line checked at each step. That a whole drag is one step, and the limit of 1,000. |
@@ -45,8 +45,8 @@ Where the proofs stop:
 - They cover the rules, and not the page. Its state, its saving, and all that it draws are only
   tested. The one exception is that asking to print calls the browser's own printing. No test sees
   the browser's print dialog, or the paper.
-- They say nothing about a call that panics or never ends. That the timetable always gets worked out
-  is only tested.
+- They say nothing about a call that panics or never ends. The timetable is proved to end, but that
+  it doesn't panic is only tested.
 - A saved plan is checked at run time, as it's read. If it breaks a rule of the first row, the page
   opens a fresh sheet and says so.
 

@@ -18,6 +18,7 @@ pub fn voyages(plan: Plan) -> List<Voyage> {
   }
 
   claim take_turns(result) and wait_only_for_others(result)
+  claim terminates
 
   timetable(sailings(plan))
 }

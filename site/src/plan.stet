@@ -43,7 +43,16 @@ pub fn Plan.of(tows: [Tow; 6], forecast: Forecast) -> Plan? {
 
 pub fn Plan.tow(self, boat: Boat) -> read Tow { @tows[Int(boat)] }
 
-pub fn Plan.loaded(self, booking: Booking) -> Int { tons_loaded(@tows, booking) }
+pub fn Plan.loaded(self, booking: Booking) -> Int {
+  // Every barge's tons count once, toward its own booking.
+  claim result == @tows.sum(tow => if tow.boat.booking == booking {
+    tow.barges.sum(barge => barge.tons)
+  } else {
+    0
+  })
+
+  tons_loaded(@tows, booking)
+}
 
 pub fn Plan.ashore(self, booking: Booking) -> Int {
   claim result >= 0 and @loaded(booking) + result == booking.tons
@@ -62,9 +71,18 @@ pub spec fn same_apart_from(boat: Boat, before: Plan, after: Plan) -> Bool {
     and every other: Boat { other == boat or after.tow(other) == before.tow(other) }
 }
 
-pub fn Plan.set_forecast(edit self, forecast: Forecast) { @forecast = forecast }
+pub fn Plan.set_forecast(edit self, forecast: Forecast) {
+  claim @forecast == forecast and @tows == old @tows
+
+  @forecast = forecast
+}
 
 pub fn Plan.set_reading(edit self, midnight: Int, stage: Stage) {
+  claim @tows == old @tows
+  claim every i, was in old @forecast.readings {
+    @forecast.readings[i] == if i == midnight { stage } else { was }
+  }
+
   @forecast.readings[midnight] = stage
 }
 

@@ -8,10 +8,13 @@ pub fn timetable(sailings: [Sailing]) -> List<Voyage> {
   claim every tow, voyage in result { voyage.sailing == sailings[tow] and voyage.is_over() }
   claim take_turns(result)
   claim wait_only_for_others(result)
+  claim terminates
 
   var voyages = sailings.map(sailing => Voyage(sailing))
   var free_at = Map<Place, Int>()
   loop {
+    decreases voyages.sum(voyage => voyage.sailing.route.size - voyage.calls.size)
+
     // The rules hold for the calls made so far, and each place is taken until the last of them
     // ends.
     invariant take_turns(voyages) and wait_only_for_others(voyages)
