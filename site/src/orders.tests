@@ -25,6 +25,7 @@ test "the orders have the load, and a line for each place with its waits" {
     "Pass.",
   ]
   expect tab.has_text(css(".basis"), "from Monday on: 6.2 ft, 5.6 ft, 4.8 ft")
+  expect tab.has_text(css(".basis"), "1.6 ft. After that there’s no forecast")
   expect lines[10..] == ["Unload by Fri 15:10."]
   expect not tab.is_visible("Do not sail on these orders.")
 }

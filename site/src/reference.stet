@@ -106,7 +106,8 @@ view StandingRules() {
       "A tow needs the draft of its deepest barge and {feet(squat)} more, at the minute that it reaches each shoal."
     </li>
     <li>
-      "The water over a shoal is an earlier reading of the gauge, plus its own depth."
+      "The water over a shoal is an earlier reading of the gauge, plus its own depth. "
+      "After Sunday, the gauge is taken to hold steady."
       for shoal in shoals() {
         <div>
           <i>"{shoal.title}: "</i>"{duration(shoal.lag)} earlier, plus {feet(shoal.at_zero)}"
