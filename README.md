@@ -11,6 +11,22 @@ only been tried in Chromium.
     stet test           # runs the tests
     stet prove          # proves the claims
 
+## Questions for the owner
+
+The rules allow the first three harms, so please settle those before a release.
+
+1. **May the heaviest load put another tow aground?** Today it can. On a fresh sheet, take Egret's
+   6,700 t, and then Big Otter's 7,999 t for Thu 00:00. Egret is held up, and grounds twice. The
+   answer lists that among the sheet's remarks, without marking it as new. It could instead offer
+   only loads that ground nobody else.
+2. **Should a trip that outruns the forecast be said to clear?** Today the gauge is taken to stop
+   falling on Sunday night, as the form and the orders say. So a late tow may be offered a load with
+   nothing to spare on next Tuesday. The last day's fall could go on instead, or it could be a remark.
+3. **Should a tow's orders warn of a grounded tow ahead?** Today a tow that grounds sails on as if
+   it hadn't, and blocks nobody, so other captains' times may count on it.
+4. **Should Start over ask first?** Today it doesn't, and Undo only takes it back until a reload.
+   A reload also drops a figure that has been typed and not yet entered.
+
 ## Using it
 
 - **Select a tow** to hatch the times when each shoal is too shallow for its deepest barge.
@@ -23,8 +39,8 @@ only been tried in Chromium.
 - **Captain's orders** prints one tow's stowage and itinerary.
 
 The plan is saved in the browser, where it outlasts a crash, and is shared by its tabs. Undo goes
-back up to 1,000 changes, but not past a reload or a change in another tab. In a field, Ctrl+Z
-takes back the typing until that's entered, and then undoes as it does anywhere else.
+back up to 1,000 changes, but not past a reload or a change in another tab. In a field, Ctrl+Z takes
+back the typing until that's entered, and then undoes as it does anywhere else.
 
 ## The rules that it keeps
 
@@ -44,7 +60,7 @@ Where the proofs stop:
 
 - They cover the rules, and not the page. Its state, its saving, and all that it draws are only
   tested. The one exception is that asking to print calls the browser's own printing. No test sees
-  the browser's print dialog, or the paper.
+  the browser's print dialog or the paper, and none kills the browser.
 - They say nothing about a call that panics or never ends. The timetable is proved to end, but that
   it doesn't panic is only tested.
 - A saved plan is checked at run time, as it's read. If it breaks a rule of the first row, the page
@@ -59,7 +75,8 @@ The form's foot has the rules for pace, stops and depth. Besides those:
 - Of two tows that arrive in the same minute, the one that's listed first goes first.
 - A delivery is missed if unloading ends after it's due, or if any cargo is left ashore. A wait at a
   lock is drawn, and is in the orders, but isn't a remark.
-- Cargo shifts only within a booking, so only the two wheat tows can trade.
+- Cargo shifts only within a booking, so only the two wheat tows can trade. Dropping a barge
+  renumbers those after it, and the From and To choices keep their numbers.
 - The heaviest load uses the tow's present barges, and takes no cargo from another tow. It's only
   about that tow's depth, so the answer also lists the remarks that the whole sheet would then have.
 - A trip may run past Sunday, when the gauge is taken to stay at its last reading.
@@ -68,8 +85,9 @@ The form's foot has the rules for pace, stops and depth. Besides those:
 
 In site/src, the rules have no vars or views. From the bottom up, they're `river`, `water`,
 `barges`, `voyage`, `traffic`, `fleet`, `tow`, `plan`, `passage`, `remarks`, `heaviest`, `offers`,
-`log` and `worksheet`. `desk` has the state, and `app` puts the views together. Among the tests,
-`samples` generates plans, `by_hand` is the plain model, and `sessions` has the long runs of Undo.
+`log` and `worksheet`. `desk` has the state, `typing` follows text that isn't entered yet, and `app`
+puts the views together. Among the tests, `samples` generates plans, `by_hand` is the plain model,
+and `sessions` has the long runs of Undo.
 
 The page uses Stet's look, icons, dialogs, tabs, toasts, shortcuts, data tables and undo history.
 It leaves out these parts:

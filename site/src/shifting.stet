@@ -14,7 +14,7 @@ pub view Shifting(boat: Boat) {
 
   live holds = desk.current.holds(boat.booking)
 
-  // These are none once the barge that was chosen has been dropped.
+  // A choice is of a number in the tow, so these are none once no barge has that number.
   live from = @holds.find(@from_choice)
   live to = @holds.find(@to_choice)
 

@@ -5,6 +5,7 @@ import browser
 var text_before: Text? = none
 pub live is_under_way = @text_before is not none
 
+// Follows every field inside the sheet. An entry that can't be read is still under way.
 pub fn watch(sheet: HTMLElement) {
   sheet.on_beforeinput(_ => if @text_before is none { @text_before = focused_field(sheet)?.value })
   sheet.on_input(_ => if @text_before == focused_field(sheet)?.value { @text_before = none })
