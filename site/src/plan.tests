@@ -1,4 +1,5 @@
 import ./first_draft { first_draft }
+import ./passage
 import ./units { at }
 
 const ada_box = Hold { boat: :ada_mae, position: 0 }
@@ -74,4 +75,18 @@ test "a saved plan is refused if it has cargo or barges that don't exist" {
   }
 
   expect json.try_decode<Plan>(saved.replace("rake", "box")) is none
+}
+
+test "a saved plan with any one figure changed is refused, or else adds up and sails" (
+  figure: Int,
+) {
+  saved = json.encode(first_draft())
+
+  // These are a departure, a load, a pile and a reading.
+  for (mark, was) in [(":", 600), (":", 1540), ("[", 500), ("[", 62)] {
+    (before, some(after)) = saved.cut_text("{mark}{was}") else panic("the first draft has that")
+    plan = json.try_decode<Plan>("{before}{mark}{figure}{after}") else continue
+    expect plan.tows[0].tons() + plan.tows[1].tons() + plan.ashore(:wheat) == 16_000
+    expect passage.voyages(plan).all(voyage => 0 < voyage.unloaded() < 14 * 1440)
+  }
 }
