@@ -11,21 +11,21 @@ only been tried in Chromium.
     stet test           # runs the tests
     stet prove          # proves the claims
 
-## Questions for the owner
+## The owner's rules
 
-The rules allow the first three harms, so please settle those before a release.
-
-1. **May the heaviest load put another tow aground?** Today it can. On a fresh sheet, take Egret's
-   6,700 t, and then Big Otter's 7,999 t for Thu 00:00. Egret is held up, and grounds twice. The
-   answer lists that among the sheet's remarks, without marking it as new. It could instead offer
-   only loads that ground nobody else.
-2. **Should a trip that outruns the forecast be said to clear?** Today the gauge is taken to stop
-   falling on Sunday night, as the form and the orders say. So a late tow may be offered a load with
-   nothing to spare on next Tuesday. The last day's fall could go on instead, or it could be a remark.
-3. **Should a tow's orders warn of a grounded tow ahead?** Today a tow that grounds sails on as if
-   it hadn't, and blocks nobody, so other captains' times may count on it.
-4. **Should Start over ask first?** Today it doesn't, and Undo only takes it back until a reload.
-   A reload also drops a figure that has been typed and not yet entered.
+1. **A heaviest load that grounds another tow says so,** and may still be taken. A remark is new if
+   the present sheet has none of the same kind for the same tow and place, or, for cargo ashore, for
+   the same booking. Other times or figures don't make it new. The answer marks and counts the new
+   remarks. It warns of each new grounding by tow and shoal, and that departure's bar is marked too.
+2. **The river goes on falling when the forecast ends.** If the last reading is below Sunday's, the
+   gauge falls by that much a day, evenly and rounded down, until it reads zero. Otherwise it holds
+   at the last reading, so a rise is never carried on. Each shoal follows after its lag.
+3. **A captain is told of a tow aground ahead.** The orders have a caution for each grounding of
+   another tow at a shoal that this one reaches in the same minute or later, whichever way either is
+   bound. These follow the tow's own cautions, in order of time, and a tie goes to the tow that's
+   listed first. They change no times, add no remarks, and don't bring on "Do not sail".
+4. **Start over asks first.** Declining, or Escape, changes nothing, and agreeing is one step that
+   Undo takes back. A reload may drop a figure that has been typed and not yet entered.
 
 ## Using it
 
@@ -37,6 +37,10 @@ The rules allow the first three harms, so please settle those before a release.
 - **Drag or type the gauge readings** to change the forecast.
 - **Heaviest load** answers for the present departure, and for every six hours of the week.
 - **Captain's orders** prints one tow's stowage and itinerary.
+
+A figure that's refused says what its field takes: whole tons, or feet from 0 to 8 in tenths. A tow's
+name is whole at any departure. On a narrow screen, the chart slides sideways to a tow's departure as
+the sheet opens and when the tow's tab is chosen, and the names of places stay in view.
 
 The plan is saved in the browser, where it outlasts a crash, and is shared by its tabs. Undo goes
 back up to 1,000 changes, but not past a reload or a change in another tab. In a field, Ctrl+Z takes
