@@ -1,5 +1,5 @@
-import test_tabs { css, open_blank_tab, open_tab }
-import ./helpers { departure_of, remarks_shown, select_tow, tally }
+import test_tabs { BrowserTab, css, open_blank_tab, open_tab }
+import ./helpers { departure_of, enter, move_tow, remarks_shown, select_tow, tally }
 
 with test_tabs
 
@@ -25,8 +25,43 @@ test "a trip that runs past the end of the sheet is still judged" {
   tab = open_tab("/")
   tab.type("Day of departure", "Sunday")
   expect remarks_shown(tab)
-    .has("Egret reaches Deacon Flats next Tue 08:38, needs 9.5 ft and finds 7.2 ft.")
+    .has("Egret reaches Deacon Flats next Tue 08:38, needs 9.5 ft and finds 6.8 ft.")
   expect tab.count(css(`.mark circle[cx="991.0"]`)) == 4
+}
+
+fn otters_groundings(tab: BrowserTab) -> List<Text> {
+  remarks_shown(tab).filter(remark => remark.starts_with("Big Otter reaches"))
+}
+
+test "a late tow's remarks, heaviest load and orders all go by a river that's still falling" {
+  tab = open_tab("/")
+  move_tow(tab, "Big Otter", "Sunday", "18:00")
+  expect otters_groundings(tab) == [
+    "Big Otter reaches Widow’s Bar Sun 23:08, needs 9.0 ft and finds 7.8 ft.",
+    "Big Otter reaches Crow Crossing next Mon 19:00, needs 9.0 ft and finds 6.8 ft.",
+    "Big Otter reaches Hogback Shoal next Tue 15:48, needs 9.0 ft and finds 6.3 ft.",
+    "Big Otter reaches Deacon Flats next Wed 07:28, needs 9.0 ft and finds 6.4 ft.",
+  ]
+
+  tab.click("Captain’s orders")
+  expect tab.texts(css("dialog td.wrap"))[9] == "AGROUND: 6.4 ft of water, 2.6 ft short."
+  tab.click("Close")
+  tab.click("Heaviest load")
+  expect tab.is_visible("Load 5,368 t for Sun 18:00")
+}
+
+test "after the forecast, a drought stops at zero, and a rise isn't carried on" {
+  tab = open_tab("/")
+  move_tow(tab, "Big Otter", "Sunday", "18:00")
+  tab.click("Drought")
+  expect otters_groundings(tab).map(remark => remark[remark.size - 7..])
+    == ["7.0 ft.", "6.0 ft.", "5.4 ft.", "5.6 ft."]
+
+  tab.click("As issued")
+  enter(tab, "Gauge on next Mon", "3.0")
+  expect tab.texts(css(".sounding"))[0] == "0.0 ft"
+  expect otters_groundings(tab).map(remark => remark[remark.size - 7..])
+    == ["8.5 ft.", "8.3 ft.", "8.6 ft."]
 }
 
 test "the sheet fits a phone, where a finger drags a tow, unless the touch is interrupted" {

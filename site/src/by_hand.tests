@@ -34,15 +34,23 @@ table sounding(place: Place) -> (Int, Int)? {
 // This is none at a lock or a dock.
 pub fn water_found(plan: Plan, call: Call) -> Int? {
   (at_zero, lag_hours) = try sounding(call.place)
-  read_at = (call.arrives - lag_hours * 60).clamp(0, 7 * 1440)
+  read_at = max(call.arrives - lag_hours * 60, 0)
+
+  // Past the forecast, each midnight repeats the fall of the day before, but not a rise. These may
+  // go below zero, since the gauge falls at the full rate until it stops there.
+  var readings = plan.forecast.readings.map(stage => Int(stage))
+  for midnight in 8..=read_at / 1440 + 1 {
+    (before, last) = (readings[midnight - 2], readings[midnight - 1])
+    readings.push(if last < before { last - (before - last) } else { last })
+  }
 
   // A reading counts in full at its own midnight, and for nothing a day away.
   var weighted = 0
-  for midnight, stage in plan.forecast.readings {
+  for midnight, stage in readings {
     weighted += stage * max(0, 1440 - (read_at - midnight * 1440).abs())
   }
 
-  at_zero + weighted / 1440
+  at_zero + max(weighted, 0) / 1440
 }
 
 // Looks at who has the lock or the berth in each minute of a wait.

@@ -9,6 +9,12 @@ pub fn remarks_shown(tab: BrowserTab) -> List<Text> { tab.texts(css(".remarks li
 
 pub fn select_tow(tab: BrowserTab, boat: Str) { tab.click(role(:tab, boat)) }
 
+pub fn move_tow(tab: BrowserTab, boat: Str, weekday: Str, time: Str) {
+  select_tow(tab, boat)
+  tab.type("Day of departure", weekday)
+  tab.type("Time of departure", time)
+}
+
 // The tons loaded, ashore and booked.
 pub fn tally(tab: BrowserTab) -> List<Text> { tab.texts(css(".tally dd")) }
 

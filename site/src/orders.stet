@@ -31,7 +31,7 @@ pub view Orders(boat: Boat, on.close) {
     <p class="basis hint">
       "Worked out for these midnight readings at Harlan, from Monday on: "
       "{desk.current.forecast.readings.map(stage => feet(stage)).join(", ")}. "
-      "After that there’s no forecast, and the gauge is taken to hold steady."
+      "After that there’s no forecast, and {desk.current.forecast.assumption()}."
     </p>
     <div class="signatures hint">
       <span>"Dispatcher, Sorrel River Towing Co."</span><span>"Master"</span>

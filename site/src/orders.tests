@@ -1,6 +1,6 @@
 import test_tabs { BrowserTab, css, open_tab }
 import ./by_hand
-import ./helpers { select_tow }
+import ./helpers { enter, select_tow }
 import ./passage
 import ./plan { Plan }
 import ./remarks { remarks_on }
@@ -28,6 +28,19 @@ test "the orders have the load, and a line for each place with its waits" {
   expect tab.has_text(css(".basis"), "1.6 ft. After that there’s no forecast")
   expect lines[10..] == ["Unload by Fri 15:10."]
   expect not tab.is_visible("Do not sail on these orders.")
+}
+
+test "the form and the orders say what's assumed once the forecast ends" {
+  (last_reading, assumed) = each(
+    ("1.6", "the gauge is taken to go on falling 0.5 ft a day, until it reads zero."),
+    ("2.1", "the gauge is taken to hold steady at 2.1 ft."),
+    ("3.0", "the gauge is taken to hold steady at 3.0 ft."),
+  )
+  tab = open_tab("/")
+  enter(tab, "Gauge on next Mon", last_reading)
+  expect tab.has_text(css(".assumed"), "after Sunday, {assumed}")
+  tab.click("Captain’s orders")
+  expect tab.has_text(css(".basis"), "there’s no forecast, and {assumed}")
 }
 
 test "the orders give the real time of casting off, when the berth is busy" {

@@ -106,13 +106,16 @@ view StandingRules() {
       "A tow needs the draft of its deepest barge and {feet(squat)} more, at the minute that it reaches each shoal."
     </li>
     <li>
-      "The water over a shoal is an earlier reading of the gauge, plus its own depth. "
-      "After Sunday, the gauge is taken to hold steady."
+      "The water over a shoal is an earlier reading of the gauge, plus its own depth."
       for shoal in shoals() {
         <div>
           <i>"{shoal.title}: "</i>"{duration(shoal.lag)} earlier, plus {feet(shoal.at_zero)}"
         </div>
       }
+    </li>
+    <li class="assumed">
+      "A fall on the forecast’s last day is carried on, and a rise never is. "
+      "So after Sunday, {desk.current.forecast.assumption()}."
     </li>
     <li>
       "A mile takes {pace(false, 0)} minutes down or {pace(true, 0)} up, and a minute more for each full {tonnage(tons_per_class)} aboard."

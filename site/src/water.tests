@@ -10,6 +10,25 @@ test "the gauge moves evenly between readings, and rounds down" {
   expect falling.stage(week + day) == 0
 }
 
+fn ending(sunday: Stage, last: Stage) -> Forecast {
+  Forecast { readings: [40, 40, 40, 40, 40, 70, sunday, last] }
+}
+
+test "after the week, the last day's fall goes on evenly, rounded down, and stops at zero" {
+  forecast = ending(21, 16)
+  expect [0, 1, 288, 289, day, 3 * day, 3 * day + 1, 4 * day].map(it => forecast.stage(week + it))
+    == [16, 15, 15, 14, 11, 1, 0, 0]
+}
+
+test "the slowest fall and the fastest both end at zero, however late it is" {
+  expect ending(80, 79).stage(week + 78 * day) == 1
+  expect ending(80, each(79, 1, 0)).depth(:hogback, Int.max_value()) == 53
+}
+
+test "a gauge that ends level or rising holds its last reading" {
+  expect ending(each(30, 29, 0), 30).stage(week + each(1, day, 400 * day)) == 30
+}
+
 test "a shoal feels the gauge some hours later" {
   expect falling.depth(:widows_bar, at(:wed, 2)) == 62 + 50
   expect falling.depth(:hogback, at(:wed, 14)) == 53 + 50
