@@ -65,6 +65,7 @@ view Answer(boat: Boat, offer: Offer) {
   }
 
   left = remarks_on(offer.taken, passage.voyages(offer.taken))
+  new_count = left.count(remark => remark.is_new(desk.numbered_remarks))
 
   <p class="answer typed" role="status">
     "Leaving {day_and_time(offer.departure)}, she clears the whole trip with "
@@ -72,9 +73,14 @@ view Answer(boat: Boat, offer: Offer) {
     ", trimmed to {feet(offer.taken.tow(boat).draft())}. {reason}"
   </p>
   <section class="part">
-    <h3>"The sheet would then have {left.size.with_noun("remark", "remarks")}"</h3>
+    <h3>"The sheet would then have {left.size.with_noun("remark", "remarks")}, {new_count} new"</h3>
     <ol class="typed" tabindex="0" aria-label="Remarks with this load">
-      for i, remark in left key i { <li>{remark.sentence()}</li> }
+      for i, remark in left key i {
+        <li>
+          if remark.is_new(desk.numbered_remarks) { <strong class="new">"New"</strong> " " }
+          <span>{remark.sentence()}</span>
+        </li>
+      }
     </ol>
   </section>
 }

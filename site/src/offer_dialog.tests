@@ -1,4 +1,4 @@
-import test_tabs { css, open_tab }
+import test_tabs { BrowserTab, css, open_tab }
 import ./helpers { departure_of, remarks_shown, select_tow, tally }
 import ./samples { sample_plan, saved_plan, show_plan }
 
@@ -51,6 +51,42 @@ test "the answer says when it's the cargo or the hulls that run out" {
   expect tab.has_text(css(".answer"), "1,036 t, trimmed to 9.0 ft. Every barge is full.")
 }
 
+fn take_egrets_heaviest(tab: BrowserTab) {
+  tab.click("Heaviest load")
+  tab.click("Load 6,700 t for Thu 22:00")
+}
+
+fn try_otter_on_thursday(tab: BrowserTab) {
+  select_tow(tab, "Big Otter")
+  tab.click("Heaviest load")
+  tab.click(css(`.bars [aria-label^="Thu 00:00: 7,999 t"]`))
+}
+
+test "the answer marks and counts the remarks that the present sheet doesn't have" {
+  tab = open_tab("/")
+  take_egrets_heaviest(tab)
+  try_otter_on_thursday(tab)
+  expect tab.texts(css("dialog h3")) == ["The sheet would then have 8 remarks, 4 new"]
+  expect tab.count(css("dialog li")) == 8 and tab.texts(css(".new")) == List.filled(4, "New")
+  expect tab.texts(css("dialog .new + span")) == [
+    "Egret reaches Hogback Shoal Fri 21:18, needs 8.8 ft and finds 8.7 ft.",
+    "Egret reaches Deacon Flats Sat 11:00, needs 8.8 ft and finds 8.6 ft.",
+    "Egret waits 4 h 4 min at Port Ansel from Sat 16:36, behind Big Otter.",
+    "Big Otter is unloaded at Port Ansel Sat 20:40, 20 h 40 min after she’s due.",
+  ]
+}
+
+test "a tow that's aground already isn't news, though it would ground later" {
+  tab = open_tab("/")
+  try_otter_on_thursday(tab)
+  expect tab.texts(css("dialog h3")) == ["The sheet would then have 9 remarks, 3 new"]
+  expect tab.texts(css("dialog .new + span")) == [
+    "Big Otter waits 3 h 2 min at Port Ansel from Sat 16:00, behind Fair Dealer.",
+    "Big Otter is unloaded at Port Ansel Sat 23:42, 23 h 42 min after she’s due.",
+    "Egret is unloaded at Port Ansel Sun 03:02, 3 h 2 min after she’s due.",
+  ]
+}
+
 test "the Load button takes the offer that it names, and leaves the remarks that it foretold" {
   set_time_limit(120s)
   tab = open_tab("/")
@@ -64,7 +100,7 @@ test "the Load button takes the offer that it names, and leaves the remarks that
     select_tow(tab, boat.title)
     tab.click("Heaviest load")
     tab.click(css(".bars button:nth-child({bar + 1})"))
-    foretold = tab.texts(css("dialog li"))
+    foretold = tab.texts(css("dialog li span"))
     tab.click("Load {tonnage(offer.tons)} for {day_and_time(offer.departure)}")
     expect saved_plan(tab) == offer.taken
     expect remarks_shown(tab) == foretold

@@ -92,6 +92,31 @@ fn shortfall(plan: Plan, voyages: [Voyage], booking: Booking) -> Remark? {
   Remark { boat, place: booking.from, time, trouble: :left_ashore(plan.ashore(booking)) }
 }
 
+// Other times or figures don't make a remark new. Nor does another tow's name on the same pile of
+// cargo, since that only says which of them sails last.
+pub fn Remark.is_new(self, present: [Remark]) -> Bool {
+  claim result == every other in present {
+    match (@trouble, other.trouble) {
+      (:left_ashore(_), :left_ashore(_)) => other.boat.booking != @boat.booking
+      (:aground(_, _), :aground(_, _)) | (:berth_busy(_, _), :berth_busy(_, _)) | (:late, :late) =>
+        other.boat != @boat or other.place != @place
+      else => true
+    }
+  }
+
+  not present.any(other => @is_same_matter(other))
+}
+
+fn Remark.is_same_matter(self, other: Remark) -> Bool {
+  is_same_call = other.boat == @boat and other.place == @place
+  match @trouble {
+    :aground(_, _) => other.trouble is :aground(_, _) and is_same_call
+    :berth_busy(_, _) => other.trouble is :berth_busy(_, _) and is_same_call
+    :late => other.trouble is :late and is_same_call
+    :left_ashore(_) => other.trouble is :left_ashore(_) and other.boat.booking == @boat.booking
+  }
+}
+
 pub fn Remark.sentence(self) -> Text {
   (name, where_at, when) = (@boat.title, @place.title, day_and_time(@time))
   match @trouble {

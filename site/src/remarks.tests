@@ -55,6 +55,14 @@ test "a tow that's unloaded on the very minute that it's due isn't late" {
   expect troubles(plan, :ada_mae).has(:late)
 }
 
+test "wheat ashore isn't new for naming the other wheat tow, but gravel at the same quarry is" {
+  wheat = Remark { boat: :big_otter, place: :harlan, time: 0, trouble: :left_ashore(500) }
+  gravel = Remark { boat: :cora_lee, place: :kettle, time: 0, trouble: :left_ashore(500) }
+  expect not Remark { ..wheat, boat: :ada_mae, time: 90 }.is_new([gravel, wheat])
+  expect Remark { ..gravel, boat: :fair_dealer }.is_new([gravel, wheat])
+  expect wheat.is_new([])
+}
+
 // Each remark's minute and sentence. The model takes its times from the timetable, which is proved.
 fn remarks_by_hand(plan: Plan) -> List<(Int, Text)> {
   voyages = passage.voyages(plan)
