@@ -53,6 +53,19 @@ pub fn water_found(plan: Plan, call: Call) -> Int? {
   at_zero + max(weighted, 0) / 1440
 }
 
+// Each tow's calls at the shoals where it grounds, with the tows in the order that they're listed.
+pub fn groundings(plan: Plan, voyages: [Voyage]) -> List<(Boat, Call)> {
+  var found = List<(Boat, Call)>()
+  for i, boat in Boat.all {
+    needed = water_needed(plan, boat)
+    for call in voyages[i].calls {
+      if water_found(plan, call) is some(water) and water < needed { found.push((boat, call)) }
+    }
+  }
+
+  found
+}
+
 // Looks at who has the lock or the berth in each minute of a wait.
 pub fn names_ahead(voyages: [Voyage], waiting: Call) -> Text {
   var names = List<Text>()

@@ -26,6 +26,16 @@
   background-color: color-mix(in srgb, var(--tow) 50%, var(--paper));
 }
 
+.hazard {
+  position: absolute;
+  inset: auto 0 3.6rem;
+  display: flex;
+  justify-content: center;
+  padding-block: 0.3rem;
+  background: var(--red-pencil);
+  color: white;
+}
+
 .tons {
   position: absolute;
   bottom: 0.4rem;
@@ -50,6 +60,11 @@
 
 /* These keep their heights, so that the bars stay under the pointer from one answer to the next. */
 .answer { min-height: 3lh; margin: 0 }
-ol { height: 8rem; margin: 0; padding-inline-start: 2rem; overflow-y: auto; font-size: 0.75rem }
+.outcome { display: flex; flex-direction: column; gap: 0.5rem; min-height: 19rem }
+.outcome section { flex: 1; grid-template-rows: auto minmax(5rem, 1fr) }
+ol { margin: 0; padding-inline-start: 2rem; overflow-y: auto; contain: size; font-size: 0.75rem }
 li { margin: 0 }
 strong { background: var(--highlighter); white-space: nowrap }
+
+.grounds { display: flex; gap: 0.6rem; align-items: center; padding: 0.4rem 0.7rem; border: 2px solid }
+.grounds p { margin: 0; font-weight: 700 }

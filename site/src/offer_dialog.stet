@@ -1,10 +1,11 @@
 // The answer to "How much can she take?", for this departure and for the others in the week.
+import icons { Icon }
 import widgets/dialog
 import ./desk
 import ./fleet { Boat }
 import ./offers { Offer, offers_for }
 import ./passage
-import ./remarks { remarks_on }
+import ./remarks { Remark, remarks_on }
 import ./units { day, day_and_time, day_name, feet, tonnage }
 
 pub view OfferDialog(boat: Boat, on.close) {
@@ -39,21 +40,28 @@ view Bars(boat: Boat, choices: [Offer], edit departure: Int) {
   <div class="bars" role="group" aria-label="Departures">
     for offer in choices {
       is_late = offer.unloaded > boat.booking.due
+      grounds_another = not offer.new_groundings.is_empty()
+      drawbacks = (if is_late { ", late" } else { "" })
+        + if grounds_another { ", would ground another tow" } else { "" }
       <button
         class="plain"
         class.late={is_late}
-        aria-label="{day_and_time(offer.departure)}: {tonnage(offer.tons)}{if is_late { ", late" } else { "" }}"
+        aria-label="{day_and_time(offer.departure)}: {tonnage(offer.tons)}{drawbacks}"
         aria-pressed={offer.departure == @departure}
         on.click={@departure = offer.departure}
       >
         <span class="bar" style.height="{offer.tons * 100 / most}%"></span>
+        if grounds_another {
+          <span class="hazard"><Icon name={icons.triangle_alert}/></span>
+        }
         <span class="tons typed">{offer.tons.with_commas()}</span>
         if offer.departure % day == 0 { <span class="day">{day_name(offer.departure)}</span> }
       </button>
     }
   </div>
   <p class="hint">
-    "Each bar is a departure with her present barges. Choose one to try it. The striped ones would be late."
+    "Each bar is a departure with her present barges. Choose one to try it. "
+    "The striped ones would be late, and one with a warning triangle would ground another tow."
   </p>
 }
 
@@ -67,20 +75,40 @@ view Answer(boat: Boat, offer: Offer) {
   left = remarks_on(offer.taken, passage.voyages(offer.taken))
   new_count = left.count(remark => remark.is_new(desk.numbered_remarks))
 
-  <p class="answer typed" role="status">
-    "Leaving {day_and_time(offer.departure)}, she clears the whole trip with "
-    <strong>{tonnage(offer.tons)}</strong>
-    ", trimmed to {feet(offer.taken.tow(boat).draft())}. {reason}"
-  </p>
-  <section class="part">
-    <h3>"The sheet would then have {left.size.with_noun("remark", "remarks")}, {new_count} new"</h3>
-    <ol class="typed" tabindex="0" aria-label="Remarks with this load">
-      for i, remark in left key i {
-        <li>
-          if remark.is_new(desk.numbered_remarks) { <strong class="new">"New"</strong> " " }
-          <span>{remark.sentence()}</span>
-        </li>
+  <div class="outcome">
+    <p class="answer typed" role="status">
+      "Leaving {day_and_time(offer.departure)}, she clears the whole trip with "
+      <strong>{tonnage(offer.tons)}</strong>
+      ", trimmed to {feet(offer.taken.tow(boat).draft())}. {reason}"
+    </p>
+    <GroundingWarning groundings={offer.new_groundings}/>
+    <section class="part">
+      <h3>
+        "The sheet would then have {left.size.with_noun("remark", "remarks")}, {new_count} new"
+      </h3>
+      <ol class="typed" tabindex="0" aria-label="Remarks with this load">
+        for i, remark in left key i {
+          <li>
+            if remark.is_new(desk.numbered_remarks) { <strong class="new">"New"</strong> " " }
+            <span>{remark.sentence()}</span>
+          </li>
+        }
+      </ol>
+    </section>
+  </div>
+}
+
+view GroundingWarning(groundings: [Remark]) {
+  if groundings.is_empty() { return }
+  <div class="grounds trouble typed" role="alert">
+    <Icon name={icons.triangle_alert}/>
+    <div>
+      for boat in Boat.all {
+        shoals = groundings.filter(it => it.boat == boat).map(it => it.place.title)
+        if not shoals.is_empty() {
+          <p>"{boat.title} would ground at {shoals.join(" and ")}."</p>
+        }
       }
-    </ol>
-  </section>
+    </div>
+  </div>
 }

@@ -1,4 +1,4 @@
-import test_tabs { BrowserTab, css, open_tab }
+import test_tabs { BrowserTab, css, open_tab, role }
 import ./helpers { departure_of, remarks_shown, select_tow, tally }
 import ./samples { sample_plan, saved_plan, show_plan }
 
@@ -76,9 +76,37 @@ test "the answer marks and counts the remarks that the present sheet doesn't hav
   ]
 }
 
+test "a load that would ground another tow says so, on its bar too, and can still be taken" {
+  tab = open_tab("/")
+  take_egrets_heaviest(tab)
+  try_otter_on_thursday(tab)
+  expect tab.texts(role(:alert)) == ["Egret would ground at Hogback Shoal and Deacon Flats."]
+  expect tab.count(css(".hazard")) == 1 and tab.count(css(`.bars [aria-label*="ground"]`)) == 1
+  marked = css(".bars button:has(.hazard)")
+  expect tab.name_of(marked) == "Thu 00:00: 7,999 t, late, would ground another tow"
+
+  tab.click(css(".bars button:first-child"))
+  expect tab.texts(role(:alert)) == []
+  tab.click(marked)
+  tab.click("Load 7,999 t for Thu 00:00")
+  expect remarks_shown(tab).count(remark => remark.starts_with("Egret reaches")) == 2
+}
+
+test "a warning goes above the list, and doesn't move the bars from under the pointer" {
+  tab = open_tab("/")
+  tab.resize(each(390, 1366), 800)
+  take_egrets_heaviest(tab)
+  try_otter_on_thursday(tab)
+  (bars, warning) = (tab.bounding_box(css(".bars")), tab.bounding_box(role(:alert)))
+  expect warning.y + warning.height <= tab.bounding_box(css("dialog h3")).y
+  tab.click(css(".bars button:first-child"))
+  expect tab.bounding_box(css(".bars")) == bars
+}
+
 test "a tow that's aground already isn't news, though it would ground later" {
   tab = open_tab("/")
   try_otter_on_thursday(tab)
+  expect tab.texts(role(:alert)) == [] and tab.count(css(".hazard")) == 0
   expect tab.texts(css("dialog h3")) == ["The sheet would then have 9 remarks, 3 new"]
   expect tab.texts(css("dialog .new + span")) == [
     "Big Otter waits 3 h 2 min at Port Ansel from Sat 16:00, behind Fair Dealer.",

@@ -2,20 +2,30 @@
 import ./barges { greatest_draft, room_at }
 import ./fleet { Boat }
 import ./heaviest { heaviest_load }
-import ./passage { groundings, stays_afloat, voyages }
+import ./passage { groundings, is_aground, stays_afloat, voyages }
 import ./plan { Plan, is_restowed, same_apart_from }
+import ./remarks { Remark, remarks_on }
 import ./river { Place }
 import ./tow { departure_step, last_departure }
 import ./units { hour }
 
 pub type Limit = cargo | hulls | shoal(Place)
-pub data Offer { key departure: Int, tons: Int, limit: Limit, unloaded: Int, taken: Plan }
+
+pub data Offer {
+  key departure: Int,
+  tons: Int,
+  limit: Limit,
+  unloaded: Int,
+  taken: Plan,
+  new_groundings: List<Remark>,
+}
 
 pub const spacing = 6 * hour
 
 // An offer for the tow's present departure, and one for every six hours from when it's ready.
 pub fn offers_for(plan: Plan, boat: Boat) -> List<Offer> {
   claim every offer in result { is_honest(offer, plan, boat) }
+  claim every offer in result { warns_truly(offer.new_groundings, plan, offer.taken) }
   claim any offer in result { offer.departure == plan.tow(boat).departure }
 
   var departures: List<Int> = [plan.tow(boat).departure]
@@ -26,10 +36,12 @@ pub fn offers_for(plan: Plan, boat: Boat) -> List<Offer> {
   departures.sorted().filter_map(departure => offer_at(plan, boat, departure))
 }
 
-fn offer_at(take plan: Plan, boat: Boat, departure: Int) -> Offer? {
+fn offer_at(present: Plan, boat: Boat, departure: Int) -> Offer? {
   proved require can_be_ordered(boat, departure)
-  claim result is some(offer) and offer.departure == departure and is_honest(offer, old plan, boat)
+  claim result is some(offer) and offer.departure == departure and is_honest(offer, present, boat)
+  claim result is some(offer) and warns_truly(offer.new_groundings, present, offer.taken)
 
+  var plan = present
   plan.depart(boat, departure)
   tons = try heaviest_load(plan, boat)
   spec departed = plan
@@ -39,7 +51,29 @@ fn offer_at(take plan: Plan, boat: Boat, departure: Int) -> Offer? {
   }
 
   unloaded = voyages(plan)[Int(boat)].unloaded()
-  Offer { departure, tons, limit: limit_on(plan, boat), unloaded, taken: plan }
+  new_groundings = groundings_added(present, plan)
+  Offer { departure, tons, limit: limit_on(plan, boat), unloaded, taken: plan, new_groundings }
+}
+
+fn groundings_added(present: Plan, taken: Plan) -> List<Remark> {
+  claim warns_truly(result, present, taken)
+
+  known = remarks_on(present, voyages(present))
+  foretold = remarks_on(taken, voyages(taken))
+  foretold.filter(remark => remark.trouble is :aground(_, _) and remark.is_new(known))
+}
+
+// A tow and a shoal are named exactly if the offer would ground it there, and it isn't aground
+// there now.
+spec fn warns_truly(warnings: [Remark], present: Plan, taken: Plan) -> Bool {
+  opaque
+
+  every boat: Boat {
+    every shoal: Place {
+      (any warning in warnings { warning.boat == boat and warning.place == shoal })
+        == (is_aground(taken, boat, shoal) and not is_aground(present, boat, shoal))
+    }
+  }
 }
 
 spec fn can_be_ordered(boat: Boat, departure: Int) -> Bool {

@@ -34,3 +34,28 @@ test "there's an offer for the present departure and every six hours, each with 
     }
   }
 }
+
+fn aground_at(plan: Plan) -> List<(Boat, Place)> {
+  by_hand.groundings(plan, voyages(plan)).map(((boat, call)) => (boat, call.place))
+}
+
+test "an offer warns of just the groundings that it would add, as they're worked out by hand" {
+  set_time_limit(120s)
+  var warned = 0
+  for seed in 0..60 {
+    // Tows with nothing to spare are the ones that a delay puts aground.
+    var plan = sample_plan(seed)
+    for boat in Boat.all[seed % 5..] {
+      plan.stow(boat, heaviest_load(plan, boat) else panic("there's always an answer"))
+    }
+
+    already = aground_at(plan)
+    for offer in offers_for(plan, Boat.all[seed % 6]) {
+      named = offer.new_groundings.sorted_by(it => Int(it.boat)).map(it => (it.boat, it.place))
+      expect named == aground_at(offer.taken).filter(it => not already.has(it))
+      warned += named.size
+    }
+  }
+
+  expect warned >= 20
+}

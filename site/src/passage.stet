@@ -6,6 +6,7 @@ import ./tow { Tow }
 import ./traffic { take_turns, timetable, tows_ahead, wait_only_for_others }
 import ./voyage { Call, Sailing, Voyage }
 import ./water { Forecast }
+import ./river { Place }
 
 pub fn sailings(plan: Plan) -> List<Sailing> { plan.tows.map(tow => tow.sailing()) }
 
@@ -39,6 +40,13 @@ pub spec fn touches_bottom(tow: Tow, call: Call, forecast: Forecast) -> Bool {
 pub spec fn stays_afloat(plan: Plan, boat: Boat) -> Bool {
   every call in voyages(plan)[Int(boat)].calls {
     not touches_bottom(plan.tow(boat), call, plan.forecast)
+  }
+}
+
+// The tow touches bottom at this shoal, when the whole plan is sailed.
+pub spec fn is_aground(plan: Plan, boat: Boat, shoal: Place) -> Bool {
+  any call in voyages(plan)[Int(boat)].calls {
+    call.place == shoal and touches_bottom(plan.tow(boat), call, plan.forecast)
   }
 }
 
