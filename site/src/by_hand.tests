@@ -4,6 +4,7 @@ import ./barges { Barge }
 import ./fleet { Boat }
 import ./plan { Plan }
 import ./river { Place }
+import ./units { day_and_time }
 import ./voyage { Call, Voyage }
 
 pub fn draft(barge: Barge) -> Int {
@@ -64,6 +65,25 @@ pub fn groundings(plan: Plan, voyages: [Voyage]) -> List<(Boat, Call)> {
   }
 
   found
+}
+
+// Picks out the earliest grounding that's left, over and over, and asks if this tow was past it.
+pub fn cautions(plan: Plan, voyages: [Voyage], boat: Boat) -> List<Text> {
+  var left = groundings(plan, voyages), told = List<Text>()
+  while not left.is_empty() {
+    var earliest = 0
+    for i, (_, call) in left {
+      if call.arrives < left[earliest].1.arrives { earliest = i }
+    }
+
+    (other, call) = left.remove(earliest)
+    own = voyages[Int(boat)].calls.first_where(it => it.place == call.place) else continue
+    if other == boat or own.arrives < call.arrives { continue }
+    (shoal, time) = (call.place.title, day_and_time(call.arrives))
+    told.push("{other.title} would ground at {shoal} {time}, and may block the channel.")
+  }
+
+  told
 }
 
 // Looks at who has the lock or the berth in each minute of a wait.

@@ -2,6 +2,7 @@
 import icons { Icon }
 import extra/data_table { column }
 import widgets/dialog
+import ./cautions { caution_of, groundings_ahead }
 import ./desk
 import ./fleet { Boat }
 import ./log
@@ -41,13 +42,15 @@ pub view Orders(boat: Boat, on.close) {
 
 view Cautions(boat: Boat) {
   own = desk.numbered_remarks.filter(remark => remark.boat == boat)
+  ahead = groundings_ahead(desk.current, boat)
 
-  if own.is_empty() { return }
+  if own.is_empty() and ahead.is_empty() { return }
   <div class="cautions trouble">
     if own.any(remark => remark.trouble is :aground(_, _)) {
       <strong>"Do not sail on these orders."</strong>
     }
     for i, remark in own key i { <p class="typed">{remark.sentence()}</p> }
+    for i, grounding in ahead key i { <p class="typed">{caution_of(grounding)}</p> }
   </div>
 }
 

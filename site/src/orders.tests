@@ -59,6 +59,50 @@ test "orders that would put a tow aground say not to sail" {
   expect tab.texts(css("dialog td.wrap"))[1] == "AGROUND: 9.3 ft of water, 0.2 ft short."
 }
 
+fn cautions_for(tab: BrowserTab, boat: Boat) -> List<Text> {
+  select_tow(tab, boat.title)
+  tab.click("Captain’s orders")
+  lines = tab.texts(css(".cautions > *"))
+  tab.click("Close")
+  lines
+}
+
+fn told_of_blockage(tab: BrowserTab) -> List<Boat> {
+  Boat.all.filter(boat => cautions_for(tab, boat).any(line => line.contains("block the channel")))
+}
+
+test "a captain is told of a tow aground ahead, after the tow's own troubles, and may still sail" {
+  tab = open_tab("/")
+  expect cautions_for(tab, :fair_dealer) == [
+    "Egret would ground at Hogback Shoal Fri 20:18, and may block the channel.",
+    "Egret would ground at Deacon Flats Sat 08:38, and may block the channel.",
+  ]
+  expect cautions_for(tab, :dutchman) == [
+    "Dutchman is unloaded at Marlow Landing Fri 22:04, 4 h 4 min after she’s due.",
+    "Egret would ground at Crow Crossing Fri 03:12, and may block the channel.",
+  ]
+}
+
+test "only those who come after a grounding are told, and only while it stands" {
+  set_time_limit(120s)
+  tab = open_tab("/")
+  expect told_of_blockage(tab) == [Boat.dutchman, :fair_dealer]
+  select_tow(tab, "Egret")
+  tab.click("Heaviest load")
+  tab.click("Load 6,700 t for Thu 22:00")
+  expect told_of_blockage(tab) == []
+  tab.click("Undo")
+  expect told_of_blockage(tab) == [Boat.dutchman, :fair_dealer]
+}
+
+test "a tow aground ahead goes on paper too" {
+  tab = open_tab("/")
+  select_tow(tab, "Fair Dealer")
+  tab.click("Captain’s orders")
+  tab.set_printing(true)
+  expect tab.is_visible("Egret would ground at Deacon Flats Sat 08:38, and may block the channel.")
+}
+
 type FakePrinter {}
 
 FakePrinter is Printer {
@@ -120,6 +164,7 @@ fn expect_itinerary(tab: BrowserTab, plan: Plan, boat: Boat) {
     == lines.flat_map(line => [line.place, "{line.mile}", line.time, line.order])
   expect tab.texts(css(".cautions p"))
     == remarks_on(plan, voyages).filter(it => it.boat == boat).map(it => it.sentence())
+      + by_hand.cautions(plan, voyages, boat)
   expect tab.is_visible("Do not sail on these orders.")
     == lines.any(line => line.order.starts_with("AGROUND"))
 }

@@ -1,0 +1,54 @@
+// The groundings of other tows that a captain is told of, since they may block the channel.
+import ./fleet { Boat }
+import ./passage { touches_bottom, voyages }
+import ./plan { Plan }
+import ./remarks { Remark, remarks_on }
+import ./river { Place }
+import ./units { day_and_time }
+
+// A tow's orders name every grounding of another tow ahead of it, and no other.
+pub fn groundings_ahead(plan: Plan, boat: Boat) -> List<Remark> {
+  claim every it in result { lies_ahead(plan, boat, it.boat, it.place, it.time) }
+  claim every other: Boat {
+    every call in voyages(plan)[Int(other)].calls {
+      if lies_ahead(plan, boat, other, call.place, call.arrives) {
+        any it in result {
+          it.boat == other and it.place == call.place and it.time == call.arrives
+        }
+      }
+    }
+  }
+
+  // They're in order of time, and a tie goes to the tow that's listed first.
+  claim every i in 1..result.size {
+    (first, next) = (result[i - 1], result[i])
+    first.time < next.time or (first.time == next.time and Int(first.boat) <= Int(next.boat))
+  }
+
+  all = voyages(plan)
+  calls = all[Int(boat)].calls
+  remarks_on(plan, all)
+    .filter(it => it.boat != boat and it.trouble is :aground(_, _))
+    .filter(it => calls.any(call => call.place == it.place and call.arrives >= it.time))
+    .sorted_by(it => (it.time, Int(it.boat)))
+}
+
+// Another tow grounds at this shoal and time, and this one gets there in that minute or later.
+spec fn lies_ahead(plan: Plan, boat: Boat, other: Boat, shoal: Place, time: Int) -> Bool {
+  grounds = any call in voyages(plan)[Int(other)].calls {
+    call.place == shoal
+      and call.arrives == time
+      and touches_bottom(plan.tow(other), call, plan.forecast)
+  }
+
+  follows = any call in voyages(plan)[Int(boat)].calls {
+    call.place == shoal and time <= call.arrives
+  }
+
+  other != boat and grounds and follows
+}
+
+pub fn caution_of(grounding: Remark) -> Text {
+  where_and_when = "{grounding.place.title} {day_and_time(grounding.time)}"
+  "{grounding.boat.title} would ground at {where_and_when}, and may block the channel."
+}
