@@ -130,6 +130,9 @@ dialog.slip {
 .slip h2 { font-size: 1.15rem }
 .slip > footer { display: flex; flex-wrap: wrap; gap: 0.5rem; justify-content: end }
 
+[role="alertdialog"] { background: var(--paper) }
+[role="alertdialog"] h2 { margin-bottom: 1rem; font-size: 1rem }
+
 @media screen {
   dialog.slip { width: 48rem; max-width: calc(100vw - 1rem) }
 }

@@ -1,4 +1,5 @@
 import browser
+import widgets/dialog
 import widgets/toasts
 import ./chart { Chart, Legend }
 import ./commands
@@ -32,6 +33,7 @@ view Page() {
       <RemarkList/>
     </div>
     <Reference/>
+    <dialog.ConfirmDialog/>
     <toasts.ToastList/>
   </main>
 }

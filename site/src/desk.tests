@@ -1,6 +1,6 @@
 import json
 import test_tabs { BrowserTab, css, open_blank_tab, open_tab }
-import ./helpers { departure_of, remarks_shown }
+import ./helpers { agree_to_start_over, departure_of, remarks_shown }
 import ./samples { cleared_plan }
 
 with test_tabs
@@ -131,7 +131,7 @@ test "a saved plan that can't be read gives a fresh sheet, and says so" {
 test "starting over can be undone" {
   tab = open_tab("/")
   tab.press_in("Departure of Egret", "left")
-  tab.click("Start over")
+  agree_to_start_over(tab)
   expect departure_of(tab, "Egret") == "Thu 22:00"
   tab.click("Undo")
   expect departure_of(tab, "Egret") == "Thu 21:30"
@@ -149,7 +149,7 @@ test "a plan that an earlier version saved is used until it's changed" {
   tab.store(:local, "plan", json.encode(cleared_plan()))
   tab.visit("/")
   expect departure_of(tab, "Egret") == "Thu 12:00"
-  tab.click("Start over")
+  agree_to_start_over(tab)
   tab.reload()
   expect departure_of(tab, "Egret") == "Thu 22:00"
 }

@@ -22,3 +22,8 @@ pub fn enter(tab: BrowserTab, field: Str, text: Str) {
   tab.type(field, text)
   tab.press("enter")
 }
+
+pub fn agree_to_start_over(tab: BrowserTab) {
+  tab.click("Start over")
+  tab.click("Yes, start over")
+}

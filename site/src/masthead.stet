@@ -1,5 +1,6 @@
 // The head of the form, with the week's tally of tons.
 import icons { Icon }
+import widgets/dialog
 import ./desk
 import ./fleet { Booking }
 import ./units { tonnage }
@@ -18,7 +19,7 @@ pub view Masthead() {
       <button class="ghost" disabled={not desk.can_redo} on.click={desk.redo()}>
         <Icon name={icons.redo_2}/>"Redo"
       </button>
-      <button class="ghost" on.click={desk.start_over()}>
+      <button class="ghost" on.click={offer_fresh_sheet()}>
         <Icon name={icons.eraser}/>"Start over"
       </button>
     </div>
@@ -26,6 +27,19 @@ pub view Masthead() {
   if desk.is_save_unreadable {
     <p class="alert warning">"The saved plan couldn’t be read, so this is a fresh sheet."</p>
   }
+}
+
+action offer_fresh_sheet() {
+  skip if running
+
+  is_agreed = await dialog.confirm(
+    "Start over with a fresh sheet?",
+    detail: "This replaces your departures, loads and forecast. Undo brings them back, but not after a reload.",
+    accept: "Yes, start over",
+    decline: "Keep this plan",
+    is_destructive: true,
+  )
+  if is_agreed { desk.start_over() }
 }
 
 view Tally() {

@@ -5,7 +5,7 @@ import ./barges { Hull }
 import ./first_draft { Outlook, first_draft }
 import ./fleet { Boat }
 import ./heaviest { heaviest_load }
-import ./helpers { departure_of, enter, remarks_shown, select_tow, tally }
+import ./helpers { agree_to_start_over, departure_of, enter, remarks_shown, select_tow, tally }
 import ./passage
 import ./plan { Hold, Plan }
 import ./remarks { remarks_on }
@@ -150,7 +150,7 @@ fn make(change: Change, tab: BrowserTab, edit plan: Plan, edit rng: Rng) {
       plan.set_forecast(outlook.forecast())
     }
     :start_over => {
-      tab.click("Start over")
+      agree_to_start_over(tab)
       plan = first_draft()
     }
   }

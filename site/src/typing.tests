@@ -1,6 +1,6 @@
 import test_tabs { BrowserTab, css, open_blank_tab, open_tab }
 import ./first_draft { first_draft }
-import ./helpers { departure_of, enter, select_tow }
+import ./helpers { agree_to_start_over, departure_of, enter, select_tow }
 import ./plan { Plan }
 import ./samples { saved_plan }
 
@@ -28,14 +28,14 @@ test "typing and then dragging with a finger is the same as if Enter came betwee
       Stroke { target: css("#gauge"), from: (622.0, 52.0), to: (622.0, 22.0) },
       Stroke { target: "Load barge 1", from: (80.0, 8.0), to: (25.0, 8.0) },
     ] {
-      tab.click("Start over")
+      agree_to_start_over(tab)
       select_tow(tab, "Egret")
       enter(tab, field, text)
       entered = saved_plan(tab)
       expected = plan_after(tab, stroke)
       expect expected != entered
 
-      tab.click("Start over")
+      agree_to_start_over(tab)
       select_tow(tab, "Egret")
       tab.type(field, text)
       expect plan_after(tab, stroke) == expected
