@@ -118,6 +118,21 @@ button[aria-pressed="true"] { background: var(--ink); color: var(--paper) }
 
 .toasts { --toasts-inset: auto auto 1rem 1rem }
 
+/* A refused figure's notice stays in sight, wherever its field is on the sheet. */
+.refusals { position: fixed; inset: auto 1rem 1rem; z-index: 2; width: fit-content; margin: auto }
+
+.refusals > * {
+  display: flex;
+  gap: 1rem;
+  align-items: center;
+  justify-content: space-between;
+  margin: 0.3rem 0 0;
+  padding: 0.4rem 0.7rem;
+  border: 2px solid;
+  background: var(--paper);
+  color: var(--red-pencil);
+}
+
 /* A dialog is a slip of the same paper. */
 dialog.slip {
   display: grid;

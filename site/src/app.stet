@@ -7,6 +7,7 @@ import ./gauge { Gauge, Outlooks }
 import ./masthead { Masthead }
 import ./printer { BrowserPrinter, Printer }
 import ./reference { Reference }
+import ./refusals { Refusals }
 import ./remark_views { RemarkList }
 import ./tow_panel { TowPanel }
 import ./typing
@@ -33,6 +34,7 @@ view Page() {
       <RemarkList/>
     </div>
     <Reference/>
+    <Refusals/>
     <dialog.ConfirmDialog/>
     <toasts.ToastList/>
   </main>

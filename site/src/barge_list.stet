@@ -5,6 +5,7 @@ import ./barges { Barge, Hull }
 import ./desk
 import ./fleet { Boat }
 import ./plan { Hold }
+import ./refusals { Figure }
 import ./units { duration, feet, tonnage }
 import ./voyage { chamber_barges, two_part_lockage, whole_lockage }
 
@@ -68,8 +69,8 @@ view BargeRow(hold: Hold, barge: Barge) {
     />
     <input
       inputmode="numeric"
-      aria-label="Tons in barge {number}"
-      value={Int(barge.tons)}
+      aria-label="{Figure.load.label} {number}"
+      value={some(Int(barge.tons))}
       on.change={load(hold, value)}
     />
     <span class="draft typed" class.trouble={barge.draft() > desk.draft_limit}>
@@ -86,8 +87,9 @@ view BargeRow(hold: Hold, barge: Barge) {
   </li>
 }
 
-fn load(hold: Hold, tons: Int) {
-  if tons < 0 { return toasts.show("A load can’t be less than 0 t.") }
+fn load(hold: Hold, entered: Int?) {
+  tons = entered else return Figure.load.refuse()
+  if tons < 0 { return Figure.load.refuse() }
   desk.change(plan => plan.load(hold, tons))
   barge = desk.current.barge(hold)
   if barge.tons == tons { return }

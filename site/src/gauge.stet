@@ -1,10 +1,10 @@
 // The water forecast, drawn on the chart's time axis. Its readings can be dragged or typed.
-import widgets/toasts
 import ./desk
 import ./first_draft { Outlook }
 import ./grid { TimeRules }
+import ./refusals { Figure }
 import ./scale { left, right, width, x_of }
-import ./units { day, day_name, feet }
+import ./units { day, day_name }
 import ./water { Stage, highest_stage }
 
 type Feet = Decimal(1)
@@ -22,9 +22,9 @@ pub view Gauge() {
       for midnight, stage in desk.current.forecast.readings key midnight {
         <input
           inputmode="decimal"
-          aria-label="Gauge on {day_name(midnight * day)}"
+          aria-label="{Figure.reading.label} {day_name(midnight * day)}"
           style.left="{x_of(midnight * day) * 100.0 / width}%"
-          value={Feet.units(stage)}
+          value={some(Feet.units(stage))}
           on.change={set_reading(midnight, value)}
         />
       }
@@ -92,8 +92,8 @@ fn drag(pointer: PointerEvent) {
   })
 }
 
-fn set_reading(midnight: Int, reading: Feet) {
-  stage = Stage.of(reading.units)
-    else return toasts.show("The gauge reads from 0 to {feet(highest_stage)}.")
+fn set_reading(midnight: Int, entered: Feet?) {
+  reading = entered else return Figure.reading.refuse()
+  stage = Stage.of(reading.units) else return Figure.reading.refuse()
   desk.change(plan => plan.set_reading(midnight, stage))
 }

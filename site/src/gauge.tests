@@ -19,8 +19,8 @@ test "typing more water floats a tow over two of its shoals" {
 
 test "a reading that's off the gauge is turned down" {
   tab = open_tab("/")
-  enter(tab, "Gauge on Fri", each("8.1", "-0.1"))
-  expect tab.is_visible("The gauge reads from 0 to 8.0 ft.")
+  enter(tab, "Gauge on Fri", each("8.1", "-0.1", ""))
+  expect tab.is_visible("Enter feet from 0 to 8 in tenths.")
   expect tab.value("Gauge on Fri") == "3.8" and tab.is_disabled("Undo")
 }
 

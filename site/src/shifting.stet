@@ -3,9 +3,10 @@ import widgets/toasts
 import ./desk
 import ./fleet { Boat }
 import ./plan { Hold }
+import ./refusals { Figure }
 import ./units { feet, tonnage }
 
-type Amount = Size where it >= 1, "Shift at least one ton."
+type Amount = Size where it >= 1
 
 pub view Shifting(boat: Boat) {
   var amount: Amount? = 100
@@ -28,7 +29,7 @@ pub view Shifting(boat: Boat) {
       <button type="button" class="small" on.click={trim(boat)}>"Trim all level"</button>
     </header>
     <div class="line">
-      <input inputmode="numeric" aria-label="Tons to shift" value={edit @amount}/>
+      <input inputmode="numeric" aria-label={Figure.amount.label} value={edit @amount}/>
       "t from"
       <HoldPicker
         boat={boat}
@@ -52,6 +53,9 @@ pub view Shifting(boat: Boat) {
         "Shift"
       </button>
     </div>
+    if @amount is none {
+      <p class="hint trouble" role="alert">{Figure.amount.takes}</p>
+    }
   </form>
 }
 
