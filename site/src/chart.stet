@@ -3,6 +3,7 @@ import ./desk
 import ./fleet { Boat }
 import ./grid { DayHeadings, PlaceRows, TimeRules }
 import ./knock_on { FormerLines }
+import ./names
 import ./remark_views { RemarkMarks }
 import ./scale { bottom, minutes_across, right, width }
 import ./shallows { Hatching, Soundings }
@@ -14,6 +15,8 @@ const height = bottom + 28.0
 
 // A hand may shake by this many pixels in a click, which shouldn't move a departure.
 const shake = 3.0
+
+live name_starts = names.name_starts(desk.current, remark_views.mark_patches)
 
 pub view Chart() {
   <svg
@@ -59,6 +62,7 @@ view MovableTow(boat: Boat) {
   <TowLine
     boat={boat}
     voyage={desk.voyages[Int(boat)]}
+    name_start={@name_starts[Int(boat)]}
     is_selected={boat == desk.selected}
     role="slider"
     tabindex="0"

@@ -1,4 +1,8 @@
-import test_tabs { css, open_tab }
+import test_tabs { BrowserTab, css, open_tab }
+import ./first_draft { first_draft }
+import ./helpers { move_tow }
+import ./samples { show_plan }
+import ./units { at }
 
 with test_tabs
 
@@ -55,4 +59,48 @@ test "the days and the places are labeled where they fall" {
   tab = open_tab("/")
   expect tab.attribute(css("#chart .day", text: "Tuesday"), "x") == "322"
   expect tab.texts(css(`.place text[y="203"]`)) == ["150", "Crow Crossing"]
+}
+
+fn expect_whole_names(tab: BrowserTab) {
+  frame = tab.bounding_box(css("#chart .frame"))
+  written = tab.bounding_boxes(css(".tow .name"))
+  numbers = tab.bounding_boxes(css(".mark circle"))
+  expect written.size == 6
+  for i, name in written {
+    expect frame.x <= name.x and name.x + name.width <= frame.x + frame.width
+    expect not (numbers + written[..i]).any(other => name.overlaps(other))
+  }
+}
+
+test "a name isn't cut off by the end of the week" {
+  tab = open_tab("/")
+  tab.resize(1366, 768)
+  move_tow(tab, "Egret", "Sunday", "22:00")
+  move_tow(tab, "Fair Dealer", "Sunday", "23:30")
+  expect_whole_names(tab)
+}
+
+test "names stay clear of each other and of the remarks' numbers, when all the tows leave at once" {
+  set_time_limit(120s)
+  tab = open_tab("/")
+  for time in [
+    0,
+    at(:wed, 0),
+    at(:sat, 6),
+    at(:sun, 0),
+    at(:sun, 9),
+    at(:sun, 16),
+    last_departure,
+  ] {
+    var plan = first_draft()
+    for boat in Boat.all { plan.depart(boat, time) }
+    show_plan(tab, plan)
+    expect_whole_names(tab)
+  }
+}
+
+test "a name steps aside for another tow's remark" {
+  tab = open_tab("/")
+  move_tow(tab, "Dutchman", "Saturday", "06:00")
+  expect_whole_names(tab)
 }

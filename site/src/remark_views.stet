@@ -1,6 +1,7 @@
 // The remarks, as a numbered list and as the same numbers on the chart.
 import ./desk
 import ./knock_on { KnockOn }
+import ./names { Patch }
 import ./remarks { Remark }
 import ./scale { right, x_of, y_of }
 import ./units { week }
@@ -8,6 +9,16 @@ import ./units { week }
 const mark_width = 15.0
 
 data Spot { x: F64, y: F64 }
+
+live mark_spots = spots(desk.numbered_remarks)
+
+// What the numbers cover on the chart.
+pub live mark_patches = @mark_spots.map(spot => Patch {
+  left: spot.x - mark_width / 2.0,
+  top: spot.y - mark_width / 2.0,
+  width: mark_width,
+  height: mark_width,
+})
 
 pub view RemarkList() {
   <section class="remarks part" aria-label="Remarks">
@@ -35,7 +46,7 @@ pub view RemarkList() {
 }
 
 pub view RemarkMarks() {
-  for i, spot in spots(desk.numbered_remarks) key i {
+  for i, spot in @mark_spots key i {
     <g class="mark">
       <circle cx={spot.x.to_fixed(1)} cy={spot.y.to_fixed(1)} r={mark_width / 2.0}/>
       <text x={spot.x} y={spot.y + 3.5}>"{i + 1}"</text>

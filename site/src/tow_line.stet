@@ -1,11 +1,12 @@
 // One tow on the chart: a sloping line, with a bar for each stop and a yellow one for each wait.
 import ./fleet { Boat }
+import ./names { name_baseline }
 import ./scale { track, x_of, y_of }
 import ./voyage { Call, Voyage }
 
 const part_gap = 2.0
 
-pub view TowLine(boat: Boat, voyage: Voyage, is_selected: Bool, ...g) {
+pub view TowLine(boat: Boat, voyage: Voyage, name_start: F64, is_selected: Bool, ...g) {
   points = track(voyage)
   <g class="tow ink-{boat.name}" class.selected={is_selected} ...>
     <polyline class="reach" points={points}/>
@@ -21,13 +22,7 @@ pub view TowLine(boat: Boat, voyage: Voyage, is_selected: Bool, ...g) {
       }
     }
     <circle class="grip" cx={x_of(voyage.sailing.departure)} cy={y_of(boat.booking.from)} r="6"/>
-    <text
-      class="name haloed"
-      x={x_of(voyage.sailing.departure) + 11.0}
-      y={y_of(boat.booking.from) + if boat.booking.is_upbound() { 16.0 } else { -8.0 }}
-    >
-      {boat.title}
-    </text>
+    <text class="name haloed" x={name_start} y={name_baseline(boat)}>{boat.title}</text>
   </g>
 }
 
