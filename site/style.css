@@ -57,6 +57,10 @@ svg text {
   pointer-events: none;
 }
 
+/* A drawing, with its margin laid over it. */
+.layers { display: grid; user-select: none }
+.layers > * { grid-area: 1 / 1 }
+
 /* A rim of paper keeps a label legible where it crosses lines. */
 svg .haloed {
   paint-order: stroke;

@@ -23,12 +23,6 @@
   margin-top: 0.4rem;
 }
 
-/* On a narrow screen the drawings scroll sideways, since they'd be illegible if they shrank. */
-@media screen {
-  .scroller { overflow-x: auto }
-  .drawings { min-width: 48rem }
-}
-
 @media (width >= 78rem) {
   .desk { grid-template: auto 1fr / minmax(0, 1fr) 25rem }
   .beside { grid-area: 1 / 2 / 3 }

@@ -9,6 +9,7 @@ import ./printer { BrowserPrinter, Printer }
 import ./reference { Reference }
 import ./refusals { Refusals }
 import ./remark_views { RemarkList }
+import ./scroller { Scroller }
 import ./tow_panel { TowPanel }
 import ./typing
 
@@ -19,12 +20,10 @@ view Page() {
     <Masthead/>
     <div class="desk">
       <div>
-        <div class="scroller">
-          <div class="drawings">
-            <Chart/>
-            <Gauge/>
-          </div>
-        </div>
+        <Scroller>
+          <Chart/>
+          <Gauge/>
+        </Scroller>
         <div class="footing">
           <Legend/>
           <Outlooks/>

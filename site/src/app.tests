@@ -71,6 +71,8 @@ test "the sheet fits a phone, where a finger drags a tow, unless the touch is in
   tab.visit("/")
   expect not tab.overflows_horizontally(css("html"))
 
+  // The sheet opens on Egret's Thursday, and Ada Mae leaves on Monday.
+  tab.scroll_by(css("#scroller"), -1000.0, 0.0)
   tab.finger_down(css("#chart"), 192.0, 56.0)
   tab.finger_move(css("#chart"), 222.0, 40.0)
   tab.finger_move(css("#chart"), 252.0, 56.0)

@@ -12,3 +12,8 @@ li:has(.swatch) { display: flex; gap: 0.3rem; align-items: center }
 
 .stopped { height: 0.35rem; background: currentColor }
 .waiting { background: var(--highlighter) }
+
+/* With room for the longest name, choosing a tow can't rewrap the legend and move the tabs below. */
+@media (width < 78rem) {
+  li:has(.hatched) { min-width: 11.5rem }
+}

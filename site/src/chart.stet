@@ -1,12 +1,13 @@
 // The time and distance chart, on which departures are dragged.
 import ./desk
 import ./fleet { Boat }
-import ./grid { DayHeadings, PlaceRows, TimeRules }
+import ./grid { DayHeadings, PlaceNames, PlaceRows, TimeRules }
 import ./knock_on { FormerLines }
 import ./names
 import ./remark_views { RemarkMarks }
-import ./scale { bottom, minutes_across, right, width }
-import ./shallows { Hatching, Soundings }
+import ./scale { bottom, left, minutes_across, right, width }
+import ./scroller { Margin }
+import ./shallows { ClosingTimes, Hatching, Soundings }
 import ./tow { departure_step, last_departure }
 import ./tow_line { Deadlines, TowLine, Waits }
 import ./units { day_and_time, hour }
@@ -19,6 +20,16 @@ const shake = 3.0
 live name_starts = names.name_starts(desk.current, remark_views.mark_patches)
 
 pub view Chart() {
+  <div class="layers">
+    <Plot/>
+    <Margin id="places" aria-label="Places on the river" across={left - 1.0} height={height}>
+      <PlaceNames/>
+      <ClosingTimes/>
+    </Margin>
+  </div>
+}
+
+view Plot() {
   <svg
     id="chart"
     viewBox="0 0 {width} {height}"

@@ -4,6 +4,7 @@ import ./first_draft { Outlook }
 import ./grid { TimeRules }
 import ./refusals { Figure }
 import ./scale { left, right, width, x_of }
+import ./scroller { Margin }
 import ./units { day, day_name }
 import ./water { Stage, highest_stage }
 
@@ -11,12 +12,16 @@ type Feet = Decimal(1)
 
 // A tenth of a foot is one unit high.
 const zero_y = 90.0
+const height = zero_y + 5.0
 
 fn y_of_stage(stage: Int) -> F64 { zero_y - F64(stage) }
 
 pub view Gauge() {
   <section aria-label="Water forecast">
-    <Hydrograph/>
+    <div class="layers">
+      <Hydrograph/>
+      <GaugeScale/>
+    </div>
     <div class="readings">
       <span class="hint">"Feet at midnight"</span>
       for midnight, stage in desk.current.forecast.readings key midnight {
@@ -39,20 +44,15 @@ view Hydrograph() {
 
   <svg
     id="gauge"
-    viewBox="0 0 {width} {zero_y + 5.0}"
+    viewBox="0 0 {width} {height}"
     role="img"
     aria-label="The gauge at Harlan through the week"
     on.pointermove={drag(event)}
     on.pointerup={desk.let_go(event)}
     on.pointercancel={desk.cancel()}
   >
-    <text class="heading" x="0" y="24">"FORECAST"</text>
-    <text class="caption" x="0" y="39">"Gauge at Harlan"</text>
     <polygon points="{left},{zero_y} {surface} {right},{zero_y}"/>
     <TimeRules from_y={y_of_stage(highest_stage)} to_y={zero_y}/>
-    for stage in 0..=highest_stage by 20 {
-      <text class="level" x={left - 9.0} y={y_of_stage(stage) + 3.0}>"{stage / 10}"</text>
-    }
     <polyline points={surface}/>
     for midnight, stage in readings key midnight {
       <circle
@@ -65,6 +65,17 @@ view Hydrograph() {
       />
     }
   </svg>
+}
+
+// This stops short of Monday's reading, which is on the frame.
+view GaugeScale() {
+  <Margin aria-label="The gauge’s scale" across={left - 7.0} height={height}>
+    <text class="heading" x="0" y="24">"FORECAST"</text>
+    <text class="caption" x="0" y="39">"Gauge at Harlan"</text>
+    for stage in 0..=highest_stage by 20 {
+      <text class="level" x={left - 9.0} y={y_of_stage(stage) + 3.0}>"{stage / 10}"</text>
+    }
+  </Margin>
 }
 
 pub view Outlooks() {

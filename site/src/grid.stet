@@ -19,7 +19,6 @@ pub view TimeRules(from_y: F64, to_y: F64) {
 }
 
 pub view DayHeadings() {
-  <text class="heading" x="0" y="14">"MILE"</text>
   for weekday in Weekday.all {
     <text class="heading day" x={x_of(at(weekday, 12))} y="14">{weekday.long}</text>
     for hours in [6, 12, 18] {
@@ -36,6 +35,15 @@ pub view PlaceRows() {
         <rect x={left} y={y - 11.0} width={right - left} height="22"/>
       }
       <line x1={left} x2={right} y1={y} y2={y}/>
+    </g>
+  }
+}
+
+pub view PlaceNames() {
+  <text class="heading" x="0" y="14">"MILE"</text>
+  for place in Place.all {
+    y = y_of(place)
+    <g class="place {place.kind.name}">
       <text class="mile" x="22" y={y + 3.0}>"{place.mile}"</text>
       <text class="name" x="31" y={y + 3.0}>{place.title}</text>
     </g>

@@ -6,12 +6,12 @@ import ./scale { x_of, y_of }
 import ./units { day_and_time, signed_feet, week }
 import ./water { Span }
 
-pub view Hatching() {
-  // These are named so that the patches aren't worked out again when only a departure moves.
-  live needed = desk.tow.water_needed()
-  live forecast = desk.current.forecast
-  live closures = shoals().map(shoal => (shoal, @forecast.closures(shoal, @needed)))
+// These are named so that the patches aren't worked out again when only a departure moves.
+live needed = desk.tow.water_needed()
+live forecast = desk.current.forecast
+live closures = shoals().map(shoal => (shoal, @forecast.closures(shoal, @needed)))
 
+pub view Hatching() {
   <pattern
     id="hatch"
     width="5"
@@ -32,14 +32,21 @@ pub view Hatching() {
           height="22"
         />
       }
+    </g>
+  }
+}
+
+pub view ClosingTimes() {
+  for (shoal, spans) in @closures key shoal {
+    <g class="closures {shoal.name}">
       <text class.open={spans.is_empty()} x="31" y={y_of(shoal) + 14.0}>{outlook(spans)}</text>
     </g>
   }
 }
 
 // The first thing that happens to a shoal.
-fn outlook(closures: [Span]) -> Text {
-  first = closures.first() else return "open all week"
+fn outlook(spans: [Span]) -> Text {
+  first = spans.first() else return "open all week"
   if first.from > 0 { return "closes {day_and_time(first.from)}" }
   if first.to < week { "opens {day_and_time(first.to)}" } else { "closed all week" }
 }

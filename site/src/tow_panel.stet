@@ -7,6 +7,7 @@ import ./desk
 import ./fleet { Boat }
 import ./offer_dialog { OfferDialog }
 import ./orders { Orders }
+import ./scroller
 import ./shifting { Shifting }
 import ./tow { departure_step }
 import ./units { Weekday, at, day, day_and_time, duration, feet, time_of_day, tonnage }
@@ -21,10 +22,17 @@ pub view TowPanel() {
       aria-label="Tows"
       items={Boat.all}
       selected={boat}
-      on.select={desk.select(value)}
+      on.select={choose(value)}
     >
       view label(choice) {
-        <span class="tab-name ink-{choice.name}">{choice.title}</span>
+        // The tabs don't report a press on the one that's already selected.
+        <span
+          class="tab-name ink-{choice.name}"
+          role="presentation"
+          on.click={if choice == boat { choose(choice) }}
+        >
+          {choice.title}
+        </span>
       }
     </tabs.Tabs>
     <tabs.Panel id="tows">
@@ -48,6 +56,11 @@ pub view TowPanel() {
       </div>
     </tabs.Panel>
   </aside>
+}
+
+fn choose(boat: Boat) {
+  desk.select(boat)
+  scroller.show_departure()
 }
 
 view Departure(boat: Boat) {
