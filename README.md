@@ -53,11 +53,14 @@ back the typing until that's entered, and then undoes as it does anywhere else.
 | Tons loaded plus tons ashore equal tons booked. | It holds for each booking in every plan, counting each barge once. No pile goes below zero, and no more barges are used than are owned. | The tally that the page shows. |
 | A change to a tow does only what was asked. | Loading and shifting move as much as they can, and no more than was asked. Every other barge keeps its load. Moving a departure, trimming, and adding or dropping a barge leave the other tows' loads and departures alone. Editing the forecast changes only the readings that were edited. | That each control makes the right change. |
 | Depth is judged when a tow really reaches a shoal. | Each tow sails its whole route from its own departure, at the pace for its load. Each leg starts when it left the last place, after any wait. A shoal counts as a grounding exactly if some barge needs more water than it has at that minute. That water follows the gauge, after the shoal's lag, and the gauge moves evenly between readings, rounded down by less than a tenth of a foot. | The figures in the river's table and the loading tables, the miles between places, and the half foot to spare, which the claims share with the code. |
+| The river goes on falling when the forecast ends. | After the last reading, the gauge never rises and never reads below zero. If the last day fell, it keeps up that fall until zero, rounded down by less than a tenth of a foot. Otherwise it holds. | What the form and the orders say is assumed. |
 | Locks and berths are first come, first served. | Two tows never hold one at once, none gets in ahead of one that came sooner, and a tie goes to the one listed first. A tow waits only where it stops, and goes in on the minute that another comes out. | Where a tow stops and for how long, against a model that ticks through every minute. |
 | "Cleared to sail" means that nothing is wrong. | A plan has no remarks exactly if no tow grounds, waits for a berth or is late, and no cargo is ashore. Each such trouble has a remark, each remark's place, time and figures are true, and they're in order of time. | That none is repeated, which tows it says are ahead, which wheat tow is named for wheat ashore, and the wording. That the page shows the remarks, or else the clearance. |
 | Undoing a change restores every tow that it delayed. | Undo straight after a change gives back the identical plan. No times are stored apart from departures, so the rest come back with it. Undo and Redo take each other back at any point in a history, and a new change leaves nothing to redo. | Long mixed runs of changes, Undo and Redo through the page, with the saved plan and every tow's line checked at each step. That a whole drag is one step, and the limit of 1,000. |
 | The hatching shows when a shoal is closed. | Its spans cover exactly the minutes of the week with too little water, and needing more water never shrinks them. | Drawing them. |
 | The heaviest load is the heaviest that clears. | The present departure always has an offer. Each offer's plan has the departure and the tons that it names, in the same barges, and leaves the forecast and the other tows' loads and departures alone. When that whole plan is sailed, the tow clears every shoal, and no heavier load that's to be had would, however it was stowed. | That the Load button takes the chosen offer's plan, the offers for every six hours, and the reason given for each limit. |
+| An offer warns of the groundings that it brings. | Each offer names a tow and a shoal exactly if taking it would put that tow aground there, and it isn't aground there now. A remark counts as new exactly as the owner's first rule says. | That the answer shows the warning and marks the bar, and that it marks and counts the new remarks against the present sheet. |
+| A captain is told of a tow aground ahead. | The groundings that are found for a tow's orders are those of other tows, at shoals that it reaches in the same minute or later, and no others. Each has its true shoal and time. They're in order of time, and a tie goes to the tow listed first. | That none is repeated, the wording, and that the orders show them after the tow's own cautions, without "Do not sail". |
 | The captain's orders match the sheet. | Only the times and depths that they're written from, as above. | Every tow's stowage, itinerary and cautions, on generated plans, against a plain model. That Print asks to print once, and that the print styles show only the orders. |
 
 Where the proofs stop:
@@ -83,18 +86,22 @@ The form's foot has the rules for pace, stops and depth. Besides those:
   renumbers those after it, and the From and To choices keep their numbers.
 - The heaviest load uses the tow's present barges, and takes no cargo from another tow. It's only
   about that tow's depth, so the answer also lists the remarks that the whole sheet would then have.
-- A trip may run past Sunday, when the gauge is taken to stay at its last reading.
+- A trip may run past Sunday. The chart and its hatching end with the week.
+- A blank load or reading is refused like any other figure. Shift says what it takes under its field,
+  for as long as its amount can't be used.
+- A tow's name moves left to clear the end of the week, a remark's number or another tow's name.
+- Choosing a tow by its line or by a remark doesn't slide the chart, and nor does moving a departure.
 
 ## The code
 
 In site/src, the rules have no vars or views. From the bottom up, they're `river`, `water`,
 `barges`, `voyage`, `traffic`, `fleet`, `tow`, `plan`, `passage`, `remarks`, `heaviest`, `offers`,
-`log` and `worksheet`. `desk` has the state, `typing` follows text that isn't entered yet, and `app`
-puts the views together. Among the tests, `samples` generates plans, `by_hand` is the plain model,
-and `sessions` has the long runs of Undo.
+`cautions`, `log` and `worksheet`. `desk` has the state, `typing` follows text that isn't entered
+yet, `refusals` says what a field takes, and `app` puts the views together. Among the tests,
+`samples` generates plans, `by_hand` is the plain model, and `sessions` has the long runs of Undo.
 
-The page uses Stet's look, icons, dialogs, tabs, toasts, shortcuts, data tables and undo history.
-It leaves out these parts:
+The page uses Stet's look, icons, dialogs, tabs, toasts, notices, shortcuts, data tables and undo
+history. It leaves out these parts:
 
 - **zoomable,** since it pans by dragging, and here a drag moves a tow.
 - **panes,** since they fill a box of fixed height, and the form is one sheet that scrolls.

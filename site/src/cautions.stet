@@ -1,8 +1,8 @@
 // The groundings of other tows that a captain is told of, since they may block the channel.
 import ./fleet { Boat }
-import ./passage { touches_bottom, voyages }
+import ./passage { grounds_at, voyages }
 import ./plan { Plan }
-import ./remarks { Remark, remarks_on }
+import ./remarks { Remark, groundings_in }
 import ./river { Place }
 import ./units { day_and_time }
 
@@ -25,27 +25,20 @@ pub fn groundings_ahead(plan: Plan, boat: Boat) -> List<Remark> {
     first.time < next.time or (first.time == next.time and Int(first.boat) <= Int(next.boat))
   }
 
-  all = voyages(plan)
-  calls = all[Int(boat)].calls
-  remarks_on(plan, all)
-    .filter(it => it.boat != boat and it.trouble is :aground(_, _))
+  calls = voyages(plan)[Int(boat)].calls
+  groundings_in(plan)
+    .filter(it => it.boat != boat)
     .filter(it => calls.any(call => call.place == it.place and call.arrives >= it.time))
     .sorted_by(it => (it.time, Int(it.boat)))
 }
 
 // Another tow grounds at this shoal and time, and this one gets there in that minute or later.
 spec fn lies_ahead(plan: Plan, boat: Boat, other: Boat, shoal: Place, time: Int) -> Bool {
-  grounds = any call in voyages(plan)[Int(other)].calls {
-    call.place == shoal
-      and call.arrives == time
-      and touches_bottom(plan.tow(other), call, plan.forecast)
-  }
-
   follows = any call in voyages(plan)[Int(boat)].calls {
     call.place == shoal and time <= call.arrives
   }
 
-  other != boat and grounds and follows
+  other != boat and grounds_at(plan, other, shoal, time) and follows
 }
 
 pub fn caution_of(grounding: Remark) -> Text {

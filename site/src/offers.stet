@@ -2,9 +2,9 @@
 import ./barges { greatest_draft, room_at }
 import ./fleet { Boat }
 import ./heaviest { heaviest_load }
-import ./passage { groundings, is_aground, stays_afloat, voyages }
+import ./passage { groundings, is_aground, stays_afloat, touches_bottom, voyages }
 import ./plan { Plan, is_restowed, same_apart_from }
-import ./remarks { Remark, remarks_on }
+import ./remarks { Remark, groundings_in, mention }
 import ./river { Place }
 import ./tow { departure_step, last_departure }
 import ./units { hour }
@@ -58,9 +58,18 @@ fn offer_at(present: Plan, boat: Boat, departure: Int) -> Offer? {
 fn groundings_added(present: Plan, taken: Plan) -> List<Remark> {
   claim warns_truly(result, present, taken)
 
-  known = remarks_on(present, voyages(present))
-  foretold = remarks_on(taken, voyages(taken))
-  foretold.filter(remark => remark.trouble is :aground(_, _) and remark.is_new(known))
+  known = groundings_in(present)
+  foretold = groundings_in(taken)
+  added = foretold.filter(remark => remark.is_new(known))
+  prove every it in foretold { it.is_new(known) == not mention(known, it.boat, it.place) }
+  prove every boat: Boat {
+    every shoal: Place {
+      mention(added, boat, shoal)
+        == (mention(foretold, boat, shoal) and not mention(known, boat, shoal))
+    }
+  }
+
+  added
 }
 
 // A tow and a shoal are named exactly if the offer would ground it there, and it isn't aground
@@ -68,10 +77,24 @@ fn groundings_added(present: Plan, taken: Plan) -> List<Remark> {
 spec fn warns_truly(warnings: [Remark], present: Plan, taken: Plan) -> Bool {
   opaque
 
-  every boat: Boat {
+  voyages(present) returns _ and voyages(taken) returns _ and every boat: Boat {
     every shoal: Place {
-      (any warning in warnings { warning.boat == boat and warning.place == shoal })
+      mention(warnings, boat, shoal)
         == (is_aground(taken, boat, shoal) and not is_aground(present, boat, shoal))
+    }
+  }
+}
+
+// A tow that gets through now is never put aground by an offer whose warning doesn't name it.
+pub proof fn nobody_grounds_unwarned(offer: Offer, present: Plan, boat: Boat) {
+  require warns_truly(offer.new_groundings, present, offer.taken)
+  claim if stays_afloat(present, boat) and not stays_afloat(offer.taken, boat) {
+    any warning in offer.new_groundings { warning.boat == boat }
+  }
+
+  prove every call in voyages(offer.taken)[Int(boat)].calls {
+    if touches_bottom(offer.taken.tow(boat), call, offer.taken.forecast) {
+      is_aground(offer.taken, boat, call.place)
     }
   }
 }

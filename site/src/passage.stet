@@ -45,8 +45,19 @@ pub spec fn stays_afloat(plan: Plan, boat: Boat) -> Bool {
 
 // The tow touches bottom at this shoal, when the whole plan is sailed.
 pub spec fn is_aground(plan: Plan, boat: Boat, shoal: Place) -> Bool {
+  opaque
+
   any call in voyages(plan)[Int(boat)].calls {
     call.place == shoal and touches_bottom(plan.tow(boat), call, plan.forecast)
+  }
+}
+
+// It does so in this very minute.
+pub spec fn grounds_at(plan: Plan, boat: Boat, shoal: Place, time: Int) -> Bool {
+  any call in voyages(plan)[Int(boat)].calls {
+    call.place == shoal
+      and call.arrives == time
+      and touches_bottom(plan.tow(boat), call, plan.forecast)
   }
 }
 

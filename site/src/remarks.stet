@@ -1,7 +1,7 @@
 // The numbered remarks, which say all that's wrong with a plan.
 import ./barges { squat }
 import ./fleet { Boat, Booking, list_of_boats }
-import ./passage { boats_ahead, groundings, touches_bottom, water_found }
+import ./passage { boats_ahead, groundings, grounds_at, is_aground, touches_bottom, water_found }
 import ./plan { Plan }
 import ./river { Place }
 import ./units { day_and_time, duration, feet, tonnage }
@@ -90,6 +90,36 @@ fn shortfall(plan: Plan, voyages: [Voyage], booking: Booking) -> Remark? {
   boat = try booking.boats().max_by(it => voyages[Int(it)].casts_off())
   time = voyages[Int(boat)].casts_off()
   Remark { boat, place: booking.from, time, trouble: :left_ashore(plan.ashore(booking)) }
+}
+
+// The sheet's remarks on groundings, and no others.
+pub fn groundings_in(plan: Plan) -> List<Remark> {
+  spec all = passage.voyages(plan)
+  claim every it in result {
+    it.trouble is :aground(_, _) and grounds_at(plan, it.boat, it.place, it.time)
+  }
+
+  claim every boat: Boat { tell_of_groundings(result, plan, boat, all[Int(boat)].calls) }
+  claim every boat: Boat {
+    every shoal: Place {
+      mention(result, boat, shoal) == is_aground(plan, boat, shoal)
+    }
+  }
+
+  remarks = remarks_on(plan, passage.voyages(plan))
+  aground = remarks.filter(remark => remark.trouble is :aground(_, _))
+  prove every boat: Boat {
+    tell_of_groundings(aground, plan, boat, all[Int(boat)].calls)
+  } by {
+    prove Boat.all[Int(boat)] == boat
+    prove tell_of_groundings(remarks, plan, boat, all[Int(boat)].calls)
+  }
+
+  aground
+}
+
+pub spec fn mention(remarks: [Remark], boat: Boat, place: Place) -> Bool {
+  any it in remarks { it.boat == boat and it.place == place }
 }
 
 // Other times or figures don't make a remark new. Nor does another tow's name on the same pile of
