@@ -26,10 +26,20 @@ pub fn groundings_ahead(plan: Plan, boat: Boat) -> List<Remark> {
   }
 
   calls = voyages(plan)[Int(boat)].calls
-  groundings_in(plan)
-    .filter(it => it.boat != boat)
-    .filter(it => calls.any(call => call.place == it.place and call.arrives >= it.time))
+  all = groundings_in(plan)
+  ahead = all
+    .filter(
+      it => it.boat != boat
+        and calls.any(call => call.place == it.place and it.time <= call.arrives)
+    )
     .sorted_by(it => (it.time, Int(it.boat)))
+
+  // The sheet has a remark for every grounding, so it's enough that none of those is dropped.
+  prove every it in all {
+    if lies_ahead(plan, boat, it.boat, it.place, it.time) { ahead.has(it) }
+  }
+
+  ahead
 }
 
 // Another tow grounds at this shoal and time, and this one gets there in that minute or later.

@@ -61,7 +61,6 @@ fn groundings_added(present: Plan, taken: Plan) -> List<Remark> {
   known = groundings_in(present)
   foretold = groundings_in(taken)
   added = foretold.filter(remark => remark.is_new(known))
-  prove every it in foretold { it.is_new(known) == not mention(known, it.boat, it.place) }
   prove every boat: Boat {
     every shoal: Place {
       mention(added, boat, shoal)

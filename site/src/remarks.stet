@@ -111,7 +111,6 @@ pub fn groundings_in(plan: Plan) -> List<Remark> {
   prove every boat: Boat {
     tell_of_groundings(aground, plan, boat, all[Int(boat)].calls)
   } by {
-    prove Boat.all[Int(boat)] == boat
     prove tell_of_groundings(remarks, plan, boat, all[Int(boat)].calls)
   }
 
