@@ -17,3 +17,7 @@ li:has(.swatch) { display: flex; gap: 0.3rem; align-items: center }
 @media (width < 78rem) {
   li:has(.hatched) { min-width: 11.5rem }
 }
+
+@media (width < 30rem) {
+  li:has(.hatched) { min-width: 100% }
+}
