@@ -26,6 +26,29 @@ only been tried in Chromium.
    listed first. They change no times, add no remarks, and don't bring on "Do not sail".
 4. **Start over asks first.** Declining, or Escape, changes nothing, and agreeing is one step that
    Undo takes back. A reload may drop a figure that has been typed and not yet entered.
+5. **She keeps up to 12 bookings.** Each has a name of 1 to 20 characters, unique whatever its
+   capitals, two different docks, 1 to 50,000 whole tons, and a due time on the half hour, from
+   Mon 00:00 to next Sun 23:30. Anything else is refused with the reason, as is booking fewer tons
+   than are loaded. A new booking is all ashore. Its trips follow a change of docks, with their
+   loads, and go when it's cancelled. One without trips has a "with no tow" remark at its due time.
+6. **A boat makes up to three trips, in order, or none.** One is added at the end, and any may be
+   removed, which puts its cargo ashore and leaves the others' ordered departures alone. Each is a
+   tow under all of the rules, and later ones are named "Ada Mae (2)" and "Ada Mae (3)". Ties go by
+   boat, then trip. Cargo shifts between any trips of one booking.
+7. **A boat keeps her barges all week,** even when idle, and they count once against those owned.
+   Adding or dropping one does so on all her trips, and each dropped load goes to its own booking.
+8. **A boat is never in two places.** She starts the week where her first trip loads. The minute
+   that she's unloaded, she runs empty to her next trip's dock, at the pace for 0 t and the empty
+   draft, taking her turn at each lock. That run belongs to the later trip, and its shoals count for
+   rule 3. She joins the berth's queue when loading should start, or when she gets there if that's
+   later, and queues afresh even where she has just unloaded. Getting there later is a "Boat late"
+   remark, at her arrival, and any wait for the berth counts from then.
+9. **A new trip is empty.** It's ordered for the first half hour by which she could be there and
+   loaded, given a free berth, but Sun 23:30 at the latest. A first trip is ordered for her ready
+   time. Heaviest load leaves out the six-hourly departures that she couldn't be there and loaded
+   for, and its warnings cover her own later trips.
+10. **"With that change" covers every trip that's there both before and after.** Times past next
+    Sunday read "week 3 Mon 04:00", and so on. Long orders print on further pages.
 
 ## Using it
 
@@ -77,13 +100,13 @@ Where the proofs stop:
 
 The form's foot has the rules for pace, stops and depth. Besides those:
 
-- Each boat makes one trip, for a fixed booking. Departures are on the half hour, from when the boat
-  is ready. Loading comes just before, and a busy berth holds the departure up.
+- Departures are on the half hour, from when the boat is ready. Loading comes just before, and a
+  busy berth holds the departure up.
 - Of two tows that arrive in the same minute, the one that's listed first goes first.
 - A delivery is missed if unloading ends after it's due, or if any cargo is left ashore. A wait at a
   lock is drawn, and is in the orders, but isn't a remark.
-- Cargo shifts only within a booking, so only the two wheat tows can trade. Dropping a barge
-  renumbers those after it, and the From and To choices keep their numbers.
+- Cargo shifts only within a booking. Dropping a barge renumbers those after it, and the From and To
+  choices keep their numbers.
 - The heaviest load uses the tow's present barges, and takes no cargo from another tow. It's only
   about that tow's depth, so the answer also lists the remarks that the whole sheet would then have.
 - A trip may run past Sunday. The chart and its hatching end with the week.
