@@ -18,10 +18,15 @@ pub table Weekday | short: Str | long: Str {
 // The time at a whole hour of one of the week's days.
 pub fn at(weekday: Weekday, hours: Int) -> Int { Int(weekday) * day + hours * hour }
 
-// A trip that starts late can end after the sheet does, on a day such as "next Tue".
+// A trip that starts late can end after the sheet does, on a day such as "next Tue" or "week 3
+// Mon".
 pub fn day_name(time: Int) -> Text {
   name = Weekday.all[time.floor_mod(week) / day].short
-  if time >= week { "next {name}" } else { name }
+  match time / week {
+    0 => name
+    1 => "next {name}"
+    else => "week {time / week + 1} {name}"
+  }
 }
 
 pub fn time_of_day(time: Int) -> Text {

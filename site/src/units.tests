@@ -1,9 +1,9 @@
 // The models in other tests write their figures with these functions, so they're tried in full
 // here.
 
-test "every minute of two weeks is written as a clock would show it" {
+test "every minute of four weeks is written as a clock would show it" {
   var time = 0
-  for prefix in ["", "next "] {
+  for prefix in ["", "next ", "week 3 ", "week 4 "] {
     for name in ["Mon", "Tue", "Wed", "Thu", "Fri", "Sat", "Sun"] {
       for hours in 0..24 {
         for minutes in 0..60 {
