@@ -4,20 +4,22 @@ import ./voyage { Call, Sailing, Voyage }
 
 // Works out every tow's voyage. Of two that arrive in the same minute, the first listed goes first.
 pub fn timetable(sailings: [Sailing]) -> List<Voyage> {
+  require sailings.all(sailing => sailing.route.size > 0)
   claim result.size == sailings.size
   claim every tow, voyage in result { voyage.sailing == sailings[tow] and voyage.is_over() }
   claim take_turns(result)
   claim wait_only_for_others(result)
+  claim begin_in_order(result)
   claim terminates
 
-  var voyages = sailings.map(sailing => Voyage(sailing))
+  var voyages = sailings.map(sailing => Voyage(sailing, sailing.loading_time()))
   var free_at = Map<Place, Int>()
   loop {
     decreases voyages.sum(voyage => voyage.sailing.route.size - voyage.calls.size)
 
     // The rules hold for the calls made so far, and each place is taken until the last of them
     // ends.
-    invariant take_turns(voyages) and wait_only_for_others(voyages)
+    invariant take_turns(voyages) and wait_only_for_others(voyages) and begin_in_order(voyages)
     invariant every voyage in voyages {
       every call in voyage.calls {
         if call.is_stop() {
@@ -30,7 +32,9 @@ pub fn timetable(sailings: [Sailing]) -> List<Voyage> {
     invariant every i, voyage in voyages {
       every call in voyage.calls {
         every j, other in voyages {
-          other.is_over() or i == j or comes_first(i, call.arrives, j, other.next_arrival)
+          not is_under_way(voyages, j)
+            or i == j
+            or comes_first(i, call.arrives, j, other.next_arrival)
         }
       }
     }
@@ -42,16 +46,25 @@ pub fn timetable(sailings: [Sailing]) -> List<Voyage> {
     place = voyages[next].next_place()
     made = voyages[next].advance(free_at.get(place) else voyages[next].next_arrival)
     if made.is_stop() { free_at[place] = made.leaves }
+    if voyages[next].is_over() and sailings.get(next + 1) is some(later) and later.follows {
+      voyages[next + 1] = Voyage(later, made.leaves)
+    }
   }
+}
+
+// A boat's later trip stands by until the one before it is over.
+fn is_under_way(voyages: [Voyage], tow: Int) -> Bool {
+  stands_by = tow > 0 and voyages[tow].sailing.follows and not voyages[tow - 1].is_over()
+  not stands_by and not voyages[tow].is_over()
 }
 
 fn next_to_arrive(voyages: [Voyage]) -> Int? {
   claim match result {
     none => voyages.all(voyage => voyage.is_over())
     some(tow) => 0 <= tow < voyages.size
-      and not voyages[tow].is_over()
+      and is_under_way(voyages, tow)
       and every j, other in voyages {
-        other.is_over()
+        not is_under_way(voyages, j)
           or tow == j
           or comes_first(tow, voyages[tow].next_arrival, j, other.next_arrival)
       }
@@ -59,12 +72,26 @@ fn next_to_arrive(voyages: [Voyage]) -> Int? {
 
   var first: Int? = none
   for tow, voyage in voyages {
-    if voyage.is_over() { continue }
+    if not is_under_way(voyages, tow) { continue }
     if first is some(best) and voyages[best].next_arrival <= voyage.next_arrival { continue }
     first = tow
   }
 
   first
+}
+
+// A later trip begins the minute that the one before it is unloaded, and a first trip when its
+// loading should start.
+pub spec fn begin_in_order(voyages: [Voyage]) -> Bool {
+  every tow, voyage in voyages {
+    if tow == 0 or not voyage.sailing.follows {
+      voyage.begins == voyage.sailing.loading_time()
+    } else if voyages[tow - 1].is_over() {
+      voyage.begins == voyages[tow - 1].calls.last()?.leaves
+    } else {
+      voyage.calls.is_empty()
+    }
+  }
 }
 
 // Two tows never hold a lock or a berth at once, and neither gets in ahead of one that came sooner.
@@ -110,8 +137,10 @@ spec fn is_vacated(voyages: [Voyage], place: Place, time: Int) -> Bool {
 pub fn tows_ahead(voyages: [Voyage], waiting: Call) -> List<Int> {
   var ahead = List<(Int, Int)>()
   for tow, voyage in voyages {
-    call = voyage.calls.first_where(it => it.place == waiting.place and it.is_stop()) else continue
-    if waiting.arrives < call.leaves <= waiting.starts { ahead.push((call.starts, tow)) }
+    for call in voyage.calls {
+      if call.place != waiting.place or not call.is_stop() { continue }
+      if waiting.arrives < call.leaves <= waiting.starts { ahead.push((call.starts, tow)) }
+    }
   }
 
   ahead.sorted().map(((_, tow)) => tow)

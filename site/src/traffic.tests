@@ -53,27 +53,67 @@ test "a tow that starts loading before the week does finds the berth free" {
 
 expect timetable([]).is_empty()
 
+// After a trip down to Kettle, she runs back up to Marlow at 5 minutes a mile, and goes down again.
+fn down_again(departure: Int, barges: Size) -> Sailing {
+  first = down(departure, barges)
+  run = route(:kettle, :marlow)
+  Sailing { ..first, route: run + first.route, follows: true, loads_at: run.size, empty_pace: 5 }
+}
+
+test "a later trip runs empty from the minute that she's unloaded, and loads no sooner than ordered" {
+  for (departure, loads) in [(1000, 2380), (2500, 2380), (2530, 2410)] {
+    expect times(timetable([down(1000, 3), down_again(departure, 3)])[1])[..5] == [
+      (1930, 1930, 1930),
+      (2050, 2050, 2140),
+      (2260, 2260, 2260),
+      (2380, 2380, 2380),
+      (loads, loads, loads + 120),
+    ]
+  }
+}
+
+test "she queues afresh where she has just unloaded, behind a tow that was waiting" {
+  voyages = timetable([down(1000, 3), Sailing { ..up(1000, 3), follows: true }, up(1980, 2)])
+  expect voyages.map(voyage => times(voyage)[0])[1..] == [(1930, 2010, 2130), (1900, 1930, 2010)]
+}
+
+test "a tow that has been through a lock before is still named for holding it" {
+  voyages = timetable([down(1000, 3), down_again(1000, 3), up(2510, 2)])
+  expect times(voyages[2])[1] == (2990, 3070, 3160)
+  expect tows_ahead(voyages, voyages[2].calls[1]) == [1]
+}
+
 type Dock = Int where 0 <= it <= 3
 type HalfHours = Int where 12 <= it <= 60
 type Barges = Int where 1 <= it <= 9
 type Pace = Int where 6 <= it <= 12
-data Trip { from: Dock, to: Dock, half_hours: HalfHours, barges: Barges, pace: Pace }
+data Trip { from: Dock, to: Dock, half_hours: HalfHours, barges: Barges, pace: Pace, follows: Bool }
 
-fn sailing_of(trip: Trip) -> Sailing {
+fn sailings_of(trips: [Trip]) -> List<Sailing> {
   docks = [Place.harlan, :marlow, :kettle, :port_ansel]
-  Sailing {
-    route: route(docks[trip.from], docks[trip.to]),
-    departure: trip.half_hours * 30,
-    barges: trip.barges,
-    pace: trip.pace,
-  }
+  List.filled_by(trips.size, i => {
+    trip = trips[i]
+    follows = trip.follows and i > 0
+    lies_at = if follows { trips[i - 1].to } else { trip.from }
+    run = if lies_at == trip.from { List<Place>() } else { route(docks[lies_at], docks[trip.from]) }
+    Sailing {
+      route: run + route(docks[trip.from], docks[trip.to]),
+      departure: trip.half_hours * 30 * if follows { 3 } else { 1 },
+      barges: trip.barges,
+      pace: trip.pace,
+      follows,
+      loads_at: run.size,
+      empty_pace: 4,
+    }
+  })
 }
 
 // A slow model, which ticks through the minutes and keeps a real queue at each place. It gives the
 // minute at which each tow leaves each place.
 fn leaving_by_the_clock(sailings: [Sailing]) -> List<List<Int>> {
   var left = sailings.map(_ => List<Int>())
-  var to_run = sailings.map(sailing => sailing.departure - 40 * sailing.barges)
+  var to_run = sailings.map(_ => 0)
+  var is_queued = sailings.map(_ => false)
   var queues = Place.all.map(_ => List<(Int, Int)>())
   var now = 0
   while left.sum(it => it.size) < sailings.sum(it => it.route.size) {
@@ -85,22 +125,35 @@ fn leaving_by_the_clock(sailings: [Sailing]) -> List<List<Int>> {
     }
 
     for tow, sailing in sailings {
-      if to_run[tow] != 0 { continue }
-      place = sailing.route[left[tow].size]
-      if place == sailing.route.first() or place == sailing.route.last() {
-        queues[Int(place)].push((tow, 40 * sailing.barges))
-      } else if place.kind == :lock {
-        queues[Int(place)].push((tow, if sailing.barges >= 7 { 240 } else { 90 }))
-      } else {
-        leaving.push(tow)
-      }
-    }
+      if sailing.follows and left[tow - 1].size < sailings[tow - 1].route.size { continue }
+      var is_leaving = leaving.has(tow)
 
-    for tow in leaving {
-      here = sailings[tow].route[left[tow].size]
-      left[tow].push(now)
-      there = sailings[tow].route.get(left[tow].size) else continue
-      to_run[tow] = (here.mile - there.mile).abs() * sailings[tow].pace
+      // An empty run ends in the same minute that she may join the queue to load.
+      loop {
+        if is_leaving {
+          here = sailing.route[left[tow].size]
+          is_empty = left[tow].size < sailing.loads_at
+          left[tow].push(now)
+          there = sailing.route.get(left[tow].size) else break
+          to_run[tow] = (here.mile - there.mile).abs() * if is_empty { 4 } else { sailing.pace }
+          is_queued[tow] = false
+        }
+
+        if is_queued[tow] or to_run[tow] > 0 { break }
+        step = left[tow].size
+        place = sailing.route[step]
+        if step == sailing.loads_at and now < sailing.departure - 40 * sailing.barges { break }
+        is_leaving = false
+        if step == sailing.loads_at or step == sailing.route.size - 1 {
+          queues[Int(place)].push((tow, 40 * sailing.barges))
+        } else if place.kind == :lock {
+          queues[Int(place)].push((tow, if sailing.barges >= 7 { 240 } else { 90 }))
+        } else {
+          is_leaving = true
+        }
+
+        is_queued[tow] = not is_leaving
+      }
     }
 
     for edit minutes in to_run { minutes -= 1 }
@@ -110,8 +163,9 @@ fn leaving_by_the_clock(sailings: [Sailing]) -> List<List<Int>> {
   left
 }
 
-test "the timetable agrees with a clock that ticks through every minute" (trips: [Trip; 5]) {
-  sailings = trips.filter(trip => trip.from != trip.to).map(sailing_of)
+test "the timetable agrees with a clock that ticks through every minute" (trips: [Trip; 7]) {
+  set_time_limit(120s)
+  sailings = sailings_of(trips.filter(trip => trip.from != trip.to))
   expect timetable(sailings).map(voyage => voyage.calls.map(call => call.leaves))
     == leaving_by_the_clock(sailings)
 }

@@ -16,54 +16,77 @@ pub fn pace(is_upbound: Bool, weight_class: Int) -> Int {
   (if is_upbound { 12 } else { 6 }) + weight_class
 }
 
-// All that the traffic on the river needs to know about a tow.
-pub data Sailing { route: List<Place>, departure: Int, barges: Size, pace: Size }
+// All that the traffic on the river needs to know about a tow. A boat's later trip `follows` the
+// one that's listed before it. Its route may open with an empty run, which takes up the steps
+// before `loads_at`, and ends at the dock where she then loads.
+pub data Sailing {
+  route: List<Place>,
+  departure: Int,
+  barges: Size,
+  pace: Size,
+  follows: Bool = false,
+  loads_at: Size = 0,
+  empty_pace: Size = 0,
+}
 
 pub fn Sailing.locks_in_two_parts(self) -> Bool { @barges > chamber_barges }
 
 pub fn Sailing.berth_minutes(self) -> Int { @barges * berth_minutes_per_barge }
 
+// Loading is timed to end at the departure that was ordered.
+pub fn Sailing.loading_time(self) -> Int { @departure - @berth_minutes() }
+
 // How long the tow holds the lock or the berth at a step of its route. It passes shoals, and the
 // docks between its own two, without stopping.
 pub fn Sailing.minutes_held(self, step: Int) -> Int {
-  if step == 0 or step == @route.size - 1 { return @berth_minutes() }
+  if step == @loads_at or step == @route.size - 1 { return @berth_minutes() }
   if @route[step].kind != :lock { return 0 }
   if @locks_in_two_parts() { two_part_lockage } else { whole_lockage }
 }
 
 // A tow's time at one place. It waits its turn from `arrives` until `starts`.
-pub data Call { place: Place, arrives: Int, starts: Int, leaves: Int }
+pub data Call { place: Place, arrives: Int, starts: Int, leaves: Int, is_empty_run: Bool }
 
 pub fn Call.wait(self) -> Int { @starts - @arrives }
 
 pub fn Call.is_stop(self) -> Bool { @starts < @leaves }
 
+// The boat is free for this trip from when it `begins`.
 pub type Voyage {
   pub readonly sailing: Sailing,
+  pub readonly begins: Int,
   pub readonly calls: List<Call>,
   pub readonly next_arrival: Int,
 }
   claim @calls.size <= @sailing.route.size
   claim every step, call in @calls {
     call.place == @sailing.route[step]
+      and call.is_empty_run == (step < @sailing.loads_at)
       and call.arrives <= call.starts
       and call.leaves == call.starts + @sailing.minutes_held(step)
   }
-  claim every step, call in @calls { call.arrives == arrival(@sailing, @calls, step) }
+  claim every step, call in @calls { call.arrives == arrival(@sailing, @begins, @calls, step) }
   claim if @calls.size < @sailing.route.size {
-    @next_arrival == arrival(@sailing, @calls, @calls.size)
+    @next_arrival == arrival(@sailing, @begins, @calls, @calls.size)
   }
 
-// Loading is timed to end at the departure that was ordered. After that, each leg starts when the
-// tow really left the last place, so every wait is carried forward.
-spec fn arrival(sailing: Sailing, calls: [Call], step: Int) -> Int {
-  if step == 0 { return sailing.departure - sailing.berth_minutes() }
-  calls[step - 1].leaves
-    + miles_between(sailing.route[step - 1], sailing.route[step]) * sailing.pace
+// Each leg starts when the tow really left the last place, so every wait is carried forward. She
+// joins the queue to load when loading should start, or when she gets there, if that's later.
+spec fn arrival(sailing: Sailing, begins: Int, calls: [Call], step: Int) -> Int {
+  gets_there = if step == 0 {
+    begins
+  } else {
+    calls[step - 1].leaves
+      + miles_between(sailing.route[step - 1], sailing.route[step])
+      * if step <= sailing.loads_at { sailing.empty_pace } else { sailing.pace }
+  }
+
+  if step == sailing.loads_at { max(gets_there, sailing.loading_time()) } else { gets_there }
 }
 
-pub fn Voyage.new(sailing: Sailing) -> Voyage {
-  Voyage { sailing, calls: [], next_arrival: sailing.departure - sailing.berth_minutes() }
+pub fn Voyage.new(sailing: Sailing, begins: Int) -> Voyage {
+  next_arrival = if sailing.loads_at == 0 { max(begins, sailing.loading_time()) } else { begins }
+  Voyage { sailing, begins, calls: [], next_arrival }
 }
 
 pub fn Voyage.is_over(self) -> Bool { @calls.size == @sailing.route.size }
@@ -77,17 +100,24 @@ pub fn Voyage.advance(edit self, free_at: Int) -> Call {
   arrives = @next_arrival
   held = @sailing.minutes_held(@calls.size)
   starts = if held > 0 { max(arrives, free_at) } else { arrives }
-  call = Call { place: @next_place(), arrives, starts, leaves: starts + held }
+  is_empty_run = @calls.size < @sailing.loads_at
+  call = Call { place: @next_place(), arrives, starts, leaves: starts + held, is_empty_run }
   @calls.push(call)
   if @sailing.route.get(@calls.size) is some(next) {
-    @next_arrival = call.leaves + miles_between(call.place, next) * @sailing.pace
+    pace_now = if is_empty_run { @sailing.empty_pace } else { @sailing.pace }
+    @next_arrival = call.leaves + miles_between(call.place, next) * pace_now
+    if @calls.size == @sailing.loads_at {
+      @next_arrival = max(@next_arrival, @sailing.loading_time())
+    }
   }
 
   call
 }
 
+pub fn Voyage.loading(self) -> Call { @calls[@sailing.loads_at] }
+
 // When the tow really leaves its dock, which is later than ordered if the berth was busy.
-pub fn Voyage.casts_off(self) -> Int { @calls[0].leaves }
+pub fn Voyage.casts_off(self) -> Int { @loading().leaves }
 
 // When the last of its cargo is ashore.
 pub fn Voyage.unloaded(self) -> Int { @calls[@calls.size - 1].leaves }
