@@ -3,25 +3,25 @@ import icons { Icon }
 import widgets/toasts
 import ./barges { Barge, Hull }
 import ./desk
-import ./fleet { Boat }
 import ./plan { Hold }
 import ./refusals { Figure }
 import ./units { duration, feet, tonnage }
 import ./voyage { chamber_barges, two_part_lockage, whole_lockage }
 
-pub view BargeList(boat: Boat) {
-  ashore = desk.current.ashore(boat.booking)
+pub view BargeList(trip: Int) {
+  booking = desk.current.booking_of(trip)
+  ashore = desk.current.ashore(booking)
 
   <section class="part" aria-label="Barges" tabindex="-1">
     <header>
       <h3>"Barges"</h3>
       <span class="pile typed" class.trouble={ashore > 0}>
-        "{tonnage(ashore)} of {boat.booking.cargo()} ashore"
+        "{tonnage(ashore)} of {booking.cargo()} ashore"
       </span>
     </header>
     <ol>
       for position, barge in desk.tow.barges key position {
-        <BargeRow hold={Hold { boat, position }} barge={barge}/>
+        <BargeRow hold={Hold { trip, position }} barge={barge}/>
       }
     </ol>
     <div class="line">
@@ -29,8 +29,8 @@ pub view BargeList(boat: Boat) {
         <button
           class="small"
           aria-label="Add a {hull.name} barge"
-          disabled={not desk.current.can_add_barge(boat, hull)}
-          on.click={desk.change(plan => plan.add_barge(boat, hull))}
+          disabled={not desk.current.can_add_barge(trip, hull)}
+          on.click={desk.change(plan => plan.add_barge(trip, hull))}
         >
           "+ {hull.title}"
           <span class="spare hint">"{desk.current.spare(hull)} spare"</span>
@@ -96,7 +96,7 @@ fn load(hold: Hold, entered: Int?) {
   reason = if barge.tons == barge.hull.capacity() {
     "it’s full"
   } else {
-    "no more {hold.boat.booking.cargo()} is ashore"
+    "no more {desk.current.booking_of(hold.trip).cargo()} is ashore"
   }
 
   toasts.show("Barge {hold.position + 1} stops at {tonnage(barge.tons)}: {reason}.")

@@ -1,7 +1,6 @@
 // A slow, plain model of the figures on the form. It has its own copy of the tables, and calls none
 // of the code that works out a draft, a depth or a queue.
 import ./barges { Barge }
-import ./fleet { Boat }
 import ./plan { Plan }
 import ./river { Place }
 import ./units { day_and_time }
@@ -19,8 +18,8 @@ pub fn draft(barge: Barge) -> Int {
   16 + tenths
 }
 
-pub fn water_needed(plan: Plan, boat: Boat) -> Int {
-  plan.tow(boat).barges.map(barge => draft(barge) + 5).max() else panic("a tow has a barge")
+pub fn water_needed(plan: Plan, trip: Int) -> Int {
+  plan.tow(trip).barges.map(barge => draft(barge) + 5).max() else panic("a tow has a barge")
 }
 
 // A shoal's depth with the gauge at zero, and its lag in hours.
@@ -55,12 +54,12 @@ pub fn water_found(plan: Plan, call: Call) -> Int? {
 }
 
 // Each tow's calls at the shoals where it grounds, with the tows in the order that they're listed.
-pub fn groundings(plan: Plan, voyages: [Voyage]) -> List<(Boat, Call)> {
-  var found = List<(Boat, Call)>()
-  for i, boat in Boat.all {
-    needed = water_needed(plan, boat)
-    for call in voyages[i].calls {
-      if water_found(plan, call) is some(water) and water < needed { found.push((boat, call)) }
+pub fn groundings(plan: Plan, voyages: [Voyage]) -> List<(Int, Call)> {
+  var found = List<(Int, Call)>()
+  for trip, voyage in voyages {
+    needed = water_needed(plan, trip)
+    for call in voyage.calls {
+      if water_found(plan, call) is some(water) and water < needed { found.push((trip, call)) }
     }
   }
 
@@ -68,7 +67,7 @@ pub fn groundings(plan: Plan, voyages: [Voyage]) -> List<(Boat, Call)> {
 }
 
 // Picks out the earliest grounding that's left, over and over, and asks if this tow was past it.
-pub fn cautions(plan: Plan, voyages: [Voyage], boat: Boat) -> List<Text> {
+pub fn cautions(plan: Plan, voyages: [Voyage], trip: Int) -> List<Text> {
   var left = groundings(plan, voyages), told = List<Text>()
   while not left.is_empty() {
     var earliest = 0
@@ -77,17 +76,17 @@ pub fn cautions(plan: Plan, voyages: [Voyage], boat: Boat) -> List<Text> {
     }
 
     (other, call) = left.remove(earliest)
-    own = voyages[Int(boat)].calls.first_where(it => it.place == call.place) else continue
-    if other == boat or own.arrives < call.arrives { continue }
+    own = voyages[trip].calls.first_where(it => it.place == call.place) else continue
+    if other == trip or own.arrives < call.arrives { continue }
     (shoal, time) = (call.place.title, day_and_time(call.arrives))
-    told.push("{other.title} would ground at {shoal} {time}, and may block the channel.")
+    told.push("{plan.name_of(other)} would ground at {shoal} {time}, and may block the channel.")
   }
 
   told
 }
 
 // Looks at who has the lock or the berth in each minute of a wait.
-pub fn names_ahead(voyages: [Voyage], waiting: Call) -> Text {
+pub fn names_ahead(plan: Plan, voyages: [Voyage], waiting: Call) -> Text {
   var names = List<Text>()
   for minute in waiting.arrives..waiting.starts {
     holder = voyages.find_where(
@@ -95,7 +94,7 @@ pub fn names_ahead(voyages: [Voyage], waiting: Call) -> Text {
         it => it.place == waiting.place and it.starts <= minute < it.leaves
       )
     ) else panic("a tow waits for an empty lock or berth")
-    name = Boat.all[holder].title
+    name = plan.name_of(holder)
     if not names.has(name) { names.push(name) }
   }
 

@@ -1,5 +1,4 @@
 // The groundings of other tows that a captain is told of, since they may block the channel.
-import ./fleet { Boat }
 import ./passage { grounds_at, voyages }
 import ./plan { Plan }
 import ./remarks { Remark, groundings_in }
@@ -7,13 +6,13 @@ import ./river { Place }
 import ./units { day_and_time }
 
 // A tow's orders name every grounding of another tow ahead of it, and no other.
-pub fn groundings_ahead(plan: Plan, boat: Boat) -> List<Remark> {
-  claim every it in result { lies_ahead(plan, boat, it.boat, it.place, it.time) }
-  claim every other: Boat {
-    every call in voyages(plan)[Int(other)].calls {
-      if lies_ahead(plan, boat, other, call.place, call.arrives) {
+pub fn groundings_ahead(plan: Plan, trip: Int) -> List<Remark> {
+  claim every it in result { lies_ahead(plan, trip, it.trip, it.place, it.time) }
+  claim every other in 0..plan.tows.size {
+    every call in voyages(plan)[other].calls {
+      if lies_ahead(plan, trip, other, call.place, call.arrives) {
         any it in result {
-          it.boat == other and it.place == call.place and it.time == call.arrives
+          it.trip == other and it.place == call.place and it.time == call.arrives
         }
       }
     }
@@ -22,36 +21,34 @@ pub fn groundings_ahead(plan: Plan, boat: Boat) -> List<Remark> {
   // They're in order of time, and a tie goes to the tow that's listed first.
   claim every i in 1..result.size {
     (first, next) = (result[i - 1], result[i])
-    first.time < next.time or (first.time == next.time and Int(first.boat) <= Int(next.boat))
+    first.time < next.time or (first.time == next.time and first.trip <= next.trip)
   }
 
-  calls = voyages(plan)[Int(boat)].calls
+  calls = voyages(plan)[trip].calls
   all = groundings_in(plan)
   ahead = all
     .filter(
-      it => it.boat != boat
+      it => it.trip != trip
         and calls.any(call => call.place == it.place and it.time <= call.arrives)
     )
-    .sorted_by(it => (it.time, Int(it.boat)))
+    .sorted_by(it => (it.time, it.trip))
 
   // The sheet has a remark for every grounding, so it's enough that none of those is dropped.
   prove every it in all {
-    if lies_ahead(plan, boat, it.boat, it.place, it.time) { ahead.has(it) }
+    if lies_ahead(plan, trip, it.trip, it.place, it.time) { ahead.has(it) }
   }
 
   ahead
 }
 
 // Another tow grounds at this shoal and time, and this one gets there in that minute or later.
-spec fn lies_ahead(plan: Plan, boat: Boat, other: Boat, shoal: Place, time: Int) -> Bool {
-  follows = any call in voyages(plan)[Int(boat)].calls {
-    call.place == shoal and time <= call.arrives
-  }
+spec fn lies_ahead(plan: Plan, trip: Int, other: Int, shoal: Place, time: Int) -> Bool {
+  follows = any call in voyages(plan)[trip].calls { call.place == shoal and time <= call.arrives }
 
-  other != boat and grounds_at(plan, other, shoal, time) and follows
+  other != trip and grounds_at(plan, other, shoal, time) and follows
 }
 
-pub fn caution_of(grounding: Remark) -> Text {
+pub fn caution_of(plan: Plan, grounding: Remark) -> Text {
   where_and_when = "{grounding.place.title} {day_and_time(grounding.time)}"
-  "{grounding.boat.title} would ground at {where_and_when}, and may block the channel."
+  "{plan.name_of(grounding.trip)} would ground at {where_and_when}, and may block the channel."
 }

@@ -1,6 +1,5 @@
 // The time and distance chart, on which departures are dragged.
 import ./desk
-import ./fleet { Boat }
 import ./grid { DayHeadings, PlaceNames, PlaceRows, TimeRules }
 import ./knock_on { FormerLines }
 import ./names
@@ -43,12 +42,12 @@ view Plot() {
     <TimeRules from_y={30.0} to_y={height - 1.0}/>
     <PlaceRows/>
     <Hatching/>
-    <Deadlines boat={desk.selected}/>
+    <Deadlines trip={desk.selected}/>
     // An inner drawing clips the trips that run past the end of the week.
     <svg width={right + 8.0} height={height}>
       <FormerLines/>
-      for boat in Boat.all { <Waits boat={boat} voyage={desk.voyages[Int(boat)]}/> }
-      for boat in Boat.all { <MovableTow boat={boat}/> }
+      for trip in desk.current.trips() { <Waits trip={trip}/> }
+      for trip in desk.current.trips() { <MovableTow trip={trip}/> }
       <Soundings/>
     </svg>
     <RemarkMarks/>
@@ -59,7 +58,9 @@ pub view Legend() {
   <ul class="hint">
     <li class="narrow-only">"Swipe sideways for the rest of the week."</li>
     <li>"Drag a tow’s line, or a gauge reading."</li>
-    <li><span class="swatch hatched"></span>"too shallow for {desk.selected.title}"</li>
+    <li>
+      <span class="swatch hatched"></span>"too shallow for {desk.current.name_of(desk.selected)}"
+    </li>
     <li><span class="swatch stopped"></span>"in lock or berth"</li>
     <li><span class="swatch waiting"></span>"waiting"</li>
   </ul>
@@ -67,46 +68,45 @@ pub view Legend() {
 
 // A finger on a line drags it, and anywhere else scrolls. CSS can't say that for a part of a
 // drawing, so the touch itself is prevented.
-view MovableTow(boat: Boat) {
-  departure = desk.current.tow(boat).departure
+view MovableTow(trip: Int) {
+  departure = desk.current.tow(trip).departure
 
   <TowLine
-    boat={boat}
-    voyage={desk.voyages[Int(boat)]}
-    name_start={@name_starts[Int(boat)]}
-    is_selected={boat == desk.selected}
+    trip={trip}
+    name_start={@name_starts[trip]}
+    is_selected={trip == desk.selected}
     role="slider"
     tabindex="0"
-    aria-label="Departure of {boat.title}"
-    aria-valuemin={boat.ready}
+    aria-label="Departure of {desk.current.name_of(trip)}"
+    aria-valuemin={desk.current.tow(trip).boat.ready}
     aria-valuemax={last_departure}
     aria-valuenow={departure}
     aria-valuetext={day_and_time(departure)}
-    on.focus={desk.select(boat)}
+    on.focus={desk.select(trip)}
     on.pointerdown={
-      desk.select(boat)
-      desk.take_hold(:departure(boat), event)
+      desk.select(trip)
+      desk.take_hold(:departure(trip), event)
     }
     on.pointermove={}
     on.touchstart.prevent={}
-    on.keydown={nudge(boat, event)}
+    on.keydown={nudge(trip, event)}
   />
 }
 
 fn drag(pointer: PointerEvent) {
   grab = desk.held_by(pointer) else return
-  :departure(boat) = grab.handle else return
+  :departure(trip) = grab.handle else return
   pixels = pointer.client_x - grab.x
   minutes = if pixels.abs() < shake { 0 } else { minutes_across(pixels * width / pointer.width) }
-  desk.preview(plan => plan.put_off(boat, minutes))
+  desk.preview(plan => plan.put_off(trip, minutes))
 }
 
-fn nudge(boat: Boat, press: KeyEvent) {
+fn nudge(trip: Int, press: KeyEvent) {
   if press.alt or press.meta or press.ctrl { return }
   step = if press.shift { 6 * hour } else { departure_step }
   match press.key {
-    "ArrowLeft" => desk.change(plan => plan.put_off(boat, -step))
-    "ArrowRight" => desk.change(plan => plan.put_off(boat, step))
+    "ArrowLeft" => desk.change(plan => plan.put_off(trip, -step))
+    "ArrowRight" => desk.change(plan => plan.put_off(trip, step))
     else => return
   }
 

@@ -93,7 +93,7 @@ test "names stay clear of each other and of the remarks' numbers, when all the t
     last_departure,
   ] {
     var plan = first_draft()
-    for boat in Boat.all { plan.depart(boat, time) }
+    for trip in plan.trips() { plan.depart(trip, time) }
     show_plan(tab, plan)
     expect_whole_names(tab)
   }

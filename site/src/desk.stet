@@ -28,18 +28,18 @@ pub live can_undo = @sheet.can_undo()
 pub live can_redo = @sheet.can_redo()
 
 // The sheet opens on the tow that has the most to show.
-pub var selected = Boat.egret
+pub var selected = Int(Boat.egret)
 pub live tow = @current.tow(@selected)
-pub live voyage = @voyages[Int(@selected)]
+pub live voyage = @voyages[@selected]
 pub live draft_limit = safe_draft(@voyage, @current.forecast)
 
 // What a pointer is dragging, and where on the screen it took hold.
-pub type Handle = departure(Boat) | reading(midnight: Int)
+pub type Handle = departure(trip: Int) | reading(midnight: Int)
 pub data Grab { handle: Handle, pointer: Int, x: F64, y: F64 }
 
 var grab: Grab? = none
 
-pub fn select(boat: Boat) { @selected = boat }
+pub fn select(trip: Int) { @selected = trip }
 
 // Shows a change without keeping it. Each call starts again from the plan as it was last kept.
 pub fn preview(make_change: fn(edit Plan)) {

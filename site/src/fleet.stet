@@ -25,9 +25,5 @@ pub table Boat | title: Str    | captain: Str    | booking: Booking | ready: Int
 
 pub Boat is Json
 
-pub fn Booking.boats(self) -> List<Boat> { Boat.all.filter(boat => boat.booking == self) }
-
 // The cargo's name as it's written inside a sentence.
 pub fn Booking.cargo(self) -> Text { @title.lower_ascii() }
-
-pub fn list_of_boats(boats: [Boat]) -> Text { boats.map(boat => boat.title).join(" and ") }

@@ -4,7 +4,6 @@
 // clear where a lighter one wouldn't, which rules out a search by halves. But all the loads in one
 // weight class have the same timetable, so it's enough to try each class once, heaviest first.
 import ./barges { greatest_draft, light_draft, room_at, room_goes_by_hulls, squat }
-import ./fleet { Boat }
 import ./passage {
   groundings, sailings, shallowest, stays_afloat, touches_bottom, voyages, water_found,
 }
@@ -16,44 +15,44 @@ import ./water { Forecast }
 
 // The most that a tow's present barges can carry from its present departure, out of the cargo that
 // it has or that's ashore. It's none if no load at all gets through.
-pub fn heaviest_load(plan: Plan, boat: Boat) -> Int? {
+pub fn heaviest_load(plan: Plan, trip: Int) -> Int? {
   // On this river there's always an answer, since an empty barge floats with the gauge at zero.
   claim result is some(best)
-    and 0 <= best <= min(plan.available(boat), room_at(plan.tow(boat).barges, greatest_draft))
+    and 0 <= best <= min(plan.available(trip), room_at(plan.tow(trip).barges, greatest_draft))
 
   // The answer gets through, when it's really loaded and trimmed level.
   claim every loaded: Plan {
-    if is_restowed(boat, plan, loaded)
-        and loaded.tow(boat).is_level()
-        and result == loaded.tow(boat).tons()
+    if is_restowed(trip, plan, loaded)
+        and loaded.tow(trip).is_level()
+        and result == loaded.tow(trip).tons()
         and voyages(loaded) returns _ {
-      stays_afloat(loaded, boat)
+      stays_afloat(loaded, trip)
     }
   }
 
   // Nothing heavier does, however it's spread over the barges.
   claim every loaded: Plan {
-    if is_restowed(boat, plan, loaded) and stays_afloat(loaded, boat) {
-      result is some(best) and loaded.tow(boat).tons() <= best
+    if is_restowed(trip, plan, loaded) and stays_afloat(loaded, trip) {
+      result is some(best) and loaded.tow(trip).tons() <= best
     }
   }
 
-  available = plan.available(boat)
+  available = plan.available(trip)
   prove every loaded: Plan {
-    if is_restowed(boat, plan, loaded) { loaded.tow(boat).tons() <= available }
+    if is_restowed(trip, plan, loaded) { loaded.tow(trip).tons() <= available }
   } by {
-    restowing_takes_only_what_is_available(boat, plan, loaded)
+    restowing_takes_only_what_is_available(trip, plan, loaded)
   }
 
   for weight_class in reverse 0..=available / tons_per_class {
     // No heavier class has a load that clears, so the first one found is the answer.
     invariant every loaded: Plan {
-      if is_restowed(boat, plan, loaded) and stays_afloat(loaded, boat) {
-        loaded.tow(boat).tons() < (weight_class + 1) * tons_per_class
+      if is_restowed(trip, plan, loaded) and stays_afloat(loaded, trip) {
+        loaded.tow(trip).tons() < (weight_class + 1) * tons_per_class
       }
     }
 
-    room = room_in_class(plan, boat, weight_class) else continue
+    room = room_in_class(plan, trip, weight_class) else continue
     lightest = weight_class * tons_per_class
     if room >= lightest {
       return min(min(room, available), lightest + tons_per_class - 1)
@@ -64,29 +63,29 @@ pub fn heaviest_load(plan: Plan, boat: Boat) -> Int? {
 }
 
 // The tons that would float over every shoal, if the tow sailed at this class's pace.
-fn room_in_class(plan: Plan, boat: Boat, weight_class: Int) -> Int? {
-  claim result is some(room) and 0 <= room <= room_at(plan.tow(boat).barges, greatest_draft)
+fn room_in_class(plan: Plan, trip: Int, weight_class: Int) -> Int? {
+  claim result is some(room) and 0 <= room <= room_at(plan.tow(trip).barges, greatest_draft)
   claim every loaded: Plan {
-    if is_restowed(boat, plan, loaded)
-        and loaded.tow(boat).tons() / tons_per_class == weight_class {
-      is_limit_for(result, loaded, boat)
+    if is_restowed(trip, plan, loaded)
+        and loaded.tow(trip).tons() / tons_per_class == weight_class {
+      is_limit_for(result, loaded, trip)
     }
   }
 
-  tow = plan.tow(boat)
+  tow = plan.tow(trip)
   var trial = sailings(plan)
-  trial[Int(boat)] = tow.sailing_in(weight_class)
-  draft = safe_draft(timetable(trial)[Int(boat)], plan.forecast)
+  trial[trip] = tow.sailing_in(weight_class)
+  draft = safe_draft(timetable(trial)[trip], plan.forecast)
   prove every loaded: Plan {
-    if is_restowed(boat, plan, loaded)
-        and loaded.tow(boat).tons() / tons_per_class == weight_class {
-      stays_afloat(loaded, boat) == (loaded.tow(boat).draft() <= draft)
-        and room_at(loaded.tow(boat).barges, draft) == room_at(tow.barges, draft)
+    if is_restowed(trip, plan, loaded)
+        and loaded.tow(trip).tons() / tons_per_class == weight_class {
+      stays_afloat(loaded, trip) == (loaded.tow(trip).draft() <= draft)
+        and room_at(loaded.tow(trip).barges, draft) == room_at(tow.barges, draft)
     }
   } by {
     prove sailings(loaded) == trial
     prove voyages(loaded) == timetable(trial)
-    room_goes_by_hulls(loaded.tow(boat).barges, tow.barges)
+    room_goes_by_hulls(loaded.tow(trip).barges, tow.barges)
   }
 
   prove every loaded: Tow {
@@ -99,9 +98,9 @@ fn room_in_class(plan: Plan, boat: Boat, weight_class: Int) -> Int? {
 }
 
 // A tow only gets through if its load fits in the room, and a level one always does.
-spec fn is_limit_for(room: Int?, loaded: Plan, boat: Boat) -> Bool {
-  fits = room is some(tons) and loaded.tow(boat).tons() <= tons
-  if stays_afloat(loaded, boat) { fits } else { not (fits and loaded.tow(boat).is_level()) }
+spec fn is_limit_for(room: Int?, loaded: Plan, trip: Int) -> Bool {
+  fits = room is some(tons) and loaded.tow(trip).tons() <= tons
+  if stays_afloat(loaded, trip) { fits } else { not (fits and loaded.tow(trip).is_level()) }
 }
 
 // The deepest that a barge may sit on this voyage.

@@ -1,14 +1,15 @@
 import ./barges { Hull }
 import ./first_draft { Outlook, first_draft }
 import ./passage { groundings, voyages }
+import ./samples { ada_mae, big_otter, egret }
 import ./units { at, hour }
 import ./water { Stage }
 
 // Really loads the tow, and sails the whole plan.
-fn clears(plan: Plan, boat: Boat, tons: Int) -> Bool {
+fn clears(plan: Plan, trip: Int, tons: Int) -> Bool {
   var loaded = copy plan
-  loaded.stow(boat, tons)
-  groundings(loaded.tow(boat), voyages(loaded)[Int(boat)], loaded.forecast).is_empty()
+  loaded.stow(trip, tons)
+  groundings(loaded.tow(trip), voyages(loaded)[trip], loaded.forecast).is_empty()
 }
 
 fn with_readings(readings: [Stage; 8]) -> Plan {
@@ -19,49 +20,50 @@ fn with_readings(readings: [Stage; 8]) -> Plan {
 
 // At 12 minutes a mile Egret finds 8.8 ft, so her five rakes may draw 8.3 ft, with 1,340 t each.
 test "the water limits one tow, and the cargo that's booked limits another" {
-  expect heaviest_load(first_draft(), :egret) == 6700
-  expect heaviest_load(first_draft(), :ada_mae) == 7280 + 500
+  expect heaviest_load(first_draft(), egret) == 6700
+  expect heaviest_load(first_draft(), ada_mae) == 7280 + 500
 }
 
 test "on a rising river, a slow heavy tow clears where a lighter one comes too soon" {
   var plan = with_readings([0, 0, 0, 0, 40, 80, 80, 80])
-  plan.depart(:egret, at(:fri, 0) + 30)
-  expect not clears(plan, :egret, 6999)
-  expect heaviest_load(plan, :egret) == 7000
+  plan.depart(egret, at(:fri, 0) + 30)
+  expect not clears(plan, egret, 6999)
+  expect heaviest_load(plan, egret) == 7000
 }
 
+type FirstTrip = Int where 0 <= it < 6
 type HourOfWeek = Int where 0 <= it < 168
 
 test "the answer clears when it's really loaded, and nothing heavier does" (
   readings: [Stage; 8],
   hours: [HourOfWeek; 6],
-  boat: Boat,
+  trip: FirstTrip,
   added: [Hull; 2],
 ) {
   var plan = with_readings(readings)
-  for i, other in Boat.all { plan.depart(other, hours[i] * hour) }
-  for hull in added { plan.add_barge(boat, hull) }
+  for other, time in hours { plan.depart(other, time * hour) }
+  for hull in added { plan.add_barge(trip, hull) }
 
-  expect_heaviest(plan, boat)
+  expect_heaviest(plan, trip)
 }
 
 // Generated plans seldom have a tow this heavy.
 test "the answer is also right for nine barges with all the wheat to draw on" {
   var plan = with_readings(Outlook.all[each(0..3)].readings)
-  plan.stow(:ada_mae, 0)
-  for _ in 0..2 { plan.add_barge(:big_otter, :box) }
+  plan.stow(ada_mae, 0)
+  for _ in 0..2 { plan.add_barge(big_otter, :box) }
   for hours in 24..168 by 7 {
-    plan.depart(:big_otter, hours * hour)
-    expect_heaviest(plan, :big_otter)
+    plan.depart(big_otter, hours * hour)
+    expect_heaviest(plan, big_otter)
   }
 }
 
-fn expect_heaviest(plan: Plan, boat: Boat) {
+fn expect_heaviest(plan: Plan, trip: Int) {
   best =
-    heaviest_load(plan, boat) else panic("an empty barge floats even when the gauge is at zero")
-  expect clears(plan, boat, best)
-  most = min(plan.available(boat), room_at(plan.tow(boat).barges, greatest_draft))
+    heaviest_load(plan, trip) else panic("an empty barge floats even when the gauge is at zero")
+  expect clears(plan, trip, best)
+  most = min(plan.available(trip), room_at(plan.tow(trip).barges, greatest_draft))
   for tons in best + 1..=most {
-    if tons == best + 1 or tons % 100 == 0 { expect not clears(plan, boat, tons) }
+    if tons == best + 1 or tons % 100 == 0 { expect not clears(plan, trip, tons) }
   }
 }

@@ -2,14 +2,15 @@ import ./by_hand
 import ./passage
 import ./samples { sample_plan }
 
-fn entry_by_hand(plan: Plan, voyages: [Voyage], boat: Boat, step: Int) -> Entry {
-  calls = voyages[Int(boat)].calls
+fn entry_by_hand(plan: Plan, voyages: [Voyage], trip: Int, step: Int) -> Entry {
+  calls = voyages[trip].calls
   call = calls[step]
-  barges = plan.tow(boat).barges.size
+  barges = plan.tow(trip).barges.size
 
   var order = ""
   if call.starts > call.arrives {
-    order = "Wait {duration(call.starts - call.arrives)} for {by_hand.names_ahead(voyages, call)}. "
+    order =
+      "Wait {duration(call.starts - call.arrives)} for {by_hand.names_ahead(plan, voyages, call)}. "
   }
 
   if step == 0 {
@@ -17,7 +18,7 @@ fn entry_by_hand(plan: Plan, voyages: [Voyage], boat: Boat, step: Int) -> Entry 
   } else if step == calls.size - 1 {
     order.add("Unload by {day_and_time(call.starts + 40 * barges)}.")
   } else if by_hand.water_found(plan, call) is some(water) {
-    spare = water - by_hand.water_needed(plan, boat)
+    spare = water - by_hand.water_needed(plan, trip)
     if spare >= 0 {
       order.add("Expect {feet(water)} of water, {feet(spare)} to spare.")
     }
@@ -38,11 +39,12 @@ fn entry_by_hand(plan: Plan, voyages: [Voyage], boat: Boat, step: Int) -> Entry 
 
 test "any tow's itinerary has the times and depths that are worked out by hand" (
   seed: Int,
-  boat: Boat,
+  choice: Size,
 ) {
   plan = sample_plan(seed)
+  trip = choice % plan.tows.size
   voyages = passage.voyages(plan)
-  places = (Int(boat.booking.from) - Int(boat.booking.to)).abs() + 1
-  expect entries(plan, voyages, boat)
-    == List.filled_by(places, step => entry_by_hand(plan, voyages, boat, step))
+  places = (Int(plan.booking_of(trip).from) - Int(plan.booking_of(trip).to)).abs() + 1
+  expect entries(plan, voyages, trip)
+    == List.filled_by(places, step => entry_by_hand(plan, voyages, trip, step))
 }

@@ -2,16 +2,15 @@
 import icons { Icon }
 import widgets/dialog
 import ./desk
-import ./fleet { Boat }
 import ./offers { Offer, offers_for }
 import ./passage
 import ./remarks { Remark, remarks_on }
 import ./units { day, day_and_time, day_name, feet, tonnage }
 
-pub view OfferDialog(boat: Boat, on.close) {
-  var departure = desk.current.tow(boat).departure
+pub view OfferDialog(trip: Int, on.close) {
+  var departure = desk.current.tow(trip).departure
 
-  live choices = offers_for(desk.current, boat)
+  live choices = offers_for(desk.current, trip)
   live chosen = @choices.first_where(offer => offer.departure == @departure)
 
   fn accept(offer: Offer) {
@@ -19,10 +18,14 @@ pub view OfferDialog(boat: Boat, on.close) {
     on.close()
   }
 
-  <dialog.Dialog aria-label="Heaviest load" class="slip ink-{boat.name}" on.close={on.close()}>
-    <h2>"Heaviest load for {boat.title}"</h2>
-    <Bars boat={boat} choices={@choices} departure={edit @departure}/>
-    if @chosen is some(offer) { <Answer boat={boat} offer={offer}/> }
+  <dialog.Dialog
+    aria-label="Heaviest load"
+    class="slip ink-{desk.current.tow(trip).boat.name}"
+    on.close={on.close()}
+  >
+    <h2>"Heaviest load for {desk.current.name_of(trip)}"</h2>
+    <Bars trip={trip} choices={@choices} departure={edit @departure}/>
+    if @chosen is some(offer) { <Answer trip={trip} offer={offer}/> }
     <footer>
       <button on.click={on.close()}>"Close"</button>
       if @chosen is some(offer) {
@@ -34,12 +37,12 @@ pub view OfferDialog(boat: Boat, on.close) {
   </dialog.Dialog>
 }
 
-view Bars(boat: Boat, choices: [Offer], edit departure: Int) {
+view Bars(trip: Int, choices: [Offer], edit departure: Int) {
   most = max(1, choices.map(offer => offer.tons).max() else 0)
 
   <div class="bars" role="group" aria-label="Departures">
     for offer in choices {
-      is_late = offer.unloaded > boat.booking.due
+      is_late = offer.unloaded > desk.current.booking_of(trip).due
       grounds_another = not offer.new_groundings.is_empty()
       drawbacks = (if is_late { ", late" } else { "" })
         + if grounds_another { ", would ground another tow" } else { "" }
@@ -65,9 +68,9 @@ view Bars(boat: Boat, choices: [Offer], edit departure: Int) {
   </p>
 }
 
-view Answer(boat: Boat, offer: Offer) {
+view Answer(trip: Int, offer: Offer) {
   reason: Text = match offer.limit {
-    :cargo => "There’s no more {boat.booking.cargo()} to load."
+    :cargo => "There’s no more {desk.current.booking_of(trip).cargo()} to load."
     :hulls => "Every barge is full."
     :shoal(place) => "One more ton would put her aground at {place.title}."
   }
@@ -79,7 +82,7 @@ view Answer(boat: Boat, offer: Offer) {
     <p class="answer typed" role="status">
       "Leaving {day_and_time(offer.departure)}, she clears the whole trip with "
       <strong>{tonnage(offer.tons)}</strong>
-      ", trimmed to {feet(offer.taken.tow(boat).draft())}. {reason}"
+      ", trimmed to {feet(offer.taken.tow(trip).draft())}. {reason}"
     </p>
     <GroundingWarning groundings={offer.new_groundings}/>
     <section class="part">
@@ -90,7 +93,7 @@ view Answer(boat: Boat, offer: Offer) {
         for i, remark in left key i {
           <li>
             if remark.is_new(desk.numbered_remarks) { <strong class="new">"New"</strong> " " }
-            <span>{remark.sentence()}</span>
+            <span>{remark.sentence(offer.taken)}</span>
           </li>
         }
       </ol>
@@ -103,10 +106,10 @@ view GroundingWarning(groundings: [Remark]) {
   <div class="grounds trouble typed" role="alert">
     <Icon name={icons.triangle_alert}/>
     <div>
-      for boat in Boat.all {
-        shoals = groundings.filter(it => it.boat == boat).map(it => it.place.title)
+      for trip in desk.current.trips() {
+        shoals = groundings.filter(it => it.trip == trip).map(it => it.place.title)
         if not shoals.is_empty() {
-          <p>"{boat.title} would ground at {shoals.join(" and ")}."</p>
+          <p>"{desk.current.name_of(trip)} would ground at {shoals.join(" and ")}."</p>
         }
       }
     </div>

@@ -119,13 +119,13 @@ test "the Load button takes the offer that it names, and leaves the remarks that
   set_time_limit(120s)
   tab = open_tab("/")
   for seed in 0..12 {
-    (plan, boat) = (sample_plan(seed), Boat.all[seed % 6])
-    choices = offers_for(plan, boat)
+    (plan, trip) = (sample_plan(seed), seed % 6)
+    choices = offers_for(plan, trip)
     bar = seed * 5 % choices.size
     offer = choices[bar]
 
     show_plan(tab, plan)
-    select_tow(tab, boat.title)
+    select_tow(tab, plan.name_of(trip))
     tab.click("Heaviest load")
     tab.click(css(".bars button:nth-child({bar + 1})"))
     foretold = tab.texts(css("dialog li span"))

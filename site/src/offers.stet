@@ -23,36 +23,36 @@ pub data Offer {
 pub const spacing = 6 * hour
 
 // An offer for the tow's present departure, and one for every six hours from when it's ready.
-pub fn offers_for(plan: Plan, boat: Boat) -> List<Offer> {
-  claim every offer in result { is_honest(offer, plan, boat) }
+pub fn offers_for(plan: Plan, trip: Int) -> List<Offer> {
+  claim every offer in result { is_honest(offer, plan, trip) }
   claim every offer in result { warns_truly(offer.new_groundings, plan, offer.taken) }
-  claim any offer in result { offer.departure == plan.tow(boat).departure }
+  claim any offer in result { offer.departure == plan.tow(trip).departure }
 
-  var departures: List<Int> = [plan.tow(boat).departure]
-  for time in boat.ready..=last_departure by spacing {
+  var departures: List<Int> = [plan.tow(trip).departure]
+  for time in plan.tow(trip).boat.ready..=last_departure by spacing {
     if not departures.has(time) { departures.push(time) }
   }
 
-  departures.sorted().filter_map(departure => offer_at(plan, boat, departure))
+  departures.sorted().filter_map(departure => offer_at(plan, trip, departure))
 }
 
-fn offer_at(present: Plan, boat: Boat, departure: Int) -> Offer? {
-  proved require can_be_ordered(boat, departure)
-  claim result is some(offer) and offer.departure == departure and is_honest(offer, present, boat)
+fn offer_at(present: Plan, trip: Int, departure: Int) -> Offer? {
+  proved require can_be_ordered(present.tow(trip).boat, departure)
+  claim result is some(offer) and offer.departure == departure and is_honest(offer, present, trip)
   claim result is some(offer) and warns_truly(offer.new_groundings, present, offer.taken)
 
   var plan = present
-  plan.depart(boat, departure)
-  tons = try heaviest_load(plan, boat)
+  plan.depart(trip, departure)
+  tons = try heaviest_load(plan, trip)
   spec departed = plan
-  plan.stow(boat, tons)
+  plan.stow(trip, tons)
   prove every other: Plan {
-    is_restowed(boat, plan, other) == is_restowed(boat, departed, other)
+    is_restowed(trip, plan, other) == is_restowed(trip, departed, other)
   }
 
-  unloaded = voyages(plan)[Int(boat)].unloaded()
+  unloaded = voyages(plan)[trip].unloaded()
   new_groundings = groundings_added(present, plan)
-  Offer { departure, tons, limit: limit_on(plan, boat), unloaded, taken: plan, new_groundings }
+  Offer { departure, tons, limit: limit_on(plan, trip), unloaded, taken: plan, new_groundings }
 }
 
 fn groundings_added(present: Plan, taken: Plan) -> List<Remark> {
@@ -61,10 +61,10 @@ fn groundings_added(present: Plan, taken: Plan) -> List<Remark> {
   known = groundings_in(present)
   foretold = groundings_in(taken)
   added = foretold.filter(remark => remark.is_new(known))
-  prove every boat: Boat {
+  prove every trip in 0..present.tows.size {
     every shoal: Place {
-      mention(added, boat, shoal)
-        == (mention(foretold, boat, shoal) and not mention(known, boat, shoal))
+      mention(added, trip, shoal)
+        == (mention(foretold, trip, shoal) and not mention(known, trip, shoal))
     }
   }
 
@@ -76,24 +76,24 @@ fn groundings_added(present: Plan, taken: Plan) -> List<Remark> {
 spec fn warns_truly(warnings: [Remark], present: Plan, taken: Plan) -> Bool {
   opaque
 
-  voyages(present) returns _ and voyages(taken) returns _ and every boat: Boat {
+  voyages(present) returns _ and voyages(taken) returns _ and every trip in 0..present.tows.size {
     every shoal: Place {
-      mention(warnings, boat, shoal)
-        == (is_aground(taken, boat, shoal) and not is_aground(present, boat, shoal))
+      mention(warnings, trip, shoal)
+        == (is_aground(taken, trip, shoal) and not is_aground(present, trip, shoal))
     }
   }
 }
 
 // A tow that gets through now is never put aground by an offer whose warning doesn't name it.
-pub proof fn nobody_grounds_unwarned(offer: Offer, present: Plan, boat: Boat) {
+pub proof fn nobody_grounds_unwarned(offer: Offer, present: Plan, trip: Int) {
   require warns_truly(offer.new_groundings, present, offer.taken)
-  claim if stays_afloat(present, boat) and not stays_afloat(offer.taken, boat) {
-    any warning in offer.new_groundings { warning.boat == boat }
+  claim if stays_afloat(present, trip) and not stays_afloat(offer.taken, trip) {
+    any warning in offer.new_groundings { warning.trip == trip }
   }
 
-  prove every call in voyages(offer.taken)[Int(boat)].calls {
-    if touches_bottom(offer.taken.tow(boat), call, offer.taken.forecast) {
-      is_aground(offer.taken, boat, call.place)
+  prove every call in voyages(offer.taken)[trip].calls {
+    if touches_bottom(offer.taken.tow(trip), call, offer.taken.forecast) {
+      is_aground(offer.taken, trip, call.place)
     }
   }
 }
@@ -104,36 +104,36 @@ spec fn can_be_ordered(boat: Boat, departure: Int) -> Bool {
 
 // The plan that the Load button takes has the departure and the tons that are written on it. It
 // changes nothing else, it gets the tow through, and no heavier load would.
-spec fn is_honest(offer: Offer, plan: Plan, boat: Boat) -> Bool {
+spec fn is_honest(offer: Offer, plan: Plan, trip: Int) -> Bool {
   opaque
 
-  tow = offer.taken.tow(boat)
+  tow = offer.taken.tow(trip)
   tow.departure == offer.departure
     and tow.tons() == offer.tons
-    and tow.barges.map(barge => barge.hull) == plan.tow(boat).barges.map(barge => barge.hull)
-    and same_apart_from(boat, plan, offer.taken)
+    and tow.barges.map(barge => barge.hull) == plan.tow(trip).barges.map(barge => barge.hull)
+    and same_apart_from(trip, plan, offer.taken)
     and voyages(offer.taken) returns _
-    and offer.unloaded == voyages(offer.taken)[Int(boat)].calls.last()?.leaves
-    and stays_afloat(offer.taken, boat)
-    and nothing_heavier_floats(offer.taken, boat)
+    and offer.unloaded == voyages(offer.taken)[trip].calls.last()?.leaves
+    and stays_afloat(offer.taken, trip)
+    and nothing_heavier_floats(offer.taken, trip)
 }
 
-spec fn nothing_heavier_floats(plan: Plan, boat: Boat) -> Bool {
+spec fn nothing_heavier_floats(plan: Plan, trip: Int) -> Bool {
   opaque
 
   every other: Plan {
-    if is_restowed(boat, plan, other) and voyages(other) returns _ and stays_afloat(other, boat) {
-      other.tow(boat).tons() <= plan.tow(boat).tons()
+    if is_restowed(trip, plan, other) and voyages(other) returns _ and stays_afloat(other, trip) {
+      other.tow(trip).tons() <= plan.tow(trip).tons()
     }
   }
 }
 
 // What stops a tow that has its heaviest load from taking one more ton.
-fn limit_on(take plan: Plan, boat: Boat) -> Limit {
-  tons = plan.tow(boat).tons()
-  if tons >= plan.available(boat) { return :cargo }
-  if tons >= room_at(plan.tow(boat).barges, greatest_draft) { return :hulls }
-  plan.stow(boat, tons + 1)
-  aground = groundings(plan.tow(boat), voyages(plan)[Int(boat)], plan.forecast)
+fn limit_on(take plan: Plan, trip: Int) -> Limit {
+  tons = plan.tow(trip).tons()
+  if tons >= plan.available(trip) { return :cargo }
+  if tons >= room_at(plan.tow(trip).barges, greatest_draft) { return :hulls }
+  plan.stow(trip, tons + 1)
+  aground = groundings(plan.tow(trip), voyages(plan)[trip], plan.forecast)
   :shoal(aground.first()?.place else panic("a heavier load than the heaviest gets through"))
 }

@@ -4,17 +4,16 @@ import extra/data_table { column }
 import widgets/dialog
 import ./cautions { caution_of, groundings_ahead }
 import ./desk
-import ./fleet { Boat }
 import ./log
 import ./printer { Printer }
 import ./units { day_and_time, feet, tonnage }
 
-pub view Orders(boat: Boat, on.close) {
-  booking = boat.booking
+pub view Orders(trip: Int, on.close) {
+  (boat, booking) = (desk.current.tow(trip).boat, desk.current.booking_of(trip))
 
   <dialog.Dialog aria-label="Sailing orders" class="slip" on.close={on.close()}>
     <header>
-      <h2 tabindex="-1" autofocus>"Sailing orders: M/V {boat.title}"</h2>
+      <h2 tabindex="-1" autofocus>"Sailing orders: M/V {desk.current.name_of(trip)}"</h2>
       <span class="line buttons">
         <button on.click={on.close()}>"Close"</button>
         <button class="primary" on.click={Printer.print()}>
@@ -23,12 +22,12 @@ pub view Orders(boat: Boat, on.close) {
       </span>
     </header>
     <p class="charge typed">
-      "Capt. {boat.captain}: take {tonnage(desk.current.tow(boat).tons())} of {booking.cargo()} "
+      "Capt. {boat.captain}: take {tonnage(desk.current.tow(trip).tons())} of {booking.cargo()} "
       "from {booking.from.title} to {booking.to.title}, due {day_and_time(booking.due)}."
     </p>
-    <Cautions boat={boat}/>
-    <Stowage boat={boat}/>
-    <Itinerary boat={boat}/>
+    <Cautions trip={trip}/>
+    <Stowage trip={trip}/>
+    <Itinerary trip={trip}/>
     <p class="basis hint">
       "Worked out for these midnight readings at Harlan, from Monday on: "
       "{desk.current.forecast.readings.map(stage => feet(stage)).join(", ")}. "
@@ -40,25 +39,25 @@ pub view Orders(boat: Boat, on.close) {
   </dialog.Dialog>
 }
 
-view Cautions(boat: Boat) {
-  own = desk.numbered_remarks.filter(remark => remark.boat == boat)
-  ahead = groundings_ahead(desk.current, boat)
+view Cautions(trip: Int) {
+  own = desk.numbered_remarks.filter(remark => remark.trip == trip)
+  ahead = groundings_ahead(desk.current, trip)
 
   if own.is_empty() and ahead.is_empty() { return }
   <div class="cautions trouble">
     if own.any(remark => remark.trouble is :aground(_, _)) {
       <strong>"Do not sail on these orders."</strong>
     }
-    for i, remark in own key i { <p class="typed">{remark.sentence()}</p> }
-    for i, grounding in ahead key i { <p class="typed">{caution_of(grounding)}</p> }
+    for i, remark in own key i { <p class="typed">{remark.sentence(desk.current)}</p> }
+    for i, grounding in ahead key i { <p class="typed">{caution_of(desk.current, grounding)}</p> }
   </div>
 }
 
-view Stowage(boat: Boat) {
-  tow = desk.current.tow(boat)
+view Stowage(trip: Int) {
+  tow = desk.current.tow(trip)
 
   <dl class="particulars boxes">
-    <div><dt>"Cast off"</dt><dd>{day_and_time(desk.voyages[Int(boat)].casts_off())}</dd></div>
+    <div><dt>"Cast off"</dt><dd>{day_and_time(desk.voyages[trip].casts_off())}</dd></div>
     <div><dt>"Deepest draft"</dt><dd>{feet(tow.draft())}</dd></div>
     <div><dt>"Water needed"</dt><dd>{feet(tow.water_needed())}</dd></div>
     <div><dt>"Pace"</dt><dd>"{tow.sailing().pace} min a mile"</dd></div>
@@ -70,7 +69,7 @@ view Stowage(boat: Boat) {
   </ol>
 }
 
-view Itinerary(boat: Boat) {
+view Itinerary(trip: Int) {
   live columns = [
     column("place", "Place", sortable: false),
     column("mile", "Mile", sortable: false),
@@ -78,7 +77,7 @@ view Itinerary(boat: Boat) {
     column("order", "Orders", sortable: false, cell_class: "wrap"),
   ]
   live table =
-    data_table.table(log.entries(desk.current, desk.voyages, boat), entry => entry.place, @columns)
+    data_table.table(log.entries(desk.current, desk.voyages, trip), entry => entry.place, @columns)
 
   <data_table.Table table={@table} label="Itinerary" class="ruled"/>
 }

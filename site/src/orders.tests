@@ -1,5 +1,6 @@
 import test_tabs { BrowserTab, css, open_tab }
 import ./by_hand
+import ./fleet { Boat }
 import ./helpers { enter, select_tow }
 import ./passage
 import ./plan { Plan }
@@ -133,21 +134,21 @@ test "each tow's orders have its own figures, in generated plans" {
   set_time_limit(120s)
   tab = open_tab("/")
   for seed in 0..24 {
-    (plan, boat) = (sample_plan(seed), Boat.all[seed % 6])
+    (plan, trip) = (sample_plan(seed), seed % 6)
     show_plan(tab, plan)
-    select_tow(tab, boat.title)
+    select_tow(tab, plan.name_of(trip))
     tab.click("Captain’s orders")
-    expect_stowage(tab, plan, boat)
-    expect_itinerary(tab, plan, boat)
+    expect_stowage(tab, plan, trip)
+    expect_itinerary(tab, plan, trip)
     tab.click("Close")
   }
 }
 
-fn expect_stowage(tab: BrowserTab, plan: Plan, boat: Boat) {
-  barges = plan.tow(boat).barges
+fn expect_stowage(tab: BrowserTab, plan: Plan, trip: Int) {
+  (boat, barges) = (plan.tow(trip).boat, plan.tow(trip).barges)
   tons = barges.sum(barge => barge.tons)
-  needed = by_hand.water_needed(plan, boat)
-  casts_off = passage.voyages(plan)[Int(boat)].calls[0].leaves
+  needed = by_hand.water_needed(plan, trip)
+  casts_off = passage.voyages(plan)[trip].calls[0].leaves
   pace = tons / 1000 + if boat is :cora_lee | :dutchman { 12 } else { 6 }
 
   expect tab.has_text(css(".charge"), "Capt. {boat.captain}: take {tonnage(tons)} of")
@@ -157,14 +158,14 @@ fn expect_stowage(tab: BrowserTab, plan: Plan, boat: Boat) {
     == barges.map(it => "{it.hull.title} {tonnage(it.tons)}, {feet(by_hand.draft(it))}")
 }
 
-fn expect_itinerary(tab: BrowserTab, plan: Plan, boat: Boat) {
+fn expect_itinerary(tab: BrowserTab, plan: Plan, trip: Int) {
   voyages = passage.voyages(plan)
-  lines = log.entries(plan, voyages, boat)
+  lines = log.entries(plan, voyages, trip)
   expect tab.texts(css("dialog tbody tr > *"))
     == lines.flat_map(line => [line.place, "{line.mile}", line.time, line.order])
   expect tab.texts(css(".cautions p"))
-    == remarks_on(plan, voyages).filter(it => it.boat == boat).map(it => it.sentence())
-      + by_hand.cautions(plan, voyages, boat)
+    == remarks_on(plan, voyages).filter(it => it.trip == trip).map(it => it.sentence(plan))
+      + by_hand.cautions(plan, voyages, trip)
   expect tab.is_visible("Do not sail on these orders.")
     == lines.any(line => line.order.starts_with("AGROUND"))
 }

@@ -1,21 +1,20 @@
 // Puts the plan, the traffic and the water together, to judge whether a tow gets through.
 import ./barges { squat }
-import ./fleet { Boat }
 import ./plan { Plan }
 import ./tow { Tow }
-import ./traffic { take_turns, timetable, tows_ahead, wait_only_for_others }
+import ./traffic { take_turns, timetable, wait_only_for_others }
 import ./voyage { Call, Sailing, Voyage }
 import ./water { Forecast }
 import ./river { Place }
 
 pub fn sailings(plan: Plan) -> List<Sailing> { plan.tows.map(tow => tow.sailing()) }
 
-// Every tow's voyage, in the order of the boats. No time is stored anywhere, so when a plan comes
+// Every tow's voyage, in the order of the trips. No time is stored anywhere, so when a plan comes
 // back, so do all of its times.
 pub fn voyages(plan: Plan) -> List<Voyage> {
-  claim result.size == Boat.all.size
-  claim every boat: Boat {
-    result[Int(boat)].sailing == plan.tow(boat).sailing() and result[Int(boat)].is_over()
+  claim result.size == plan.tows.size
+  claim every trip in 0..plan.tows.size {
+    result[trip].sailing == plan.tow(trip).sailing() and result[trip].is_over()
   }
 
   claim take_turns(result) and wait_only_for_others(result)
@@ -37,27 +36,27 @@ pub spec fn touches_bottom(tow: Tow, call: Call, forecast: Forecast) -> Bool {
 }
 
 // The tow floats over every shoal, when the whole plan is sailed as the sheet would draw it.
-pub spec fn stays_afloat(plan: Plan, boat: Boat) -> Bool {
-  every call in voyages(plan)[Int(boat)].calls {
-    not touches_bottom(plan.tow(boat), call, plan.forecast)
+pub spec fn stays_afloat(plan: Plan, trip: Int) -> Bool {
+  every call in voyages(plan)[trip].calls {
+    not touches_bottom(plan.tow(trip), call, plan.forecast)
   }
 }
 
 // The tow touches bottom at this shoal, when the whole plan is sailed.
-pub spec fn is_aground(plan: Plan, boat: Boat, shoal: Place) -> Bool {
+pub spec fn is_aground(plan: Plan, trip: Int, shoal: Place) -> Bool {
   opaque
 
-  any call in voyages(plan)[Int(boat)].calls {
-    call.place == shoal and touches_bottom(plan.tow(boat), call, plan.forecast)
+  any call in voyages(plan)[trip].calls {
+    call.place == shoal and touches_bottom(plan.tow(trip), call, plan.forecast)
   }
 }
 
 // It does so in this very minute.
-pub spec fn grounds_at(plan: Plan, boat: Boat, shoal: Place, time: Int) -> Bool {
-  any call in voyages(plan)[Int(boat)].calls {
+pub spec fn grounds_at(plan: Plan, trip: Int, shoal: Place, time: Int) -> Bool {
+  any call in voyages(plan)[trip].calls {
     call.place == shoal
       and call.arrives == time
-      and touches_bottom(plan.tow(boat), call, plan.forecast)
+      and touches_bottom(plan.tow(trip), call, plan.forecast)
   }
 }
 
@@ -73,8 +72,4 @@ pub fn groundings(tow: Tow, voyage: Voyage, forecast: Forecast) -> List<Call> {
 // The shoal that has the least water when the tow gets to it.
 pub fn shallowest(voyage: Voyage, forecast: Forecast) -> Call? {
   voyage.calls.filter(call => call.place.kind == :shoal).min_by(call => water_found(forecast, call))
-}
-
-pub fn boats_ahead(all: [Voyage], waiting: Call) -> List<Boat> {
-  tows_ahead(all, waiting).map(index => Boat.all[index])
 }

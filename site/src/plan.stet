@@ -1,7 +1,7 @@
 // All that the dispatcher decides. Everything else on the sheet is worked out from a Plan.
 import json { Json }
 import ./barges { Barge, Hull, room_goes_by_hulls, tons_aboard, trimmed }
-import ./fleet { Boat, Booking }
+import ./fleet { Booking }
 import ./tow { Tow, departure_step, last_departure, most_barges }
 import ./water { Forecast, Stage }
 
@@ -41,7 +41,20 @@ pub fn Plan.of(tows: [Tow; 6], forecast: Forecast) -> Plan? {
   Plan { tows, piles, forecast }
 }
 
-pub fn Plan.tow(self, boat: Boat) -> read Tow { @tows[Int(boat)] }
+// A trip is known by its place in `tows`.
+pub fn Plan.tow(self, trip: Int) -> read Tow { @tows[trip] }
+
+pub fn Plan.trips(self) -> List<Int> { List.filled_by(@tows.size, trip => trip) }
+
+pub fn Plan.booking_of(self, trip: Int) -> Booking { @tows[trip].boat.booking }
+
+pub fn Plan.trips_for(self, booking: Booking) -> List<Int> {
+  @trips().filter(trip => @booking_of(trip) == booking)
+}
+
+pub fn Plan.name_of(self, trip: Int) -> Text { @tows[trip].boat.title }
+
+pub fn Plan.names_of(self, trips: [Int]) -> Text { trips.map(trip => @name_of(trip)).join(" and ") }
 
 pub fn Plan.loaded(self, booking: Booking) -> Int {
   // Every barge's tons count once, toward its own booking.
@@ -61,14 +74,15 @@ pub fn Plan.ashore(self, booking: Booking) -> Int {
 }
 
 // The most cargo that a tow could have, without taking any from another.
-pub fn Plan.available(self, boat: Boat) -> Int { @tow(boat).tons() + @ashore(boat.booking) }
+pub fn Plan.available(self, trip: Int) -> Int { @tow(trip).tons() + @ashore(@booking_of(trip)) }
 
 pub fn Plan.spare(self, hull: Hull) -> Int { hull.owned - hulls_in_use(@tows, hull) }
 
-// Two plans have the same forecast, and the same departure and barges for every other boat.
-pub spec fn same_apart_from(boat: Boat, before: Plan, after: Plan) -> Bool {
-  after.forecast == before.forecast
-    and every other: Boat { other == boat or after.tow(other) == before.tow(other) }
+// Two plans have the same forecast, and the same departure and barges for every other trip.
+pub spec fn same_apart_from(trip: Int, before: Plan, after: Plan) -> Bool {
+  after.forecast == before.forecast and every other in 0..before.tows.size {
+    other == trip or after.tow(other) == before.tow(other)
+  }
 }
 
 pub fn Plan.set_forecast(edit self, forecast: Forecast) {
@@ -87,48 +101,49 @@ pub fn Plan.set_reading(edit self, midnight: Int, stage: Stage) {
 }
 
 // Orders the departure that's nearest to `time`, of those that the boat can make.
-pub fn Plan.depart(edit self, boat: Boat, time: Int) {
-  claim (@tow(boat).departure - time.clamp(boat.ready, last_departure)).abs() <= departure_step / 2
-  claim @tow(boat).barges == old @tow(boat).barges and same_apart_from(boat, old self, self)
+pub fn Plan.depart(edit self, trip: Int, time: Int) {
+  claim (@tow(trip).departure - time.clamp(@tow(trip).boat.ready, last_departure)).abs()
+    <= departure_step / 2
+  claim @tow(trip).barges == old @tow(trip).barges and same_apart_from(trip, old self, self)
 
-  possible = time.clamp(boat.ready, last_departure)
-  @tows[Int(boat)].departure = (possible + departure_step / 2) / departure_step * departure_step
+  possible = time.clamp(@tow(trip).boat.ready, last_departure)
+  @tows[trip].departure = (possible + departure_step / 2) / departure_step * departure_step
 }
 
-pub fn Plan.put_off(edit self, boat: Boat, minutes: Int) {
-  @depart(boat, @tow(boat).departure + minutes)
+pub fn Plan.put_off(edit self, trip: Int, minutes: Int) {
+  @depart(trip, @tow(trip).departure + minutes)
 }
 
 // Every change to a tow's barges comes through here, and settles up with the pile on the bank.
-fn Plan.set_barges(edit self, boat: Boat, barges: List<Barge>) {
-  proved require tons_aboard(barges) <= @available(boat)
+fn Plan.set_barges(edit self, trip: Int, barges: List<Barge>) {
+  proved require tons_aboard(barges) <= @available(trip)
   proved require Hull.all.all(
-    hull => hull_count(barges, hull) <= hull_count(@tow(boat).barges, hull) + @spare(hull)
+    hull => hull_count(barges, hull) <= hull_count(@tow(trip).barges, hull) + @spare(hull)
   )
 
-  @piles[Int(boat.booking)] += tons_aboard(@tows[Int(boat)].barges) - tons_aboard(barges)
-  @tows[Int(boat)].barges = barges
+  @piles[Int(@booking_of(trip))] += tons_aboard(@tows[trip].barges) - tons_aboard(barges)
+  @tows[trip].barges = barges
 }
 
 // One barge's place in the plan. Positions count from zero.
-pub data Hold { boat: Boat, position: Int }
+pub data Hold { trip: Int, position: Int }
 
-pub fn Plan.barge(self, hold: Hold) -> Barge { @tow(hold.boat).barges[hold.position] }
+pub fn Plan.barge(self, hold: Hold) -> Barge { @tow(hold.trip).barges[hold.position] }
 
 // Every barge that carries a booking, in any of its tows.
 pub fn Plan.holds(self, booking: Booking) -> List<Hold> {
-  booking.boats()
-    .flat_map(boat => List.filled_by(@tow(boat).barges.size, position => Hold { boat, position }))
+  @trips_for(booking)
+    .flat_map(trip => List.filled_by(@tow(trip).barges.size, position => Hold { trip, position }))
 }
 
 // Two plans have the same forecast, departures and hulls, and the same load in all but two holds.
 spec fn only_loads_differ(before: Plan, after: Plan, one: Hold, other: Hold) -> Bool {
-  after.forecast == before.forecast and every boat: Boat {
-    (was, now) = (before.tow(boat), after.tow(boat))
+  after.forecast == before.forecast and every trip in 0..before.tows.size {
+    (was, now) = (before.tow(trip), after.tow(trip))
     now.departure == was.departure
       and now.barges.size == was.barges.size
       and every position, barge in now.barges {
-        hold = Hold { boat, position }
+        hold = Hold { trip, position }
         barge.hull == was.barges[position].hull
           and (hold == one or hold == other or barge.tons == was.barges[position].tons)
       }
@@ -138,17 +153,20 @@ spec fn only_loads_differ(before: Plan, after: Plan, one: Hold, other: Hold) -> 
 // Brings a barge as near to `tons` as its hull and the pile on the bank allow.
 pub fn Plan.load(edit self, hold: Hold, tons: Int) {
   // Loading one tow never takes cargo off another, and never puts on more than was asked for.
-  claim every other in Boat.all { other == hold.boat or @tow(other) == old @tow(other) }
+  claim every other in 0..@tows.size { other == hold.trip or @tow(other) == old @tow(other) }
   claim @barge(hold).tons <= max(tons, 0)
   claim only_loads_differ(old self, self, hold, hold)
 
   // It only stops short if the barge is full, or the pile is gone.
-  claim if @barge(hold).tons < tons { @barge(hold).is_full() or @ashore(hold.boat.booking) == 0 }
+  claim if @barge(hold).tons < tons {
+    @barge(hold).is_full() or @ashore(@booking_of(hold.trip)) == 0
+  }
 
-  var barges = copy @tow(hold.boat).barges
+  var barges = copy @tow(hold.trip).barges
   edit barge = barges[hold.position]
-  barge.tons = tons.clamp(0, min(barge.hull.capacity(), barge.tons + @ashore(hold.boat.booking)))
-  @set_barges(hold.boat, barges)
+  barge.tons =
+    tons.clamp(0, min(barge.hull.capacity(), barge.tons + @ashore(@booking_of(hold.trip))))
+  @set_barges(hold.trip, barges)
 }
 
 // Moves as much of `tons` as one barge has and the other has room for, and returns how much that
@@ -161,13 +179,13 @@ pub fn Plan.shift(edit self, from: Hold, to: Hold, tons: Size) -> Int {
   claim only_loads_differ(old self, self, from, to)
 
   // It only stops short if one barge is empty, or the other is full.
-  claim if from == to or from.boat.booking != to.boat.booking {
+  claim if from == to or @booking_of(from.trip) != @booking_of(to.trip) {
     result == 0
   } else {
     result == tons or @barge(from).tons == 0 or @barge(to).is_full()
   }
 
-  if from == to or from.boat.booking != to.boat.booking { return 0 }
+  if from == to or @booking_of(from.trip) != @booking_of(to.trip) { return 0 }
   (source, target) = (@barge(from), @barge(to))
   moved = min(tons, min(source.tons, target.hull.capacity() - target.tons))
   @load(from, source.tons - moved)
@@ -176,63 +194,58 @@ pub fn Plan.shift(edit self, from: Hold, to: Hold, tons: Size) -> Int {
 }
 
 // Two plans differ in nothing but the tons in one tow's barges.
-pub spec fn is_restowed(boat: Boat, before: Plan, after: Plan) -> Bool {
-  (was, now) = (before.tow(boat), after.tow(boat))
-  same_apart_from(boat, before, after)
+pub spec fn is_restowed(trip: Int, before: Plan, after: Plan) -> Bool {
+  (was, now) = (before.tow(trip), after.tow(trip))
+  same_apart_from(trip, before, after)
     and now.departure == was.departure
     and now.barges.map(barge => barge.hull) == was.barges.map(barge => barge.hull)
 }
 
-pub proof fn restowing_takes_only_what_is_available(boat: Boat, before: Plan, after: Plan) {
-  require is_restowed(boat, before, after)
-  claim after.tow(boat).tons() <= before.available(boat) by { cases boat }
-
-  prove after.loaded(boat.booking) <= before.loaded(boat.booking) + before.ashore(boat.booking)
-  prove every i in 0..6 { i == Int(boat) or after.tows[i] == before.tows[i] } by {
-    prove after.tow(Boat.all[i]) == after.tows[i]
-  }
+pub proof fn restowing_takes_only_what_is_available(trip: Int, before: Plan, after: Plan) {
+  require is_restowed(trip, before, after)
+  claim after.tow(trip).tons() <= before.available(trip)
 }
 
 // Puts exactly `tons` aboard a tow, trimmed level.
-pub fn Plan.stow(edit self, boat: Boat, tons: Int) {
-  require tons <= @available(boat)
-  claim @tow(boat).tons() == tons
-  claim @tow(boat).is_level() and is_restowed(boat, old self, self)
+pub fn Plan.stow(edit self, trip: Int, tons: Int) {
+  require tons <= @available(trip)
+  claim @tow(trip).tons() == tons
+  claim @tow(trip).is_level() and is_restowed(trip, old self, self)
 
-  @set_barges(boat, trimmed(@tow(boat).barges, tons))
-  proof room_goes_by_hulls(@tow(boat).barges, old @tow(boat).barges)
+  @set_barges(trip, trimmed(@tow(trip).barges, tons))
+  proof room_goes_by_hulls(@tow(trip).barges, old @tow(trip).barges)
 }
 
-pub fn Plan.can_add_barge(self, boat: Boat, hull: Hull) -> Bool {
-  @tow(boat).barges.size < most_barges and @spare(hull) > 0
+pub fn Plan.can_add_barge(self, trip: Int, hull: Hull) -> Bool {
+  @tow(trip).barges.size < most_barges and @spare(hull) > 0
 }
 
 // The new barge is empty.
-pub fn Plan.add_barge(edit self, boat: Boat, hull: Hull) {
-  spec was = old @tow(boat)
-  claim @tow(boat).departure == was.departure and same_apart_from(boat, old self, self)
+pub fn Plan.add_barge(edit self, trip: Int, hull: Hull) {
+  spec was = old @tow(trip)
+  claim @tow(trip).departure == was.departure and same_apart_from(trip, old self, self)
   claim if was.barges.size < most_barges and old @spare(hull) > 0 {
-    @tow(boat).barges == was.barges + [Barge { hull, tons: 0 }]
+    @tow(trip).barges == was.barges + [Barge { hull, tons: 0 }]
   } else {
     self == old self
   }
 
-  if not @can_add_barge(boat, hull) { return }
-  @set_barges(boat, @tow(boat).barges + [Barge { hull, tons: 0 }])
+  if not @can_add_barge(trip, hull) { return }
+  @set_barges(trip, @tow(trip).barges + [Barge { hull, tons: 0 }])
 }
 
 // The barge's cargo goes back ashore. A tow keeps its last barge.
 pub fn Plan.drop_barge(edit self, hold: Hold) {
-  spec was = old @tow(hold.boat)
-  claim @tow(hold.boat).departure == was.departure and same_apart_from(hold.boat, old self, self)
+  spec was = old @tow(hold.trip)
+  claim @tow(hold.trip).departure == was.departure and same_apart_from(hold.trip, old self, self)
   claim if was.barges.size > 1 {
-    @tow(hold.boat).barges == was.barges[..hold.position] + was.barges[hold.position + 1..]
+    @tow(hold.trip).barges == was.barges[..hold.position] + was.barges[hold.position + 1..]
   } else {
     self == old self
   }
 
-  var barges = copy @tow(hold.boat).barges
+  var barges = copy @tow(hold.trip).barges
   if barges.size == 1 { return }
   _ = barges.remove(hold.position)
-  @set_barges(hold.boat, barges)
+  @set_barges(hold.trip, barges)
 }

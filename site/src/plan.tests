@@ -1,9 +1,10 @@
 import ./first_draft { first_draft }
 import ./passage
+import ./samples { ada_mae, big_otter, cora_lee, egret }
 import ./units { at }
 
-const ada_box = Hold { boat: :ada_mae, position: 0 }
-const otter_standard = Hold { boat: :big_otter, position: 6 }
+const ada_box = Hold { trip: ada_mae, position: 0 }
+const otter_standard = Hold { trip: big_otter, position: 6 }
 
 test "loading stops when the pile on the bank runs out" {
   var plan = first_draft()
@@ -28,27 +29,27 @@ test "cargo shifts between tows of one booking, as far as there's room" {
 
 test "wheat is never shifted into a gravel barge, or onto itself" {
   var plan = first_draft()
-  expect plan.shift(ada_box, Hold { boat: :cora_lee, position: 0 }, 100) == 0
+  expect plan.shift(ada_box, Hold { trip: cora_lee, position: 0 }, 100) == 0
   expect plan.shift(ada_box, ada_box, 100) == 0
   expect plan == first_draft()
 }
 
 test "a dropped barge's cargo goes ashore, and the last barge stays" {
   var plan = first_draft()
-  for _ in 0..5 { plan.drop_barge(Hold { boat: :cora_lee, position: 0 }) }
-  expect (plan.tow(:cora_lee).barges.size, plan.ashore(:road_gravel), plan.spare(:box))
+  for _ in 0..5 { plan.drop_barge(Hold { trip: cora_lee, position: 0 }) }
+  expect (plan.tow(cora_lee).barges.size, plan.ashore(:road_gravel), plan.spare(:box))
     == (1, 5250, 5)
 }
 
 test "barges are added until the tow is nine long, or none is spare" {
   var plan = first_draft()
-  for _ in 0..3 { plan.add_barge(:cora_lee, :box) }
-  expect (plan.tow(:cora_lee).barges.size, plan.spare(:box)) == (6, 0)
-  for _ in 0..5 { plan.add_barge(:cora_lee, :standard) }
-  expect (plan.tow(:cora_lee).barges.size, plan.spare(:standard)) == (9, 2)
+  for _ in 0..3 { plan.add_barge(cora_lee, :box) }
+  expect (plan.tow(cora_lee).barges.size, plan.spare(:box)) == (6, 0)
+  for _ in 0..5 { plan.add_barge(cora_lee, :standard) }
+  expect (plan.tow(cora_lee).barges.size, plan.spare(:standard)) == (9, 2)
 }
 
-test "a departure is on the half hour, after the boat is ready and within the week" {
+test "a departure is on the half hour, after the trip is ready and within the week" {
   var plan = first_draft()
   for (asked, ordered) in [
     (at(:thu, 3) + 14, at(:thu, 3)),
@@ -56,8 +57,8 @@ test "a departure is on the half hour, after the boat is ready and within the we
     (-1, at(:wed, 18)),
     (at(:sun, 99), at(:sun, 23) + 30),
   ] {
-    plan.depart(:egret, asked)
-    expect plan.tow(:egret).departure == ordered
+    plan.depart(egret, asked)
+    expect plan.tow(egret).departure == ordered
   }
 }
 

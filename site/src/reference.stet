@@ -5,7 +5,7 @@ import widgets/shortcuts
 import ./barges { Hull, light_draft, squat }
 import ./commands
 import ./desk
-import ./fleet { Booking, list_of_boats }
+import ./fleet { Booking }
 import ./river { shoals }
 import ./units { day_and_time, duration, feet, tonnage }
 import ./voyage { berth_minutes_per_barge, pace, tons_per_class }
@@ -40,11 +40,12 @@ pub view Reference() {
 }
 
 fn booking_row(booking: Booking) -> BookingRow {
-  ends = booking.boats().map(boat => desk.voyages[Int(boat)].unloaded())
+  trips = desk.current.trips_for(booking)
+  ends = trips.map(trip => desk.voyages[trip].unloaded())
   BookingRow {
     cargo: booking.title,
     route: "{booking.from.title} to {booking.to.title}",
-    boats: list_of_boats(booking.boats()),
+    boats: desk.current.names_of(trips),
     loaded: desk.current.loaded(booking),
     ashore: desk.current.ashore(booking),
     booked: booking.tons,

@@ -1,6 +1,6 @@
 import test_tabs { css, open_tab }
 import ./helpers { enter }
-import ./samples { saved_plan }
+import ./samples { egret, saved_plan }
 
 with test_tabs
 
@@ -41,5 +41,5 @@ test "a figure is still read as people write it" {
   enter(tab, "Tons in barge 1", " 1,200 ")
   enter(tab, "Gauge on Sat", ".5")
   plan = saved_plan(tab) else panic("an entry is saved")
-  expect plan.tow(:egret).barges[0].tons == 1200 and plan.forecast.readings[5] == 5
+  expect plan.tow(egret).barges[0].tons == 1200 and plan.forecast.readings[5] == 5
 }

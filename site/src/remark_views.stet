@@ -1,7 +1,9 @@
 // The remarks, as a numbered list and as the same numbers on the chart.
 import ./desk
+import ./fleet { Booking }
 import ./knock_on { KnockOn }
 import ./names { Patch }
+import ./plan { Plan }
 import ./remarks { Remark }
 import ./scale { right, x_of, y_of }
 import ./units { week }
@@ -10,7 +12,7 @@ const mark_width = 15.0
 
 data Spot { x: F64, y: F64 }
 
-live mark_spots = spots(desk.numbered_remarks)
+live mark_spots = spots(desk.current, desk.numbered_remarks)
 
 // What the numbers cover on the chart.
 pub live mark_patches = @mark_spots.map(spot => Patch {
@@ -31,13 +33,13 @@ pub view RemarkList() {
     }
     <ol>
       for i, remark in desk.numbered_remarks key i {
-        <li class.selected={remark.boat == desk.selected}>
-          <button class="plain" on.click={desk.select(remark.boat)}>
+        <li class.selected={remark.trip == desk.selected}>
+          <button class="plain" on.click={desk.select(remark.trip)}>
             <span class="numeral">"{i + 1}"</span>
             " "
             <b>{remark.trouble.title}</b>
             " "
-            <span class="typed">{remark.sentence()}</span>
+            <span class="typed">{remark.sentence(desk.current)}</span>
           </button>
         </li>
       }
@@ -55,10 +57,10 @@ pub view RemarkMarks() {
 }
 
 // A number that would cover an earlier one moves aside.
-fn spots(all: [Remark]) -> List<Spot> {
+fn spots(plan: Plan, all: [Remark]) -> List<Spot> {
   var taken = List<Spot>()
   for remark in all {
-    var spot = natural_spot(remark)
+    var spot = natural_spot(remark, plan.booking_of(remark.trip))
     while taken.any(other => max((other.x - spot.x).abs(), (other.y - spot.y).abs()) < mark_width) {
       spot.x -= 2.0
     }
@@ -71,12 +73,12 @@ fn spots(all: [Remark]) -> List<Spot> {
 
 // A number stands on the side of its tow's line that has no labels. One that falls after the end of
 // the week goes in the margin.
-fn natural_spot(remark: Remark) -> Spot {
-  ahead = if remark.boat.booking.is_upbound() { -1.0 } else { 1.0 }
+fn natural_spot(remark: Remark, booking: Booking) -> Spot {
+  ahead = if booking.is_upbound() { -1.0 } else { 1.0 }
   (across, down) = match remark.trouble {
     :aground(_, _) => (-15.0, 4.0 * ahead)
     :berth_busy(_, _) => (-10.0, 14.0 * ahead)
-    :left_ashore(_) => (-6.0, 17.0 * ahead)
+    :left_ashore(_, _) => (-6.0, 17.0 * ahead)
     :late => (9.0, 10.0)
   }
 

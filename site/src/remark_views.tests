@@ -2,7 +2,7 @@ import test_tabs { css, open_tab }
 import ./helpers { remarks_shown }
 import ./passage
 import ./remarks { remarks_on }
-import ./samples { cleared_plan, sample_plan, show_plan }
+import ./samples { cleared_plan, cora_lee, dutchman, egret, fair_dealer, sample_plan, show_plan }
 import ./units { at }
 
 with test_tabs
@@ -26,8 +26,8 @@ test "choosing a remark selects its tow" {
 }
 
 test "two numbers for the same place and time stand side by side" {
-  late = Remark { boat: :egret, place: :port_ansel, time: 2 * week, trouble: :late }
-  expect spots([late, late]).map(spot => spot.x) == [991.0, 975.0]
+  late = Remark { trip: egret, place: :port_ansel, time: 2 * week, trouble: :late }
+  expect spots(cleared_plan(), [late, late]).map(spot => spot.x) == [991.0, 975.0]
 }
 
 test "the page lists a plan's remarks, and is cleared to sail only if there are none" {
@@ -36,7 +36,7 @@ test "the page lists a plan's remarks, and is cleared to sail only if there are 
   for plan in [cleared_plan()] + List.filled_by(30, sample_plan) {
     show_plan(tab, plan)
     expected = remarks_on(plan, passage.voyages(plan))
-    expect remarks_shown(tab) == expected.map(remark => remark.sentence())
+    expect remarks_shown(tab) == expected.map(remark => remark.sentence(plan))
     expect tab.count(css(".mark")) == expected.size
     expect tab.is_visible("Cleared to sail") == expected.is_empty()
   }
@@ -48,9 +48,9 @@ test "one remark of any kind, even on a tow that isn't selected, withholds the c
   title = each("Aground", "Berth busy", "Late", "Left ashore")
   match title {
     "Aground" => _ = plan.shift(gravel[0], gravel[1], 170)
-    "Berth busy" => plan.depart(:fair_dealer, at(:fri, 12))
-    "Late" => plan.depart(:dutchman, at(:wed, 18))
-    else => plan.stow(:cora_lee, 6999)
+    "Berth busy" => plan.depart(fair_dealer, at(:fri, 12))
+    "Late" => plan.depart(dutchman, at(:wed, 18))
+    else => plan.stow(cora_lee, 6999)
   }
 
   tab = open_tab("/")

@@ -2,15 +2,15 @@ import ./by_hand
 import ./first_draft { first_draft }
 import ./passage
 import ./plan { Hold }
-import ./samples { sample_plan }
+import ./samples { ada_mae, big_otter, cora_lee, dutchman, egret, fair_dealer, sample_plan }
 import ./units { at }
 
 fn sentences(plan: Plan) -> List<Text> {
-  remarks_on(plan, passage.voyages(plan)).map(remark => remark.sentence())
+  remarks_on(plan, passage.voyages(plan)).map(remark => remark.sentence(plan))
 }
 
-fn troubles(plan: Plan, boat: Boat) -> List<Trouble> {
-  remarks_on(plan, passage.voyages(plan)).filter(it => it.boat == boat).map(it => it.trouble)
+fn troubles(plan: Plan, trip: Int) -> List<Trouble> {
+  remarks_on(plan, passage.voyages(plan)).filter(it => it.trip == trip).map(it => it.trouble)
 }
 
 test "the first draft has trouble of every kind, in the order that it happens" {
@@ -27,39 +27,48 @@ test "the first draft has trouble of every kind, in the order that it happens" {
 // Big Otter finds 9.4 ft at Hogback Shoal, which floats a rake with 1,460 t.
 test "exactly enough water clears, and one more ton in one barge doesn't" {
   var plan = first_draft()
-  plan.load(Hold { boat: :big_otter, position: 2 }, 1460)
-  expect troubles(plan, :big_otter) == [Trouble.left_ashore(420)]
-  plan.load(Hold { boat: :big_otter, position: 2 }, 1461)
-  expect troubles(plan, :big_otter) == [Trouble.left_ashore(419), :aground(94, 95)]
+  plan.load(Hold { trip: big_otter, position: 2 }, 1460)
+  expect troubles(plan, big_otter) == [Trouble.left_ashore(:wheat, 420)]
+  plan.load(Hold { trip: big_otter, position: 2 }, 1461)
+  expect troubles(plan, big_otter) == [Trouble.left_ashore(:wheat, 419), :aground(94, 95)]
 }
 
 test "a tow is put aground by waiting for another, far upstream" {
   var plan = first_draft()
-  plan.load(Hold { boat: :big_otter, position: 2 }, 1460)
-  plan.depart(:ada_mae, at(:tue, 12))
-  expect troubles(plan, :big_otter).has(:berth_busy(160, [:ada_mae]))
-  expect troubles(plan, :big_otter).has(:aground(93, 94))
+  plan.load(Hold { trip: big_otter, position: 2 }, 1460)
+  plan.depart(ada_mae, at(:tue, 12))
+  expect troubles(plan, big_otter).has(:berth_busy(160, [ada_mae]))
+  expect troubles(plan, big_otter).has(:aground(93, 94))
 }
 
 test "a tow that's unloaded on the very minute that it's due isn't late" {
   var plan = first_draft()
-  plan.drop_barge(Hold { boat: :ada_mae, position: 4 })
-  plan.drop_barge(Hold { boat: :ada_mae, position: 3 })
+  plan.drop_barge(Hold { trip: ada_mae, position: 4 })
+  plan.drop_barge(Hold { trip: ada_mae, position: 3 })
 
   // That's 240 miles at 10 minutes, three locks at 90 and three barges at 40: 46½ hours.
-  plan.depart(:ada_mae, at(:thu, 1) + 30)
-  for boat in [Boat.dutchman, :egret, :fair_dealer] { plan.depart(boat, at(:sun, 0)) }
+  plan.depart(ada_mae, at(:thu, 1) + 30)
+  for trip in [dutchman, egret, fair_dealer] { plan.depart(trip, at(:sun, 0)) }
   expect passage.voyages(plan)[0].unloaded() == at(:sat, 0)
-  expect not troubles(plan, :ada_mae).has(:late)
-  plan.depart(:ada_mae, at(:thu, 2))
-  expect troubles(plan, :ada_mae).has(:late)
+  expect not troubles(plan, ada_mae).has(:late)
+  plan.depart(ada_mae, at(:thu, 2))
+  expect troubles(plan, ada_mae).has(:late)
 }
 
 test "wheat ashore isn't new for naming the other wheat tow, but gravel at the same quarry is" {
-  wheat = Remark { boat: :big_otter, place: :harlan, time: 0, trouble: :left_ashore(500) }
-  gravel = Remark { boat: :cora_lee, place: :kettle, time: 0, trouble: :left_ashore(500) }
-  expect not Remark { ..wheat, boat: :ada_mae, time: 90 }.is_new([gravel, wheat])
-  expect Remark { ..gravel, boat: :fair_dealer }.is_new([gravel, wheat])
+  wheat = Remark { trip: big_otter, place: :harlan, time: 0, trouble: :left_ashore(:wheat, 500) }
+  gravel = Remark {
+    trip: cora_lee,
+    place: :kettle,
+    time: 0,
+    trouble: :left_ashore(:road_gravel, 500),
+  }
+
+  expect not Remark { ..wheat, trip: ada_mae, time: 90 }.is_new([gravel, wheat])
+  expect Remark { ..gravel, trip: fair_dealer, trouble: :left_ashore(:pea_gravel, 500) }.is_new([
+    gravel,
+    wheat,
+  ])
   expect wheat.is_new([])
 }
 
@@ -67,34 +76,36 @@ test "wheat ashore isn't new for naming the other wheat tow, but gravel at the s
 fn remarks_by_hand(plan: Plan) -> List<(Int, Text)> {
   voyages = passage.voyages(plan)
   var found = List<(Int, Text)>()
-  for i, boat in Boat.all {
-    (name, needed) = (boat.title, by_hand.water_needed(plan, boat))
-    for call in voyages[i].calls {
+  for trip, voyage in voyages {
+    (name, needed) = (plan.name_of(trip), by_hand.water_needed(plan, trip))
+    for call in voyage.calls {
       (place, arrival) = (call.place.title, day_and_time(call.arrives))
       if by_hand.water_found(plan, call) is some(water) and water < needed {
         depths = "needs {feet(needed)} and finds {feet(water)}"
         found.push((call.arrives, "{name} reaches {place} {arrival}, {depths}."))
       }
 
-      if [boat.booking.from, boat.booking.to].has(call.place) and call.starts != call.arrives {
-        (wait, ahead) = (duration(call.starts - call.arrives), by_hand.names_ahead(voyages, call))
+      if [plan.booking_of(trip).from, plan.booking_of(trip).to].has(call.place)
+          and call.starts != call.arrives {
+        (wait, ahead) =
+          (duration(call.starts - call.arrives), by_hand.names_ahead(plan, voyages, call))
         found.push((call.arrives, "{name} waits {wait} at {place} from {arrival}, behind {ahead}."))
       }
 
-      if call.place == boat.booking.to and call.leaves > boat.booking.due {
-        times = "{day_and_time(call.leaves)}, {duration(call.leaves - boat.booking.due)}"
+      if call.place == plan.booking_of(trip).to and call.leaves > plan.booking_of(trip).due {
+        times = "{day_and_time(call.leaves)}, {duration(call.leaves - plan.booking_of(trip).due)}"
         found.push((call.leaves, "{name} is unloaded at {place} {times} after she’s due."))
       }
     }
   }
 
   for booking in Booking.all {
-    tows = plan.tows.filter(tow => tow.boat.booking == booking)
-    left = booking.tons - tows.sum(tow => tow.barges.sum(barge => barge.tons))
+    trips = plan.trips().filter(trip => plan.booking_of(trip) == booking)
+    left = booking.tons - trips.sum(trip => plan.tows[trip].barges.sum(barge => barge.tons))
     if left == 0 { continue }
-    last = tows.sorted_by(tow => -voyages[Int(tow.boat)].calls[0].leaves)[0].boat
+    last = trips.sorted_by(trip => -voyages[trip].calls[0].leaves)[0]
     pile = "{tonnage(left)} of {booking.title.lower_ascii()} is still at {booking.from.title}"
-    found.push((voyages[Int(last)].calls[0].leaves, "{pile} when {last.title} sails."))
+    found.push((voyages[last].calls[0].leaves, "{pile} when {plan.name_of(last)} sails."))
   }
 
   found.sorted()
@@ -102,7 +113,8 @@ fn remarks_by_hand(plan: Plan) -> List<(Int, Text)> {
 
 test "any plan has the remarks that are worked out by hand, once each" (seed: Int) {
   plan = sample_plan(seed)
-  written = remarks_on(plan, passage.voyages(plan)).map(remark => (remark.time, remark.sentence()))
+  written =
+    remarks_on(plan, passage.voyages(plan)).map(remark => (remark.time, remark.sentence(plan)))
   expect written.sorted() == remarks_by_hand(plan)
 }
 

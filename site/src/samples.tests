@@ -4,18 +4,25 @@ import random { Rng }
 import test_tabs { BrowserTab }
 import ./barges { Hull, greatest_load }
 import ./first_draft { first_draft }
-import ./fleet { Boat }
 import ./plan { Hold, Plan }
 import ./units { at, day }
 import ./water { highest_stage }
 
+// The trips of the first draft.
+pub const ada_mae = 0
+pub const big_otter = 1
+pub const cora_lee = 2
+pub const dutchman = 3
+pub const egret = 4
+pub const fair_dealer = 5
+
 pub fn cleared_plan() -> Plan {
   var plan = first_draft()
-  plan.add_barge(:egret, :rake)
-  plan.depart(:egret, at(:thu, 12))
-  plan.stow(:egret, 7400)
-  plan.stow(:ada_mae, 7780)
-  plan.depart(:dutchman, at(:wed, 6))
+  plan.add_barge(egret, :rake)
+  plan.depart(egret, at(:thu, 12))
+  plan.stow(egret, 7400)
+  plan.stow(ada_mae, 7780)
+  plan.depart(dutchman, at(:wed, 6))
   plan
 }
 
@@ -28,14 +35,14 @@ pub fn sample_plan(seed: Int) -> Plan {
 }
 
 fn disturb(edit plan: Plan, edit rng: Rng) {
-  boat = Boat.all[rng.below(6)]
-  hold = Hold { boat, position: rng.below(plan.tow(boat).barges.size) }
+  trip = rng.below(6)
+  hold = Hold { trip, position: rng.below(plan.tow(trip).barges.size) }
   match rng.below(7) {
-    0 => plan.put_off(boat, rng.below(2 * day) - day)
+    0 => plan.put_off(trip, rng.below(2 * day) - day)
 
     // Leaving with another tow makes queues and ties.
-    1 => plan.depart(boat, plan.tows[rng.below(6)].departure)
-    2 => plan.add_barge(boat, Hull.all[rng.below(3)])
+    1 => plan.depart(trip, plan.tows[rng.below(6)].departure)
+    2 => plan.add_barge(trip, Hull.all[rng.below(3)])
     3 => plan.drop_barge(hold)
     4 => plan.set_reading(rng.below(8), rng.below(highest_stage + 1))
     else => plan.load(hold, rng.below(greatest_load + 1))

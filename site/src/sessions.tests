@@ -78,29 +78,37 @@ fn expect_at(tab: BrowserTab, plans: [Plan], place: Int) {
     expect tab.attribute(css(".ink-{boat.name} .track"), "points") == track(voyages[i])
   }
 
-  expect remarks_shown(tab) == remarks_on(plan, voyages).map(remark => remark.sentence())
+  expect remarks_shown(tab) == remarks_on(plan, voyages).map(remark => remark.sentence(plan))
   expect tally(tab) == [tonnage(loaded), tonnage(40_400 - loaded), "40,400 t"]
   expect (tab.is_enabled("Undo"), tab.is_enabled("Redo")) == (place > 0, place < plans.size - 1)
 }
 
 // Makes the same change through the page's controls, and straight on the plan.
 fn make(change: Change, tab: BrowserTab, edit plan: Plan, edit rng: Rng) {
-  boat = Boat.all[rng.below(6)]
-  barges = plan.tow(boat).barges.size
-  hold = Hold { boat, position: rng.below(barges) }
+  trip = rng.below(6)
+  boat = plan.tow(trip).boat
+  barges = plan.tow(trip).barges.size
+  hold = Hold { trip, position: rng.below(barges) }
   midnight = rng.below(8)
   select_tow(tab, boat.title)
   match change {
     :nudge => {
       tab.press_in("Departure of {boat.title}", "shift+right")
-      plan.put_off(boat, 360)
+      plan.put_off(trip, 360)
     }
     :drag_tow => {
-      drag(tab, "#chart", x_of(plan.tow(boat).departure), y_of(boat.booking.from), right: -20.0)
+      drag(
+        tab,
+        "#chart",
+        x_of(plan.tow(trip).departure),
+        y_of(plan.booking_of(trip).from),
+        right: -20.0,
+      )
 
       // Where lines cross, the pointer takes hold of the one on top.
       names = tab.texts(css(".tow.selected"))
-      held = Boat.all.first_where(it => names == [it.title]) else panic("one tow is selected")
+      held = plan.trips().first_where(it => names == [plan.name_of(it)])
+        else panic("one tow is selected")
       plan.put_off(held, -240)
     }
     :load => {
@@ -114,8 +122,8 @@ fn make(change: Change, tab: BrowserTab, edit plan: Plan, edit rng: Rng) {
     }
     :add_barge => {
       hull = Hull.all[rng.below(3)]
-      if plan.can_add_barge(boat, hull) { tab.click("Add a {hull.name} barge") }
-      plan.add_barge(boat, hull)
+      if plan.can_add_barge(trip, hull) { tab.click("Add a {hull.name} barge") }
+      plan.add_barge(trip, hull)
     }
     :drop_barge => {
       if barges > 1 { tab.click("Drop barge {hold.position + 1}") }
@@ -123,16 +131,16 @@ fn make(change: Change, tab: BrowserTab, edit plan: Plan, edit rng: Rng) {
     }
     :shift => if barges > 1 {
       tab.click("Shift")
-      _ = plan.shift(Hold { boat, position: 0 }, Hold { boat, position: 1 }, 100)
+      _ = plan.shift(Hold { trip, position: 0 }, Hold { trip, position: 1 }, 100)
     }
     :trim => {
       tab.click("Trim all level")
-      plan.stow(boat, plan.tow(boat).tons())
+      plan.stow(trip, plan.tow(trip).tons())
     }
     :heaviest => {
       tab.click("Heaviest load")
       tab.click(css("dialog .primary"))
-      plan.stow(boat, heaviest_load(plan, boat) else panic("there's always an answer"))
+      plan.stow(trip, heaviest_load(plan, trip) else panic("there's always an answer"))
     }
     :type_reading => {
       whole_feet = rng.below(9)

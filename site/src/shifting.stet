@@ -1,19 +1,18 @@
 // Moving cargo between barges, by hand or by trimming the whole tow level.
 import widgets/toasts
 import ./desk
-import ./fleet { Boat }
 import ./plan { Hold }
 import ./refusals { Figure }
 import ./units { feet, tonnage }
 
 type Amount = Size where it >= 1
 
-pub view Shifting(boat: Boat) {
+pub view Shifting(trip: Int) {
   var amount: Amount? = 100
-  var from_choice = Hold { boat, position: 0 }
-  var to_choice = Hold { boat, position: 1 }
+  var from_choice = Hold { trip, position: 0 }
+  var to_choice = Hold { trip, position: 1 }
 
-  live holds = desk.current.holds(boat.booking)
+  live holds = desk.current.holds(desk.current.booking_of(trip))
 
   // A choice is of a number in the tow, so these are none once no barge has that number.
   live from = @holds.find(@from_choice)
@@ -26,13 +25,13 @@ pub view Shifting(boat: Boat) {
   >
     <header>
       <h3>"Shift cargo"</h3>
-      <button type="button" class="small" on.click={trim(boat)}>"Trim all level"</button>
+      <button type="button" class="small" on.click={trim(trip)}>"Trim all level"</button>
     </header>
     <div class="line">
       <input inputmode="numeric" aria-label={Figure.amount.label} value={edit @amount}/>
       "t from"
       <HoldPicker
-        boat={boat}
+        trip={trip}
         holds={@holds}
         chosen={@from}
         aria-label="From barge"
@@ -40,7 +39,7 @@ pub view Shifting(boat: Boat) {
       />
       "to"
       <HoldPicker
-        boat={boat}
+        trip={trip}
         holds={@holds}
         chosen={@to}
         aria-label="To barge"
@@ -59,11 +58,11 @@ pub view Shifting(boat: Boat) {
   </form>
 }
 
-view HoldPicker(boat: Boat, holds: [Hold], chosen: Size?, on.pick: Hold, ...select) {
+view HoldPicker(trip: Int, holds: [Hold], chosen: Size?, on.pick: Hold, ...select) {
   <select value={chosen} on.change={on.pick(holds[value else return])} ...>
     for i, hold in holds key i {
       <option value="{i}">
-        "{if hold.boat == boat { "No." } else { hold.boat.title }} {hold.position + 1}"
+        "{if hold.trip == trip { "No." } else { desk.current.name_of(hold.trip) }} {hold.position + 1}"
       </option>
     }
   </select>
@@ -78,7 +77,7 @@ fn shift(from: Hold, to: Hold, tons: Amount) {
   toasts.show("Shifted only {tonnage(held - left)}: {reason}.")
 }
 
-fn trim(boat: Boat) {
-  desk.change(plan => plan.stow(boat, plan.tow(boat).tons()))
-  toasts.show("{boat.title} is trimmed to {feet(desk.current.tow(boat).draft())}.")
+fn trim(trip: Int) {
+  desk.change(plan => plan.stow(trip, plan.tow(trip).tons()))
+  toasts.show("{desk.current.name_of(trip)} is trimmed to {feet(desk.current.tow(trip).draft())}.")
 }

@@ -1,12 +1,14 @@
 // One tow on the chart: a sloping line, with a bar for each stop and a yellow one for each wait.
-import ./fleet { Boat }
+import ./desk
 import ./names { name_baseline }
 import ./scale { track, x_of, y_of }
-import ./voyage { Call, Voyage }
+import ./voyage { Call }
 
 const part_gap = 2.0
 
-pub view TowLine(boat: Boat, voyage: Voyage, name_start: F64, is_selected: Bool, ...g) {
+pub view TowLine(trip: Int, name_start: F64, is_selected: Bool, ...g) {
+  (boat, voyage) = (desk.current.tow(trip).boat, desk.voyages[trip])
+  booking = desk.current.booking_of(trip)
   points = track(voyage)
   <g class="tow ink-{boat.name}" class.selected={is_selected} ...>
     <polyline class="reach" points={points}/>
@@ -21,8 +23,10 @@ pub view TowLine(boat: Boat, voyage: Voyage, name_start: F64, is_selected: Bool,
         />
       }
     }
-    <circle class="grip" cx={x_of(voyage.sailing.departure)} cy={y_of(boat.booking.from)} r="6"/>
-    <text class="name haloed" x={name_start} y={name_baseline(boat)}>{boat.title}</text>
+    <circle class="grip" cx={x_of(voyage.sailing.departure)} cy={y_of(booking.from)} r="6"/>
+    <text class="name haloed" x={name_start} y={name_baseline(booking)}>
+      {desk.current.name_of(trip)}
+    </text>
   </g>
 }
 
@@ -42,12 +46,12 @@ view Stop(call: Call, parts: Int) {
 }
 
 // A tow only waits while another is stopped there, so these are drawn under all of the lines.
-pub view Waits(boat: Boat, voyage: Voyage) {
-  for call in voyage.calls key call.place {
+pub view Waits(trip: Int) {
+  for call in desk.voyages[trip].calls key call.place {
     if call.wait() == 0 { continue }
     x = x_of(call.arrives)
     <rect
-      class="wait ink-{boat.name}"
+      class="wait ink-{desk.current.tow(trip).boat.name}"
       x={x}
       y={y_of(call.place) - 8.0}
       width={x_of(call.starts) - x}
@@ -57,16 +61,17 @@ pub view Waits(boat: Boat, voyage: Voyage) {
 }
 
 // Brackets for the earliest that a tow can leave, and the latest that it should be unloaded.
-pub view Deadlines(boat: Boat) {
-  (ready_x, ready_y) = (x_of(boat.ready), y_of(boat.booking.from))
-  (due_x, due_y) = (x_of(boat.booking.due), y_of(boat.booking.to))
+pub view Deadlines(trip: Int) {
+  (boat, booking) = (desk.current.tow(trip).boat, desk.current.booking_of(trip))
+  (ready_x, ready_y) = (x_of(boat.ready), y_of(booking.from))
+  (due_x, due_y) = (x_of(booking.due), y_of(booking.to))
 
   <g class="deadlines ink-{boat.name}">
     <path class="ready" d="M{ready_x} {ready_y} m4 -11 h-4 v22 h4"/>
     <text
       class="haloed"
       x={ready_x - 4.0}
-      y={ready_y + if boat.booking.is_upbound() { -7.0 } else { 14.0 }}
+      y={ready_y + if booking.is_upbound() { -7.0 } else { 14.0 }}
       text-anchor="end"
     >
       "ready"

@@ -13,8 +13,8 @@ import ./tow { departure_step }
 import ./units { Weekday, at, day, day_and_time, duration, feet, time_of_day, tonnage }
 
 pub view TowPanel() {
-  boat = desk.selected
-  booking = boat.booking
+  trip = desk.selected
+  (boat, booking) = (desk.tow.boat, desk.current.booking_of(trip))
 
   <aside class="ink-{boat.name}" aria-label="Selected tow">
     <tabs.Tabs
@@ -44,14 +44,14 @@ pub view TowPanel() {
               "{booking.title}, {booking.from.title} to {booking.to.title}, due {day_and_time(booking.due)}"
             </p>
           </hgroup>
-          <Departure boat={boat}/>
+          <Departure trip={trip}/>
           <Figures/>
-          <Questions boat={boat}/>
+          <Questions trip={trip}/>
           <CrossSection/>
         </div>
         <div class="half">
-          <BargeList boat={boat}/>
-          <Shifting boat={boat}/>
+          <BargeList trip={trip}/>
+          <Shifting trip={trip}/>
         </div>
       </div>
     </tabs.Panel>
@@ -59,11 +59,12 @@ pub view TowPanel() {
 }
 
 fn choose(boat: Boat) {
-  desk.select(boat)
+  desk.select(Int(boat))
   scroller.show_departure()
 }
 
-view Departure(boat: Boat) {
+view Departure(trip: Int) {
+  boat = desk.tow.boat
   weekday = Weekday.all[desk.tow.departure / day]
   minutes = desk.tow.departure % day
 
@@ -72,7 +73,7 @@ view Departure(boat: Boat) {
     <select
       aria-label="Day of departure"
       value={weekday}
-      on.change={desk.change(plan => plan.depart(boat, at(value, 0) + minutes))}
+      on.change={desk.change(plan => plan.depart(trip, at(value, 0) + minutes))}
     >
       for choice in Weekday.all {
         <option value={choice.name} disabled={at(choice, 24) <= boat.ready}>{choice.long}</option>
@@ -81,7 +82,7 @@ view Departure(boat: Boat) {
     <select
       aria-label="Time of departure"
       value={minutes}
-      on.change={desk.change(plan => plan.depart(boat, at(weekday, 0) + value))}
+      on.change={desk.change(plan => plan.depart(trip, at(weekday, 0) + value))}
     >
       for choice in 0..day by departure_step {
         <option value="{choice}" disabled={at(weekday, 0) + choice < boat.ready}>
@@ -102,12 +103,14 @@ view Figures() {
     <div><dt>"Waits"</dt><dd>{duration(desk.voyage.waiting())}</dd></div>
     <div>
       <dt>"Unloaded"</dt>
-      <dd class.trouble={unloaded > desk.selected.booking.due}>{day_and_time(unloaded)}</dd>
+      <dd class.trouble={unloaded > desk.current.booking_of(desk.selected).due}>
+        {day_and_time(unloaded)}
+      </dd>
     </div>
   </dl>
 }
 
-view Questions(boat: Boat) {
+view Questions(trip: Int) {
   var shows_offers = false
   var shows_orders = false
 
@@ -117,8 +120,8 @@ view Questions(boat: Boat) {
     </button>
     <button on.click={@shows_orders = true}><Icon name={icons.printer}/>"Captain’s orders"</button>
   </div>
-  if @shows_orders { <Orders boat={boat} on.close={@shows_orders = false}/> }
+  if @shows_orders { <Orders trip={trip} on.close={@shows_orders = false}/> }
   if @shows_offers {
-    <OfferDialog boat={boat} on.close={@shows_offers = false}/>
+    <OfferDialog trip={trip} on.close={@shows_offers = false}/>
   }
 }

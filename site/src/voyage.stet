@@ -78,7 +78,7 @@ spec fn arrival(sailing: Sailing, begins: Int, calls: [Call], step: Int) -> Int 
   } else {
     calls[step - 1].leaves
       + miles_between(sailing.route[step - 1], sailing.route[step])
-      * if step <= sailing.loads_at { sailing.empty_pace } else { sailing.pace }
+        * if step <= sailing.loads_at { sailing.empty_pace } else { sailing.pace }
   }
 
   if step == sailing.loads_at { max(gets_there, sailing.loading_time()) } else { gets_there }

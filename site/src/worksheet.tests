@@ -1,11 +1,12 @@
 import ./first_draft { first_draft }
 import ./passage { voyages }
 import ./plan { Hold }
+import ./samples { ada_mae, egret }
 import ./units { at }
 
 fn ada_leaving(time: Int) -> Plan {
   var plan = first_draft()
-  plan.depart(:ada_mae, time)
+  plan.depart(ada_mae, time)
   plan
 }
 
@@ -33,7 +34,7 @@ test "penciling that's rubbed out, or that changes nothing, leaves no step" {
 
 fn egret_with(tons: Int) -> Plan {
   var plan = first_draft()
-  plan.load(Hold { boat: :egret, position: 0 }, tons)
+  plan.load(Hold { trip: egret, position: 0 }, tons)
   plan
 }
 
