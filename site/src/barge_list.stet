@@ -10,7 +10,7 @@ import ./voyage { chamber_barges, two_part_lockage, whole_lockage }
 
 pub view BargeList(trip: Int) {
   booking = desk.current.booking_of(trip)
-  ashore = desk.current.ashore(booking)
+  ashore = desk.current.ashore(desk.tow.booking)
 
   <section class="part" aria-label="Barges" tabindex="-1">
     <header>
@@ -29,8 +29,8 @@ pub view BargeList(trip: Int) {
         <button
           class="small"
           aria-label="Add a {hull.name} barge"
-          disabled={not desk.current.can_add_barge(trip, hull)}
-          on.click={desk.change(plan => plan.add_barge(trip, hull))}
+          disabled={not desk.current.can_add_barge(desk.tow.boat, hull)}
+          on.click={desk.change(plan => plan.add_barge(desk.tow.boat, hull))}
         >
           "+ {hull.title}"
           <span class="spare hint">"{desk.current.spare(hull)} spare"</span>
@@ -80,7 +80,7 @@ view BargeRow(hold: Hold, barge: Barge) {
       class="ghost icon small"
       aria-label="Drop barge {number}"
       disabled={desk.tow.barges.size == 1}
-      on.click={desk.change(plan => plan.drop_barge(hold))}
+      on.click={desk.change(plan => plan.drop_barge(desk.tow.boat, hold.position))}
     >
       <Icon name={icons.x}/>
     </button>

@@ -5,7 +5,9 @@ svg { display: block; width: 100%; max-width: 30rem; margin-bottom: 0.2rem }
 line { stroke: var(--red-pencil); stroke-dasharray: 4 3 }
 
 .heap { fill: #dcae45; stroke: var(--ink); stroke-width: 0.6 }
-.heap.road_gravel, .heap.pea_gravel { fill: #a5a39b }
+
+/* What comes from the quarry is the color of stone. */
+.heap.from-kettle { fill: #a5a39b }
 
 .barge rect {
   fill: color-mix(in srgb, var(--tow) 14%, var(--paper));

@@ -51,7 +51,7 @@ view Section(barge: Barge, number: Int, middle: F64, beam: F64) {
 
   <g class="barge" class.aground={barge.draft() > desk.draft_limit}>
     <path
-      class="heap {desk.current.booking_of(desk.selected).name}"
+      class="heap from-{desk.current.booking_of(desk.selected).from.name}"
       d="M{side + 2.0} {deck} Q{middle} {deck - heap} {side + beam - 2.0} {deck}"
     />
     <rect x={side} y={deck} width={beam} height={keel - deck} rx="2"/>

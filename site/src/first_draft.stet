@@ -14,27 +14,54 @@ pub table Outlook | title: Str  | readings: [Stage; 8] {
 
 pub fn Outlook.forecast(self) -> Forecast { Forecast { readings: @readings } }
 
+// The ids of the opening bookings.
+pub const wheat = 0
+pub const road_gravel = 1
+pub const barley = 2
+pub const corn = 3
+pub const pea_gravel = 4
+
 pub fn first_draft() -> Plan {
   tows = [
     Tow {
       boat: :ada_mae,
+      serial: 0,
+      booking: wheat,
       departure: at(:mon, 10),
       barges: alike(2, :box, 1540) + alike(3, :rake, 1400),
     },
     Tow {
       boat: :big_otter,
+      serial: 0,
+      booking: wheat,
       departure: at(:tue, 14),
       barges: alike(4, :rake, 1380) + alike(3, :standard, 900),
     },
-    Tow { boat: :cora_lee, departure: at(:mon, 16), barges: alike(4, :box, 1750) },
+    Tow {
+      boat: :cora_lee,
+      serial: 0,
+      booking: road_gravel,
+      departure: at(:mon, 16),
+      barges: alike(4, :box, 1750),
+    },
     Tow {
       boat: :dutchman,
+      serial: 0,
+      booking: barley,
       departure: at(:wed, 18),
       barges: alike(2, :rake, 1300) + alike(2, :standard, 900),
     },
-    Tow { boat: :egret, departure: at(:thu, 22), barges: alike(5, :rake, 1480) },
+    Tow {
+      boat: :egret,
+      serial: 0,
+      booking: corn,
+      departure: at(:thu, 22),
+      barges: alike(5, :rake, 1480),
+    },
     Tow {
       boat: :fair_dealer,
+      serial: 0,
+      booking: pea_gravel,
       departure: at(:fri, 18),
       barges: alike(2, :box, 1180) + alike(3, :rake, 1080),
     },

@@ -5,7 +5,7 @@
 // weight class have the same timetable, so it's enough to try each class once, heaviest first.
 import ./barges { greatest_draft, light_draft, room_at, room_goes_by_hulls, squat }
 import ./passage {
-  groundings, sailings, shallowest, stays_afloat, touches_bottom, voyages, water_found,
+  groundings, sailing_in, sailings, shallowest, stays_afloat, touches_bottom, voyages, water_found,
 }
 import ./plan { Plan, is_restowed, restowing_takes_only_what_is_available }
 import ./tow { Tow, no_stowage_beats_the_tables }
@@ -74,7 +74,7 @@ fn room_in_class(plan: Plan, trip: Int, weight_class: Int) -> Int? {
 
   tow = plan.tow(trip)
   var trial = sailings(plan)
-  trial[trip] = tow.sailing_in(weight_class)
+  trial[trip] = sailing_in(plan, trip, weight_class)
   draft = safe_draft(timetable(trial)[trip], plan.forecast)
   prove every loaded: Plan {
     if is_restowed(trip, plan, loaded)

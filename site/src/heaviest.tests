@@ -42,7 +42,7 @@ test "the answer clears when it's really loaded, and nothing heavier does" (
 ) {
   var plan = with_readings(readings)
   for other, time in hours { plan.depart(other, time * hour) }
-  for hull in added { plan.add_barge(trip, hull) }
+  for hull in added { plan.add_barge(plan.tow(trip).boat, hull) }
 
   expect_heaviest(plan, trip)
 }
@@ -51,7 +51,7 @@ test "the answer clears when it's really loaded, and nothing heavier does" (
 test "the answer is also right for nine barges with all the wheat to draw on" {
   var plan = with_readings(Outlook.all[each(0..3)].readings)
   plan.stow(ada_mae, 0)
-  for _ in 0..2 { plan.add_barge(big_otter, :box) }
+  for _ in 0..2 { plan.add_barge(:big_otter, :box) }
   for hours in 24..168 by 7 {
     plan.depart(big_otter, hours * hour)
     expect_heaviest(plan, big_otter)

@@ -14,7 +14,7 @@ pub fn entries(plan: Plan, voyages: [Voyage], trip: Int) -> List<Entry> {
     mile: call.place.mile,
     place: call.place.title,
     time: day_and_time(call.arrives),
-    order: wait_order(plan, voyages, call) + place_order(plan, trip, call),
+    order: wait_order(plan, voyages, call) + place_order(plan, voyages[trip], trip, call),
   })
 }
 
@@ -23,14 +23,14 @@ fn wait_order(plan: Plan, voyages: [Voyage], call: Call) -> Text {
   "Wait {duration(call.wait())} for {plan.names_of(tows_ahead(voyages, call))}. "
 }
 
-fn place_order(plan: Plan, trip: Int, call: Call) -> Text {
+fn place_order(plan: Plan, voyage: Voyage, trip: Int, call: Call) -> Text {
   tow = plan.tow(trip)
   done = day_and_time(call.leaves)
   match call.place.kind {
     :dock if call.place == plan.booking_of(trip).from => "Load, and cast off {done}."
     :dock if call.place == plan.booking_of(trip).to => "Unload by {done}."
     :dock => "Pass."
-    :lock if tow.sailing().locks_in_two_parts() => "Lock in two parts, out {done}."
+    :lock if voyage.sailing.locks_in_two_parts() => "Lock in two parts, out {done}."
     :lock => "Lock through, out {done}."
     :shoal => shoal_order(water_found(plan.forecast, call), tow.water_needed())
   }

@@ -2,7 +2,6 @@
 import icons { Icon }
 import widgets/dialog
 import ./desk
-import ./fleet { Booking }
 import ./units { tonnage }
 
 pub view Masthead() {
@@ -43,13 +42,14 @@ action offer_fresh_sheet() {
 }
 
 view Tally() {
-  ashore = Booking.all.sum(booking => desk.current.ashore(booking))
+  ids = desk.current.bookings.keys()
+  ashore = ids.sum(id => desk.current.ashore(id))
 
   <dl class="tally boxes">
     <div>
-      <dt>"Loaded"</dt><dd>{tonnage(Booking.all.sum(booking => desk.current.loaded(booking)))}</dd>
+      <dt>"Loaded"</dt><dd>{tonnage(ids.sum(id => desk.current.loaded(id)))}</dd>
     </div>
     <div><dt>"+ Ashore"</dt><dd class.trouble={ashore > 0}>{tonnage(ashore)}</dd></div>
-    <div><dt>"= Booked"</dt><dd>{tonnage(Booking.all.sum(booking => booking.tons))}</dd></div>
+    <div><dt>"= Booked"</dt><dd>{tonnage(ids.sum(id => desk.current.booking(id).tons))}</dd></div>
   </dl>
 }

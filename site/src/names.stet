@@ -1,5 +1,5 @@
 // Where each tow's name is written on the chart, so that all of it can be read.
-import ./fleet { Booking }
+import ./bookings { Booking }
 import ./plan { Plan }
 import ./scale { right, x_of, y_of }
 

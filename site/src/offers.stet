@@ -110,7 +110,7 @@ spec fn is_honest(offer: Offer, plan: Plan, trip: Int) -> Bool {
   tow = offer.taken.tow(trip)
   tow.departure == offer.departure
     and tow.tons() == offer.tons
-    and tow.barges.map(barge => barge.hull) == plan.tow(trip).barges.map(barge => barge.hull)
+    and tow.hulls() == plan.tow(trip).hulls()
     and same_apart_from(trip, plan, offer.taken)
     and voyages(offer.taken) returns _
     and offer.unloaded == voyages(offer.taken)[trip].calls.last()?.leaves

@@ -25,7 +25,7 @@ test "there's an offer for the present departure and every six hours, each with 
   for offer in offers {
     expect first_grounding(offer.taken, trip) is none
     match offer.limit {
-      :cargo => expect offer.taken.ashore(plan.booking_of(trip)) == 0
+      :cargo => expect offer.taken.ashore(plan.tow(trip).booking) == 0
       :hulls =>
         expect offer.taken.tow(trip).barges.all(barge => barge.tons == barge.hull.capacity())
       :shoal(place) => {

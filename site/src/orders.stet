@@ -60,7 +60,7 @@ view Stowage(trip: Int) {
     <div><dt>"Cast off"</dt><dd>{day_and_time(desk.voyages[trip].casts_off())}</dd></div>
     <div><dt>"Deepest draft"</dt><dd>{feet(tow.draft())}</dd></div>
     <div><dt>"Water needed"</dt><dd>{feet(tow.water_needed())}</dd></div>
-    <div><dt>"Pace"</dt><dd>"{tow.sailing().pace} min a mile"</dd></div>
+    <div><dt>"Pace"</dt><dd>"{desk.voyages[trip].sailing.pace} min a mile"</dd></div>
   </dl>
   <ol class="stowage typed" aria-label="Stowage">
     for i, barge in tow.barges key i {

@@ -3,18 +3,44 @@ import ./barges { squat }
 import ./plan { Plan }
 import ./tow { Tow }
 import ./traffic { take_turns, timetable, wait_only_for_others }
-import ./voyage { Call, Sailing, Voyage }
+import ./voyage { Call, Sailing, Voyage, pace, tons_per_class }
 import ./water { Forecast }
-import ./river { Place }
+import ./river { Place, route }
 
-pub fn sailings(plan: Plan) -> List<Sailing> { plan.tows.map(tow => tow.sailing()) }
+pub fn sailing(plan: Plan, trip: Int) -> Sailing {
+  spec booking = plan.booking_of(trip)
+  spec tow = plan.tow(trip)
+  claim result.route == route(booking.from, booking.to)
+  claim result.departure == tow.departure and result.barges == tow.barges.size
+
+  // A mile takes 6 minutes down or 12 up, and a minute more for each full thousand tons.
+  claim result.pace
+    == (if booking.to.mile < booking.from.mile { 6 } else { 12 }) + tow.tons() / 1000
+
+  sailing_in(plan, trip, plan.tow(trip).tons() / tons_per_class)
+}
+
+// How a tow would sail with a load of some other weight class.
+pub fn sailing_in(plan: Plan, trip: Int, weight_class: Int) -> Sailing {
+  (tow, booking) = (plan.tow(trip), plan.booking_of(trip))
+  Sailing {
+    route: route(booking.from, booking.to),
+    departure: tow.departure,
+    barges: tow.barges.size,
+    pace: pace(booking.is_upbound(), weight_class),
+  }
+}
+
+pub fn sailings(plan: Plan) -> List<Sailing> {
+  List.filled_by(plan.tows.size, trip => sailing(plan, trip))
+}
 
 // Every tow's voyage, in the order of the trips. No time is stored anywhere, so when a plan comes
 // back, so do all of its times.
 pub fn voyages(plan: Plan) -> List<Voyage> {
   claim result.size == plan.tows.size
   claim every trip in 0..plan.tows.size {
-    result[trip].sailing == plan.tow(trip).sailing() and result[trip].is_over()
+    result[trip].sailing == sailing(plan, trip) and result[trip].is_over()
   }
 
   claim take_turns(result) and wait_only_for_others(result)

@@ -1,98 +1,188 @@
 // All that the dispatcher decides. Everything else on the sheet is worked out from a Plan.
 import json { Json }
+import unicode
 import ./barges { Barge, Hull, room_goes_by_hulls, tons_aboard, trimmed }
-import ./fleet { Booking }
+import ./bookings { Booking, BookingId, most_bookings, opening_bookings }
+import ./fixed_week { PlanV1, fixed_booking }
+import ./fleet { Boat }
 import ./tow { Tow, departure_step, last_departure, most_barges }
 import ./water { Forecast, Stage }
 
-// `tows` is in the order of the boats, and `piles` has the tons left ashore for each booking.
-pub type Plan { pub readonly tows: [Tow; 6], piles: [Int; 5], pub readonly forecast: Forecast }
-  claim every i, tow in @tows { Int(tow.boat) == i }
+pub const most_trips = 3
+
+// `piles` has the tons left ashore for each booking's id, and `hulls` has each boat's barges.
+pub type Plan {
+  pub readonly bookings: Map<BookingId, Booking>,
+  piles: [Int; most_bookings],
+  hulls: [List<Hull>; 6],
+  pub readonly tows: List<Tow>,
+  pub readonly forecast: Forecast,
+}
+  // The trips are listed by boat, and then in the order that she makes them.
+  claim every later, tow in @tows {
+    every earlier in 0..later { is_before(@tows[earlier], tow) }
+  }
+  claim every boat in Boat.all { @tows.count(tow => tow.boat == boat) <= most_trips }
+  // Each trip carries a booking that stands, in the barges that its boat keeps all week.
+  claim every tow in @tows {
+    @bookings.has(tow.booking) and tow.hulls() == @hulls[Int(tow.boat)]
+  }
+  claim every kept in @hulls { 1 <= kept.size <= most_barges }
+  claim every id, one in @bookings {
+    every other_id, other in @bookings { id == other_id or not is_same_name(one.name, other.name) }
+  }
   // Tons loaded plus tons left ashore always equal tons booked.
-  claim every booking in Booking.all {
-    tons_loaded(@tows, booking) + @piles[Int(booking)] == booking.tons
+  claim every id in 0..most_bookings {
+    tons_loaded(@tows, id) + @piles[id] == tons_booked(@bookings, id)
   }
   // Nobody loads cargo that isn't there, or uses a barge that the company doesn't own.
   claim every pile in @piles { pile >= 0 }
-  claim every hull in Hull.all { hulls_in_use(@tows, hull) <= hull.owned }
+  claim every hull in Hull.all { hulls_in_use(@hulls, hull) <= hull.owned }
 
-pub Plan is Json
+pub Plan is Json {
+  is_saved = true
+  version = 2
 
-fn tons_loaded(tows: [Tow; 6], booking: Booking) -> Int {
-  claim never panics
+  fn upgrade(take old: PlanV1) -> Plan {
+    tows = old.tows.map(it => Tow {
+      boat: it.boat,
+      serial: 0,
+      booking: fixed_booking(it.boat),
+      departure: it.departure,
+      barges: it.barges,
+    })
 
-  tows.sum(tow => if tow.boat.booking == booking { tow.tons() } else { 0 })
+    var piles = [0; most_bookings]
+    for id, pile in old.piles { piles[id] = pile }
+    Plan {
+      bookings: by_id(opening_bookings),
+      piles,
+      hulls: hulls_by_boat(tows),
+      tows,
+      forecast: old.forecast,
+    }
+  }
 }
 
-fn hulls_in_use(tows: [Tow; 6], hull: Hull) -> Int { tows.sum(tow => hull_count(tow.barges, hull)) }
+fn is_before(one: Tow, other: Tow) -> Bool {
+  Int(one.boat) < Int(other.boat) or (one.boat == other.boat and one.serial < other.serial)
+}
 
-fn hull_count(barges: [Barge], hull: Hull) -> Int { barges.count(barge => barge.hull == hull) }
+fn is_same_name(one: Str, other: Str) -> Bool { unicode.name_key(one) == unicode.name_key(other) }
 
-// Returns none if the tows have more cargo than is booked, or more barges than are owned.
+fn tons_loaded(tows: [Tow], id: Int) -> Int {
+  tows.sum(tow => if tow.booking == id { tow.tons() } else { 0 })
+}
+
+fn tons_booked(bookings: Map<BookingId, Booking>, id: BookingId) -> Int {
+  bookings.get(id)?.tons else 0
+}
+
+fn hulls_in_use(hulls: [List<Hull>; 6], hull: Hull) -> Int {
+  hulls.sum(kept => kept.count(it => it == hull))
+}
+
+fn by_id(bookings: [Booking; 5]) -> Map<BookingId, Booking> {
+  var found = Map<BookingId, Booking>()
+  for id, booking in bookings { found[id] = booking }
+  found
+}
+
+// The barges of six tows, which are one for each boat.
+fn hulls_by_boat(tows: [Tow]) -> [List<Hull>; 6] {
+  [
+    tows[0].hulls(),
+    tows[1].hulls(),
+    tows[2].hulls(),
+    tows[3].hulls(),
+    tows[4].hulls(),
+    tows[5].hulls(),
+  ]
+}
+
+// The opening bookings, with one trip for each boat. Returns none if the tows have more cargo than
+// is booked, or more barges than are owned.
 pub fn Plan.of(tows: [Tow; 6], forecast: Forecast) -> Plan? {
-  var piles = [0; 5]
-  for i, booking in Booking.all { piles[i] = booking.tons - tons_loaded(tows, booking) }
+  (bookings, hulls) = (by_id(opening_bookings), hulls_by_boat(tows))
+  var piles = [0; most_bookings]
+  for id in 0..most_bookings {
+    piles[id] = tons_booked(bookings, id) - tons_loaded(tows, id)
+  }
+
   for i, tow in tows {
-    if Int(tow.boat) != i { return none }
+    if Int(tow.boat) != i or not bookings.has(tow.booking) { return none }
   }
 
   if piles.any(pile => pile < 0) { return none }
-  if Hull.all.any(hull => hulls_in_use(tows, hull) > hull.owned) { return none }
-  Plan { tows, piles, forecast }
+  if Hull.all.any(hull => hulls_in_use(hulls, hull) > hull.owned) { return none }
+  Plan { bookings, piles, hulls, tows, forecast }
 }
+
+pub fn Plan.booking(self, id: BookingId) -> read Booking { @bookings[id] }
 
 // A trip is known by its place in `tows`.
 pub fn Plan.tow(self, trip: Int) -> read Tow { @tows[trip] }
 
 pub fn Plan.trips(self) -> List<Int> { List.filled_by(@tows.size, trip => trip) }
 
-pub fn Plan.booking_of(self, trip: Int) -> Booking { @tows[trip].boat.booking }
+pub fn Plan.booking_of(self, trip: Int) -> read Booking { @booking(@tows[trip].booking) }
 
-pub fn Plan.trips_for(self, booking: Booking) -> List<Int> {
-  @trips().filter(trip => @booking_of(trip) == booking)
+pub fn Plan.trips_for(self, id: BookingId) -> List<Int> {
+  @trips().filter(trip => @tows[trip].booking == id)
 }
 
 pub fn Plan.name_of(self, trip: Int) -> Text { @tows[trip].boat.title }
 
 pub fn Plan.names_of(self, trips: [Int]) -> Text { trips.map(trip => @name_of(trip)).join(" and ") }
 
-pub fn Plan.loaded(self, booking: Booking) -> Int {
+pub fn Plan.loaded(self, id: BookingId) -> Int {
   // Every barge's tons count once, toward its own booking.
-  claim result == @tows.sum(tow => if tow.boat.booking == booking {
-    tow.barges.sum(barge => barge.tons)
-  } else {
-    0
-  })
+  claim result
+    == @tows.sum(tow => if tow.booking == id { tow.barges.sum(barge => barge.tons) } else { 0 })
 
-  tons_loaded(@tows, booking)
+  tons_loaded(@tows, id)
 }
 
-pub fn Plan.ashore(self, booking: Booking) -> Int {
-  claim result >= 0 and @loaded(booking) + result == booking.tons
+pub fn Plan.ashore(self, id: BookingId) -> Int {
+  claim result >= 0
+  claim if @bookings.get(id) is some(booking) { @loaded(id) + result == booking.tons }
 
-  @piles[Int(booking)]
+  @piles[id]
 }
 
 // The most cargo that a tow could have, without taking any from another.
-pub fn Plan.available(self, trip: Int) -> Int { @tow(trip).tons() + @ashore(@booking_of(trip)) }
+pub fn Plan.available(self, trip: Int) -> Int { @tow(trip).tons() + @ashore(@tow(trip).booking) }
 
-pub fn Plan.spare(self, hull: Hull) -> Int { hull.owned - hulls_in_use(@tows, hull) }
+pub fn Plan.hulls_of(self, boat: Boat) -> [Hull] { @hulls[Int(boat)] }
 
-// Two plans have the same forecast, and the same departure and barges for every other trip.
+pub fn Plan.spare(self, hull: Hull) -> Int { hull.owned - hulls_in_use(@hulls, hull) }
+
+// Two plans have the same forecast and bookings, and the same boats make the same trips for them.
+spec fn same_trips(before: Plan, after: Plan) -> Bool {
+  after.forecast == before.forecast
+    and identical(after.bookings, before.bookings)
+    and after.tows.size == before.tows.size
+    and every trip, was in before.tows {
+      now = after.tows[trip]
+      now.boat == was.boat and now.serial == was.serial and now.booking == was.booking
+    }
+}
+
+// Two plans differ in nothing but one trip's departure and loads.
 pub spec fn same_apart_from(trip: Int, before: Plan, after: Plan) -> Bool {
-  after.forecast == before.forecast and every other in 0..before.tows.size {
+  same_trips(before, after) and after.hulls == before.hulls and every other in 0..before.tows.size {
     other == trip or after.tow(other) == before.tow(other)
   }
 }
 
 pub fn Plan.set_forecast(edit self, forecast: Forecast) {
-  claim @forecast == forecast and @tows == old @tows
+  claim identical(self, Plan { ..old self, forecast })
 
   @forecast = forecast
 }
 
 pub fn Plan.set_reading(edit self, midnight: Int, stage: Stage) {
-  claim @tows == old @tows
+  claim identical(self, Plan { ..old self, forecast: @forecast })
   claim every i, was in old @forecast.readings {
     @forecast.readings[i] == if i == midnight { stage } else { was }
   }
@@ -114,14 +204,12 @@ pub fn Plan.put_off(edit self, trip: Int, minutes: Int) {
   @depart(trip, @tow(trip).departure + minutes)
 }
 
-// Every change to a tow's barges comes through here, and settles up with the pile on the bank.
+// Every change to a tow's loads comes through here, and settles up with the pile on the bank.
 fn Plan.set_barges(edit self, trip: Int, barges: List<Barge>) {
   proved require tons_aboard(barges) <= @available(trip)
-  proved require Hull.all.all(
-    hull => hull_count(barges, hull) <= hull_count(@tow(trip).barges, hull) + @spare(hull)
-  )
+  proved require barges.map(barge => barge.hull) == @tow(trip).hulls()
 
-  @piles[Int(@booking_of(trip))] += tons_aboard(@tows[trip].barges) - tons_aboard(barges)
+  @piles[@tows[trip].booking] += tons_aboard(@tows[trip].barges) - tons_aboard(barges)
   @tows[trip].barges = barges
 }
 
@@ -131,14 +219,14 @@ pub data Hold { trip: Int, position: Int }
 pub fn Plan.barge(self, hold: Hold) -> Barge { @tow(hold.trip).barges[hold.position] }
 
 // Every barge that carries a booking, in any of its tows.
-pub fn Plan.holds(self, booking: Booking) -> List<Hold> {
-  @trips_for(booking)
+pub fn Plan.holds(self, id: BookingId) -> List<Hold> {
+  @trips_for(id)
     .flat_map(trip => List.filled_by(@tow(trip).barges.size, position => Hold { trip, position }))
 }
 
-// Two plans have the same forecast, departures and hulls, and the same load in all but two holds.
+// Two plans have the same trips, departures and hulls, and the same load in all but two holds.
 spec fn only_loads_differ(before: Plan, after: Plan, one: Hold, other: Hold) -> Bool {
-  after.forecast == before.forecast and every trip in 0..before.tows.size {
+  same_trips(before, after) and every trip in 0..before.tows.size {
     (was, now) = (before.tow(trip), after.tow(trip))
     now.departure == was.departure
       and now.barges.size == was.barges.size
@@ -159,13 +247,13 @@ pub fn Plan.load(edit self, hold: Hold, tons: Int) {
 
   // It only stops short if the barge is full, or the pile is gone.
   claim if @barge(hold).tons < tons {
-    @barge(hold).is_full() or @ashore(@booking_of(hold.trip)) == 0
+    @barge(hold).is_full() or @ashore(@tow(hold.trip).booking) == 0
   }
 
   var barges = copy @tow(hold.trip).barges
   edit barge = barges[hold.position]
   barge.tons =
-    tons.clamp(0, min(barge.hull.capacity(), barge.tons + @ashore(@booking_of(hold.trip))))
+    tons.clamp(0, min(barge.hull.capacity(), barge.tons + @ashore(@tow(hold.trip).booking)))
   @set_barges(hold.trip, barges)
 }
 
@@ -175,17 +263,17 @@ pub fn Plan.shift(edit self, from: Hold, to: Hold, tons: Size) -> Int {
   claim 0 <= result <= tons
   claim @barge(from).tons == old @barge(from).tons - result
   claim @barge(to).tons == old @barge(to).tons + result
-  claim every booking: Booking { @ashore(booking) == old @ashore(booking) }
+  claim every id: BookingId { @ashore(id) == old @ashore(id) }
   claim only_loads_differ(old self, self, from, to)
 
   // It only stops short if one barge is empty, or the other is full.
-  claim if from == to or @booking_of(from.trip) != @booking_of(to.trip) {
+  claim if from == to or @tow(from.trip).booking != @tow(to.trip).booking {
     result == 0
   } else {
     result == tons or @barge(from).tons == 0 or @barge(to).is_full()
   }
 
-  if from == to or @booking_of(from.trip) != @booking_of(to.trip) { return 0 }
+  if from == to or @tow(from.trip).booking != @tow(to.trip).booking { return 0 }
   (source, target) = (@barge(from), @barge(to))
   moved = min(tons, min(source.tons, target.hull.capacity() - target.tons))
   @load(from, source.tons - moved)
@@ -198,7 +286,7 @@ pub spec fn is_restowed(trip: Int, before: Plan, after: Plan) -> Bool {
   (was, now) = (before.tow(trip), after.tow(trip))
   same_apart_from(trip, before, after)
     and now.departure == was.departure
-    and now.barges.map(barge => barge.hull) == was.barges.map(barge => barge.hull)
+    and now.hulls() == was.hulls()
 }
 
 pub proof fn restowing_takes_only_what_is_available(trip: Int, before: Plan, after: Plan) {
@@ -216,36 +304,58 @@ pub fn Plan.stow(edit self, trip: Int, tons: Int) {
   proof room_goes_by_hulls(@tow(trip).barges, old @tow(trip).barges)
 }
 
-pub fn Plan.can_add_barge(self, trip: Int, hull: Hull) -> Bool {
-  @tow(trip).barges.size < most_barges and @spare(hull) > 0
+pub fn Plan.can_add_barge(self, boat: Boat, hull: Hull) -> Bool {
+  @hulls_of(boat).size < most_barges and @spare(hull) > 0
 }
 
-// The new barge is empty.
-pub fn Plan.add_barge(edit self, trip: Int, hull: Hull) {
-  spec was = old @tow(trip)
-  claim @tow(trip).departure == was.departure and same_apart_from(trip, old self, self)
-  claim if was.barges.size < most_barges and old @spare(hull) > 0 {
-    @tow(trip).barges == was.barges + [Barge { hull, tons: 0 }]
-  } else {
-    self == old self
-  }
-
-  if not @can_add_barge(trip, hull) { return }
-  @set_barges(trip, @tow(trip).barges + [Barge { hull, tons: 0 }])
+// Two plans differ in nothing but one boat's barges.
+spec fn only_barges_differ(boat: Boat, before: Plan, after: Plan) -> Bool {
+  same_trips(before, after)
+    and (every other: Boat {
+      other == boat or after.hulls_of(other) == before.hulls_of(other)
+    })
+    and every trip, was in before.tows {
+      now = after.tows[trip]
+      now.departure == was.departure and (was.boat == boat or now.barges == was.barges)
+    }
 }
 
-// The barge's cargo goes back ashore. A tow keeps its last barge.
-pub fn Plan.drop_barge(edit self, hold: Hold) {
-  spec was = old @tow(hold.trip)
-  claim @tow(hold.trip).departure == was.departure and same_apart_from(hold.trip, old self, self)
-  claim if was.barges.size > 1 {
-    @tow(hold.trip).barges == was.barges[..hold.position] + was.barges[hold.position + 1..]
+// The new barge is empty, on each of the boat's trips.
+pub fn Plan.add_barge(edit self, boat: Boat, hull: Hull) {
+  spec was = old self
+  claim only_barges_differ(boat, was, self)
+  claim if was.hulls_of(boat).size < most_barges and was.spare(hull) > 0 {
+    @hulls_of(boat) == was.hulls_of(boat) + [hull] and every trip, tow in was.tows {
+      tow.boat != boat or @tows[trip].barges == tow.barges + [Barge { hull, tons: 0 }]
+    }
   } else {
-    self == old self
+    self == was
   }
 
-  var barges = copy @tow(hold.trip).barges
-  if barges.size == 1 { return }
-  _ = barges.remove(hold.position)
-  @set_barges(hold.trip, barges)
+  if not @can_add_barge(boat, hull) { return }
+  @hulls[Int(boat)].push(hull)
+  for edit tow in @tows {
+    if tow.boat == boat { tow.barges.push(Barge { hull, tons: 0 }) }
+  }
+}
+
+// Its cargo on each trip goes back to that trip's booking. A boat keeps her last barge.
+pub fn Plan.drop_barge(edit self, boat: Boat, position: Int) {
+  spec was = old self
+  claim only_barges_differ(boat, was, self)
+  claim if was.hulls_of(boat).size > 1 {
+    @hulls_of(boat) == was.hulls_of(boat)[..position] + was.hulls_of(boat)[position + 1..]
+      and every trip, tow in was.tows {
+        tow.boat != boat
+          or @tows[trip].barges == tow.barges[..position] + tow.barges[position + 1..]
+      }
+  } else {
+    self == was
+  }
+
+  if @hulls_of(boat).size == 1 { return }
+  _ = @hulls[Int(boat)].remove(position)
+  for edit tow in @tows {
+    if tow.boat == boat { @piles[tow.booking] += tow.barges.remove(position).tons }
+  }
 }

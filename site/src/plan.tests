@@ -1,4 +1,4 @@
-import ./first_draft { first_draft }
+import ./first_draft { first_draft, road_gravel, wheat }
 import ./passage
 import ./samples { ada_mae, big_otter, cora_lee, egret }
 import ./units { at }
@@ -8,17 +8,17 @@ const otter_standard = Hold { trip: big_otter, position: 6 }
 
 test "loading stops when the pile on the bank runs out" {
   var plan = first_draft()
-  expect (plan.loaded(:wheat), plan.ashore(:wheat)) == (15_500, 500)
+  expect (plan.loaded(wheat), plan.ashore(wheat)) == (15_500, 500)
   plan.load(ada_box, 2200)
-  expect (plan.barge(ada_box).tons, plan.ashore(:wheat)) == (2040, 0)
+  expect (plan.barge(ada_box).tons, plan.ashore(wheat)) == (2040, 0)
 }
 
 test "loading stops when the hull is full, and unloading when it's empty" {
   var plan = first_draft()
   plan.load(otter_standard, 1300)
-  expect (plan.barge(otter_standard).tons, plan.ashore(:wheat)) == (1036, 364)
+  expect (plan.barge(otter_standard).tons, plan.ashore(wheat)) == (1036, 364)
   plan.load(otter_standard, -5)
-  expect (plan.barge(otter_standard).tons, plan.ashore(:wheat)) == (0, 1400)
+  expect (plan.barge(otter_standard).tons, plan.ashore(wheat)) == (0, 1400)
 }
 
 test "cargo shifts between tows of one booking, as far as there's room" {
@@ -36,16 +36,16 @@ test "wheat is never shifted into a gravel barge, or onto itself" {
 
 test "a dropped barge's cargo goes ashore, and the last barge stays" {
   var plan = first_draft()
-  for _ in 0..5 { plan.drop_barge(Hold { trip: cora_lee, position: 0 }) }
-  expect (plan.tow(cora_lee).barges.size, plan.ashore(:road_gravel), plan.spare(:box))
+  for _ in 0..5 { plan.drop_barge(:cora_lee, 0) }
+  expect (plan.tow(cora_lee).barges.size, plan.ashore(road_gravel), plan.spare(:box))
     == (1, 5250, 5)
 }
 
 test "barges are added until the tow is nine long, or none is spare" {
   var plan = first_draft()
-  for _ in 0..3 { plan.add_barge(cora_lee, :box) }
+  for _ in 0..3 { plan.add_barge(:cora_lee, :box) }
   expect (plan.tow(cora_lee).barges.size, plan.spare(:box)) == (6, 0)
-  for _ in 0..5 { plan.add_barge(cora_lee, :standard) }
+  for _ in 0..5 { plan.add_barge(:cora_lee, :standard) }
   expect (plan.tow(cora_lee).barges.size, plan.spare(:standard)) == (9, 2)
 }
 
@@ -87,7 +87,7 @@ test "a saved plan with any one figure changed is refused, or else adds up and s
   for (mark, was) in [(":", 600), (":", 1540), ("[", 500), ("[", 62)] {
     (before, some(after)) = saved.cut_text("{mark}{was}") else panic("the first draft has that")
     plan = json.try_decode<Plan>("{before}{mark}{figure}{after}") else continue
-    expect plan.tows[0].tons() + plan.tows[1].tons() + plan.ashore(:wheat) == 16_000
+    expect plan.tows[0].tons() + plan.tows[1].tons() + plan.ashore(wheat) == 16_000
     expect passage.voyages(plan).all(voyage => 0 < voyage.unloaded() < 14 * 1440)
   }
 }

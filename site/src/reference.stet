@@ -5,7 +5,7 @@ import widgets/shortcuts
 import ./barges { Hull, light_draft, squat }
 import ./commands
 import ./desk
-import ./fleet { Booking }
+import ./bookings { BookingId }
 import ./river { shoals }
 import ./units { day_and_time, duration, feet, tonnage }
 import ./voyage { berth_minutes_per_barge, pace, tons_per_class }
@@ -39,15 +39,16 @@ pub view Reference() {
   </div>
 }
 
-fn booking_row(booking: Booking) -> BookingRow {
-  trips = desk.current.trips_for(booking)
+fn booking_row(id: BookingId) -> BookingRow {
+  booking = desk.current.booking(id)
+  trips = desk.current.trips_for(id)
   ends = trips.map(trip => desk.voyages[trip].unloaded())
   BookingRow {
-    cargo: booking.title,
+    cargo: booking.name,
     route: "{booking.from.title} to {booking.to.title}",
     boats: desk.current.names_of(trips),
-    loaded: desk.current.loaded(booking),
-    ashore: desk.current.ashore(booking),
+    loaded: desk.current.loaded(id),
+    ashore: desk.current.ashore(id),
     booked: booking.tons,
     due: booking.due,
     unloaded: ends.max() else panic("every booking has a boat"),
@@ -65,8 +66,11 @@ view Bookings() {
     column("due", "Due"),
     column("unloaded", "Unloaded"),
   ]
-  live table =
-    data_table.table(Booking.all.map(booking => booking_row(booking)), row => row.cargo, @columns)
+  live table = data_table.table(
+    desk.current.bookings.keys().map(id => booking_row(id)),
+    row => row.cargo,
+    @columns,
+  )
 
   <data_table.Table table={@table} label="Bookings" cards={false} class="ruled">
     view cell(row, field) {

@@ -1,6 +1,6 @@
 // The remarks, as a numbered list and as the same numbers on the chart.
 import ./desk
-import ./fleet { Booking }
+import ./bookings { Booking }
 import ./knock_on { KnockOn }
 import ./names { Patch }
 import ./plan { Plan }

@@ -1,4 +1,5 @@
 import test_tabs { css, open_tab }
+import ./first_draft { road_gravel }
 import ./helpers { remarks_shown }
 import ./passage
 import ./remarks { remarks_on }
@@ -44,7 +45,7 @@ test "the page lists a plan's remarks, and is cleared to sail only if there are 
 
 test "one remark of any kind, even on a tow that isn't selected, withholds the clearance" {
   var plan = cleared_plan()
-  gravel = plan.holds(:road_gravel)
+  gravel = plan.holds(road_gravel)
   title = each("Aground", "Berth busy", "Late", "Left ashore")
   match title {
     "Aground" => _ = plan.shift(gravel[0], gravel[1], 170)

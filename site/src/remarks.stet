@@ -1,6 +1,6 @@
 // The numbered remarks, which say all that's wrong with a plan.
 import ./barges { squat }
-import ./fleet { Booking }
+import ./bookings { BookingId }
 import ./passage { groundings, grounds_at, is_aground, touches_bottom, water_found }
 import ./plan { Plan }
 import ./river { Place }
@@ -12,7 +12,7 @@ pub table Trouble                          | title: Str {
   aground(found: Int, needed: Int)         | "Aground"
   berth_busy(wait: Int, behind: List<Int>) | "Berth busy"
   late                                     | "Late"
-  left_ashore(booking: Booking, tons: Int) | "Left ashore"
+  left_ashore(id: BookingId, tons: Int)    | "Left ashore"
 }
 
 pub data Remark { trip: Int, place: Place, time: Int, trouble: Trouble }
@@ -23,10 +23,10 @@ pub fn remarks_on(plan: Plan, voyages: [Voyage]) -> List<Remark> {
   claim every i in 1..result.size { result[i - 1].time <= result[i].time }
   claim every remark in result { is_true(remark, plan, voyages[remark.trip]) }
   claim every trip in 0..plan.tows.size { tell_of_trip(result, plan, trip, voyages[trip]) }
-  claim every booking in Booking.all { tell_of_cargo(result, plan, booking) }
+  claim every id, _ in plan.bookings { tell_of_cargo(result, plan, id) }
 
   on_trips = plan.trips().flat_map(trip => trip_remarks(plan, voyages, trip))
-  on_cargo = Booking.all.filter_map(booking => shortfall(plan, voyages, booking))
+  on_cargo = plan.bookings.keys().filter_map(id => shortfall(plan, voyages, id))
   prove every remark in on_trips { is_true(remark, plan, voyages[remark.trip]) }
   spec of_trips = on_trips
   spec of_cargo = on_cargo
@@ -37,8 +37,8 @@ pub fn remarks_on(plan: Plan, voyages: [Voyage]) -> List<Remark> {
     more_remarks_tell_as_much(own, in_order, plan, trip, voyages[trip])
   }
 
-  prove every booking in Booking.all { tell_of_cargo(in_order, plan, booking) } by {
-    prove if shortfall(plan, voyages, booking) is some(remark) { of_cargo.has(remark) }
+  prove every id, _ in plan.bookings { tell_of_cargo(in_order, plan, id) } by {
+    prove if shortfall(plan, voyages, id) is some(remark) { of_cargo.has(remark) }
   }
 
   in_order
@@ -78,18 +78,18 @@ fn trip_remarks(plan: Plan, voyages: [Voyage], trip: Int) -> List<Remark> {
 }
 
 // Cargo is left behind when the last of its booking's tows casts off.
-fn shortfall(plan: Plan, voyages: [Voyage], booking: Booking) -> Remark? {
+fn shortfall(plan: Plan, voyages: [Voyage], id: BookingId) -> Remark? {
   claim match result {
-    none => plan.loaded(booking) == booking.tons
+    none => plan.loaded(id) == plan.booking(id).tons
     some(remark) => remark.trouble is :left_ashore(cargo, _)
-      and cargo == booking
+      and cargo == id
       and is_true(remark, plan, voyages[remark.trip])
   }
 
-  if plan.ashore(booking) == 0 { return none }
-  trip = try plan.trips_for(booking).max_by(it => voyages[it].casts_off())
+  if plan.ashore(id) == 0 { return none }
+  trip = try plan.trips_for(id).max_by(it => voyages[it].casts_off())
   time = voyages[trip].casts_off()
-  Remark { trip, place: booking.from, time, trouble: :left_ashore(booking, plan.ashore(booking)) }
+  Remark { trip, place: plan.booking(id).from, time, trouble: :left_ashore(id, plan.ashore(id)) }
 }
 
 // The sheet's remarks on groundings, and no others.
@@ -142,7 +142,7 @@ fn Remark.is_same_matter(self, other: Remark) -> Bool {
     :aground(_, _) => other.trouble is :aground(_, _) and is_same_call
     :berth_busy(_, _) => other.trouble is :berth_busy(_, _) and is_same_call
     :late => other.trouble is :late and is_same_call
-    :left_ashore(booking, _) => other.trouble is :left_ashore(cargo, _) and cargo == booking
+    :left_ashore(id, _) => other.trouble is :left_ashore(cargo, _) and cargo == id
   }
 }
 
@@ -154,8 +154,8 @@ pub fn Remark.sentence(self, plan: Plan) -> Text {
     :berth_busy(wait, behind) =>
       "{name} waits {duration(wait)} at {where_at} from {when}, behind {plan.names_of(behind)}."
     :late => "{name} is unloaded at {where_at} {when}, {duration(@time - plan.booking_of(@trip).due)} after she’s due."
-    :left_ashore(booking, tons) =>
-      "{tonnage(tons)} of {booking.cargo()} is still at {where_at} when {name} sails."
+    :left_ashore(id, tons) =>
+      "{tonnage(tons)} of {plan.booking(id).cargo()} is still at {where_at} when {name} sails."
   }
 }
 
@@ -174,11 +174,11 @@ spec fn is_true(remark: Remark, plan: Plan, voyage: Voyage) -> Bool {
     :late => remark.place == booking.to
       and remark.time == voyage.calls.last()?.leaves
       and remark.time > booking.due
-    :left_ashore(cargo, tons) => cargo == booking
+    :left_ashore(id, tons) => id == tow.booking
       and remark.place == booking.from
       and remark.time == voyage.calls.first()?.leaves
       and tons > 0
-      and plan.loaded(booking) + tons == booking.tons
+      and plan.loaded(id) + tons == booking.tons
   }
 }
 
@@ -215,9 +215,9 @@ spec fn tell_of_lateness(remarks: [Remark], plan: Plan, trip: Int, calls: [Call]
     or any it in remarks { it.trip == trip and it.trouble is :late }
 }
 
-spec fn tell_of_cargo(remarks: [Remark], plan: Plan, booking: Booking) -> Bool {
-  plan.loaded(booking) == booking.tons
-    or any it in remarks { it.trouble is :left_ashore(cargo, _) and cargo == booking }
+spec fn tell_of_cargo(remarks: [Remark], plan: Plan, id: BookingId) -> Bool {
+  plan.loaded(id) == plan.booking(id).tons
+    or any it in remarks { it.trouble is :left_ashore(cargo, _) and cargo == id }
 }
 
 proof fn more_remarks_tell_as_much(
@@ -250,7 +250,7 @@ pub proof fn cleared_to_sail(plan: Plan) {
 }
 
 spec fn is_all_well(plan: Plan, voyages: [Voyage]) -> Bool {
-  (every booking in Booking.all { plan.loaded(booking) == booking.tons })
+  (every id, booking in plan.bookings { plan.loaded(id) == booking.tons })
     and every trip in 0..plan.tows.size { gets_through(plan, trip, voyages[trip].calls) }
 }
 

@@ -1,5 +1,5 @@
 import ./by_hand
-import ./first_draft { first_draft }
+import ./first_draft { first_draft, pea_gravel, road_gravel, wheat }
 import ./passage
 import ./plan { Hold }
 import ./samples { ada_mae, big_otter, cora_lee, dutchman, egret, fair_dealer, sample_plan }
@@ -28,9 +28,9 @@ test "the first draft has trouble of every kind, in the order that it happens" {
 test "exactly enough water clears, and one more ton in one barge doesn't" {
   var plan = first_draft()
   plan.load(Hold { trip: big_otter, position: 2 }, 1460)
-  expect troubles(plan, big_otter) == [Trouble.left_ashore(:wheat, 420)]
+  expect troubles(plan, big_otter) == [Trouble.left_ashore(wheat, 420)]
   plan.load(Hold { trip: big_otter, position: 2 }, 1461)
-  expect troubles(plan, big_otter) == [Trouble.left_ashore(:wheat, 419), :aground(94, 95)]
+  expect troubles(plan, big_otter) == [Trouble.left_ashore(wheat, 419), :aground(94, 95)]
 }
 
 test "a tow is put aground by waiting for another, far upstream" {
@@ -43,8 +43,8 @@ test "a tow is put aground by waiting for another, far upstream" {
 
 test "a tow that's unloaded on the very minute that it's due isn't late" {
   var plan = first_draft()
-  plan.drop_barge(Hold { trip: ada_mae, position: 4 })
-  plan.drop_barge(Hold { trip: ada_mae, position: 3 })
+  plan.drop_barge(:ada_mae, 4)
+  plan.drop_barge(:ada_mae, 3)
 
   // That's 240 miles at 10 minutes, three locks at 90 and three barges at 40: 46½ hours.
   plan.depart(ada_mae, at(:thu, 1) + 30)
@@ -56,20 +56,20 @@ test "a tow that's unloaded on the very minute that it's due isn't late" {
 }
 
 test "wheat ashore isn't new for naming the other wheat tow, but gravel at the same quarry is" {
-  wheat = Remark { trip: big_otter, place: :harlan, time: 0, trouble: :left_ashore(:wheat, 500) }
+  grain = Remark { trip: big_otter, place: :harlan, time: 0, trouble: :left_ashore(wheat, 500) }
   gravel = Remark {
     trip: cora_lee,
     place: :kettle,
     time: 0,
-    trouble: :left_ashore(:road_gravel, 500),
+    trouble: :left_ashore(road_gravel, 500),
   }
 
-  expect not Remark { ..wheat, trip: ada_mae, time: 90 }.is_new([gravel, wheat])
-  expect Remark { ..gravel, trip: fair_dealer, trouble: :left_ashore(:pea_gravel, 500) }.is_new([
+  expect not Remark { ..grain, trip: ada_mae, time: 90 }.is_new([gravel, grain])
+  expect Remark { ..gravel, trip: fair_dealer, trouble: :left_ashore(pea_gravel, 500) }.is_new([
     gravel,
-    wheat,
+    grain,
   ])
-  expect wheat.is_new([])
+  expect grain.is_new([])
 }
 
 // Each remark's minute and sentence. The model takes its times from the timetable, which is proved.
@@ -99,12 +99,12 @@ fn remarks_by_hand(plan: Plan) -> List<(Int, Text)> {
     }
   }
 
-  for booking in Booking.all {
-    trips = plan.trips().filter(trip => plan.booking_of(trip) == booking)
+  for id, booking in plan.bookings {
+    trips = plan.trips().filter(trip => plan.tows[trip].booking == id)
     left = booking.tons - trips.sum(trip => plan.tows[trip].barges.sum(barge => barge.tons))
     if left == 0 { continue }
     last = trips.sorted_by(trip => -voyages[trip].calls[0].leaves)[0]
-    pile = "{tonnage(left)} of {booking.title.lower_ascii()} is still at {booking.from.title}"
+    pile = "{tonnage(left)} of {booking.name.lower_ascii()} is still at {booking.from.title}"
     found.push((voyages[last].calls[0].leaves, "{pile} when {plan.name_of(last)} sails."))
   }
 

@@ -1,4 +1,5 @@
 // The Sorrel River, which is made up. Its miles are counted up from the mouth.
+import json { Json }
 import ./units { hour }
 
 pub type Kind = dock | lock | shoal
@@ -18,6 +19,8 @@ pub table Place | title: Str        | mile: Int | kind: Kind | at_zero: Int | la
   deacon_flats  | "Deacon Flats"    | 28        | :shoal     | 56           | 18 * hour
   port_ansel    | "Port Ansel"      | 0         | :dock      | 0            | 0
 }
+
+pub Place is Json
 
 pub const length = Place.harlan.mile
 

@@ -18,7 +18,7 @@ pub const fair_dealer = 5
 
 pub fn cleared_plan() -> Plan {
   var plan = first_draft()
-  plan.add_barge(egret, :rake)
+  plan.add_barge(:egret, :rake)
   plan.depart(egret, at(:thu, 12))
   plan.stow(egret, 7400)
   plan.stow(ada_mae, 7780)
@@ -42,8 +42,8 @@ fn disturb(edit plan: Plan, edit rng: Rng) {
 
     // Leaving with another tow makes queues and ties.
     1 => plan.depart(trip, plan.tows[rng.below(6)].departure)
-    2 => plan.add_barge(trip, Hull.all[rng.below(3)])
-    3 => plan.drop_barge(hold)
+    2 => plan.add_barge(plan.tow(trip).boat, Hull.all[rng.below(3)])
+    3 => plan.drop_barge(plan.tow(trip).boat, hold.position)
     4 => plan.set_reading(rng.below(8), rng.below(highest_stage + 1))
     else => plan.load(hold, rng.below(greatest_load + 1))
   }

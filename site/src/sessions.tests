@@ -122,12 +122,12 @@ fn make(change: Change, tab: BrowserTab, edit plan: Plan, edit rng: Rng) {
     }
     :add_barge => {
       hull = Hull.all[rng.below(3)]
-      if plan.can_add_barge(trip, hull) { tab.click("Add a {hull.name} barge") }
-      plan.add_barge(trip, hull)
+      if plan.can_add_barge(boat, hull) { tab.click("Add a {hull.name} barge") }
+      plan.add_barge(boat, hull)
     }
     :drop_barge => {
       if barges > 1 { tab.click("Drop barge {hold.position + 1}") }
-      plan.drop_barge(hold)
+      plan.drop_barge(boat, hold.position)
     }
     :shift => if barges > 1 {
       tab.click("Shift")

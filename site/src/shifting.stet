@@ -12,7 +12,7 @@ pub view Shifting(trip: Int) {
   var from_choice = Hold { trip, position: 0 }
   var to_choice = Hold { trip, position: 1 }
 
-  live holds = desk.current.holds(desk.current.booking_of(trip))
+  live holds = desk.current.holds(desk.current.tow(trip).booking)
 
   // A choice is of a number in the tow, so these are none once no barge has that number.
   live from = @holds.find(@from_choice)

@@ -41,7 +41,7 @@ pub view TowPanel() {
           <hgroup>
             <h2>"M/V {boat.title}"</h2>
             <p>
-              "{booking.title}, {booking.from.title} to {booking.to.title}, due {day_and_time(booking.due)}"
+              "{booking.name}, {booking.from.title} to {booking.to.title}, due {day_and_time(booking.due)}"
             </p>
           </hgroup>
           <Departure trip={trip}/>

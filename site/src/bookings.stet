@@ -1,0 +1,49 @@
+// A booking is an order to move so many tons from one dock to another.
+import json { Json }
+import unicode
+import ./river { Place }
+import ./units { at, week }
+
+pub const most_bookings = 12
+pub const longest_name = 20
+pub const most_tons = 50_000
+
+// A due time is on the half hour, in this week or the next.
+pub const due_step = 30
+pub const last_due = 2 * week - due_step
+
+// A booking keeps its id through every change, until it's cancelled.
+pub type BookingId = Int where 0 <= it < most_bookings
+
+pub data Booking { name: Text, from: Place, to: Place, tons: Int, due: Int }
+  where 1 <= name.char_count() <= longest_name
+    and from.kind == :dock
+    and to.kind == :dock
+    and from != to
+    and 1 <= tons <= most_tons
+    and 0 <= due <= last_due
+    and due % due_step == 0
+
+pub Booking is Json
+
+pub fn Booking.is_upbound(self) -> Bool { @to.mile > @from.mile }
+
+// The cargo's name as it's written inside a sentence. One such as "Grade A corn" keeps its
+// capitals.
+pub fn Booking.cargo(self) -> Text {
+  rest = @name[unicode.first_graphemes(@name, 1).size..]
+  if unicode.lower(rest) == rest { unicode.lower(@name) } else { @name }
+}
+
+// The bookings that the week opens with, which are made up. Each one's id is its place here.
+pub const opening_bookings = [
+  Booking { name: "Wheat", from: :harlan, to: :port_ansel, tons: 16_000, due: at(:sat, 0) },
+  Booking { name: "Road gravel", from: :kettle, to: :harlan, tons: 7_000, due: at(:thu, 18) },
+  Booking { name: "Barley", from: :port_ansel, to: :marlow, tons: 4_400, due: at(:fri, 18) },
+  Booking { name: "Corn", from: :marlow, to: :port_ansel, tons: 7_400, due: at(:sun, 0) },
+  Booking { name: "Pea gravel", from: :kettle, to: :port_ansel, tons: 5_600, due: at(:sun, 18) },
+]
+
+expect opening_bookings[1].cargo() == "road gravel"
+expect Booking { ..opening_bookings[3], name: "Grade A corn" }.cargo() == "Grade A corn"
+expect Booking { ..opening_bookings[3], name: "Épeautre" }.cargo() == "épeautre"

@@ -1,0 +1,44 @@
+// The plan as it was saved while the bookings were fixed, and each boat made one trip.
+import json { Json }
+import ./barges { Barge, Hull, tons_aboard }
+import ./bookings { BookingId, opening_bookings }
+import ./fleet { Boat }
+import ./tow { departure_step, last_departure, most_barges }
+import ./water { Forecast }
+
+pub data TowV1 { boat: Boat, departure: Int, barges: List<Barge> }
+  where boat.ready <= departure <= last_departure
+    and departure % departure_step == 0
+    and 1 <= barges.size <= most_barges
+
+pub TowV1 is Json
+
+pub type PlanV1 {
+  pub readonly tows: [TowV1; 6],
+  pub readonly piles: [Int; 5],
+  pub readonly forecast: Forecast,
+}
+  claim every i, tow in @tows { Int(tow.boat) == i }
+  claim every id in 0..5 {
+    tons_loaded(@tows, id) + @piles[id] == opening_bookings[id].tons
+  }
+  claim every pile in @piles { pile >= 0 }
+  claim every hull in Hull.all { hulls_in_use(@tows, hull) <= hull.owned }
+
+pub PlanV1 is Json
+
+pub table fixed_booking(boat: Boat) -> BookingId {
+  :ada_mae or :big_otter => 0
+  :cora_lee              => 1
+  :dutchman              => 2
+  :egret                 => 3
+  :fair_dealer           => 4
+}
+
+fn tons_loaded(tows: [TowV1; 6], id: Int) -> Int {
+  tows.sum(tow => if fixed_booking(tow.boat) == id { tons_aboard(tow.barges) } else { 0 })
+}
+
+fn hulls_in_use(tows: [TowV1; 6], hull: Hull) -> Int {
+  tows.sum(tow => tow.barges.count(barge => barge.hull == hull))
+}
