@@ -22,6 +22,10 @@ pub fn water_needed(plan: Plan, trip: Int) -> Int {
   plan.tow(trip).barges.map(barge => draft(barge) + 5).max() else panic("a tow has a barge")
 }
 
+pub fn water_needed_at(plan: Plan, trip: Int, call: Call) -> Int {
+  if call.is_empty_run { 21 } else { water_needed(plan, trip) }
+}
+
 // A shoal's depth with the gauge at zero, and its lag in hours.
 table sounding(place: Place) -> (Int, Int)? {
   :widows_bar    => (62, 2)
@@ -57,8 +61,8 @@ pub fn water_found(plan: Plan, call: Call) -> Int? {
 pub fn groundings(plan: Plan, voyages: [Voyage]) -> List<(Int, Call)> {
   var found = List<(Int, Call)>()
   for trip, voyage in voyages {
-    needed = water_needed(plan, trip)
     for call in voyage.calls {
+      needed = water_needed_at(plan, trip, call)
       if water_found(plan, call) is some(water) and water < needed { found.push((trip, call)) }
     }
   }
@@ -76,7 +80,7 @@ pub fn cautions(plan: Plan, voyages: [Voyage], trip: Int) -> List<Text> {
     }
 
     (other, call) = left.remove(earliest)
-    own = voyages[trip].calls.first_where(it => it.place == call.place) else continue
+    own = voyages[trip].calls.last_where(it => it.place == call.place) else continue
     if other == trip or own.arrives < call.arrives { continue }
     (shoal, time) = (call.place.title, day_and_time(call.arrives))
     told.push("{plan.name_of(other)} would ground at {shoal} {time}, and may block the channel.")

@@ -1,7 +1,7 @@
 import ./by_hand
 import ./first_draft { first_draft }
 import ./plan { Hold }
-import ./samples { ada_mae, egret, fair_dealer, sample_plan }
+import ./samples { ada_mae, egret, fair_dealer, varied_plan }
 import ./units { at }
 import ./water { Forecast }
 
@@ -13,7 +13,8 @@ test "any plan has the cautions that are worked out by hand, once each and in or
   seed: Int,
   choice: Size,
 ) {
-  plan = sample_plan(seed)
+  plan = varied_plan(seed)
+  if plan.tows.is_empty() { return }
   trip = choice % plan.tows.size
   expect told(plan, trip) == by_hand.cautions(plan, voyages(plan), trip)
 }

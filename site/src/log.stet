@@ -6,15 +6,17 @@ import ./traffic { tows_ahead }
 import ./units { day_and_time, duration, feet }
 import ./voyage { Call, Voyage }
 
-pub data Entry { mile: Int, place: Text, time: Text, order: Text }
+pub data Entry { step: Int, mile: Int, place: Text, time: Text, order: Text }
 pub Entry is fields.Fields
 
 pub fn entries(plan: Plan, voyages: [Voyage], trip: Int) -> List<Entry> {
-  voyages[trip].calls.map(call => Entry {
-    mile: call.place.mile,
-    place: call.place.title,
-    time: day_and_time(call.arrives),
-    order: wait_order(plan, voyages, call) + place_order(plan, voyages[trip], trip, call),
+  calls = voyages[trip].calls
+  List.filled_by(calls.size, step => Entry {
+    step,
+    mile: calls[step].place.mile,
+    place: calls[step].place.title,
+    time: day_and_time(calls[step].arrives),
+    order: wait_order(plan, voyages, calls[step]) + place_order(plan, voyages[trip], trip, step),
   })
 }
 
@@ -23,16 +25,18 @@ fn wait_order(plan: Plan, voyages: [Voyage], call: Call) -> Text {
   "Wait {duration(call.wait())} for {plan.names_of(tows_ahead(voyages, call))}. "
 }
 
-fn place_order(plan: Plan, voyage: Voyage, trip: Int, call: Call) -> Text {
-  tow = plan.tow(trip)
+fn place_order(plan: Plan, voyage: Voyage, trip: Int, step: Int) -> Text {
+  (call, sailing) = (voyage.calls[step], voyage.sailing)
   done = day_and_time(call.leaves)
   match call.place.kind {
-    :dock if call.place == plan.booking_of(trip).from => "Load, and cast off {done}."
-    :dock if call.place == plan.booking_of(trip).to => "Unload by {done}."
+    :dock if step == sailing.loads_at => "Load, and cast off {done}."
+    :dock if step == sailing.route.size - 1 => "Unload by {done}."
+    :dock if step == 0 => "Leave empty, at {sailing.empty_pace} min a mile."
+    :dock if step == sailing.loads_at - 1 => "End of the empty run."
     :dock => "Pass."
-    :lock if voyage.sailing.locks_in_two_parts() => "Lock in two parts, out {done}."
+    :lock if sailing.locks_in_two_parts() => "Lock in two parts, out {done}."
     :lock => "Lock through, out {done}."
-    :shoal => shoal_order(water_found(plan.forecast, call), tow.water_needed())
+    :shoal => shoal_order(water_found(plan.forecast, call), plan.tow(trip).water_needed_at(call))
   }
 }
 

@@ -1,6 +1,13 @@
 import ./by_hand
 import ./passage
-import ./samples { sample_plan }
+import ./samples { varied_plan }
+
+// The number of places on a trip's empty run.
+fn run_size(plan: Plan, trip: Int) -> Int {
+  if trip == 0 or plan.tows[trip - 1].boat != plan.tows[trip].boat { return 0 }
+  apart = (Int(plan.booking_of(trip - 1).to) - Int(plan.booking_of(trip).from)).abs()
+  if apart == 0 { 0 } else { apart + 1 }
+}
 
 fn entry_by_hand(plan: Plan, voyages: [Voyage], trip: Int, step: Int) -> Entry {
   calls = voyages[trip].calls
@@ -13,12 +20,19 @@ fn entry_by_hand(plan: Plan, voyages: [Voyage], trip: Int, step: Int) -> Entry {
       "Wait {duration(call.starts - call.arrives)} for {by_hand.names_ahead(plan, voyages, call)}. "
   }
 
-  if step == 0 {
+  run = run_size(plan, trip)
+  if step == 0 and run > 0 {
+    order.add(
+      "Leave empty, at {if calls[1].place.mile > call.place.mile { 12 } else { 6 }} min a mile."
+    )
+  } else if step == run - 1 {
+    order.add("End of the empty run.")
+  } else if step == run {
     order.add("Load, and cast off {day_and_time(call.starts + 40 * barges)}.")
   } else if step == calls.size - 1 {
     order.add("Unload by {day_and_time(call.starts + 40 * barges)}.")
   } else if by_hand.water_found(plan, call) is some(water) {
-    spare = water - by_hand.water_needed(plan, trip)
+    spare = water - if step < run { 21 } else { by_hand.water_needed(plan, trip) }
     if spare >= 0 {
       order.add("Expect {feet(water)} of water, {feet(spare)} to spare.")
     }
@@ -34,17 +48,26 @@ fn entry_by_hand(plan: Plan, voyages: [Voyage], trip: Int, step: Int) -> Entry {
     order.add("Lock through, out {day_and_time(call.starts + 90)}.")
   }
 
-  Entry { mile: call.place.mile, place: call.place.title, time: day_and_time(call.arrives), order }
+  Entry {
+    step,
+    mile: call.place.mile,
+    place: call.place.title,
+    time: day_and_time(call.arrives),
+    order,
+  }
 }
 
 test "any tow's itinerary has the times and depths that are worked out by hand" (
   seed: Int,
   choice: Size,
 ) {
-  plan = sample_plan(seed)
+  plan = varied_plan(seed)
+  if plan.tows.is_empty() { return }
   trip = choice % plan.tows.size
   voyages = passage.voyages(plan)
-  places = (Int(plan.booking_of(trip).from) - Int(plan.booking_of(trip).to)).abs() + 1
+  places = (Int(plan.booking_of(trip).from) - Int(plan.booking_of(trip).to)).abs()
+    + 1
+    + run_size(plan, trip)
   expect entries(plan, voyages, trip)
     == List.filled_by(places, step => entry_by_hand(plan, voyages, trip, step))
 }

@@ -77,7 +77,7 @@ view Itinerary(trip: Int) {
     column("order", "Orders", sortable: false, cell_class: "wrap"),
   ]
   live table =
-    data_table.table(log.entries(desk.current, desk.voyages, trip), entry => entry.place, @columns)
+    data_table.table(log.entries(desk.current, desk.voyages, trip), entry => "{entry.step}", @columns)
 
   <data_table.Table table={@table} label="Itinerary" class="ruled"/>
 }

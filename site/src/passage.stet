@@ -1,8 +1,8 @@
 // Puts the plan, the traffic and the water together, to judge whether a tow gets through.
-import ./barges { squat }
+import ./barges { light_draft, squat }
 import ./plan { Plan }
 import ./tow { Tow }
-import ./traffic { take_turns, timetable, wait_only_for_others }
+import ./traffic { begin_in_order, take_turns, timetable, wait_only_for_others }
 import ./voyage { Call, Sailing, Voyage, pace, tons_per_class }
 import ./water { Forecast }
 import ./river { Place, route }
@@ -10,7 +10,18 @@ import ./river { Place, route }
 pub fn sailing(plan: Plan, trip: Int) -> Sailing {
   spec booking = plan.booking_of(trip)
   spec tow = plan.tow(trip)
-  claim result.route == route(booking.from, booking.to)
+  claim result.follows == plan.follows(trip)
+  claim result.route[result.loads_at..] == route(booking.from, booking.to)
+
+  // A later trip opens with a run from where the one before it is unloaded, at the pace for 0 t.
+  claim if plan.follows(trip) and plan.booking_of(trip - 1).to != booking.from {
+    lies_at = plan.booking_of(trip - 1).to
+    result.route[..result.loads_at] == route(lies_at, booking.from)
+      and result.empty_pace == if booking.from.mile < lies_at.mile { 6 } else { 12 }
+  } else {
+    result.loads_at == 0
+  }
+
   claim result.departure == tow.departure and result.barges == tow.barges.size
 
   // A mile takes 6 minutes down or 12 up, and a minute more for each full thousand tons.
@@ -23,11 +34,17 @@ pub fn sailing(plan: Plan, trip: Int) -> Sailing {
 // How a tow would sail with a load of some other weight class.
 pub fn sailing_in(plan: Plan, trip: Int, weight_class: Int) -> Sailing {
   (tow, booking) = (plan.tow(trip), plan.booking_of(trip))
+  follows = plan.follows(trip)
+  lies_at = if follows { plan.booking_of(trip - 1).to } else { booking.from }
+  empty_run = if lies_at == booking.from { List<Place>() } else { route(lies_at, booking.from) }
   Sailing {
-    route: route(booking.from, booking.to),
+    route: empty_run + route(booking.from, booking.to),
     departure: tow.departure,
     barges: tow.barges.size,
     pace: pace(booking.is_upbound(), weight_class),
+    follows,
+    loads_at: empty_run.size,
+    empty_pace: pace(booking.from.mile > lies_at.mile, 0),
   }
 }
 
@@ -43,7 +60,7 @@ pub fn voyages(plan: Plan) -> List<Voyage> {
     result[trip].sailing == sailing(plan, trip) and result[trip].is_over()
   }
 
-  claim take_turns(result) and wait_only_for_others(result)
+  claim take_turns(result) and wait_only_for_others(result) and begin_in_order(result)
   claim terminates
 
   timetable(sailings(plan))
@@ -57,7 +74,8 @@ pub fn water_found(forecast: Forecast, call: Call) -> Int {
 // Some barge needs more water than a shoal has, at the minute when the tow gets there.
 pub spec fn touches_bottom(tow: Tow, call: Call, forecast: Forecast) -> Bool {
   call.place.kind == :shoal and any barge in tow.barges {
-    forecast.depth(call.place, call.arrives) < barge.draft() + squat
+    forecast.depth(call.place, call.arrives)
+      < squat + if call.is_empty_run { light_draft } else { barge.draft() }
   }
 }
 
@@ -91,11 +109,16 @@ pub fn groundings(tow: Tow, voyage: Voyage, forecast: Forecast) -> List<Call> {
   claim every call in voyage.calls { result.has(call) == touches_bottom(tow, call, forecast) }
   claim every call in result { voyage.calls.has(call) }
 
+  // An empty barge floats even with the gauge at zero.
   needed = tow.water_needed()
-  voyage.calls.filter(call => call.place.kind == :shoal and water_found(forecast, call) < needed)
+  loaded_shoals(voyage).filter(call => water_found(forecast, call) < needed)
 }
 
-// The shoal that has the least water when the tow gets to it.
+// The shoal that has the least water when the tow gets to it with its load.
 pub fn shallowest(voyage: Voyage, forecast: Forecast) -> Call? {
-  voyage.calls.filter(call => call.place.kind == :shoal).min_by(call => water_found(forecast, call))
+  loaded_shoals(voyage).min_by(call => water_found(forecast, call))
+}
+
+fn loaded_shoals(voyage: Voyage) -> List<Call> {
+  voyage.calls.filter(call => call.place.kind == :shoal and not call.is_empty_run)
 }

@@ -131,7 +131,18 @@ pub fn Plan.trips_for(self, id: BookingId) -> List<Int> {
   @trips().filter(trip => @tows[trip].booking == id)
 }
 
-pub fn Plan.name_of(self, trip: Int) -> Text { @tows[trip].boat.title }
+pub fn Plan.trips_of(self, boat: Boat) -> List<Int> {
+  @trips().filter(trip => @tows[trip].boat == boat)
+}
+
+// Its boat has another trip to make first, which is the one listed before it.
+pub fn Plan.follows(self, trip: Int) -> Bool { trip > 0 and @tows[trip - 1].boat == @tows[trip].boat }
+
+pub fn Plan.name_of(self, trip: Int) -> Text {
+  boat = @tows[trip].boat
+  earlier = @tows[..trip].count(tow => tow.boat == boat)
+  if earlier == 0 { boat.title } else { "{boat.title} ({earlier + 1})" }
+}
 
 pub fn Plan.names_of(self, trips: [Int]) -> Text { trips.map(trip => @name_of(trip)).join(" and ") }
 
@@ -358,4 +369,49 @@ pub fn Plan.drop_barge(edit self, boat: Boat, position: Int) {
   for edit tow in @tows {
     if tow.boat == boat { @piles[tow.booking] += tow.barges.remove(position).tons }
   }
+}
+
+pub fn Plan.can_add_trip(self, boat: Boat) -> Bool {
+  @tows.count(tow => tow.boat == boat) < most_trips
+}
+
+// Gives a boat an empty trip after her others, ordered for her ready time, and returns it.
+pub fn Plan.append_trip(edit self, boat: Boat, id: BookingId) -> Int? {
+  spec was = old self
+  claim (result is none) == (not was.can_add_trip(boat) or not was.bookings.has(id))
+  claim match result {
+    none => identical(self, was)
+    some(trip) => is_without(trip, self, was)
+      and @tow(trip).boat == boat
+      and @tow(trip).booking == id
+      and @tow(trip).departure == boat.ready
+      and @tow(trip).tons() == 0
+      and @tows[trip + 1..].all(tow => tow.boat != boat)
+  }
+
+  if not @can_add_trip(boat) or not @bookings.has(id) { return none }
+  trip = @tows.find_where(tow => Int(tow.boat) > Int(boat)) else @tows.size
+
+  // Only the first draft's trips have serial 0, so a new one is never taken for one of those.
+  serial = if trip > 0 and @tows[trip - 1].boat == boat { @tows[trip - 1].serial + 1 } else { 1 }
+  barges = @hulls_of(boat).map(hull => Barge { hull, tons: 0 })
+  @tows.insert(trip, Tow { boat, serial, booking: id, departure: boat.ready, barges })
+  trip
+}
+
+// Its cargo goes back ashore.
+pub fn Plan.remove_trip(edit self, trip: Int) {
+  claim is_without(trip, old self, self)
+
+  removed = @tows.remove(trip)
+  @piles[removed.booking] += removed.tons()
+}
+
+// The second plan lacks one of the first's trips, and is otherwise the same.
+spec fn is_without(trip: Int, more: Plan, fewer: Plan) -> Bool {
+  0 <= trip < more.tows.size
+    and fewer.tows == more.tows[..trip] + more.tows[trip + 1..]
+    and fewer.hulls == more.hulls
+    and identical(fewer.bookings, more.bookings)
+    and fewer.forecast == more.forecast
 }

@@ -4,7 +4,9 @@ import random { Rng }
 import test_tabs { BrowserTab }
 import ./barges { Hull, greatest_load }
 import ./first_draft { first_draft }
+import ./fleet { Boat }
 import ./plan { Hold, Plan }
+import ./trips { add_trip }
 import ./units { at, day }
 import ./water { highest_stage }
 
@@ -35,17 +37,36 @@ pub fn sample_plan(seed: Int) -> Plan {
 }
 
 fn disturb(edit plan: Plan, edit rng: Rng) {
-  trip = rng.below(6)
+  trip = rng.below(plan.tows.size)
   hold = Hold { trip, position: rng.below(plan.tow(trip).barges.size) }
   match rng.below(7) {
     0 => plan.put_off(trip, rng.below(2 * day) - day)
 
     // Leaving with another tow makes queues and ties.
-    1 => plan.depart(trip, plan.tows[rng.below(6)].departure)
+    1 => plan.depart(trip, plan.tows[rng.below(plan.tows.size)].departure)
     2 => plan.add_barge(plan.tow(trip).boat, Hull.all[rng.below(3)])
     3 => plan.drop_barge(plan.tow(trip).boat, hold.position)
     4 => plan.set_reading(rng.below(8), rng.below(highest_stage + 1))
     else => plan.load(hold, rng.below(greatest_load + 1))
+  }
+}
+
+// A sample plan in which trips have come and gone, from not at all to a great deal.
+pub fn varied_plan(seed: Int) -> Plan {
+  var plan = sample_plan(seed), rng = random.new(seed)
+  for _ in 0..[0, 1, 3, 8, 20, 40][rng.below(600) / 100] {
+    rearrange(edit plan, edit rng)
+    if not plan.tows.is_empty() { disturb(edit plan, edit rng) }
+  }
+
+  plan
+}
+
+fn rearrange(edit plan: Plan, edit rng: Rng) {
+  ids = plan.bookings.keys()
+  match rng.below(4) {
+    0 => if not plan.tows.is_empty() { plan.remove_trip(rng.below(plan.tows.size)) }
+    else => add_trip(edit plan, Boat.all[rng.below(6)], ids[rng.below(ids.size)])
   }
 }
 

@@ -7,6 +7,7 @@ import ./barges {
 import ./bookings { BookingId }
 import ./fleet { Boat }
 import ./units { week }
+import ./voyage { Call }
 
 pub const most_barges = 9
 
@@ -34,6 +35,10 @@ pub fn Tow.hulls(self) -> List<Hull> { @barges.map(barge => barge.hull) }
 pub fn Tow.draft(self) -> Int { deepest_draft(@barges) }
 
 pub fn Tow.water_needed(self) -> Int { @draft() + squat }
+
+pub fn Tow.water_needed_at(self, call: Call) -> Int {
+  if call.is_empty_run { light_draft + squat } else { @water_needed() }
+}
 
 // Its deepest barge sits as high as the loading tables allow for its load.
 pub spec fn Tow.is_level(self) -> Bool {

@@ -114,6 +114,11 @@ pub fn Voyage.advance(edit self, free_at: Int) -> Call {
   call
 }
 
+// When the boat gets to the dock where she's to load.
+pub fn Voyage.at_dock(self) -> Int {
+  if @sailing.loads_at == 0 { @begins } else { @calls[@sailing.loads_at - 1].arrives }
+}
+
 pub fn Voyage.loading(self) -> Call { @calls[@sailing.loads_at] }
 
 // When the tow really leaves its dock, which is later than ordered if the berth was busy.
