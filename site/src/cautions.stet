@@ -1,12 +1,11 @@
 // The groundings of other tows that a captain is told of, since they may block the channel.
-import ./passage { grounds_at, voyages }
+import ./passage { Grounding, groundings_in, grounds_at, voyages }
 import ./plan { Plan }
-import ./remarks { Remark, groundings_in }
 import ./river { Place }
 import ./units { day_and_time }
 
 // A tow's orders name every grounding of another tow ahead of it, and no other.
-pub fn groundings_ahead(plan: Plan, trip: Int) -> List<Remark> {
+pub fn groundings_ahead(plan: Plan, trip: Int) -> List<Grounding> {
   claim every it in result { lies_ahead(plan, trip, it.trip, it.place, it.time) }
   claim every other in 0..plan.tows.size {
     every call in voyages(plan)[other].calls {
@@ -33,7 +32,7 @@ pub fn groundings_ahead(plan: Plan, trip: Int) -> List<Remark> {
     )
     .sorted_by(it => (it.time, it.trip))
 
-  // The sheet has a remark for every grounding, so it's enough that none of those is dropped.
+  // Every grounding is in `all`, so it's enough that none of those is dropped.
   prove every it in all {
     if lies_ahead(plan, trip, it.trip, it.place, it.time) { ahead.has(it) }
   }
@@ -48,7 +47,7 @@ spec fn lies_ahead(plan: Plan, trip: Int, other: Int, shoal: Place, time: Int) -
   other != trip and grounds_at(plan, other, shoal, time) and follows
 }
 
-pub fn caution_of(plan: Plan, grounding: Remark) -> Text {
+pub fn caution_of(plan: Plan, grounding: Grounding) -> Text {
   where_and_when = "{grounding.place.title} {day_and_time(grounding.time)}"
   "{plan.name_of(grounding.trip)} would ground at {where_and_when}, and may block the channel."
 }

@@ -107,7 +107,9 @@ spec fn is_limit_for(room: Int?, loaded: Plan, trip: Int) -> Bool {
 pub fn safe_draft(voyage: Voyage, forecast: Forecast) -> Int {
   claim result >= light_draft
   claim every call in voyage.calls {
-    if call.place.kind == :shoal and not call.is_empty_run { result + squat <= forecast.depth(call.place, call.arrives) }
+    if call.place.kind == :shoal and not call.is_empty_run {
+      result + squat <= forecast.depth(call.place, call.arrives)
+    }
   }
 
   claim every tow: Tow {

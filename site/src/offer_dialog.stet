@@ -3,8 +3,8 @@ import icons { Icon }
 import widgets/dialog
 import ./desk
 import ./offers { Offer, offers_for }
-import ./passage
-import ./remarks { Remark, remarks_on }
+import ./passage { Grounding }
+import ./remarks { remarks_on }
 import ./units { day, day_and_time, day_name, feet, tonnage }
 
 pub view OfferDialog(trip: Int, on.close) {
@@ -101,7 +101,7 @@ view Answer(trip: Int, offer: Offer) {
   </div>
 }
 
-view GroundingWarning(groundings: [Remark]) {
+view GroundingWarning(groundings: [Grounding]) {
   if groundings.is_empty() { return }
   <div class="grounds trouble typed" role="alert">
     <Icon name={icons.triangle_alert}/>

@@ -2,9 +2,10 @@
 import ./barges { greatest_draft, room_at }
 import ./fleet { Boat }
 import ./heaviest { heaviest_load }
-import ./passage { groundings, is_aground, stays_afloat, touches_bottom, voyages }
+import ./passage {
+  Grounding, groundings, groundings_in, is_aground, mention, stays_afloat, touches_bottom, voyages,
+}
 import ./plan { Plan, is_restowed, same_apart_from }
-import ./remarks { Remark, groundings_in, mention }
 import ./river { Place }
 import ./tow { departure_step, last_departure }
 import ./units { hour }
@@ -17,7 +18,7 @@ pub data Offer {
   limit: Limit,
   unloaded: Int,
   taken: Plan,
-  new_groundings: List<Remark>,
+  new_groundings: List<Grounding>,
 }
 
 pub const spacing = 6 * hour
@@ -55,12 +56,13 @@ fn offer_at(present: Plan, trip: Int, departure: Int) -> Offer? {
   Offer { departure, tons, limit: limit_on(plan, trip), unloaded, taken: plan, new_groundings }
 }
 
-fn groundings_added(present: Plan, taken: Plan) -> List<Remark> {
+fn groundings_added(present: Plan, taken: Plan) -> List<Grounding> {
   claim warns_truly(result, present, taken)
 
   known = groundings_in(present)
   foretold = groundings_in(taken)
-  added = foretold.filter(remark => remark.is_new(known))
+  added =
+    foretold.filter(it => not known.any(other => other.trip == it.trip and other.place == it.place))
   prove every trip in 0..present.tows.size {
     every shoal: Place {
       mention(added, trip, shoal)
@@ -73,7 +75,7 @@ fn groundings_added(present: Plan, taken: Plan) -> List<Remark> {
 
 // A tow and a shoal are named exactly if the offer would ground it there, and it isn't aground
 // there now.
-spec fn warns_truly(warnings: [Remark], present: Plan, taken: Plan) -> Bool {
+spec fn warns_truly(warnings: [Grounding], present: Plan, taken: Plan) -> Bool {
   opaque
 
   voyages(present) returns _ and voyages(taken) returns _ and every trip in 0..present.tows.size {

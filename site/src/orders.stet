@@ -76,8 +76,11 @@ view Itinerary(trip: Int) {
     column("time", "Arrive", sortable: false),
     column("order", "Orders", sortable: false, cell_class: "wrap"),
   ]
-  live table =
-    data_table.table(log.entries(desk.current, desk.voyages, trip), entry => "{entry.step}", @columns)
+  live table = data_table.table(
+    log.entries(desk.current, desk.voyages, trip),
+    entry => "{entry.step}",
+    @columns,
+  )
 
   <data_table.Table table={@table} label="Itinerary" class="ruled"/>
 }

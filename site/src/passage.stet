@@ -114,6 +114,38 @@ pub fn groundings(tow: Tow, voyage: Voyage, forecast: Forecast) -> List<Call> {
   loaded_shoals(voyage).filter(call => water_found(forecast, call) < needed)
 }
 
+pub data Grounding { trip: Int, place: Place, time: Int }
+
+// Every grounding on the sheet, in the order of the trips.
+pub fn groundings_in(plan: Plan) -> List<Grounding> {
+  claim every it in result {
+    0 <= it.trip < plan.tows.size and grounds_at(plan, it.trip, it.place, it.time)
+  }
+
+  claim every trip in 0..plan.tows.size {
+    every call in voyages(plan)[trip].calls {
+      if touches_bottom(plan.tow(trip), call, plan.forecast) {
+        result.has(Grounding { trip, place: call.place, time: call.arrives })
+      }
+    }
+  }
+
+  claim every trip in 0..plan.tows.size {
+    every shoal: Place {
+      mention(result, trip, shoal) == is_aground(plan, trip, shoal)
+    }
+  }
+
+  all = voyages(plan)
+  plan.trips()
+    .flat_map(trip => groundings(plan.tow(trip), all[trip], plan.forecast)
+      .map(call => Grounding { trip, place: call.place, time: call.arrives }))
+}
+
+pub spec fn mention(found: [Grounding], trip: Int, place: Place) -> Bool {
+  any it in found { it.trip == trip and it.place == place }
+}
+
 // The shoal that has the least water when the tow gets to it with its load.
 pub fn shallowest(voyage: Voyage, forecast: Forecast) -> Call? {
   loaded_shoals(voyage).min_by(call => water_found(forecast, call))

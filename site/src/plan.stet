@@ -136,7 +136,9 @@ pub fn Plan.trips_of(self, boat: Boat) -> List<Int> {
 }
 
 // Its boat has another trip to make first, which is the one listed before it.
-pub fn Plan.follows(self, trip: Int) -> Bool { trip > 0 and @tows[trip - 1].boat == @tows[trip].boat }
+pub fn Plan.follows(self, trip: Int) -> Bool {
+  trip > 0 and @tows[trip - 1].boat == @tows[trip].boat
+}
 
 pub fn Plan.name_of(self, trip: Int) -> Text {
   boat = @tows[trip].boat

@@ -28,7 +28,9 @@ DraftRow is fields.Fields
 
 pub view Reference() {
   <div class="reference">
-    <section class="part bookings"><h2>"Bookings"</h2><Bookings/></section>
+    <section id="bookings" class="part bookings" tabindex="-1">
+      <h2>"Bookings"</h2><Bookings/>
+    </section>
     <section class="part loading"><h2>"Loading table"</h2><LoadingTable/></section>
     <section class="part"><h2>"Standing rules"</h2><StandingRules/></section>
     <section class="part keys">

@@ -1,6 +1,5 @@
 // The remarks, as a numbered list and as the same numbers on the chart.
 import ./desk
-import ./bookings { Booking }
 import ./knock_on { KnockOn }
 import ./names { Patch }
 import ./plan { Plan }
@@ -34,7 +33,7 @@ pub view RemarkList() {
     <ol>
       for i, remark in desk.numbered_remarks key i {
         <li class.selected={remark.trip == desk.selected}>
-          <button class="plain" on.click={desk.select(remark.trip)}>
+          <button class="plain" on.click={show(remark)}>
             <span class="numeral">"{i + 1}"</span>
             " "
             <b>{remark.trouble.title}</b>
@@ -45,6 +44,11 @@ pub view RemarkList() {
       }
     </ol>
   </section>
+}
+
+fn show(remark: Remark) {
+  trip = remark.trip else return Window.focus("bookings")
+  desk.select(trip)
 }
 
 pub view RemarkMarks() {
@@ -60,7 +64,7 @@ pub view RemarkMarks() {
 fn spots(plan: Plan, all: [Remark]) -> List<Spot> {
   var taken = List<Spot>()
   for remark in all {
-    var spot = natural_spot(remark, plan.booking_of(remark.trip))
+    var spot = natural_spot(plan, remark)
     while taken.any(other => max((other.x - spot.x).abs(), (other.y - spot.y).abs()) < mark_width) {
       spot.x -= 2.0
     }
@@ -73,11 +77,11 @@ fn spots(plan: Plan, all: [Remark]) -> List<Spot> {
 
 // A number stands on the side of its tow's line that has no labels. One that falls after the end of
 // the week goes in the margin.
-fn natural_spot(remark: Remark, booking: Booking) -> Spot {
-  ahead = if booking.is_upbound() { -1.0 } else { 1.0 }
+fn natural_spot(plan: Plan, remark: Remark) -> Spot {
+  ahead = if remark.trip is some(trip) and plan.booking_of(trip).is_upbound() { -1.0 } else { 1.0 }
   (across, down) = match remark.trouble {
     :aground(_, _) => (-15.0, 4.0 * ahead)
-    :berth_busy(_, _) => (-10.0, 14.0 * ahead)
+    :berth_busy(_, _) | :boat_late(_) => (-10.0, 14.0 * ahead)
     :left_ashore(_, _) => (-6.0, 17.0 * ahead)
     :late => (9.0, 10.0)
   }

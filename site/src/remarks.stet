@@ -1,7 +1,7 @@
 // The numbered remarks, which say all that's wrong with a plan.
 import ./barges { squat }
 import ./bookings { BookingId }
-import ./passage { groundings, grounds_at, is_aground, touches_bottom, water_found }
+import ./passage { groundings, touches_bottom, water_found }
 import ./plan { Plan }
 import ./river { Place }
 import ./traffic { tows_ahead }
@@ -11,23 +11,25 @@ import ./voyage { Call, Voyage }
 pub table Trouble                          | title: Str {
   aground(found: Int, needed: Int)         | "Aground"
   berth_busy(wait: Int, behind: List<Int>) | "Berth busy"
+  boat_late(minutes: Int)                  | "Boat late"
   late                                     | "Late"
   left_ashore(id: BookingId, tons: Int)    | "Left ashore"
 }
 
-pub data Remark { trip: Int, place: Place, time: Int, trouble: Trouble }
+// Only the cargo of a booking without trips has no `trip`.
+pub data Remark { trip: Int?, place: Place, time: Int, trouble: Trouble }
 
 // The remarks are in the order that they would happen.
 pub fn remarks_on(plan: Plan, voyages: [Voyage]) -> List<Remark> {
   require voyages.size == plan.tows.size
   claim every i in 1..result.size { result[i - 1].time <= result[i].time }
-  claim every remark in result { is_true(remark, plan, voyages[remark.trip]) }
+  claim every remark in result { is_true(remark, plan, voyages) }
   claim every trip in 0..plan.tows.size { tell_of_trip(result, plan, trip, voyages[trip]) }
   claim every id, _ in plan.bookings { tell_of_cargo(result, plan, id) }
 
   on_trips = plan.trips().flat_map(trip => trip_remarks(plan, voyages, trip))
   on_cargo = plan.bookings.keys().filter_map(id => shortfall(plan, voyages, id))
-  prove every remark in on_trips { is_true(remark, plan, voyages[remark.trip]) }
+  prove every remark in on_trips { is_true(remark, plan, voyages) }
   spec of_trips = on_trips
   spec of_cargo = on_cargo
   in_order = (on_trips + on_cargo).sorted_by(remark => remark.time)
@@ -45,15 +47,27 @@ pub fn remarks_on(plan: Plan, voyages: [Voyage]) -> List<Remark> {
 }
 
 fn trip_remarks(plan: Plan, voyages: [Voyage], trip: Int) -> List<Remark> {
-  claim every remark in result { remark.trip == trip and is_true(remark, plan, voyages[trip]) }
+  claim every remark in result { remark.trip == trip and is_true(remark, plan, voyages) }
 
   claim tell_of_trip(result, plan, trip, voyages[trip])
 
   tow = plan.tow(trip)
   voyage = voyages[trip]
   var found = List<Remark>()
+  loading = voyage.loading()
+  lateness = loading.arrives - voyage.sailing.loading_time()
+  if lateness > 0 {
+    found.push(Remark {
+      trip,
+      place: loading.place,
+      time: loading.arrives,
+      trouble: :boat_late(lateness),
+    })
+  }
+
   aground = groundings(tow, voyage, plan.forecast)
   for i, call in aground {
+    invariant tell_of_late_boat(found, trip, voyage)
     invariant tell_of_groundings(found, plan, trip, aground[..i])
 
     trouble = Trouble.aground(water_found(plan.forecast, call), tow.water_needed())
@@ -61,6 +75,7 @@ fn trip_remarks(plan: Plan, voyages: [Voyage], trip: Int) -> List<Remark> {
   }
 
   for i, call in voyage.calls {
+    invariant tell_of_late_boat(found, trip, voyage)
     invariant tell_of_groundings(found, plan, trip, voyage.calls)
     invariant tell_of_berths(found, trip, voyage.calls[..i])
 
@@ -77,48 +92,20 @@ fn trip_remarks(plan: Plan, voyages: [Voyage], trip: Int) -> List<Remark> {
   found
 }
 
-// Cargo is left behind when the last of its booking's tows casts off.
+// Cargo is left behind when the last of its booking's tows casts off, or when it's due if it has
+// none.
 fn shortfall(plan: Plan, voyages: [Voyage], id: BookingId) -> Remark? {
   claim match result {
     none => plan.loaded(id) == plan.booking(id).tons
-    some(remark) => remark.trouble is :left_ashore(cargo, _)
-      and cargo == id
-      and is_true(remark, plan, voyages[remark.trip])
+    some(remark) =>
+      remark.trouble is :left_ashore(cargo, _) and cargo == id and is_true(remark, plan, voyages)
   }
 
   if plan.ashore(id) == 0 { return none }
-  trip = try plan.trips_for(id).max_by(it => voyages[it].casts_off())
-  time = voyages[trip].casts_off()
-  Remark { trip, place: plan.booking(id).from, time, trouble: :left_ashore(id, plan.ashore(id)) }
-}
-
-// The sheet's remarks on groundings, and no others.
-pub fn groundings_in(plan: Plan) -> List<Remark> {
-  spec all = passage.voyages(plan)
-  claim every it in result {
-    it.trouble is :aground(_, _) and grounds_at(plan, it.trip, it.place, it.time)
-  }
-
-  claim every trip in 0..plan.tows.size { tell_of_groundings(result, plan, trip, all[trip].calls) }
-  claim every trip in 0..plan.tows.size {
-    every shoal: Place {
-      mention(result, trip, shoal) == is_aground(plan, trip, shoal)
-    }
-  }
-
-  remarks = remarks_on(plan, passage.voyages(plan))
-  aground = remarks.filter(remark => remark.trouble is :aground(_, _))
-  prove every trip in 0..plan.tows.size {
-    tell_of_groundings(aground, plan, trip, all[trip].calls)
-  } by {
-    prove tell_of_groundings(remarks, plan, trip, all[trip].calls)
-  }
-
-  aground
-}
-
-pub spec fn mention(remarks: [Remark], trip: Int, place: Place) -> Bool {
-  any it in remarks { it.trip == trip and it.place == place }
+  booking = plan.booking(id)
+  trip = plan.trips_for(id).max_by(it => voyages[it].casts_off())
+  time = if trip is some(last) { voyages[last].casts_off() } else { booking.due }
+  Remark { trip, place: booking.from, time, trouble: :left_ashore(id, plan.ashore(id)) }
 }
 
 // Other times or figures don't make a remark new. Nor does another tow's name on the same pile of
@@ -127,8 +114,10 @@ pub fn Remark.is_new(self, present: [Remark]) -> Bool {
   claim result == every other in present {
     match (@trouble, other.trouble) {
       (:left_ashore(one, _), :left_ashore(another, _)) => one != another
-      (:aground(_, _), :aground(_, _)) | (:berth_busy(_, _), :berth_busy(_, _)) | (:late, :late) =>
-        other.trip != @trip or other.place != @place
+      (:aground(_, _), :aground(_, _))
+        | (:berth_busy(_, _), :berth_busy(_, _))
+        | (:late, :late)
+        | (:boat_late(_), :boat_late(_)) => other.trip != @trip or other.place != @place
       else => true
     }
   }
@@ -141,27 +130,45 @@ fn Remark.is_same_matter(self, other: Remark) -> Bool {
   match @trouble {
     :aground(_, _) => other.trouble is :aground(_, _) and is_same_call
     :berth_busy(_, _) => other.trouble is :berth_busy(_, _) and is_same_call
+    :boat_late(_) => other.trouble is :boat_late(_) and is_same_call
     :late => other.trouble is :late and is_same_call
     :left_ashore(id, _) => other.trouble is :left_ashore(cargo, _) and cargo == id
   }
 }
 
 pub fn Remark.sentence(self, plan: Plan) -> Text {
-  (name, where_at, when) = (plan.name_of(@trip), @place.title, day_and_time(@time))
+  (where_at, when) = (@place.title, day_and_time(@time))
+  if @trouble is :left_ashore(id, tons) {
+    pile = "{tonnage(tons)} of {plan.booking(id).cargo()} is still at {where_at}"
+    last = @trip else return "{pile}, with no tow."
+    return "{pile} when {plan.name_of(last)} sails."
+  }
+
+  trip = @trip else panic("every other trouble is a tow's")
+  name = plan.name_of(trip)
   match @trouble {
     :aground(found, needed) =>
       "{name} reaches {where_at} {when}, needs {feet(needed)} and finds {feet(found)}."
     :berth_busy(wait, behind) =>
       "{name} waits {duration(wait)} at {where_at} from {when}, behind {plan.names_of(behind)}."
-    :late => "{name} is unloaded at {where_at} {when}, {duration(@time - plan.booking_of(@trip).due)} after she’s due."
-    :left_ashore(id, tons) =>
-      "{tonnage(tons)} of {plan.booking(id).cargo()} is still at {where_at} when {name} sails."
+    :boat_late(minutes) => "{name} can’t load at {where_at} until {when}, {duration(minutes)} late."
+    else => "{name} is unloaded at {where_at} {when}, {duration(@time - plan.booking_of(trip).due)} after she’s due."
   }
 }
 
 // What a remark tells of really happens, at that place and time and with those figures.
-spec fn is_true(remark: Remark, plan: Plan, voyage: Voyage) -> Bool {
-  (tow, booking) = (plan.tow(remark.trip), plan.booking_of(remark.trip))
+spec fn is_true(remark: Remark, plan: Plan, voyages: [Voyage]) -> Bool {
+  match remark.trip {
+    some(trip) => 0 <= trip < plan.tows.size and is_true_of(remark, plan, trip, voyages[trip])
+    none => remark.trouble is :left_ashore(id, tons)
+      and plan.tows.all(tow => tow.booking != id)
+      and plan.bookings.get(id) is some(booking)
+      and (remark.place, remark.time, tons) == (booking.from, booking.due, booking.tons)
+  }
+}
+
+spec fn is_true_of(remark: Remark, plan: Plan, trip: Int, voyage: Voyage) -> Bool {
+  (tow, booking) = (plan.tow(trip), plan.booking_of(trip))
   match remark.trouble {
     :aground(found, needed) => found == plan.forecast.depth(remark.place, remark.time)
       and needed == tow.draft() + squat
@@ -171,22 +178,31 @@ spec fn is_true(remark: Remark, plan: Plan, voyage: Voyage) -> Bool {
     :berth_busy(wait, _) => any call in voyage.calls {
       remark.is_at(call) and waits_for_berth(call) and call.arrives + wait == call.starts
     }
+    :boat_late(minutes) => remark.place == voyage.loading().place
+      and remark.time == voyage.at_dock()
+      and minutes == minutes_late(voyage)
+      and minutes > 0
     :late => remark.place == booking.to
       and remark.time == voyage.calls.last()?.leaves
       and remark.time > booking.due
     :left_ashore(id, tons) => id == tow.booking
       and remark.place == booking.from
-      and remark.time == voyage.calls.first()?.leaves
+      and remark.time == voyage.calls[voyage.sailing.loads_at].leaves
       and tons > 0
       and plan.loaded(id) + tons == booking.tons
   }
 }
 
-// Each grounding, each wait for a berth and a late delivery has a remark of its own.
+// A late boat, each grounding, each wait for a berth and a late delivery has a remark of its own.
 spec fn tell_of_trip(remarks: [Remark], plan: Plan, trip: Int, voyage: Voyage) -> Bool {
-  tell_of_groundings(remarks, plan, trip, voyage.calls)
+  tell_of_late_boat(remarks, trip, voyage)
+    and tell_of_groundings(remarks, plan, trip, voyage.calls)
     and tell_of_berths(remarks, trip, voyage.calls)
     and tell_of_lateness(remarks, plan, trip, voyage.calls)
+}
+
+spec fn tell_of_late_boat(remarks: [Remark], trip: Int, voyage: Voyage) -> Bool {
+  minutes_late(voyage) <= 0 or any it in remarks { it.trip == trip and it.trouble is :boat_late(_) }
 }
 
 spec fn tell_of_groundings(remarks: [Remark], plan: Plan, trip: Int, calls: [Call]) -> Bool {
@@ -233,6 +249,11 @@ proof fn more_remarks_tell_as_much(
 
 spec fn Remark.is_at(self, call: Call) -> Bool { @place == call.place and @time == call.arrives }
 
+// How long after her loading should start the boat gets to its dock.
+spec fn minutes_late(voyage: Voyage) -> Int {
+  voyage.at_dock() - (voyage.sailing.departure - 40 * voyage.sailing.barges)
+}
+
 spec fn waits_for_berth(call: Call) -> Bool {
   call.place.kind == :dock and call.arrives < call.starts
 }
@@ -251,7 +272,9 @@ pub proof fn cleared_to_sail(plan: Plan) {
 
 spec fn is_all_well(plan: Plan, voyages: [Voyage]) -> Bool {
   (every id, booking in plan.bookings { plan.loaded(id) == booking.tons })
-    and every trip in 0..plan.tows.size { gets_through(plan, trip, voyages[trip].calls) }
+    and every trip in 0..plan.tows.size {
+      minutes_late(voyages[trip]) <= 0 and gets_through(plan, trip, voyages[trip].calls)
+    }
 }
 
 spec fn gets_through(plan: Plan, trip: Int, calls: [Call]) -> Bool {
@@ -261,6 +284,6 @@ spec fn gets_through(plan: Plan, trip: Int, calls: [Call]) -> Bool {
 }
 
 proof fn a_true_remark_means_trouble(remark: Remark, plan: Plan, voyages: [Voyage]) {
-  require voyages.size == plan.tows.size and is_true(remark, plan, voyages[remark.trip])
+  require voyages.size == plan.tows.size and is_true(remark, plan, voyages)
   claim not is_all_well(plan, voyages)
 }

@@ -1,8 +1,9 @@
 import ./by_hand
-import ./first_draft { first_draft, pea_gravel, road_gravel, wheat }
+import ./first_draft { corn, first_draft, pea_gravel, road_gravel, wheat }
 import ./passage
 import ./plan { Hold }
-import ./samples { ada_mae, big_otter, cora_lee, dutchman, egret, fair_dealer, sample_plan }
+import ./samples { ada_mae, big_otter, cora_lee, dutchman, egret, fair_dealer, varied_plan }
+import ./trips { add_trip }
 import ./units { at }
 
 fn sentences(plan: Plan) -> List<Text> {
@@ -55,6 +56,28 @@ test "a tow that's unloaded on the very minute that it's due isn't late" {
   expect troubles(plan, ada_mae).has(:late)
 }
 
+test "a boat that gets there late waits for the berth from then" {
+  var plan = first_draft()
+  add_trip(edit plan, :cora_lee, wheat)
+
+  // She's unloaded at Harlan Wed 17:22, and takes 2 h 40 min to load.
+  plan.depart(3, at(:wed, 20))
+  expect troubles(plan, 3).first() == Trouble.boat_late(2)
+  plan.depart(ada_mae, at(:wed, 20))
+  expect sentences(plan).filter(it => it.contains("Wed 17:22")) == [
+    "Cora Lee (2) can’t load at Harlan Elevator until Wed 17:22, 2 min late.",
+    "Cora Lee (2) waits 3 h 20 min at Harlan Elevator from Wed 17:22, behind Ada Mae.",
+  ]
+}
+
+test "a booking without trips is remarked on at its due time" {
+  var plan = first_draft()
+  plan.remove_trip(egret)
+  expect remarks_on(plan, passage.voyages(plan)).last()
+    == Remark { trip: none, place: :marlow, time: at(:sun, 0), trouble: :left_ashore(corn, 7400) }
+  expect sentences(plan).last() == "7,400 t of corn is still at Marlow Landing, with no tow."
+}
+
 test "wheat ashore isn't new for naming the other wheat tow, but gravel at the same quarry is" {
   grain = Remark { trip: big_otter, place: :harlan, time: 0, trouble: :left_ashore(wheat, 500) }
   gravel = Remark {
@@ -77,8 +100,24 @@ fn remarks_by_hand(plan: Plan) -> List<(Int, Text)> {
   voyages = passage.voyages(plan)
   var found = List<(Int, Text)>()
   for trip, voyage in voyages {
-    (name, needed) = (plan.name_of(trip), by_hand.water_needed(plan, trip))
+    name = plan.name_of(trip)
+    loads_at = voyage.calls.count(call => call.is_empty_run)
+    if trip > 0 and plan.tows[trip - 1].boat == plan.tows[trip].boat {
+      comes = (if loads_at > 0 {
+        voyage.calls[..loads_at]
+      } else {
+        voyages[trip - 1].calls[..]
+      }).last()?.leaves else panic("a voyage has calls")
+
+      late = comes - (plan.tows[trip].departure - 40 * plan.tows[trip].barges.size)
+      until = "{plan.booking_of(trip).from.title} until {day_and_time(comes)}"
+      if late > 0 {
+        found.push((comes, "{name} can’t load at {until}, {duration(late)} late."))
+      }
+    }
+
     for call in voyage.calls {
+      needed = by_hand.water_needed_at(plan, trip, call)
       (place, arrival) = (call.place.title, day_and_time(call.arrives))
       if by_hand.water_found(plan, call) is some(water) and water < needed {
         depths = "needs {feet(needed)} and finds {feet(water)}"
@@ -92,7 +131,7 @@ fn remarks_by_hand(plan: Plan) -> List<(Int, Text)> {
         found.push((call.arrives, "{name} waits {wait} at {place} from {arrival}, behind {ahead}."))
       }
 
-      if call.place == plan.booking_of(trip).to and call.leaves > plan.booking_of(trip).due {
+      if call == voyage.calls.last() and call.leaves > plan.booking_of(trip).due {
         times = "{day_and_time(call.leaves)}, {duration(call.leaves - plan.booking_of(trip).due)}"
         found.push((call.leaves, "{name} is unloaded at {place} {times} after she’s due."))
       }
@@ -103,25 +142,31 @@ fn remarks_by_hand(plan: Plan) -> List<(Int, Text)> {
     trips = plan.trips().filter(trip => plan.tows[trip].booking == id)
     left = booking.tons - trips.sum(trip => plan.tows[trip].barges.sum(barge => barge.tons))
     if left == 0 { continue }
-    last = trips.sorted_by(trip => -voyages[trip].calls[0].leaves)[0]
     pile = "{tonnage(left)} of {booking.name.lower_ascii()} is still at {booking.from.title}"
-    found.push((voyages[last].calls[0].leaves, "{pile} when {plan.name_of(last)} sails."))
+    casting_off = trips.map(
+      trip => (voyages[trip].calls.first_where(it => not it.is_empty_run)?.leaves else 0, trip)
+    )
+    found.push(match casting_off.max() {
+      some((time, last)) => (time, "{pile} when {plan.name_of(last)} sails.")
+      none => (booking.due, "{pile}, with no tow.")
+    })
   }
 
   found.sorted()
 }
 
 test "any plan has the remarks that are worked out by hand, once each" (seed: Int) {
-  plan = sample_plan(seed)
+  plan = varied_plan(seed)
   written =
     remarks_on(plan, passage.voyages(plan)).map(remark => (remark.time, remark.sentence(plan)))
   expect written.sorted() == remarks_by_hand(plan)
 }
 
 test "the sample plans include a clear sheet, every kind of trouble, and a queue of three" {
-  sheets = List.filled_by(200, sample_plan).map(plan => remarks_on(plan, passage.voyages(plan)))
+  sheets = List.filled_by(200, varied_plan).map(plan => remarks_on(plan, passage.voyages(plan)))
   expect sheets.any(remarks => remarks.is_empty())
-  for title in ["Aground", "Berth busy", "Late", "Left ashore"] {
+  expect sheets.any(remarks => remarks.any(remark => remark.trip is none))
+  for title in ["Aground", "Berth busy", "Boat late", "Late", "Left ashore"] {
     expect sheets.any(remarks => remarks.any(remark => remark.trouble.title == title))
   }
 
