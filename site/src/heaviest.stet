@@ -37,11 +37,13 @@ pub fn heaviest_load(plan: Plan, trip: Int) -> Int? {
     }
   }
 
-  available = plan.available(trip)
+  available = min(plan.available(trip), room_at(plan.tow(trip).barges, greatest_draft))
   prove every loaded: Plan {
     if is_restowed(trip, plan, loaded) { loaded.tow(trip).tons() <= available }
   } by {
     restowing_takes_only_what_is_available(trip, plan, loaded)
+    no_stowage_beats_the_tables(loaded.tow(trip), greatest_draft)
+    room_goes_by_hulls(loaded.tow(trip).barges, plan.tow(trip).barges)
   }
 
   for weight_class in reverse 0..=available / tons_per_class {

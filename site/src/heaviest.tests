@@ -1,7 +1,7 @@
 import ./barges { Hull }
 import ./first_draft { Outlook, first_draft }
 import ./passage { groundings, voyages }
-import ./samples { ada_mae, big_otter, egret }
+import ./samples { ada_mae, big_otter, egret, varied_plan }
 import ./units { at, hour }
 import ./water { Stage }
 
@@ -44,6 +44,13 @@ test "the answer clears when it's really loaded, and nothing heavier does" (
   for other, time in hours { plan.depart(other, time * hour) }
   for hull in added { plan.add_barge(plan.tow(trip).boat, hull) }
 
+  expect_heaviest(plan, trip)
+}
+
+test "the answer is right for a later trip, which waits on the boat's earlier ones" (seed: Int) {
+  set_time_limit(120s)
+  plan = varied_plan(seed)
+  trip = plan.trips().last_where(it => plan.follows(it)) else return
   expect_heaviest(plan, trip)
 }
 

@@ -8,6 +8,7 @@ import ./passage {
 import ./plan { Plan, is_restowed, same_apart_from }
 import ./river { Place }
 import ./tow { departure_step, last_departure }
+import ./trips { earliest_departure }
 import ./units { hour }
 
 pub type Limit = cargo | hulls | shoal(Place)
@@ -23,15 +24,16 @@ pub data Offer {
 
 pub const spacing = 6 * hour
 
-// An offer for the tow's present departure, and one for every six hours from when it's ready.
+// An offer for the tow's present departure, and one for every six hours that she could make.
 pub fn offers_for(plan: Plan, trip: Int) -> List<Offer> {
   claim every offer in result { is_honest(offer, plan, trip) }
   claim every offer in result { warns_truly(offer.new_groundings, plan, offer.taken) }
   claim any offer in result { offer.departure == plan.tow(trip).departure }
 
   var departures: List<Int> = [plan.tow(trip).departure]
+  earliest = earliest_departure(plan, trip)
   for time in plan.tow(trip).boat.ready..=last_departure by spacing {
-    if not departures.has(time) { departures.push(time) }
+    if time >= earliest and not departures.has(time) { departures.push(time) }
   }
 
   departures.sorted().filter_map(departure => offer_at(plan, trip, departure))
