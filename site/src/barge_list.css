@@ -11,6 +11,7 @@ li {
 }
 
 li input { width: 100%; min-width: 0; text-align: end }
+li button { grid-column: 5 }
 .draft { text-align: end }
 .draft.trouble { font-weight: 700 }
 .pile { font-size: 0.8rem }

@@ -1,27 +1,36 @@
-// The selected tow's barges, each with its load.
+// The selected boat's barges, each with its load on the selected trip.
 import icons { Icon }
 import widgets/toasts
-import ./barges { Barge, Hull }
+import ./barges { Hull }
+import ./bookings { BookingId }
 import ./desk
+import ./fleet { Boat }
 import ./plan { Hold }
 import ./refusals { Figure }
 import ./units { duration, feet, tonnage }
 import ./voyage { chamber_barges, two_part_lockage, whole_lockage }
 
-pub view BargeList(trip: Int) {
-  booking = desk.current.booking_of(trip)
-  ashore = desk.current.ashore(desk.tow.booking)
-
+// An idle boat has no `trip`, and her barges have no loads to show.
+pub view BargeList(boat: Boat, trip: Int?) {
   <section class="part" aria-label="Barges" tabindex="-1">
     <header>
       <h3>"Barges"</h3>
-      <span class="pile typed" class.trouble={ashore > 0}>
-        "{tonnage(ashore)} of {booking.cargo()} ashore"
-      </span>
+      if trip is some(loaded) { <Pile id={desk.current.tow(loaded).booking}/> }
     </header>
     <ol>
-      for position, barge in desk.tow.barges key position {
-        <BargeRow hold={Hold { trip, position }} barge={barge}/>
+      for position, hull in desk.current.hulls_of(boat) key position {
+        <li>
+          <span class="hull">"{position + 1} {hull.title}"</span>
+          if trip is some(loaded) { <Loading hold={Hold { trip: loaded, position }}/> }
+          <button
+            class="ghost icon small"
+            aria-label="Drop barge {position + 1}"
+            disabled={desk.current.hulls_of(boat).size == 1}
+            on.click={desk.change(plan => plan.drop_barge(boat, position))}
+          >
+            <Icon name={icons.x}/>
+          </button>
+        </li>
       }
     </ol>
     <div class="line">
@@ -29,8 +38,8 @@ pub view BargeList(trip: Int) {
         <button
           class="small"
           aria-label="Add a {hull.name} barge"
-          disabled={not desk.current.can_add_barge(desk.tow.boat, hull)}
-          on.click={desk.change(plan => plan.add_barge(desk.tow.boat, hull))}
+          disabled={not desk.current.can_add_barge(boat, hull)}
+          on.click={desk.change(plan => plan.add_barge(boat, hull))}
         >
           "+ {hull.title}"
           <span class="spare hint">"{desk.current.spare(hull)} spare"</span>
@@ -38,7 +47,7 @@ pub view BargeList(trip: Int) {
       }
     </div>
     <p class="lockage hint">
-      if desk.voyage.sailing.locks_in_two_parts() {
+      if desk.current.hulls_of(boat).size > chamber_barges {
         <mark>
           "Over {chamber_barges} barges: locks in two parts, {duration(two_part_lockage)} at each lock."
         </mark>
@@ -49,42 +58,39 @@ pub view BargeList(trip: Int) {
   </section>
 }
 
-view BargeRow(hold: Hold, barge: Barge) {
-  number = hold.position + 1
+view Pile(id: BookingId) {
+  ashore = desk.current.ashore(id)
 
-  <li>
-    <span class="hull">"{number} {barge.hull.title}"</span>
-    // A slider that the pile has held back may send no change, so letting go of it keeps it too.
-    <input
-      type="range"
-      aria-label="Load barge {number}"
-      min="0"
-      max={barge.hull.capacity()}
-      value={Int(barge.tons)}
-      on.input={desk.preview(plan => plan.load(hold, value))}
-      on.change={desk.keep()}
-      on.pointerup={desk.keep()}
-      on.pointercancel={desk.keep()}
-      on.keyup={desk.keep()}
-    />
-    <input
-      inputmode="numeric"
-      aria-label="{Figure.load.label} {number}"
-      value={some(Int(barge.tons))}
-      on.change={load(hold, value)}
-    />
-    <span class="draft typed" class.trouble={barge.draft() > desk.draft_limit}>
-      {feet(barge.draft())}
-    </span>
-    <button
-      class="ghost icon small"
-      aria-label="Drop barge {number}"
-      disabled={desk.tow.barges.size == 1}
-      on.click={desk.change(plan => plan.drop_barge(desk.tow.boat, hold.position))}
-    >
-      <Icon name={icons.x}/>
-    </button>
-  </li>
+  <span class="pile typed" class.trouble={ashore > 0}>
+    "{tonnage(ashore)} of {desk.current.booking(id).cargo()} ashore"
+  </span>
+}
+
+view Loading(hold: Hold) {
+  (barge, number) = (desk.current.barge(hold), hold.position + 1)
+
+  // A slider that the pile has held back may send no change, so letting go of it keeps it too.
+  <input
+    type="range"
+    aria-label="Load barge {number}"
+    min="0"
+    max={barge.hull.capacity()}
+    value={Int(barge.tons)}
+    on.input={desk.preview(plan => plan.load(hold, value))}
+    on.change={desk.keep()}
+    on.pointerup={desk.keep()}
+    on.pointercancel={desk.keep()}
+    on.keyup={desk.keep()}
+  />
+  <input
+    inputmode="numeric"
+    aria-label="{Figure.load.label} {number}"
+    value={some(Int(barge.tons))}
+    on.change={load(hold, value)}
+  />
+  <span class="draft typed" class.trouble={barge.draft() > desk.draft_limit(hold.trip)}>
+    {feet(barge.draft())}
+  </span>
 }
 
 fn load(hold: Hold, entered: Int?) {

@@ -11,11 +11,12 @@ li:has(.swatch) { display: flex; gap: 0.3rem; align-items: center }
 }
 
 .stopped { height: 0.35rem; background: currentColor }
+.running-empty { height: 0; border-width: 2px 0 0; border-style: dashed }
 .waiting { background: var(--highlighter) }
 
 /* With room for the longest name, choosing a tow can't rewrap the legend and move the tabs below. */
 @media (width < 78rem) {
-  li:has(.hatched) { min-width: 11.5rem }
+  li:has(.hatched) { min-width: 13rem }
 }
 
 @media (width < 30rem) {

@@ -42,13 +42,13 @@ view Plot() {
     <TimeRules from_y={30.0} to_y={height - 1.0}/>
     <PlaceRows/>
     <Hatching/>
-    <Deadlines trip={desk.selected}/>
+    if desk.selected is some(trip) { <Deadlines trip={trip}/> }
     // An inner drawing clips the trips that run past the end of the week.
     <svg width={right + 8.0} height={height}>
       <FormerLines/>
       for trip in desk.current.trips() { <Waits trip={trip}/> }
-      for trip in desk.current.trips() { <MovableTow trip={trip}/> }
-      <Soundings/>
+      for trip, tow in desk.current.tows key tow.identity() { <MovableTow trip={trip}/> }
+      if desk.selected is some(trip) { <Soundings trip={trip}/> }
     </svg>
     <RemarkMarks/>
   </svg>
@@ -59,10 +59,12 @@ pub view Legend() {
     <li class="narrow-only">"Swipe sideways for the rest of the week."</li>
     <li>"Drag a tow’s line, or a gauge reading."</li>
     <li>
-      <span class="swatch hatched"></span>"too shallow for {desk.current.name_of(desk.selected)}"
+      <span class="swatch hatched"></span>
+      "too shallow for {desk.selected.map(trip => desk.current.name_of(trip)) else "the chosen tow"}"
     </li>
     <li><span class="swatch stopped"></span>"in lock or berth"</li>
     <li><span class="swatch waiting"></span>"waiting"</li>
+    <li><span class="swatch running-empty"></span>"running empty"</li>
   </ul>
 }
 

@@ -1,7 +1,8 @@
 import test_tabs { BrowserTab, css, open_tab }
-import ./first_draft { first_draft }
+import ./first_draft { first_draft, pea_gravel }
 import ./helpers { move_tow }
 import ./samples { show_plan }
+import ./trips { add_trip }
 import ./units { at }
 
 with test_tabs
@@ -103,4 +104,22 @@ test "a name steps aside for another tow's remark" {
   tab = open_tab("/")
   move_tow(tab, "Dutchman", "Saturday", "06:00")
   expect_whole_names(tab)
+}
+
+// Ada Mae is unloaded at Port Ansel Wed 21:50, and is back at Kettle Quarry Thu 21:00.
+test "an empty run is drawn apart from the loaded trip, and a press on it chooses that trip" {
+  var plan = first_draft()
+  add_trip(edit plan, :ada_mae, pea_gravel)
+  tab = open_tab("/")
+  show_plan(tab, plan)
+  expect tab.count(css(".track")) == 7 and tab.count(css(".unladen")) == 1
+  expect tab.attribute(css(".empty-run"), "points")
+    == "491.2,440.0 519.2,395.2 545.2,353.6 559.0,353.6 583.0,315.2 607.0,276.8 607.8,276.8 624.5,276.8"
+
+  tab.point_at(css("#chart"), 519.0, 395.0)
+  tab.pointer_down()
+  tab.pointer_up()
+  expect tab.texts(css(".tow.selected")) == ["Ada Mae (2)"]
+  expect tab.texts(css("aside h2")) == ["M/V Ada Mae (2)"]
+  expect tab.attribute(css("path.ready"), "d")?.starts_with("M624.5") == true
 }

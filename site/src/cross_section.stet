@@ -14,18 +14,20 @@ const freeboard = 10
 
 fn y_at(depth: Int) -> F64 { waterline + F64(depth) * units_per_tenth }
 
-pub view CrossSection() {
-  call = shallowest(desk.voyage, desk.current.forecast) else return
+pub view CrossSection(trip: Int) {
+  (barges, draft_limit) = (desk.current.tow(trip).barges, desk.draft_limit(trip))
+  call = shallowest(desk.voyages[trip], desk.current.forecast) else return
   depth = water_found(desk.current.forecast, call)
-  count = F64(desk.tow.barges.size)
+  count = F64(barges.size)
   spacing = min(64.0, (width - 12.0) / count)
 
   <figure>
     <svg viewBox="0 0 {width} {height}" role="img" aria-label="The barges over the river bed">
       <rect class="water" y={waterline} width={width} height={height - waterline}/>
       <rect class="bed" y={y_at(depth)} width={width} height={height - y_at(depth)}/>
-      for i, barge in desk.tow.barges key i {
+      for i, barge in barges key i {
         <Section
+          trip={trip}
           barge={barge}
           number={i + 1}
           middle={width / 2.0 + (F64(i) + 0.5 - count / 2.0) * spacing}
@@ -36,12 +38,12 @@ pub view CrossSection() {
     </svg>
     <figcaption class="hint">
       "Least water: {feet(depth)} at {call.place.title}, {day_and_time(call.arrives)}. "
-      "Barges squat {feet(squat)} under way, so they may draw {feet(desk.draft_limit)}."
+      "Barges squat {feet(squat)} under way, so they may draw {feet(draft_limit)}."
     </figcaption>
   </figure>
 }
 
-view Section(barge: Barge, number: Int, middle: F64, beam: F64) {
+view Section(trip: Int, barge: Barge, number: Int, middle: F64, beam: F64) {
   keel = y_at(barge.draft())
 
   // A light barge would stand taller than the picture, so its sides are drawn short.
@@ -49,9 +51,9 @@ view Section(barge: Barge, number: Int, middle: F64, beam: F64) {
   heap = 22.0 * F64(barge.tons) / F64(barge.hull.capacity())
   side = middle - beam / 2.0
 
-  <g class="barge" class.aground={barge.draft() > desk.draft_limit}>
+  <g class="barge" class.aground={barge.draft() > desk.draft_limit(trip)}>
     <path
-      class="heap from-{desk.current.booking_of(desk.selected).from.name}"
+      class="heap from-{desk.current.booking_of(trip).from.name}"
       d="M{side + 2.0} {deck} Q{middle} {deck - heap} {side + beam - 2.0} {deck}"
     />
     <rect x={side} y={deck} width={beam} height={keel - deck} rx="2"/>

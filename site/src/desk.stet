@@ -6,6 +6,7 @@ import ./heaviest { safe_draft }
 import ./passage
 import ./plan { Plan }
 import ./remarks { remarks_on }
+import ./tow { Identity }
 import ./worksheet { Worksheet }
 
 // Only :unsent outlasts a crash. A plan that an earlier version left in :local is used until
@@ -21,17 +22,18 @@ var sheet = Worksheet(@stored)
 
 pub live current = @sheet.shown()
 pub live voyages = passage.voyages(@current)
-pub live former_voyages = passage.voyages(@sheet.former())
+pub live former = @sheet.former()
+pub live former_voyages = passage.voyages(@former)
 pub live numbered_remarks = remarks_on(@current, @voyages)
 pub live is_save_unreadable = if @has_saved { @saved.is_unreadable } else { @earlier.is_unreadable }
 pub live can_undo = @sheet.can_undo()
 pub live can_redo = @sheet.can_redo()
 
-// The sheet opens on the tow that has the most to show.
-pub var selected = Int(Boat.egret)
-pub live tow = @current.tow(@selected)
-pub live voyage = @voyages[@selected]
-pub live draft_limit = safe_draft(@voyage, @current.forecast)
+// The sheet opens on the tow that has the most to show. If the chosen trip goes, its boat's first
+// is selected in its place, and nothing is if she's idle.
+var chosen = Identity { boat: :egret, serial: 0 }
+pub live selected_boat = @chosen.boat
+pub live selected: Int? = @current.find_trip(@chosen) else @current.trips_of(@selected_boat).first()
 
 // What a pointer is dragging, and where on the screen it took hold.
 pub type Handle = departure(trip: Int) | reading(midnight: Int)
@@ -39,7 +41,14 @@ pub data Grab { handle: Handle, pointer: Int, x: F64, y: F64 }
 
 var grab: Grab? = none
 
-pub fn select(trip: Int) { @selected = trip }
+pub fn select(trip: Int) { @chosen = @current.tow(trip).identity() }
+
+pub fn select_boat(boat: Boat) {
+  if boat != @selected_boat { @chosen = Identity { boat, serial: 0 } }
+}
+
+// The deepest that a trip's barges may sit.
+pub fn draft_limit(trip: Int) -> Int { safe_draft(@voyages[trip], @current.forecast) }
 
 // Shows a change without keeping it. Each call starts again from the plan as it was last kept.
 pub fn preview(make_change: fn(edit Plan)) {

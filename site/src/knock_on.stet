@@ -2,13 +2,14 @@
 import ./desk
 import ./scale { track }
 import ./units { duration }
+import ./voyage { Voyage }
 
 // The lines as they were, like pencil marks that haven't quite been rubbed out.
 pub view FormerLines() {
   for trip in desk.current.trips() {
-    former = desk.former_voyages[trip]
+    former = former_voyage(trip) else continue
     if former.calls != desk.voyages[trip].calls {
-      <polyline class="former ink-{desk.current.tow(trip).boat.name}" points={track(former)}/>
+      <polyline class="former ink-{desk.current.tow(trip).boat.name}" points={track(former.calls)}/>
     }
   }
 }
@@ -31,5 +32,11 @@ pub view KnockOn() {
 }
 
 fn delay(trip: Int) -> Int {
-  desk.voyages[trip].unloaded() - desk.former_voyages[trip].unloaded()
+  former = former_voyage(trip) else return 0
+  desk.voyages[trip].unloaded() - former.unloaded()
+}
+
+// The same trip before the change, whatever it was called then. It's none for a new one.
+fn former_voyage(trip: Int) -> Voyage? {
+  desk.former_voyages[try desk.former.find_trip(desk.current.tow(trip).identity())]
 }

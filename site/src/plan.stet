@@ -5,7 +5,7 @@ import ./barges { Barge, Hull, room_goes_by_hulls, tons_aboard, trimmed }
 import ./bookings { Booking, BookingId, most_bookings, opening_bookings }
 import ./fixed_week { PlanV1, fixed_booking }
 import ./fleet { Boat }
-import ./tow { Tow, departure_step, last_departure, most_barges }
+import ./tow { Identity, Tow, departure_step, last_departure, most_barges }
 import ./water { Forecast, Stage }
 
 pub const most_trips = 3
@@ -124,6 +124,10 @@ pub fn Plan.booking(self, id: BookingId) -> read Booking { @bookings[id] }
 pub fn Plan.tow(self, trip: Int) -> read Tow { @tows[trip] }
 
 pub fn Plan.trips(self) -> List<Int> { List.filled_by(@tows.size, trip => trip) }
+
+pub fn Plan.find_trip(self, identity: Identity) -> Int? {
+  @tows.find_where(tow => tow.identity() == identity)
+}
 
 pub fn Plan.booking_of(self, trip: Int) -> read Booking { @booking(@tows[trip].booking) }
 

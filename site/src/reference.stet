@@ -18,7 +18,7 @@ data BookingRow {
   ashore: Int,
   booked: Int,
   due: Int,
-  unloaded: Int,
+  unloaded: Int?,
 }
 
 BookingRow is fields.Fields
@@ -48,12 +48,12 @@ fn booking_row(id: BookingId) -> BookingRow {
   BookingRow {
     cargo: booking.name,
     route: "{booking.from.title} to {booking.to.title}",
-    boats: desk.current.names_of(trips),
+    boats: if trips.is_empty() { "No tow" } else { desk.current.names_of(trips) },
     loaded: desk.current.loaded(id),
     ashore: desk.current.ashore(id),
     booked: booking.tons,
     due: booking.due,
-    unloaded: ends.max() else panic("every booking has a boat"),
+    unloaded: ends.max(),
   }
 }
 
@@ -61,7 +61,7 @@ view Bookings() {
   live columns = [
     column("cargo", "Cargo"),
     column("route", "Route"),
-    column("boats", "Tows"),
+    column("boats", "Tows", cell_class: "wrap"),
     column("loaded", "Loaded"),
     column("ashore", "Ashore"),
     column("booked", "Booked"),
@@ -81,9 +81,10 @@ view Bookings() {
         "ashore" => <span class.trouble={row.ashore > 0}>{tonnage(row.ashore)}</span>
         "booked" => "{tonnage(row.booked)}"
         "due" => "{day_and_time(row.due)}"
-        "unloaded" => <span class.trouble={row.unloaded > row.due}>
-          {day_and_time(row.unloaded)}
-        </span>
+        "unloaded" => match row.unloaded {
+          some(time) => <span class.trouble={time > row.due}>{day_and_time(time)}</span>
+          none => "–"
+        }
         else => "{@table.cell_text(row, field)}"
       }
     }

@@ -32,7 +32,7 @@ pub view RemarkList() {
     }
     <ol>
       for i, remark in desk.numbered_remarks key i {
-        <li class.selected={remark.trip == desk.selected}>
+        <li class.selected={remark.trip is not none and remark.trip == desk.selected}>
           <button class="plain" on.click={show(remark)}>
             <span class="numeral">"{i + 1}"</span>
             " "

@@ -3,7 +3,9 @@ import ./first_draft { road_gravel }
 import ./helpers { remarks_shown }
 import ./passage
 import ./remarks { remarks_on }
-import ./samples { cleared_plan, cora_lee, dutchman, egret, fair_dealer, sample_plan, show_plan }
+import ./samples {
+  cleared_plan, cora_lee, dutchman, egret, fair_dealer, sample_plan, show_plan, varied_plan,
+}
 import ./units { at }
 
 with test_tabs
@@ -34,7 +36,7 @@ test "two numbers for the same place and time stand side by side" {
 test "the page lists a plan's remarks, and is cleared to sail only if there are none" {
   set_time_limit(120s)
   tab = open_tab("/")
-  for plan in [cleared_plan()] + List.filled_by(30, sample_plan) {
+  for plan in [cleared_plan()] + List.filled_by(30, sample_plan) + List.filled_by(12, varied_plan) {
     show_plan(tab, plan)
     expected = remarks_on(plan, passage.voyages(plan))
     expect remarks_shown(tab) == expected.map(remark => remark.sentence(plan))

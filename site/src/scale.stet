@@ -1,7 +1,7 @@
 // Where times and river miles fall on the drawings, which all share one time axis.
 import ./river { Place }
 import ./units { week }
-import ./voyage { Voyage }
+import ./voyage { Call }
 
 pub const width = 1000.0
 pub const left = 142.0
@@ -22,9 +22,9 @@ pub fn minutes_across(distance: F64) -> Int {
 pub fn y_of(place: Place) -> F64 { top + F64(river.length - place.mile) * units_per_mile }
 
 // The corners of a tow's line, which is level wherever the tow is stopped.
-pub fn track(voyage: Voyage) -> Text {
+pub fn track(calls: [Call]) -> Text {
   var points = List<Text>()
-  for call in voyage.calls {
+  for call in calls {
     points.push(point(call.arrives, call.place))
     if call.is_stop() { points.push(point(call.leaves, call.place)) }
   }

@@ -31,6 +31,8 @@ pub view Margin(across: F64, height: F64, children: view(), ...svg) {
 pub fn show_departure() {
   // On a wider screen the whole week is in view, so there's nothing to measure.
   if not Window.matches_media("(width < 54rem)") { return }
+  trip = desk.selected else return
   box = document.get_element_by_id("scroller") else panic("the drawings are always on the page")
-  box.scroll_left = (x_of(desk.tow.departure - lead) - left) * F64(box.scroll_width) / width
+  box.scroll_left =
+    (x_of(desk.current.tow(trip).departure - lead) - left) * F64(box.scroll_width) / width
 }

@@ -75,7 +75,7 @@ fn expect_at(tab: BrowserTab, plans: [Plan], place: Int) {
   loaded = plan.tows.sum(tow => tow.tons())
   expect (saved_plan(tab) else first_draft()) == plan
   for i, boat in Boat.all {
-    expect tab.attribute(css(".ink-{boat.name} .track"), "points") == track(voyages[i])
+    expect tab.attribute(css(".ink-{boat.name} .track"), "points") == track(voyages[i].calls)
   }
 
   expect remarks_shown(tab) == remarks_on(plan, voyages).map(remark => remark.sentence(plan))

@@ -7,9 +7,13 @@ import ./units { day_and_time, signed_feet, week }
 import ./water { Span }
 
 // These are named so that the patches aren't worked out again when only a departure moves.
-live needed = desk.tow.water_needed()
+live needed = desk.selected.map(trip => desk.current.tow(trip).water_needed())
 live forecast = desk.current.forecast
-live closures = shoals().map(shoal => (shoal, @forecast.closures(shoal, @needed)))
+
+live closures: List<(Place, List<Span>)> = match @needed {
+  some(water) => shoals().map(shoal => (shoal, @forecast.closures(shoal, water)))
+  none => []
+}
 
 pub view Hatching() {
   <pattern
@@ -52,10 +56,10 @@ fn outlook(spans: [Span]) -> Text {
 }
 
 // The water that's to spare, or lacking, where the line crosses each shoal.
-pub view Soundings() {
-  for call in desk.voyage.calls key call.place {
+pub view Soundings(trip: Int) {
+  for step, call in desk.voyages[trip].calls key step {
     if call.place.kind != :shoal { continue }
-    spare = water_found(desk.current.forecast, call) - desk.tow.water_needed()
+    spare = water_found(desk.current.forecast, call) - desk.current.tow(trip).water_needed_at(call)
     <g class="sounding" class.lacking={spare < 0}>
       <circle cx={x_of(call.arrives)} cy={y_of(call.place)} r="3.5"/>
       <text class="haloed" x={x_of(call.arrives) + 10.0} y={y_of(call.place) + 3.5}>

@@ -23,6 +23,11 @@ pub data Tow { boat: Boat, serial: Size, booking: BookingId, departure: Int, bar
 
 pub Tow is Json
 
+// What a trip is known by from one plan to the next.
+pub data Identity { boat: Boat, serial: Size }
+
+pub fn Tow.identity(self) -> Identity { Identity { boat: @boat, serial: @serial } }
+
 pub fn Tow.tons(self) -> Int {
   claim never panics
   claim 0 <= result <= most_barges * greatest_load

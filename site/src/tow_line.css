@@ -1,5 +1,7 @@
 polyline { fill: none; stroke: var(--tow); stroke-width: 1.5; stroke-linejoin: round }
 .stop { fill: var(--tow) }
+.empty-run { stroke-dasharray: 7 4 }
+.unladen { fill: var(--paper); stroke: var(--tow) }
 .wait { fill: var(--highlighter); stroke: var(--tow); stroke-width: 0.6 }
 .name { fill: var(--tow); font: 700 11px var(--typed) }
 .grip { fill: var(--paper); stroke: var(--tow); stroke-width: 2 }
@@ -8,6 +10,7 @@ polyline { fill: none; stroke: var(--tow); stroke-width: 1.5; stroke-linejoin: r
 .reach { stroke-width: 14; stroke-linecap: round; opacity: 0 }
 .tow:hover .reach, .selected .reach { opacity: 0.12 }
 .selected .track { stroke-width: 2.8 }
+.selected .empty-run { stroke-width: 2 }
 .selected .grip { fill: var(--tow); stroke: var(--paper); r: 7.5px }
 
 .deadlines path { fill: none; stroke: var(--tow); stroke-width: 1.5 }

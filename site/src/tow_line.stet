@@ -1,7 +1,10 @@
 // One tow on the chart: a sloping line, with a bar for each stop and a yellow one for each wait.
+// Its empty run is dashed.
 import ./desk
 import ./names { name_baseline }
 import ./scale { track, x_of, y_of }
+import ./trips { earliest_departure }
+import ./units { week }
 import ./voyage { Call }
 
 const part_gap = 2.0
@@ -9,11 +12,14 @@ const part_gap = 2.0
 pub view TowLine(trip: Int, name_start: F64, is_selected: Bool, ...g) {
   (boat, voyage) = (desk.current.tow(trip).boat, desk.voyages[trip])
   booking = desk.current.booking_of(trip)
-  points = track(voyage)
+  loads_at = voyage.sailing.loads_at
   <g class="tow ink-{boat.name}" class.selected={is_selected} ...>
-    <polyline class="reach" points={points}/>
-    <polyline class="track" points={points}/>
-    for call in voyage.calls key call.place {
+    <polyline class="reach" points={track(voyage.calls)}/>
+    if loads_at > 0 {
+      <polyline class="empty-run" points={track(voyage.calls[..loads_at + 1])}/>
+    }
+    <polyline class="track" points={track(voyage.calls[loads_at..])}/>
+    for step, call in voyage.calls key step {
       if call.is_stop() {
         <Stop
           call={call}
@@ -37,6 +43,7 @@ view Stop(call: Call, parts: Int) {
   for part in 0..parts {
     <rect
       class="stop"
+      class.unladen={call.is_empty_run}
       x={x_of(call.starts) + F64(part) * each_width}
       y={y_of(call.place) - 3.0}
       width={each_width - part_gap}
@@ -47,7 +54,7 @@ view Stop(call: Call, parts: Int) {
 
 // A tow only waits while another is stopped there, so these are drawn under all of the lines.
 pub view Waits(trip: Int) {
-  for call in desk.voyages[trip].calls key call.place {
+  for step, call in desk.voyages[trip].calls key step {
     if call.wait() == 0 { continue }
     x = x_of(call.arrives)
     <rect
@@ -61,22 +68,27 @@ pub view Waits(trip: Int) {
 }
 
 // Brackets for the earliest that a tow can leave, and the latest that it should be unloaded.
+// The chart ends with the week, so a later one isn't drawn.
 pub view Deadlines(trip: Int) {
-  (boat, booking) = (desk.current.tow(trip).boat, desk.current.booking_of(trip))
-  (ready_x, ready_y) = (x_of(boat.ready), y_of(booking.from))
+  (booking, ready) = (desk.current.booking_of(trip), earliest_departure(desk.current, trip))
+  (ready_x, ready_y) = (x_of(ready), y_of(booking.from))
   (due_x, due_y) = (x_of(booking.due), y_of(booking.to))
 
-  <g class="deadlines ink-{boat.name}">
-    <path class="ready" d="M{ready_x} {ready_y} m4 -11 h-4 v22 h4"/>
-    <text
-      class="haloed"
-      x={ready_x - 4.0}
-      y={ready_y + if booking.is_upbound() { -7.0 } else { 14.0 }}
-      text-anchor="end"
-    >
-      "ready"
-    </text>
-    <path class="due" d="M{due_x} {due_y} m-4 -11 h4 v22 h-4"/>
-    <text class="haloed" x={due_x + 4.0} y={due_y - 7.0}>"due"</text>
+  <g class="deadlines ink-{desk.current.tow(trip).boat.name}">
+    if ready <= week {
+      <path class="ready" d="M{ready_x} {ready_y} m4 -11 h-4 v22 h4"/>
+      <text
+        class="haloed"
+        x={ready_x - 4.0}
+        y={ready_y + if booking.is_upbound() { -7.0 } else { 14.0 }}
+        text-anchor="end"
+      >
+        "ready"
+      </text>
+    }
+    if booking.due <= week {
+      <path class="due" d="M{due_x} {due_y} m-4 -11 h4 v22 h-4"/>
+      <text class="haloed" x={due_x + 4.0} y={due_y - 7.0}>"due"</text>
+    }
   </g>
 }

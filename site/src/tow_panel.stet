@@ -10,11 +10,11 @@ import ./orders { Orders }
 import ./scroller
 import ./shifting { Shifting }
 import ./tow { departure_step }
+import ./trips { earliest_departure }
 import ./units { Weekday, at, day, day_and_time, duration, feet, time_of_day, tonnage }
 
 pub view TowPanel() {
-  trip = desk.selected
-  (boat, booking) = (desk.tow.boat, desk.current.booking_of(trip))
+  boat = desk.selected_boat
 
   <aside class="ink-{boat.name}" aria-label="Selected tow">
     <tabs.Tabs
@@ -36,37 +36,57 @@ pub view TowPanel() {
       }
     </tabs.Tabs>
     <tabs.Panel id="tows">
-      <div class="parts" key={boat}>
-        <div class="half">
-          <hgroup>
-            <h2>"M/V {boat.title}"</h2>
-            <p>
-              "{booking.name}, {booking.from.title} to {booking.to.title}, due {day_and_time(booking.due)}"
-            </p>
-          </hgroup>
-          <Departure trip={trip}/>
-          <Figures/>
-          <Questions trip={trip}/>
-          <CrossSection/>
-        </div>
-        <div class="half">
-          <BargeList trip={trip}/>
-          <Shifting trip={trip}/>
-        </div>
-      </div>
+      match desk.selected {
+        some(trip) => <Trip trip={trip} key={desk.current.tow(trip).identity()}/>
+        none => <Idle boat={boat} key={boat}/>
+      }
     </tabs.Panel>
   </aside>
 }
 
 fn choose(boat: Boat) {
-  desk.select(Int(boat))
+  desk.select_boat(boat)
   scroller.show_departure()
 }
 
+view Trip(trip: Int) {
+  booking = desk.current.booking_of(trip)
+
+  <div class="parts">
+    <div class="half">
+      <hgroup>
+        <h2>"M/V {desk.current.name_of(trip)}"</h2>
+        <p>
+          "{booking.name}, {booking.from.title} to {booking.to.title}, due {day_and_time(booking.due)}"
+        </p>
+      </hgroup>
+      <Departure trip={trip}/>
+      <Figures trip={trip}/>
+      <Questions trip={trip}/>
+      <CrossSection trip={trip}/>
+    </div>
+    <div class="half">
+      <BargeList boat={desk.selected_boat} trip={trip}/>
+      // Its choices of barges go by the trips' places, so it starts afresh when one comes or goes.
+      <Shifting trip={trip} key={desk.current.tows.map(tow => tow.identity())}/>
+    </div>
+  </div>
+}
+
+view Idle(boat: Boat) {
+  <div class="parts">
+    <hgroup>
+      <h2>"M/V {boat.title}"</h2>
+      <p>"She has no trip, and keeps her barges. She’s ready {day_and_time(boat.ready)}."</p>
+    </hgroup>
+    <BargeList boat={boat} trip={none}/>
+  </div>
+}
+
 view Departure(trip: Int) {
-  boat = desk.tow.boat
-  weekday = Weekday.all[desk.tow.departure / day]
-  minutes = desk.tow.departure % day
+  (boat, departure) = (desk.current.tow(trip).boat, desk.current.tow(trip).departure)
+  weekday = Weekday.all[departure / day]
+  minutes = departure % day
 
   <div class="line">
     "Departs"
@@ -90,22 +110,21 @@ view Departure(trip: Int) {
         </option>
       }
     </select>
-    <span class="hint">"ready {day_and_time(boat.ready)}"</span>
+    <span class="hint">"ready {day_and_time(earliest_departure(desk.current, trip))}"</span>
   </div>
 }
 
-view Figures() {
-  unloaded = desk.voyage.unloaded()
+view Figures(trip: Int) {
+  (tow, voyage) = (desk.current.tow(trip), desk.voyages[trip])
+  unloaded = voyage.unloaded()
 
   <dl class="figures boxes">
-    <div><dt>"Aboard"</dt><dd>{tonnage(desk.tow.tons())}</dd></div>
-    <div><dt>"Needs"</dt><dd>{feet(desk.tow.water_needed())}</dd></div>
-    <div><dt>"Waits"</dt><dd>{duration(desk.voyage.waiting())}</dd></div>
+    <div><dt>"Aboard"</dt><dd>{tonnage(tow.tons())}</dd></div>
+    <div><dt>"Needs"</dt><dd>{feet(tow.water_needed())}</dd></div>
+    <div><dt>"Waits"</dt><dd>{duration(voyage.waiting())}</dd></div>
     <div>
       <dt>"Unloaded"</dt>
-      <dd class.trouble={unloaded > desk.current.booking_of(desk.selected).due}>
-        {day_and_time(unloaded)}
-      </dd>
+      <dd class.trouble={unloaded > desk.current.booking_of(trip).due}>{day_and_time(unloaded)}</dd>
     </div>
   </dl>
 }

@@ -1,5 +1,7 @@
 import test_tabs { css, open_tab }
+import ./first_draft { first_draft }
 import ./helpers { departure_of, select_tow }
+import ./samples { egret, show_plan }
 
 with test_tabs
 
@@ -21,4 +23,17 @@ test "an earlier departure mends a late delivery" {
   // She isn't ready until noon on Tuesday.
   tab.type("Day of departure", "Tuesday")
   expect departure_of(tab, "Dutchman") == "Tue 12:00"
+}
+
+test "an idle boat has no line or hatching, and her barges can still be changed" {
+  var plan = first_draft()
+  plan.remove_trip(egret)
+  tab = open_tab("/")
+  show_plan(tab, plan)
+  expect tab.has_text(css("aside"), "She has no trip, and keeps her barges.")
+  expect tab.count(css(".track")) == 5 and tab.count(css(".closures, .tow.selected")) == 0
+  tab.click("Drop barge 5")
+  tab.click("Add a box barge")
+  expect tab.texts(css(".hull")) == ["1 Rake", "2 Rake", "3 Rake", "4 Rake", "5 Box"]
+  expect tab.texts(css(".spare")) == ["5 spare", "4 spare", "1 spare"]
 }
