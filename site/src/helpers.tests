@@ -27,3 +27,34 @@ pub fn agree_to_start_over(tab: BrowserTab) {
   tab.click("Start over")
   tab.click("Yes, start over")
 }
+
+// The new trip is left selected.
+pub fn give_trip(tab: BrowserTab, boat: Str, booking: Str) {
+  select_tow(tab, boat)
+  tab.type("Booking for the new trip", booking)
+  tab.click("Add trip")
+}
+
+// Chooses one of the selected boat's trips, counting from 1.
+pub fn select_trip(tab: BrowserTab, number: Int) {
+  tab.click(css(".trips li:nth-child({number}) .choice"))
+}
+
+pub fn trips_shown(tab: BrowserTab) -> List<Text> { tab.texts(css(".trips .choice")) }
+
+pub fn unloaded(tab: BrowserTab) -> Text { tab.texts(css(".figures dd"))[3] }
+
+// Each line of the selected tow's itinerary, as its place, its time and its order.
+pub fn itinerary(tab: BrowserTab) -> List<Text> {
+  tab.click("Captain’s orders")
+  cells = tab.texts(css("dialog tbody tr > *"))
+  tab.click("Close")
+  cells.chunks(4).map(row => "{row[0]} {row[2]} {row[3]}")
+}
+
+pub fn cautions_shown(tab: BrowserTab) -> List<Text> {
+  tab.click("Captain’s orders")
+  lines = tab.texts(css(".cautions p"))
+  tab.click("Close")
+  lines
+}

@@ -10,6 +10,7 @@ import ./units { day_and_time, feet, tonnage }
 
 pub view Orders(trip: Int, on.close) {
   (boat, booking) = (desk.current.tow(trip).boat, desk.current.booking_of(trip))
+  start = desk.voyages[trip].calls[0]
 
   <dialog.Dialog aria-label="Sailing orders" class="slip" on.close={on.close()}>
     <header>
@@ -22,7 +23,9 @@ pub view Orders(trip: Int, on.close) {
       </span>
     </header>
     <p class="charge typed">
-      "Capt. {boat.captain}: take {tonnage(desk.current.tow(trip).tons())} of {booking.cargo()} "
+      "Capt. {boat.captain}: "
+      if start.is_empty_run { "run empty from {start.place.title}, then " }
+      "take {tonnage(desk.current.tow(trip).tons())} of {booking.cargo()} "
       "from {booking.from.title} to {booking.to.title}, due {day_and_time(booking.due)}."
     </p>
     <Cautions trip={trip}/>

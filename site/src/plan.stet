@@ -18,16 +18,18 @@ pub type Plan {
   pub readonly tows: List<Tow>,
   pub readonly forecast: Forecast,
 }
+  claim every boat in Boat.all { @tows.count(tow => tow.boat == boat) <= most_trips }
   // The trips are listed by boat, and then in the order that she makes them.
+  // allow(slow-guard): the claim above keeps them to 18.
   claim every later, tow in @tows {
     every earlier in 0..later { is_before(@tows[earlier], tow) }
   }
-  claim every boat in Boat.all { @tows.count(tow => tow.boat == boat) <= most_trips }
   // Each trip carries a booking that stands, in the barges that its boat keeps all week.
   claim every tow in @tows {
     @bookings.has(tow.booking) and tow.hulls() == @hulls[Int(tow.boat)]
   }
   claim every kept in @hulls { 1 <= kept.size <= most_barges }
+  // allow(slow-guard): there are only 12 ids.
   claim every id, one in @bookings {
     every other_id, other in @bookings { id == other_id or not is_same_name(one.name, other.name) }
   }

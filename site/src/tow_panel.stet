@@ -1,4 +1,4 @@
-// The panel beside the chart, where the selected tow is made up and loaded.
+// The panel beside the chart, where a boat is given her trips, and each is made up and loaded.
 import icons { Icon }
 import widgets/tabs
 import ./barge_list { BargeList }
@@ -10,6 +10,7 @@ import ./orders { Orders }
 import ./scroller
 import ./shifting { Shifting }
 import ./tow { departure_step }
+import ./trip_list { TripList }
 import ./trips { earliest_departure }
 import ./units { Weekday, at, day, day_and_time, duration, feet, time_of_day, tonnage }
 
@@ -36,6 +37,7 @@ pub view TowPanel() {
       }
     </tabs.Tabs>
     <tabs.Panel id="tows">
+      <TripList boat={boat} key={boat}/>
       match desk.selected {
         some(trip) => <Trip trip={trip} key={desk.current.tow(trip).identity()}/>
         none => <Idle boat={boat} key={boat}/>
