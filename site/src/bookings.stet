@@ -2,7 +2,7 @@
 import json { Json }
 import unicode
 import ./river { Place }
-import ./units { at, week }
+import ./units { at, day_and_time, tonnage, week }
 
 pub const most_bookings = 12
 pub const longest_name = 20
@@ -25,6 +25,39 @@ pub data Booking { name: Text, from: Place, to: Place, tons: Int, due: Int }
     and due % due_step == 0
 
 pub Booking is Json
+
+pub type Refusal =
+  | name_length
+  | name_taken(Text)
+  | docks
+  | tons
+  | due
+  | fewer_than_loaded(Int)
+  | too_many
+
+pub fn Refusal.reason(self) -> Text {
+  match self {
+    :name_length => "Enter a name of 1 to {longest_name} characters."
+    :name_taken(name) => "There’s already a booking named “{name}”."
+    :docks => "Choose two different docks."
+    :tons => "Enter whole tons, from 1 to {most_tons.with_commas()}."
+    :due =>
+      "Choose a due time on the half hour, from {day_and_time(0)} to {day_and_time(last_due)}."
+    :fewer_than_loaded(tons) => "{tonnage(tons)} are already loaded, so book at least that many."
+    :too_many => "The sheet holds at most {most_bookings} bookings. Cancel one to make room."
+  }
+}
+
+// A booking from what was entered. The name is kept as the page shows it, without stray spaces.
+pub fn Booking.entered(typed: Str, from: Place, to: Place, tons: Int?, due: Int) -> Booking {
+  name = unicode.words(unicode.nfc(unicode.trim(typed))).join(" ")
+  if not (1 <= name.char_count() <= longest_name) { fail Refusal.name_length }
+  if from.kind != :dock or to.kind != :dock or from == to { fail Refusal.docks }
+  whole = tons else fail Refusal.tons
+  if not (1 <= whole <= most_tons) { fail Refusal.tons }
+  if not (0 <= due <= last_due) or due % due_step != 0 { fail Refusal.due }
+  Booking { name, from, to, tons: whole, due }
+}
 
 pub fn Booking.is_upbound(self) -> Bool { @to.mile > @from.mile }
 

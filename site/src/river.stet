@@ -24,6 +24,8 @@ pub Place is Json
 
 pub const length = Place.harlan.mile
 
+pub fn docks() -> List<Place> { Place.all.filter(place => place.kind == :dock) }
+
 pub fn shoals() -> List<Place> { Place.all.filter(place => place.kind == :shoal) }
 
 // Every place from one to another, in the order that a tow meets them.

@@ -3,9 +3,11 @@ import json
 import random { Rng }
 import test_tabs { BrowserTab }
 import ./barges { Hull, greatest_load }
+import ./bookings { Booking }
 import ./first_draft { first_draft }
 import ./fleet { Boat }
 import ./plan { Hold, Plan }
+import ./river { docks }
 import ./trips { add_trip }
 import ./units { at, day }
 import ./water { highest_stage }
@@ -51,7 +53,7 @@ fn disturb(edit plan: Plan, edit rng: Rng) {
   }
 }
 
-// A sample plan in which trips have come and gone, from not at all to a great deal.
+// A sample plan in which bookings and trips have come and gone, from not at all to a great deal.
 pub fn varied_plan(seed: Int) -> Plan {
   var plan = sample_plan(seed), rng = random.new(seed)
   for _ in 0..[0, 1, 3, 8, 20, 40][rng.below(600) / 100] {
@@ -64,9 +66,26 @@ pub fn varied_plan(seed: Int) -> Plan {
 
 fn rearrange(edit plan: Plan, edit rng: Rng) {
   ids = plan.bookings.keys()
-  match rng.below(4) {
-    0 => if not plan.tows.is_empty() { plan.remove_trip(rng.below(plan.tows.size)) }
-    else => add_trip(edit plan, Boat.all[rng.below(6)], ids[rng.below(ids.size)])
+  if ids.is_empty() { return }
+  id = ids[rng.below(ids.size)]
+  match rng.below(16) {
+    0..=2 => if not plan.tows.is_empty() { plan.remove_trip(rng.below(plan.tows.size)) }
+    3..=5 => _ = plan.book(any_booking(edit rng)) catch :name_taken(_) | :too_many { return }
+    6..=7 => plan.rebook(id, any_booking(edit rng)) catch :name_taken(_) | :fewer_than_loaded(_) {}
+    8 => if ids.size > 3 { plan.cancel_booking(id) }
+    else => add_trip(edit plan, Boat.all[rng.below(6)], id)
+  }
+}
+
+pub fn any_booking(edit rng: Rng) -> Booking {
+  var ends = docks()
+  rng.shuffle(edit ends)
+  Booking {
+    name: "Lot {rng.below(30)}",
+    from: ends[0],
+    to: ends[1],
+    tons: 1 + rng.below(20_000),
+    due: 30 * rng.below(14 * 48),
   }
 }
 
