@@ -58,3 +58,17 @@ pub fn cautions_shown(tab: BrowserTab) -> List<Text> {
   tab.click("Close")
   lines
 }
+
+// Fills in some fields of the booking's slip that's open, and saves it.
+pub fn save_booking(tab: BrowserTab, entries: [(Str, Str)]) {
+  for (field, text) in entries { tab.type(field, text) }
+  tab.click("Save booking")
+}
+
+pub fn book_sand(tab: BrowserTab) {
+  tab.click("New booking")
+  save_booking(tab, [
+    ("Name", "sand"), ("Tons booked", "6,000"), ("From", "Kettle Quarry"), ("To", "Port Ansel"),
+    ("Day due", "Sun"), ("Time due", "00:00"),
+  ])
+}

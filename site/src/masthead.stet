@@ -33,7 +33,7 @@ action offer_fresh_sheet() {
 
   is_agreed = await dialog.confirm(
     "Start over with a fresh sheet?",
-    detail: "This replaces your departures, loads and forecast. Undo brings them back, but not after a reload.",
+    detail: "This replaces your bookings, trips, departures, loads and forecast. Undo brings them back, but not after a reload.",
     accept: "Yes, start over",
     decline: "Keep this plan",
     is_destructive: true,

@@ -1,5 +1,4 @@
 .reference { display: grid; gap: 1rem 1.5rem; align-items: start; margin-top: 1rem }
-.bookings { grid-column: 1 / -1 }
 ul { margin: 0; padding-inline-start: 1.1rem; font: 0.92rem / 1.4 var(--font-heading) }
 li { margin: 0 0 0.4rem }
 .keys { font-size: 0.82rem }

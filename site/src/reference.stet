@@ -3,34 +3,19 @@ import fields
 import extra/data_table { column }
 import widgets/shortcuts
 import ./barges { Hull, light_draft, squat }
+import ./booking_list { BookingList }
 import ./commands
 import ./desk
-import ./bookings { BookingId }
 import ./river { shoals }
-import ./units { day_and_time, duration, feet, tonnage }
+import ./units { duration, feet, tonnage }
 import ./voyage { berth_minutes_per_barge, pace, tons_per_class }
-
-data BookingRow {
-  cargo: Text,
-  route: Text,
-  boats: Text,
-  loaded: Int,
-  ashore: Int,
-  booked: Int,
-  due: Int,
-  unloaded: Int?,
-}
-
-BookingRow is fields.Fields
 
 data DraftRow { draft: Int }
 DraftRow is fields.Fields
 
 pub view Reference() {
   <div class="reference">
-    <section id="bookings" class="part bookings" tabindex="-1">
-      <h2>"Bookings"</h2><Bookings/>
-    </section>
+    <BookingList/>
     <section class="part loading"><h2>"Loading table"</h2><LoadingTable/></section>
     <section class="part"><h2>"Standing rules"</h2><StandingRules/></section>
     <section class="part keys">
@@ -39,56 +24,6 @@ pub view Reference() {
       <p>"On a tow’s line, ← and → move its departure half an hour, or six hours with Shift."</p>
     </section>
   </div>
-}
-
-fn booking_row(id: BookingId) -> BookingRow {
-  booking = desk.current.booking(id)
-  trips = desk.current.trips_for(id)
-  ends = trips.map(trip => desk.voyages[trip].unloaded())
-  BookingRow {
-    cargo: booking.name,
-    route: "{booking.from.title} to {booking.to.title}",
-    boats: if trips.is_empty() { "No tow" } else { desk.current.names_of(trips) },
-    loaded: desk.current.loaded(id),
-    ashore: desk.current.ashore(id),
-    booked: booking.tons,
-    due: booking.due,
-    unloaded: ends.max(),
-  }
-}
-
-view Bookings() {
-  live columns = [
-    column("cargo", "Cargo"),
-    column("route", "Route"),
-    column("boats", "Tows", cell_class: "wrap"),
-    column("loaded", "Loaded"),
-    column("ashore", "Ashore"),
-    column("booked", "Booked"),
-    column("due", "Due"),
-    column("unloaded", "Unloaded"),
-  ]
-  live table = data_table.table(
-    desk.current.bookings.keys().map(id => booking_row(id)),
-    row => row.cargo,
-    @columns,
-  )
-
-  <data_table.Table table={@table} label="Bookings" cards={false} class="ruled">
-    view cell(row, field) {
-      match field {
-        "loaded" => "{tonnage(row.loaded)}"
-        "ashore" => <span class.trouble={row.ashore > 0}>{tonnage(row.ashore)}</span>
-        "booked" => "{tonnage(row.booked)}"
-        "due" => "{day_and_time(row.due)}"
-        "unloaded" => match row.unloaded {
-          some(time) => <span class.trouble={time > row.due}>{day_and_time(time)}</span>
-          none => "–"
-        }
-        else => "{@table.cell_text(row, field)}"
-      }
-    }
-  </data_table.Table>
 }
 
 view LoadingTable() {

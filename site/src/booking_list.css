@@ -1,0 +1,3 @@
+.bookings { grid-column: 1 / -1 }
+header { align-items: center }
+.actions { display: flex }
