@@ -16,7 +16,7 @@ const height = bottom + 28.0
 // A hand may shake by this many pixels in a click, which shouldn't move a departure.
 const shake = 3.0
 
-live name_starts = names.name_starts(desk.current, remark_views.mark_patches)
+live name_patches = names.name_patches(desk.current, remark_views.mark_patches)
 
 pub view Chart() {
   <div class="layers">
@@ -75,7 +75,7 @@ view MovableTow(trip: Int) {
 
   <TowLine
     trip={trip}
-    name_start={@name_starts[trip]}
+    name_patch={@name_patches[trip]}
     is_selected={trip == desk.selected}
     role="slider"
     tabindex="0"

@@ -1,7 +1,7 @@
 import test_tabs { BrowserTab, css, open_tab }
 import ./first_draft { first_draft, pea_gravel }
 import ./helpers { move_tow }
-import ./samples { show_plan }
+import ./samples { crowded_plan, show_plan }
 import ./trips { add_trip }
 import ./units { at }
 
@@ -62,11 +62,11 @@ test "the days and the places are labeled where they fall" {
   expect tab.texts(css(`.place text[y="203"]`)) == ["150", "Crow Crossing"]
 }
 
-fn expect_whole_names(tab: BrowserTab) {
+fn expect_whole_names(tab: BrowserTab, count: Int = 6) {
   frame = tab.bounding_box(css("#chart .frame"))
   written = tab.bounding_boxes(css(".tow .name"))
   numbers = tab.bounding_boxes(css(".mark circle"))
-  expect written.size == 6
+  expect written.size == count
   for i, name in written {
     expect frame.x <= name.x and name.x + name.width <= frame.x + frame.width
     expect not (numbers + written[..i]).any(other => name.overlaps(other))
@@ -97,6 +97,23 @@ test "names stay clear of each other and of the remarks' numbers, when all the t
     for trip in plan.trips() { plan.depart(trip, time) }
     show_plan(tab, plan)
     expect_whole_names(tab)
+  }
+}
+
+test "eighteen names and all their remarks' numbers are whole and apart" {
+  set_time_limit(120s)
+  tab = open_tab("/")
+  for time in [0, at(:thu, 0), last_departure] {
+    show_plan(tab, crowded_plan(time))
+    expect_whole_names(tab, count: 18)
+    (margin, chart) = (tab.bounding_box(css("#places")), tab.bounding_box(css("#chart")))
+    numbers = tab.bounding_boxes(css(".mark text"))
+    expect numbers.size > 80
+    for i, number in numbers {
+      expect margin.x + margin.width <= number.x
+        and number.x + number.width <= chart.x + chart.width
+      expect not numbers[..i].any(other => number.overlaps(other))
+    }
   }
 }
 

@@ -26,6 +26,7 @@ b { color: var(--red-pencil) }
 .mark { pointer-events: none }
 .mark circle { fill: var(--red-pencil); stroke: var(--paper) }
 .mark text { fill: white; font: 700 10px var(--font-sans); text-anchor: middle }
+.mark.three-digits text { font-size: 7.5px; translate: 0 -1px }
 
 .cleared { display: flex; flex-wrap: wrap; gap: 1.5rem; align-items: center; margin: 1rem 0.5rem }
 

@@ -4,22 +4,15 @@ import ./knock_on { KnockOn }
 import ./names { Patch }
 import ./plan { Plan }
 import ./remarks { Remark }
-import ./scale { right, x_of, y_of }
+import ./scale { right, width, x_of, y_of }
 import ./units { week }
 
 const mark_width = 15.0
 
 data Spot { x: F64, y: F64 }
 
-live mark_spots = spots(desk.current, desk.numbered_remarks)
-
 // What the numbers cover on the chart.
-pub live mark_patches = @mark_spots.map(spot => Patch {
-  left: spot.x - mark_width / 2.0,
-  top: spot.y - mark_width / 2.0,
-  width: mark_width,
-  height: mark_width,
-})
+pub live mark_patches = patches(desk.current, desk.numbered_remarks)
 
 pub view RemarkList() {
   <section class="remarks part" aria-label="Remarks">
@@ -52,8 +45,9 @@ fn show(remark: Remark) {
 }
 
 pub view RemarkMarks() {
-  for i, spot in @mark_spots key i {
-    <g class="mark">
+  for i, patch in @mark_patches key i {
+    spot = middle(patch)
+    <g class="mark" class.three-digits={i + 1 >= 100}>
       <circle cx={spot.x.to_fixed(1)} cy={spot.y.to_fixed(1)} r={mark_width / 2.0}/>
       <text x={spot.x} y={spot.y + 3.5}>"{i + 1}"</text>
     </g>
@@ -61,18 +55,25 @@ pub view RemarkMarks() {
 }
 
 // A number that would cover an earlier one moves aside.
-fn spots(plan: Plan, all: [Remark]) -> List<Spot> {
-  var taken = List<Spot>()
+fn patches(plan: Plan, all: [Remark]) -> List<Patch> {
+  var taken = List<Patch>()
   for remark in all {
-    var spot = natural_spot(plan, remark)
-    while taken.any(other => max((other.x - spot.x).abs(), (other.y - spot.y).abs()) < mark_width) {
-      spot.x -= 2.0
+    spot = natural_spot(plan, remark)
+    wanted = Patch {
+      left: spot.x - mark_width / 2.0,
+      top: spot.y - mark_width / 2.0,
+      width: mark_width,
+      height: mark_width,
     }
 
-    taken.push(spot)
+    taken.push(wanted.moved_clear(taken, width))
   }
 
   taken
+}
+
+fn middle(patch: Patch) -> Spot {
+  Spot { x: patch.left + mark_width / 2.0, y: patch.top + mark_width / 2.0 }
 }
 
 // A number stands on the side of its tow's line that has no labels. One that falls after the end of

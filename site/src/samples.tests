@@ -2,7 +2,7 @@
 import json
 import random { Rng }
 import test_tabs { BrowserTab }
-import ./barges { Hull, greatest_load }
+import ./barges { Hull, greatest_load, room_at }
 import ./bookings { Booking }
 import ./first_draft { first_draft }
 import ./fleet { Boat }
@@ -75,6 +75,33 @@ fn rearrange(edit plan: Plan, edit rng: Rng) {
     8 => if ids.size > 3 { plan.cancel_booking(id) }
     else => add_trip(edit plan, Boat.all[rng.below(6)], id)
   }
+}
+
+// Twelve bookings and eighteen trips, which all load at Harlan and are ordered for the same time.
+pub fn crowded_plan(time: Int) -> Plan {
+  var plan = first_draft()
+  for i in 0..12 {
+    lot = Booking {
+      name: "Wide, mixed wheat {i.zero_pad(2)}",
+      from: :harlan,
+      to: :port_ansel,
+      tons: 50_000,
+      due: 0,
+    }
+
+    if i < 5 { plan.rebook(i, lot) } else { _ = plan.book(lot) }
+  }
+
+  for boat in Boat.all {
+    for _ in 0..2 { add_trip(edit plan, boat, 5 + Int(boat) / 2) }
+  }
+
+  for trip in plan.trips() {
+    plan.depart(trip, time)
+    plan.stow(trip, room_at(plan.tow(trip).barges, 90))
+  }
+
+  plan
 }
 
 pub fn any_booking(edit rng: Rng) -> Booking {

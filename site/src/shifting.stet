@@ -27,7 +27,10 @@ pub view Shifting(trip: Int) {
       <h3>"Shift cargo"</h3>
       <button type="button" class="small" on.click={trim(trip)}>"Trim all level"</button>
     </header>
-    <div class="line">
+    <div
+      class="line"
+      class.long-names={@holds.any(hold => hold.trip != trip and desk.current.follows(hold.trip))}
+    >
       <input inputmode="numeric" aria-label={Figure.amount.label} value={edit @amount}/>
       "t from"
       <HoldPicker

@@ -1,7 +1,7 @@
 // One tow on the chart: a sloping line, with a bar for each stop and a yellow one for each wait.
 // Its empty run is dashed.
 import ./desk
-import ./names { name_baseline }
+import ./names { Patch, ascent }
 import ./scale { track, x_of, y_of }
 import ./trips { earliest_departure }
 import ./units { week }
@@ -9,7 +9,7 @@ import ./voyage { Call }
 
 const part_gap = 2.0
 
-pub view TowLine(trip: Int, name_start: F64, is_selected: Bool, ...g) {
+pub view TowLine(trip: Int, name_patch: Patch, is_selected: Bool, ...g) {
   (boat, voyage) = (desk.current.tow(trip).boat, desk.voyages[trip])
   booking = desk.current.booking_of(trip)
   loads_at = voyage.sailing.loads_at
@@ -30,7 +30,7 @@ pub view TowLine(trip: Int, name_start: F64, is_selected: Bool, ...g) {
       }
     }
     <circle class="grip" cx={x_of(voyage.sailing.departure)} cy={y_of(booking.from)} r="6"/>
-    <text class="name haloed" x={name_start} y={name_baseline(booking)}>
+    <text class="name haloed" x={name_patch.left} y={name_patch.top + ascent}>
       {desk.current.name_of(trip)}
     </text>
   </g>

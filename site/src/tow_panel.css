@@ -38,3 +38,4 @@ aside :global([role="tabpanel"]) { margin: 0; padding: 0 }
 h2 { color: var(--tow); font-size: 1.1rem }
 hgroup p { margin: 0; color: var(--faint-ink); font-size: 0.8rem }
 .questions { display: grid; grid-auto-columns: 1fr; grid-auto-flow: column; gap: 0.4rem }
+.figures > :nth-child(-n + 2) { white-space: nowrap }
