@@ -4,10 +4,13 @@ import extra/data_table { column }
 import widgets/shortcuts
 import ./barges { Hull, light_draft, squat }
 import ./booking_list { BookingList }
+import ./bookings { most_bookings }
 import ./commands
 import ./desk
+import ./plan { most_trips }
 import ./river { shoals }
-import ./units { duration, feet, tonnage }
+import ./tow { last_departure }
+import ./units { day_and_time, duration, feet, tonnage }
 import ./voyage { berth_minutes_per_barge, pace, tons_per_class }
 
 data DraftRow { draft: Int }
@@ -65,6 +68,21 @@ view StandingRules() {
     </li>
     <li>
       "Each lock and berth takes one tow at a time, in the order that they come. A barge takes {berth_minutes_per_barge} minutes to load or unload."
+    </li>
+    <li>
+      "A boat makes up to {most_trips} trips, in order, and each is a tow of its own. She keeps the same barges all week, even when she’s idle. Of two tows that arrive together, the boat that’s listed first goes first."
+    </li>
+    <li>
+      "A boat starts the week where her first trip loads. The minute that she’s unloaded, she runs empty to her next trip’s dock, at the pace for 0 t and drawing {feet(light_draft)}, and takes her turn at each lock. That run is dashed, and belongs to the later trip."
+    </li>
+    <li>
+      "She joins the queue to load when loading should start, even where she has just unloaded. If she gets there later than that, the boat is late, and she queues from then."
+    </li>
+    <li>
+      "A new trip is empty, and is ordered for the first half hour by which she could be there and loaded, or {day_and_time(last_departure)} at the latest. Removing a trip puts its cargo back ashore."
+    </li>
+    <li>
+      "There may be up to {most_bookings} bookings, and cargo shifts between any trips of one. Its trips follow a change of docks, and go if it’s cancelled. It can’t be for fewer tons than are loaded."
     </li>
     <li>"A tow that would ground is drawn on as if it hadn’t, so that all its troubles show."</li>
   </ul>

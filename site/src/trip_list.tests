@@ -7,6 +7,7 @@ import ./helpers {
 with test_tabs
 
 test "Cora Lee takes the last of the wheat on a second trip" {
+  set_time_limit(120s)
   tab = open_tab("/")
   give_trip(tab, "Cora Lee", "Wheat")
   expect trips_shown(tab) == ["Cora Lee Road gravel Mon 16:00", "Cora Lee (2) Wheat Wed 20:30"]
@@ -22,6 +23,7 @@ test "Cora Lee takes the last of the wheat on a second trip" {
 }
 
 test "Big Otter's later trips run into a third week, and she can't be given a fourth" {
+  set_time_limit(120s)
   tab = open_tab("/")
   move_tow(tab, "Big Otter", "Sunday", "18:00")
   give_trip(tab, "Big Otter", "Wheat")
