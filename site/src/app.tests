@@ -1,5 +1,6 @@
 import test_tabs { BrowserTab, css, open_blank_tab, open_tab }
 import ./helpers { departure_of, enter, move_tow, remarks_shown, select_tow, tally }
+import ./samples { crowded_plan, show_plan }
 
 with test_tabs
 
@@ -93,4 +94,15 @@ test "only a narrow screen is told to swipe" {
 test "random use never breaks the page" {
   set_time_limit(120s)
   open_tab("/").run_random_steps(60)
+}
+
+test "with eighteen trips or none, the sheet fits a phone, and random use never breaks it" {
+  set_time_limit(240s)
+  var plan = crowded_plan(9000)
+  for _ in 0..each(0, 18) { plan.remove_trip(0) }
+  tab = open_tab("/")
+  tab.resize(360, 800)
+  show_plan(tab, plan)
+  expect tab.count(css(".track")) == plan.tows.size and not tab.overflows_horizontally(css("html"))
+  tab.run_random_steps(40)
 }

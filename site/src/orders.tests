@@ -5,7 +5,7 @@ import ./helpers { enter, select_tow }
 import ./passage
 import ./plan { Plan }
 import ./remarks { remarks_on }
-import ./samples { sample_plan, show_plan }
+import ./samples { crowded_plan, sample_plan, show_plan, varied_plan }
 
 with test_tabs
 
@@ -130,13 +130,33 @@ test "only the orders go on paper" {
   expect not tab.is_visible("Print") and not tab.is_visible(css("#chart"))
 }
 
-test "each tow's orders have its own figures, in generated plans" {
-  set_time_limit(120s)
+fn expect_whole_itinerary(tab: BrowserTab) {
+  last_row = tab.bounding_box(css("dialog tbody tr:last-child"))
+  expect last_row.y + last_row.height <= tab.bounding_box(css(".basis")).y
+}
+
+// A box that's cut to the page would print only what fits on the first.
+test "long orders run on past a page, with nothing cut off" {
   tab = open_tab("/")
-  for seed in 0..24 {
-    (plan, trip) = (sample_plan(seed), seed % 6)
+  tab.resize(720, 1000)
+  show_plan(tab, crowded_plan(9000))
+  tab.focus("Departure of Fair Dealer (3)")
+  tab.click("Captain’s orders")
+  expect_whole_itinerary(tab)
+  tab.set_printing(true)
+  expect_whole_itinerary(tab)
+  (slip, last) = (tab.bounding_box(css("dialog")), tab.bounding_box(css(".signatures")))
+  expect tab.count(css("dialog tbody tr")) == 22 and slip.height > 1500.0
+  expect last.y + last.height <= slip.y + slip.height
+}
+
+test "each tow's orders have its own figures, in generated plans" {
+  set_time_limit(240s)
+  tab = open_tab("/")
+  for seed, plan in List.filled_by(24, sample_plan) + List.filled_by(16, varied_plan) {
+    trip = seed % plan.tows.size
     show_plan(tab, plan)
-    select_tow(tab, plan.name_of(trip))
+    tab.focus("Departure of {plan.name_of(trip)}")
     tab.click("Captain’s orders")
     expect_stowage(tab, plan, trip)
     expect_itinerary(tab, plan, trip)
@@ -146,12 +166,15 @@ test "each tow's orders have its own figures, in generated plans" {
 
 fn expect_stowage(tab: BrowserTab, plan: Plan, trip: Int) {
   (boat, barges) = (plan.tow(trip).boat, plan.tow(trip).barges)
+  booking = plan.booking_of(trip)
   tons = barges.sum(barge => barge.tons)
   needed = by_hand.water_needed(plan, trip)
-  casts_off = passage.voyages(plan)[trip].calls[0].leaves
-  pace = tons / 1000 + if boat is :cora_lee | :dutchman { 12 } else { 6 }
+  casts_off = passage.voyages(plan)[trip].loading().leaves
+  pace = tons / 1000 + if booking.to.mile > booking.from.mile { 12 } else { 6 }
 
-  expect tab.has_text(css(".charge"), "Capt. {boat.captain}: take {tonnage(tons)} of")
+  lies_at = if plan.follows(trip) { plan.booking_of(trip - 1).to } else { booking.from }
+  run = if lies_at == booking.from { "" } else { "run empty from {lies_at.title}, then " }
+  expect tab.has_text(css(".charge"), "Capt. {boat.captain}: {run}take {tonnage(tons)} of")
   expect tab.texts(css(".particulars dd"))
     == [day_and_time(casts_off), feet(needed - 5), feet(needed), "{pace} min a mile"]
   expect tab.texts(css(".stowage li"))

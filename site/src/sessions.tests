@@ -2,16 +2,21 @@
 import random { Rng }
 import test_tabs { BrowserTab, css, open_tab }
 import ./barges { Hull }
+import ./bookings { Booking }
 import ./first_draft { Outlook, first_draft }
 import ./fleet { Boat }
 import ./heaviest { heaviest_load }
-import ./helpers { agree_to_start_over, departure_of, enter, remarks_shown, select_tow, tally }
+import ./helpers {
+  agree_to_start_over, departure_of, enter, give_trip, remarks_shown, save_booking, select_tow,
+  select_trip, tally,
+}
 import ./passage
 import ./plan { Hold, Plan }
 import ./remarks { remarks_on }
-import ./samples { saved_plan }
+import ./samples { any_booking, saved_plan }
 import ./scale { track, x_of, y_of }
-import ./units { at, day, day_and_time, day_name, tonnage }
+import ./trips { add_trip }
+import ./units { at, day, day_and_time, day_name, time_of_day, tonnage }
 
 with test_tabs
 
@@ -29,9 +34,14 @@ type Change =
   | drag_reading
   | outlook
   | start_over
+  | give_trip
+  | remove_trip
+  | book
+  | rebook
+  | cancel_booking
 
 test "a long mix of changes, Undo and Redo shows and saves each plan that it passes through" {
-  set_time_limit(300s)
+  set_time_limit(400s)
   tab = open_tab("/")
   var rng = random.new(each(0..3))
   var plans: List<Plan> = [first_draft()], place = 0
@@ -73,27 +83,32 @@ fn expect_at(tab: BrowserTab, plans: [Plan], place: Int) {
   plan = plans[place]
   voyages = passage.voyages(plan)
   loaded = plan.tows.sum(tow => tow.tons())
+  booked = plan.bookings.values().sum(booking => booking.tons)
   expect (saved_plan(tab) else first_draft()) == plan
-  for i, boat in Boat.all {
-    expect tab.attribute(css(".ink-{boat.name} .track"), "points") == track(voyages[i].calls)
+  expect tab.count(css(".track")) == plan.tows.size
+  for trip, voyage in voyages {
+    line = css(".tow[aria-label=\"Departure of {plan.name_of(trip)}\"] .track")
+    expect tab.attribute(line, "points") == track(voyage.calls.filter(it => not it.is_empty_run))
   }
 
   expect remarks_shown(tab) == remarks_on(plan, voyages).map(remark => remark.sentence(plan))
-  expect tally(tab) == [tonnage(loaded), tonnage(40_400 - loaded), "40,400 t"]
+  expect tally(tab) == [tonnage(loaded), tonnage(booked - loaded), tonnage(booked)]
   expect (tab.is_enabled("Undo"), tab.is_enabled("Redo")) == (place > 0, place < plans.size - 1)
 }
 
 // Makes the same change through the page's controls, and straight on the plan.
 fn make(change: Change, tab: BrowserTab, edit plan: Plan, edit rng: Rng) {
-  trip = rng.below(6)
+  trip = rng.below(plan.tows.size)
+  (name, id) = (plan.name_of(trip), plan.tow(trip).booking)
   boat = plan.tow(trip).boat
   barges = plan.tow(trip).barges.size
   hold = Hold { trip, position: rng.below(barges) }
   midnight = rng.below(8)
   select_tow(tab, boat.title)
+  select_trip(tab, plan.trips_of(boat).count(it => it <= trip))
   match change {
     :nudge => {
-      tab.press_in("Departure of {boat.title}", "shift+right")
+      tab.press_in("Departure of {name}", "shift+right")
       plan.put_off(trip, 360)
     }
     :drag_tow => {
@@ -161,7 +176,45 @@ fn make(change: Change, tab: BrowserTab, edit plan: Plan, edit rng: Rng) {
       agree_to_start_over(tab)
       plan = first_draft()
     }
+    :give_trip => {
+      chosen = plan.bookings.keys()[rng.below(plan.bookings.size)]
+      if plan.can_add_trip(boat) { give_trip(tab, boat.title, plan.booking(chosen).name) }
+      add_trip(edit plan, boat, chosen)
+    }
+    :remove_trip => if plan.tows.size > 1 {
+      tab.click("Remove the trip {name}")
+      plan.remove_trip(trip)
+    }
+    :book => {
+      booking = any_booking(edit rng)
+      _ = plan.book(booking) catch :name_taken(_) { return }
+      tab.click("New booking")
+      fill_in(tab, booking)
+    }
+    :rebook => {
+      booking = Booking { ..any_booking(edit rng), tons: plan.loaded(id) + 1 + rng.below(900) }
+      button = "Change the booking {plan.booking(id).name}"
+      plan.rebook(id, booking) catch :name_taken(_) { return }
+      tab.click(button)
+      fill_in(tab, booking)
+    }
+    :cancel_booking => if plan.trips_for(id).size < plan.tows.size {
+      tab.click("Cancel the booking {plan.booking(id).name}")
+      plan.cancel_booking(id)
+    }
   }
+}
+
+fn fill_in(tab: BrowserTab, booking: Booking) {
+  (tons, due_day, due_time) = ("{booking.tons}", day_name(booking.due), time_of_day(booking.due))
+  save_booking(tab, [
+    ("Name", booking.name),
+    ("Tons booked", tons),
+    ("From", booking.from.title),
+    ("To", booking.to.title),
+    ("Day due", due_day),
+    ("Time due", due_time),
+  ])
 }
 
 // Drags a handle in two moves, which have to make one step.
