@@ -39,6 +39,6 @@ fn tons_loaded(tows: [TowV1; 6], id: Int) -> Int {
   tows.sum(tow => if fixed_booking(tow.boat) == id { tons_aboard(tow.barges) } else { 0 })
 }
 
-fn hulls_in_use(tows: [TowV1; 6], hull: Hull) -> Int {
+pub fn hulls_in_use(tows: [TowV1; 6], hull: Hull) -> Int {
   tows.sum(tow => tow.barges.count(barge => barge.hull == hull))
 }

@@ -5,7 +5,8 @@
 // weight class have the same timetable, so it's enough to try each class once, heaviest first.
 import ./barges { greatest_draft, light_draft, room_at, room_goes_by_hulls, squat }
 import ./passage {
-  groundings, sailing_in, sailings, shallowest, stays_afloat, touches_bottom, voyages, water_found,
+  groundings, restowing_changes_only_pace, sailing, sailing_in, sailings, shallowest, stays_afloat,
+  touches_bottom, voyages, water_found,
 }
 import ./plan { Plan, is_restowed, restowing_takes_only_what_is_available }
 import ./tow { Tow, no_stowage_beats_the_tables }
@@ -46,6 +47,7 @@ pub fn heaviest_load(plan: Plan, trip: Int) -> Int? {
     room_goes_by_hulls(loaded.tow(trip).barges, plan.tow(trip).barges)
   }
 
+  prove available >= 0
   for weight_class in reverse 0..=available / tons_per_class {
     // No heavier class has a load that clears, so the first one found is the answer.
     invariant every loaded: Plan {
@@ -85,6 +87,17 @@ fn room_in_class(plan: Plan, trip: Int, weight_class: Int) -> Int? {
         and room_at(loaded.tow(trip).barges, draft) == room_at(tow.barges, draft)
     }
   } by {
+    prove every other in 0..plan.tows.size { sailing(loaded, other) == trial[other] } by {
+      restowing_changes_only_pace(
+        trip,
+        plan,
+        loaded,
+        other,
+        loaded.tow(other).tons() / tons_per_class,
+      )
+      prove other == trip or loaded.tow(other).tons() == plan.tow(other).tons()
+    }
+
     prove sailings(loaded) == trial
     prove voyages(loaded) == timetable(trial)
     room_goes_by_hulls(loaded.tow(trip).barges, tow.barges)

@@ -26,17 +26,32 @@ pub const spacing = 6 * hour
 
 // An offer for the tow's present departure, and one for every six hours that she could make.
 pub fn offers_for(plan: Plan, trip: Int) -> List<Offer> {
+  require 0 <= trip < plan.tows.size
   claim every offer in result { is_honest(offer, plan, trip) }
   claim every offer in result { warns_truly(offer.new_groundings, plan, offer.taken) }
   claim any offer in result { offer.departure == plan.tow(trip).departure }
 
   var departures: List<Int> = [plan.tow(trip).departure]
-  earliest = earliest_departure(plan, trip)
-  for time in plan.tow(trip).boat.ready..=last_departure by spacing {
+  (boat, earliest) = (plan.tow(trip).boat, earliest_departure(plan, trip))
+  for time in boat.ready..=last_departure by spacing {
+    invariant every it in departures { can_be_ordered(boat, it) }
+    invariant departures.has(plan.tow(trip).departure)
+
+    prove can_be_ordered(boat, time) by { cases boat }
     if time >= earliest and not departures.has(time) { departures.push(time) }
   }
 
-  departures.sorted().filter_map(departure => offer_at(plan, trip, departure))
+  departures.sort()
+  var found = List<Offer>()
+  for i, departure in departures {
+    invariant found.size == i and every j, offer in found { offer.departure == departures[j] }
+    invariant every offer in found { is_honest(offer, plan, trip) }
+    invariant every offer in found { warns_truly(offer.new_groundings, plan, offer.taken) }
+
+    if offer_at(plan, trip, departure) is some(offer) { found.push(offer) }
+  }
+
+  found
 }
 
 fn offer_at(present: Plan, trip: Int, departure: Int) -> Offer? {
@@ -59,6 +74,7 @@ fn offer_at(present: Plan, trip: Int, departure: Int) -> Offer? {
 }
 
 fn groundings_added(present: Plan, taken: Plan) -> List<Grounding> {
+  proved require taken.tows.size == present.tows.size
   claim warns_truly(result, present, taken)
 
   known = groundings_in(present)
@@ -80,16 +96,20 @@ fn groundings_added(present: Plan, taken: Plan) -> List<Grounding> {
 spec fn warns_truly(warnings: [Grounding], present: Plan, taken: Plan) -> Bool {
   opaque
 
-  voyages(present) returns _ and voyages(taken) returns _ and every trip in 0..present.tows.size {
-    every shoal: Place {
-      mention(warnings, trip, shoal)
-        == (is_aground(taken, trip, shoal) and not is_aground(present, trip, shoal))
+  taken.tows.size == present.tows.size
+    and voyages(present) returns _
+    and voyages(taken) returns _
+    and every trip in 0..present.tows.size {
+      every shoal: Place {
+        mention(warnings, trip, shoal)
+          == (is_aground(taken, trip, shoal) and not is_aground(present, trip, shoal))
+      }
     }
-  }
 }
 
 // A tow that gets through now is never put aground by an offer whose warning doesn't name it.
 pub proof fn nobody_grounds_unwarned(offer: Offer, present: Plan, trip: Int) {
+  require 0 <= trip < present.tows.size
   require warns_truly(offer.new_groundings, present, offer.taken)
   claim if stays_afloat(present, trip) and not stays_afloat(offer.taken, trip) {
     any warning in offer.new_groundings { warning.trip == trip }
@@ -111,11 +131,11 @@ spec fn can_be_ordered(boat: Boat, departure: Int) -> Bool {
 spec fn is_honest(offer: Offer, plan: Plan, trip: Int) -> Bool {
   opaque
 
+  if not (0 <= trip < plan.tows.size and same_apart_from(trip, plan, offer.taken)) { return false }
   tow = offer.taken.tow(trip)
   tow.departure == offer.departure
     and tow.tons() == offer.tons
     and tow.hulls() == plan.tow(trip).hulls()
-    and same_apart_from(trip, plan, offer.taken)
     and voyages(offer.taken) returns _
     and offer.unloaded == voyages(offer.taken)[trip].calls.last()?.leaves
     and stays_afloat(offer.taken, trip)
@@ -125,7 +145,7 @@ spec fn is_honest(offer: Offer, plan: Plan, trip: Int) -> Bool {
 spec fn nothing_heavier_floats(plan: Plan, trip: Int) -> Bool {
   opaque
 
-  every other: Plan {
+  0 <= trip < plan.tows.size and every other: Plan {
     if is_restowed(trip, plan, other) and voyages(other) returns _ and stays_afloat(other, trip) {
       other.tow(trip).tons() <= plan.tow(trip).tons()
     }

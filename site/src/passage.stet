@@ -1,6 +1,7 @@
 // Puts the plan, the traffic and the water together, to judge whether a tow gets through.
 import ./barges { light_draft, squat }
-import ./plan { Plan }
+import ./bookings { most_tons }
+import ./plan { Plan, is_restowed }
 import ./tow { Tow }
 import ./traffic { begin_in_order, take_turns, timetable, wait_only_for_others }
 import ./voyage { Call, Sailing, Voyage, pace, tons_per_class }
@@ -8,6 +9,8 @@ import ./water { Forecast }
 import ./river { Place, route }
 
 pub fn sailing(plan: Plan, trip: Int) -> Sailing {
+  require 0 <= trip < plan.tows.size
+  claim never panics
   spec booking = plan.booking_of(trip)
   spec tow = plan.tow(trip)
   claim result.follows == plan.follows(trip)
@@ -31,8 +34,31 @@ pub fn sailing(plan: Plan, trip: Int) -> Sailing {
   sailing_in(plan, trip, plan.tow(trip).tons() / tons_per_class)
 }
 
+// A restowed tow changes nothing about how the others set out, or about its own route.
+pub proof fn restowing_changes_only_pace(
+  trip: Int,
+  before: Plan,
+  after: Plan,
+  other: Int,
+  weight_class: Int,
+) {
+  require is_restowed(trip, before, after) and 0 <= other < before.tows.size
+  require 0 <= weight_class <= most_tons / tons_per_class
+  claim sailing_in(after, other, weight_class) == sailing_in(before, other, weight_class)
+
+  prove after.follows(other) == before.follows(other)
+  prove after.tow(other).booking == before.tow(other).booking
+  prove identical(after.booking_of(other), before.booking_of(other))
+  prove other == 0 or identical(after.booking_of(other - 1), before.booking_of(other - 1))
+  prove after.tow(other).barges.size == before.tow(other).barges.size
+  prove after.tow(other).departure == before.tow(other).departure
+}
+
 // How a tow would sail with a load of some other weight class.
 pub fn sailing_in(plan: Plan, trip: Int, weight_class: Int) -> Sailing {
+  require 0 <= trip < plan.tows.size and 0 <= weight_class <= most_tons / tons_per_class
+  claim never panics
+
   (tow, booking) = (plan.tow(trip), plan.booking_of(trip))
   follows = plan.follows(trip)
   lies_at = if follows { plan.booking_of(trip - 1).to } else { booking.from }
@@ -49,6 +75,10 @@ pub fn sailing_in(plan: Plan, trip: Int, weight_class: Int) -> Sailing {
 }
 
 pub fn sailings(plan: Plan) -> List<Sailing> {
+  claim result.size == plan.tows.size
+  claim never panics
+  claim every trip, it in result { it == sailing(plan, trip) }
+
   List.filled_by(plan.tows.size, trip => sailing(plan, trip))
 }
 
@@ -109,9 +139,19 @@ pub fn groundings(tow: Tow, voyage: Voyage, forecast: Forecast) -> List<Call> {
   claim every call in voyage.calls { result.has(call) == touches_bottom(tow, call, forecast) }
   claim every call in result { voyage.calls.has(call) }
 
-  // An empty barge floats even with the gauge at zero.
+  prove every call in voyage.calls {
+    if call.is_empty_run { not touches_bottom(tow, call, forecast) }
+  }
+
   needed = tow.water_needed()
-  loaded_shoals(voyage).filter(call => water_found(forecast, call) < needed)
+  prove every call in voyage.calls {
+    touches_bottom(tow, call, forecast)
+      == (call.place.kind == :shoal
+        and not call.is_empty_run
+        and water_found(forecast, call) < needed)
+  }
+
+  voyage.calls.filter(call => is_loaded_at_shoal(call) and water_found(forecast, call) < needed)
 }
 
 pub data Grounding { trip: Int, place: Place, time: Int }
@@ -137,9 +177,25 @@ pub fn groundings_in(plan: Plan) -> List<Grounding> {
   }
 
   all = voyages(plan)
-  plan.trips()
-    .flat_map(trip => groundings(plan.tow(trip), all[trip], plan.forecast)
-      .map(call => Grounding { trip, place: call.place, time: call.arrives }))
+  var found = List<Grounding>()
+  for trip, voyage in all {
+    invariant every it in found {
+      0 <= it.trip < plan.tows.size and grounds_at(plan, it.trip, it.place, it.time)
+    }
+
+    invariant every earlier in 0..trip {
+      every call in all[earlier].calls {
+        if touches_bottom(plan.tow(earlier), call, plan.forecast) {
+          found.has(Grounding { trip: earlier, place: call.place, time: call.arrives })
+        }
+      }
+    }
+
+    aground = groundings(plan.tow(trip), voyage, plan.forecast)
+    found.append(aground.map(call => Grounding { trip, place: call.place, time: call.arrives }))
+  }
+
+  found
 }
 
 pub spec fn mention(found: [Grounding], trip: Int, place: Place) -> Bool {
@@ -148,9 +204,8 @@ pub spec fn mention(found: [Grounding], trip: Int, place: Place) -> Bool {
 
 // The shoal that has the least water when the tow gets to it with its load.
 pub fn shallowest(voyage: Voyage, forecast: Forecast) -> Call? {
-  loaded_shoals(voyage).min_by(call => water_found(forecast, call))
+  voyage.calls.filter(is_loaded_at_shoal).min_by(call => water_found(forecast, call))
 }
 
-fn loaded_shoals(voyage: Voyage) -> List<Call> {
-  voyage.calls.filter(call => call.place.kind == :shoal and not call.is_empty_run)
-}
+// No other call can ground, since an empty barge floats even with the gauge at zero.
+fn is_loaded_at_shoal(call: Call) -> Bool { call.place.kind == :shoal and not call.is_empty_run }

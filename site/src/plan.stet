@@ -1,8 +1,9 @@
 // All that the dispatcher decides. Everything else on the sheet is worked out from a Plan.
 import json { Json }
-import unicode
 import ./barges { Barge, Hull, room_goes_by_hulls, tons_aboard, trimmed }
-import ./bookings { Booking, BookingId, Refusal, most_bookings, opening_bookings }
+import ./bookings {
+  Booking, BookingId, Refusal, is_same_name, most_bookings, opening_bookings, opening_names_differ,
+}
 import ./fixed_week { PlanV1, fixed_booking }
 import ./fleet { Boat }
 import ./tow { Identity, Tow, departure_step, last_departure, most_barges }
@@ -55,22 +56,47 @@ pub Plan is Json {
     })
 
     var piles = [0; most_bookings]
-    for id, pile in old.piles { piles[id] = pile }
-    Plan {
-      bookings: by_id(opening_bookings),
-      piles,
-      hulls: hulls_by_boat(tows),
-      tows,
-      forecast: old.forecast,
+    for id, pile in old.piles {
+      invariant every other, it in piles {
+        it == if other < id { old.piles[other] } else { 0 }
+      }
+
+      piles[id] = pile
     }
+
+    prove every id in 0..most_bookings {
+      tons_loaded(tows, id)
+        == old.tows.sum(it => if fixed_booking(it.boat) == id { tons_aboard(it.barges) } else { 0 })
+    }
+
+    prove every id in 0..most_bookings {
+      tons_loaded(tows, id) + piles[id] == if id < 5 { opening_bookings[id].tons } else { 0 }
+    }
+
+    hulls = hulls_by_boat(tows)
+    prove every hull: Hull { hulls_in_use(hulls, hull) <= hull.owned } by {
+      keeps_its_barges(old, hulls, hull)
+    }
+
+    Plan { bookings: opening_by_id(), piles, hulls, tows, forecast: old.forecast }
   }
+}
+
+proof fn keeps_its_barges(saved: PlanV1, hulls: [List<Hull>; 6], hull: Hull) {
+  require every i in 0..6 { hulls[i] == saved.tows[i].barges.map(barge => barge.hull) }
+  claim hulls_in_use(hulls, hull) <= hull.owned
+
+  prove fixed_week.hulls_in_use(saved.tows, hull) <= hull.owned by { cases hull }
+  prove every i in 0..6 {
+    hulls[i].count(it => it == hull) == saved.tows[i].barges.count(it => it.hull == hull)
+  }
+
+  prove hulls_in_use(hulls, hull) == fixed_week.hulls_in_use(saved.tows, hull)
 }
 
 fn is_before(one: Tow, other: Tow) -> Bool {
   Int(one.boat) < Int(other.boat) or (one.boat == other.boat and one.serial < other.serial)
 }
-
-fn is_same_name(one: Str, other: Str) -> Bool { unicode.name_key(one) == unicode.name_key(other) }
 
 fn tons_loaded(tows: [Tow], id: Int) -> Int {
   tows.sum(tow => if tow.booking == id { tow.tons() } else { 0 })
@@ -84,9 +110,24 @@ fn hulls_in_use(hulls: [List<Hull>; 6], hull: Hull) -> Int {
   hulls.sum(kept => kept.count(it => it == hull))
 }
 
-fn by_id(bookings: [Booking; 5]) -> Map<BookingId, Booking> {
+fn opening_by_id() -> Map<BookingId, Booking> {
+  claim every id: BookingId { result.get(id) == opening_bookings.get(id) }
+  claim every id, one in result {
+    every other_id, other in result { id == other_id or not is_same_name(one.name, other.name) }
+  }
+
+  prove every one in 0..5 {
+    every other in 0..5 {
+      if one != other {
+        not is_same_name(opening_bookings[one].name, opening_bookings[other].name)
+      }
+    }
+  } by {
+    opening_names_differ(one, other)
+  }
+
   var found = Map<BookingId, Booking>()
-  for id, booking in bookings { found[id] = booking }
+  for id, booking in opening_bookings { found[id] = booking }
   found
 }
 
@@ -105,7 +146,7 @@ fn hulls_by_boat(tows: [Tow]) -> [List<Hull>; 6] {
 // The opening bookings, with one trip for each boat. Returns none if the tows have more cargo than
 // is booked, or more barges than are owned.
 pub fn Plan.of(tows: [Tow; 6], forecast: Forecast) -> Plan? {
-  (bookings, hulls) = (by_id(opening_bookings), hulls_by_boat(tows))
+  (bookings, hulls) = (opening_by_id(), hulls_by_boat(tows))
   var piles = [0; most_bookings]
   for id in 0..most_bookings {
     piles[id] = tons_booked(bookings, id) - tons_loaded(tows, id)
@@ -125,7 +166,12 @@ pub fn Plan.booking(self, id: BookingId) -> read Booking { @bookings[id] }
 // A trip is known by its place in `tows`.
 pub fn Plan.tow(self, trip: Int) -> read Tow { @tows[trip] }
 
-pub fn Plan.trips(self) -> List<Int> { List.filled_by(@tows.size, trip => trip) }
+pub fn Plan.trips(self) -> List<Int> {
+  claim result.size == @tows.size and every i, trip in result { trip == i }
+  claim every trip in 0..@tows.size { result.has(trip) }
+
+  List.filled_by(@tows.size, trip => trip)
+}
 
 pub fn Plan.find_trip(self, identity: Identity) -> Int? {
   @tows.find_where(tow => tow.identity() == identity)
@@ -309,8 +355,16 @@ pub spec fn is_restowed(trip: Int, before: Plan, after: Plan) -> Bool {
 }
 
 pub proof fn restowing_takes_only_what_is_available(trip: Int, before: Plan, after: Plan) {
-  require is_restowed(trip, before, after)
+  require 0 <= trip < before.tows.size and is_restowed(trip, before, after)
   claim after.tow(trip).tons() <= before.available(trip)
+
+  id = before.tow(trip).booking
+  prove after.tows[..trip] == before.tows[..trip]
+    and after.tows[trip + 1..] == before.tows[trip + 1..]
+  prove after.tows == before.tows[..trip] + [after.tows[trip]] + before.tows[trip + 1..]
+  prove before.tows == before.tows[..trip] + [before.tows[trip]] + before.tows[trip + 1..]
+  prove tons_loaded(after.tows, id) - after.tow(trip).tons()
+    == tons_loaded(before.tows, id) - before.tow(trip).tons()
 }
 
 // Puts exactly `tons` aboard a tow, trimmed level.
@@ -374,8 +428,27 @@ pub fn Plan.drop_barge(edit self, boat: Boat, position: Int) {
 
   if @hulls_of(boat).size == 1 { return }
   _ = @hulls[Int(boat)].remove(position)
-  for edit tow in @tows {
-    if tow.boat == boat { @piles[tow.booking] += tow.barges.remove(position).tons }
+  for trip in 0..@tows.size {
+    invariant @tows.size == was.tows.size and @piles.all(pile => pile >= 0)
+    invariant every id in 0..most_bookings {
+      tons_loaded(@tows, id) + @piles[id] == tons_booked(@bookings, id)
+    }
+
+    invariant every i, tow in was.tows {
+      @tows[i].identity() == tow.identity()
+        and @tows[i].booking == tow.booking
+        and @tows[i].departure == tow.departure
+        and @tows[i].barges
+          == if i < trip and tow.boat == boat {
+            tow.barges[..position] + tow.barges[position + 1..]
+          } else {
+            tow.barges
+          }
+    }
+
+    if @tows[trip].boat != boat { continue }
+    dropped = @tows[trip].barges.remove(position)
+    @piles[@tows[trip].booking] += dropped.tons
   }
 }
 

@@ -21,32 +21,48 @@ pub data Remark { trip: Int?, place: Place, time: Int, trouble: Trouble }
 
 // The remarks are in the order that they would happen.
 pub fn remarks_on(plan: Plan, voyages: [Voyage]) -> List<Remark> {
-  require voyages.size == plan.tows.size
+  require voyages.size == plan.tows.size and voyages.all(voyage => voyage.is_over())
   claim every i in 1..result.size { result[i - 1].time <= result[i].time }
   claim every remark in result { is_true(remark, plan, voyages) }
   claim every trip in 0..plan.tows.size { tell_of_trip(result, plan, trip, voyages[trip]) }
   claim every id, _ in plan.bookings { tell_of_cargo(result, plan, id) }
 
-  on_trips = plan.trips().flat_map(trip => trip_remarks(plan, voyages, trip))
-  on_cargo = plan.bookings.keys().filter_map(id => shortfall(plan, voyages, id))
-  prove every remark in on_trips { is_true(remark, plan, voyages) }
-  spec of_trips = on_trips
-  spec of_cargo = on_cargo
-  in_order = (on_trips + on_cargo).sorted_by(remark => remark.time)
-  prove every remark in of_trips { in_order.has(remark) }
-  prove every trip in 0..plan.tows.size { tell_of_trip(in_order, plan, trip, voyages[trip]) } by {
-    spec own = trip_remarks(plan, voyages, trip)
-    more_remarks_tell_as_much(own, in_order, plan, trip, voyages[trip])
+  var found = List<Remark>()
+  for trip, voyage in voyages {
+    invariant every remark in found { is_true(remark, plan, voyages) }
+    invariant every earlier in 0..trip { tell_of_trip(found, plan, earlier, voyages[earlier]) }
+
+    spec was = found
+    own = trip_remarks(plan, voyages, trip)
+    found.extend(own)
+    prove every earlier in 0..trip { tell_of_trip(found, plan, earlier, voyages[earlier]) } by {
+      more_remarks_tell_as_much(was, found, plan, earlier, voyages[earlier])
+    }
+
+    proof more_remarks_tell_as_much(own, found, plan, trip, voyage)
   }
 
-  prove every id, _ in plan.bookings { tell_of_cargo(in_order, plan, id) } by {
-    prove if shortfall(plan, voyages, id) is some(remark) { of_cargo.has(remark) }
+  spec of_trips = found
+  for id, _ in plan.bookings {
+    invariant every remark in found { is_true(remark, plan, voyages) }
+    invariant every remark in of_trips { found.has(remark) }
+    invariant every done, _ in plan.bookings { _rest.has(done) or tell_of_cargo(found, plan, done) }
+
+    if shortfall(plan, voyages, id) is some(remark) { found.push(remark) }
+  }
+
+  spec all = found
+  in_order = found.sorted_by(remark => remark.time)
+  prove every remark in all { in_order.has(remark) }
+  prove every trip in 0..plan.tows.size { tell_of_trip(in_order, plan, trip, voyages[trip]) } by {
+    more_remarks_tell_as_much(of_trips, in_order, plan, trip, voyages[trip])
   }
 
   in_order
 }
 
 fn trip_remarks(plan: Plan, voyages: [Voyage], trip: Int) -> List<Remark> {
+  proved require voyages[trip].is_over()
   claim every remark in result { remark.trip == trip and is_true(remark, plan, voyages) }
 
   claim tell_of_trip(result, plan, trip, voyages[trip])
@@ -95,6 +111,9 @@ fn trip_remarks(plan: Plan, voyages: [Voyage], trip: Int) -> List<Remark> {
 // Cargo is left behind when the last of its booking's tows casts off, or when it's due if it has
 // none.
 fn shortfall(plan: Plan, voyages: [Voyage], id: BookingId) -> Remark? {
+  proved require plan.bookings.has(id)
+    and voyages.size == plan.tows.size
+    and voyages.all(voyage => voyage.is_over())
   claim match result {
     none => plan.loaded(id) == plan.booking(id).tons
     some(remark) =>
@@ -243,6 +262,7 @@ proof fn more_remarks_tell_as_much(
   trip: Int,
   voyage: Voyage,
 ) {
+  require voyage.is_over()
   require tell_of_trip(few, plan, trip, voyage) and every remark in few { more.has(remark) }
   claim tell_of_trip(more, plan, trip, voyage)
 }
@@ -284,6 +304,7 @@ spec fn gets_through(plan: Plan, trip: Int, calls: [Call]) -> Bool {
 }
 
 proof fn a_true_remark_means_trouble(remark: Remark, plan: Plan, voyages: [Voyage]) {
-  require voyages.size == plan.tows.size and is_true(remark, plan, voyages)
+  require voyages.size == plan.tows.size and voyages.all(voyage => voyage.is_over())
+  require is_true(remark, plan, voyages)
   claim not is_all_well(plan, voyages)
 }

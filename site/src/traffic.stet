@@ -4,7 +4,6 @@ import ./voyage { Call, Sailing, Voyage }
 
 // Works out every tow's voyage. Of two that arrive in the same minute, the first listed goes first.
 pub fn timetable(sailings: [Sailing]) -> List<Voyage> {
-  require sailings.all(sailing => sailing.route.size > 0)
   claim result.size == sailings.size
   claim every tow, voyage in result { voyage.sailing == sailings[tow] and voyage.is_over() }
   claim take_turns(result)
@@ -12,14 +11,19 @@ pub fn timetable(sailings: [Sailing]) -> List<Voyage> {
   claim begin_in_order(result)
   claim terminates
 
-  var voyages = sailings.map(sailing => Voyage(sailing, sailing.loading_time()))
+  var voyages = sailings.map(sailing => Voyage(sailing))
   var free_at = Map<Place, Int>()
   loop {
-    decreases voyages.sum(voyage => voyage.sailing.route.size - voyage.calls.size)
+    decreases calls_left(voyages)
+
+    invariant voyages.size == sailings.size
+    invariant every tow, voyage in voyages { voyage.sailing == sailings[tow] }
 
     // The rules hold for the calls made so far, and each place is taken until the last of them
     // ends.
-    invariant take_turns(voyages) and wait_only_for_others(voyages) and begin_in_order(voyages)
+    invariant take_turns(voyages)
+    invariant wait_only_for_others(voyages)
+    invariant begin_in_order(voyages)
     invariant every voyage in voyages {
       every call in voyage.calls {
         if call.is_stop() {
@@ -39,17 +43,53 @@ pub fn timetable(sailings: [Sailing]) -> List<Voyage> {
       }
     }
 
+    invariant every voyage in voyages {
+      every call in voyage.calls { voyage.is_over() or call.arrives <= voyage.next_arrival }
+    }
+
     // A place is only taken until some tow leaves it.
     invariant every place, time in free_at { is_vacated(voyages, place, time) }
 
     next = next_to_arrive(voyages) else return voyages
+    spec before = voyages
     place = voyages[next].next_place()
     made = voyages[next].advance(free_at.get(place) else voyages[next].next_arrival)
     if made.is_stop() { free_at[place] = made.leaves }
-    if voyages[next].is_over() and sailings.get(next + 1) is some(later) and later.follows {
-      voyages[next + 1] = Voyage(later, made.leaves)
+    spec advanced = voyages
+    prove calls_left(advanced) == calls_left(before) - 1
+    if voyages[next].is_over() and next + 1 < voyages.size and voyages[next + 1].sailing.follows {
+      voyages[next + 1].begin_at(made.leaves)
+    }
+
+    prove calls_left(voyages) == calls_left(advanced)
+
+    // A trip that has just been set going comes after the one that it stood by for.
+    prove every j, other in voyages {
+      if is_under_way(voyages, j) {
+        if is_under_way(before, j) {
+          other.next_arrival >= before[j].next_arrival
+        } else {
+          j == next + 1 and other.next_arrival >= made.arrives
+        }
+      }
+    }
+
+    prove every i, voyage in voyages {
+      every call in voyage.calls {
+        if i == next {
+          call.arrives <= made.arrives
+        } else {
+          comes_first(i, call.arrives, next, made.arrives)
+        }
+      }
     }
   }
+}
+
+spec fn calls_left(voyages: [Voyage]) -> Int {
+  claim result >= 0
+
+  voyages.sum(voyage => voyage.sailing.route.size - voyage.calls.size)
 }
 
 // A boat's later trip stands by until the one before it is over.

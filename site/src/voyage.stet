@@ -28,6 +28,8 @@ pub data Sailing {
   loads_at: Size = 0,
   empty_pace: Size = 0,
 }
+  where loads_at < route.size
+    and (loads_at == 0 or (follows and route[loads_at - 1] == route[loads_at]))
 
 pub fn Sailing.locks_in_two_parts(self) -> Bool { @barges > chamber_barges }
 
@@ -73,20 +75,43 @@ pub type Voyage {
 // Each leg starts when the tow really left the last place, so every wait is carried forward. She
 // joins the queue to load when loading should start, or when she gets there, if that's later.
 spec fn arrival(sailing: Sailing, begins: Int, calls: [Call], step: Int) -> Int {
-  gets_there = if step == 0 {
-    begins
-  } else {
-    calls[step - 1].leaves
-      + miles_between(sailing.route[step - 1], sailing.route[step])
-        * if step <= sailing.loads_at { sailing.empty_pace } else { sailing.pace }
+  should_load = sailing.departure - sailing.berth_minutes()
+  if step == 0 {
+    return if sailing.loads_at == 0 { max(begins, should_load) } else { begins }
   }
 
-  if step == sailing.loads_at { max(gets_there, sailing.loading_time()) } else { gets_there }
+  pace_now = if step <= sailing.loads_at { sailing.empty_pace } else { sailing.pace }
+  miles = miles_between(sailing.route[step - 1], sailing.route[step])
+  gets_there = calls[step - 1].leaves + miles * pace_now
+  if step == sailing.loads_at { max(gets_there, should_load) } else { gets_there }
 }
 
-pub fn Voyage.new(sailing: Sailing, begins: Int) -> Voyage {
-  next_arrival = if sailing.loads_at == 0 { max(begins, sailing.loading_time()) } else { begins }
-  Voyage { sailing, begins, calls: [], next_arrival }
+pub fn Voyage.new(sailing: Sailing) -> Voyage {
+  begins = sailing.loading_time()
+  Voyage { sailing, begins, calls: [], next_arrival: begins }
+}
+
+// Gives a later trip the minute when its boat is really free.
+pub fn Voyage.begin_at(edit self, time: Int) {
+  require @calls.is_empty()
+
+  @begins = time
+  @next_arrival = if @sailing.loads_at == 0 { max(time, @sailing.loading_time()) } else { time }
+}
+
+// No tow makes a mile in less than the pace of an empty one going down.
+pub proof fn time_runs_forward(voyage: Voyage, sooner: Int, later: Int) {
+  require voyage.sailing.pace >= 6 and voyage.sailing.empty_pace >= 6
+  require 0 <= sooner < later < voyage.calls.size
+  claim leaves_time_to_run(voyage.calls[sooner], voyage.calls[later])
+  decreases later
+
+  if sooner < later - 1 { time_runs_forward(voyage, sooner, later - 1) }
+}
+
+// The first call is over soon enough for a boat to have run from there to the second.
+pub spec fn leaves_time_to_run(first: Call, second: Call) -> Bool {
+  first.leaves + 6 * miles_between(first.place, second.place) <= second.arrives
 }
 
 pub fn Voyage.is_over(self) -> Bool { @calls.size == @sailing.route.size }
@@ -116,7 +141,7 @@ pub fn Voyage.advance(edit self, free_at: Int) -> Call {
 
 // When the boat gets to the dock where she's to load.
 pub fn Voyage.at_dock(self) -> Int {
-  if @sailing.loads_at == 0 { @begins } else { @calls[@sailing.loads_at - 1].arrives }
+  if @sailing.loads_at == 0 { @begins } else { @calls[@sailing.loads_at - 1].leaves }
 }
 
 pub fn Voyage.loading(self) -> Call { @calls[@sailing.loads_at] }
