@@ -47,11 +47,8 @@ pub proof fn restowing_changes_only_pace(
   claim sailing_in(after, other, weight_class) == sailing_in(before, other, weight_class)
 
   prove after.follows(other) == before.follows(other)
-  prove after.tow(other).booking == before.tow(other).booking
   prove identical(after.booking_of(other), before.booking_of(other))
   prove other == 0 or identical(after.booking_of(other - 1), before.booking_of(other - 1))
-  prove after.tow(other).barges.size == before.tow(other).barges.size
-  prove after.tow(other).departure == before.tow(other).departure
 }
 
 // How a tow would sail with a load of some other weight class.
@@ -192,7 +189,12 @@ pub fn groundings_in(plan: Plan) -> List<Grounding> {
     }
 
     aground = groundings(plan.tow(trip), voyage, plan.forecast)
+    spec was = found
     found.append(aground.map(call => Grounding { trip, place: call.place, time: call.arrives }))
+    prove every it in was { found.has(it) }
+    prove every call in aground {
+      found.has(Grounding { trip, place: call.place, time: call.arrives })
+    }
   }
 
   found

@@ -86,7 +86,6 @@ proof fn keeps_its_barges(saved: PlanV1, hulls: [List<Hull>; 6], hull: Hull) {
   require every i in 0..6 { hulls[i] == saved.tows[i].barges.map(barge => barge.hull) }
   claim hulls_in_use(hulls, hull) <= hull.owned
 
-  prove fixed_week.hulls_in_use(saved.tows, hull) <= hull.owned by { cases hull }
   prove every i in 0..6 {
     hulls[i].count(it => it == hull) == saved.tows[i].barges.count(it => it.hull == hull)
   }
@@ -359,8 +358,6 @@ pub proof fn restowing_takes_only_what_is_available(trip: Int, before: Plan, aft
   claim after.tow(trip).tons() <= before.available(trip)
 
   id = before.tow(trip).booking
-  prove after.tows[..trip] == before.tows[..trip]
-    and after.tows[trip + 1..] == before.tows[trip + 1..]
   prove after.tows == before.tows[..trip] + [after.tows[trip]] + before.tows[trip + 1..]
   prove before.tows == before.tows[..trip] + [before.tows[trip]] + before.tows[trip + 1..]
   prove tons_loaded(after.tows, id) - after.tow(trip).tons()

@@ -55,13 +55,9 @@ pub fn timetable(sailings: [Sailing]) -> List<Voyage> {
     place = voyages[next].next_place()
     made = voyages[next].advance(free_at.get(place) else voyages[next].next_arrival)
     if made.is_stop() { free_at[place] = made.leaves }
-    spec advanced = voyages
-    prove calls_left(advanced) == calls_left(before) - 1
     if voyages[next].is_over() and next + 1 < voyages.size and voyages[next + 1].sailing.follows {
       voyages[next + 1].begin_at(made.leaves)
     }
-
-    prove calls_left(voyages) == calls_left(advanced)
 
     // A trip that has just been set going comes after the one that it stood by for.
     prove every j, other in voyages {
