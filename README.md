@@ -1,8 +1,9 @@
 # Falling River Voyage Planner
 
-A barge dispatcher's time and distance sheet. The Sorrel River is dropping, and six tows have a
+A barge dispatcher's time and distance sheet. The Sorrel River is dropping, and six boats have a
 week of grain and gravel to move. The sheet opens with six numbered remarks against it, and they can
-all be cleared. The river, the fleet and the loading tables are made up.
+all be cleared. She can take bookings of her own, and give a boat up to three trips. The river, the
+fleet and the loading tables are made up.
 
 It's a web page with no server, written in Stet. Stet's pages are experimental, and this one has
 only been tried in Chromium.
@@ -52,39 +53,45 @@ only been tried in Chromium.
 
 ## Using it
 
-- **Select a tow** to hatch the times when each shoal is too shallow for its deepest barge.
+- **Choose a boat** to see her trips, to add one for any booking, or to remove one.
+- **Select a tow,** in that list or by its line, to hatch the times when each shoal is too shallow
+  for its deepest barge. An empty run is dashed.
 - **Drag its line,** or use the arrow keys, to move its departure. Dotted lines show where each tow
   was before the latest change.
 - **Load, add and drop barges** in the panel, shift cargo between them, or trim them level. More
   tons make a tow deeper and slower. A seventh barge takes it through each lock in two parts.
 - **Drag or type the gauge readings** to change the forecast.
-- **Heaviest load** answers for the present departure, and for every six hours of the week.
+- **Heaviest load** answers for the present departure, and for every six hours that she could make.
 - **Captain's orders** prints one tow's stowage and itinerary.
+- **Add, change and cancel bookings** in their table, below the remarks.
 
 A figure that's refused says what its field takes: whole tons, or feet from 0 to 8 in tenths. A tow's
 name is whole at any departure. On a narrow screen, the chart slides sideways to a tow's departure as
-the sheet opens and when the tow's tab is chosen, and the names of places stay in view.
+the sheet opens and when it's chosen in the panel, and the names of places stay in view.
 
 The plan is saved in the browser, where it outlasts a crash, and is shared by its tabs. Undo goes
 back up to 1,000 changes, but not past a reload or a change in another tab. In a field, Ctrl+Z takes
-back the typing until that's entered, and then undoes as it does anywhere else.
+back the typing until that's entered, and then undoes as it does anywhere else. A plan from before
+there were bookings of her own still opens, but that earlier page can't read one that's saved now.
 
 ## The rules that it keeps
 
 | Rule | Proved | Only tested |
 |-|-|-|
-| Tons loaded plus tons ashore equal tons booked. | It holds for each booking in every plan, counting each barge once. No pile goes below zero, and no more barges are used than are owned. | The tally that the page shows. |
-| A change to a tow does only what was asked. | Loading and shifting move as much as they can, and no more than was asked. Every other barge keeps its load. Moving a departure, trimming, and adding or dropping a barge leave the other tows' loads and departures alone. Editing the forecast changes only the readings that were edited. | That each control makes the right change. |
-| Depth is judged when a tow really reaches a shoal. | Each tow sails its whole route from its own departure, at the pace for its load. Each leg starts when it left the last place, after any wait. A shoal counts as a grounding exactly if some barge needs more water than it has at that minute. That water follows the gauge, after the shoal's lag, and the gauge moves evenly between readings, rounded down by less than a tenth of a foot. | The figures in the river's table and the loading tables, the miles between places, and the half foot to spare, which the claims share with the code. |
+| Tons loaded plus tons ashore equal tons booked. | It holds for each booking in every plan, over all of its trips, whatever is added, changed or removed. No pile goes below zero. A boat has the same barges on all her trips, and counting those once, no more are used than are owned. | The tally that the page shows. |
+| A boat is never in two places. | Wherever she is on one trip, she has left it in time to run to wherever she is on a later one, so none starts loading until those before it are unloaded. A later trip begins the minute that the one before is unloaded, and opens with the run from that dock, at the pace for 0 t. She joins the queue to load when loading should start, or when she gets there if that's later. | That a new trip is ordered for the first half hour that she could make, and the names of later trips. |
+| Bookings and trips keep to their limits. | No plan has over 12 bookings, two of the same name, a trip without a booking, or over three trips for a boat. Adding or changing a booking is refused exactly if there's no room, its name is taken or it has fewer tons than are loaded, and then nothing changes. Otherwise the trips and the other bookings stay as they were. Cancelling one takes just its own trips. A new trip is empty and comes last, and adding or removing one leaves the others' loads and ordered departures alone. | That each entry within the limits on a name, docks, tons and due time is taken, which names count as the same, and the reason that's given. That an old saved plan opens with the same answers. |
+| A change to a tow does only what was asked. | Loading and shifting move as much as they can, and no more than was asked. Every other barge keeps its load. Moving a departure and trimming leave the other tows' loads and departures alone. Adding or dropping a barge does so on all of the boat's trips, and leaves every other load and each departure alone. Editing the forecast changes only the readings that were edited. | That each control makes the right change. |
+| Depth is judged when a tow really reaches a shoal. | Each tow sails its whole route, at the pace for its load. Each leg starts when it left the last place, after any wait. A shoal counts as a grounding exactly if some barge needs more water than it has at that minute. That water follows the gauge, after the shoal's lag, and the gauge moves evenly between readings, rounded down by less than a tenth of a foot. | The figures in the river's table and the loading tables, the miles between places, and the half foot to spare, which the claims share with the code. |
 | The river goes on falling when the forecast ends. | After the last reading, the gauge never rises and never reads below zero. If the last day fell, it keeps up that fall until zero, rounded down by less than a tenth of a foot. Otherwise it holds. | What the form and the orders say is assumed. |
 | Locks and berths are first come, first served. | Two tows never hold one at once, none gets in ahead of one that came sooner, and a tie goes to the one listed first. A tow waits only where it stops, and goes in on the minute that another comes out. | Where a tow stops and for how long, against a model that ticks through every minute. |
-| "Cleared to sail" means that nothing is wrong. | A plan has no remarks exactly if no tow grounds, waits for a berth or is late, and no cargo is ashore. Each such trouble has a remark, each remark's place, time and figures are true, and they're in order of time. | That none is repeated, which tows it says are ahead, which wheat tow is named for wheat ashore, and the wording. That the page shows the remarks, or else the clearance. |
+| "Cleared to sail" means that nothing is wrong. | A plan has no remarks exactly if no tow grounds, waits for a berth, or is late to load or to deliver, and no cargo is ashore. Each such trouble has a remark, each remark's place, time and figures are true, and they're in order of time. | That none is repeated, which tows it says are ahead, which of a booking's tows is named for its cargo ashore, and the wording. That the page shows the remarks, or else the clearance. |
 | Undoing a change restores every tow that it delayed. | Undo straight after a change gives back the identical plan. No times are stored apart from departures, so the rest come back with it. Undo and Redo take each other back at any point in a history, and a new change leaves nothing to redo. | Long mixed runs of changes, Undo and Redo through the page, with the saved plan and every tow's line checked at each step. That a whole drag is one step, and the limit of 1,000. |
 | The hatching shows when a shoal is closed. | Its spans cover exactly the minutes of the week with too little water, and needing more water never shrinks them. | Drawing them. |
-| The heaviest load is the heaviest that clears. | The present departure always has an offer. Each offer's plan has the departure and the tons that it names, in the same barges, and leaves the forecast and the other tows' loads and departures alone. When that whole plan is sailed, the tow clears every shoal, and no heavier load that's to be had would, however it was stowed. | That the Load button takes the chosen offer's plan, the offers for every six hours, and the reason given for each limit. |
-| An offer warns of the groundings that it brings. | Each offer names a tow and a shoal exactly if taking it would put that tow aground there, and it isn't aground there now. A remark counts as new exactly as the owner's first rule says. | That the answer shows the warning and marks the bar, and that it marks and counts the new remarks against the present sheet. |
-| A captain is told of a tow aground ahead. | The groundings that are found for a tow's orders are those of other tows, at shoals that it reaches in the same minute or later, and no others. Each has its true shoal and time. They're in order of time, and a tie goes to the tow listed first. | That none is repeated, the wording, and that the orders show them after the tow's own cautions, without "Do not sail". |
-| The captain's orders match the sheet. | Only the times and depths that they're written from, as above. | Every tow's stowage, itinerary and cautions, on generated plans, against a plain model. That Print asks to print once, and that the print styles show only the orders. |
+| The heaviest load is the heaviest that clears. | The present departure always has an offer. Each offer's plan has the departure and the tons that it names, in the same barges, and leaves the forecast and the other tows' loads and departures alone. When that whole plan is sailed, the tow clears every shoal, and no heavier load that's to be had would, however it was stowed. | That the Load button takes the chosen offer's plan, which six-hourly departures are offered, and the reason given for each limit. |
+| An offer warns of the groundings that it brings. | Each offer names a tow, which may be the boat's own later trip, and a shoal exactly if taking it would put that tow aground there, and it isn't aground there now. A remark counts as new exactly as the owner's first rule says. | That the answer shows the warning and marks the bar, and that it marks and counts the new remarks against the present sheet. |
+| A captain is told of a tow aground ahead. | The groundings that are found for a tow's orders are those of other tows, at shoals that it reaches in the same minute or later, loaded or empty, and no others. Each has its true shoal and time. They're in order of time, and a tie goes to the tow listed first. | That none is repeated, the wording, and that the orders show them after the tow's own cautions, without "Do not sail". |
+| The captain's orders match the sheet. | Only the times and depths that they're written from, as above. | Every tow's stowage, itinerary and cautions, on generated plans, against a plain model. That Print asks to print once, and that the print styles show only the orders, and don't cut long ones off. |
 
 Where the proofs stop:
 
@@ -93,8 +100,8 @@ Where the proofs stop:
   the browser's print dialog or the paper, and none kills the browser.
 - They say nothing about a call that panics or never ends. The timetable is proved to end, but that
   it doesn't panic is only tested.
-- A saved plan is checked at run time, as it's read. If it breaks a rule of the first row, the page
-  opens a fresh sheet and says so.
+- A saved plan is checked at run time, as it's read. If its tons or barges don't add up, or it
+  breaks a limit on bookings or trips, the page opens a fresh sheet and says so.
 
 ## Where the brief was silent
 
@@ -112,22 +119,33 @@ The form's foot has the rules for pace, stops and depth. Besides those:
 - A trip may run past Sunday. The chart and its hatching end with the week.
 - A blank load or reading is refused like any other figure. Shift says what it takes under its field,
   for as long as its amount can't be used.
-- A tow's name moves left to clear the end of the week, a remark's number or another tow's name.
+- A tow's name moves left to clear the end of the week, a remark's number or another tow's name. If
+  its row is full, a name or a number moves right, or to another row.
+- A booking's name loses any stray spaces. In a sentence it's in lower case, unless it has a capital
+  after its first letter. Cancelling a booking or removing a trip doesn't ask first, since Undo takes
+  it back. A booking's slip closes if another tab changes that booking.
+- A later trip may be ordered for any time from the boat's ready time, even ahead of the trip before
+  it. The order of her trips stays, and she's late. Its "ready" time is the first that she could make.
+- A "with no tow" remark is of the kind "Left ashore", and choosing it goes to the bookings.
+- If the selected trip goes, its boat's first is selected. An idle boat has no hatching.
 - Choosing a tow by its line or by a remark doesn't slide the chart, and nor does moving a departure.
 
 ## The code
 
 In site/src, the rules have no vars or views. From the bottom up, they're `river`, `water`,
-`barges`, `voyage`, `traffic`, `fleet`, `tow`, `plan`, `passage`, `remarks`, `heaviest`, `offers`,
-`cautions`, `log` and `worksheet`. `desk` has the state, `typing` follows text that isn't entered
-yet, `refusals` says what a field takes, and `app` puts the views together. Among the tests,
-`samples` generates plans, `by_hand` is the plain model, and `sessions` has the long runs of Undo.
+`barges`, `voyage`, `traffic`, `fleet`, `bookings`, `tow`, `plan`, `passage`, `trips`, `remarks`,
+`heaviest`, `offers`, `cautions`, `log` and `worksheet`. A trip is known by its place in the plan's
+list, and from one plan to the next by its `Identity`. `fixed_week` is the plan as it used to be
+saved. `desk` has the state, `typing` follows text that isn't entered yet, `refusals` says what a
+field takes, and `app` puts the views together. Among the tests, `samples` generates plans,
+`by_hand` is the plain model, and `sessions` has the long runs of Undo.
 
 The page uses Stet's look, icons, dialogs, tabs, toasts, notices, shortcuts, data tables and undo
 history. It leaves out these parts:
 
 - **zoomable,** since it pans by dragging, and here a drag moves a tow.
 - **panes,** since they fill a box of fixed height, and the form is one sheet that scrolls.
-- **data_table for the barges,** which are a form of sliders and fields. The three tables use it.
+- **data_table for the barges and a boat's trips,** which are forms of sliders, fields and buttons.
+  The three tables use it.
 - **tooltips,** since each figure is written on the sheet, so that it shows on a touch screen too.
 - **sortable and menus,** since nothing is put in order by hand, and every choice is plain text.
