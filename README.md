@@ -80,7 +80,7 @@ there were bookings of her own still opens, but that earlier page can't read one
 |-|-|-|
 | Tons loaded plus tons ashore equal tons booked. | It holds for each booking in every plan, over all of its trips, whatever is added, changed or removed. No pile goes below zero. A boat has the same barges on all her trips, and counting those once, no more are used than are owned. | The tally that the page shows. |
 | A boat is never in two places. | Wherever she is on one trip, she has left it in time to run to wherever she is on a later one, so none starts loading until those before it are unloaded. A later trip begins the minute that the one before is unloaded, and opens with the run from that dock, at the pace for 0 t. She joins the queue to load when loading should start, or when she gets there if that's later. | That a new trip is ordered for the first half hour that she could make, and the names of later trips. |
-| Bookings and trips keep to their limits. | No plan has over 12 bookings, two of the same name, a trip without a booking, or over three trips for a boat. Adding or changing a booking is refused exactly if there's no room, its name is taken or it has fewer tons than are loaded, and then nothing changes. Otherwise the trips and the other bookings stay as they were. Cancelling one takes just its own trips. A new trip is empty and comes last, and adding or removing one leaves the others' loads and ordered departures alone. | That each entry within the limits on a name, docks, tons and due time is taken, which names count as the same, and the reason that's given. That an old saved plan opens with the same answers. |
+| Bookings and trips keep to their limits. | No plan has over 12 bookings, two of the same name, a trip without a booking, or over three trips for a boat. A booking that keeps to its own limits is refused exactly if there's no room, its name is taken or it has fewer tons than are loaded, and then nothing changes. Otherwise the trips and the other bookings stay as they were. Cancelling one takes just its own trips. A new trip is empty and comes last, and adding or removing one leaves the others' loads and ordered departures alone. | That each entry within the limits on a name, docks, tons and due time is taken, which names count as the same, and the reason that's given. That an old saved plan opens with the same answers. |
 | A change to a tow does only what was asked. | Loading and shifting move as much as they can, and no more than was asked. Every other barge keeps its load. Moving a departure and trimming leave the other tows' loads and departures alone. Adding or dropping a barge does so on all of the boat's trips, and leaves every other load and each departure alone. Editing the forecast changes only the readings that were edited. | That each control makes the right change. |
 | Depth is judged when a tow really reaches a shoal. | Each tow sails its whole route, at the pace for its load. Each leg starts when it left the last place, after any wait. A shoal counts as a grounding exactly if some barge needs more water than it has at that minute. That water follows the gauge, after the shoal's lag, and the gauge moves evenly between readings, rounded down by less than a tenth of a foot. | The figures in the river's table and the loading tables, the miles between places, and the half foot to spare, which the claims share with the code. |
 | The river goes on falling when the forecast ends. | After the last reading, the gauge never rises and never reads below zero. If the last day fell, it keeps up that fall until zero, rounded down by less than a tenth of a foot. Otherwise it holds. | What the form and the orders say is assumed. |

@@ -200,6 +200,8 @@ pub fn Plan.name_of(self, trip: Int) -> Text {
 pub fn Plan.names_of(self, trips: [Int]) -> Text { trips.map(trip => @name_of(trip)).join(" and ") }
 
 pub fn Plan.loaded(self, id: BookingId) -> Int {
+  claim never panics
+
   // Every barge's tons count once, toward its own booking.
   claim result
     == @tows.sum(tow => if tow.booking == id { tow.barges.sum(barge => barge.tons) } else { 0 })
