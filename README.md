@@ -50,6 +50,12 @@ only been tried in Chromium.
    for, and its warnings cover her own later trips.
 10. **"With that change" covers every trip that's there both before and after.** Times past next
     Sunday read "week 3 Mon 04:00", and so on. Long orders print on further pages.
+11. **A trip may be handed to another boat,** unless she has three. It keeps its booking and its
+    ordered departure, or takes her ready time if that's later. Its cargo moves into her barges,
+    trimmed level. It goes just ahead of the first of her trips that's ordered for later, or else
+    last, even if that makes a tow late or puts one aground. It stays selected, and is the same trip
+    to "With that change". No boat's barges change, nor any other trip's loads, ordered departure or
+    order. One Undo gives it back, in its old place and stowed as it was.
 
 ## Using it
 
@@ -128,6 +134,9 @@ The form's foot has the rules for pace, stops and depth. Besides those:
   it. The order of her trips stays, and she's late. Its "ready" time is the first that she could make.
 - A "with no tow" remark is of the kind "Left ashore", and choosing it goes to the bookings.
 - If the selected trip goes, its boat's first is selected. An idle boat has no hatching.
+- If a trip is handed to a boat whose barges can't hold all of its cargo, they're filled, the rest
+  goes ashore, and a notice says how much. Handing a trip over never takes on cargo from ashore.
+- The selected trip stays selected when Undo, Redo, Start over or another tab changes its boat.
 - Choosing a tow by its line or by a remark doesn't slide the chart, and nor does moving a departure.
 
 ## The code
