@@ -168,8 +168,10 @@ dialog.slip {
 
 .ruled th, .ruled td { height: auto; padding: 0.25rem 0.55rem }
 .ruled thead th { background: var(--paper-shade); font-size: 0.72rem }
-.ruled td.wrap { grid-column: 1 / -1 }
 .ruled tbody { font: 0.78rem / 1.35 var(--typed) }
+
+/* On a phone each row of the itinerary is a card, where the order takes a line of its own. */
+.ruled td.wrap { flex-basis: 100% }
 
 @media print {
   :root { --paper: white; --paper-shade: white }

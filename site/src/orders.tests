@@ -130,6 +130,29 @@ test "only the orders go on paper" {
   expect not tab.is_visible("Print") and not tab.is_visible(css("#chart"))
 }
 
+test "on a phone, each order has the itinerary's full width, under its place, mile and time" {
+  tab = open_tab("/")
+  tab.resize(each(320, 390), 800)
+  tab.click("Captain’s orders")
+  width = tab.bounding_box(css("dialog table")).width
+  rows = tab.bounding_boxes(css("dialog tbody tr > *")).chunks(4).list()
+  expect rows.size == 8
+  for cells in rows {
+    expect cells[3].width == width and cells[..3].all(it => it.y + it.height <= cells[3].y)
+  }
+
+  for box in ["html", "dialog", "dialog .ruled"] { expect not tab.overflows_horizontally(css(box)) }
+}
+
+test "on paper, each order stays beside its place, mile and time" {
+  tab = open_tab("/")
+  tab.resize(720, 1000)
+  tab.click("Captain’s orders")
+  tab.set_printing(true)
+  rows = tab.bounding_boxes(css("dialog tbody tr > *")).chunks(4).list()
+  expect rows.size == 8 and rows.all(cells => cells.all(it => it.y == cells[0].y))
+}
+
 fn expect_whole_itinerary(tab: BrowserTab) {
   last_row = tab.bounding_box(css("dialog tbody tr:last-child"))
   expect last_row.y + last_row.height <= tab.bounding_box(css(".basis")).y
