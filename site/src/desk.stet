@@ -31,9 +31,12 @@ pub live can_redo = @sheet.can_redo()
 
 // The sheet opens on the tow that has the most to show. If the chosen trip goes, its boat's first
 // is selected in its place, and nothing is if she's idle.
-var chosen = Identity { boat: :egret, serial: 0 }
-pub live selected_boat = @chosen.boat
-pub live selected: Int? = @current.find_trip(@chosen) else @current.trips_of(@selected_boat).first()
+pub var selected_boat = Boat.egret
+var chosen: Identity? = identity_of(@current.trips_of(@selected_boat).first())
+live her_trips = @current.trips_of(@selected_boat)
+
+pub live selected: Int? =
+  @her_trips.first_where(trip => identity_of(trip) == @chosen) else @her_trips.first()
 
 // What a pointer is dragging, and where on the screen it took hold.
 pub type Handle = departure(trip: Int) | reading(midnight: Int)
@@ -41,10 +44,17 @@ pub data Grab { handle: Handle, pointer: Int, x: F64, y: F64 }
 
 var grab: Grab? = none
 
-pub fn select(trip: Int) { @chosen = @current.tow(trip).identity() }
+fn identity_of(trip: Int?) -> Identity? { @current.tow(try trip).identity() }
+
+pub fn select(trip: Int) {
+  @selected_boat = @current.tow(trip).boat
+  @chosen = identity_of(trip)
+}
 
 pub fn select_boat(boat: Boat) {
-  if boat != @selected_boat { @chosen = Identity { boat, serial: 0 } }
+  if boat == @selected_boat { return }
+  @selected_boat = boat
+  @chosen = identity_of(@her_trips.first())
 }
 
 // The deepest that a trip's barges may sit.

@@ -23,7 +23,12 @@ pub type Plan {
   // The trips are listed by boat, and then in the order that she makes them.
   // allow(slow-guard): the claim above keeps them to 18.
   claim every later, tow in @tows {
-    every earlier in 0..later { is_before(@tows[earlier], tow) }
+    every earlier in 0..later { Int(@tows[earlier].boat) <= Int(tow.boat) }
+  }
+  // No trip can be taken for another.
+  // allow(slow-guard): there are at most 18 trips.
+  claim every later, tow in @tows {
+    every earlier in 0..later { @tows[earlier].identity() != tow.identity() }
   }
   // Each trip carries a booking that stands, in the barges that its boat keeps all week.
   claim every tow in @tows {
@@ -91,10 +96,6 @@ proof fn keeps_its_barges(saved: PlanV1, hulls: [List<Hull>; 6], hull: Hull) {
   }
 
   prove hulls_in_use(hulls, hull) == fixed_week.hulls_in_use(saved.tows, hull)
-}
-
-fn is_before(one: Tow, other: Tow) -> Bool {
-  Int(one.boat) < Int(other.boat) or (one.boat == other.boat and one.serial < other.serial)
 }
 
 fn tons_loaded(tows: [Tow], id: Int) -> Int {
@@ -230,7 +231,7 @@ spec fn same_trips(before: Plan, after: Plan) -> Bool {
     and after.tows.size == before.tows.size
     and every trip, was in before.tows {
       now = after.tows[trip]
-      now.boat == was.boat and now.serial == was.serial and now.booking == was.booking
+      now.boat == was.boat and now.identity() == was.identity() and now.booking == was.booking
     }
 }
 
@@ -435,6 +436,7 @@ pub fn Plan.drop_barge(edit self, boat: Boat, position: Int) {
 
     invariant every i, tow in was.tows {
       @tows[i].identity() == tow.identity()
+        and @tows[i].boat == tow.boat
         and @tows[i].booking == tow.booking
         and @tows[i].departure == tow.departure
         and @tows[i].barges
@@ -471,12 +473,20 @@ pub fn Plan.append_trip(edit self, boat: Boat, id: BookingId) -> Int? {
 
   if not @can_add_trip(boat) or not @bookings.has(id) { return none }
   trip = @tows.find_where(tow => Int(tow.boat) > Int(boat)) else @tows.size
-
-  // Only the first draft's trips have serial 0, so a new one is never taken for one of those.
-  serial = if trip > 0 and @tows[trip - 1].boat == boat { @tows[trip - 1].serial + 1 } else { 1 }
+  serial = @next_serial(boat)
   barges = @hulls_of(boat).map(hull => Barge { hull, tons: 0 })
   @tows.insert(trip, Tow { boat, serial, booking: id, departure: boat.ready, barges })
   trip
+}
+
+// Only the first draft's trips have serial 0, so a new one is never taken for one of those.
+fn Plan.next_serial(self, boat: Boat) -> Size {
+  var serial: Size = 1
+  for tow in @tows {
+    if tow.identity().first_boat == boat { serial = max(serial, tow.serial + 1) }
+  }
+
+  serial
 }
 
 // Its cargo goes back ashore.

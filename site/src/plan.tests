@@ -1,5 +1,6 @@
 import ./first_draft { first_draft, road_gravel, wheat }
 import ./passage
+import ./remarks { remarks_on }
 import ./samples { ada_mae, big_otter, cora_lee, egret }
 import ./units { at }
 
@@ -89,5 +90,51 @@ test "a saved plan with any one figure changed is refused, or else adds up and s
     plan = json.try_decode<Plan>("{before}{mark}{figure}{after}") else continue
     expect plan.tows[0].tons() + plan.tows[1].tons() + plan.ashore(wheat) == 16_000
     expect passage.voyages(plan).all(voyage => 0 < voyage.unloaded() < 14 * 1440)
+  }
+}
+
+// The page saved this before trips could be handed over.
+const earlier_save = [
+  `{"stet_version":2,"bookings":[[0,{"name":"Wheat","from":"harlan","to":"port_ansel",`,
+  `"tons":16000,"due":7200}],[1,{"name":"Road gravel","from":"kettle","to":"harlan","tons":7000,`,
+  `"due":5400}],[2,{"name":"Barley","from":"port_ansel","to":"marlow","tons":4400,"due":6840}],`,
+  `[3,{"name":"Corn","from":"marlow","to":"port_ansel","tons":7400,"due":8640}],[4,`,
+  `{"name":"Pea gravel","from":"kettle","to":"port_ansel","tons":5600,"due":9720}]],"piles":[0,`,
+  `7000,4400,7400,5600,0,0,0,0,0,0,0],"hulls":[["box","box","rake","rake","rake"],["rake","rake",`,
+  `"rake","rake","standard","standard","standard"],["box","box","box","box"],["rake","rake",`,
+  `"standard","standard"],["rake","rake","rake","rake","rake"],["box","box","rake","rake",`,
+  `"rake"]],"tows":[{"boat":"ada_mae","serial":0,"booking":0,"departure":600,`,
+  `"barges":[{"hull":"box","tons":1540},{"hull":"box","tons":1540},{"hull":"rake","tons":1400},`,
+  `{"hull":"rake","tons":1400},{"hull":"rake","tons":1400}]},{"boat":"ada_mae","serial":1,`,
+  `"booking":0,"departure":7620,"barges":[{"hull":"box","tons":0},{"hull":"box","tons":0},`,
+  `{"hull":"rake","tons":0},{"hull":"rake","tons":0},{"hull":"rake","tons":0}]},`,
+  `{"boat":"big_otter","serial":0,"booking":0,"departure":2280,"barges":[{"hull":"rake",`,
+  `"tons":1380},{"hull":"rake","tons":1380},{"hull":"rake","tons":1380},{"hull":"rake",`,
+  `"tons":1380},{"hull":"standard","tons":900},{"hull":"standard","tons":900},{"hull":"standard",`,
+  `"tons":900}]},{"boat":"cora_lee","serial":1,"booking":0,"departure":4110,`,
+  `"barges":[{"hull":"box","tons":110},{"hull":"box","tons":126},{"hull":"box","tons":132},`,
+  `{"hull":"box","tons":132}]},{"boat":"cora_lee","serial":2,"booking":2,"departure":6390,`,
+  `"barges":[{"hull":"box","tons":0},{"hull":"box","tons":0},{"hull":"box","tons":0},`,
+  `{"hull":"box","tons":0}]}],"forecast":{"readings":[62,56,48,41,38,28,21,16]}}`,
+].join("")
+
+test "a plan from before trips were handed over gives the answers that it gave then" {
+  plan = json.try_decode<Plan>(earlier_save) else panic("it can be read")
+  voyages = passage.voyages(plan)
+  expect voyages.map(voyage => voyage.unloaded()) == [4190, 9530, 6670, 6178, 8818]
+  expect remarks_on(plan, voyages).map(remark => remark.sentence(plan)) == [
+    "7,000 t of road gravel is still at Kettle Quarry, with no tow.",
+    "Big Otter waits 30 min at Port Ansel from Fri 10:00, behind Cora Lee (2).",
+    "4,400 t of barley is still at Port Ansel when Cora Lee (2) sails.",
+    "7,400 t of corn is still at Marlow Landing, with no tow.",
+    "Cora Lee (2) is unloaded at Marlow Landing Sun 02:58, 32 h 58 min after she’s due.",
+    "Ada Mae (2) is unloaded at Port Ansel Sun 14:50, 38 h 50 min after she’s due.",
+    "5,600 t of pea gravel is still at Kettle Quarry, with no tow.",
+  ]
+}
+
+test "a saved plan is refused if two of its trips can't be told apart" {
+  for mark in [`"serial":1`, `"first_boat":"ada_mae","serial":0`] {
+    expect json.try_decode<Plan>(earlier_save.replace(`"serial":2`, mark)) is none
   }
 }

@@ -15,18 +15,28 @@ pub const most_barges = 9
 pub const departure_step = 30
 pub const last_departure = week - departure_step
 
-// A boat's trips have rising serials. Unlike its name, a trip's serial stays when another goes.
-pub data Tow { boat: Boat, serial: Size, booking: BookingId, departure: Int, barges: List<Barge> }
+// A trip's serial tells it from the others that were first given to the same boat. That's
+// `first_boat` once it has been handed over, and `boat` until then.
+pub data Tow {
+  boat: Boat,
+  first_boat: Boat? = none,
+  serial: Size,
+  booking: BookingId,
+  departure: Int,
+  barges: List<Barge>,
+}
   where boat.ready <= departure <= last_departure
     and departure % departure_step == 0
     and 1 <= barges.size <= most_barges
 
 pub Tow is Json
 
-// What a trip is known by from one plan to the next.
-pub data Identity { boat: Boat, serial: Size }
+// What a trip is known by from one plan to the next, whatever its name and whichever boat has it.
+pub data Identity { first_boat: Boat, serial: Size }
 
-pub fn Tow.identity(self) -> Identity { Identity { boat: @boat, serial: @serial } }
+pub fn Tow.identity(self) -> Identity {
+  Identity { first_boat: @first_boat else @boat, serial: @serial }
+}
 
 pub fn Tow.tons(self) -> Int {
   claim never panics

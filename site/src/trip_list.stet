@@ -11,7 +11,7 @@ import ./units { day_and_time }
 pub view TripList(boat: Boat) {
   <section class="trips" aria-label="Trips of {boat.title}" tabindex="-1">
     <ol>
-      for trip in desk.current.trips_of(boat) key desk.current.tow(trip).serial {
+      for trip in desk.current.trips_of(boat) key desk.current.tow(trip).identity() {
         <TripRow trip={trip}/>
       }
     </ol>
