@@ -1,6 +1,6 @@
 // All that the dispatcher decides. Everything else on the sheet is worked out from a Plan.
 import json { Json }
-import ./barges { Barge, Hull, room_goes_by_hulls, tons_aboard, trimmed }
+import ./barges { Barge, Hull, greatest_draft, room_at, room_goes_by_hulls, tons_aboard, trimmed }
 import ./bookings {
   Booking, BookingId, Refusal, is_same_name, most_bookings, opening_bookings, opening_names_differ,
 }
@@ -504,6 +504,68 @@ spec fn is_without(trip: Int, more: Plan, fewer: Plan) -> Bool {
     and fewer.hulls == more.hulls
     and identical(fewer.bookings, more.bookings)
     and fewer.forecast == more.forecast
+}
+
+// Gives a trip to another boat, and returns its new place. What her barges can't hold goes ashore.
+pub fn Plan.hand_over(edit self, trip: Int, boat: Boat) -> Int? {
+  require 0 <= trip < @tows.size
+  spec was = old self
+  claim (result is none) == (was.tow(trip).boat == boat or not was.can_add_trip(boat))
+  claim if result is none { identical(self, was) }
+  claim if result is some(place) { only_trip_moved(trip, place, was, self) }
+  claim if result is some(place) { is_handed_to(boat, was.tow(trip), @tow(place)) }
+  claim if result is some(place) { @tow(place).is_level() and is_ahead_of_first_later(place, self) }
+
+  // No cargo is lost or taken on: whatever isn't aboard any more is ashore, with its own booking.
+  claim if result is some(place) {
+    every id: BookingId {
+      left = if id == was.tow(trip).booking { was.tow(trip).tons() - @tow(place).tons() } else { 0 }
+      left >= 0 and @ashore(id) == was.ashore(id) + left
+    }
+  }
+
+  if @tows[trip].boat == boat or not @can_add_trip(boat) { return none }
+  handed = copy @tows[trip]
+  @remove_trip(trip)
+  departure = max(handed.departure, boat.ready)
+  place = @tows.find_where(tow => {
+    Int(tow.boat) > Int(boat) or (tow.boat == boat and tow.departure > departure)
+  }) else @tows.size
+
+  first_boat = handed.identity().first_boat
+  barges = @hulls_of(boat).map(hull => Barge { hull, tons: 0 })
+  tons = min(handed.tons(), room_at(barges, greatest_draft))
+  @tows.insert(place, Tow { ..handed, boat, first_boat, departure, barges })
+  @stow(place, tons)
+  place
+}
+
+// Apart from one trip, two plans have the same trips in the same order, and all else the same.
+spec fn only_trip_moved(from: Int, to: Int, before: Plan, after: Plan) -> Bool {
+  0 <= to < after.tows.size
+    and after.tows[..to] + after.tows[to + 1..] == before.tows[..from] + before.tows[from + 1..]
+    and after.hulls == before.hulls
+    and identical(after.bookings, before.bookings)
+    and after.forecast == before.forecast
+}
+
+// It's the same trip, for a time that she can make, with as much of its cargo as her barges hold.
+spec fn is_handed_to(boat: Boat, was: Tow, now: Tow) -> Bool {
+  now.boat == boat
+    and now.identity() == was.identity()
+    and now.booking == was.booking
+    and now.departure == (if was.departure < boat.ready { boat.ready } else { was.departure })
+    and now.tons() == min(was.tons(), now.barges.sum(barge => barge.hull.capacity()))
+}
+
+// None of its boat's trips before it is ordered for later, and the one after it, if any, is.
+spec fn is_ahead_of_first_later(trip: Int, plan: Plan) -> Bool {
+  tow = plan.tow(trip)
+  every i, other in plan.tows {
+    if other.boat == tow.boat and i <= trip + 1 {
+      (other.departure > tow.departure) == (i == trip + 1)
+    }
+  }
 }
 
 // A new booking is all ashore.

@@ -53,7 +53,7 @@ fn disturb(edit plan: Plan, edit rng: Rng) {
   }
 }
 
-// A sample plan in which bookings and trips have come and gone, from not at all to a great deal.
+// A sample plan in which bookings and trips have come, gone and changed boats, a little or a lot.
 pub fn varied_plan(seed: Int) -> Plan {
   var plan = sample_plan(seed), rng = random.new(seed)
   for _ in 0..[0, 1, 3, 8, 20, 40][rng.below(600) / 100] {
@@ -68,11 +68,14 @@ fn rearrange(edit plan: Plan, edit rng: Rng) {
   ids = plan.bookings.keys()
   if ids.is_empty() { return }
   id = ids[rng.below(ids.size)]
-  match rng.below(16) {
+  match rng.below(20) {
     0..=2 => if not plan.tows.is_empty() { plan.remove_trip(rng.below(plan.tows.size)) }
     3..=5 => _ = plan.book(any_booking(edit rng)) catch :name_taken(_) | :too_many { return }
     6..=7 => plan.rebook(id, any_booking(edit rng)) catch :name_taken(_) | :fewer_than_loaded(_) {}
     8 => if ids.size > 3 { plan.cancel_booking(id) }
+    9..=12 => if not plan.tows.is_empty() {
+      _ = plan.hand_over(rng.below(plan.tows.size), Boat.all[rng.below(6)])
+    }
     else => add_trip(edit plan, Boat.all[rng.below(6)], id)
   }
 }

@@ -1,7 +1,8 @@
+import json
 import ./barges { Hull }
 import ./first_draft { barley, corn, first_draft, pea_gravel, wheat }
 import ./plan { Hold }
-import ./samples { ada_mae, big_otter, egret, fair_dealer, varied_plan }
+import ./samples { ada_mae, big_otter, dutchman, egret, fair_dealer, varied_plan }
 import ./units { at, day_and_time }
 
 fn names(plan: Plan) -> List<Text> { plan.trips().map(trip => plan.name_of(trip)) }
@@ -87,4 +88,64 @@ test "a new trip leaves on the first half hour for which she isn't late to load"
 
   expect is_late_for[1]
   expect not is_late_for[0] or plan.tow(trip).departure == at(:sun, 23) + 30
+}
+
+fn loads(plan: Plan, trip: Int) -> List<Int> { plan.tow(trip).barges.map(barge => Int(barge.tons)) }
+
+test "a handed trip's cargo is trimmed in the new boat's barges, and the rest goes ashore" {
+  var plan = first_draft()
+  expect plan.hand_over(fair_dealer, :ada_mae) == 1
+  expect loads(plan, 1) == [1172, 1188, 1080, 1080, 1080] and plan.ashore(pea_gravel) == 0
+
+  plan = first_draft()
+  expect plan.hand_over(big_otter, :dutchman) == 2
+  expect loads(plan, 2) == [1880, 1880, 1036, 1036] and plan.ashore(wheat) == 500 + 8220 - 5832
+
+  // Handing it back doesn't load that again.
+  expect plan.hand_over(2, :big_otter) == big_otter and plan.tow(big_otter).tons() == 5832
+}
+
+test "a handed trip goes ahead of the first that's ordered for later, even if hers are out of turn" {
+  (hers, place) = each(([1, 2], 0), ([0, 2], 1), ([0, 0], 2), ([1, -1], 0), ([-1, -2], 2))
+  var plan = first_draft()
+  add_trip(edit plan, :ada_mae, wheat)
+  for trip, steps in hers { plan.depart(trip, at(:wed, 18) + 30 * steps) }
+  expect plan.hand_over(dutchman + 1, :ada_mae) == place
+}
+
+test "it's the new boat's ready time that places a trip which was ordered for before it" {
+  var plan = first_draft()
+  plan.depart(egret, at(:wed, 18))
+  expect plan.hand_over(ada_mae, :egret) == egret and plan.tow(egret).departure == at(:wed, 18)
+}
+
+test "a trip can't be handed to its own boat, or to one that has three" {
+  var plan = first_draft()
+  for _ in 0..2 { add_trip(edit plan, :fair_dealer, wheat) }
+  before = copy plan
+  expect plan.hand_over(egret, each(Boat.egret, :fair_dealer)) is none and plan == before
+}
+
+test "a boat's new trip isn't taken for one that she has handed over" {
+  var plan = first_draft()
+  add_trip(edit plan, :ada_mae, wheat)
+  _ = plan.hand_over(1, :egret)
+  add_trip(edit plan, :ada_mae, corn)
+  expect plan.trips().all(trip => plan.find_trip(plan.tow(trip).identity()) == trip)
+}
+
+test "handing over any trip leaves all of the others alone, and the plan can be saved" (
+  seed: Int,
+  boat: Boat,
+  choice: Size,
+) {
+  before = varied_plan(seed)
+  if before.tows.is_empty() { return }
+  handed = before.tow(choice % before.tows.size)
+  var plan = copy before
+  place = plan.hand_over(choice % before.tows.size, boat) else return
+  expect plan.find_trip(handed.identity()) == place and plan.tow(place).boat == boat
+  expect plan.tows.filter(it => it != plan.tow(place)) == before.tows.filter(it => it != handed)
+  expect Boat.all.all(it => plan.hulls_of(it) == before.hulls_of(it))
+  expect json.try_decode<Plan>(json.encode(plan)) == plan
 }
