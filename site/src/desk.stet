@@ -60,11 +60,19 @@ pub fn select_boat(boat: Boat) {
 // The deepest that a trip's barges may sit.
 pub fn draft_limit(trip: Int) -> Int { safe_draft(@voyages[trip], @current.forecast) }
 
+// If the selected trip changes boats, it stays selected under its new one.
+fn follow_selected(revise_sheet: fn()) {
+  was_selected = identity_of(@selected)
+  revise_sheet()
+  trip = @current.find_trip(was_selected else return) else return
+  if @current.tow(trip).boat != @selected_boat { select(trip) }
+}
+
 // Shows a change without keeping it. Each call starts again from the plan as it was last kept.
 pub fn preview(make_change: fn(edit Plan)) {
   var changed = copy @sheet.inked
   make_change(edit changed)
-  @sheet.pencil(changed)
+  follow_selected(() => @sheet.pencil(changed))
 }
 
 pub fn keep() {
@@ -85,14 +93,14 @@ pub fn change(make_change: fn(edit Plan)) {
 
 // In the middle of a drag, it's the drag that's taken back.
 pub fn undo() {
-  if @grab is none and @sheet.shown() == @sheet.inked { @sheet.undo() }
+  if @grab is none and @sheet.shown() == @sheet.inked { follow_selected(() => @sheet.undo()) }
   cancel()
   save()
 }
 
 pub fn redo() {
   cancel()
-  @sheet.redo()
+  follow_selected(() => @sheet.redo())
   save()
 }
 
@@ -105,7 +113,7 @@ fn save() {
 // The history goes too, or Undo would erase the other tab's work.
 fn follow_other_tab() {
   @grab = none
-  @sheet = Worksheet(@stored)
+  follow_selected(() => @sheet = Worksheet(@stored))
 }
 
 // A tab that's frozen in the background doesn't hear the others save.

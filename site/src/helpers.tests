@@ -35,6 +35,11 @@ pub fn give_trip(tab: BrowserTab, boat: Str, booking: Str) {
   tab.click("Add trip")
 }
 
+pub fn hand_to(tab: BrowserTab, boat: Str) {
+  tab.type("Hand to", boat)
+  tab.click("Hand over")
+}
+
 // Chooses one of the selected boat's trips, counting from 1.
 pub fn select_trip(tab: BrowserTab, number: Int) {
   tab.click(css(".trips li:nth-child({number}) .choice"))

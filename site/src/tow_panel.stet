@@ -10,7 +10,7 @@ import ./orders { Orders }
 import ./scroller
 import ./shifting { Shifting }
 import ./tow { departure_step }
-import ./trip_list { TripList }
+import ./trip_list { HandOver, TripList }
 import ./trips { earliest_departure }
 import ./units { Weekday, at, day, day_and_time, duration, feet, time_of_day, tonnage }
 
@@ -63,14 +63,15 @@ view Trip(trip: Int) {
         </p>
       </hgroup>
       <Departure trip={trip}/>
+      <HandOver trip={trip} key={desk.selected_boat}/>
       <Figures trip={trip}/>
       <Questions trip={trip}/>
       <CrossSection trip={trip}/>
     </div>
     <div class="half">
       <BargeList boat={desk.selected_boat} trip={trip}/>
-      // Its choices of barges go by the trips' places, so it starts afresh when one comes or goes.
-      <Shifting trip={trip} key={desk.current.tows.map(tow => tow.identity())}/>
+      // Its choices of barges go by the trips' places, so it starts afresh when those change.
+      <Shifting trip={trip} key={desk.current.tows.map(tow => (tow.boat, tow.identity()))}/>
     </div>
   </div>
 }

@@ -1,12 +1,13 @@
-// The selected boat's trips, to choose from, add to and remove.
+// The selected boat's trips, to choose from, add to, remove and hand over.
 import icons { Icon }
+import widgets/toasts
 import ./bookings { BookingId }
 import ./desk
 import ./fleet { Boat }
 import ./plan { most_trips }
 import ./scroller
 import ./trips { add_trip }
-import ./units { day_and_time }
+import ./units { day_and_time, tonnage }
 
 pub view TripList(boat: Boat) {
   <section class="trips" aria-label="Trips of {boat.title}" tabindex="-1">
@@ -68,6 +69,26 @@ view NewTrip(boat: Boat, first: BookingId) {
   </form>
 }
 
+// No boat is chosen at first, so a second press can't pass the trip on again.
+pub view HandOver(trip: Int) {
+  var choice: Boat? = none
+
+  // The chosen boat may have been given a third trip since.
+  live taker: Boat? =
+    if @choice is some(boat) and desk.current.can_add_trip(boat) { boat } else { none }
+
+  <form class="line" aria-label="Hand over the trip" on.submit={hand_over(trip, @taker else return)}>
+    "Hand to"
+    <select aria-label="Hand to" value={@taker} on.change={@choice = value}>
+      <option value="" disabled hidden>"Choose a boat"</option>
+      for boat in Boat.all.filter(boat => boat != desk.current.tow(trip).boat) {
+        <option value={boat.name} disabled={not desk.current.can_add_trip(boat)}>{boat.title}</option>
+      }
+    </select>
+    <button class="small" disabled={@taker is none}>"Hand over"</button>
+  </form>
+}
+
 fn choose(trip: Int) {
   desk.select(trip)
   scroller.show_departure()
@@ -78,4 +99,16 @@ fn add(boat: Boat, id: BookingId) {
   added = desk.current.trips_of(boat).last() else panic("she has just been given a trip")
   choose(added)
   Window.focus("trip-{added}")
+}
+
+fn hand_over(trip: Int, boat: Boat) {
+  tons = desk.current.tow(trip).tons()
+  desk.change(plan => _ = plan.hand_over(trip, boat))
+  handed = desk.selected else panic("the trip stays selected")
+  choose(handed)
+  Window.focus("trip-{handed}")
+  aboard = desk.current.tow(handed).tons()
+  if aboard == tons { return }
+  left = "{tonnage(tons - aboard)} of {desk.current.booking_of(handed).cargo()}"
+  toasts.show("{boat.title}’s barges hold only {tonnage(aboard)}, so {left} goes ashore.")
 }
