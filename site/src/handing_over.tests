@@ -1,8 +1,8 @@
 // Handing a trip to another boat, through the page.
-import test_tabs { BrowserTab, css, open_tab }
+import test_tabs { BrowserTab, css, open_blank_tab, open_tab }
 import ./helpers {
-  book_sand, departure_of, give_trip, hand_to, itinerary, remarks_shown, select_tow, tally,
-  trips_shown, unloaded,
+  agree_to_start_over, book_sand, departure_of, give_trip, hand_to, itinerary, remarks_shown,
+  select_tow, tally, trips_shown, unloaded,
 }
 
 with test_tabs
@@ -137,4 +137,89 @@ test "she's told of cargo that the new boat can't hold, and Undo stows it as it 
   tab.click("Undo")
   expect loads(tab) == stowage and tally(tab)[1] == "500 t"
   expect departure_of(tab, "Big Otter") == "Tue 14:00"
+}
+
+test "a handed trip is the same trip to Start over" {
+  tab = open_tab("/")
+  hand_to(tab, "Cora Lee")
+  agree_to_start_over(tab)
+  expect selected(tab) == ["Egret Corn Thu 22:00"]
+  expect knock_on(tab) == ["Egret finishes 40 min later."]
+}
+
+test "if a handed trip is removed, the panel stays with the boat that last had it" {
+  tab = open_tab("/")
+  hand_to(tab, "Cora Lee")
+  tab.click("Remove the trip Cora Lee (2)")
+  expect selected(tab) == ["Cora Lee Road gravel Mon 16:00"]
+  tab.click("Undo")
+  expect selected(tab) == ["Cora Lee (2) Corn Thu 22:00"]
+  tab.click("Undo")
+  tab.click("Remove the trip Egret")
+  expect tab.is_visible("M/V Egret") and trips_shown(tab) == []
+}
+
+test "choosing a boat selects her first trip, though it was handed to her" {
+  tab = open_tab("/")
+  select_tow(tab, "Cora Lee")
+  hand_to(tab, "Egret")
+  if each(false, true) {
+    tab.reload()
+  } else {
+    for boat in ["Ada Mae", "Egret"] { select_tow(tab, boat) }
+  }
+
+  expect selected(tab) == ["Egret Road gravel Wed 18:00"]
+}
+
+test "a trip's orders follow it when another tab hands it over" {
+  set_time_limit(120s)
+  (tab, other) = (open_tab("/"), open_tab("/"))
+  tab.click("Captain’s orders")
+  hand_to(other, "Cora Lee")
+  expect tab.is_visible("Sailing orders: M/V Cora Lee (2)")
+  expect tab.has_text(
+    css(".charge"),
+    "Capt. M. Lindqvist: run empty from Harlan Elevator, then take",
+  )
+}
+
+test "a boat that's chosen, and then given her third trip in another tab, can't be handed a fourth" {
+  set_time_limit(120s)
+  (tab, other) = (open_tab("/"), open_tab("/"))
+  tab.type("Hand to", "Cora Lee")
+  give_trip(other, "Cora Lee", "Wheat")
+  expect tab.is_enabled("Hand over")
+  other.click("Add trip")
+  expect tab.is_disabled("Hand over") and tab.value("Hand to") == ""
+}
+
+test "the keyboard hands a trip over and takes it back, and passes over a boat that has three" {
+  set_time_limit(120s)
+  tab = open_tab("/")
+  for _ in 0..2 { give_trip(tab, "Ada Mae", "Wheat") }
+  select_tow(tab, "Egret")
+  tab.press_in("Time of departure", "tab")
+  expect tab.is_focused("Hand to")
+  for key in ["down", "down", "tab", "enter"] { tab.press(key) }
+  expect selected(tab) == ["Cora Lee (2) Corn Thu 22:00"]
+  expect tab.is_focused(css(".trips li:last-child .choice"))
+  tab.press("ctrl+z")
+  expect selected(tab) == ["Egret Corn Thu 22:00"]
+  tab.press("ctrl+shift+z")
+  expect selected(tab) == ["Cora Lee (2) Corn Thu 22:00"]
+}
+
+test "a finger hands a trip over on a phone, and the chart slides to its new departure" {
+  set_time_limit(120s)
+  tab = open_blank_tab()
+  tab.add_touch_screen()
+  tab.resize(390, 800)
+  tab.visit("/")
+  select_tow(tab, "Ada Mae")
+  tab.type("Hand to", "Fair Dealer")
+  tab.tap("Hand over")
+  expect selected(tab) == ["Fair Dealer Wheat Fri 12:00"]
+  expect not tab.overflows_horizontally(css("html"))
+  expect 0.0 < tab.bounding_box(css(".tow.selected .grip")).x < 390.0
 }

@@ -82,6 +82,9 @@ view StandingRules() {
       "A new trip is empty, and is ordered for the first half hour by which she could be there and loaded, or {day_and_time(last_departure)} at the latest. Removing a trip puts its cargo back ashore."
     </li>
     <li>
+      "A trip may be handed to another boat, unless she has {most_trips}. It keeps its booking and its ordered departure, or takes her ready time if that’s later. It goes just ahead of the first of her trips that’s ordered for later, or else last, even if that makes a tow late or puts one aground. Its cargo moves into her barges, trimmed level, and what they can’t hold goes ashore."
+    </li>
+    <li>
       "There may be up to {most_bookings} bookings, and cargo shifts between any trips of one. Its trips follow a change of docks, and go if it’s cancelled. It can’t be for fewer tons than are loaded."
     </li>
     <li>"A tow that would ground is drawn on as if it hadn’t, so that all its troubles show."</li>

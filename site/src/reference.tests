@@ -23,6 +23,8 @@ test "the standing rules explain trips and bookings" {
     "runs empty",
     "the boat is late",
     "Sun 23:30 at the latest",
+    "handed to another boat",
+    "what they can’t hold goes ashore",
     "up to 12 bookings",
   ] {
     expect tab.has_text(css(".reference ul"), words)

@@ -7,8 +7,8 @@ import ./first_draft { Outlook, first_draft }
 import ./fleet { Boat }
 import ./heaviest { heaviest_load }
 import ./helpers {
-  agree_to_start_over, departure_of, enter, give_trip, remarks_shown, save_booking, select_tow,
-  select_trip, tally,
+  agree_to_start_over, departure_of, enter, give_trip, hand_to, remarks_shown, save_booking,
+  select_tow, select_trip, tally,
 }
 import ./passage
 import ./plan { Hold, Plan }
@@ -36,6 +36,7 @@ type Change =
   | start_over
   | give_trip
   | remove_trip
+  | hand_over
   | book
   | rebook
   | cancel_booking
@@ -184,6 +185,10 @@ fn make(change: Change, tab: BrowserTab, edit plan: Plan, edit rng: Rng) {
     :remove_trip => if plan.tows.size > 1 {
       tab.click("Remove the trip {name}")
       plan.remove_trip(trip)
+    }
+    :hand_over => {
+      taker = Boat.all[(Int(boat) + 1 + rng.below(5)) % 6]
+      if plan.hand_over(trip, taker) is not none { hand_to(tab, taker.title) }
     }
     :book => {
       booking = any_booking(edit rng)
