@@ -143,8 +143,8 @@ fn hulls_by_boat(tows: [Tow]) -> [List<Hull>; 6] {
   ]
 }
 
-// The opening bookings, with one trip for each boat. Returns none if the tows have more cargo than
-// is booked, or more barges than are owned.
+// The opening bookings, with one trip of her own for each boat. Returns none if the tows have more
+// cargo than is booked, or more barges than are owned.
 pub fn Plan.of(tows: [Tow; 6], forecast: Forecast) -> Plan? {
   (bookings, hulls) = (opening_by_id(), hulls_by_boat(tows))
   var piles = [0; most_bookings]
@@ -153,7 +153,8 @@ pub fn Plan.of(tows: [Tow; 6], forecast: Forecast) -> Plan? {
   }
 
   for i, tow in tows {
-    if Int(tow.boat) != i or not bookings.has(tow.booking) { return none }
+    if Int(tow.boat) != i or tow.first_boat is not none { return none }
+    if not bookings.has(tow.booking) { return none }
   }
 
   if piles.any(pile => pile < 0) { return none }
@@ -481,8 +482,16 @@ pub fn Plan.append_trip(edit self, boat: Boat, id: BookingId) -> Int? {
 
 // Only the first draft's trips have serial 0, so a new one is never taken for one of those.
 fn Plan.next_serial(self, boat: Boat) -> Size {
+  claim result >= 1
+  claim every tow in @tows {
+    tow.identity() != Identity { first_boat: boat, serial: result }
+  }
+
   var serial: Size = 1
-  for tow in @tows {
+  for i, tow in @tows {
+    invariant serial >= 1
+      and every it in @tows[..i] { it.identity().first_boat != boat or it.serial < serial }
+
     if tow.identity().first_boat == boat { serial = max(serial, tow.serial + 1) }
   }
 
@@ -514,7 +523,9 @@ pub fn Plan.hand_over(edit self, trip: Int, boat: Boat) -> Int? {
   claim if result is none { identical(self, was) }
   claim if result is some(place) { only_trip_moved(trip, place, was, self) }
   claim if result is some(place) { is_handed_to(boat, was.tow(trip), @tow(place)) }
-  claim if result is some(place) { @tow(place).is_level() and is_ahead_of_first_later(place, self) }
+  claim if result is some(place) {
+    @tow(place).is_level() and is_ahead_of_first_later(place, self)
+  }
 
   // No cargo is lost or taken on: whatever isn't aboard any more is ashore, with its own booking.
   claim if result is some(place) {
@@ -535,8 +546,15 @@ pub fn Plan.hand_over(edit self, trip: Int, boat: Boat) -> Int? {
   first_boat = handed.identity().first_boat
   barges = @hulls_of(boat).map(hull => Barge { hull, tons: 0 })
   tons = min(handed.tons(), room_at(barges, greatest_draft))
+  prove tons_aboard(barges) == 0
+  spec without = self
+  spec empty = barges
   @tows.insert(place, Tow { ..handed, boat, first_boat, departure, barges })
+  prove every id in 0..most_bookings { tons_loaded(@tows, id) == tons_loaded(without.tows, id) }
   @stow(place, tons)
+  proof room_goes_by_hulls(@tow(place).barges, empty)
+  prove room_at(@tow(place).barges, greatest_draft)
+    == @tow(place).barges.sum(barge => barge.hull.capacity())
   place
 }
 

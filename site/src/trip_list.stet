@@ -74,15 +74,24 @@ pub view HandOver(trip: Int) {
   var choice: Boat? = none
 
   // The chosen boat may have been given a third trip since.
-  live taker: Boat? =
-    if @choice is some(boat) and desk.current.can_add_trip(boat) { boat } else { none }
+  live taker: Boat? = if @choice is some(boat) and desk.current.can_add_trip(boat) {
+    boat
+  } else {
+    none
+  }
 
-  <form class="line" aria-label="Hand over the trip" on.submit={hand_over(trip, @taker else return)}>
+  <form
+    class="line"
+    aria-label="Hand over the trip"
+    on.submit={hand_over(trip, @taker else return)}
+  >
     "Hand to"
     <select aria-label="Hand to" value={@taker} on.change={@choice = value}>
       <option value="" disabled hidden>"Choose a boat"</option>
       for boat in Boat.all.filter(boat => boat != desk.current.tow(trip).boat) {
-        <option value={boat.name} disabled={not desk.current.can_add_trip(boat)}>{boat.title}</option>
+        <option value={boat.name} disabled={not desk.current.can_add_trip(boat)}>
+          {boat.title}
+        </option>
       }
     </select>
     <button class="small" disabled={@taker is none}>"Hand over"</button>
