@@ -46,6 +46,7 @@ pub proof fn restowing_changes_only_pace(
   require 0 <= weight_class <= most_tons / tons_per_class
   claim sailing_in(after, other, weight_class) == sailing_in(before, other, weight_class)
 
+  // A route goes by the trip's own booking, and that of any trip before it.
   prove after.follows(other) == before.follows(other)
   prove identical(after.booking_of(other), before.booking_of(other))
   prove other == 0 or identical(after.booking_of(other - 1), before.booking_of(other - 1))

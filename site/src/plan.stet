@@ -362,6 +362,8 @@ pub proof fn restowing_takes_only_what_is_available(trip: Int, before: Plan, aft
   claim after.tow(trip).tons() <= before.available(trip)
 
   id = before.tow(trip).booking
+
+  // The other trips add the same tons to both totals.
   prove after.tows == before.tows[..trip] + [after.tows[trip]] + before.tows[trip + 1..]
   prove before.tows == before.tows[..trip] + [before.tows[trip]] + before.tows[trip + 1..]
   prove tons_loaded(after.tows, id) - after.tow(trip).tons()
@@ -546,6 +548,8 @@ pub fn Plan.hand_over(edit self, trip: Int, boat: Boat) -> Int? {
   first_boat = handed.identity().first_boat
   barges = @hulls_of(boat).map(hull => Barge { hull, tons: 0 })
   tons = min(handed.tons(), room_at(barges, greatest_draft))
+
+  // It joins her trips empty, which changes no booking's total, and is then loaded from the pile.
   prove tons_aboard(barges) == 0
   spec without = self
   spec empty = barges

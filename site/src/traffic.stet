@@ -16,6 +16,7 @@ pub fn timetable(sailings: [Sailing]) -> List<Voyage> {
   loop {
     decreases calls_left(voyages)
 
+    // Each voyage stays that of its own sailing.
     invariant voyages.size == sailings.size
     invariant every tow, voyage in voyages { voyage.sailing == sailings[tow] }
 
