@@ -2,8 +2,8 @@
 
 A barge dispatcher's time and distance sheet. The Sorrel River is dropping, and six boats have a
 week of grain and gravel to move. The sheet opens with six numbered remarks against it, and they can
-all be cleared. She can take bookings of her own, and give a boat up to three trips. The river, the
-fleet and the loading tables are made up.
+all be cleared. She can take bookings of her own, give a boat up to three trips, and hand a trip to
+another boat. The river, the fleet and the loading tables are made up.
 
 It's a web page with no server, written in Stet. Stet's pages are experimental, and this one has
 only been tried in Chromium.
@@ -62,6 +62,7 @@ only been tried in Chromium.
 - **Choose a boat** to see her trips, to add one for any booking, or to remove one.
 - **Select a tow,** in that list or by its line, to hatch the times when each shoal is too shallow
   for its deepest barge. An empty run is dashed.
+- **Hand it to another boat** by choosing her under its departure, and pressing Hand over.
 - **Drag its line,** or use the arrow keys, to move its departure. Dotted lines show where each tow
   was before the latest change.
 - **Load, add and drop barges** in the panel, shift cargo between them, or trim them level. More
@@ -79,6 +80,8 @@ The plan is saved in the browser, where it outlasts a crash, and is shared by it
 back up to 1,000 changes, but not past a reload or a change in another tab. In a field, Ctrl+Z takes
 back the typing until that's entered, and then undoes as it does anywhere else. A plan from before
 there were bookings of her own still opens, but that earlier page can't read one that's saved now.
+So does a plan from before trips could be handed over, and that page may refuse one in which a trip
+has been.
 
 ## The rules that it keeps
 
@@ -87,6 +90,7 @@ there were bookings of her own still opens, but that earlier page can't read one
 | Tons loaded plus tons ashore equal tons booked. | It holds for each booking in every plan, over all of its trips, whatever is added, changed or removed. No pile goes below zero. A boat has the same barges on all her trips, and counting those once, no more are used than are owned. | The tally that the page shows. |
 | A boat is never in two places. | Wherever she is on one trip, she has left it in time to run to wherever she is on a later one, so none starts loading until those before it are unloaded. A later trip begins the minute that the one before is unloaded, and opens with the run from that dock, at the pace for 0 t. She joins the queue to load when loading should start, or when she gets there if that's later. | That a new trip is ordered for the first half hour that she could make, and the names of later trips. |
 | Bookings and trips keep to their limits. | No plan has over 12 bookings, two of the same name, a trip without a booking, or over three trips for a boat. A booking that keeps to its own limits is refused exactly if there's no room, its name is taken or it has fewer tons than are loaded, and then nothing changes. Otherwise the trips and the other bookings stay as they were. Cancelling one takes just its own trips. A new trip is empty and comes last, and adding or removing one leaves the others' loads and ordered departures alone. | That each entry within the limits on a name, docks, tons and due time is taken, which names count as the same, and the reason that's given. That an old saved plan opens with the same answers. |
+| Handing a trip over disturbs no other. | It's refused exactly if the boat is its own or has three trips, and then nothing changes. Otherwise every boat's barges, and every other trip's loads, ordered departure and order, stay as they were. The trip keeps its identity, which no other in the plan has, its booking, and its departure or else her ready time. It has as much of its cargo as her barges hold, trimmed level, and the rest is ashore. It's just ahead of her first trip that's ordered for later, or else last. | That the button hands over the selected trip as one step of Undo, and which boats can be chosen. That it stays selected, what "With that change" says, and the notice of cargo that goes ashore. |
 | A change to a tow does only what was asked. | Loading and shifting move as much as they can, and no more than was asked. Every other barge keeps its load. Moving a departure and trimming leave the other tows' loads and departures alone. Adding or dropping a barge does so on all of the boat's trips, and leaves every other load and each departure alone. Editing the forecast changes only the readings that were edited. | That each control makes the right change. |
 | Depth is judged when a tow really reaches a shoal. | Each tow sails its whole route, at the pace for its load. Each leg starts when it left the last place, after any wait. A shoal counts as a grounding exactly if some barge needs more water than it has at that minute. That water follows the gauge, after the shoal's lag, and the gauge moves evenly between readings, rounded down by less than a tenth of a foot. | The figures in the river's table and the loading tables, the miles between places, and the half foot to spare, which the claims share with the code. |
 | The river goes on falling when the forecast ends. | After the last reading, the gauge never rises and never reads below zero. If the last day fell, it keeps up that fall until zero, rounded down by less than a tenth of a foot. Otherwise it holds. | What the form and the orders say is assumed. |
@@ -97,7 +101,7 @@ there were bookings of her own still opens, but that earlier page can't read one
 | The heaviest load is the heaviest that clears. | The present departure always has an offer. Each offer's plan has the departure and the tons that it names, in the same barges, and leaves the forecast and the other tows' loads and departures alone. When that whole plan is sailed, the tow clears every shoal, and no heavier load that's to be had would, however it was stowed. | That the Load button takes the chosen offer's plan, which six-hourly departures are offered, and the reason given for each limit. |
 | An offer warns of the groundings that it brings. | Each offer names a tow, which may be the boat's own later trip, and a shoal exactly if taking it would put that tow aground there, and it isn't aground there now. A remark counts as new exactly as the owner's first rule says. | That the answer shows the warning and marks the bar, and that it marks and counts the new remarks against the present sheet. |
 | A captain is told of a tow aground ahead. | The groundings that are found for a tow's orders are those of other tows, at shoals that it reaches in the same minute or later, loaded or empty, and no others. Each has its true shoal and time. They're in order of time, and a tie goes to the tow listed first. | That none is repeated, the wording, and that the orders show them after the tow's own cautions, without "Do not sail". |
-| The captain's orders match the sheet. | Only the times and depths that they're written from, as above. | Every tow's stowage, itinerary and cautions, on generated plans, against a plain model. That Print asks to print once, and that the print styles show only the orders, and don't cut long ones off. |
+| The captain's orders match the sheet. | Only the times and depths that they're written from, as above. | Every tow's stowage, itinerary and cautions, on generated plans, against a plain model. That Print asks to print once, and that the print styles show only the orders, and don't cut long ones off. That each order has the full width on a phone. |
 
 Where the proofs stop:
 
@@ -136,6 +140,7 @@ The form's foot has the rules for pace, stops and depth. Besides those:
 - If the selected trip goes, its boat's first is selected. An idle boat has no hatching.
 - If a trip is handed to a boat whose barges can't hold all of its cargo, they're filled, the rest
   goes ashore, and a notice says how much. Handing a trip over never takes on cargo from ashore.
+- "Hand to" starts with no boat chosen, and goes back to that if the chosen one gets a third trip.
 - The selected trip stays selected when Undo, Redo, Start over or another tab changes its boat.
 - Choosing a tow by its line or by a remark doesn't slide the chart, and nor does moving a departure.
 
@@ -144,10 +149,10 @@ The form's foot has the rules for pace, stops and depth. Besides those:
 In site/src, the rules have no vars or views. From the bottom up, they're `river`, `water`,
 `barges`, `voyage`, `traffic`, `fleet`, `bookings`, `tow`, `plan`, `passage`, `trips`, `remarks`,
 `heaviest`, `offers`, `cautions`, `log` and `worksheet`. A trip is known by its place in the plan's
-list, and from one plan to the next by its `Identity`. `fixed_week` is the plan as it used to be
-saved. `desk` has the state, `typing` follows text that isn't entered yet, `refusals` says what a
-field takes, and `app` puts the views together. Among the tests, `samples` generates plans,
-`by_hand` is the plain model, and `sessions` has the long runs of Undo.
+list, and from one plan to the next by its `Identity`, whichever boat has it. `fixed_week` is the
+plan as it used to be saved. `desk` has the state, `typing` follows text that isn't entered yet,
+`refusals` says what a field takes, and `app` puts the views together. Among the tests, `samples`
+generates plans, `by_hand` is the plain model, and `sessions` has the long runs of Undo.
 
 The page uses Stet's look, icons, dialogs, tabs, toasts, notices, shortcuts, data tables and undo
 history. It leaves out these parts:
@@ -157,4 +162,5 @@ history. It leaves out these parts:
 - **data_table for the barges and a boat's trips,** which are forms of sliders, fields and buttons.
   The three tables use it.
 - **tooltips,** since each figure is written on the sheet, so that it shows on a touch screen too.
+- **combobox,** since "Hand to" has five boats and nothing to search, which suits a plain select.
 - **sortable and menus,** since nothing is put in order by hand, and every choice is plain text.
