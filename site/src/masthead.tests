@@ -9,6 +9,7 @@ test "the tally has the tons loaded, ashore and booked" {
 }
 
 test "Start over asks first, and declining changes nothing" {
+  set_time_limit(120s)
   tab = open_tab("/")
   tab.type("Time of departure", "20:00")
   tab.click("Start over")

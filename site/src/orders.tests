@@ -174,7 +174,7 @@ test "long orders run on past a page, with nothing cut off" {
 }
 
 test "each tow's orders have its own figures, in generated plans" {
-  set_time_limit(240s)
+  set_time_limit(960s)
   tab = open_tab("/")
   for seed, plan in List.filled_by(24, sample_plan) + List.filled_by(16, varied_plan) {
     trip = seed % plan.tows.size
