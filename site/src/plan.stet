@@ -413,6 +413,10 @@ pub fn Plan.add_barge(edit self, boat: Boat, hull: Hull) {
   for edit tow in @tows {
     if tow.boat == boat { tow.barges.push(Barge { hull, tons: 0 }) }
   }
+
+  // No trip's tons have changed, so nor has any booking's total.
+  prove every trip, tow in was.tows { @tows[trip].tons() == tow.tons() }
+  prove every id in 0..most_bookings { tons_loaded(@tows, id) == tons_loaded(was.tows, id) }
 }
 
 // Its cargo on each trip goes back to that trip's booking. A boat keeps her last barge.
