@@ -87,20 +87,20 @@ has been.
 
 | Rule | Proved | Only tested |
 |-|-|-|
-| Tons loaded plus tons ashore equal tons booked. | It holds for each booking in every plan, over all of its trips, whatever is added, changed or removed. No pile goes below zero. A boat has the same barges on all her trips, and counting those once, no more are used than are owned. | The tally that the page shows. |
-| A boat is never in two places. | Wherever she is on one trip, she has left it in time to run to wherever she is on a later one, so none starts loading until those before it are unloaded. A later trip begins the minute that the one before is unloaded, and opens with the run from that dock, at the pace for 0 t. She joins the queue to load when loading should start, or when she gets there if that's later. | That a new trip is ordered for the first half hour that she could make, and the names of later trips. |
-| Bookings and trips keep to their limits. | No plan has over 12 bookings, two of the same name, a trip without a booking, or over three trips for a boat. A booking that keeps to its own limits is refused exactly if there's no room, its name is taken or it has fewer tons than are loaded, and then nothing changes. Otherwise the trips and the other bookings stay as they were. Cancelling one takes just its own trips. A new trip is empty and comes last, and adding or removing one leaves the others' loads and ordered departures alone. | That each entry within the limits on a name, docks, tons and due time is taken, which names count as the same, and the reason that's given. That an old saved plan opens with the same answers. |
-| Handing a trip over disturbs no other. | It's refused exactly if the boat is its own or has three trips, and then nothing changes. Otherwise every boat's barges, and every other trip's loads, ordered departure and order, stay as they were. The trip keeps its identity, which no other in the plan has, its booking, and its departure or else her ready time. It has as much of its cargo as her barges hold, trimmed level, and the rest is ashore. It's just ahead of her first trip that's ordered for later, or else last. | That the button hands over the selected trip as one step of Undo, and which boats can be chosen. That it stays selected, what "With that change" says, and the notice of cargo that goes ashore. |
+| Tons loaded plus tons ashore equal tons booked. | It holds for each booking, over all of its trips, whatever is added, changed or removed. No more is loaded than is booked. A boat has the same barges on all her trips, and the boats never have more barges than are owned. | The tally that the page shows. |
+| A boat is never in two places. | No trip starts loading until her earlier ones are unloaded. The minute that one is, she runs empty to the next one's dock, at the pace for 0 t. She joins the queue to load when loading should start, or when she gets there if that's later. | That she starts the week where her first trip loads. That a new trip is ordered for the first half hour that she could make. The names of later trips. |
+| Bookings and trips keep to their limits. | No plan has over 12 bookings, two of the same name, a trip without a booking, or over three trips for a boat. A booking that's properly filled in is refused exactly if it's a thirteenth, its name is taken or it has fewer tons than are loaded, and then nothing changes. Saving one leaves the other bookings, and every load and ordered departure, alone. Cancelling one takes just its own trips. A new trip is empty and comes last, and adding or removing one leaves the others' loads and ordered departures alone. | That a boat with fewer than three trips can always take another, whether new or handed over. Which entries count as properly filled in, which names count as the same, and the reason for a refusal. That an old saved plan opens with the same answers. |
+| Handing a trip over disturbs no other. | A trip can't go to its own boat or to one that has three, and a refusal changes nothing. A handover changes no boat's barges, and no other trip's loads, ordered departure or order. The trip is never mistaken for another. It keeps its booking and its ordered departure, or takes the new boat's ready time if that's later. It keeps as much cargo as her barges hold, trimmed level, and the rest goes ashore. It goes just ahead of the first of her trips that's ordered for later, or else last. | That the button hands over the selected trip as one step of Undo, and which boats can be chosen. That it stays selected, what "With that change" says, and the notice of cargo that goes ashore. |
 | A change to a tow does only what was asked. | Loading and shifting move as much as they can, and no more than was asked. Every other barge keeps its load. Moving a departure and trimming leave the other tows' loads and departures alone. Adding or dropping a barge does so on all of the boat's trips, and leaves every other load and each departure alone. Editing the forecast changes only the readings that were edited. | That each control makes the right change. |
-| Depth is judged when a tow really reaches a shoal. | Each tow sails its whole route, at the pace for its load. Each leg starts when it left the last place, after any wait. A shoal counts as a grounding exactly if some barge needs more water than it has at that minute. That water follows the gauge, after the shoal's lag, and the gauge moves evenly between readings, rounded down by less than a tenth of a foot. | The figures in the river's table and the loading tables, the miles between places, and the half foot to spare, which the claims share with the code. |
+| Depth is judged when a tow really reaches a shoal. | Each tow sails its whole route, at the pace for its load. Each leg starts when it left the last place, after any wait. A shoal counts as a grounding exactly if some barge needs more water than it has at that minute. That water follows the gauge, after the shoal's lag, and the gauge moves evenly between readings, rounded down by less than a tenth of a foot. | The depths and drafts that the page shows. |
 | The river goes on falling when the forecast ends. | After the last reading, the gauge never rises and never reads below zero. If the last day fell, it keeps up that fall until zero, rounded down by less than a tenth of a foot. Otherwise it holds. | What the form and the orders say is assumed. |
 | Locks and berths are first come, first served. | Two tows never hold one at once, none gets in ahead of one that came sooner, and a tie goes to the one listed first. A tow waits only where it stops, and goes in on the minute that another comes out. | Where a tow stops and for how long, against a model that ticks through every minute. |
-| "Cleared to sail" means that nothing is wrong. | A plan has no remarks exactly if no tow grounds, waits for a berth, or is late to load or to deliver, and no cargo is ashore. Each such trouble has a remark, each remark's place, time and figures are true, and they're in order of time. | That none is repeated, which tows it says are ahead, which of a booking's tows is named for its cargo ashore, and the wording. That the page shows the remarks, or else the clearance. |
-| Undoing a change restores every tow that it delayed. | Undo straight after a change gives back the identical plan. No times are stored apart from departures, so the rest come back with it. Undo and Redo take each other back at any point in a history, and a new change leaves nothing to redo. | Long mixed runs of changes, Undo and Redo through the page, with the saved plan and every tow's line checked at each step. That a whole drag is one step, and the limit of 1,000. |
-| The hatching shows when a shoal is closed. | Its spans cover exactly the minutes of the week with too little water, and needing more water never shrinks them. | Drawing them. |
-| The heaviest load is the heaviest that clears. | The present departure always has an offer. Each offer's plan has the departure and the tons that it names, in the same barges, and leaves the forecast and the other tows' loads and departures alone. When that whole plan is sailed, the tow clears every shoal, and no heavier load that's to be had would, however it was stowed. | That the Load button takes the chosen offer's plan, which six-hourly departures are offered, and the reason given for each limit. |
-| An offer warns of the groundings that it brings. | Each offer names a tow, which may be the boat's own later trip, and a shoal exactly if taking it would put that tow aground there, and it isn't aground there now. A remark counts as new exactly as the owner's first rule says. | That the answer shows the warning and marks the bar, and that it marks and counts the new remarks against the present sheet. |
-| A captain is told of a tow aground ahead. | The groundings that are found for a tow's orders are those of other tows, at shoals that it reaches in the same minute or later, loaded or empty, and no others. Each has its true shoal and time. They're in order of time, and a tie goes to the tow listed first. | That none is repeated, the wording, and that the orders show them after the tow's own cautions, without "Do not sail". |
+| "Cleared to sail" means that nothing is wrong. | A plan has no remarks exactly if no tow grounds, waits for a berth, or is late to load or to deliver, and no cargo is ashore. Each such trouble has a remark, and they're in order of time. A remark's place and time are true, and so are its depths, its wait, its delay in loading or its tons ashore. | How long overdue a late delivery is said to be. That no remark is repeated, which tows it says are ahead, which of a booking's tows is named for its cargo ashore, and the wording. That the page shows the remarks, or else the clearance. |
+| Undoing a change restores every tow that it delayed. | Undo straight after a change gives back the identical plan. Every time is worked out from the plan, so those come back too. Undo and Redo take each other back at any point in a history, and a new change leaves nothing to redo. | Long mixed runs of changes, Undo and Redo through the page, with the saved plan and every tow's line checked at each step. That a whole drag is one step, and the limit of 1,000. |
+| The hatching shows when a shoal is closed. | The hatched times are exactly the minutes with too little water, up to the end of Sunday. Needing more water never shrinks them. | Drawing them for the selected tow, and the words under each shoal's name. |
+| The heaviest load is the heaviest that clears. | The present departure always has an offer. Taking an offer gives the tow the tons and the ordered departure that it names, though a late boat or a busy berth may make her leave later. It changes no other tow's loads or ordered departure, nor the forecast. The tow then clears every shoal, with all waiting counted. No heavier load of its own cargo and what's ashore would, however it was stowed in those barges. | That the Load button takes the chosen offer's plan, which six-hourly departures are offered, and the reason given for each limit. |
+| An offer warns of the groundings that it brings. | An offer warns of each tow that it would put aground at a shoal where that tow isn't aground now, and of no other. That includes the boat's own later trips. A remark counts as new exactly as the owner's first rule says. | That the answer shows the warning and marks the bar, and that it marks and counts the new remarks against the present sheet. |
+| A captain is told of a tow aground ahead. | The cautions for a tow name each grounding of another tow at a shoal that this one reaches, loaded or empty, in that minute or later. They name no others. Each has its true shoal and time. They're in order of time, and a tie goes to the tow listed first. | That none is repeated, the wording, and that the orders show them after the tow's own cautions, without "Do not sail". |
 | The captain's orders match the sheet. | Only the times and depths that they're written from, as above. | Every tow's stowage, itinerary and cautions, on generated plans, against a plain model. That Print asks to print once, and that the print styles show only the orders, and don't cut long ones off. That each order has the full width on a phone. |
 
 Where the proofs stop:
@@ -108,8 +108,12 @@ Where the proofs stop:
 - They cover the rules, and not the page. Its state, its saving, and all that it draws are only
   tested. The one exception is that asking to print calls the browser's own printing. No test sees
   the browser's print dialog or the paper, and none kills the browser.
+- They take the made-up figures as given: each shoal's depth and lag, the miles between places, the
+  loading tables and the half foot to spare. Those are only tested.
 - They say nothing about a call that panics or never ends. The timetable is proved to end, but that
   it doesn't panic is only tested.
+- Every time is worked out as if a tow that grounds sailed on without delay, and blocked nobody. So
+  a tow may be said to clear while one ahead of it, or its own boat's earlier trip, is aground.
 - A saved plan is checked at run time, as it's read. If its tons or barges don't add up, or it
   breaks a limit on bookings or trips, the page opens a fresh sheet and says so.
 
