@@ -59,3 +59,75 @@ Each of these follows README.md, and could still mislead the dispatcher or a cap
 6. **Should a name with an invisible character be refused?** "Corn" with a zero-width space after
    it, as pasted text may have, is booked beside "Corn" and looks the same. That space alone is taken
    as a name, and gives "5 t of  is still at Harlan Elevator".
+
+## 2027-01-08, second review, at 9107a99
+
+The code is the same as for the review above, so its findings stand. I drove the built page in
+Chromium, by mouse, keyboard and emulated touch, and tried no real phone or other browser. There are
+three more bugs, and four blemishes. All are in the page, and I found none in the rules.
+
+### What I tried
+
+- What can be seen and pressed on phones, tablets and short windows. Unsteady taps, pinching, and
+  lines that run close together.
+- 3,600 random clicks, keys, entries and drags, with Undo, Redo and Escape in the middle of them.
+  Nothing panicked, and at 347 points the page agreed with a new tab opened on the saved plan.
+- Plans saved by three earlier builds (c5a0ecc, 88bc571 and 2735714). Each opened with the same
+  departures, forecast and remarks, and an old tab that was left open didn't erase the new one's work.
+- Blocked storage, which gets a notice. Plain HTTP, and going Back after another tab had saved.
+- Figures in eight locales, and names with punctuation, markup, Hebrew and Japanese.
+- Dark mode, high contrast, printing the whole sheet, and orders on A5 or with notices showing.
+
+### Bugs
+
+1. **On a touch screen, a booking's Cancel button can't be seen, and a tap on the blank space beside
+   the pencil cancels the booking.**
+   - Input: a fresh sheet on a touch screen 390 by 800. Scroll to Bookings. Aim for Wheat's pencil,
+     and land 20 pixels to the right of its middle, where nothing is drawn.
+   - Right answer: each row shows a × beside its pencil, as it does with a mouse, since README.md
+     says that bookings are cancelled in their table. A tap on blank paper deletes nothing.
+   - What it did: no row has a ×. The tap cancelled Wheat, with Ada Mae's and Big Otter's trips and
+     their 15,500 t of loads. There was no question and no notice, and after a reload there was
+     nothing to undo. Any tap from 18 to 28 pixels right of the pencil's middle does it.
+   - So she also has no visible way to cancel a booking, even when a full sheet tells her to "Cancel
+     one to make room". The × is hidden at every touch width that I tried, from 390 to 1,400. With a
+     mouse it shows, even at 390.
+2. **Dragging the selected tow's line can move another tow.**
+   - Input: a fresh sheet, 1,400 by 1,000, with a mouse. Egret is selected. Press on the very middle
+     of her thick line just above Lock 1, at mile 62, and drag 110 pixels to the left. Fair Dealer's
+     line is 6 pixels away there, with paper between them.
+   - Right answer: Egret leaves a day sooner, Wed 22:00, as she does when dragged at Hogback Shoal.
+     It's her line that was pressed, and README.md says that dragging it moves her departure.
+   - What it did: Egret stayed at Thu 22:00, and Fair Dealer moved from Fri 18:00 to Fri 12:00.
+   - On the opening sheet, two fifths of Egret's line takes hold of Fair Dealer, including Egret's
+     own red dot at Deacon Flats. Likewise, select Ada Mae, order her for Tue 14:00, and drag her
+     departure's dot: Big Otter moves. Undo takes it back.
+3. **On a phone, tapping a tow to select it, or pinching to zoom, can move its departure, and saves
+   it.**
+   - Input: a fresh sheet on a touch screen 390 by 800. Tap Fair Dealer's dot, and let the finger
+     slip 3 pixels to the right before it lifts. The page's buttons still take a slip of 6 as a tap.
+   - Right answer: she's selected, and still leaves Fri 18:00. README.md says that a tow may be
+     selected by its line.
+   - What it did: she's ordered for Fri 19:00, or Fri 19:30 after 6 pixels, and a reload kept it. The
+     line barely moves, and "With that change" is more than a screen below.
+   - Or spread two fingers on the chart, with one starting on Egret's dot and going 48 pixels left.
+     The page didn't zoom, and Egret moved from Thu 22:00 to Thu 09:30. Begun off the lines, the same
+     pinch zooms and changes nothing.
+
+### Blemishes
+
+1. **In a short window, Heaviest load opens scrolled past its answer.** At 800 by 360, as on a phone
+   held sideways, it shows only the remarks and the buttons. The title, the bars and the answer are
+   above, out of sight. At 1,280 by 560 the title and the tops of the bars are.
+2. **A depth is cut short late on Sunday.** Order Egret for Sat 11:00. At Deacon Flats the chart
+   reads "−1", where she's 1.9 ft short. The remark is right.
+3. **On a phone, Shift cargo hides which barge is chosen.** At 360 wide, choose Ada Mae, and shift
+   from Big Otter 7 to Big Otter 3. Both choices read "Big …".
+4. **In dark high contrast, the days' names can hardly be read,** being dark blue on black. Heaviest
+   load's bars also lose the stripes that mark a late departure.
+
+### For the owner to decide
+
+1. **Should tabbing past a tow's line select it?** Tab to Ada Mae's line, and go on by Tab to her
+   barges. Each line on the way is selected in turn, so the panel is Fair Dealer's on arrival, and
+   Ada Mae has to be chosen again. Someone who doesn't notice would load the wrong tow.
