@@ -1,7 +1,9 @@
 import test_tabs { BrowserTab, css, open_tab, role }
 import ./bookings { Booking }
 import ./first_draft { first_draft }
-import ./helpers { book_sand, remarks_shown, save_booking, select_tow, tally, unloaded }
+import ./helpers {
+  book_sand, open_touch_screen, remarks_shown, scroll_to, save_booking, select_tow, tally, unloaded,
+}
 import ./samples { saved_plan, show_plan }
 
 with test_tabs
@@ -122,4 +124,28 @@ test "a slip closes if another tab changes or cancels its booking, and no sooner
   }
 
   expect not tab.is_visible("Save booking") and tally(tab) == tally(other)
+}
+
+test "on a touch screen each booking shows its pencil and its whole ×, which cancels it at a tap" {
+  tab = open_touch_screen(width: each(360, 390, 1400))
+  expect tab.count(css(".bookings td button")) == 10
+  expect not tab.overflows_horizontally(css(".bookings td:has(button)"))
+  tab.tap("Cancel the booking Wheat")
+  expect tally(tab) == ["24,400 t", "0 t", "24,400 t"]
+  tab.tap("Undo")
+  expect saved_plan(tab) == first_draft()
+}
+
+test "a tap 20 pixels right of the middle of a pencil doesn't cancel the booking" {
+  tab = open_touch_screen()
+  scroll_to(tab, "Change the booking Wheat")
+  (pencil, table) =
+    (tab.bounding_box("Change the booking Wheat"), tab.bounding_box(css("#bookings")))
+  tab.finger_down(
+    css("#bookings"),
+    pencil.x + pencil.width / 2.0 + 20.0 - table.x,
+    pencil.y + pencil.height / 2.0 - table.y,
+  )
+  tab.finger_up()
+  expect tally(tab) == ["39,900 t", "500 t", "40,400 t"] and saved_plan(tab) is none
 }

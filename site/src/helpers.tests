@@ -1,5 +1,19 @@
 // Steps and questions that several files of page tests share.
-import test_tabs { BrowserTab, css, role }
+import test_tabs { BrowserTab, css, open_blank_tab, role }
+
+// Without a width, it's a phone.
+pub fn open_touch_screen(width: Int = 390) -> BrowserTab {
+  tab = open_blank_tab()
+  tab.add_touch_screen()
+  tab.resize(width, 800)
+  tab.visit("/")
+  tab
+}
+
+// Scrolls the page until the target is halfway down the window.
+pub fn scroll_to(tab: BrowserTab, target: Str) {
+  tab.scroll_by(css("html"), 0.0, tab.bounding_box(target).y - 400.0)
+}
 
 pub fn departure_of(tab: BrowserTab, boat: Str) -> Text? {
   tab.attribute("Departure of {boat}", "aria-valuetext")
