@@ -70,7 +70,8 @@ only been tried in Chromium.
 - **Drag or type the gauge readings** to change the forecast.
 - **Heaviest load** answers for the present departure, and for every six hours that she could make.
 - **Captain's orders** prints one tow's stowage and itinerary.
-- **Add, change and cancel bookings** in their table, below the remarks.
+- **Add, change and cancel bookings** in their table, below the remarks. Each row shows its pencil
+  and its whole × at every width, by touch as by mouse.
 
 A figure that's refused says what its field takes: whole tons, or feet from 0 to 8 in tenths. A tow's
 name is whole at any departure. On a narrow screen, the chart slides sideways to a tow's departure as

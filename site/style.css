@@ -120,6 +120,11 @@ select, input:not([type="range"]) {
 input:not([type="range"]) { padding-inline-end: 0.35rem }
 button[aria-pressed="true"] { background: var(--ink); color: var(--paper) }
 
+/* A finger can't hover to find a button's edges, so all that takes a tap is shaded. */
+@media (pointer: coarse) {
+  button.ghost.icon { background: var(--paper-shade) }
+}
+
 .toasts { --toasts-inset: auto auto 1rem 1rem }
 
 /* A refused figure's notice stays in sight, wherever its field is on the sheet. */
@@ -169,6 +174,9 @@ dialog.slip {
 .ruled th, .ruled td { height: auto; padding: 0.25rem 0.55rem }
 .ruled thead th { background: var(--paper-shade); font-size: 0.72rem }
 .ruled tbody { font: 0.78rem / 1.35 var(--typed) }
+
+/* Buttons are larger on a touch screen, so their column takes whatever width they need. */
+.ruled td:has(button) { max-width: none }
 
 /* On a phone each row of the itinerary is a card, where the order takes a line of its own. */
 .ruled td.wrap { flex-basis: 100% }

@@ -2,7 +2,7 @@ ol { display: grid; gap: 2px; margin: 0; padding: 0; list-style: none }
 
 li {
   display: grid;
-  grid-template-columns: 4.4rem minmax(0, 1fr) 3.6rem 3.6rem 1.75rem;
+  grid-template-columns: 4.4rem minmax(0, 1fr) 3.6rem 3.6rem minmax(1.75rem, auto);
   gap: 0.4rem;
   align-items: center;
   margin: 0;

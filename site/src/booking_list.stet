@@ -88,6 +88,7 @@ view Bookings() {
   >
     view cell(row, field) {
       match field {
+        "cargo" => <span class="cargo">{row.cargo}</span>
         "actions" => <Actions id={row.id} name={row.cargo}/>
         "loaded" => "{tonnage(row.loaded)}"
         "ashore" => <span class.trouble={row.ashore > 0}>{tonnage(row.ashore)}</span>

@@ -37,5 +37,6 @@ aside :global([role="tabpanel"]) { margin: 0; padding: 0 }
 .half { display: grid; grid-template-columns: minmax(0, 1fr); gap: 0.6rem }
 h2 { color: var(--tow); font-size: 1.1rem }
 hgroup p { margin: 0; color: var(--faint-ink); font-size: 0.8rem }
-.questions { display: grid; grid-auto-columns: 1fr; grid-auto-flow: column; gap: 0.4rem }
+.questions { display: flex; flex-wrap: wrap; gap: 0.4rem }
+.questions button { flex: 1 }
 .figures > :nth-child(-n + 2) { white-space: nowrap }
