@@ -1,10 +1,10 @@
 // A button that's partly hidden, or that spills out of its place, takes taps where none is
 // expected.
-import test_tabs { BoundingBox, css, open_tab }
+import test_tabs { BoundingBox, BrowserTab, css, open_tab }
 import ./bookings { Booking }
 import ./first_draft { first_draft }
-import ./helpers { open_touch_screen }
-import ./samples { crowded_plan, show_plan }
+import ./helpers { open_touch_screen, scroll_to }
+import ./samples { crowded_plan, saved_plan, show_plan }
 
 with test_tabs
 
@@ -31,3 +31,42 @@ test "every button on the sheet is whole and in its place, at any width, by touc
 }
 
 fn end_of(box: BoundingBox) -> F64 { box.x + box.width }
+
+fn tap_at(tab: BrowserTab, x: F64, y: F64) {
+  sheet = tab.bounding_box(css("main"))
+  tab.finger_down(css("main"), x - sheet.x, y - sheet.y)
+  tab.finger_up()
+}
+
+test "a tap on the paper around a button changes nothing, and one just inside it does" {
+  set_time_limit(120s)
+  tab = open_touch_screen()
+  button =
+    each("Cancel the booking Wheat", "Drop barge 1", "Remove the trip Egret", "Add trip", "Drought")
+  scroll_to(tab, button)
+  (box, buttons) = (tab.bounding_box(button), tab.bounding_boxes(css("button, select")))
+  (middle_x, middle_y) = (box.x + box.width / 2.0, box.y + box.height / 2.0)
+  for miss in [2.0, 4.0, 8.0] {
+    for (x, y) in [
+      (box.x - miss, middle_y),
+      (end_of(box) + miss, middle_y),
+      (middle_x, box.y - miss),
+      (middle_x, box.y + box.height + miss),
+    ] {
+      if buttons.any(it => it.overlaps(BoundingBox {
+        x: x - 1.0,
+        y: y - 1.0,
+        width: 2.0,
+        height: 2.0,
+      })) {
+        continue
+      }
+
+      tap_at(tab, x, y)
+      expect saved_plan(tab) is none
+    }
+  }
+
+  tap_at(tab, box.x + 2.0, middle_y)
+  expect saved_plan(tab) is not none
+}
