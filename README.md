@@ -73,6 +73,8 @@ only been tried in Chromium.
 - **Add, change and cancel bookings** in their table, below the remarks. Each row shows its pencil
   and its whole × at every width, by touch as by mouse.
 
+A tap on the paper beside a button doesn't press it, however near it is.
+
 A figure that's refused says what its field takes: whole tons, or feet from 0 to 8 in tenths. A tow's
 name is whole at any departure. On a narrow screen, the chart slides sideways to a tow's departure as
 the sheet opens and when it's chosen in the panel, and the names of places stay in view.

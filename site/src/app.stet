@@ -3,6 +3,7 @@ import widgets/dialog
 import widgets/toasts
 import ./chart { Chart, Legend }
 import ./commands
+import ./fingers
 import ./gauge { Gauge, Outlooks }
 import ./masthead { Masthead }
 import ./printer { BrowserPrinter, Printer }
@@ -16,7 +17,7 @@ import ./typing
 with Printer = BrowserPrinter {}
 
 view Page() {
-  <main class="sheet light" on.mount={typing.watch(element)} on.keydown={commands.press(event)}>
+  <main class="sheet light" on.mount={watch(element)} on.keydown={commands.press(event)}>
     <Masthead/>
     <div class="desk">
       <div>
@@ -37,4 +38,9 @@ view Page() {
     <dialog.ConfirmDialog/>
     <toasts.ToastList/>
   </main>
+}
+
+fn watch(sheet: HTMLElement) {
+  typing.watch(sheet)
+  fingers.watch(sheet)
 }

@@ -1,6 +1,6 @@
 // A button that's partly hidden, or that spills out of its place, takes taps where none is
 // expected.
-import test_tabs { BoundingBox, BrowserTab, css, open_tab }
+import test_tabs { BoundingBox, css, open_tab }
 import ./bookings { Booking }
 import ./first_draft { first_draft }
 import ./helpers { open_touch_screen, scroll_to }
@@ -32,41 +32,37 @@ test "every button on the sheet is whole and in its place, at any width, by touc
 
 fn end_of(box: BoundingBox) -> F64 { box.x + box.width }
 
-fn tap_at(tab: BrowserTab, x: F64, y: F64) {
-  sheet = tab.bounding_box(css("main"))
-  tab.finger_down(css("main"), x - sheet.x, y - sheet.y)
-  tab.finger_up()
-}
-
 test "a tap on the paper around a button changes nothing, and one just inside it does" {
   set_time_limit(120s)
   tab = open_touch_screen()
-  button =
-    each("Cancel the booking Wheat", "Drop barge 1", "Remove the trip Egret", "Add trip", "Drought")
+  (part, button) = each(
+    ("#bookings", "Cancel the booking Wheat"),
+    (`[aria-label="Barges"]`, "Drop barge 1"),
+    (`[aria-label="Barges"]`, "Add a rake barge"),
+    ("aside", "Remove the trip Egret"),
+    ("aside", "Add trip"),
+  )
   scroll_to(tab, button)
   (box, buttons) = (tab.bounding_box(button), tab.bounding_boxes(css("button, select")))
+  paper = tab.bounding_box(css(part))
   (middle_x, middle_y) = (box.x + box.width / 2.0, box.y + box.height / 2.0)
-  for miss in [2.0, 4.0, 8.0] {
+  for miss in [2.0, 4.0, 7.0] {
     for (x, y) in [
       (box.x - miss, middle_y),
       (end_of(box) + miss, middle_y),
       (middle_x, box.y - miss),
       (middle_x, box.y + box.height + miss),
     ] {
-      if buttons.any(it => it.overlaps(BoundingBox {
-        x: x - 1.0,
-        y: y - 1.0,
-        width: 2.0,
-        height: 2.0,
-      })) {
-        continue
-      }
-
-      tap_at(tab, x, y)
+      // The browser rounds a point to whole pixels, so one that's this close to a control is on it.
+      spot = BoundingBox { x: x - 1.5, y: y - 1.5, width: 3.0, height: 3.0 }
+      if buttons.any(it => it.overlaps(spot)) or not spot.overlaps(paper) { continue }
+      tab.finger_down(css(part), x - paper.x, y - paper.y)
+      tab.finger_up()
       expect saved_plan(tab) is none
     }
   }
 
-  tap_at(tab, box.x + 2.0, middle_y)
+  tab.finger_down(button, 2.0, box.height / 2.0)
+  tab.finger_up()
   expect saved_plan(tab) is not none
 }
