@@ -1,5 +1,5 @@
 import test_tabs { BrowserTab, css, open_tab, role }
-import ./helpers { departure_of, remarks_shown, select_tow, tally }
+import ./helpers { departure_of, hand_to, move_tow, remarks_shown, select_tow, tally }
 import ./samples { sample_plan, saved_plan, show_plan }
 
 with test_tabs
@@ -133,4 +133,33 @@ test "the Load button takes the offer that it names, and leaves the remarks that
     expect saved_plan(tab) == offer.taken
     expect remarks_shown(tab) == foretold
   }
+}
+
+fn cast_off_on_orders(tab: BrowserTab) -> Text {
+  tab.click("Captain’s orders")
+  time = tab.texts(css(".particulars dd"))[0]
+  tab.click("Close")
+  time
+}
+
+test "the answer says when a late boat really casts off" {
+  tab = open_tab("/")
+  select_tow(tab, "Fair Dealer")
+  hand_to(tab, "Egret")
+  tab.click("Heaviest load")
+  expect tab.texts(css(".answer")) == [
+    "Ordered for Fri 18:00 but casting off Sun 19:16, she clears the whole trip with 5,000 t, "
+      + "trimmed to 6.6 ft. One more ton would put her aground at Hogback Shoal.",
+  ]
+  tab.click("Load 5,000 t for Fri 18:00")
+  expect cast_off_on_orders(tab) == "Sun 19:16"
+}
+
+test "the answer says when a busy berth lets her cast off" {
+  tab = open_tab("/")
+  move_tow(tab, "Ada Mae", "Tuesday", "14:00")
+  tab.click("Heaviest load")
+  expect tab.texts(css(".answer"))[0].starts_with(
+    "Ordered for Tue 14:00 but casting off Tue 17:20, she clears the whole trip with 7,592 t"
+  )
 }
