@@ -1,6 +1,6 @@
 import test_tabs { BrowserTab, css, open_tab, role }
-import ./helpers { departure_of, hand_to, move_tow, remarks_shown, select_tow, tally }
-import ./samples { sample_plan, saved_plan, show_plan }
+import ./helpers { departure_of, hand_to, move_tow, remarks_shown, select_tow, select_trip, tally }
+import ./samples { sample_plan, saved_plan, show_plan, varied_plan }
 
 with test_tabs
 
@@ -162,4 +162,33 @@ test "the answer says when a busy berth lets her cast off" {
   expect tab.texts(css(".answer"))[0].starts_with(
     "Ordered for Tue 14:00 but casting off Tue 17:20, she clears the whole trip with 7,592 t"
   )
+}
+
+test "on any sheet, the time that the answer gives is on her orders once that load is taken" {
+  set_time_limit(240s)
+  tab = open_tab("/")
+  var on_time = 0, held_up = 0
+  for seed in 0..24 {
+    plan = varied_plan(seed)
+    trip = plan.trips().last() else continue
+    show_plan(tab, plan)
+    select_tow(tab, plan.tow(trip).boat.title)
+    select_trip(tab, plan.trips_of(plan.tow(trip).boat).size)
+    tab.click("Heaviest load")
+    if seed % 3 == 0 { tab.click(css(".bars button:first-child")) }
+    (opening, _) = tab.texts(css(".answer"))[0].cut(',')
+    tab.click(css("dialog .primary"))
+
+    ordered = departure_of(tab, plan.name_of(trip)) else panic("each tow has a departure")
+    leaves = cast_off_on_orders(tab)
+    if leaves == ordered {
+      expect opening == "Leaving {leaves}"
+      on_time += 1
+    } else {
+      expect opening == "Ordered for {ordered} but casting off {leaves}"
+      held_up += 1
+    }
+  }
+
+  expect on_time >= 3 and held_up >= 3
 }
