@@ -68,7 +68,9 @@ only been tried in Chromium.
 - **Load, add and drop barges** in the panel, shift cargo between them, or trim them level. More
   tons make a tow deeper and slower. A seventh barge takes it through each lock in two parts.
 - **Drag or type the gauge readings** to change the forecast.
-- **Heaviest load** answers for the present departure, and for every six hours that she could make.
+- **Heaviest load** answers for the present departure, and for every six hours that she could make. If
+  a late boat or a busy berth would hold that load up, it says both when she's ordered for and when
+  she'd cast off.
 - **Captain's orders** prints one tow's stowage and itinerary.
 - **Add, change and cancel bookings** in their table, below the remarks. Each row shows its pencil
   and its whole × at every width, by touch as by mouse.
@@ -101,7 +103,7 @@ has been.
 | "Cleared to sail" means that nothing is wrong. | A plan has no remarks exactly if no tow grounds, waits for a berth, or is late to load or to deliver, and no cargo is ashore. Each such trouble has a remark, and they're in order of time. A remark's place and time are true, and so are its depths, its wait, its delay in loading or its tons ashore. | How long overdue a late delivery is said to be. That no remark is repeated, which tows it says are ahead, which of a booking's tows is named for its cargo ashore, and the wording. That the page shows the remarks, or else the clearance. |
 | Undoing a change restores every tow that it delayed. | Undo straight after a change gives back the identical plan. Every time is worked out from the plan, so those come back too. Undo and Redo take each other back at any point in a history, and a new change leaves nothing to redo. | Long mixed runs of changes, Undo and Redo through the page, with the saved plan and every tow's line checked at each step. That a whole drag is one step, and the limit of 1,000. |
 | The hatching shows when a shoal is closed. | The hatched times are exactly the minutes with too little water, up to the end of Sunday. Needing more water never shrinks them. | Drawing them for the selected tow, and the words under each shoal's name. |
-| The heaviest load is the heaviest that clears. | The present departure always has an offer. Taking an offer gives the tow the tons and the ordered departure that it names, though a late boat or a busy berth may make her leave later. It changes no other tow's loads or ordered departure, nor the forecast. The tow then clears every shoal, with all waiting counted. No heavier load of its own cargo and what's ashore would, however it was stowed in those barges. | That the Load button takes the chosen offer's plan, which six-hourly departures are offered, and the reason given for each limit. |
+| The heaviest load is the heaviest that clears. | The present departure always has an offer. Taking an offer gives the tow the tons and the ordered departure that it names, and she then casts off at the time that it gives, counting a late boat or a busy berth. It changes no other tow's loads or ordered departure, nor the forecast. The tow then clears every shoal, with all waiting counted. No heavier load of its own cargo and what's ashore would, however it was stowed in those barges. | That the Load button takes the chosen offer's plan, that the answer and her orders show the same time for casting off, which six-hourly departures are offered, and the reason given for each limit. |
 | An offer warns of the groundings that it brings. | An offer warns of each tow that it would put aground at a shoal where that tow isn't aground now, and of no other. That includes the boat's own later trips. A remark counts as new exactly as the owner's first rule says. | That the answer shows the warning and marks the bar, and that it marks and counts the new remarks against the present sheet. |
 | A captain is told of a tow aground ahead. | The cautions for a tow name each grounding of another tow at a shoal that this one reaches, loaded or empty, in that minute or later. They name no others. Each has its true shoal and time. They're in order of time, and a tie goes to the tow listed first. | That none is repeated, the wording, and that the orders show them after the tow's own cautions, without "Do not sail". |
 | The captain's orders match the sheet. | Only the times and depths that they're written from, as above. | Every tow's stowage, itinerary and cautions, on generated plans, against a plain model. That Print asks to print once, and that the print styles show only the orders, and don't cut long ones off. That each order has the full width on a phone. |

@@ -80,7 +80,7 @@ view Answer(trip: Int, offer: Offer) {
 
   <div class="outcome">
     <p class="answer typed" role="status">
-      "Leaving {day_and_time(offer.departure)}, she clears the whole trip with "
+      "{leaving(offer)}, she clears the whole trip with "
       <strong>{tonnage(offer.tons)}</strong>
       ", trimmed to {feet(offer.taken.tow(trip).draft())}. {reason}"
     </p>
@@ -99,6 +99,11 @@ view Answer(trip: Int, offer: Offer) {
       </ol>
     </section>
   </div>
+}
+
+fn leaving(offer: Offer) -> Text {
+  if offer.casts_off == offer.departure { return "Leaving {day_and_time(offer.casts_off)}" }
+  "Ordered for {day_and_time(offer.departure)} but casting off {day_and_time(offer.casts_off)}"
 }
 
 view GroundingWarning(groundings: [Grounding]) {

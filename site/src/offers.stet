@@ -13,8 +13,10 @@ import ./units { hour }
 
 pub type Limit = cargo | hulls | shoal(Place)
 
+// She's ordered for `departure`, and a late boat or a busy berth makes `casts_off` later.
 pub data Offer {
   key departure: Int,
+  casts_off: Int,
   tons: Int,
   limit: Limit,
   unloaded: Int,
@@ -68,9 +70,10 @@ fn offer_at(present: Plan, trip: Int, departure: Int) -> Offer? {
     is_restowed(trip, plan, other) == is_restowed(trip, departed, other)
   }
 
-  unloaded = voyages(plan)[trip].unloaded()
+  voyage = voyages(plan)[trip]
+  (casts_off, unloaded) = (voyage.casts_off(), voyage.unloaded())
   new_groundings = groundings_added(present, plan)
-  Offer { departure, tons, limit: limit_on(plan, trip), unloaded, taken: plan, new_groundings }
+  Offer { departure, casts_off, tons, limit: limit_on(plan, trip), unloaded, taken: plan, new_groundings }
 }
 
 fn groundings_added(present: Plan, taken: Plan) -> List<Grounding> {
@@ -126,8 +129,9 @@ spec fn can_be_ordered(boat: Boat, departure: Int) -> Bool {
   boat.ready <= departure <= last_departure and departure % departure_step == 0
 }
 
-// The plan that the Load button takes has the departure and the tons that are written on it. It
-// changes nothing else, it gets the tow through, and no heavier load would.
+// The plan that the Load button takes has the departure and the tons that are written on it, and
+// she casts off when the offer says. It changes nothing else, it gets the tow through, and no
+// heavier load would.
 spec fn is_honest(offer: Offer, plan: Plan, trip: Int) -> Bool {
   opaque
 
@@ -137,6 +141,7 @@ spec fn is_honest(offer: Offer, plan: Plan, trip: Int) -> Bool {
     and tow.tons() == offer.tons
     and tow.hulls() == plan.tow(trip).hulls()
     and voyages(offer.taken) returns _
+    and offer.casts_off == voyages(offer.taken)[trip].casts_off()
     and offer.unloaded == voyages(offer.taken)[trip].calls.last()?.leaves
     and stays_afloat(offer.taken, trip)
     and nothing_heavier_floats(offer.taken, trip)
