@@ -1,5 +1,7 @@
-import test_tabs { BrowserTab, css, open_tab }
-import ./helpers { departure_of, move_tow, save_booking }
+import random { Rng }
+import test_tabs { BoundingBox, BrowserTab, css, open_tab }
+import ./helpers { departure_of, move_tow, save_booking, select_tow, select_trip }
+import ./samples { saved_plan, show_plan, varied_plan }
 
 with test_tabs
 
@@ -61,4 +63,94 @@ test "a name takes its own tow, even where the selected tow's line runs through 
   move_tow(tab, "Dutchman", "Wednesday", "01:00")
   drag_from(tab, 643.7, 150.0, 6.0, each(false, true))
   expect departure_of(tab, "Egret") == "Fri 04:00" and departure_of(tab, "Dutchman") == "Wed 01:00"
+}
+
+// Points a quarter of a unit apart, all along a tow's line as the page draws it, and then its dot.
+fn traced(tab: BrowserTab, name: Str) -> List<(F64, F64)> {
+  tow = ".tow[aria-label=\"Departure of {name}\"]"
+  corners = tab.attribute(css("{tow} .reach"), "points") else panic("each tow has a line")
+  var points = List<(F64, F64)>()
+  for corner in corners.words() {
+    (x, y) = (figure(corner.cut(',').0), figure(corner.cut(',').1))
+    (last_x, last_y) = points.last() else (x, y)
+    steps = 1 + (4.0 * apart((x, y), (last_x, last_y))).to_int_clamped(0, 100_000)
+    for step in 1..=steps {
+      part = F64(step) / F64(steps)
+      points.push((last_x + part * (x - last_x), last_y + part * (y - last_y)))
+    }
+  }
+
+  dot = css("{tow} .grip")
+  points.push((figure(tab.attribute(dot, "cx")), figure(tab.attribute(dot, "cy"))))
+  points
+}
+
+fn figure(text: Str?) -> F64 { text?.to_float() else panic("the drawing has only numbers") }
+
+fn apart(one: (F64, F64), other: (F64, F64)) -> F64 {
+  (across, down) = (one.0 - other.0, one.1 - other.1)
+  (across * across + down * down).sqrt()
+}
+
+test "where lines crowd, a drag moves the nearest tow or the selected one close behind, and no other" {
+  set_time_limit(300s)
+  tab = open_tab("/")
+  (width, is_by_finger) = each((1400, false), (900, true))
+  tab.resize(width, 1000)
+  var rng = random.new(width), by_nearness = 0, by_selection = 0
+  for seed in 0..16 {
+    plan = varied_plan(seed)
+    if plan.tows.size < 2 { continue }
+    show_plan(tab, plan)
+    boat = plan.tow(rng.below(plan.tows.size)).boat
+    (chosen, lines) =
+      (plan.trips_of(boat)[0], plan.trips().map(it => traced(tab, plan.name_of(it))))
+    select_tow(tab, boat.title)
+    select_trip(tab, 1)
+    (chart, names) = (tab.bounding_box(css("#chart")), tab.bounding_boxes(css(".tow .name")))
+    pixels_a_unit = chart.width / 1000.0
+
+    var presses = 0
+    for _ in 0..200 {
+      (x, y) = near(lines[chosen], edit rng)
+      spot = BoundingBox {
+        x: chart.x + x * pixels_a_unit - 1.0,
+        y: chart.y + y * pixels_a_unit - 1.0,
+        width: 2.0,
+        height: 2.0,
+      }
+
+      if presses == 3 { break }
+      if not (150.0 < x < 940.0) or names.any(name => name.overlaps(spot)) { continue }
+      away = lines.map(line => line.map(point => apart(point, (x, y))).min() else panic("no line"))
+      ranked = plan.trips().sorted_by(trip => (away[trip] * 100.0).to_int_clamped(0, 1_000_000))
+      (nearest, next) = (ranked[0], ranked[1])
+      behind = (away[chosen] - away[nearest]) * pixels_a_unit
+
+      // Another tow is in reach too, and the answer doesn't hang on a fraction of a pixel.
+      is_hers = behind < 1.7
+      is_clear = is_hers or (behind > 2.3 and away[next] - away[nearest] > 0.3)
+      if away[next] > 6.5 or not is_clear { continue }
+
+      taken = if is_hers { chosen } else { nearest }
+      var expected = copy plan
+      expected.put_off(taken, 360)
+      drag_from(tab, x, y, 6.0, is_by_finger)
+      expect selected(tab) == [plan.name_of(taken)] and saved_plan(tab) == expected
+
+      presses += 1
+      if taken == nearest { by_nearness += 1 } else { by_selection += 1 }
+      show_plan(tab, plan)
+      select_tow(tab, boat.title)
+      select_trip(tab, 1)
+    }
+  }
+
+  expect by_nearness >= 10 and by_selection >= 2
+}
+
+// A point that's within reach of a line.
+fn near(line: [(F64, F64)], edit rng: Rng) -> (F64, F64) {
+  (x, y) = line[rng.below(line.size)]
+  (x + 9.0 * rng.float() - 4.5, y + 9.0 * rng.float() - 4.5)
 }
