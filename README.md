@@ -64,7 +64,8 @@ only been tried in Chromium.
   for its deepest barge. An empty run is dashed.
 - **Hand it to another boat** by choosing her under its departure, and pressing Hand over.
 - **Drag its line,** or use the arrow keys, to move its departure. Dotted lines show where each tow
-  was before the latest change.
+  was before the latest change. A press within reach of several tows takes the one whose line or dot
+  is nearest, but the selected tow if hers is no more than 2 pixels further. A name takes its own tow.
 - **Load, add and drop barges** in the panel, shift cargo between them, or trim them level. More
   tons make a tow deeper and slower. A seventh barge takes it through each lock in two parts.
 - **Drag or type the gauge readings** to change the forecast.
@@ -97,6 +98,7 @@ has been.
 | Bookings and trips keep to their limits. | No plan has over 12 bookings, two of the same name, a trip without a booking, or over three trips for a boat. A booking that's properly filled in is refused exactly if it's a thirteenth, its name is taken or it has fewer tons than are loaded, and then nothing changes. Saving one leaves the other bookings, and every load and ordered departure, alone. Cancelling one takes just its own trips. A new trip is empty and comes last, and adding or removing one leaves the others' loads and ordered departures alone. | That a boat with fewer than three trips can always take another, whether new or handed over. Which entries count as properly filled in, which names count as the same, and the reason for a refusal. That an old saved plan opens with the same answers. |
 | Handing a trip over disturbs no other. | A trip can't go to its own boat or to one that has three, and a refusal changes nothing. A handover changes no boat's barges, and no other trip's loads, ordered departure or order. The trip is never mistaken for another. It keeps its booking and its ordered departure, or takes the new boat's ready time if that's later. It keeps as much cargo as her barges hold, trimmed level, and the rest goes ashore. It goes just ahead of the first of her trips that's ordered for later, or else last. | That the button hands over the selected trip as one step of Undo, and which boats can be chosen. That it stays selected, what "With that change" says, and the notice of cargo that goes ashore. |
 | A change to a tow does only what was asked. | Loading and shifting move as much as they can, and no more than was asked. Every other barge keeps its load. Moving a departure and trimming leave the other tows' loads and departures alone. Adding or dropping a barge does so on all of the boat's trips, and leaves every other load and each departure alone. Editing the forecast changes only the readings that were edited. | That each control makes the right change. |
+| A drag moves the tow that was taken hold of, and no other. | Given how far each tow is from a press, the selected one is taken exactly if it's no more than 2 pixels further than the nearest, and otherwise a nearest one is. | Measuring those distances, that a name takes its own tow, and that the drag then moves that tow alone, by mouse and by finger. |
 | Depth is judged when a tow really reaches a shoal. | Each tow sails its whole route, at the pace for its load. Each leg starts when it left the last place, after any wait. A shoal counts as a grounding exactly if some barge needs more water than it has at that minute. That water follows the gauge, after the shoal's lag, and the gauge moves evenly between readings, rounded down by less than a tenth of a foot. | The depths and drafts that the page shows. |
 | The river goes on falling when the forecast ends. | After the last reading, the gauge never rises and never reads below zero. If the last day fell, it keeps up that fall until zero, rounded down by less than a tenth of a foot. Otherwise it holds. | What the form and the orders say is assumed. |
 | Locks and berths are first come, first served. | Two tows never hold one at once, none gets in ahead of one that came sooner, and a tie goes to the one listed first. A tow waits only where it stops, and goes in on the minute that another comes out. | Where a tow stops and for how long, against a model that ticks through every minute. |
@@ -151,6 +153,8 @@ The form's foot has the rules for pace, stops and depth. Besides those:
   goes ashore, and a notice says how much. Handing a trip over never takes on cargo from ashore.
 - "Hand to" starts with no boat chosen, and goes back to that if the chosen one gets a third trip.
 - The selected trip stays selected when Undo, Redo, Start over or another tab changes its boat.
+- A press is measured to the middle of a line or a dot. Of two that are as near, and neither selected,
+  it takes the one that's drawn on top. The tow that a mouse would take is shaded as it hovers.
 - Choosing a tow by its line or by a remark doesn't slide the chart, and nor does moving a departure.
 
 ## The code
@@ -159,7 +163,8 @@ In site/src, the rules have no vars or views. From the bottom up, they're `river
 `barges`, `voyage`, `traffic`, `fleet`, `bookings`, `tow`, `plan`, `passage`, `trips`, `remarks`,
 `heaviest`, `offers`, `cautions`, `log` and `worksheet`. A trip is known by its place in the plan's
 list, and from one plan to the next by its `Identity`, whichever boat has it. `fixed_week` is the
-plan as it used to be saved. `desk` has the state, `typing` follows text that isn't entered yet,
+plan as it used to be saved. `reach` says which tow a press takes.
+`desk` has the state, `typing` follows text that isn't entered yet,
 `refusals` says what a field takes, and `app` puts the views together. Among the tests, `samples`
 generates plans, `by_hand` is the plain model, and `sessions` has the long runs of Undo.
 

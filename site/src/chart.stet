@@ -1,10 +1,13 @@
 // The time and distance chart, on which departures are dragged.
+import browser
+import page
 import ./desk
 import ./grid { DayHeadings, PlaceNames, PlaceRows, TimeRules }
 import ./knock_on { FormerLines }
 import ./names
+import ./reach { distance_to_tow, tow_taken }
 import ./remark_views { RemarkMarks }
-import ./scale { bottom, left, minutes_across, right, width }
+import ./scale { Point, bottom, left, minutes_across, right, width }
 import ./scroller { Margin }
 import ./shallows { ClosingTimes, Hatching, Soundings }
 import ./tow { departure_step, last_departure }
@@ -17,6 +20,9 @@ const height = bottom + 28.0
 const shake = 3.0
 
 live name_patches = names.name_patches(desk.current, remark_views.mark_patches)
+
+// The tow that a press would take, which isn't always the one that's drawn on top.
+var hovered: Int? = none
 
 pub view Chart() {
   <div class="layers">
@@ -77,6 +83,7 @@ view MovableTow(trip: Int) {
     trip={trip}
     name_patch={@name_patches[trip]}
     is_selected={trip == desk.selected}
+    is_hovered={trip == @hovered}
     role="slider"
     tabindex="0"
     aria-label="Departure of {desk.current.name_of(trip)}"
@@ -85,14 +92,40 @@ view MovableTow(trip: Int) {
     aria-valuenow={departure}
     aria-valuetext={day_and_time(departure)}
     on.focus={desk.select(trip)}
-    on.pointerdown={
-      desk.select(trip)
-      desk.take_hold(:departure(trip), event)
-    }
-    on.pointermove={}
+    on.pointerdown={take_tow(event)}
+    on.mousedown.prevent={}
+    on.pointermove={if not event.touch and desk.held_by(event) is none { @hovered = tow_at(event) }}
+    on.pointerleave={@hovered = none}
     on.touchstart.prevent={}
     on.keydown={nudge(trip, event)}
   />
+}
+
+fn take_tow(press: PointerEvent) {
+  trip = tow_at(press)
+  desk.select(trip)
+  desk.take_hold(:departure(trip), press)
+
+  // The browser would give the focus to the tow on top, which is why its mousedown is prevented.
+  document.query_selector_all("#chart .tow")[trip].focus(focus_visible: false, prevent_scroll: true)
+}
+
+// The pointer is on some tow's name, or within reach of its line or its dot.
+fn tow_at(pointer: PointerEvent) -> Int {
+  named = document.query_selector_all("#chart .tow .name").find_where(name => {
+    box = name.get_bounding_client_rect()
+    box.left <= pointer.client_x <= box.right and box.top <= pointer.client_y <= box.bottom
+  })
+
+  if named is some(trip) { return trip }
+  chart = page.rect("#chart") else panic("the chart is always on the page")
+  zoom = chart.width / width
+  point = Point { x: (pointer.client_x - chart.x) / zoom, y: (pointer.client_y - chart.y) / zoom }
+  distances = desk.voyages.map(voyage => {
+    (100.0 * zoom * distance_to_tow(point, voyage)).round().to_int() else panic("the chart has a width")
+  })
+
+  tow_taken(distances, desk.selected)
 }
 
 fn drag(pointer: PointerEvent) {

@@ -1,7 +1,7 @@
 // Where times and river miles fall on the drawings, which all share one time axis.
 import ./river { Place }
 import ./units { week }
-import ./voyage { Call }
+import ./voyage { Call, Voyage }
 
 pub const width = 1000.0
 pub const left = 142.0
@@ -21,15 +21,26 @@ pub fn minutes_across(distance: F64) -> Int {
 
 pub fn y_of(place: Place) -> F64 { top + F64(river.length - place.mile) * units_per_mile }
 
+pub data Point { x: F64, y: F64 }
+
+fn point(time: Int, place: Place) -> Point { Point { x: x_of(time), y: y_of(place) } }
+
+// A tow's dot is at her ordered departure, which her line misses if she's late.
+pub fn departure_dot(voyage: Voyage) -> Point {
+  point(voyage.sailing.departure, voyage.loading().place)
+}
+
 // The corners of a tow's line, which is level wherever the tow is stopped.
-pub fn track(calls: [Call]) -> Text {
-  var points = List<Text>()
+pub fn corners(calls: [Call]) -> List<Point> {
+  var points = List<Point>()
   for call in calls {
     points.push(point(call.arrives, call.place))
     if call.is_stop() { points.push(point(call.leaves, call.place)) }
   }
 
-  points.join(" ")
+  points
 }
 
-fn point(time: Int, place: Place) -> Text { "{x_of(time).to_fixed(1)},{y_of(place).to_fixed(1)}" }
+pub fn track(calls: [Call]) -> Text {
+  corners(calls).map(it => "{it.x.to_fixed(1)},{it.y.to_fixed(1)}").join(" ")
+}

@@ -120,12 +120,7 @@ fn make(change: Change, tab: BrowserTab, edit plan: Plan, edit rng: Rng) {
         y_of(plan.booking_of(trip).from),
         right: -20.0,
       )
-
-      // Where lines cross, the pointer takes hold of the one on top.
-      names = tab.texts(css(".tow.selected"))
-      held = plan.trips().first_where(it => names == [plan.name_of(it)])
-        else panic("one tow is selected")
-      plan.put_off(held, -240)
+      plan.put_off(trip, -240)
     }
     :load => {
       tons = rng.below(2400)

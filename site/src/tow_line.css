@@ -3,12 +3,12 @@ polyline { fill: none; stroke: var(--tow); stroke-width: 1.5; stroke-linejoin: r
 .empty-run { stroke-dasharray: 7 4 }
 .unladen { fill: var(--paper); stroke: var(--tow) }
 .wait { fill: var(--highlighter); stroke: var(--tow); stroke-width: 0.6 }
-.name { fill: var(--tow); font: 700 11px var(--typed) }
+.name { fill: var(--tow); font: 700 11px var(--typed); pointer-events: auto }
 .grip { fill: var(--paper); stroke: var(--tow); stroke-width: 2 }
 
 /* A wide, unseen copy of the line makes it easy to catch. */
 .reach { stroke-width: 14; stroke-linecap: round; opacity: 0 }
-.tow:hover .reach, .selected .reach { opacity: 0.12 }
+.hovered .reach, .selected .reach { opacity: 0.12 }
 .selected .track { stroke-width: 2.8 }
 .selected .empty-run { stroke-width: 2 }
 .selected .grip { fill: var(--tow); stroke: var(--paper); r: 7.5px }

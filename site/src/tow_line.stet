@@ -2,18 +2,17 @@
 // Its empty run is dashed.
 import ./desk
 import ./names { Patch, ascent }
-import ./scale { track, x_of, y_of }
+import ./scale { departure_dot, track, x_of, y_of }
 import ./trips { earliest_departure }
 import ./units { week }
 import ./voyage { Call }
 
 const part_gap = 2.0
 
-pub view TowLine(trip: Int, name_patch: Patch, is_selected: Bool, ...g) {
+pub view TowLine(trip: Int, name_patch: Patch, is_selected: Bool, is_hovered: Bool, ...g) {
   (boat, voyage) = (desk.current.tow(trip).boat, desk.voyages[trip])
-  booking = desk.current.booking_of(trip)
-  loads_at = voyage.sailing.loads_at
-  <g class="tow ink-{boat.name}" class.selected={is_selected} ...>
+  (loads_at, dot) = (voyage.sailing.loads_at, departure_dot(voyage))
+  <g class="tow ink-{boat.name}" class.selected={is_selected} class.hovered={is_hovered} ...>
     <polyline class="reach" points={track(voyage.calls)}/>
     if loads_at > 0 {
       <polyline class="empty-run" points={track(voyage.calls[..loads_at + 1])}/>
@@ -29,7 +28,7 @@ pub view TowLine(trip: Int, name_patch: Patch, is_selected: Bool, ...g) {
         />
       }
     }
-    <circle class="grip" cx={x_of(voyage.sailing.departure)} cy={y_of(booking.from)} r="6"/>
+    <circle class="grip" cx={dot.x} cy={dot.y} r="6"/>
     <text class="name haloed" x={name_patch.left} y={name_patch.top + ascent}>
       {desk.current.name_of(trip)}
     </text>
