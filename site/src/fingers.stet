@@ -10,6 +10,7 @@ pub fn watch(sheet: HTMLElement) {
       and is_in_button(press.target?.as<Element>())
       and not is_in_button(document.element_from_point(press.client_x, press.client_y))
   })
+
   sheet.on_touchend(touch => if @missed_button and touch.cancelable { touch.prevent_default() })
 }
 
