@@ -1,6 +1,9 @@
+import random { Rng }
 import test_tabs { BrowserTab, css }
-import ./helpers { departure_of, open_touch_screen }
-import ./samples { saved_plan }
+import ./helpers { departure_of, open_touch_screen, select_tow }
+import ./plan { Plan }
+import ./samples { egret, fair_dealer, saved_plan }
+import ./units { day_and_time, feet }
 
 with test_tabs
 
@@ -10,6 +13,7 @@ data Spot { drawing: Text, x: F64, y: F64 }
 const egrets_dot = Spot { drawing: "#chart", x: 612.0, y: 161.6 }
 const egret_at_crow_crossing = Spot { drawing: "#chart", x: 638.0, y: 200.0 }
 const fair_dealers_dot = Spot { drawing: "#chart", x: 712.0, y: 276.8 }
+const fair_dealers_name = Spot { drawing: "#chart", x: 750.0, y: 265.0 }
 const empty_chart = Spot { drawing: "#chart", x: 760.0, y: 110.0 }
 const fridays_reading = Spot { drawing: "#gauge", x: 622.0, y: 52.0 }
 
@@ -84,4 +88,90 @@ test "a drag that has begun can come back to a single half hour, or a single ten
   }
 
   expect departure_of(tab, "Egret") == "Thu 22:30" and tab.value("Gauge on Fri") == "3.9"
+}
+
+type Motion = tap | sideways | upright
+type Ending = lifts | is_interrupted | meets_another_finger
+
+// Where a finger goes, in pixels from where it landed. One that has set off may then go anywhere.
+fn path(motion: Motion, edit rng: Rng) -> List<(F64, F64)> {
+  sign = if rng.chance(0.5) { 1.0 } else { -1.0 }
+  drift = 64.0 * rng.float() - 32.0
+  end = (unit * 2.5 * F64(rng.below(25) - 12), unit * F64(rng.below(25) - 12))
+  match motion {
+    :tap => [(5.5 * sign, drift / 6.0), (0.0, 7.5 * sign), (-7.5 * sign, 0.0)]
+    :sideways => [(40.0 * sign, drift), end]
+    :upright => [(drift, 40.0 * sign), end]
+  }
+}
+
+// Takes the finger that's on `spot` off the screen.
+fn end_touch(tab: BrowserTab, spot: Spot, ending: Ending, other: Spot) {
+  match ending {
+    :lifts => tab.finger_up()
+    :is_interrupted => tab.cancel_touch()
+    :meets_another_finger => {
+      land(tab, other, finger: 2)
+      slide(tab, other, 30.0, 0.0, finger: 2)
+      tab.finger_up(finger: 2)
+      slide(tab, spot, -30.0, 0.0)
+      tab.finger_up()
+    }
+  }
+}
+
+// Makes two changes and takes one back, so that there's something to undo and something to redo.
+fn start_history(tab: BrowserTab) -> Plan {
+  for _ in 0..2 { tab.press_in("Departure of Ada Mae", "right") }
+  tab.click("Undo")
+  saved_plan(tab) else panic("a change is saved")
+}
+
+// The page went from `before` to `after`, in one step or none. It's left at `before`.
+fn expect_step(tab: BrowserTab, before: Plan, after: Plan) {
+  expect saved_plan(tab) == after
+  for trip in [egret, fair_dealer] {
+    expect departure_of(tab, after.name_of(trip)) == day_and_time(after.tow(trip).departure)
+  }
+
+  expect "{tab.value("Gauge on Fri")} ft" == feet(after.forecast.readings[4])
+  expect tab.is_enabled("Undo") and tab.is_enabled("Redo") == (after == before)
+  if after != before { tab.click("Undo") }
+  expect saved_plan(tab) == before
+}
+
+test "on the drawings, only a lone finger's finished drag changes the plan, and only what it holds" {
+  set_time_limit(300s)
+  tab = open_touch_screen()
+  before = start_history(tab)
+  var rng = random.new(1)
+  (spot, trip) = each<(Spot, Int?)>(
+    (egrets_dot, egret),
+    (egret_at_crow_crossing, egret),
+    (fair_dealers_name, fair_dealer),
+    (fridays_reading, none),
+    (empty_chart, none),
+  )
+
+  for motion in Motion.all {
+    for ending in Ending.all {
+      select_tow(tab, "Egret")
+      tab.scroll_by(css("html"), 0.0, -2000.0)
+      stops = path(motion, edit rng)
+      land(tab, spot)
+      for (right, down) in stops { slide(tab, spot, right, down) }
+      other = [fair_dealers_dot, Spot { drawing: ".tally", x: 20.0, y: 20.0 }][rng.below(2)]
+      end_touch(tab, spot, ending, other)
+
+      var after = copy before
+      (right, down) = stops[stops.size - 1]
+      if ending == :lifts and motion == :sideways and trip is some(held) {
+        after.put_off(held, 12 * (right / unit).round().to_int_clamped(-99, 99))
+      } else if ending == :lifts and motion != :tap and spot == fridays_reading {
+        after.set_reading(4, 38 - (down / unit).round().to_int_clamped(-12, 12))
+      }
+
+      expect_step(tab, before, after)
+    }
+  }
 }
