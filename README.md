@@ -76,7 +76,14 @@ only been tried in Chromium.
 - **Add, change and cancel bookings** in their table, below the remarks. Each row shows its pencil
   and its whole × at every width, by touch as by mouse.
 
-A tap on the paper beside a button doesn't press it, however near it is.
+Scrolling, zooming, or tapping the chart or blank paper never changes the plan. On a touch screen:
+
+- A finger that stays within 8 pixels of where it landed is a tap, which only selects the tow.
+- From a tow's line, one that sets off more sideways than up or down drags it, and any other scrolls
+  the page. From a reading, it drags the reading. Once begun, a drag follows the finger from where it
+  landed, so a single half hour or tenth can still be had.
+- A second finger, or an interruption, takes back any drag. A pinch zooms, even from a line.
+- A tap on the paper beside a button doesn't press it, however near it is.
 
 A figure that's refused says what its field takes: whole tons, or feet from 0 to 8 in tenths. A tow's
 name is whole at any departure. On a narrow screen, the chart slides sideways to a tow's departure as
@@ -155,6 +162,8 @@ The form's foot has the rules for pace, stops and depth. Besides those:
 - The selected trip stays selected when Undo, Redo, Start over or another tab changes its boat.
 - A press is measured to the middle of a line or a dot. Of two that are as near, and neither selected,
   it takes the one that's drawn on top. The tow that a mouse would take is shaded as it hovers.
+- A scroll or a pinch from a tow's line doesn't select her, nor enter a figure that's half typed. A
+  tap or a drag does leave the field, which enters it. A pen counts as a finger.
 - Choosing a tow by its line or by a remark doesn't slide the chart, and nor does moving a departure.
 
 ## The code
@@ -163,8 +172,9 @@ In site/src, the rules have no vars or views. From the bottom up, they're `river
 `barges`, `voyage`, `traffic`, `fleet`, `bookings`, `tow`, `plan`, `passage`, `trips`, `remarks`,
 `heaviest`, `offers`, `cautions`, `log` and `worksheet`. A trip is known by its place in the plan's
 list, and from one plan to the next by its `Identity`, whichever boat has it. `fixed_week` is the
-plan as it used to be saved. `reach` says which tow a press takes.
-`desk` has the state, `typing` follows text that isn't entered yet,
+plan as it used to be saved. `reach` says which tow a press takes, and `stroke` whether it's a tap,
+a drag or a scroll. `desk` has the state, `fingers` watches every touch,
+ `typing` follows text that isn't entered yet,
 `refusals` says what a field takes, and `app` puts the views together. Among the tests, `samples`
 generates plans, `by_hand` is the plain model, and `sessions` has the long runs of Undo.
 

@@ -96,7 +96,7 @@ view Loading(hold: Hold) {
 fn load(hold: Hold, entered: Int?) {
   tons = entered else return Figure.load.refuse()
   if tons < 0 { return Figure.load.refuse() }
-  desk.change(plan => plan.load(hold, tons))
+  desk.enter_figure(plan => plan.load(hold, tons))
   barge = desk.current.barge(hold)
   if barge.tons == tons { return }
   reason = if barge.tons == barge.hull.capacity() {

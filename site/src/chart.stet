@@ -10,6 +10,7 @@ import ./remark_views { RemarkMarks }
 import ./scale { Point, bottom, left, minutes_across, right, width }
 import ./scroller { Margin }
 import ./shallows { ClosingTimes, Hatching, Soundings }
+import ./stroke
 import ./tow { departure_step, last_departure }
 import ./tow_line { Deadlines, TowLine, Waits }
 import ./units { day_and_time, hour }
@@ -41,7 +42,10 @@ view Plot() {
     role="group"
     aria-label="Time and distance chart"
     on.pointermove={drag(event)}
-    on.pointerup={desk.let_go(event)}
+    on.pointerup={
+      if desk.tapped_by(event) is some(:departure(trip)) { choose(trip) }
+      desk.let_go(event)
+    }
     on.pointercancel={desk.cancel()}
   >
     <DayHeadings/>
@@ -74,8 +78,8 @@ pub view Legend() {
   </ul>
 }
 
-// A finger on a line drags it, and anywhere else scrolls. CSS can't say that for a part of a
-// drawing, so the touch itself is prevented.
+// A finger that drags a line mustn't scroll too. CSS can't say that for a part of a drawing, so its
+// moves are prevented.
 view MovableTow(trip: Int) {
   departure = desk.current.tow(trip).departure
 
@@ -94,19 +98,23 @@ view MovableTow(trip: Int) {
     on.focus={desk.select(trip)}
     on.pointerdown={take_tow(event)}
     on.mousedown.prevent={}
-    on.pointermove={if not event.touch and desk.held_by(event) is none { @hovered = tow_at(event) }}
+    on.pointermove={if not event.touch and desk.course is none { @hovered = tow_at(event) }}
     on.pointerleave={@hovered = none}
-    on.touchstart.prevent={}
+    on.touchmove={if desk.holds_page_still() { event.prevent_default() }}
     on.keydown={nudge(trip, event)}
   />
 }
 
+// A finger's tow isn't chosen until it taps or drags, since it may only be scrolling.
 fn take_tow(press: PointerEvent) {
   trip = tow_at(press)
-  desk.select(trip)
   desk.take_hold(:departure(trip), press)
+  if not stroke.is_finger(press) { choose(trip) }
+}
 
-  // The browser would give the focus to the tow on top, which is why its mousedown is prevented.
+// The browser would give the focus to the tow on top, which is why its mousedown is prevented.
+fn choose(trip: Int) {
+  desk.select(trip)
   document.query_selector_all("#chart .tow")[trip].focus(focus_visible: false, prevent_scroll: true)
 }
 
@@ -129,10 +137,11 @@ fn tow_at(pointer: PointerEvent) -> Int {
 }
 
 fn drag(pointer: PointerEvent) {
-  grab = desk.held_by(pointer) else return
+  grab = desk.dragged_by(pointer) else return
   :departure(trip) = grab.handle else return
-  pixels = pointer.client_x - grab.x
-  minutes = if pixels.abs() < shake { 0 } else { minutes_across(pixels * width / pointer.width) }
+  choose(trip)
+  is_shaky_click = not stroke.is_finger(pointer) and grab.stroke.right.abs() < shake
+  minutes = if is_shaky_click { 0 } else { minutes_across(grab.stroke.right * width / pointer.width) }
   desk.preview(plan => plan.put_off(trip, minutes))
 }
 

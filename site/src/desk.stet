@@ -6,6 +6,7 @@ import ./heaviest { safe_draft }
 import ./passage
 import ./plan { Plan }
 import ./remarks { remarks_on }
+import ./stroke { Course, Stroke }
 import ./tow { Identity }
 import ./worksheet { Worksheet }
 
@@ -38,11 +39,12 @@ live her_trips = @current.trips_of(@selected_boat)
 pub live selected: Int? =
   @her_trips.first_where(trip => identity_of(trip) == @chosen) else @her_trips.first()
 
-// What a pointer is dragging, and where on the screen it took hold.
+// What a pointer has pressed, and where it has gone since.
 pub type Handle = departure(trip: Int) | reading(midnight: Int)
-pub data Grab { handle: Handle, pointer: Int, x: F64, y: F64 }
+pub data Grab { handle: Handle, pointer: Int, stroke: Stroke }
 
 var grab: Grab? = none
+pub live course: Course? = @grab?.stroke.course
 
 fn identity_of(trip: Int?) -> Identity? { @current.tow(try trip).identity() }
 
@@ -91,6 +93,13 @@ pub fn change(make_change: fn(edit Plan)) {
   keep()
 }
 
+// A typed figure is entered as a finger starts to drag, so it mustn't loosen that finger's hold.
+pub fn enter_figure(make_change: fn(edit Plan)) {
+  held = copy @grab
+  change(make_change)
+  @grab = held
+}
+
 // In the middle of a drag, it's the drag that's taken back.
 pub fn undo() {
   if @grab is none and @sheet.shown() == @sheet.inked { follow_selected(() => @sheet.undo()) }
@@ -126,14 +135,28 @@ task catch_up {
 
 pub fn take_hold(handle: Handle, press: PointerEvent) {
   if press.button != 0 { return }
-  keep()
-  @grab = Grab { handle, pointer: press.id, x: press.client_x, y: press.client_y }
+  if @grab is none { keep() } else { cancel() }
+  @grab = Grab { handle, pointer: press.id, stroke: Stroke(press, handle is :reading(_)) }
 }
 
-pub fn held_by(pointer: PointerEvent) -> Grab? {
+pub fn follow(pointer: Int, x: F64, y: F64) {
+  if edit @grab is some(held) and held.pointer == pointer { held.stroke.follow(x, y) }
+}
+
+fn held_by(pointer: PointerEvent) -> Grab? {
   if @grab is some(held) and held.pointer == pointer.id { held } else { none }
+}
+
+pub fn dragged_by(pointer: PointerEvent) -> Grab? {
+  if @course == :drag { held_by(pointer) } else { none }
+}
+
+pub fn tapped_by(pointer: PointerEvent) -> Handle? {
+  if @course == :tap { held_by(pointer)?.handle } else { none }
 }
 
 pub fn let_go(pointer: PointerEvent) {
   if held_by(pointer) is not none { keep() }
 }
+
+pub fn holds_page_still() -> Bool { @grab is some(held) and held.stroke.holds_page_still() }

@@ -61,7 +61,7 @@ view Hydrograph() {
         r="5"
         on.pointerdown={desk.take_hold(:reading(midnight), event)}
         on.pointermove={}
-        on.touchstart.prevent={}
+        on.touchmove={if desk.holds_page_still() { event.prevent_default() }}
       />
     }
   </svg>
@@ -94,9 +94,9 @@ pub view Outlooks() {
 }
 
 fn drag(pointer: PointerEvent) {
-  grab = desk.held_by(pointer) else return
+  grab = desk.dragged_by(pointer) else return
   :reading(midnight) = grab.handle else return
-  rise = ((grab.y - pointer.client_y) * width / pointer.width).round()
+  rise = (-grab.stroke.down * width / pointer.width).round()
   desk.preview(plan => {
     stage = F64(plan.forecast.readings[midnight]) + rise
     plan.set_reading(midnight, stage.to_int_clamped(0, highest_stage))
@@ -106,5 +106,5 @@ fn drag(pointer: PointerEvent) {
 fn set_reading(midnight: Int, entered: Feet?) {
   reading = entered else return Figure.reading.refuse()
   stage = Stage.of(reading.units) else return Figure.reading.refuse()
-  desk.change(plan => plan.set_reading(midnight, stage))
+  desk.enter_figure(plan => plan.set_reading(midnight, stage))
 }

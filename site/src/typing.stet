@@ -7,19 +7,23 @@ pub live is_under_way = @text_before is not none
 
 // Follows every field inside the sheet. An entry that can't be read is still under way.
 pub fn watch(sheet: HTMLElement) {
-  sheet.on_beforeinput(_ => if @text_before is none { @text_before = focused_field(sheet)?.value })
-  sheet.on_input(_ => if @text_before == focused_field(sheet)?.value { @text_before = none })
+  sheet.on_beforeinput(_ => if @text_before is none { @text_before = focused_field()?.value })
+  sheet.on_input(_ => if @text_before == focused_field()?.value { @text_before = none })
   sheet.on_change(_ => if sheet.query_selector(":focus:invalid") is none { @text_before = none })
   sheet.on_focusout(_ => @text_before = none)
 
   // A mouse's press takes the focus from a field, which enters its text. A finger that drags
   // doesn't, so that's done here, ahead of the drag's own handlers.
   sheet.on_pointerdown(press => {
-    is_on_handle = press.target?.as<Element>()?.closest(`svg, [type="range"]`) is not none
-    if is_on_handle and focused_field(sheet) is some(field) { field.blur() }
+    if press.target?.as<Element>()?.closest(`[type="range"]`) is not none { finish() }
   }, capture: true)
 }
 
-fn focused_field(sheet: HTMLElement) -> HTMLInputElement? {
-  sheet.query_selector("[inputmode]:focus")?.as<HTMLInputElement>()
+// Takes the focus from the field that has it, which enters its text. A finger's drag doesn't.
+pub fn finish() {
+  if focused_field() is some(field) { field.blur() }
+}
+
+fn focused_field() -> HTMLInputElement? {
+  document.query_selector("[inputmode]:focus")?.as<HTMLInputElement>()
 }

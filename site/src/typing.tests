@@ -1,6 +1,6 @@
 import test_tabs { BrowserTab, css, open_blank_tab, open_tab }
 import ./first_draft { first_draft }
-import ./helpers { agree_to_start_over, departure_of, enter, select_tow }
+import ./helpers { agree_to_start_over, departure_of, enter, open_touch_screen, select_tow }
 import ./plan { Plan }
 import ./samples { saved_plan }
 
@@ -80,4 +80,12 @@ test "Ctrl+Z after an entry that couldn't be read leaves the last change alone" 
   enter(tab, "Tons in barge 1", "lots")
   tab.press("ctrl+z")
   expect departure_of(tab, "Egret") == "Thu 21:30"
+}
+
+test "a swipe that scrolls the page leaves a half-typed figure unentered" {
+  tab = open_touch_screen(width: 1400)
+  tab.type("Tons in barge 1", "1")
+  (target, x, y) = each((css("#chart"), 638.0, 200.0), (css("#chart"), 900.0, 300.0))
+  expect plan_after(tab, Stroke { target, from: (x, y), to: (x, y - 100.0) }) is none
+  expect tab.is_focused("Tons in barge 1")
 }
