@@ -11,7 +11,7 @@ import ./scale { Point, bottom, left, minutes_across, right, width }
 import ./scroller { Margin }
 import ./shallows { ClosingTimes, Hatching, Soundings }
 import ./stroke
-import ./tow { departure_step, last_departure }
+import ./tow { Identity, departure_step, last_departure }
 import ./tow_line { Deadlines, TowLine, Waits }
 import ./units { day_and_time, hour }
 
@@ -23,7 +23,8 @@ const shake = 3.0
 live name_patches = names.name_patches(desk.current, remark_views.mark_patches)
 
 // The tow that a press would take, which isn't always the one that's drawn on top.
-var hovered: Int? = none
+var hovered: Identity? = none
+live hovered_trip: Int? = desk.current.find_trip(try @hovered)
 
 pub view Chart() {
   <div class="layers">
@@ -87,7 +88,7 @@ view MovableTow(trip: Int) {
     trip={trip}
     name_patch={@name_patches[trip]}
     is_selected={trip == desk.selected}
-    is_hovered={trip == @hovered}
+    is_hovered={trip == @hovered_trip}
     role="slider"
     tabindex="0"
     aria-label="Departure of {desk.current.name_of(trip)}"
@@ -98,18 +99,26 @@ view MovableTow(trip: Int) {
     on.focus={desk.select(trip)}
     on.pointerdown={take_tow(event)}
     on.mousedown.prevent={}
-    on.pointermove={if not event.touch and desk.course is none { @hovered = tow_at(event) }}
+    on.pointermove={hover(event)}
     on.pointerleave={@hovered = none}
     on.touchmove={if desk.holds_page_still() { event.prevent_default() }}
     on.keydown={nudge(trip, event)}
   />
 }
 
-// A finger's tow isn't chosen until it taps or drags, since it may only be scrolling.
+fn hover(pointer: PointerEvent) {
+  if pointer.touch or desk.course is not none { return }
+  @hovered = desk.current.tow(tow_at(pointer)).identity()
+}
+
 fn take_tow(press: PointerEvent) {
-  trip = tow_at(press)
+  // A finger's tow isn't chosen until it taps or drags, since it may only be scrolling.
+  if stroke.is_finger(press) { return desk.take_hold(:departure(tow_at(press)), press) }
+
+  // A mouse's press has already entered any load that was typed, which may have moved the lines.
+  trip = @hovered_trip else tow_at(press)
   desk.take_hold(:departure(trip), press)
-  if not stroke.is_finger(press) { choose(trip) }
+  choose(trip)
 }
 
 // The browser would give the focus to the tow on top, which is why its mousedown is prevented.
@@ -130,7 +139,8 @@ fn tow_at(pointer: PointerEvent) -> Int {
   zoom = chart.width / width
   point = Point { x: (pointer.client_x - chart.x) / zoom, y: (pointer.client_y - chart.y) / zoom }
   distances = desk.voyages.map(voyage => {
-    (100.0 * zoom * distance_to_tow(point, voyage)).round().to_int() else panic("the chart has a width")
+    (100.0 * zoom * distance_to_tow(point, voyage)).round().to_int()
+      else panic("the chart has a width")
   })
 
   tow_taken(distances, desk.selected)
@@ -141,7 +151,12 @@ fn drag(pointer: PointerEvent) {
   :departure(trip) = grab.handle else return
   choose(trip)
   is_shaky_click = not stroke.is_finger(pointer) and grab.stroke.right.abs() < shake
-  minutes = if is_shaky_click { 0 } else { minutes_across(grab.stroke.right * width / pointer.width) }
+  minutes = if is_shaky_click {
+    0
+  } else {
+    minutes_across(grab.stroke.right * width / pointer.width)
+  }
+
   desk.preview(plan => plan.put_off(trip, minutes))
 }
 

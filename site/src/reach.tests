@@ -54,6 +54,14 @@ test "of two dots in one place, it's the selected tow's that's dragged, and the 
   expect departure_of(tab, "Big Otter") == "Tue 14:00"
 }
 
+test "a press takes the line that it was on, though it enters a load that moves that line away" {
+  tab = open_desk()
+  tab.type("Tons in barge 1", "0")
+  drag_from(tab, 740.8, 340.8, -24.0, each(false, true))
+  expect departure_of(tab, "Egret") == "Wed 22:00" and tab.value("Tons in barge 1") == "0"
+  expect departure_of(tab, "Fair Dealer") == "Fri 18:00"
+}
+
 test "a name takes its own tow, even where the selected tow's line runs through it" {
   tab = open_desk()
 
