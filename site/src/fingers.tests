@@ -1,32 +1,32 @@
 import random { Rng }
 import test_tabs { BrowserTab, css }
-import ./helpers { departure_of, open_touch_screen, select_tow }
-import ./plan { Plan }
+import ./helpers { departure_of, open_touch_screen, scroll_to, select_tow }
+import ./plan { Hold, Plan }
 import ./samples { egret, fair_dealer, saved_plan }
 import ./units { day_and_time, feet }
 
 with test_tabs
 
-// A point on a drawing, in its own units.
-data Spot { drawing: Text, x: F64, y: F64 }
+// A point in an element, which is in a drawing's own units or else in pixels.
+data Spot { within: Text, x: F64, y: F64 }
 
-const egrets_dot = Spot { drawing: "#chart", x: 612.0, y: 161.6 }
-const egret_at_crow_crossing = Spot { drawing: "#chart", x: 638.0, y: 200.0 }
-const fair_dealers_dot = Spot { drawing: "#chart", x: 712.0, y: 276.8 }
-const fair_dealers_name = Spot { drawing: "#chart", x: 750.0, y: 265.0 }
-const empty_chart = Spot { drawing: "#chart", x: 760.0, y: 110.0 }
-const fridays_reading = Spot { drawing: "#gauge", x: 622.0, y: 52.0 }
+const egrets_dot = Spot { within: "#chart", x: 612.0, y: 161.6 }
+const egret_at_crow_crossing = Spot { within: "#chart", x: 638.0, y: 200.0 }
+const fair_dealers_dot = Spot { within: "#chart", x: 712.0, y: 276.8 }
+const fair_dealers_name = Spot { within: "#chart", x: 750.0, y: 265.0 }
+const empty_chart = Spot { within: "#chart", x: 760.0, y: 110.0 }
+const fridays_reading = Spot { within: "#gauge", x: 622.0, y: 52.0 }
 
 // On a phone, a unit of the drawings is this many pixels. An hour, or half a foot, is five units.
 const unit = 0.768
 
 fn land(tab: BrowserTab, spot: Spot, finger: Int = 1) {
-  tab.finger_down(css(spot.drawing), spot.x, spot.y, finger: finger)
+  tab.finger_down(css(spot.within), spot.x, spot.y, finger: finger)
 }
 
 // Slides a finger until it's this many pixels from the spot.
 fn slide(tab: BrowserTab, spot: Spot, right: F64, down: F64, finger: Int = 1) {
-  tab.finger_move(css(spot.drawing), spot.x + right / unit, spot.y + down / unit, finger: finger)
+  tab.finger_move(css(spot.within), spot.x + right / unit, spot.y + down / unit, finger: finger)
 }
 
 fn swipe(tab: BrowserTab, spot: Spot, right: F64, down: F64) {
@@ -124,6 +124,7 @@ fn end_touch(tab: BrowserTab, spot: Spot, ending: Ending, other: Spot) {
 fn start_history(tab: BrowserTab) -> Plan {
   for _ in 0..2 { tab.press_in("Departure of Ada Mae", "right") }
   tab.click("Undo")
+  select_tow(tab, "Egret")
   saved_plan(tab) else panic("a change is saved")
 }
 
@@ -135,6 +136,9 @@ fn expect_step(tab: BrowserTab, before: Plan, after: Plan) {
   }
 
   expect "{tab.value("Gauge on Fri")} ft" == feet(after.forecast.readings[4])
+  tons = "{after.tow(egret).barges[1].tons}"
+  select_tow(tab, "Egret")
+  expect tab.value("Tons in barge 2") == tons and tab.value("Load barge 2") == tons
   expect tab.is_enabled("Undo") and tab.is_enabled("Redo") == (after == before)
   if after != before { tab.click("Undo") }
   expect saved_plan(tab) == before
@@ -155,12 +159,11 @@ test "on the drawings, only a lone finger's finished drag changes the plan, and 
 
   for motion in Motion.all {
     for ending in Ending.all {
-      select_tow(tab, "Egret")
       tab.scroll_by(css("html"), 0.0, -2000.0)
       stops = path(motion, edit rng)
       land(tab, spot)
       for (right, down) in stops { slide(tab, spot, right, down) }
-      other = [fair_dealers_dot, Spot { drawing: ".tally", x: 20.0, y: 20.0 }][rng.below(2)]
+      other = [fair_dealers_dot, Spot { within: ".tally", x: 20.0, y: 20.0 }][rng.below(2)]
       end_touch(tab, spot, ending, other)
 
       var after = copy before
@@ -174,4 +177,48 @@ test "on the drawings, only a lone finger's finished drag changes the plan, and 
       expect_step(tab, before, after)
     }
   }
+}
+
+test "on a slider, only a lone finger's tap or sideways drag sets the load" {
+  set_time_limit(300s)
+  tab = open_touch_screen()
+  before = start_history(tab)
+  slider = `[aria-label="Load barge 2"]`
+  box = tab.bounding_box(css(slider))
+  (x, y) = (box.width / 2.0, box.height / 2.0)
+  for motion in Motion.all {
+    for ending in Ending.all {
+      scroll_to(tab, css(slider))
+      tab.finger_down(css(slider), x, y)
+      expect tab.value("Tons in barge 2") == "1480"
+      stops = match motion {
+        :tap => [(3.0, 2.0), (0.0, 0.0)]
+        :sideways => [(-30.0, 10.0), (-x, 0.0)]
+        :upright => [(-20.0, -40.0), (-x, -40.0)]
+      }
+
+      for (right, down) in stops { tab.finger_move(css(slider), x + right, y + down) }
+      other = Spot { within: `[aria-label="Load barge 4"]`, x: 20.0, y }
+      end_touch(tab, Spot { within: slider, x, y }, ending, other)
+
+      var after = copy before
+      if ending == :lifts and motion != :upright {
+        after.load(Hold { trip: egret, position: 1 }, if motion == :tap { 940 } else { 0 })
+      }
+
+      expect_step(tab, before, after)
+    }
+  }
+}
+
+test "a tap on the paper above a slider changes nothing, and its keys work after any touch" {
+  tab = open_touch_screen()
+  scroll_to(tab, "Load barge 2")
+  row = `[aria-label="Barges"] li:nth-child(2)`
+  (slider, box) = (tab.bounding_box("Load barge 2"), tab.bounding_box(css(row)))
+  tab.finger_down(css(row), slider.x + 20.0 - box.x, slider.y - 3.0 - box.y)
+  if each(false, true) { tab.cancel_touch() } else { tab.finger_up() }
+  expect is_untouched(tab)
+  tab.press_in("Load barge 2", "left")
+  expect tab.value("Tons in barge 2") == "1479" and tab.is_enabled("Undo")
 }
