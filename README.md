@@ -82,6 +82,8 @@ Scrolling, zooming, or tapping the chart or blank paper never changes the plan. 
 - From a tow's line, one that sets off more sideways than up or down drags it, and any other scrolls
   the page. From a reading, it drags the reading. Once begun, a drag follows the finger from where it
   landed, so a single half hour or tenth can still be had.
+- A tap on a barge's slider, or a sideways drag, sets its load. A touch that becomes a scroll or a
+  pinch leaves the plan, Undo and Redo as they were, and so does one that stops the page scrolling.
 - A second finger, or an interruption, takes back any drag. A pinch zooms, even from a line.
 - A tap on the paper beside a button doesn't press it, however near it is.
 

@@ -40,7 +40,7 @@ pub live selected: Int? =
   @her_trips.first_where(trip => identity_of(trip) == @chosen) else @her_trips.first()
 
 // What a pointer has pressed, and where it has gone since.
-pub type Handle = departure(trip: Int) | reading(midnight: Int)
+pub type Handle = departure(trip: Int) | reading(midnight: Int) | slider
 pub data Grab { handle: Handle, pointer: Int, stroke: Stroke }
 
 var grab: Grab? = none

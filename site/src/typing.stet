@@ -11,12 +11,6 @@ pub fn watch(sheet: HTMLElement) {
   sheet.on_input(_ => if @text_before == focused_field()?.value { @text_before = none })
   sheet.on_change(_ => if sheet.query_selector(":focus:invalid") is none { @text_before = none })
   sheet.on_focusout(_ => @text_before = none)
-
-  // A mouse's press takes the focus from a field, which enters its text. A finger that drags
-  // doesn't, so that's done here, ahead of the drag's own handlers.
-  sheet.on_pointerdown(press => {
-    if press.target?.as<Element>()?.closest(`[type="range"]`) is not none { finish() }
-  }, capture: true)
 }
 
 // Takes the focus from the field that has it, which enters its text. A finger's drag doesn't.
