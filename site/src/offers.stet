@@ -10,6 +10,7 @@ import ./river { Place }
 import ./tow { departure_step, last_departure }
 import ./trips { earliest_departure }
 import ./units { hour }
+import ./voyage { Voyage }
 
 pub type Limit = cargo | hulls | shoal(Place)
 
@@ -73,7 +74,15 @@ fn offer_at(present: Plan, trip: Int, departure: Int) -> Offer? {
   voyage = voyages(plan)[trip]
   (casts_off, unloaded) = (voyage.casts_off(), voyage.unloaded())
   new_groundings = groundings_added(present, plan)
-  Offer { departure, casts_off, tons, limit: limit_on(plan, trip), unloaded, taken: plan, new_groundings }
+  Offer {
+    departure,
+    casts_off,
+    tons,
+    limit: limit_on(plan, trip),
+    unloaded,
+    taken: plan,
+    new_groundings,
+  }
 }
 
 fn groundings_added(present: Plan, taken: Plan) -> List<Grounding> {
@@ -141,10 +150,14 @@ spec fn is_honest(offer: Offer, plan: Plan, trip: Int) -> Bool {
     and tow.tons() == offer.tons
     and tow.hulls() == plan.tow(trip).hulls()
     and voyages(offer.taken) returns _
-    and offer.casts_off == voyages(offer.taken)[trip].casts_off()
+    and leaves_her_dock_at(voyages(offer.taken)[trip], offer.casts_off)
     and offer.unloaded == voyages(offer.taken)[trip].calls.last()?.leaves
     and stays_afloat(offer.taken, trip)
     and nothing_heavier_floats(offer.taken, trip)
+}
+
+spec fn leaves_her_dock_at(voyage: Voyage, time: Int) -> Bool {
+  voyage.calls.get(voyage.sailing.loads_at)?.leaves == time
 }
 
 spec fn nothing_heavier_floats(plan: Plan, trip: Int) -> Bool {
