@@ -84,7 +84,8 @@ Scrolling, zooming, or tapping the chart or blank paper never changes the plan. 
   landed, so a single half hour or tenth can still be had.
 - A tap on a barge's slider, or a sideways drag, sets its load. A touch that becomes a scroll or a
   pinch leaves the plan, Undo and Redo as they were, and so does one that stops the page scrolling.
-- A second finger, or an interruption, takes back any drag. A pinch zooms, even from a line.
+- A second finger, or an interruption, takes back any drag. A pinch begun on a line zooms as it does
+  elsewhere.
 - A tap on the paper beside a button doesn't press it, however near it is.
 
 A figure that's refused says what its field takes: whole tons, or feet from 0 to 8 in tenths. A tow's
@@ -107,6 +108,7 @@ has been.
 | Bookings and trips keep to their limits. | No plan has over 12 bookings, two of the same name, a trip without a booking, or over three trips for a boat. A booking that's properly filled in is refused exactly if it's a thirteenth, its name is taken or it has fewer tons than are loaded, and then nothing changes. Saving one leaves the other bookings, and every load and ordered departure, alone. Cancelling one takes just its own trips. A new trip is empty and comes last, and adding or removing one leaves the others' loads and ordered departures alone. | That a boat with fewer than three trips can always take another, whether new or handed over. Which entries count as properly filled in, which names count as the same, and the reason for a refusal. That an old saved plan opens with the same answers. |
 | Handing a trip over disturbs no other. | A trip can't go to its own boat or to one that has three, and a refusal changes nothing. A handover changes no boat's barges, and no other trip's loads, ordered departure or order. The trip is never mistaken for another. It keeps its booking and its ordered departure, or takes the new boat's ready time if that's later. It keeps as much cargo as her barges hold, trimmed level, and the rest goes ashore. It goes just ahead of the first of her trips that's ordered for later, or else last. | That the button hands over the selected trip as one step of Undo, and which boats can be chosen. That it stays selected, what "With that change" says, and the notice of cargo that goes ashore. |
 | A change to a tow does only what was asked. | Loading and shifting move as much as they can, and no more than was asked. Every other barge keeps its load. Moving a departure and trimming leave the other tows' loads and departures alone. Adding or dropping a barge does so on all of the boat's trips, and leaves every other load and each departure alone. Editing the forecast changes only the readings that were edited. | That each control makes the right change. |
+| Scrolling, zooming, or tapping the chart or blank paper never changes the plan. | Nothing. | Taps, strokes and pinches, lifted or interrupted, on each part of the drawings and on a slider. Taps around buttons, and that every button on the sheet is whole from 320 to 2,000 pixels wide. Touch is emulated, and no real phone was tried. That a pinch zooms, a drag on a zoomed page, and a touch that stops a scroll were only tried by hand. |
 | A drag moves the tow that was taken hold of, and no other. | Given how far each tow is from a press, the selected one is taken exactly if it's no more than 2 pixels further than the nearest, and otherwise a nearest one is. | Measuring those distances, that a name takes its own tow, and that the drag then moves that tow alone, by mouse and by finger. |
 | Depth is judged when a tow really reaches a shoal. | Each tow sails its whole route, at the pace for its load. Each leg starts when it left the last place, after any wait. A shoal counts as a grounding exactly if some barge needs more water than it has at that minute. That water follows the gauge, after the shoal's lag, and the gauge moves evenly between readings, rounded down by less than a tenth of a foot. | The depths and drafts that the page shows. |
 | The river goes on falling when the forecast ends. | After the last reading, the gauge never rises and never reads below zero. If the last day fell, it keeps up that fall until zero, rounded down by less than a tenth of a foot. Otherwise it holds. | What the form and the orders say is assumed. |
@@ -166,6 +168,9 @@ The form's foot has the rules for pace, stops and depth. Besides those:
   it takes the one that's drawn on top. The tow that a mouse would take is shaded as it hovers.
 - A scroll or a pinch from a tow's line doesn't select her, nor enter a figure that's half typed. A
   tap or a drag does leave the field, which enters it. A pen counts as a finger.
+- Tabbing to a tow's line selects her. A booking's name may have characters that can't be seen.
+- A shoal's "open all week" ends with Sunday, and a later trip's orders only tell of its own boat
+  aground at a shoal that it reaches too.
 - Choosing a tow by its line or by a remark doesn't slide the chart, and nor does moving a departure.
 
 ## The code
@@ -175,10 +180,10 @@ In site/src, the rules have no vars or views. From the bottom up, they're `river
 `heaviest`, `offers`, `cautions`, `log` and `worksheet`. A trip is known by its place in the plan's
 list, and from one plan to the next by its `Identity`, whichever boat has it. `fixed_week` is the
 plan as it used to be saved. `reach` says which tow a press takes, and `stroke` whether it's a tap,
-a drag or a scroll. `desk` has the state, `fingers` watches every touch,
- `typing` follows text that isn't entered yet,
-`refusals` says what a field takes, and `app` puts the views together. Among the tests, `samples`
-generates plans, `by_hand` is the plain model, and `sessions` has the long runs of Undo.
+a drag or a scroll. `desk` has the state, `fingers` watches every touch, `typing` follows text that
+isn't entered yet, `refusals` says what a field takes, and `app` puts the views together. Among the
+tests, `samples` generates plans, `by_hand` is the plain model, and `sessions` has the long runs of
+Undo.
 
 The page uses Stet's look, icons, dialogs, tabs, toasts, notices, shortcuts, data tables and undo
 history. It leaves out these parts:

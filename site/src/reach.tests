@@ -37,6 +37,14 @@ test "the selected tow's line is hers, though Fair Dealer's runs beside it" {
   expect departure_of(tab, "Fair Dealer") == "Fri 18:00"
 }
 
+test "the tow that a press would take is shaded under the mouse" {
+  tab = open_desk()
+  for (x, shaded) in [(740.8, "Egret"), (748.7, "Fair Dealer"), (900.0, "")] {
+    tab.point_at(css("#chart"), x, 340.8)
+    expect tab.texts(css(".tow.hovered")).join(", ") == shaded
+  }
+}
+
 test "Fair Dealer's own line is hers, beside the selected tow's" {
   tab = open_desk()
   drag_from(tab, 748.7, 340.8, 6.0, each(false, true))
