@@ -28,7 +28,8 @@ test "Big Otter's later trips run into a third week, and she can't be given a fo
   move_tow(tab, "Big Otter", "Sunday", "18:00")
   give_trip(tab, "Big Otter", "Wheat")
   tab.click("Heaviest load")
-  expect tab.count(css(".bars button")) == 1 and tab.has_text(css(".answer"), "Leaving Sun 23:30,")
+  expect tab.count(css(".bars button")) == 1
+  expect tab.has_text(css(".answer"), "Ordered for Sun 23:30 but casting off next Sat 11:20,")
   tab.click("Close")
   expect remarks_shown(tab)
     .has("Big Otter (2) can’t load at Harlan Elevator until next Sat 06:40, 131 h 50 min late.")
