@@ -43,6 +43,47 @@ test "Escape or Undo in the middle of a drag takes back only the drag" {
   expect departure_of(tab, "Egret") == "Thu 21:30"
 }
 
+test "a drag stops at the end of the week, and at the boat's ready time" {
+  tab = open_tab("/")
+  tab.point_at(css("#chart"), 612.0, 161.6)
+  tab.pointer_down()
+  tab.point_at(css("#chart"), 612.0 + 76.0 * 5.0, 161.6)
+  tab.pointer_up()
+  expect departure_of(tab, "Egret") == "Sun 23:30"
+
+  tab.click("Undo")
+  tab.point_at(css("#chart"), 612.0, 161.6)
+  tab.pointer_down()
+  tab.point_at(css("#chart"), 612.0 - 80.0 * 5.0, 161.6)
+  tab.pointer_up()
+  expect departure_of(tab, "Egret") == "Wed 18:00"
+  expect tab.texts(css(".sounding")) == ["+0.3 ft", "−0.2 ft", "0.0 ft"]
+}
+
+test "another tab's change takes back a drag, and the mouse no longer holds the tow" {
+  (first, second) = (open_tab("/"), open_tab("/"))
+  first.point_at(css("#chart"), 612.0, 161.6)
+  first.pointer_down()
+  first.point_at(css("#chart"), 552.0, 161.6)
+  expect departure_of(first, "Egret") == "Thu 10:00"
+  second.press_in("Departure of Dutchman", "left")
+  first.point_at(css("#chart"), 522.0, 161.6)
+  first.pointer_up()
+  expect departure_of(first, "Egret") == "Thu 22:00"
+  expect departure_of(first, "Dutchman") == "Wed 17:30" and first.is_disabled("Undo")
+}
+
+test "an arrow key in the middle of a drag takes its place, and the mouse no longer holds the tow" {
+  tab = open_tab("/")
+  drag_ada(tab)
+  tab.press("right")
+  tab.point_at(css("#chart"), 400.0, 70.0)
+  tab.pointer_up()
+  expect departure_of(tab, "Ada Mae") == "Mon 10:30"
+  tab.click("Undo")
+  expect departure_of(tab, "Ada Mae") == "Mon 10:00" and tab.is_disabled("Undo")
+}
+
 test "a shaky click selects a tow without moving it" {
   tab = open_tab("/")
   tab.point_at(css("#chart"), 192.0, 56.0)

@@ -222,3 +222,12 @@ test "a tap on the paper above a slider changes nothing, and its keys work after
   tab.press_in("Load barge 2", "left")
   expect tab.value("Tons in barge 2") == "1479" and tab.is_enabled("Undo")
 }
+
+test "a finger that rests on one slider doesn't stop the keys from moving another" {
+  tab = open_touch_screen()
+  scroll_to(tab, "Load barge 2")
+  tab.finger_down("Load barge 2", 20.0, 8.0)
+  tab.press_in("Load barge 4", "left")
+  tab.finger_up()
+  expect tab.value("Tons in barge 4") == "1479" and tab.value("Tons in barge 2") == "1480"
+}

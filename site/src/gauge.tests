@@ -1,5 +1,5 @@
 import test_tabs { css, open_tab }
-import ./helpers { enter }
+import ./helpers { enter, remarks_shown }
 
 with test_tabs
 
@@ -35,6 +35,19 @@ test "a dragged reading stops at the top of the gauge, and is one step" {
   expect tab.value("Gauge on Fri") == "8.0"
   tab.click("Undo")
   expect tab.value("Gauge on Fri") == "3.8"
+}
+
+test "Escape takes back a reading that's being dragged, wherever the mouse goes next" {
+  tab = open_tab("/")
+  tab.point_at(css("#gauge"), 622.0, 52.0)
+  tab.pointer_down()
+  tab.point_at(css("#gauge"), 622.0, 42.0)
+  expect tab.value("Gauge on Fri") == "4.8" and remarks_shown(tab).size == 4
+  tab.press("escape")
+  tab.point_at(css("#gauge"), 622.0, 32.0)
+  tab.pointer_up()
+  expect tab.value("Gauge on Fri") == "3.8" and remarks_shown(tab).size == 6
+  expect tab.is_disabled("Undo")
 }
 
 test "late rain opens a window between two patches" {

@@ -1,5 +1,7 @@
 import test_tabs { BrowserTab, css, open_tab, role }
-import ./helpers { departure_of, hand_to, move_tow, remarks_shown, select_tow, select_trip, tally }
+import ./helpers {
+  departure_of, enter, give_trip, hand_to, move_tow, remarks_shown, select_tow, select_trip, tally,
+}
 import ./samples { sample_plan, saved_plan, show_plan, varied_plan }
 
 with test_tabs
@@ -49,6 +51,28 @@ test "the answer says when it's the cargo or the hulls that run out" {
   for _ in 0..5 { tab.click("Drop barge 1") }
   tab.click("Heaviest load")
   expect tab.has_text(css(".answer"), "1,036 t, trimmed to 9.0 ft. Every barge is full.")
+}
+
+test "a later trip with no cargo left to load is offered 0 t" {
+  tab = open_tab("/")
+  give_trip(tab, "Egret", "Corn")
+  tab.click("Heaviest load")
+  expect tab.count(css(".bars button")) == 1 and tab.is_visible("Load 0 t for Sun 23:30")
+  expect tab.texts(css(".answer")) == [
+    "Ordered for Sun 23:30 but casting off next Mon 14:12, she clears the whole trip with 0 t, "
+      + "trimmed to 1.6 ft. There’s no more corn to load.",
+  ]
+}
+
+test "there's an answer even with the gauge at zero, and every shoal closed all week" {
+  tab = open_tab("/")
+  for midnight in 0..8 { enter(tab, "Gauge on {day_name(midnight * day)}", "0") }
+  expect tab.texts(css(".closures text")) == List<Text>.filled(4, "closed all week")
+  tab.click("Heaviest load")
+  expect tab.texts(css(".answer")) == [
+    "Leaving Thu 22:00, she clears the whole trip with 3,200 t, trimmed to 4.8 ft. "
+      + "One more ton would put her aground at Hogback Shoal.",
+  ]
 }
 
 fn take_egrets_heaviest(tab: BrowserTab) {

@@ -1,5 +1,5 @@
 import test_tabs { css, open_tab }
-import ./helpers { select_tow, tally }
+import ./helpers { enter, select_tow, tally }
 
 with test_tabs
 
@@ -25,6 +25,18 @@ test "wheat shifts to the other wheat tow, until its barge is full" {
   expect tab.value("Tons in barge 7") == "152"
   select_tow(tab, "Ada Mae")
   expect tab.value("Tons in barge 2") == "2288"
+}
+
+test "a shift stops when the first barge is empty, and trimming says how deep she then sits" {
+  tab = open_tab("/")
+  enter(tab, "Tons in barge 1", "60")
+  tab.click("Shift")
+  expect tab.is_visible("Shifted only 60 t: the first barge is empty.")
+  tab.click("Trim all level")
+  expect tab.is_visible("Egret is trimmed to 7.6 ft.")
+  expect List.filled_by(5, i => tab.value("Tons in barge {i + 1}"))
+    == ["1180", "1200", "1200", "1200", "1200"]
+  expect tally(tab) == ["38,480 t", "1,920 t", "40,400 t"]
 }
 
 test "nothing shifts without an amount and two barges that are still in the tow" {

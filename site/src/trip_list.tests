@@ -58,6 +58,20 @@ test "cargo shifts between a boat's own trips, and goes ashore when one is remov
   expect tab.value("Tons in barge 1") == "100" and trips_shown(tab).size == 2
 }
 
+test "a new trip is for the first booking, if the one that was chosen has been cancelled" {
+  tab = open_tab("/")
+  tab.type("Booking for the new trip", "Barley")
+  tab.click("Cancel the booking Barley")
+  tab.click("Add trip")
+  expect trips_shown(tab) == ["Egret Corn Thu 22:00", "Egret (2) Wheat Sun 23:30"]
+  expect tally(tab) == ["35,500 t", "500 t", "36,000 t"]
+  remarks = remarks_shown(tab)
+  expect remarks.size == 7
+  expect remarks.has(
+    "Egret (2) can’t load at Harlan Elevator until next Tue 01:34, 29 h 24 min late."
+  )
+}
+
 test "a change is told of each trip that's there before and after, whatever it was called" {
   tab = open_tab("/")
   give_trip(tab, "Cora Lee", "Wheat")

@@ -43,6 +43,17 @@ test "typing and then dragging with a finger is the same as if Enter came betwee
   }
 }
 
+test "a figure that a finger's drag enters is a step of its own, before the drag's" {
+  tab = open_touch_screen(width: 1400)
+  tab.type("Tons in barge 1", "1000")
+  _ = plan_after(tab, Stroke { target: css("#chart"), from: (612.0, 161.6), to: (552.0, 161.6) })
+  expect departure_of(tab, "Egret") == "Thu 10:00" and tab.value("Tons in barge 1") == "1000"
+  tab.tap("Undo")
+  expect departure_of(tab, "Egret") == "Thu 22:00" and tab.value("Tons in barge 1") == "1000"
+  tab.tap("Undo")
+  expect tab.value("Tons in barge 1") == "1480" and tab.is_disabled("Undo")
+}
+
 fn figures(tab: BrowserTab) -> (Text, Text) {
   (tab.value("Tons in barge 1"), tab.value("Gauge on Fri"))
 }
