@@ -9,6 +9,7 @@ import ./reach { distance_to_tow, tow_taken }
 import ./remark_views { RemarkMarks }
 import ./scale { Point, bottom, left, minutes_across, right, width }
 import ./scroller { Margin }
+import ./selection
 import ./shallows { ClosingTimes, Hatching, Soundings }
 import ./stroke
 import ./tow { Identity, departure_step, last_departure }
@@ -53,13 +54,13 @@ view Plot() {
     <TimeRules from_y={30.0} to_y={height - 1.0}/>
     <PlaceRows/>
     <Hatching/>
-    if desk.selected is some(trip) { <Deadlines trip={trip}/> }
+    if selection.trip is some(trip) { <Deadlines trip={trip}/> }
     // An inner drawing clips the trips that run past the end of the week.
     <svg width={right + 8.0} height={height}>
       <FormerLines/>
       for trip in desk.current.trips() { <Waits trip={trip}/> }
       for trip, tow in desk.current.tows key tow.identity() { <MovableTow trip={trip}/> }
-      if desk.selected is some(trip) { <Soundings trip={trip}/> }
+      if selection.trip is some(trip) { <Soundings trip={trip}/> }
     </svg>
     <RemarkMarks/>
   </svg>
@@ -71,7 +72,7 @@ pub view Legend() {
     <li>"Drag a tow’s line, or a gauge reading."</li>
     <li>
       <span class="swatch hatched"></span>
-      "too shallow for {desk.selected.map(trip => desk.current.name_of(trip)) else "the chosen tow"}"
+      "too shallow for {selection.trip.map(trip => desk.current.name_of(trip)) else "the chosen tow"}"
     </li>
     <li><span class="swatch stopped"></span>"in lock or berth"</li>
     <li><span class="swatch waiting"></span>"waiting"</li>
@@ -87,7 +88,7 @@ view MovableTow(trip: Int) {
   <TowLine
     trip={trip}
     name_patch={@name_patches[trip]}
-    is_selected={trip == desk.selected}
+    is_selected={trip == selection.trip}
     is_hovered={trip == @hovered_trip}
     role="slider"
     tabindex="0"
@@ -96,7 +97,7 @@ view MovableTow(trip: Int) {
     aria-valuemax={last_departure}
     aria-valuenow={departure}
     aria-valuetext={day_and_time(departure)}
-    on.focus={desk.select(trip)}
+    on.focus={selection.select(trip)}
     on.pointerdown={take_tow(event)}
     on.mousedown.prevent={}
     on.pointermove={hover(event)}
@@ -123,7 +124,7 @@ fn take_tow(press: PointerEvent) {
 
 // The browser would give the focus to the tow on top, which is why its mousedown is prevented.
 fn choose(trip: Int) {
-  desk.select(trip)
+  selection.select(trip)
   document.query_selector_all("#chart .tow")[trip].focus(focus_visible: false, prevent_scroll: true)
 }
 
@@ -143,7 +144,7 @@ fn tow_at(pointer: PointerEvent) -> Int {
       else panic("the chart has a width")
   })
 
-  tow_taken(distances, desk.selected)
+  tow_taken(distances, selection.trip)
 }
 
 fn drag(pointer: PointerEvent) {

@@ -2,6 +2,7 @@
 import icons { Icon }
 import widgets/dialog
 import ./desk
+import ./saving
 import ./units { tonnage }
 
 pub view Masthead() {
@@ -23,7 +24,7 @@ pub view Masthead() {
       </button>
     </div>
   </header>
-  if desk.is_save_unreadable {
+  if saving.is_unreadable {
     <p class="alert warning">"The saved plan couldn’t be read, so this is a fresh sheet."</p>
   }
 }

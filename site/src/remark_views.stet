@@ -5,6 +5,7 @@ import ./names { Patch }
 import ./plan { Plan }
 import ./remarks { Remark }
 import ./scale { right, width, x_of, y_of }
+import ./selection
 import ./units { week }
 
 const mark_width = 15.0
@@ -25,7 +26,7 @@ pub view RemarkList() {
     }
     <ol>
       for i, remark in desk.numbered_remarks key i {
-        <li class.selected={remark.trip is not none and remark.trip == desk.selected}>
+        <li class.selected={remark.trip is not none and remark.trip == selection.trip}>
           <button class="plain" on.click={show(remark)}>
             <span class="numeral">"{i + 1}"</span>
             " "
@@ -41,7 +42,7 @@ pub view RemarkList() {
 
 fn show(remark: Remark) {
   trip = remark.trip else return Window.focus("bookings")
-  desk.select(trip)
+  selection.select(trip)
 }
 
 pub view RemarkMarks() {

@@ -2,6 +2,7 @@
 import browser
 import ./desk
 import ./scale { left, width, x_of }
+import ./selection
 import ./units { hour }
 
 // This much of the chart shows ahead of a departure, for its loading and the name of its day.
@@ -31,7 +32,7 @@ pub view Margin(across: F64, height: F64, children: view(), ...svg) {
 pub fn show_departure() {
   // On a wider screen the whole week is in view, so there's nothing to measure.
   if not Window.matches_media("(width < 54rem)") { return }
-  trip = desk.selected else return
+  trip = selection.trip else return
   box = document.get_element_by_id("scroller") else panic("the drawings are always on the page")
   box.scroll_left =
     (x_of(desk.current.tow(trip).departure - lead) - left) * F64(box.scroll_width) / width

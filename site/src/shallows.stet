@@ -3,11 +3,12 @@ import ./desk
 import ./passage { water_found }
 import ./river { Place, shoals }
 import ./scale { x_of, y_of }
+import ./selection
 import ./units { day_and_time, signed_feet, week }
 import ./water { Span }
 
 // These are named so that the patches aren't worked out again when only a departure moves.
-live needed = desk.selected.map(trip => desk.current.tow(trip).water_needed())
+live needed = selection.trip.map(trip => desk.current.tow(trip).water_needed())
 live forecast = desk.current.forecast
 
 live closures: List<(Place, List<Span>)> = match @needed {

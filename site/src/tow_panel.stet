@@ -8,6 +8,7 @@ import ./fleet { Boat }
 import ./offer_dialog { OfferDialog }
 import ./orders { Orders }
 import ./scroller
+import ./selection
 import ./shifting { Shifting }
 import ./tow { departure_step }
 import ./trip_list { HandOver, TripList }
@@ -15,7 +16,7 @@ import ./trips { earliest_departure }
 import ./units { Weekday, at, day, day_and_time, duration, feet, time_of_day, tonnage }
 
 pub view TowPanel() {
-  boat = desk.selected_boat
+  boat = selection.boat
 
   <aside class="ink-{boat.name}" aria-label="Selected tow">
     <tabs.Tabs
@@ -38,7 +39,7 @@ pub view TowPanel() {
     </tabs.Tabs>
     <tabs.Panel id="tows">
       <TripList boat={boat} key={boat}/>
-      match desk.selected {
+      match selection.trip {
         some(trip) => <Trip trip={trip} key={desk.current.tow(trip).identity()}/>
         none => <Idle boat={boat} key={boat}/>
       }
@@ -47,7 +48,7 @@ pub view TowPanel() {
 }
 
 fn choose(boat: Boat) {
-  desk.select_boat(boat)
+  selection.select_boat(boat)
   scroller.show_departure()
 }
 
@@ -63,13 +64,13 @@ view Trip(trip: Int) {
         </p>
       </hgroup>
       <Departure trip={trip}/>
-      <HandOver trip={trip} key={desk.selected_boat}/>
+      <HandOver trip={trip} key={selection.boat}/>
       <Figures trip={trip}/>
       <Questions trip={trip}/>
       <CrossSection trip={trip}/>
     </div>
     <div class="half">
-      <BargeList boat={desk.selected_boat} trip={trip}/>
+      <BargeList boat={selection.boat} trip={trip}/>
       // Its choices of barges go by the trips' places, so it starts afresh when those change.
       <Shifting trip={trip} key={desk.current.tows.map(tow => (tow.boat, tow.identity()))}/>
     </div>

@@ -6,6 +6,7 @@ import ./desk
 import ./fleet { Boat }
 import ./plan { most_trips }
 import ./scroller
+import ./selection
 import ./trips { add_trip }
 import ./units { day_and_time, tonnage }
 
@@ -33,7 +34,7 @@ view TripRow(trip: Int) {
     <button
       id="trip-{trip}"
       class="plain choice typed"
-      aria-pressed={desk.selected == trip}
+      aria-pressed={selection.trip == trip}
       on.click={choose(trip)}
     >
       <b>{name}</b>
@@ -99,7 +100,7 @@ pub view HandOver(trip: Int) {
 }
 
 fn choose(trip: Int) {
-  desk.select(trip)
+  selection.select(trip)
   scroller.show_departure()
 }
 
@@ -113,7 +114,7 @@ fn add(boat: Boat, id: BookingId) {
 fn hand_over(trip: Int, boat: Boat) {
   tons = desk.current.tow(trip).tons()
   desk.change(plan => _ = plan.hand_over(trip, boat))
-  handed = desk.selected else panic("the trip stays selected")
+  handed = selection.trip else panic("the trip stays selected")
   choose(handed)
   Window.focus("trip-{handed}")
   aboard = desk.current.tow(handed).tons()
