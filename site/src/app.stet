@@ -3,8 +3,8 @@ import widgets/dialog
 import widgets/toasts
 import ./chart { Chart, Legend }
 import ./commands
-import ./fingers
 import ./gauge { Gauge, Outlooks }
+import ./gestures
 import ./masthead { Masthead }
 import ./printer { BrowserPrinter, Printer }
 import ./reference { Reference }
@@ -42,5 +42,5 @@ view Page() {
 
 fn watch(sheet: HTMLElement) {
   typing.watch(sheet)
-  fingers.watch(sheet)
+  gestures.watch(sheet)
 }

@@ -10,6 +10,7 @@ li {
   white-space: nowrap;
 }
 
+/* The slider is drawn in another file, and only has these styles because it's given a class. */
 li input { width: 100%; min-width: 0; text-align: end }
 li button { grid-column: 5 }
 .draft { text-align: end }

@@ -1,14 +1,13 @@
 // The selected boat's barges, each with its load on the selected trip.
-import browser
 import icons { Icon }
 import widgets/toasts
 import ./barges { Hull }
 import ./bookings { BookingId }
 import ./desk
 import ./fleet { Boat }
+import ./gestures { Slider }
 import ./plan { Hold }
 import ./refusals { Figure }
-import ./stroke
 import ./units { duration, feet, tonnage }
 import ./voyage { chamber_barges, two_part_lockage, whole_lockage }
 
@@ -71,7 +70,14 @@ view Pile(id: BookingId) {
 view Loading(hold: Hold) {
   (barge, number) = (desk.current.barge(hold), hold.position + 1)
 
-  <Slider hold={hold}/>
+  <Slider
+    class="load"
+    aria-label="Load barge {number}"
+    min="0"
+    max={barge.hull.capacity()}
+    figure={Int(barge.tons)}
+    on.slide={desk.preview(plan => plan.load(hold, value))}
+  />
   <input
     inputmode="numeric"
     aria-label="{Figure.load.label} {number}"
@@ -81,60 +87,6 @@ view Loading(hold: Hold) {
   <span class="draft typed" class.trouble={barge.draft() > desk.draft_limit(hold.trip)}>
     {feet(barge.draft())}
   </span>
-}
-
-// The browser moves a slider to a finger as it lands, and goes on moving it in a pinch. So a
-// finger's load is only shown once it drags sideways, or lifts from a tap.
-view Slider(hold: Hold) {
-  var is_touched = false
-  var under_finger: Int? = none
-
-  fn land(press: PointerEvent) {
-    @under_finger = none
-    is_on_slider = 0.0 <= press.x <= press.width and 0.0 <= press.y <= press.height
-    if stroke.is_finger(press) and is_on_slider { desk.take_hold(:slider, press) }
-  }
-
-  fn count_fingers(handle: EventHandle) {
-    touch = browser.event_of(handle)?.as<TouchEvent>() else panic("it's a touch")
-    @is_touched = touch.target_touches.size > 0
-
-    // A touch that can't be prevented has landed on a page that's still scrolling.
-    if touch.type == "touchstart" and not touch.cancelable { desk.cancel() }
-  }
-
-  fn slide(tons: Int) {
-    if @is_touched { @under_finger = tons }
-    if not @is_touched or desk.course == :drag { desk.preview(plan => plan.load(hold, tons)) }
-  }
-
-  // A slider that the pile has held back may send no change, so letting go of it keeps it too.
-  fn lift() {
-    if desk.course is some(:tap | :drag) and @under_finger is some(tons) {
-      desk.preview(plan => plan.load(hold, tons))
-    }
-
-    desk.keep()
-  }
-
-  barge = desk.current.barge(hold)
-
-  <input
-    type="range"
-    aria-label="Load barge {hold.position + 1}"
-    min="0"
-    max={barge.hull.capacity()}
-    value={Int(barge.tons)}
-    on.input={slide(value)}
-    on.change={desk.keep()}
-    on.keyup={desk.keep()}
-    on.pointerdown={land(event)}
-    on.pointerup={lift()}
-    on.pointercancel={desk.cancel()}
-    on.touchstart={count_fingers(event.handle)}
-    on.touchend={count_fingers(event.handle)}
-    on.touchcancel={count_fingers(event.handle)}
-  />
 }
 
 fn load(hold: Hold, entered: Int?) {

@@ -1,5 +1,3 @@
-#chart { display: block; width: 100%; user-select: none }
-
 ul { display: flex; flex-wrap: wrap; gap: 0.2rem 0.8rem; padding: 0; list-style: none }
 li { margin: 0 }
 li:has(.swatch) { display: flex; gap: 0.3rem; align-items: center }

@@ -2,6 +2,7 @@
 import browser
 import page
 import ./desk
+import ./gestures { Drag, Drawing }
 import ./grid { DayHeadings, PlaceNames, PlaceRows, TimeRules }
 import ./knock_on { FormerLines }
 import ./names
@@ -17,9 +18,6 @@ import ./tow_line { Deadlines, TowLine, Waits }
 import ./units { day_and_time, hour }
 
 const height = bottom + 28.0
-
-// A hand may shake by this many pixels in a click, which shouldn't move a departure.
-const shake = 3.0
 
 live name_patches = names.name_patches(desk.current, remark_views.mark_patches)
 
@@ -38,17 +36,13 @@ pub view Chart() {
 }
 
 view Plot() {
-  <svg
+  <Drawing
     id="chart"
-    viewBox="0 0 {width} {height}"
+    height={height}
     role="group"
     aria-label="Time and distance chart"
-    on.pointermove={drag(event)}
-    on.pointerup={
-      if desk.tapped_by(event) is some(:departure(trip)) { choose(trip) }
-      desk.let_go(event)
-    }
-    on.pointercancel={desk.cancel()}
+    on.drag={drag_tow(value)}
+    on.tap={if value is :departure(trip) { choose(trip) }}
   >
     <DayHeadings/>
     <TimeRules from_y={30.0} to_y={height - 1.0}/>
@@ -63,7 +57,7 @@ view Plot() {
       if selection.trip is some(trip) { <Soundings trip={trip}/> }
     </svg>
     <RemarkMarks/>
-  </svg>
+  </Drawing>
 }
 
 pub view Legend() {
@@ -80,8 +74,6 @@ pub view Legend() {
   </ul>
 }
 
-// A finger that drags a line mustn't scroll too. CSS can't say that for a part of a drawing, so its
-// moves are prevented.
 view MovableTow(trip: Int) {
   departure = desk.current.tow(trip).departure
 
@@ -102,23 +94,23 @@ view MovableTow(trip: Int) {
     on.mousedown.prevent={}
     on.pointermove={hover(event)}
     on.pointerleave={@hovered = none}
-    on.touchmove={if desk.holds_page_still() { event.prevent_default() }}
+    on.touchmove={gestures.hold_page_still(event.handle)}
     on.keydown={nudge(trip, event)}
   />
 }
 
 fn hover(pointer: PointerEvent) {
-  if pointer.touch or desk.course is not none { return }
+  if pointer.touch or gestures.is_holding { return }
   @hovered = desk.current.tow(tow_at(pointer)).identity()
 }
 
 fn take_tow(press: PointerEvent) {
   // A finger's tow isn't chosen until it taps or drags, since it may only be scrolling.
-  if stroke.is_finger(press) { return desk.take_hold(:departure(tow_at(press)), press) }
+  if stroke.is_finger(press) { return gestures.take_hold(:departure(tow_at(press)), press) }
 
   // A mouse's press has already entered any load that was typed, which may have moved the lines.
   trip = @hovered_trip else tow_at(press)
-  desk.take_hold(:departure(trip), press)
+  gestures.take_hold(:departure(trip), press)
   choose(trip)
 }
 
@@ -147,17 +139,10 @@ fn tow_at(pointer: PointerEvent) -> Int {
   tow_taken(distances, selection.trip)
 }
 
-fn drag(pointer: PointerEvent) {
-  grab = desk.dragged_by(pointer) else return
-  :departure(trip) = grab.handle else return
+fn drag_tow(drag: Drag) {
+  :departure(trip) = drag.handle else return
   choose(trip)
-  is_shaky_click = not stroke.is_finger(pointer) and grab.stroke.right.abs() < shake
-  minutes = if is_shaky_click {
-    0
-  } else {
-    minutes_across(grab.stroke.right * width / pointer.width)
-  }
-
+  minutes = if drag.may_be_shaky_click { 0 } else { minutes_across(drag.right) }
   desk.preview(plan => plan.put_off(trip, minutes))
 }
 

@@ -1,6 +1,7 @@
 // The keys that work anywhere on the sheet.
 import widgets/shortcuts { Command }
 import ./desk
+import ./gestures
 import ./typing
 
 pub type Action = undo | redo | cancel
@@ -20,6 +21,6 @@ pub fn press(key: KeyEvent) {
   match @listener.press(KeyEvent { ..key, in_text_field }, all) else return {
     :undo => desk.undo()
     :redo => desk.redo()
-    :cancel => desk.cancel()
+    :cancel => gestures.take_back()
   }
 }

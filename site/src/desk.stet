@@ -1,12 +1,12 @@
-// The page's state: the plan, and all that's worked out from it.
+// The plan that's on the sheet, all that's worked out from it, and the ways that it's changed.
 import ./first_draft { first_draft }
+import ./gestures
 import ./heaviest { safe_draft }
 import ./passage
 import ./plan { Plan }
 import ./remarks { remarks_on }
 import ./saving
 import ./selection
-import ./stroke { Course, Stroke }
 import ./worksheet { Worksheet }
 
 var sheet = Worksheet(saving.stored)
@@ -19,13 +19,6 @@ pub live numbered_remarks = remarks_on(@current, @voyages)
 pub live can_undo = @sheet.can_undo()
 pub live can_redo = @sheet.can_redo()
 
-// What a pointer has pressed, and where it has gone since.
-pub type Handle = departure(trip: Int) | reading(midnight: Int) | slider
-pub data Grab { handle: Handle, pointer: Int, stroke: Stroke }
-
-var grab: Grab? = none
-pub live course: Course? = @grab?.stroke.course
-
 // The deepest that a trip's barges may sit.
 pub fn draft_limit(trip: Int) -> Int { safe_draft(@voyages[trip], @current.forecast) }
 
@@ -36,41 +29,37 @@ pub fn preview(make_change: fn(edit Plan)) {
   selection.follow_through(() => @sheet.pencil(changed))
 }
 
+// Saves what's being previewed, as one step of Undo.
 pub fn keep() {
-  @grab = none
   @sheet.ink()
   saving.save(@sheet.inked)
 }
 
-pub fn cancel() {
-  @grab = none
-  @sheet.rub_out()
-}
+pub fn rub_out() { @sheet.rub_out() }
 
+// A change takes the place of any drag that's under way.
 pub fn change(make_change: fn(edit Plan)) {
+  gestures.drop_hold()
   preview(make_change)
   keep()
 }
 
-// A typed figure is entered as a finger starts to drag, so it mustn't loosen that finger's hold.
+// A typed figure is entered as a finger starts to drag, so this change leaves that finger its hold.
 pub fn enter_figure(make_change: fn(edit Plan)) {
-  held = copy @grab
-  change(make_change)
-  @grab = held
+  preview(make_change)
+  keep()
 }
 
 // In the middle of a drag, it's the drag that's taken back.
 pub fn undo() {
-  if @grab is none and @sheet.shown() == @sheet.inked {
-    selection.follow_through(() => @sheet.undo())
-  }
-
-  cancel()
+  is_mid_drag = gestures.is_holding or @sheet.shown() != @sheet.inked
+  if not is_mid_drag { selection.follow_through(() => @sheet.undo()) }
+  gestures.take_back()
   saving.save(@sheet.inked)
 }
 
 pub fn redo() {
-  cancel()
+  gestures.take_back()
   selection.follow_through(() => @sheet.redo())
   saving.save(@sheet.inked)
 }
@@ -79,34 +68,6 @@ pub fn start_over() { change(plan => plan = first_draft()) }
 
 // The history goes too, or Undo would erase the other tab's work.
 pub fn follow_other_tab() {
-  @grab = none
+  gestures.drop_hold()
   selection.follow_through(() => @sheet = Worksheet(saving.stored))
 }
-
-pub fn take_hold(handle: Handle, press: PointerEvent) {
-  if press.button != 0 { return }
-  if @grab is none { keep() } else { cancel() }
-  @grab = Grab { handle, pointer: press.id, stroke: Stroke(press, handle is :reading(_)) }
-}
-
-pub fn follow(pointer: Int, x: F64, y: F64) {
-  if edit @grab is some(held) and held.pointer == pointer { held.stroke.follow(x, y) }
-}
-
-fn held_by(pointer: PointerEvent) -> Grab? {
-  if @grab is some(held) and held.pointer == pointer.id { held } else { none }
-}
-
-pub fn dragged_by(pointer: PointerEvent) -> Grab? {
-  if @course == :drag { held_by(pointer) } else { none }
-}
-
-pub fn tapped_by(pointer: PointerEvent) -> Handle? {
-  if @course == :tap { held_by(pointer)?.handle } else { none }
-}
-
-pub fn let_go(pointer: PointerEvent) {
-  if held_by(pointer) is not none { keep() }
-}
-
-pub fn holds_page_still() -> Bool { @grab is some(held) and held.stroke.holds_page_still() }

@@ -1,4 +1,3 @@
-svg { display: block; width: 100%; user-select: none }
 polygon { fill: var(--water) }
 polyline { fill: none; stroke: var(--deep-water); stroke-width: 2 }
 

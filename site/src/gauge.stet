@@ -1,6 +1,7 @@
 // The water forecast, drawn on the chart's time axis. Its readings can be dragged or typed.
 import ./desk
 import ./first_draft { Outlook }
+import ./gestures { Drag, Drawing }
 import ./grid { TimeRules }
 import ./refusals { Figure }
 import ./scale { left, right, width, x_of }
@@ -42,29 +43,28 @@ view Hydrograph() {
   surface =
     List.filled_by(readings.size, i => "{x_of(i * day)},{y_of_stage(readings[i])}").join(" ")
 
-  <svg
+  <Drawing
     id="gauge"
-    viewBox="0 0 {width} {height}"
+    height={height}
     role="img"
     aria-label="The gauge at Harlan through the week"
-    on.pointermove={drag(event)}
-    on.pointerup={desk.let_go(event)}
-    on.pointercancel={desk.cancel()}
+    on.drag={drag_reading(value)}
   >
     <polygon points="{left},{zero_y} {surface} {right},{zero_y}"/>
     <TimeRules from_y={y_of_stage(highest_stage)} to_y={zero_y}/>
     <polyline points={surface}/>
     for midnight, stage in readings key midnight {
+      // With an `on.pointermove`, even an empty one, a reading follows the pointer off the gauge.
       <circle
         cx={x_of(midnight * day)}
         cy={y_of_stage(stage)}
         r="5"
-        on.pointerdown={desk.take_hold(:reading(midnight), event)}
+        on.pointerdown={gestures.take_hold(:reading(midnight), event)}
         on.pointermove={}
-        on.touchmove={if desk.holds_page_still() { event.prevent_default() }}
+        on.touchmove={gestures.hold_page_still(event.handle)}
       />
     }
-  </svg>
+  </Drawing>
 }
 
 // This stops short of Monday's reading, which is on the frame.
@@ -93,10 +93,9 @@ pub view Outlooks() {
   </div>
 }
 
-fn drag(pointer: PointerEvent) {
-  grab = desk.dragged_by(pointer) else return
-  :reading(midnight) = grab.handle else return
-  rise = (-grab.stroke.down * width / pointer.width).round()
+fn drag_reading(drag: Drag) {
+  :reading(midnight) = drag.handle else return
+  rise = (-drag.down).round()
   desk.preview(plan => {
     stage = F64(plan.forecast.readings[midnight]) + rise
     plan.set_reading(midnight, stage.to_int_clamped(0, highest_stage))

@@ -13,7 +13,8 @@ pub fn watch(sheet: HTMLElement) {
   sheet.on_focusout(_ => @text_before = none)
 }
 
-// Takes the focus from the field that has it, which enters its text. A finger's drag doesn't.
+// Takes the focus from the field that has it, which enters its text. The browser leaves the focus
+// there for a finger's drag, so `gestures.watch` calls this.
 pub fn finish() {
   if focused_field() is some(field) { field.blur() }
 }
