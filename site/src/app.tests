@@ -1,5 +1,7 @@
-import test_tabs { BrowserTab, css, open_blank_tab, open_tab }
-import ./helpers { departure_of, enter, move_tow, remarks_shown, select_tow, tally }
+import test_tabs { BrowserTab, css, open_tab }
+import ./helpers {
+  departure_of, enter, move_tow, open_touch_screen, remarks_shown, select_tow, tally,
+}
 import ./samples { crowded_plan, show_plan }
 
 with test_tabs
@@ -66,10 +68,7 @@ test "after the forecast, a drought stops at zero, and a rise isn't carried on" 
 }
 
 test "the sheet fits a phone, where a finger drags a tow, unless the touch is interrupted" {
-  tab = open_blank_tab()
-  tab.add_touch_screen()
-  tab.resize(390, 800)
-  tab.visit("/")
+  tab = open_touch_screen()
   expect not tab.overflows_horizontally(css("html"))
 
   // The sheet opens on Egret's Thursday, and Ada Mae leaves on Monday.

@@ -2,13 +2,21 @@ import test_tabs { BrowserTab, css, open_tab, role }
 import ./bookings { Booking }
 import ./first_draft { first_draft }
 import ./helpers {
-  book_sand, open_touch_screen, remarks_shown, scroll_to, save_booking, select_tow, tally, unloaded,
+  book_sand, open_touch_screen, remarks_shown, save_booking, scroll_to, select_tow,
+  selected_on_chart, tally, unloaded,
 }
 import ./samples { saved_plan, show_plan }
 
 with test_tabs
 
 fn cargoes(tab: BrowserTab) -> List<Text> { tab.texts(css(".bookings tbody tr > :first-child")) }
+
+test "a booking adds up its tows, and is unloaded when the last of them is" {
+  tab = open_tab("/")
+  expect tab.texts(css(".bookings tbody tr:first-child > *"))[3..]
+    == ["Ada Mae and Big Otter", "15,500 t", "500 t", "16,000 t", "Sat 00:00", "Fri 15:10"]
+  expect tab.texts(css(".bookings .trouble")) == ["500 t", "Fri 22:04"]
+}
 
 test "a new booking is all ashore with no tow, and is one step of Undo" {
   tab = open_tab("/")
@@ -108,7 +116,7 @@ test "with every booking cancelled there are no trips, and the sheet can be fill
   expect tab.is_visible("Nothing is booked.") and not tab.is_visible("Add trip")
   book_sand(tab)
   tab.click("Add trip")
-  expect tab.texts(css(".tow.selected")) == ["Egret"]
+  expect selected_on_chart(tab) == ["Egret"]
 }
 
 test "a slip closes if another tab changes or cancels its booking, and no sooner" {

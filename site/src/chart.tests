@@ -1,6 +1,6 @@
 import test_tabs { BrowserTab, css, open_tab }
 import ./first_draft { first_draft, pea_gravel }
-import ./helpers { move_tow }
+import ./helpers { move_tow, selected_on_chart }
 import ./samples { crowded_plan, show_plan }
 import ./trips { add_trip }
 import ./units { at }
@@ -136,7 +136,7 @@ test "an empty run is drawn apart from the loaded trip, and a press on it choose
   tab.point_at(css("#chart"), 519.0, 395.0)
   tab.pointer_down()
   tab.pointer_up()
-  expect tab.texts(css(".tow.selected")) == ["Ada Mae (2)"]
+  expect selected_on_chart(tab) == ["Ada Mae (2)"]
   expect tab.texts(css("aside h2")) == ["M/V Ada Mae (2)"]
   expect tab.attribute(css("path.ready"), "d")?.starts_with("M624.5") == true
 }

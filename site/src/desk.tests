@@ -1,6 +1,6 @@
 import json
 import test_tabs { BrowserTab, css, open_blank_tab, open_tab }
-import ./helpers { agree_to_start_over, departure_of, remarks_shown }
+import ./helpers { agree_to_start_over, departure_of, remarks_shown, selected_on_chart }
 import ./samples { cleared_plan }
 
 with test_tabs
@@ -90,7 +90,7 @@ test "a shaky click selects a tow without moving it" {
   tab.pointer_down()
   tab.point_at(css("#chart"), 193.6, 56.0)
   tab.pointer_up()
-  expect tab.texts(css(".tow.selected")) == ["Ada Mae"] and tab.is_disabled("Undo")
+  expect selected_on_chart(tab) == ["Ada Mae"] and tab.is_disabled("Undo")
 }
 
 test "the arrow keys move a departure, but not to before the boat is ready" {

@@ -1,6 +1,6 @@
 import random { Rng }
 import test_tabs { BrowserTab, css }
-import ./helpers { departure_of, open_touch_screen, scroll_to, select_tow }
+import ./helpers { departure_of, open_touch_screen, scroll_to, select_tow, selected_on_chart }
 import ./plan { Hold, Plan }
 import ./samples { egret, fair_dealer, saved_plan }
 import ./units { day_and_time, feet }
@@ -42,7 +42,7 @@ fn scrolled(tab: BrowserTab) -> F64 { -tab.bounding_box(css("main")).y }
 test "a tap that slips only selects the tow" {
   tab = open_touch_screen()
   swipe(tab, fair_dealers_dot, 6.0, 0.0)
-  expect tab.texts(css(".tow.selected")) == ["Fair Dealer"]
+  expect selected_on_chart(tab) == ["Fair Dealer"]
   expect departure_of(tab, "Fair Dealer") == "Fri 18:00" and is_untouched(tab)
 }
 

@@ -1,13 +1,11 @@
 // Handing a trip to another boat, through the page.
-import test_tabs { BrowserTab, css, open_blank_tab, open_tab }
+import test_tabs { BrowserTab, css, open_tab }
 import ./helpers {
-  agree_to_start_over, book_sand, departure_of, give_trip, hand_to, itinerary, remarks_shown,
-  select_tow, tally, trips_shown, unloaded,
+  agree_to_start_over, departure_of, give_trip, hand_to, itinerary, open_touch_screen,
+  open_with_sand, remarks_shown, select_tow, selected_in_list, tally, trips_shown, unloaded,
 }
 
 with test_tabs
-
-fn selected(tab: BrowserTab) -> List<Text> { tab.texts(css(`.trips .choice[aria-pressed="true"]`)) }
 
 fn loads(tab: BrowserTab) -> List<Text> {
   tab.texts(css(".hull")).map(hull => {
@@ -32,7 +30,7 @@ test "Fair Dealer's trip goes to Ada Mae, and leaves her idle with her barges" {
     tab.focus("Departure of Ada Mae (2)")
   }
 
-  expect selected(tab) == ["Ada Mae (2) Pea gravel Fri 18:00"]
+  expect selected_in_list(tab) == ["Ada Mae (2) Pea gravel Fri 18:00"]
   expect loads(tab) == ["Box 1172", "Box 1188", "Rake 1080", "Rake 1080", "Rake 1080"]
   expect tab.texts(css(".draft")) == List<Text>.filled(5, "7.0 ft")
   lines = itinerary(tab)
@@ -59,11 +57,11 @@ test "nothing changes until the button is pressed, and it's the same trip on Und
   expect knock_on(tab) == ["Cora Lee (2) finishes 40 min sooner."]
 
   tab.click("Undo")
-  expect selected(tab) == ["Egret Corn Thu 22:00"] and tab.is_disabled("Undo")
+  expect selected_in_list(tab) == ["Egret Corn Thu 22:00"] and tab.is_disabled("Undo")
   expect loads(tab) == List<Text>.filled(5, "Rake 1480")
   expect knock_on(tab) == ["Egret finishes 40 min later."]
   tab.click("Redo")
-  expect selected(tab) == ["Cora Lee (2) Corn Thu 22:00"]
+  expect selected_in_list(tab) == ["Cora Lee (2) Corn Thu 22:00"]
   expect knock_on(tab) == ["Cora Lee (2) finishes 40 min sooner."]
 }
 
@@ -86,16 +84,6 @@ test "an idle boat starts the week where the trip that she's handed loads" {
   hand_to(tab, "Fair Dealer")
   expect trips_shown(tab) == ["Fair Dealer Barley Fri 12:00"] and tab.count(css(".empty-run")) == 0
   expect tab.texts(css(".figures dd"))[1] == "6.4 ft"
-}
-
-// All of the sand is on Ada Mae (2), which is left selected.
-fn open_with_sand() -> BrowserTab {
-  tab = open_tab("/")
-  book_sand(tab)
-  give_trip(tab, "Ada Mae", "sand")
-  tab.click("Heaviest load")
-  tab.click("Load 6,000 t for Fri 00:30")
-  tab
 }
 
 test "a trip goes between two of hers, and then she can't be chosen for another" {
@@ -143,7 +131,7 @@ test "a handed trip is the same trip to Start over" {
   tab = open_tab("/")
   hand_to(tab, "Cora Lee")
   agree_to_start_over(tab)
-  expect selected(tab) == ["Egret Corn Thu 22:00"]
+  expect selected_in_list(tab) == ["Egret Corn Thu 22:00"]
   expect knock_on(tab) == ["Egret finishes 40 min later."]
 }
 
@@ -151,9 +139,9 @@ test "if a handed trip is removed, the panel stays with the boat that last had i
   tab = open_tab("/")
   hand_to(tab, "Cora Lee")
   tab.click("Remove the trip Cora Lee (2)")
-  expect selected(tab) == ["Cora Lee Road gravel Mon 16:00"]
+  expect selected_in_list(tab) == ["Cora Lee Road gravel Mon 16:00"]
   tab.click("Undo")
-  expect selected(tab) == ["Cora Lee (2) Corn Thu 22:00"]
+  expect selected_in_list(tab) == ["Cora Lee (2) Corn Thu 22:00"]
   tab.click("Undo")
   tab.click("Remove the trip Egret")
   expect tab.is_visible("M/V Egret") and trips_shown(tab) == []
@@ -169,7 +157,7 @@ test "choosing a boat selects her first trip, though it was handed to her" {
     for boat in ["Ada Mae", "Egret"] { select_tow(tab, boat) }
   }
 
-  expect selected(tab) == ["Egret Road gravel Wed 18:00"]
+  expect selected_in_list(tab) == ["Egret Road gravel Wed 18:00"]
 }
 
 test "a trip's orders follow it when another tab hands it over" {
@@ -202,24 +190,21 @@ test "the keyboard hands a trip over and takes it back, and passes over a boat t
   tab.press_in("Time of departure", "tab")
   expect tab.is_focused("Hand to")
   for key in ["down", "down", "tab", "enter"] { tab.press(key) }
-  expect selected(tab) == ["Cora Lee (2) Corn Thu 22:00"]
+  expect selected_in_list(tab) == ["Cora Lee (2) Corn Thu 22:00"]
   expect tab.is_focused(css(".trips li:last-child .choice"))
   tab.press("ctrl+z")
-  expect selected(tab) == ["Egret Corn Thu 22:00"]
+  expect selected_in_list(tab) == ["Egret Corn Thu 22:00"]
   tab.press("ctrl+shift+z")
-  expect selected(tab) == ["Cora Lee (2) Corn Thu 22:00"]
+  expect selected_in_list(tab) == ["Cora Lee (2) Corn Thu 22:00"]
 }
 
 test "a finger hands a trip over on a phone, and the chart slides to its new departure" {
   set_time_limit(120s)
-  tab = open_blank_tab()
-  tab.add_touch_screen()
-  tab.resize(390, 800)
-  tab.visit("/")
+  tab = open_touch_screen()
   select_tow(tab, "Ada Mae")
   tab.type("Hand to", "Fair Dealer")
   tab.tap("Hand over")
-  expect selected(tab) == ["Fair Dealer Wheat Fri 12:00"]
+  expect selected_in_list(tab) == ["Fair Dealer Wheat Fri 12:00"]
   expect not tab.overflows_horizontally(css("html"))
   expect 0.0 < tab.bounding_box(css(".tow.selected .grip")).x < 390.0
 }

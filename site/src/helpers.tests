@@ -1,5 +1,5 @@
 // Steps and questions that several files of page tests share.
-import test_tabs { BrowserTab, css, open_blank_tab, role }
+import test_tabs { BrowserTab, css, open_blank_tab, open_tab, role }
 
 // Without a width, it's a phone.
 pub fn open_touch_screen(width: Int = 390) -> BrowserTab {
@@ -61,22 +61,34 @@ pub fn select_trip(tab: BrowserTab, number: Int) {
 
 pub fn trips_shown(tab: BrowserTab) -> List<Text> { tab.texts(css(".trips .choice")) }
 
+// The selected trip's row in its boat's list, with its name, its booking and its departure.
+pub fn selected_in_list(tab: BrowserTab) -> List<Text> {
+  tab.texts(css(`.trips .choice[aria-pressed="true"]`))
+}
+
+// The name on the line that's drawn as selected.
+pub fn selected_on_chart(tab: BrowserTab) -> List<Text> { tab.texts(css(".tow.selected")) }
+
 pub fn unloaded(tab: BrowserTab) -> Text { tab.texts(css(".figures dd"))[3] }
 
-// Each line of the selected tow's itinerary, as its place, its time and its order.
-pub fn itinerary(tab: BrowserTab) -> List<Text> {
+// Opens the selected tow's orders, reads some part of them, and closes them again.
+fn read_orders(tab: BrowserTab, selector: Str) -> List<Text> {
   tab.click("Captain’s orders")
-  cells = tab.texts(css("dialog tbody tr > *"))
+  texts = tab.texts(css(selector))
   tab.click("Close")
+  texts
+}
+
+// Each line of the itinerary, as its place, its time and its order.
+pub fn itinerary(tab: BrowserTab) -> List<Text> {
+  cells = read_orders(tab, "dialog tbody tr > *")
   cells.chunks(4).map(row => "{row[0]} {row[2]} {row[3]}")
 }
 
-pub fn cautions_shown(tab: BrowserTab) -> List<Text> {
-  tab.click("Captain’s orders")
-  lines = tab.texts(css(".cautions p"))
-  tab.click("Close")
-  lines
-}
+// These start with "Do not sail on these orders." if the orders say that.
+pub fn cautions_shown(tab: BrowserTab) -> List<Text> { read_orders(tab, ".cautions > *") }
+
+pub fn cast_off_on_orders(tab: BrowserTab) -> Text { read_orders(tab, ".particulars dd")[0] }
 
 // Fills in some fields of the booking's slip that's open, and saves it.
 pub fn save_booking(tab: BrowserTab, entries: [(Str, Str)]) {
@@ -90,4 +102,14 @@ pub fn book_sand(tab: BrowserTab) {
     ("Name", "sand"), ("Tons booked", "6,000"), ("From", "Kettle Quarry"), ("To", "Port Ansel"),
     ("Day due", "Sun"), ("Time due", "00:00"),
   ])
+}
+
+// All of the sand is on Ada Mae (2), which is left selected.
+pub fn open_with_sand() -> BrowserTab {
+  tab = open_tab("/")
+  book_sand(tab)
+  give_trip(tab, "Ada Mae", "sand")
+  tab.click("Heaviest load")
+  tab.click("Load 6,000 t for Fri 00:30")
+  tab
 }

@@ -1,29 +1,12 @@
 // Ada Mae goes back up to Kettle Quarry for sand, once she has unloaded her wheat.
-import test_tabs { BrowserTab, css, open_tab, role }
+import test_tabs { css, open_tab, role }
 import ./helpers {
-  book_sand, cautions_shown, give_trip, itinerary, remarks_shown, save_booking, select_tow,
-  select_trip, tally, trips_shown, unloaded,
+  book_sand, cast_off_on_orders, cautions_shown, give_trip, itinerary, open_with_sand,
+  remarks_shown, save_booking, select_tow, select_trip, tally, trips_shown, unloaded,
 }
 import ./samples { saved_plan }
 
 with test_tabs
-
-// Ada Mae (2) is left selected.
-fn open_with_sand() -> BrowserTab {
-  tab = open_tab("/")
-  book_sand(tab)
-  give_trip(tab, "Ada Mae", "sand")
-  tab.click("Heaviest load")
-  tab.click("Load 6,000 t for Fri 00:30")
-  tab
-}
-
-fn casts_off(tab: BrowserTab) -> Text {
-  tab.click("Captain’s orders")
-  time = tab.texts(css(".particulars dd"))[0]
-  tab.click("Close")
-  time
-}
 
 test "she runs empty to the sand, takes it all, and adds no remark" {
   set_time_limit(120s)
@@ -60,7 +43,7 @@ test "putting off her first trip makes her late for the second" {
   tab.type("Day of departure", "Tuesday")
   select_trip(tab, 2)
   expect trips_shown(tab) == ["Ada Mae Wheat Tue 10:00", "Ada Mae (2) sand Fri 00:30"]
-  expect casts_off(tab) == "Fri 23:04" and remarks_shown(tab).size == 10
+  expect cast_off_on_orders(tab) == "Fri 23:04" and remarks_shown(tab).size == 10
   expect tab.texts(css(".remarks li b")).count(it => it == "Boat late") == 1
   expect cautions_shown(tab) == [
     "Ada Mae (2) can’t load at Kettle Quarry until Fri 19:44, 22 h 34 min late.",
@@ -129,7 +112,7 @@ test "her trip follows the sand to another dock, and is her only one if the whea
   select_tow(tab, "Big Otter")
   expect trips_shown(tab) == [] and tab.count(css(".hull")) == 7
   select_tow(tab, "Ada Mae")
-  expect trips_shown(tab) == ["Ada Mae sand Fri 00:30"] and casts_off(tab) == "Fri 00:30"
+  expect trips_shown(tab) == ["Ada Mae sand Fri 00:30"] and cast_off_on_orders(tab) == "Fri 00:30"
   expect tab.count(css(".empty-run")) == 0 and tally(tab) == ["30,400 t", "0 t", "30,400 t"]
   expect tab.count(css(".knock-on .ink-ada_mae")) == 0
   tab.click("Undo")

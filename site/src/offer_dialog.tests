@@ -1,6 +1,7 @@
 import test_tabs { BrowserTab, css, open_tab, role }
 import ./helpers {
-  departure_of, enter, give_trip, hand_to, move_tow, remarks_shown, select_tow, select_trip, tally,
+  cast_off_on_orders, departure_of, enter, give_trip, hand_to, move_tow, remarks_shown, select_tow,
+  select_trip, tally,
 }
 import ./samples { sample_plan, saved_plan, show_plan, varied_plan }
 
@@ -157,13 +158,6 @@ test "the Load button takes the offer that it names, and leaves the remarks that
     expect saved_plan(tab) == offer.taken
     expect remarks_shown(tab) == foretold
   }
-}
-
-fn cast_off_on_orders(tab: BrowserTab) -> Text {
-  tab.click("Captain’s orders")
-  time = tab.texts(css(".particulars dd"))[0]
-  tab.click("Close")
-  time
 }
 
 test "the answer says when a late boat really casts off" {

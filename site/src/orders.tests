@@ -1,7 +1,7 @@
 import test_tabs { BrowserTab, css, open_tab }
 import ./by_hand
 import ./fleet { Boat }
-import ./helpers { enter, select_tow }
+import ./helpers { cast_off_on_orders, cautions_shown, enter, select_tow }
 import ./passage
 import ./plan { Plan }
 import ./remarks { remarks_on }
@@ -49,8 +49,7 @@ test "the orders give the real time of casting off, when the berth is busy" {
   select_tow(tab, "Ada Mae")
   tab.type("Day of departure", "Tuesday")
   select_tow(tab, "Big Otter")
-  tab.click("Captain’s orders")
-  expect tab.texts(css(".particulars dd"))[0] == "Tue 14:40"
+  expect cast_off_on_orders(tab) == "Tue 14:40"
 }
 
 test "orders that would put a tow aground say not to sail" {
@@ -60,25 +59,23 @@ test "orders that would put a tow aground say not to sail" {
   expect tab.texts(css("dialog td.wrap"))[1] == "AGROUND: 9.3 ft of water, 0.2 ft short."
 }
 
-fn cautions_for(tab: BrowserTab, boat: Boat) -> List<Text> {
-  select_tow(tab, boat.title)
-  tab.click("Captain’s orders")
-  lines = tab.texts(css(".cautions > *"))
-  tab.click("Close")
-  lines
-}
-
 fn told_of_blockage(tab: BrowserTab) -> List<Boat> {
-  Boat.all.filter(boat => cautions_for(tab, boat).any(line => line.contains("block the channel")))
+  Boat.all.filter(boat => {
+    select_tow(tab, boat.title)
+    cautions_shown(tab).any(line => line.contains("block the channel"))
+  })
 }
 
 test "a captain is told of a tow aground ahead, after the tow's own troubles, and may still sail" {
   tab = open_tab("/")
-  expect cautions_for(tab, :fair_dealer) == [
+  select_tow(tab, "Fair Dealer")
+  expect cautions_shown(tab) == [
     "Egret would ground at Hogback Shoal Fri 20:18, and may block the channel.",
     "Egret would ground at Deacon Flats Sat 08:38, and may block the channel.",
   ]
-  expect cautions_for(tab, :dutchman) == [
+
+  select_tow(tab, "Dutchman")
+  expect cautions_shown(tab) == [
     "Dutchman is unloaded at Marlow Landing Fri 22:04, 4 h 4 min after she’s due.",
     "Egret would ground at Crow Crossing Fri 03:12, and may block the channel.",
   ]

@@ -1,6 +1,8 @@
 import random { Rng }
 import test_tabs { BoundingBox, BrowserTab, css, open_tab }
-import ./helpers { departure_of, move_tow, save_booking, select_tow, select_trip }
+import ./helpers {
+  departure_of, move_tow, save_booking, select_tow, select_trip, selected_on_chart,
+}
 import ./samples { saved_plan, show_plan, varied_plan }
 
 with test_tabs
@@ -25,15 +27,13 @@ fn drag_from(tab: BrowserTab, x: F64, y: F64, hours: F64, is_by_finger: Bool) {
   }
 }
 
-fn selected(tab: BrowserTab) -> List<Text> { tab.texts(css(".tow.selected")) }
-
 test "the selected tow's line is hers, though Fair Dealer's runs beside it" {
   tab = open_desk()
 
   // These are mile 62, and her red dot at Deacon Flats.
   (x, y) = each((740.8, 340.8), (785.2, 395.2))
   drag_from(tab, x, y, -24.0, each(false, true))
-  expect departure_of(tab, "Egret") == "Wed 22:00" and selected(tab) == ["Egret"]
+  expect departure_of(tab, "Egret") == "Wed 22:00" and selected_on_chart(tab) == ["Egret"]
   expect departure_of(tab, "Fair Dealer") == "Fri 18:00"
 }
 
@@ -48,7 +48,8 @@ test "the tow that a press would take is shaded under the mouse" {
 test "Fair Dealer's own line is hers, beside the selected tow's" {
   tab = open_desk()
   drag_from(tab, 748.7, 340.8, 6.0, each(false, true))
-  expect departure_of(tab, "Fair Dealer") == "Sat 00:00" and selected(tab) == ["Fair Dealer"]
+  expect departure_of(tab, "Fair Dealer") == "Sat 00:00"
+    and selected_on_chart(tab) == ["Fair Dealer"]
   expect departure_of(tab, "Egret") == "Thu 22:00"
 }
 
@@ -152,7 +153,7 @@ test "where lines crowd, a drag moves the nearest tow or the selected one close 
       var expected = copy plan
       expected.put_off(taken, 360)
       drag_from(tab, x, y, 6.0, is_by_finger)
-      expect selected(tab) == [plan.name_of(taken)] and saved_plan(tab) == expected
+      expect selected_on_chart(tab) == [plan.name_of(taken)] and saved_plan(tab) == expected
 
       presses += 1
       if taken == nearest { by_nearness += 1 } else { by_selection += 1 }

@@ -1,6 +1,6 @@
 import test_tabs { css, open_tab }
 import ./first_draft { road_gravel }
-import ./helpers { remarks_shown }
+import ./helpers { remarks_shown, selected_on_chart }
 import ./passage
 import ./remarks { remarks_on }
 import ./samples {
@@ -25,7 +25,7 @@ test "the remarks are numbered, and each number is on the chart where it happens
 test "choosing a remark selects its tow" {
   tab = open_tab("/")
   tab.click(css(".remarks li:nth-child(4) button"))
-  expect tab.texts(css(".tow.selected")) == ["Dutchman"]
+  expect selected_on_chart(tab) == ["Dutchman"]
 }
 
 test "two numbers for the same place and time stand side by side" {

@@ -1,6 +1,6 @@
 import test_tabs { BrowserTab, css, open_blank_tab }
 import ./fleet { Boat }
-import ./helpers { move_tow, select_tow }
+import ./helpers { move_tow, select_tow, selected_on_chart }
 
 with test_tabs
 
@@ -59,6 +59,6 @@ test "taking hold of a tow's line doesn't slide the chart from under the finger"
   tab = open_phone()
   before = tab.bounding_box(css("#chart"))
   tab.tap(css(".ink-fair_dealer .grip"))
-  expect tab.texts(css(".tow.selected")) == ["Fair Dealer"]
+  expect selected_on_chart(tab) == ["Fair Dealer"]
   expect tab.bounding_box(css("#chart")) == before
 }

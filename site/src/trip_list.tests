@@ -1,7 +1,7 @@
 import test_tabs { css, open_tab }
 import ./helpers {
   agree_to_start_over, cautions_shown, give_trip, itinerary, move_tow, remarks_shown, select_tow,
-  select_trip, tally, trips_shown, unloaded,
+  select_trip, selected_on_chart, tally, trips_shown, unloaded,
 }
 
 with test_tabs
@@ -108,7 +108,7 @@ test "the keyboard adds, chooses and removes trips, and the focus is never lost"
   tab.press("enter")
   expect trips_shown(tab).size == 2 and tab.is_focused(css(".trips"))
   tab.press_in(css(".trips li:first-child .choice"), "space")
-  expect tab.texts(css(".tow.selected")) == ["Egret"]
+  expect selected_on_chart(tab) == ["Egret"]
 }
 
 test "a trip's orders close if another tab removes it, and follow it if its place changes" {

@@ -1,4 +1,4 @@
-import test_tabs { BrowserTab, css, open_blank_tab, open_tab }
+import test_tabs { BrowserTab, css, open_tab }
 import ./first_draft { first_draft }
 import ./helpers { agree_to_start_over, departure_of, enter, open_touch_screen, select_tow }
 import ./plan { Plan }
@@ -17,9 +17,7 @@ fn plan_after(tab: BrowserTab, stroke: Stroke) -> Plan? {
 
 test "typing and then dragging with a finger is the same as if Enter came between" {
   set_time_limit(300s)
-  tab = open_blank_tab()
-  tab.add_touch_screen()
-  tab.visit("/")
+  tab = open_touch_screen(width: 1280)
   for (field, text) in [("Tons in barge 1", "1000"), ("Gauge on Tue", "1.0")] {
     // These are another tow's line, the selected tow's, a reading and a load's slider.
     for stroke in [
