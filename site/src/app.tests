@@ -2,6 +2,7 @@ import test_tabs { BrowserTab, css, open_tab }
 import ./helpers {
   departure_of, enter, move_tow, open_touch_screen, remarks_shown, select_tow, tally,
 }
+import ./pointing { ada_maes_dot, let_go, move_to, press_on }
 import ./samples { crowded_plan, show_plan }
 
 with test_tabs
@@ -73,12 +74,12 @@ test "the sheet fits a phone, where a finger drags a tow, unless the touch is in
 
   // The sheet opens on Egret's Thursday, and Ada Mae leaves on Monday.
   tab.scroll_by(css("#scroller"), -1000.0, 0.0)
-  tab.finger_down(css("#chart"), 192.0, 56.0)
-  tab.finger_move(css("#chart"), 222.0, 40.0)
-  tab.finger_move(css("#chart"), 252.0, 56.0)
+  press_on(tab, ada_maes_dot, by: :finger)
+  move_to(tab, ada_maes_dot.hours_later(6.0).moved(down: -16.0), by: :finger)
+  move_to(tab, ada_maes_dot.hours_later(12.0), by: :finger)
   expect departure_of(tab, "Ada Mae") == "Mon 22:00"
   is_interrupted = each(false, true)
-  if is_interrupted { tab.cancel_touch() } else { tab.finger_up() }
+  if is_interrupted { tab.cancel_touch() } else { let_go(tab, by: :finger) }
   expect departure_of(tab, "Ada Mae") == if is_interrupted { "Mon 10:00" } else { "Mon 22:00" }
 }
 

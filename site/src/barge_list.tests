@@ -1,5 +1,6 @@
 import test_tabs { css, open_tab }
 import ./helpers { departure_of, enter, open_touch_screen, scroll_to, select_tow, tally }
+import ./pointing { Spot, ada_maes_dot, drag, let_go, press_on }
 
 with test_tabs
 
@@ -56,10 +57,8 @@ test "a slider that's dragged past the end of the pile is one step" {
   tab = open_tab("/")
   select_tow(tab, "Ada Mae")
   slider = tab.bounding_box("Load barge 1")
-  tab.point_at("Load barge 1", slider.width * 0.3, slider.height / 2.0)
-  tab.pointer_down()
-  tab.point_at("Load barge 1", slider.width, slider.height / 2.0)
-  tab.pointer_up()
+  left_end = Spot { within: "Load barge 1", x: 0.0, y: slider.height / 2.0 }
+  drag(tab, left_end.moved(right: slider.width * 0.3), [left_end.moved(right: slider.width)])
   expect tab.value("Load barge 1") == "2040"
   tab.click("Undo")
   expect tab.value("Load barge 1") == "1540" and tab.is_disabled("Undo")
@@ -90,11 +89,10 @@ test "a dropped barge's cargo goes back ashore" {
 test "Undo while a slider is held takes back only the slider" {
   tab = open_tab("/")
   tab.click("Add a rake barge")
-  tab.point_at("Load barge 1", 20.0, 8.0)
-  tab.pointer_down()
+  press_on(tab, Spot { within: "Load barge 1", x: 20.0, y: 8.0 })
   expect tab.value("Tons in barge 1") != "1480"
   tab.press("ctrl+z")
-  tab.pointer_up()
+  let_go(tab)
   expect tab.value("Tons in barge 1") == "1480" and tab.count(css(".draft")) == 6
 }
 
@@ -103,10 +101,7 @@ test "a slider's keys are kept too, and leaving it doesn't spoil a drag on the c
   select_tow(tab, "Ada Mae")
   tab.press_in("Load barge 1", "end")
   expect tab.value("Tons in barge 1") == "2040" and tab.is_enabled("Undo")
-  tab.point_at(css("#chart"), 192.0, 56.0)
-  tab.pointer_down()
-  tab.point_at(css("#chart"), 222.0, 56.0)
-  tab.pointer_up()
+  drag(tab, ada_maes_dot, [ada_maes_dot.hours_later(6.0)])
   expect departure_of(tab, "Ada Mae") == "Mon 16:00"
 }
 
@@ -116,10 +111,8 @@ test "a swipe up from a slider scrolls the page, and leaves the load alone" {
   select_tow(tab, boat)
   scroll_to(tab, "Load barge 2")
   slider = tab.bounding_box("Load barge 2")
-  (x, y) = (along * slider.width, slider.height / 2.0)
-  tab.finger_down("Load barge 2", x, y)
-  tab.finger_move("Load barge 2", x, y - 200.0)
-  tab.finger_up()
+  start = Spot { within: "Load barge 2", x: along * slider.width, y: slider.height / 2.0 }
+  drag(tab, start, [start.moved(down: -200.0)], by: :finger)
   expect tab.bounding_box("Load barge 2").y < slider.y - 100.0
   expect tab.value("Tons in barge 2") == tons and tab.value("Load barge 2") == tons
   expect tab.is_disabled("Undo")

@@ -5,6 +5,7 @@ import ./helpers {
   book_sand, open_touch_screen, remarks_shown, save_booking, scroll_to, select_tow,
   selected_on_chart, tally, unloaded,
 }
+import ./pointing { Spot, tap_on }
 import ./samples { saved_plan, show_plan }
 
 with test_tabs
@@ -149,11 +150,11 @@ test "a tap 20 pixels right of the middle of a pencil doesn't cancel the booking
   scroll_to(tab, "Change the booking Wheat")
   (pencil, table) =
     (tab.bounding_box("Change the booking Wheat"), tab.bounding_box(css("#bookings")))
-  tab.finger_down(
-    css("#bookings"),
-    pencil.x + pencil.width / 2.0 + 20.0 - table.x,
-    pencil.y + pencil.height / 2.0 - table.y,
-  )
-  tab.finger_up()
+  tap_on(tab, Spot {
+    within: css("#bookings"),
+    x: pencil.x + pencil.width / 2.0 + 20.0 - table.x,
+    y: pencil.y + pencil.height / 2.0 - table.y,
+  })
+
   expect tally(tab) == ["39,900 t", "500 t", "40,400 t"] and saved_plan(tab) is none
 }

@@ -4,6 +4,7 @@ import test_tabs { BoundingBox, css, open_tab }
 import ./bookings { Booking }
 import ./first_draft { first_draft }
 import ./helpers { open_touch_screen, scroll_to }
+import ./pointing { Spot, tap_on }
 import ./samples { crowded_plan, saved_plan, show_plan }
 
 with test_tabs
@@ -56,13 +57,11 @@ test "a tap on the paper around a button changes nothing, and one just inside it
       // The browser rounds a point to whole pixels, so one that's this close to a control is on it.
       spot = BoundingBox { x: x - 1.5, y: y - 1.5, width: 3.0, height: 3.0 }
       if buttons.any(it => it.overlaps(spot)) or not spot.overlaps(paper) { continue }
-      tab.finger_down(css(part), x - paper.x, y - paper.y)
-      tab.finger_up()
+      tap_on(tab, Spot { within: css(part), x: x - paper.x, y: y - paper.y })
       expect saved_plan(tab) is none
     }
   }
 
-  tab.finger_down(button, 2.0, box.height / 2.0)
-  tab.finger_up()
+  tap_on(tab, Spot { within: button, x: 2.0, y: box.height / 2.0 })
   expect saved_plan(tab) is not none
 }

@@ -1,6 +1,7 @@
 import test_tabs { BrowserTab, css, open_tab }
 import ./first_draft { first_draft, pea_gravel }
 import ./helpers { move_tow, selected_on_chart }
+import ./pointing { let_go, on_chart, press_on }
 import ./samples { crowded_plan, show_plan }
 import ./trips { add_trip }
 import ./units { at }
@@ -133,9 +134,9 @@ test "an empty run is drawn apart from the loaded trip, and a press on it choose
   expect tab.attribute(css(".empty-run"), "points")
     == "491.2,440.0 519.2,395.2 545.2,353.6 559.0,353.6 583.0,315.2 607.0,276.8 607.8,276.8 624.5,276.8"
 
-  tab.point_at(css("#chart"), 519.0, 395.0)
-  tab.pointer_down()
-  tab.pointer_up()
+  empty_run_at_deacon_flats = on_chart(519.0, 395.0)
+  press_on(tab, empty_run_at_deacon_flats)
+  let_go(tab)
   expect selected_on_chart(tab) == ["Ada Mae (2)"]
   expect tab.texts(css("aside h2")) == ["M/V Ada Mae (2)"]
   expect tab.attribute(css("path.ready"), "d")?.starts_with("M624.5") == true

@@ -1,6 +1,7 @@
 import json
 import test_tabs { BrowserTab, css, open_blank_tab, open_tab }
 import ./helpers { agree_to_start_over, departure_of, remarks_shown, selected_on_chart }
+import ./pointing { ada_maes_dot, drag, egrets_dot, let_go, move_to, on_chart, press_on }
 import ./samples { cleared_plan }
 
 with test_tabs
@@ -9,19 +10,21 @@ const otter_waits = "Big Otter waits 2 h 40 min at Harlan Elevator from Tue 09:2
 
 // Drags Ada Mae from Monday 10:00 to Tuesday noon, and doesn't let go.
 fn drag_ada(tab: BrowserTab) {
-  tab.point_at(css("#chart"), 192.0, 56.0)
-  tab.pointer_down()
-  tab.point_at(css("#chart"), 250.0, 90.0)
-  tab.point_at(css("#chart"), 322.0, 70.0)
+  press_on(tab, ada_maes_dot)
+  move_to(tab, ada_maes_dot.moved(right: 58.0, down: 34.0))
+  move_to(tab, ada_maes_dot.hours_later(26.0).moved(down: 14.0))
 }
+
+// This would move her on to Wednesday, if she were still held.
+const further_right = on_chart(400.0, 70.0)
 
 test "a drag shows its effects at once, and one Undo restores the tow that it delayed" {
   tab = open_tab("/")
   otter_before = tab.attribute(css(".ink-big_otter .track"), "points")
   drag_ada(tab)
   expect remarks_shown(tab).has(otter_waits)
-  tab.pointer_up()
-  tab.point_at(css("#chart"), 500.0, 70.0)
+  let_go(tab)
+  move_to(tab, on_chart(500.0, 70.0))
   expect departure_of(tab, "Ada Mae") == "Tue 12:00"
   expect tab.attribute(css(".ink-big_otter .track"), "points") != otter_before
 
@@ -37,38 +40,31 @@ test "Escape or Undo in the middle of a drag takes back only the drag" {
   tab.press_in("Departure of Egret", "left")
   drag_ada(tab)
   tab.press(each("escape", "ctrl+z"))
-  tab.point_at(css("#chart"), 400.0, 70.0)
-  tab.pointer_up()
+  move_to(tab, further_right)
+  let_go(tab)
   expect departure_of(tab, "Ada Mae") == "Mon 10:00"
   expect departure_of(tab, "Egret") == "Thu 21:30"
 }
 
 test "a drag stops at the end of the week, and at the boat's ready time" {
   tab = open_tab("/")
-  tab.point_at(css("#chart"), 612.0, 161.6)
-  tab.pointer_down()
-  tab.point_at(css("#chart"), 612.0 + 76.0 * 5.0, 161.6)
-  tab.pointer_up()
+  drag(tab, egrets_dot, [egrets_dot.hours_later(76.0)])
   expect departure_of(tab, "Egret") == "Sun 23:30"
 
   tab.click("Undo")
-  tab.point_at(css("#chart"), 612.0, 161.6)
-  tab.pointer_down()
-  tab.point_at(css("#chart"), 612.0 - 80.0 * 5.0, 161.6)
-  tab.pointer_up()
+  drag(tab, egrets_dot, [egrets_dot.hours_later(-80.0)])
   expect departure_of(tab, "Egret") == "Wed 18:00"
   expect tab.texts(css(".sounding")) == ["+0.3 ft", "−0.2 ft", "0.0 ft"]
 }
 
 test "another tab's change takes back a drag, and the mouse no longer holds the tow" {
   (first, second) = (open_tab("/"), open_tab("/"))
-  first.point_at(css("#chart"), 612.0, 161.6)
-  first.pointer_down()
-  first.point_at(css("#chart"), 552.0, 161.6)
+  press_on(first, egrets_dot)
+  move_to(first, egrets_dot.hours_later(-12.0))
   expect departure_of(first, "Egret") == "Thu 10:00"
   second.press_in("Departure of Dutchman", "left")
-  first.point_at(css("#chart"), 522.0, 161.6)
-  first.pointer_up()
+  move_to(first, egrets_dot.hours_later(-18.0))
+  let_go(first)
   expect departure_of(first, "Egret") == "Thu 22:00"
   expect departure_of(first, "Dutchman") == "Wed 17:30" and first.is_disabled("Undo")
 }
@@ -77,8 +73,8 @@ test "an arrow key in the middle of a drag takes its place, and the mouse no lon
   tab = open_tab("/")
   drag_ada(tab)
   tab.press("right")
-  tab.point_at(css("#chart"), 400.0, 70.0)
-  tab.pointer_up()
+  move_to(tab, further_right)
+  let_go(tab)
   expect departure_of(tab, "Ada Mae") == "Mon 10:30"
   tab.click("Undo")
   expect departure_of(tab, "Ada Mae") == "Mon 10:00" and tab.is_disabled("Undo")
@@ -86,10 +82,7 @@ test "an arrow key in the middle of a drag takes its place, and the mouse no lon
 
 test "a shaky click selects a tow without moving it" {
   tab = open_tab("/")
-  tab.point_at(css("#chart"), 192.0, 56.0)
-  tab.pointer_down()
-  tab.point_at(css("#chart"), 193.6, 56.0)
-  tab.pointer_up()
+  drag(tab, ada_maes_dot, [ada_maes_dot.moved(right: 1.6)])
   expect selected_on_chart(tab) == ["Ada Mae"] and tab.is_disabled("Undo")
 }
 

@@ -2,37 +2,21 @@ import random { Rng }
 import test_tabs { BrowserTab, css }
 import ./helpers { departure_of, open_touch_screen, scroll_to, select_tow, selected_on_chart }
 import ./plan { Hold, Plan }
+import ./pointing {
+  Spot, drag, egret_at_crow_crossing, egrets_dot, empty_chart, fair_dealers_dot, fair_dealers_name,
+  fridays_reading, let_go, move_to, press_on,
+}
 import ./samples { egret, fair_dealer, saved_plan }
 import ./units { day_and_time, feet }
 
 with test_tabs
 
-// A point in an element, which is in a drawing's own units or else in pixels.
-data Spot { within: Text, x: F64, y: F64 }
-
-const egrets_dot = Spot { within: "#chart", x: 612.0, y: 161.6 }
-const egret_at_crow_crossing = Spot { within: "#chart", x: 638.0, y: 200.0 }
-const fair_dealers_dot = Spot { within: "#chart", x: 712.0, y: 276.8 }
-const fair_dealers_name = Spot { within: "#chart", x: 750.0, y: 265.0 }
-const empty_chart = Spot { within: "#chart", x: 760.0, y: 110.0 }
-const fridays_reading = Spot { within: "#gauge", x: 622.0, y: 52.0 }
-
 // On a phone, a unit of the drawings is this many pixels. An hour, or half a foot, is five units.
 const unit = 0.768
 
-fn land(tab: BrowserTab, spot: Spot, finger: Int = 1) {
-  tab.finger_down(css(spot.within), spot.x, spot.y, finger: finger)
-}
-
-// Slides a finger until it's this many pixels from the spot.
-fn slide(tab: BrowserTab, spot: Spot, right: F64, down: F64, finger: Int = 1) {
-  tab.finger_move(css(spot.within), spot.x + right / unit, spot.y + down / unit, finger: finger)
-}
-
-fn swipe(tab: BrowserTab, spot: Spot, right: F64, down: F64) {
-  land(tab, spot)
-  slide(tab, spot, right, down)
-  tab.finger_up()
+// The point that's this many of a phone's pixels from a spot on a drawing.
+fn pixels_from(spot: Spot, right: F64, down: F64) -> Spot {
+  spot.moved(right: right / unit, down: down / unit)
 }
 
 fn is_untouched(tab: BrowserTab) -> Bool { tab.is_disabled("Undo") and saved_plan(tab) is none }
@@ -41,38 +25,38 @@ fn scrolled(tab: BrowserTab) -> F64 { -tab.bounding_box(css("main")).y }
 
 test "a tap that slips only selects the tow" {
   tab = open_touch_screen()
-  swipe(tab, fair_dealers_dot, 6.0, 0.0)
+  drag(tab, fair_dealers_dot, [pixels_from(fair_dealers_dot, 6.0, 0.0)], by: :finger)
   expect selected_on_chart(tab) == ["Fair Dealer"]
   expect departure_of(tab, "Fair Dealer") == "Fri 18:00" and is_untouched(tab)
 }
 
 test "a tap that slips leaves a reading alone" {
   tab = open_touch_screen()
-  swipe(tab, fridays_reading, 0.0, -3.0)
+  drag(tab, fridays_reading, [pixels_from(fridays_reading, 0.0, -3.0)], by: :finger)
   expect tab.value("Gauge on Fri") == "3.8" and is_untouched(tab)
 }
 
 test "a swipe up from a tow's line scrolls the page, though it drifts" {
   tab = open_touch_screen()
-  swipe(tab, egret_at_crow_crossing, 8.0, -115.0)
+  drag(tab, egret_at_crow_crossing, [pixels_from(egret_at_crow_crossing, 8.0, -115.0)], by: :finger)
   expect departure_of(tab, "Egret") == "Thu 22:00" and is_untouched(tab)
   expect scrolled(tab) > 50.0
 }
 
 test "a pinch that starts on a tow's dot doesn't move her" {
   tab = open_touch_screen()
-  land(tab, egrets_dot)
-  land(tab, empty_chart, finger: 2)
-  slide(tab, egrets_dot, -48.0, 0.0)
-  slide(tab, empty_chart, 48.0, 0.0, finger: 2)
-  tab.finger_up()
-  tab.finger_up(finger: 2)
+  press_on(tab, egrets_dot, by: :finger)
+  press_on(tab, empty_chart, by: :second_finger)
+  move_to(tab, pixels_from(egrets_dot, -48.0, 0.0), by: :finger)
+  move_to(tab, pixels_from(empty_chart, 48.0, 0.0), by: :second_finger)
+  let_go(tab, by: :finger)
+  let_go(tab, by: :second_finger)
   expect departure_of(tab, "Egret") == "Thu 22:00" and is_untouched(tab)
 }
 
 test "one finger drags a dot, as one step" {
   tab = open_touch_screen()
-  swipe(tab, egrets_dot, -60.0 * unit, 0.0)
+  drag(tab, egrets_dot, [egrets_dot.hours_later(-12.0)], by: :finger)
   expect departure_of(tab, "Egret") == "Thu 10:00"
   tab.tap("Undo")
   expect departure_of(tab, "Egret") == "Thu 22:00" and tab.is_disabled("Undo")
@@ -81,10 +65,10 @@ test "one finger drags a dot, as one step" {
 test "a drag that has begun can come back to a single half hour, or a single tenth" {
   tab = open_touch_screen()
   for (spot, right, down) in [(egrets_dot, 2.5 * unit, 0.0), (fridays_reading, 0.0, -unit)] {
-    land(tab, spot)
-    slide(tab, spot, 30.0 * right, 30.0 * down)
-    slide(tab, spot, right, down)
-    tab.finger_up()
+    press_on(tab, spot, by: :finger)
+    move_to(tab, pixels_from(spot, 30.0 * right, 30.0 * down), by: :finger)
+    move_to(tab, pixels_from(spot, right, down), by: :finger)
+    let_go(tab, by: :finger)
   }
 
   expect departure_of(tab, "Egret") == "Thu 22:30" and tab.value("Gauge on Fri") == "3.9"
@@ -108,14 +92,14 @@ fn path(motion: Motion, edit rng: Rng) -> List<(F64, F64)> {
 // Takes the finger that's on `spot` off the screen.
 fn end_touch(tab: BrowserTab, spot: Spot, ending: Ending, other: Spot) {
   match ending {
-    :lifts => tab.finger_up()
+    :lifts => let_go(tab, by: :finger)
     :is_interrupted => tab.cancel_touch()
     :meets_another_finger => {
-      land(tab, other, finger: 2)
-      slide(tab, other, 30.0, 0.0, finger: 2)
-      tab.finger_up(finger: 2)
-      slide(tab, spot, -30.0, 0.0)
-      tab.finger_up()
+      press_on(tab, other, by: :second_finger)
+      move_to(tab, pixels_from(other, 30.0, 0.0), by: :second_finger)
+      let_go(tab, by: :second_finger)
+      move_to(tab, pixels_from(spot, -30.0, 0.0), by: :finger)
+      let_go(tab, by: :finger)
     }
   }
 }
@@ -161,9 +145,9 @@ test "on the drawings, only a lone finger's finished drag changes the plan, and 
     for ending in Ending.all {
       tab.scroll_by(css("html"), 0.0, -2000.0)
       stops = path(motion, edit rng)
-      land(tab, spot)
-      for (right, down) in stops { slide(tab, spot, right, down) }
-      other = [fair_dealers_dot, Spot { within: ".tally", x: 20.0, y: 20.0 }][rng.below(2)]
+      press_on(tab, spot, by: :finger)
+      for (right, down) in stops { move_to(tab, pixels_from(spot, right, down), by: :finger) }
+      other = [fair_dealers_dot, Spot { within: css(".tally"), x: 20.0, y: 20.0 }][rng.below(2)]
       end_touch(tab, spot, ending, other)
 
       var after = copy before
@@ -183,23 +167,24 @@ test "on a slider, only a lone finger's tap or sideways drag sets the load" {
   set_time_limit(300s)
   tab = open_touch_screen()
   before = start_history(tab)
-  slider = `[aria-label="Load barge 2"]`
-  box = tab.bounding_box(css(slider))
-  (x, y) = (box.width / 2.0, box.height / 2.0)
+  box = tab.bounding_box("Load barge 2")
+  middle = Spot { within: "Load barge 2", x: box.width / 2.0, y: box.height / 2.0 }
   for motion in Motion.all {
     for ending in Ending.all {
-      scroll_to(tab, css(slider))
-      tab.finger_down(css(slider), x, y)
+      scroll_to(tab, "Load barge 2")
+      press_on(tab, middle, by: :finger)
       expect tab.value("Tons in barge 2") == "1480"
       stops = match motion {
         :tap => [(3.0, 2.0), (0.0, 0.0)]
-        :sideways => [(-30.0, 10.0), (-x, 0.0)]
-        :upright => [(-20.0, -40.0), (-x, -40.0)]
+        :sideways => [(-30.0, 10.0), (-middle.x, 0.0)]
+        :upright => [(-20.0, -40.0), (-middle.x, -40.0)]
       }
 
-      for (right, down) in stops { tab.finger_move(css(slider), x + right, y + down) }
-      other = Spot { within: `[aria-label="Load barge 4"]`, x: 20.0, y }
-      end_touch(tab, Spot { within: slider, x, y }, ending, other)
+      for (right, down) in stops {
+        move_to(tab, middle.moved(right: right, down: down), by: :finger)
+      }
+
+      end_touch(tab, middle, ending, Spot { within: "Load barge 4", x: 20.0, y: middle.y })
 
       var after = copy before
       if ending == :lifts and motion != :upright {
@@ -216,8 +201,9 @@ test "a tap on the paper above a slider changes nothing, and its keys work after
   scroll_to(tab, "Load barge 2")
   row = `[aria-label="Barges"] li:nth-child(2)`
   (slider, box) = (tab.bounding_box("Load barge 2"), tab.bounding_box(css(row)))
-  tab.finger_down(css(row), slider.x + 20.0 - box.x, slider.y - 3.0 - box.y)
-  if each(false, true) { tab.cancel_touch() } else { tab.finger_up() }
+  above = Spot { within: css(row), x: slider.x + 20.0 - box.x, y: slider.y - 3.0 - box.y }
+  press_on(tab, above, by: :finger)
+  if each(false, true) { tab.cancel_touch() } else { let_go(tab, by: :finger) }
   expect is_untouched(tab)
   tab.press_in("Load barge 2", "left")
   expect tab.value("Tons in barge 2") == "1479" and tab.is_enabled("Undo")
@@ -226,8 +212,8 @@ test "a tap on the paper above a slider changes nothing, and its keys work after
 test "a finger that rests on one slider doesn't stop the keys from moving another" {
   tab = open_touch_screen()
   scroll_to(tab, "Load barge 2")
-  tab.finger_down("Load barge 2", 20.0, 8.0)
+  press_on(tab, Spot { within: "Load barge 2", x: 20.0, y: 8.0 }, by: :finger)
   tab.press_in("Load barge 4", "left")
-  tab.finger_up()
+  let_go(tab, by: :finger)
   expect tab.value("Tons in barge 4") == "1479" and tab.value("Tons in barge 2") == "1480"
 }

@@ -1,5 +1,6 @@
 import test_tabs { css, open_tab }
 import ./helpers { enter, remarks_shown }
+import ./pointing { fridays_reading, let_go, move_to, press_on }
 
 with test_tabs
 
@@ -26,12 +27,11 @@ test "a reading that's off the gauge is turned down" {
 
 test "a dragged reading stops at the top of the gauge, and is one step" {
   tab = open_tab("/")
-  tab.point_at(css("#gauge"), 622.0, 52.0)
-  tab.pointer_down()
-  tab.point_at(css("#gauge"), 600.0, 32.0)
+  press_on(tab, fridays_reading)
+  move_to(tab, fridays_reading.moved(right: -22.0, down: -20.0))
   expect tab.value("Gauge on Fri") == "5.8"
-  tab.point_at(css("#gauge"), 600.0, -60.0)
-  tab.pointer_up()
+  move_to(tab, fridays_reading.moved(right: -22.0, down: -112.0))
+  let_go(tab)
   expect tab.value("Gauge on Fri") == "8.0"
   tab.click("Undo")
   expect tab.value("Gauge on Fri") == "3.8"
@@ -39,13 +39,12 @@ test "a dragged reading stops at the top of the gauge, and is one step" {
 
 test "Escape takes back a reading that's being dragged, wherever the mouse goes next" {
   tab = open_tab("/")
-  tab.point_at(css("#gauge"), 622.0, 52.0)
-  tab.pointer_down()
-  tab.point_at(css("#gauge"), 622.0, 42.0)
+  press_on(tab, fridays_reading)
+  move_to(tab, fridays_reading.moved(down: -10.0))
   expect tab.value("Gauge on Fri") == "4.8" and remarks_shown(tab).size == 4
   tab.press("escape")
-  tab.point_at(css("#gauge"), 622.0, 32.0)
-  tab.pointer_up()
+  move_to(tab, fridays_reading.moved(down: -20.0))
+  let_go(tab)
   expect tab.value("Gauge on Fri") == "3.8" and remarks_shown(tab).size == 6
   expect tab.is_disabled("Undo")
 }

@@ -1,4 +1,5 @@
 import test_tabs { css, open_tab }
+import ./pointing { ada_maes_dot, move_to, press_on }
 
 with test_tabs
 
@@ -25,8 +26,7 @@ test "a change names each tow that it moved, and so does undoing it" {
 test "a drag is compared with where it began" {
   tab = open_tab("/")
   tab.click("Add a rake barge")
-  tab.point_at(css("#chart"), 192.0, 56.0)
-  tab.pointer_down()
-  tab.point_at(css("#chart"), 202.0, 56.0)
+  press_on(tab, ada_maes_dot)
+  move_to(tab, ada_maes_dot.hours_later(2.0))
   expect tab.texts(css(".knock-on b")) == ["Ada Mae finishes 2 h later."]
 }

@@ -3,6 +3,7 @@ import test_tabs { BoundingBox, BrowserTab, css, open_tab }
 import ./helpers {
   departure_of, move_tow, save_booking, select_tow, select_trip, selected_on_chart,
 }
+import ./pointing { Pointer, drag, move_to, on_chart }
 import ./samples { saved_plan, show_plan, varied_plan }
 
 with test_tabs
@@ -13,41 +14,35 @@ fn open_desk() -> BrowserTab {
   tab
 }
 
-// These are the chart's own units, in which an hour is 5 wide.
-fn drag_from(tab: BrowserTab, x: F64, y: F64, hours: F64, is_by_finger: Bool) {
-  if is_by_finger {
-    tab.finger_down(css("#chart"), x, y)
-    tab.finger_move(css("#chart"), x + hours * 5.0, y)
-    tab.finger_up()
-  } else {
-    tab.point_at(css("#chart"), x, y)
-    tab.pointer_down()
-    tab.point_at(css("#chart"), x + hours * 5.0, y)
-    tab.pointer_up()
-  }
-}
+// These two are 8 units apart, just above Lock 1.
+const egret_at_mile_62 = on_chart(740.8, 340.8)
+const fair_dealer_at_mile_62 = on_chart(748.7, 340.8)
 
 test "the selected tow's line is hers, though Fair Dealer's runs beside it" {
   tab = open_desk()
-
-  // These are mile 62, and her red dot at Deacon Flats.
-  (x, y) = each((740.8, 340.8), (785.2, 395.2))
-  drag_from(tab, x, y, -24.0, each(false, true))
+  red_dot_at_deacon_flats = on_chart(785.2, 395.2)
+  start = each(egret_at_mile_62, red_dot_at_deacon_flats)
+  drag(tab, start, [start.hours_later(-24.0)], by: each(Pointer.mouse, :finger))
   expect departure_of(tab, "Egret") == "Wed 22:00" and selected_on_chart(tab) == ["Egret"]
   expect departure_of(tab, "Fair Dealer") == "Fri 18:00"
 }
 
 test "the tow that a press would take is shaded under the mouse" {
   tab = open_desk()
-  for (x, shaded) in [(740.8, "Egret"), (748.7, "Fair Dealer"), (900.0, "")] {
-    tab.point_at(css("#chart"), x, 340.8)
+  for (spot, shaded) in [
+    (egret_at_mile_62, "Egret"),
+    (fair_dealer_at_mile_62, "Fair Dealer"),
+    (on_chart(900.0, 340.8), ""),
+  ] {
+    move_to(tab, spot)
     expect tab.texts(css(".tow.hovered")).join(", ") == shaded
   }
 }
 
 test "Fair Dealer's own line is hers, beside the selected tow's" {
   tab = open_desk()
-  drag_from(tab, 748.7, 340.8, 6.0, each(false, true))
+  start = fair_dealer_at_mile_62
+  drag(tab, start, [start.hours_later(6.0)], by: each(Pointer.mouse, :finger))
   expect departure_of(tab, "Fair Dealer") == "Sat 00:00"
     and selected_on_chart(tab) == ["Fair Dealer"]
   expect departure_of(tab, "Egret") == "Thu 22:00"
@@ -56,7 +51,8 @@ test "Fair Dealer's own line is hers, beside the selected tow's" {
 test "of two dots in one place, it's the selected tow's that's dragged, and the keys go on with her" {
   tab = open_desk()
   move_tow(tab, "Ada Mae", "Tuesday", "14:00")
-  drag_from(tab, 332.0, 56.0, 6.0, each(false, true))
+  both_dots = on_chart(332.0, 56.0)
+  drag(tab, both_dots, [both_dots.hours_later(6.0)], by: each(Pointer.mouse, :finger))
   expect departure_of(tab, "Ada Mae") == "Tue 20:00"
   tab.press("right")
   expect departure_of(tab, "Ada Mae") == "Tue 20:30"
@@ -66,7 +62,8 @@ test "of two dots in one place, it's the selected tow's that's dragged, and the 
 test "a press takes the line that it was on, though it enters a load that moves that line away" {
   tab = open_desk()
   tab.type("Tons in barge 1", "0")
-  drag_from(tab, 740.8, 340.8, -24.0, each(false, true))
+  start = egret_at_mile_62
+  drag(tab, start, [start.hours_later(-24.0)], by: each(Pointer.mouse, :finger))
   expect departure_of(tab, "Egret") == "Wed 22:00" and tab.value("Tons in barge 1") == "0"
   expect departure_of(tab, "Fair Dealer") == "Fri 18:00"
 }
@@ -78,7 +75,8 @@ test "a name takes its own tow, even where the selected tow's line runs through 
   tab.click("Change the booking Barley")
   save_booking(tab, [("To", "Harlan Elevator")])
   move_tow(tab, "Dutchman", "Wednesday", "01:00")
-  drag_from(tab, 643.7, 150.0, 6.0, each(false, true))
+  egrets_name = on_chart(643.7, 150.0)
+  drag(tab, egrets_name, [egrets_name.hours_later(6.0)], by: each(Pointer.mouse, :finger))
   expect departure_of(tab, "Egret") == "Fri 04:00" and departure_of(tab, "Dutchman") == "Wed 01:00"
 }
 
@@ -112,7 +110,7 @@ fn apart(one: (F64, F64), other: (F64, F64)) -> F64 {
 test "where lines crowd, a drag moves the nearest tow or the selected one close behind, and no other" {
   set_time_limit(300s)
   tab = open_tab("/")
-  (width, is_by_finger) = each((1400, false), (900, true))
+  (width, pointer) = each((1400, Pointer.mouse), (900, Pointer.finger))
   tab.resize(width, 1000)
   var rng = random.new(width), by_nearness = 0, by_selection = 0
   for seed in 0..16 {
@@ -152,7 +150,7 @@ test "where lines crowd, a drag moves the nearest tow or the selected one close 
       taken = if is_hers { chosen } else { nearest }
       var expected = copy plan
       expected.put_off(taken, 360)
-      drag_from(tab, x, y, 6.0, is_by_finger)
+      drag(tab, on_chart(x, y), [on_chart(x, y).hours_later(6.0)], by: pointer)
       expect selected_on_chart(tab) == [plan.name_of(taken)] and saved_plan(tab) == expected
 
       presses += 1

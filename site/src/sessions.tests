@@ -12,6 +12,7 @@ import ./helpers {
 }
 import ./passage
 import ./plan { Hold, Plan }
+import ./pointing { drag, on_chart, on_gauge }
 import ./remarks { remarks_on }
 import ./samples { any_booking, saved_plan }
 import ./scale { track, x_of, y_of }
@@ -113,13 +114,10 @@ fn make(change: Change, tab: BrowserTab, edit plan: Plan, edit rng: Rng) {
       plan.put_off(trip, 360)
     }
     :drag_tow => {
-      drag(
-        tab,
-        "#chart",
-        x_of(plan.tow(trip).departure),
-        y_of(plan.booking_of(trip).from),
-        right: -20.0,
-      )
+      dot = on_chart(x_of(plan.tow(trip).departure), y_of(plan.booking_of(trip).from))
+
+      // A drag's two moves have to make one step.
+      drag(tab, dot, [dot.hours_later(-2.0), dot.hours_later(-4.0)])
       plan.put_off(trip, -240)
     }
     :load => {
@@ -160,7 +158,8 @@ fn make(change: Change, tab: BrowserTab, edit plan: Plan, edit rng: Rng) {
     }
     :drag_reading => {
       stage = plan.forecast.readings[midnight]
-      drag(tab, "#gauge", x_of(midnight * day), 90.0 - F64(stage), down: 7.0)
+      reading = on_gauge(x_of(midnight * day), 90.0 - F64(stage))
+      drag(tab, reading, [reading.moved(down: 3.5), reading.moved(down: 7.0)])
       plan.set_reading(midnight, max(stage - 7, 0))
     }
     :outlook => {
@@ -215,15 +214,6 @@ fn fill_in(tab: BrowserTab, booking: Booking) {
     ("Day due", due_day),
     ("Time due", due_time),
   ])
-}
-
-// Drags a handle in two moves, which have to make one step.
-fn drag(tab: BrowserTab, drawing: Str, x: F64, y: F64, right: F64 = 0.0, down: F64 = 0.0) {
-  tab.point_at(css(drawing), x, y)
-  tab.pointer_down()
-  tab.point_at(css(drawing), x + right / 2.0, y + down / 2.0)
-  tab.point_at(css(drawing), x + right, y + down)
-  tab.pointer_up()
 }
 
 test "after 1,001 changes, Undo goes back through the last 1,000" {

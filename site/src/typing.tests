@@ -1,42 +1,37 @@
-import test_tabs { BrowserTab, css, open_tab }
+import test_tabs { BrowserTab, open_tab }
 import ./first_draft { first_draft }
 import ./helpers { agree_to_start_over, departure_of, enter, open_touch_screen, select_tow }
-import ./plan { Plan }
+import ./pointing {
+  Spot, ada_maes_dot, drag, egret_at_crow_crossing, egrets_dot, fridays_reading, on_chart,
+}
 import ./samples { saved_plan }
 
 with test_tabs
-
-data Stroke { target: Text, from: (F64, F64), to: (F64, F64) }
-
-fn plan_after(tab: BrowserTab, stroke: Stroke) -> Plan? {
-  tab.finger_down(stroke.target, stroke.from.0, stroke.from.1)
-  tab.finger_move(stroke.target, stroke.to.0, stroke.to.1)
-  tab.finger_up()
-  saved_plan(tab)
-}
 
 test "typing and then dragging with a finger is the same as if Enter came between" {
   set_time_limit(300s)
   tab = open_touch_screen(width: 1280)
   for (field, text) in [("Tons in barge 1", "1000"), ("Gauge on Tue", "1.0")] {
-    // These are another tow's line, the selected tow's, a reading and a load's slider.
-    for stroke in [
-      Stroke { target: css("#chart"), from: (192.0, 56.0), to: (252.0, 56.0) },
-      Stroke { target: css("#chart"), from: (612.0, 161.6), to: (552.0, 161.6) },
-      Stroke { target: css("#gauge"), from: (622.0, 52.0), to: (622.0, 22.0) },
-      Stroke { target: "Load barge 1", from: (80.0, 8.0), to: (25.0, 8.0) },
+    for (from, right, down) in [
+      (ada_maes_dot, 60.0, 0.0),
+      (egrets_dot, -60.0, 0.0),
+      (fridays_reading, 0.0, -30.0),
+      (Spot { within: "Load barge 1", x: 80.0, y: 8.0 }, -55.0, 0.0),
     ] {
+      to = from.moved(right: right, down: down)
       agree_to_start_over(tab)
       select_tow(tab, "Egret")
       enter(tab, field, text)
       entered = saved_plan(tab)
-      expected = plan_after(tab, stroke)
+      drag(tab, from, [to], by: :finger)
+      expected = saved_plan(tab)
       expect expected != entered
 
       agree_to_start_over(tab)
       select_tow(tab, "Egret")
       tab.type(field, text)
-      expect plan_after(tab, stroke) == expected
+      drag(tab, from, [to], by: :finger)
+      expect saved_plan(tab) == expected
     }
   }
 }
@@ -44,7 +39,7 @@ test "typing and then dragging with a finger is the same as if Enter came betwee
 test "a figure that a finger's drag enters is a step of its own, before the drag's" {
   tab = open_touch_screen(width: 1400)
   tab.type("Tons in barge 1", "1000")
-  _ = plan_after(tab, Stroke { target: css("#chart"), from: (612.0, 161.6), to: (552.0, 161.6) })
+  drag(tab, egrets_dot, [egrets_dot.hours_later(-12.0)], by: :finger)
   expect departure_of(tab, "Egret") == "Thu 10:00" and tab.value("Tons in barge 1") == "1000"
   tab.tap("Undo")
   expect departure_of(tab, "Egret") == "Thu 22:00" and tab.value("Tons in barge 1") == "1000"
@@ -94,7 +89,8 @@ test "Ctrl+Z after an entry that couldn't be read leaves the last change alone" 
 test "a swipe that scrolls the page leaves a half-typed figure unentered" {
   tab = open_touch_screen(width: 1400)
   tab.type("Tons in barge 1", "1")
-  (target, x, y) = each((css("#chart"), 638.0, 200.0), (css("#chart"), 900.0, 300.0))
-  expect plan_after(tab, Stroke { target, from: (x, y), to: (x, y - 100.0) }) is none
-  expect tab.is_focused("Tons in barge 1")
+  empty_sunday = on_chart(900.0, 300.0)
+  start = each(egret_at_crow_crossing, empty_sunday)
+  drag(tab, start, [start.moved(down: -100.0)], by: :finger)
+  expect saved_plan(tab) is none and tab.is_focused("Tons in barge 1")
 }
