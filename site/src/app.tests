@@ -1,8 +1,5 @@
 import test_tabs { BrowserTab, css, open_tab }
-import ./helpers {
-  departure_of, enter, move_tow, open_touch_screen, remarks_shown, select_tow, tally,
-}
-import ./pointing { ada_maes_dot, let_go, move_to, press_on }
+import ./helpers { enter, move_tow, remarks_shown, select_tow, tally }
 import ./samples { crowded_plan, show_plan }
 
 with test_tabs
@@ -66,21 +63,6 @@ test "after the forecast, a drought stops at zero, and a rise isn't carried on" 
   expect tab.texts(css(".sounding"))[0] == "0.0 ft"
   expect otters_groundings(tab).map(remark => remark[remark.size - 7..])
     == ["8.5 ft.", "8.3 ft.", "8.6 ft."]
-}
-
-test "the sheet fits a phone, where a finger drags a tow, unless the touch is interrupted" {
-  tab = open_touch_screen()
-  expect not tab.overflows_horizontally(css("html"))
-
-  // The sheet opens on Egret's Thursday, and Ada Mae leaves on Monday.
-  tab.scroll_by(css("#scroller"), -1000.0, 0.0)
-  press_on(tab, ada_maes_dot, by: :finger)
-  move_to(tab, ada_maes_dot.hours_later(6.0).moved(down: -16.0), by: :finger)
-  move_to(tab, ada_maes_dot.hours_later(12.0), by: :finger)
-  expect departure_of(tab, "Ada Mae") == "Mon 22:00"
-  is_interrupted = each(false, true)
-  if is_interrupted { tab.cancel_touch() } else { let_go(tab, by: :finger) }
-  expect departure_of(tab, "Ada Mae") == if is_interrupted { "Mon 10:00" } else { "Mon 22:00" }
 }
 
 test "only a narrow screen is told to swipe" {

@@ -1,5 +1,5 @@
 import test_tabs { css, open_tab }
-import ./helpers { departure_of, enter, open_touch_screen, scroll_to, select_tow, tally }
+import ./helpers { departure_of, enter, select_tow, tally }
 import ./pointing { Spot, ada_maes_dot, drag, let_go, press_on }
 
 with test_tabs
@@ -103,20 +103,4 @@ test "a slider's keys are kept too, and leaving it doesn't spoil a drag on the c
   expect tab.value("Tons in barge 1") == "2040" and tab.is_enabled("Undo")
   drag(tab, ada_maes_dot, [ada_maes_dot.hours_later(6.0)])
   expect departure_of(tab, "Ada Mae") == "Mon 16:00"
-}
-
-test "a swipe up from a slider scrolls the page, and leaves the load alone" {
-  tab = open_touch_screen()
-  (boat, along, tons) = each(("Egret", 0.5, "1480"), ("Big Otter", 0.9, "1380"))
-  select_tow(tab, boat)
-  scroll_to(tab, "Load barge 2")
-  slider = tab.bounding_box("Load barge 2")
-  start = Spot { within: "Load barge 2", x: along * slider.width, y: slider.height / 2.0 }
-  drag(tab, start, [start.moved(down: -200.0)], by: :finger)
-  expect tab.bounding_box("Load barge 2").y < slider.y - 100.0
-  expect tab.value("Tons in barge 2") == tons and tab.value("Load barge 2") == tons
-  expect tab.is_disabled("Undo")
-  tab.reload()
-  select_tow(tab, boat)
-  expect tab.value("Tons in barge 2") == tons
 }

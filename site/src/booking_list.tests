@@ -2,10 +2,9 @@ import test_tabs { BrowserTab, css, open_tab, role }
 import ./bookings { Booking }
 import ./first_draft { first_draft }
 import ./helpers {
-  book_sand, open_touch_screen, remarks_shown, save_booking, scroll_to, select_tow,
-  selected_on_chart, tally, unloaded,
+  book_sand, open_touch_screen, remarks_shown, save_booking, select_tow, selected_on_chart, tally,
+  unloaded,
 }
-import ./pointing { Spot, tap_on }
 import ./samples { saved_plan, show_plan }
 
 with test_tabs
@@ -143,18 +142,4 @@ test "on a touch screen each booking shows its pencil and its whole ×, which ca
   expect tally(tab) == ["24,400 t", "0 t", "24,400 t"]
   tab.tap("Undo")
   expect saved_plan(tab) == first_draft()
-}
-
-test "a tap 20 pixels right of the middle of a pencil doesn't cancel the booking" {
-  tab = open_touch_screen()
-  scroll_to(tab, "Change the booking Wheat")
-  (pencil, table) =
-    (tab.bounding_box("Change the booking Wheat"), tab.bounding_box(css("#bookings")))
-  tap_on(tab, Spot {
-    within: css("#bookings"),
-    x: pencil.x + pencil.width / 2.0 + 20.0 - table.x,
-    y: pencil.y + pencil.height / 2.0 - table.y,
-  })
-
-  expect tally(tab) == ["39,900 t", "500 t", "40,400 t"] and saved_plan(tab) is none
 }

@@ -1,10 +1,14 @@
+// What a finger does on the sheet: its taps, drags, scrolls and pinches.
 import random { Rng }
-import test_tabs { BrowserTab, css }
-import ./helpers { departure_of, open_touch_screen, scroll_to, select_tow, selected_on_chart }
+import test_tabs { BoundingBox, BrowserTab, css }
+import ./helpers {
+  agree_to_start_over, departure_of, enter, open_touch_screen, scroll_to, select_tow,
+  selected_on_chart, tally,
+}
 import ./plan { Hold, Plan }
 import ./pointing {
-  Spot, drag, egret_at_crow_crossing, egrets_dot, empty_chart, fair_dealers_dot, fair_dealers_name,
-  fridays_reading, let_go, move_to, press_on,
+  Spot, ada_maes_dot, drag, egret_at_crow_crossing, egrets_dot, empty_chart, fair_dealers_dot,
+  fair_dealers_name, fridays_reading, let_go, move_to, on_chart, press_on, tap_on,
 }
 import ./samples { egret, fair_dealer, saved_plan }
 import ./units { day_and_time, feet }
@@ -60,6 +64,21 @@ test "one finger drags a dot, as one step" {
   expect departure_of(tab, "Egret") == "Thu 10:00"
   tab.tap("Undo")
   expect departure_of(tab, "Egret") == "Thu 22:00" and tab.is_disabled("Undo")
+}
+
+test "the sheet fits a phone, where a finger drags a tow, unless the touch is interrupted" {
+  tab = open_touch_screen()
+  expect not tab.overflows_horizontally(css("html"))
+
+  // The sheet opens on Egret's Thursday, and Ada Mae leaves on Monday.
+  tab.scroll_by(css("#scroller"), -1000.0, 0.0)
+  press_on(tab, ada_maes_dot, by: :finger)
+  move_to(tab, ada_maes_dot.hours_later(6.0).moved(down: -16.0), by: :finger)
+  move_to(tab, ada_maes_dot.hours_later(12.0), by: :finger)
+  expect departure_of(tab, "Ada Mae") == "Mon 22:00"
+  is_interrupted = each(false, true)
+  if is_interrupted { tab.cancel_touch() } else { let_go(tab, by: :finger) }
+  expect departure_of(tab, "Ada Mae") == if is_interrupted { "Mon 10:00" } else { "Mon 22:00" }
 }
 
 test "a drag that has begun can come back to a single half hour, or a single tenth" {
@@ -163,6 +182,22 @@ test "on the drawings, only a lone finger's finished drag changes the plan, and 
   }
 }
 
+test "a swipe up from a slider scrolls the page, and leaves the load alone" {
+  tab = open_touch_screen()
+  (boat, along, tons) = each(("Egret", 0.5, "1480"), ("Big Otter", 0.9, "1380"))
+  select_tow(tab, boat)
+  scroll_to(tab, "Load barge 2")
+  slider = tab.bounding_box("Load barge 2")
+  start = Spot { within: "Load barge 2", x: along * slider.width, y: slider.height / 2.0 }
+  drag(tab, start, [start.moved(down: -200.0)], by: :finger)
+  expect tab.bounding_box("Load barge 2").y < slider.y - 100.0
+  expect tab.value("Tons in barge 2") == tons and tab.value("Load barge 2") == tons
+  expect tab.is_disabled("Undo")
+  tab.reload()
+  select_tow(tab, boat)
+  expect tab.value("Tons in barge 2") == tons
+}
+
 test "on a slider, only a lone finger's tap or sideways drag sets the load" {
   set_time_limit(300s)
   tab = open_touch_screen()
@@ -216,4 +251,99 @@ test "a finger that rests on one slider doesn't stop the keys from moving anothe
   tab.press_in("Load barge 4", "left")
   let_go(tab, by: :finger)
   expect tab.value("Tons in barge 4") == "1479" and tab.value("Tons in barge 2") == "1480"
+}
+
+test "typing and then dragging with a finger is the same as if Enter came between" {
+  set_time_limit(300s)
+  tab = open_touch_screen(width: 1280)
+  for (field, text) in [("Tons in barge 1", "1000"), ("Gauge on Tue", "1.0")] {
+    for (from, right, down) in [
+      (ada_maes_dot, 60.0, 0.0),
+      (egrets_dot, -60.0, 0.0),
+      (fridays_reading, 0.0, -30.0),
+      (Spot { within: "Load barge 1", x: 80.0, y: 8.0 }, -55.0, 0.0),
+    ] {
+      to = from.moved(right: right, down: down)
+      agree_to_start_over(tab)
+      select_tow(tab, "Egret")
+      enter(tab, field, text)
+      entered = saved_plan(tab)
+      drag(tab, from, [to], by: :finger)
+      expected = saved_plan(tab)
+      expect expected != entered
+
+      agree_to_start_over(tab)
+      select_tow(tab, "Egret")
+      tab.type(field, text)
+      drag(tab, from, [to], by: :finger)
+      expect saved_plan(tab) == expected
+    }
+  }
+}
+
+test "a figure that a finger's drag enters is a step of its own, before the drag's" {
+  tab = open_touch_screen(width: 1400)
+  tab.type("Tons in barge 1", "1000")
+  drag(tab, egrets_dot, [egrets_dot.hours_later(-12.0)], by: :finger)
+  expect departure_of(tab, "Egret") == "Thu 10:00" and tab.value("Tons in barge 1") == "1000"
+  tab.tap("Undo")
+  expect departure_of(tab, "Egret") == "Thu 22:00" and tab.value("Tons in barge 1") == "1000"
+  tab.tap("Undo")
+  expect tab.value("Tons in barge 1") == "1480" and tab.is_disabled("Undo")
+}
+
+test "a swipe that scrolls the page leaves a half-typed figure unentered" {
+  tab = open_touch_screen(width: 1400)
+  tab.type("Tons in barge 1", "1")
+  empty_sunday = on_chart(900.0, 300.0)
+  start = each(egret_at_crow_crossing, empty_sunday)
+  drag(tab, start, [start.moved(down: -100.0)], by: :finger)
+  expect saved_plan(tab) is none and tab.is_focused("Tons in barge 1")
+}
+
+test "a tap on the paper around a button changes nothing, and one just inside it does" {
+  set_time_limit(120s)
+  tab = open_touch_screen()
+  (part, button) = each(
+    ("#bookings", "Cancel the booking Wheat"),
+    (`[aria-label="Barges"]`, "Drop barge 1"),
+    (`[aria-label="Barges"]`, "Add a rake barge"),
+    ("aside", "Remove the trip Egret"),
+    ("aside", "Add trip"),
+  )
+  scroll_to(tab, button)
+  (box, buttons) = (tab.bounding_box(button), tab.bounding_boxes(css("button, select")))
+  paper = tab.bounding_box(css(part))
+  (middle_x, middle_y) = (box.x + box.width / 2.0, box.y + box.height / 2.0)
+  for miss in [2.0, 4.0, 7.0] {
+    for (x, y) in [
+      (box.x - miss, middle_y),
+      (box.x + box.width + miss, middle_y),
+      (middle_x, box.y - miss),
+      (middle_x, box.y + box.height + miss),
+    ] {
+      // The browser rounds a point to whole pixels, so one that's this close to a control is on it.
+      spot = BoundingBox { x: x - 1.5, y: y - 1.5, width: 3.0, height: 3.0 }
+      if buttons.any(it => it.overlaps(spot)) or not spot.overlaps(paper) { continue }
+      tap_on(tab, Spot { within: css(part), x: x - paper.x, y: y - paper.y })
+      expect saved_plan(tab) is none
+    }
+  }
+
+  tap_on(tab, Spot { within: button, x: 2.0, y: box.height / 2.0 })
+  expect saved_plan(tab) is not none
+}
+
+test "a tap 20 pixels right of the middle of a pencil doesn't cancel the booking" {
+  tab = open_touch_screen()
+  scroll_to(tab, "Change the booking Wheat")
+  (pencil, table) =
+    (tab.bounding_box("Change the booking Wheat"), tab.bounding_box(css("#bookings")))
+  tap_on(tab, Spot {
+    within: css("#bookings"),
+    x: pencil.x + pencil.width / 2.0 + 20.0 - table.x,
+    y: pencil.y + pencil.height / 2.0 - table.y,
+  })
+
+  expect tally(tab) == ["39,900 t", "500 t", "40,400 t"] and saved_plan(tab) is none
 }
