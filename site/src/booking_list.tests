@@ -1,10 +1,10 @@
 import test_tabs { BrowserTab, css, open_tab, role }
 import ./bookings { Booking }
-import ./first_draft { first_draft }
 import ./helpers {
   book_sand, open_touch_screen, remarks_shown, save_booking, select_tow, selected_on_chart, tally,
   unloaded,
 }
+import ./plan { first_draft }
 import ./samples { saved_plan, show_plan }
 
 with test_tabs

@@ -2,7 +2,7 @@
 import json { Json }
 import unicode
 import ./river { Place }
-import ./units { at, day_and_time, tonnage, week }
+import ./units { day_and_time, tonnage, week }
 
 pub const most_bookings = 12
 pub const longest_name = 20
@@ -71,31 +71,3 @@ pub fn Booking.cargo(self) -> Text {
 pub fn is_same_name(one: Str, other: Str) -> Bool {
   unicode.name_key(one) == unicode.name_key(other)
 }
-
-// The bookings that the week opens with, which are made up. Each one's id is its place here.
-pub const opening_bookings = [
-  Booking { name: "Wheat", from: :harlan, to: :port_ansel, tons: 16_000, due: at(:sat, 0) },
-  Booking { name: "Road gravel", from: :kettle, to: :harlan, tons: 7_000, due: at(:thu, 18) },
-  Booking { name: "Barley", from: :port_ansel, to: :marlow, tons: 4_400, due: at(:fri, 18) },
-  Booking { name: "Corn", from: :marlow, to: :port_ansel, tons: 7_400, due: at(:sun, 0) },
-  Booking { name: "Pea gravel", from: :kettle, to: :port_ansel, tons: 5_600, due: at(:sun, 18) },
-]
-
-// The prover can work out the keys of a plain list of names, but not of the bookings themselves.
-const opening_names: List<Text> = opening_bookings.map(booking => copy booking.name)
-
-pub proof fn opening_names_differ(one: Int, other: Int) {
-  require 0 <= one < 5 and 0 <= other < 5 and one != other
-  claim not is_same_name(opening_bookings[one].name, opening_bookings[other].name)
-
-  prove not is_same_name(opening_names[one], opening_names[other]) by {
-    cases one
-    cases other
-  }
-
-  prove every id in 0..5 { opening_bookings[id].name == opening_names[id] }
-}
-
-expect opening_bookings[1].cargo() == "road gravel"
-expect Booking { ..opening_bookings[3], name: "Grade A corn" }.cargo() == "Grade A corn"
-expect Booking { ..opening_bookings[3], name: "Épeautre" }.cargo() == "épeautre"

@@ -1,5 +1,5 @@
-import ./first_draft { corn, first_draft, wheat }
-import ./plan { Plan }
+import ./opening_week { corn, opening_bookings, road_gravel, wheat }
+import ./plan { Plan, first_draft }
 import ./samples { varied_plan }
 
 fn sand(name: Str = "sand", to: Place = :port_ansel, tons: Int? = 6000, due: Int = 0) -> Booking {
@@ -62,3 +62,7 @@ test "whatever is added, changed or removed, each booking adds up and the plan r
 
   expect json.try_decode<Plan>(json.encode(plan)) == plan
 }
+
+expect opening_bookings[road_gravel].cargo() == "road gravel"
+expect Booking { ..opening_bookings[corn], name: "Grade A corn" }.cargo() == "Grade A corn"
+expect Booking { ..opening_bookings[corn], name: "Épeautre" }.cargo() == "épeautre"

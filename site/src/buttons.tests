@@ -2,8 +2,8 @@
 // expected.
 import test_tabs { BoundingBox, css, open_tab }
 import ./bookings { Booking }
-import ./first_draft { first_draft }
 import ./helpers { open_touch_screen }
+import ./plan { first_draft }
 import ./samples { crowded_plan, saved_plan, show_plan }
 
 with test_tabs

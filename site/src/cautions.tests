@@ -1,6 +1,5 @@
 import ./by_hand
-import ./first_draft { first_draft }
-import ./plan { Hold }
+import ./plan { Hold, first_draft }
 import ./samples { ada_mae, egret, fair_dealer, varied_plan }
 import ./units { at }
 import ./water { Forecast }

@@ -1,6 +1,7 @@
 import test_tabs { BrowserTab, css, open_tab }
-import ./first_draft { first_draft, pea_gravel }
 import ./helpers { move_tow, selected_on_chart }
+import ./opening_week { pea_gravel }
+import ./plan { first_draft }
 import ./pointing { let_go, on_chart, press_on }
 import ./samples { crowded_plan, show_plan }
 import ./trips { add_trip }

@@ -1,9 +1,8 @@
 // The plan that's on the sheet, all that's worked out from it, and the ways that it's changed.
-import ./first_draft { first_draft }
 import ./gestures
 import ./heaviest { safe_draft }
 import ./passage
-import ./plan { Plan }
+import ./plan { Plan, first_draft }
 import ./remarks { remarks_on }
 import ./saving
 import ./selection

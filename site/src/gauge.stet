@@ -1,8 +1,8 @@
 // The water forecast, drawn on the chart's time axis. Its readings can be dragged or typed.
 import ./desk
-import ./first_draft { Outlook }
 import ./gestures { Drag, Drawing }
 import ./grid { TimeRules }
+import ./opening_week { Outlook }
 import ./refusals { Figure }
 import ./scale { left, right, width, x_of }
 import ./scroller { Margin }

@@ -1,6 +1,7 @@
 import ./barges { Hull }
-import ./first_draft { Outlook, first_draft }
+import ./opening_week { Outlook }
 import ./passage { groundings, voyages }
+import ./plan { first_draft }
 import ./samples { ada_mae, big_otter, egret, varied_plan }
 import ./units { at, hour }
 import ./water { Stage }

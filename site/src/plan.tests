@@ -1,4 +1,4 @@
-import ./first_draft { first_draft, road_gravel, wheat }
+import ./opening_week { road_gravel, wheat }
 import ./passage
 import ./remarks { remarks_on }
 import ./samples { ada_mae, big_otter, cora_lee, egret }

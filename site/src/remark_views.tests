@@ -1,6 +1,6 @@
 import test_tabs { css, open_tab }
-import ./first_draft { road_gravel }
 import ./helpers { remarks_shown, selected_on_chart }
+import ./opening_week { road_gravel }
 import ./passage
 import ./remarks { remarks_on }
 import ./samples {

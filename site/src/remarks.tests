@@ -1,7 +1,7 @@
 import ./by_hand
-import ./first_draft { corn, first_draft, pea_gravel, road_gravel, wheat }
+import ./opening_week { corn, pea_gravel, road_gravel, wheat }
 import ./passage
-import ./plan { Hold }
+import ./plan { Hold, first_draft }
 import ./samples { ada_mae, big_otter, cora_lee, dutchman, egret, fair_dealer, varied_plan }
 import ./trips { add_trip }
 import ./units { at }

@@ -4,9 +4,8 @@ import random { Rng }
 import test_tabs { BrowserTab }
 import ./barges { Hull, greatest_load, room_at }
 import ./bookings { Booking }
-import ./first_draft { first_draft }
 import ./fleet { Boat }
-import ./plan { Hold, Plan }
+import ./plan { Hold, Plan, first_draft }
 import ./river { docks }
 import ./trips { add_trip }
 import ./units { at, day }

@@ -1,8 +1,7 @@
 // The plan as the browser keeps it, which all of its tabs share.
 import storage
 import ./desk
-import ./first_draft { first_draft }
-import ./plan { Plan }
+import ./plan { Plan, first_draft }
 
 // Only :unsent outlasts a crash. A plan that an earlier version left in :local is used until
 // something has been saved there.

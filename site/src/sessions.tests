@@ -3,15 +3,15 @@ import random { Rng }
 import test_tabs { BrowserTab, css, open_tab }
 import ./barges { Hull }
 import ./bookings { Booking }
-import ./first_draft { Outlook, first_draft }
 import ./fleet { Boat }
 import ./heaviest { heaviest_load }
 import ./helpers {
   agree_to_start_over, departure_of, enter, give_trip, hand_to, remarks_shown, save_booking,
   select_tow, select_trip, tally,
 }
+import ./opening_week { Outlook }
 import ./passage
-import ./plan { Hold, Plan }
+import ./plan { Hold, Plan, first_draft }
 import ./pointing { drag, on_chart, on_gauge }
 import ./remarks { remarks_on }
 import ./samples { any_booking, saved_plan }

@@ -1,6 +1,6 @@
 import test_tabs { css, open_tab }
-import ./first_draft { first_draft }
 import ./helpers { departure_of, select_tow }
+import ./plan { first_draft }
 import ./samples { egret, show_plan }
 
 with test_tabs

@@ -1,7 +1,7 @@
 import json
 import ./barges { Hull }
-import ./first_draft { barley, corn, first_draft, pea_gravel, wheat }
-import ./plan { Hold }
+import ./opening_week { barley, corn, pea_gravel, wheat }
+import ./plan { Hold, first_draft }
 import ./samples { ada_mae, big_otter, dutchman, egret, fair_dealer, varied_plan }
 import ./units { at, day_and_time }
 

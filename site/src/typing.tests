@@ -1,6 +1,6 @@
 import test_tabs { BrowserTab, open_tab }
-import ./first_draft { first_draft }
 import ./helpers { departure_of, enter }
+import ./plan { first_draft }
 import ./samples { saved_plan }
 
 with test_tabs

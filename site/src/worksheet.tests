@@ -1,6 +1,5 @@
-import ./first_draft { first_draft }
 import ./passage { voyages }
-import ./plan { Hold }
+import ./plan { Hold, first_draft }
 import ./samples { ada_mae, egret }
 import ./units { at }
 

@@ -1,9 +1,15 @@
 // Makes a plan of the opening bookings, for a fresh sheet or for an old save.
 part of plan
 
+// The plan that a fresh sheet has.
+pub fn first_draft() -> Plan {
+  Plan.of(opening_tows, Outlook.issued.forecast())
+    else panic("the first draft has more cargo or barges than there are")
+}
+
 // The opening bookings, with one trip of her own for each boat. Returns none if the tows have more
 // cargo than is booked, or more barges than are owned.
-pub fn Plan.of(tows: [Tow; 6], forecast: Forecast) -> Plan? {
+fn Plan.of(tows: [Tow; 6], forecast: Forecast) -> Plan? {
   (bookings, hulls) = (opening_by_id(), hulls_by_boat(tows))
   var piles = [0; most_bookings]
   for id in 0..most_bookings {

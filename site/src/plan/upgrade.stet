@@ -9,7 +9,7 @@ pub Plan is Json {
     tows = old.tows.map(it => Tow {
       boat: it.boat,
       serial: 0,
-      booking: fixed_booking(it.boat),
+      booking: booking_carried_by(it.boat),
       departure: it.departure,
       barges: it.barges,
     })
@@ -24,8 +24,11 @@ pub Plan is Json {
     }
 
     prove every id in 0..most_bookings {
-      tons_loaded(tows, id)
-        == old.tows.sum(it => if fixed_booking(it.boat) == id { tons_aboard(it.barges) } else { 0 })
+      tons_loaded(tows, id) == old.tows.sum(it => if booking_carried_by(it.boat) == id {
+        tons_aboard(it.barges)
+      } else {
+        0
+      })
     }
 
     prove every id in 0..most_bookings {
@@ -49,5 +52,5 @@ proof fn keeps_its_barges(saved: PlanV1, hulls: [List<Hull>; 6], hull: Hull) {
     hulls[i].count(it => it == hull) == saved.tows[i].barges.count(it => it.hull == hull)
   }
 
-  prove hulls_in_use(hulls, hull) == fixed_week.hulls_in_use(saved.tows, hull)
+  prove hulls_in_use(hulls, hull) == old_save.hulls_in_use(saved.tows, hull)
 }

@@ -1,8 +1,10 @@
-// The plan as it was saved while the bookings were fixed, and each boat made one trip.
+// The plan as the page first saved it, when the bookings were always the opening ones and each boat
+// made one trip. Browsers may still hold such a save, so these types mustn't change.
 import json { Json }
 import ./barges { Barge, Hull, tons_aboard }
-import ./bookings { BookingId, opening_bookings }
+import ./bookings { BookingId }
 import ./fleet { Boat }
+import ./opening_week { opening_bookings }
 import ./tow { departure_step, last_departure, most_barges }
 import ./water { Forecast }
 
@@ -27,7 +29,7 @@ pub type PlanV1 {
 
 pub PlanV1 is Json
 
-pub table fixed_booking(boat: Boat) -> BookingId {
+pub table booking_carried_by(boat: Boat) -> BookingId {
   :ada_mae or :big_otter => 0
   :cora_lee              => 1
   :dutchman              => 2
@@ -36,7 +38,7 @@ pub table fixed_booking(boat: Boat) -> BookingId {
 }
 
 fn tons_loaded(tows: [TowV1; 6], id: Int) -> Int {
-  tows.sum(tow => if fixed_booking(tow.boat) == id { tons_aboard(tow.barges) } else { 0 })
+  tows.sum(tow => if booking_carried_by(tow.boat) == id { tons_aboard(tow.barges) } else { 0 })
 }
 
 pub fn hulls_in_use(tows: [TowV1; 6], hull: Hull) -> Int {

@@ -1,6 +1,8 @@
 import test_tabs { open_tab }
+import ./bookings { Booking }
 import ./helpers { departure_of, remarks_shown, tally }
 import ./plan { Plan }
+import ./units { at }
 
 // The page saved this before it had bookings of her own, and gave these remarks on it.
 const saved = [
@@ -46,7 +48,7 @@ const remarks: List<Text> = [
   "Big Otter is unloaded at Port Ansel Sun 10:50, 34 h 50 min after she’s due.",
 ]
 
-test "a plan of the fixed week opens with the same answers, and can be changed" with test_tabs {
+test "an old save opens with the same answers, and can be changed" with test_tabs {
   tab = open_tab("/")
   tab.store(each(:unsent, :local), "plan", saved, is_heard: false)
   tab.reload()
@@ -58,9 +60,20 @@ test "a plan of the fixed week opens with the same answers, and can be changed" 
   expect departure_of(tab, "Fair Dealer") == "Fri 21:30" and remarks_shown(tab) == remarks
 }
 
-test "a damaged plan of the fixed week is still refused" {
+test "a damaged old save is still refused" {
   expect json.try_decode<Plan>(saved) is not none
   for (was, now) in [("1630", "1631"), ("rake", "box"), ("egret", "dutchman"), ("3960", "0")] {
     expect json.try_decode<Plan>(saved.replace(was, now)) is none
   }
+}
+
+// If this fails, give old_save its own copy of these, and have the upgrade use that.
+test "the opening bookings are still the ones that old saves were made with" {
+  expect opening_bookings == [
+    Booking { name: "Wheat", from: :harlan, to: :port_ansel, tons: 16_000, due: at(:sat, 0) },
+    Booking { name: "Road gravel", from: :kettle, to: :harlan, tons: 7_000, due: at(:thu, 18) },
+    Booking { name: "Barley", from: :port_ansel, to: :marlow, tons: 4_400, due: at(:fri, 18) },
+    Booking { name: "Corn", from: :marlow, to: :port_ansel, tons: 7_400, due: at(:sun, 0) },
+    Booking { name: "Pea gravel", from: :kettle, to: :port_ansel, tons: 5_600, due: at(:sun, 18) },
+  ]
 }
