@@ -4,7 +4,7 @@ import json { Json }
 import ./barges { Barge, Hull, tons_aboard }
 import ./bookings { BookingId }
 import ./fleet { Boat }
-import ./opening_week { opening_bookings }
+import ./opening_week { barley, corn, opening_bookings, pea_gravel, road_gravel, wheat }
 import ./tow { departure_step, last_departure, most_barges }
 import ./water { Forecast }
 
@@ -30,11 +30,11 @@ pub type PlanV1 {
 pub PlanV1 is Json
 
 pub table booking_carried_by(boat: Boat) -> BookingId {
-  :ada_mae or :big_otter => 0
-  :cora_lee              => 1
-  :dutchman              => 2
-  :egret                 => 3
-  :fair_dealer           => 4
+  :ada_mae or :big_otter => wheat
+  :cora_lee              => road_gravel
+  :dutchman              => barley
+  :egret                 => corn
+  :fair_dealer           => pea_gravel
 }
 
 fn tons_loaded(tows: [TowV1; 6], id: Int) -> Int {

@@ -77,3 +77,6 @@ test "the opening bookings are still the ones that old saves were made with" {
     Booking { name: "Pea gravel", from: :kettle, to: :port_ansel, tons: 5_600, due: at(:sun, 18) },
   ]
 }
+
+// An old save lists its piles in this order too.
+expect Boat.all.map(boat => Int(booking_carried_by(boat))) == [0, 0, 1, 2, 3, 4]
