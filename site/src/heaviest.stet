@@ -15,11 +15,10 @@ import ./voyage { Voyage, tons_per_class }
 import ./water { Forecast }
 
 // The most that a tow's present barges can carry from its present departure, out of the cargo that
-// it has or that's ashore. It's none if no load at all gets through.
-pub fn heaviest_load(plan: Plan, trip: Int) -> Int? {
-  // On this river there's always an answer, since an empty barge floats with the gauge at zero.
-  claim result is some(best)
-    and 0 <= best <= min(plan.available(trip), room_at(plan.tow(trip).barges, greatest_draft))
+// it has or that's ashore. There's always an answer, since an empty barge floats with the gauge at
+// zero.
+pub fn heaviest_load(plan: Plan, trip: Int) -> Int {
+  claim 0 <= result <= min(plan.available(trip), room_at(plan.tow(trip).barges, greatest_draft))
 
   // The answer gets through, when it's really loaded and trimmed level.
   claim every loaded: Plan {
@@ -34,7 +33,7 @@ pub fn heaviest_load(plan: Plan, trip: Int) -> Int? {
   // Nothing heavier does, however it's spread over the barges.
   claim every loaded: Plan {
     if is_restowed(trip, plan, loaded) and stays_afloat(loaded, trip) {
-      result is some(best) and loaded.tow(trip).tons() <= best
+      loaded.tow(trip).tons() <= result
     }
   }
 
@@ -48,7 +47,10 @@ pub fn heaviest_load(plan: Plan, trip: Int) -> Int? {
   }
 
   prove available >= 0
-  for weight_class in reverse 0..=available / tons_per_class {
+  var weight_class = available / tons_per_class
+  loop {
+    invariant 0 <= weight_class <= available / tons_per_class
+
     // No heavier class has a load that clears, so the first one found is the answer.
     invariant every loaded: Plan {
       if is_restowed(trip, plan, loaded) and stays_afloat(loaded, trip) {
@@ -56,19 +58,19 @@ pub fn heaviest_load(plan: Plan, trip: Int) -> Int? {
       }
     }
 
-    room = room_in_class(plan, trip, weight_class) else continue
+    room = room_in_class(plan, trip, weight_class)
     lightest = weight_class * tons_per_class
     if room >= lightest {
       return min(min(room, available), lightest + tons_per_class - 1)
     }
-  }
 
-  none
+    weight_class -= 1
+  }
 }
 
 // The tons that would float over every shoal, if the tow sailed at this class's pace.
-fn room_in_class(plan: Plan, trip: Int, weight_class: Int) -> Int? {
-  claim result is some(room) and 0 <= room <= room_at(plan.tow(trip).barges, greatest_draft)
+fn room_in_class(plan: Plan, trip: Int, weight_class: Int) -> Int {
+  claim 0 <= result <= room_at(plan.tow(trip).barges, greatest_draft)
   claim every loaded: Plan {
     if is_restowed(trip, plan, loaded)
         and loaded.tow(trip).tons() / tons_per_class == weight_class {
@@ -109,12 +111,12 @@ fn room_in_class(plan: Plan, trip: Int, weight_class: Int) -> Int? {
     no_stowage_beats_the_tables(loaded, draft)
   }
 
-  if draft < light_draft { none } else { room_at(tow.barges, draft) }
+  room_at(tow.barges, draft)
 }
 
 // A tow only gets through if its load fits in the room, and a level one always does.
-spec fn is_limit_for(room: Int?, loaded: Plan, trip: Int) -> Bool {
-  fits = room is some(tons) and loaded.tow(trip).tons() <= tons
+spec fn is_limit_for(room: Int, loaded: Plan, trip: Int) -> Bool {
+  fits = loaded.tow(trip).tons() <= room
   if stays_afloat(loaded, trip) { fits } else { not (fits and loaded.tow(trip).is_level()) }
 }
 

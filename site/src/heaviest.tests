@@ -67,8 +67,7 @@ test "the answer is also right for nine barges with all the wheat to draw on" {
 }
 
 fn expect_heaviest(plan: Plan, trip: Int) {
-  best =
-    heaviest_load(plan, trip) else panic("an empty barge floats even when the gauge is at zero")
+  best = heaviest_load(plan, trip)
   expect clears(plan, trip, best)
   most = min(plan.available(trip), room_at(plan.tow(trip).barges, greatest_draft))
   for tons in best + 1..=most {

@@ -51,20 +51,20 @@ pub fn offers_for(plan: Plan, trip: Int) -> List<Offer> {
     invariant every offer in found { is_honest(offer, plan, trip) }
     invariant every offer in found { warns_truly(offer.new_groundings, plan, offer.taken) }
 
-    if offer_at(plan, trip, departure) is some(offer) { found.push(offer) }
+    found.push(offer_at(plan, trip, departure))
   }
 
   found
 }
 
-fn offer_at(present: Plan, trip: Int, departure: Int) -> Offer? {
+fn offer_at(present: Plan, trip: Int, departure: Int) -> Offer {
   proved require can_be_ordered(present.tow(trip).boat, departure)
-  claim result is some(offer) and offer.departure == departure and is_honest(offer, present, trip)
-  claim result is some(offer) and warns_truly(offer.new_groundings, present, offer.taken)
+  claim result.departure == departure and is_honest(result, present, trip)
+  claim warns_truly(result.new_groundings, present, result.taken)
 
   var plan = present
   plan.depart(trip, departure)
-  tons = try heaviest_load(plan, trip)
+  tons = heaviest_load(plan, trip)
   spec departed = plan
   plan.stow(trip, tons)
   prove every other: Plan {

@@ -54,9 +54,7 @@ test "an offer warns of just the groundings that it would add, as they're worked
   for seed, sample in List.filled_by(60, sample_plan) + List.filled_by(40, varied_plan) {
     // Tows with nothing to spare are the ones that a delay puts aground.
     var plan = copy sample
-    for trip in seed % 5..plan.tows.size {
-      plan.stow(trip, heaviest_load(plan, trip) else panic("there's always an answer"))
-    }
+    for trip in seed % 5..plan.tows.size { plan.stow(trip, heaviest_load(plan, trip)) }
 
     already = aground_at(plan)
     for offer in offers_for(plan, seed % plan.tows.size) {

@@ -149,7 +149,7 @@ fn make(change: Change, tab: BrowserTab, edit plan: Plan, edit rng: Rng) {
     :heaviest => {
       tab.click("Heaviest load")
       tab.click(css("dialog .primary"))
-      plan.stow(trip, heaviest_load(plan, trip) else panic("there's always an answer"))
+      plan.stow(trip, heaviest_load(plan, trip))
     }
     :type_reading => {
       whole_feet = rng.below(9)
