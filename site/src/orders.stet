@@ -43,12 +43,12 @@ pub view Orders(trip: Int, on.close) {
 }
 
 view Cautions(trip: Int) {
-  own = desk.numbered_remarks.filter(remark => remark.trip == trip)
+  own = desk.numbered_remarks.filter(remark => remark.trip() == trip)
   ahead = groundings_ahead(desk.current, trip)
 
   if own.is_empty() and ahead.is_empty() { return }
   <div class="cautions trouble">
-    if own.any(remark => remark.trouble is :aground(_, _)) {
+    if own.any(remark => remark.trouble is :aground(_, _, _)) {
       <strong>"Do not sail on these orders."</strong>
     }
     for i, remark in own key i { <p class="typed">{remark.sentence(desk.current)}</p> }

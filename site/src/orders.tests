@@ -207,7 +207,7 @@ fn expect_itinerary(tab: BrowserTab, plan: Plan, trip: Int) {
   expect tab.texts(css("dialog tbody tr > *"))
     == lines.flat_map(line => [line.place, "{line.mile}", line.time, line.order])
   expect tab.texts(css(".cautions p"))
-    == remarks_on(plan, voyages).filter(it => it.trip == trip).map(it => it.sentence(plan))
+    == remarks_on(plan, voyages).filter(it => it.trip() == trip).map(it => it.sentence(plan))
       + by_hand.cautions(plan, voyages, trip)
   expect tab.is_visible("Do not sail on these orders.")
     == lines.any(line => line.order.starts_with("AGROUND"))

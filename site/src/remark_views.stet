@@ -26,7 +26,7 @@ pub view RemarkList() {
     }
     <ol>
       for i, remark in desk.numbered_remarks key i {
-        <li class.selected={remark.trip is not none and remark.trip == selection.trip}>
+        <li class.selected={remark.trip() is not none and remark.trip() == selection.trip}>
           <button class="plain" on.click={show(remark)}>
             <span class="numeral">"{i + 1}"</span>
             " "
@@ -41,7 +41,7 @@ pub view RemarkList() {
 }
 
 fn show(remark: Remark) {
-  trip = remark.trip else return Window.focus("bookings")
+  trip = remark.trip() else return Window.focus("bookings")
   selection.select(trip)
 }
 
@@ -80,12 +80,17 @@ fn middle(patch: Patch) -> Spot {
 // A number stands on the side of its tow's line that has no labels. One that falls after the end of
 // the week goes in the margin.
 fn natural_spot(plan: Plan, remark: Remark) -> Spot {
-  ahead = if remark.trip is some(trip) and plan.booking_of(trip).is_upbound() { -1.0 } else { 1.0 }
+  ahead = if remark.trip() is some(trip) and plan.booking_of(trip).is_upbound() {
+    -1.0
+  } else {
+    1.0
+  }
+
   (across, down) = match remark.trouble {
-    :aground(_, _) => (-15.0, 4.0 * ahead)
-    :berth_busy(_, _) | :boat_late(_) => (-10.0, 14.0 * ahead)
-    :left_ashore(_, _) => (-6.0, 17.0 * ahead)
-    :late => (9.0, 10.0)
+    :aground(_, _, _) => (-15.0, 4.0 * ahead)
+    :berth_busy(_, _, _) | :boat_late(_, _) => (-10.0, 14.0 * ahead)
+    :left_ashore(_, _, _) => (-6.0, 17.0 * ahead)
+    :late(_) => (9.0, 10.0)
   }
 
   x = if remark.time > week { right + 9.0 } else { x_of(remark.time) + across }

@@ -29,7 +29,7 @@ test "choosing a remark selects its tow" {
 }
 
 test "two numbers for the same place and time stand side by side" {
-  late = Remark { trip: egret, place: :port_ansel, time: 2 * week, trouble: :late }
+  late = Remark { place: :port_ansel, time: 2 * week, trouble: :late(egret) }
   expect patches(cleared_plan(), [late, late]).map(it => middle(it).x) == [991.0, 975.0]
 }
 

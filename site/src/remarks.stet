@@ -8,16 +8,24 @@ import ./traffic { tows_ahead }
 import ./units { day_and_time, duration, feet, tonnage }
 import ./voyage { Call, Voyage }
 
-pub table Trouble                          | title: Str {
-  aground(found: Int, needed: Int)         | "Aground"
-  berth_busy(wait: Int, behind: List<Int>) | "Berth busy"
-  boat_late(minutes: Int)                  | "Boat late"
-  late                                     | "Late"
-  left_ashore(id: BookingId, tons: Int)    | "Left ashore"
+// Cargo ashore is put down to the last of its booking's trips to sail, if it has any.
+pub table Trouble                                     | title: Str {
+  aground(trip: Int, found: Int, needed: Int)         | "Aground"
+  berth_busy(trip: Int, wait: Int, behind: List<Int>) | "Berth busy"
+  boat_late(trip: Int, minutes: Int)                  | "Boat late"
+  late(trip: Int)                                     | "Late"
+  left_ashore(trip: Int?, id: BookingId, tons: Int)   | "Left ashore"
 }
 
-// Only the cargo of a booking without trips has no `trip`.
-pub data Remark { trip: Int?, place: Place, time: Int, trouble: Trouble }
+pub data Remark { place: Place, time: Int, trouble: Trouble }
+
+// Only the cargo of a booking without trips has none.
+pub fn Remark.trip(self) -> Int? {
+  match @trouble {
+    :aground(trip, _, _) | :berth_busy(trip, _, _) | :boat_late(trip, _) | :late(trip) => trip
+    :left_ashore(trip, _, _) => trip
+  }
+}
 
 // The remarks are in the order that they would happen.
 pub fn remarks_on(plan: Plan, voyages: [Voyage]) -> List<Remark> {
@@ -63,7 +71,7 @@ pub fn remarks_on(plan: Plan, voyages: [Voyage]) -> List<Remark> {
 
 fn trip_remarks(plan: Plan, voyages: [Voyage], trip: Int) -> List<Remark> {
   proved require voyages[trip].is_over()
-  claim every remark in result { remark.trip == trip and is_true(remark, plan, voyages) }
+  claim every remark in result { remark.trip() == trip and is_true(remark, plan, voyages) }
 
   claim tell_of_trip(result, plan, trip, voyages[trip])
 
@@ -73,12 +81,8 @@ fn trip_remarks(plan: Plan, voyages: [Voyage], trip: Int) -> List<Remark> {
   loading = voyage.loading()
   lateness = loading.arrives - voyage.sailing.loading_time()
   if lateness > 0 {
-    found.push(Remark {
-      trip,
-      place: loading.place,
-      time: loading.arrives,
-      trouble: :boat_late(lateness),
-    })
+    trouble = Trouble.boat_late(trip, lateness)
+    found.push(Remark { place: loading.place, time: loading.arrives, trouble })
   }
 
   aground = groundings(tow, voyage, plan.forecast)
@@ -86,8 +90,8 @@ fn trip_remarks(plan: Plan, voyages: [Voyage], trip: Int) -> List<Remark> {
     invariant tell_of_late_boat(found, trip, voyage)
     invariant tell_of_groundings(found, plan, trip, aground[..i])
 
-    trouble = Trouble.aground(water_found(plan.forecast, call), tow.water_needed())
-    found.push(Remark { trip, place: call.place, time: call.arrives, trouble })
+    trouble = Trouble.aground(trip, water_found(plan.forecast, call), tow.water_needed())
+    found.push(Remark { place: call.place, time: call.arrives, trouble })
   }
 
   for i, call in voyage.calls {
@@ -96,13 +100,13 @@ fn trip_remarks(plan: Plan, voyages: [Voyage], trip: Int) -> List<Remark> {
     invariant tell_of_berths(found, trip, voyage.calls[..i])
 
     if call.place.kind != :dock or call.wait() == 0 { continue }
-    trouble = Trouble.berth_busy(call.wait(), tows_ahead(voyages, call))
-    found.push(Remark { trip, place: call.place, time: call.arrives, trouble })
+    trouble = Trouble.berth_busy(trip, call.wait(), tows_ahead(voyages, call))
+    found.push(Remark { place: call.place, time: call.arrives, trouble })
   }
 
   booking = plan.booking_of(trip)
   if voyage.unloaded() > booking.due {
-    found.push(Remark { trip, place: booking.to, time: voyage.unloaded(), trouble: :late })
+    found.push(Remark { place: booking.to, time: voyage.unloaded(), trouble: :late(trip) })
   }
 
   found
@@ -117,14 +121,14 @@ fn shortfall(plan: Plan, voyages: [Voyage], id: BookingId) -> Remark? {
   claim match result {
     none => plan.loaded(id) == plan.booking(id).tons
     some(remark) =>
-      remark.trouble is :left_ashore(cargo, _) and cargo == id and is_true(remark, plan, voyages)
+      remark.trouble is :left_ashore(_, cargo, _) and cargo == id and is_true(remark, plan, voyages)
   }
 
   if plan.ashore(id) == 0 { return none }
   booking = plan.booking(id)
   trip = plan.trips_for(id).max_by(it => voyages[it].casts_off())
   time = if trip is some(last) { voyages[last].casts_off() } else { booking.due }
-  Remark { trip, place: booking.from, time, trouble: :left_ashore(id, plan.ashore(id)) }
+  Remark { place: booking.from, time, trouble: :left_ashore(trip, id, plan.ashore(id)) }
 }
 
 // Other times or figures don't make a remark new. Nor does another tow's name on the same pile of
@@ -132,11 +136,11 @@ fn shortfall(plan: Plan, voyages: [Voyage], id: BookingId) -> Remark? {
 pub fn Remark.is_new(self, present: [Remark]) -> Bool {
   claim result == every other in present {
     match (@trouble, other.trouble) {
-      (:left_ashore(one, _), :left_ashore(another, _)) => one != another
-      (:aground(_, _), :aground(_, _))
-        | (:berth_busy(_, _), :berth_busy(_, _))
-        | (:late, :late)
-        | (:boat_late(_), :boat_late(_)) => other.trip != @trip or other.place != @place
+      (:left_ashore(_, one, _), :left_ashore(_, another, _)) => one != another
+      (:aground(_, _, _), :aground(_, _, _))
+        | (:berth_busy(_, _, _), :berth_busy(_, _, _))
+        | (:late(_), :late(_))
+        | (:boat_late(_, _), :boat_late(_, _)) => other.trip() != @trip() or other.place != @place
       else => true
     }
   }
@@ -145,41 +149,42 @@ pub fn Remark.is_new(self, present: [Remark]) -> Bool {
 }
 
 fn Remark.is_same_matter(self, other: Remark) -> Bool {
-  is_same_call = other.trip == @trip and other.place == @place
+  is_same_call = other.trip() == @trip() and other.place == @place
   match @trouble {
-    :aground(_, _) => other.trouble is :aground(_, _) and is_same_call
-    :berth_busy(_, _) => other.trouble is :berth_busy(_, _) and is_same_call
-    :boat_late(_) => other.trouble is :boat_late(_) and is_same_call
-    :late => other.trouble is :late and is_same_call
-    :left_ashore(id, _) => other.trouble is :left_ashore(cargo, _) and cargo == id
+    :aground(_, _, _) => other.trouble is :aground(_, _, _) and is_same_call
+    :berth_busy(_, _, _) => other.trouble is :berth_busy(_, _, _) and is_same_call
+    :boat_late(_, _) => other.trouble is :boat_late(_, _) and is_same_call
+    :late(_) => other.trouble is :late(_) and is_same_call
+    :left_ashore(_, id, _) => other.trouble is :left_ashore(_, cargo, _) and cargo == id
   }
 }
 
 pub fn Remark.sentence(self, plan: Plan) -> Text {
   (where_at, when) = (@place.title, day_and_time(@time))
-  if @trouble is :left_ashore(id, tons) {
-    pile = "{tonnage(tons)} of {plan.booking(id).cargo()} is still at {where_at}"
-    last = @trip else return "{pile}, with no tow."
-    return "{pile} when {plan.name_of(last)} sails."
-  }
-
-  trip = @trip else panic("every other trouble is a tow's")
-  name = plan.name_of(trip)
   match @trouble {
-    :aground(found, needed) =>
-      "{name} reaches {where_at} {when}, needs {feet(needed)} and finds {feet(found)}."
-    :berth_busy(wait, behind) =>
-      "{name} waits {duration(wait)} at {where_at} from {when}, behind {plan.names_of(behind)}."
-    :boat_late(minutes) => "{name} can’t load at {where_at} until {when}, {duration(minutes)} late."
-    else => "{name} is unloaded at {where_at} {when}, {duration(@time - plan.booking_of(trip).due)} after she’s due."
+    :aground(trip, found, needed) => "{plan.name_of(trip)} reaches {where_at} {when}, needs {feet(needed)} and finds {feet(found)}."
+    :berth_busy(trip, wait, behind) => "{plan.name_of(trip)} waits {duration(wait)} at {where_at} from {when}, behind {plan.names_of(behind)}."
+    :boat_late(trip, minutes) =>
+      "{plan.name_of(trip)} can’t load at {where_at} until {when}, {duration(minutes)} late."
+    :late(trip) => {
+      overdue = duration(@time - plan.booking_of(trip).due)
+      "{plan.name_of(trip)} is unloaded at {where_at} {when}, {overdue} after she’s due."
+    }
+    :left_ashore(trip, id, tons) => {
+      pile = "{tonnage(tons)} of {plan.booking(id).cargo()} is still at {where_at}"
+      match trip {
+        some(last) => "{pile} when {plan.name_of(last)} sails."
+        none => "{pile}, with no tow."
+      }
+    }
   }
 }
 
 // What a remark tells of really happens, at that place and time and with those figures.
 spec fn is_true(remark: Remark, plan: Plan, voyages: [Voyage]) -> Bool {
-  match remark.trip {
+  match remark.trip() {
     some(trip) => 0 <= trip < plan.tows.size and is_true_of(remark, plan, trip, voyages[trip])
-    none => remark.trouble is :left_ashore(id, tons)
+    none => remark.trouble is :left_ashore(_, id, tons)
       and plan.tows.all(tow => tow.booking != id)
       and plan.bookings.get(id) is some(booking)
       and (remark.place, remark.time, tons) == (booking.from, booking.due, booking.tons)
@@ -189,22 +194,22 @@ spec fn is_true(remark: Remark, plan: Plan, voyages: [Voyage]) -> Bool {
 spec fn is_true_of(remark: Remark, plan: Plan, trip: Int, voyage: Voyage) -> Bool {
   (tow, booking) = (plan.tow(trip), plan.booking_of(trip))
   match remark.trouble {
-    :aground(found, needed) => found == plan.forecast.depth(remark.place, remark.time)
+    :aground(_, found, needed) => found == plan.forecast.depth(remark.place, remark.time)
       and needed == tow.draft() + squat
       and any call in voyage.calls {
         remark.is_at(call) and touches_bottom(tow, call, plan.forecast)
       }
-    :berth_busy(wait, _) => any call in voyage.calls {
+    :berth_busy(_, wait, _) => any call in voyage.calls {
       remark.is_at(call) and waits_for_berth(call) and call.arrives + wait == call.starts
     }
-    :boat_late(minutes) => remark.place == voyage.loading().place
+    :boat_late(_, minutes) => remark.place == voyage.loading().place
       and remark.time == voyage.at_dock()
       and minutes == minutes_late(voyage)
       and minutes > 0
-    :late => remark.place == booking.to
+    :late(_) => remark.place == booking.to
       and remark.time == voyage.calls.last()?.leaves
       and remark.time > booking.due
-    :left_ashore(id, tons) => id == tow.booking
+    :left_ashore(_, id, tons) => id == tow.booking
       and remark.place == booking.from
       and remark.time == voyage.calls[voyage.sailing.loads_at].leaves
       and tons > 0
@@ -221,14 +226,15 @@ spec fn tell_of_trip(remarks: [Remark], plan: Plan, trip: Int, voyage: Voyage) -
 }
 
 spec fn tell_of_late_boat(remarks: [Remark], trip: Int, voyage: Voyage) -> Bool {
-  minutes_late(voyage) <= 0 or any it in remarks { it.trip == trip and it.trouble is :boat_late(_) }
+  minutes_late(voyage) <= 0
+    or any it in remarks { it.trip() == trip and it.trouble is :boat_late(_, _) }
 }
 
 spec fn tell_of_groundings(remarks: [Remark], plan: Plan, trip: Int, calls: [Call]) -> Bool {
   every call in calls {
     if touches_bottom(plan.tow(trip), call, plan.forecast) {
       any it in remarks {
-        it.trip == trip and it.is_at(call) and it.trouble is :aground(_, _)
+        it.trip() == trip and it.is_at(call) and it.trouble is :aground(_, _, _)
       }
     }
   }
@@ -238,7 +244,7 @@ spec fn tell_of_berths(remarks: [Remark], trip: Int, calls: [Call]) -> Bool {
   every call in calls {
     if waits_for_berth(call) {
       any it in remarks {
-        it.trip == trip and it.is_at(call) and it.trouble is :berth_busy(_, _)
+        it.trip() == trip and it.is_at(call) and it.trouble is :berth_busy(_, _, _)
       }
     }
   }
@@ -247,12 +253,12 @@ spec fn tell_of_berths(remarks: [Remark], trip: Int, calls: [Call]) -> Bool {
 spec fn tell_of_lateness(remarks: [Remark], plan: Plan, trip: Int, calls: [Call]) -> Bool {
   last = calls.last() else return true
   last.leaves <= plan.booking_of(trip).due
-    or any it in remarks { it.trip == trip and it.trouble is :late }
+    or any it in remarks { it.trip() == trip and it.trouble is :late(_) }
 }
 
 spec fn tell_of_cargo(remarks: [Remark], plan: Plan, id: BookingId) -> Bool {
   plan.loaded(id) == plan.booking(id).tons
-    or any it in remarks { it.trouble is :left_ashore(cargo, _) and cargo == id }
+    or any it in remarks { it.trouble is :left_ashore(_, cargo, _) and cargo == id }
 }
 
 proof fn more_remarks_tell_as_much(

@@ -11,7 +11,7 @@ fn sentences(plan: Plan) -> List<Text> {
 }
 
 fn troubles(plan: Plan, trip: Int) -> List<Trouble> {
-  remarks_on(plan, passage.voyages(plan)).filter(it => it.trip == trip).map(it => it.trouble)
+  remarks_on(plan, passage.voyages(plan)).filter(it => it.trip() == trip).map(it => it.trouble)
 }
 
 test "the first draft has trouble of every kind, in the order that it happens" {
@@ -29,17 +29,18 @@ test "the first draft has trouble of every kind, in the order that it happens" {
 test "exactly enough water clears, and one more ton in one barge doesn't" {
   var plan = first_draft()
   plan.load(Hold { trip: big_otter, position: 2 }, 1460)
-  expect troubles(plan, big_otter) == [Trouble.left_ashore(wheat, 420)]
+  expect troubles(plan, big_otter) == [Trouble.left_ashore(big_otter, wheat, 420)]
   plan.load(Hold { trip: big_otter, position: 2 }, 1461)
-  expect troubles(plan, big_otter) == [Trouble.left_ashore(wheat, 419), :aground(94, 95)]
+  expect troubles(plan, big_otter)
+    == [Trouble.left_ashore(big_otter, wheat, 419), :aground(big_otter, 94, 95)]
 }
 
 test "a tow is put aground by waiting for another, far upstream" {
   var plan = first_draft()
   plan.load(Hold { trip: big_otter, position: 2 }, 1460)
   plan.depart(ada_mae, at(:tue, 12))
-  expect troubles(plan, big_otter).has(:berth_busy(160, [ada_mae]))
-  expect troubles(plan, big_otter).has(:aground(93, 94))
+  expect troubles(plan, big_otter).has(:berth_busy(big_otter, 160, [ada_mae]))
+  expect troubles(plan, big_otter).has(:aground(big_otter, 93, 94))
 }
 
 test "a tow that's unloaded on the very minute that it's due isn't late" {
@@ -51,9 +52,9 @@ test "a tow that's unloaded on the very minute that it's due isn't late" {
   plan.depart(ada_mae, at(:thu, 1) + 30)
   for trip in [dutchman, egret, fair_dealer] { plan.depart(trip, at(:sun, 0)) }
   expect passage.voyages(plan)[0].unloaded() == at(:sat, 0)
-  expect not troubles(plan, ada_mae).has(:late)
+  expect not troubles(plan, ada_mae).has(:late(ada_mae))
   plan.depart(ada_mae, at(:thu, 2))
-  expect troubles(plan, ada_mae).has(:late)
+  expect troubles(plan, ada_mae).has(:late(ada_mae))
 }
 
 test "a boat that gets there late waits for the berth from then" {
@@ -62,7 +63,7 @@ test "a boat that gets there late waits for the berth from then" {
 
   // She's unloaded at Harlan Wed 17:22, and takes 2 h 40 min to load.
   plan.depart(3, at(:wed, 20))
-  expect troubles(plan, 3).first() == Trouble.boat_late(2)
+  expect troubles(plan, 3).first() == Trouble.boat_late(3, 2)
   plan.depart(ada_mae, at(:wed, 20))
   expect sentences(plan).filter(it => it.contains("Wed 17:22")) == [
     "Cora Lee (2) can’t load at Harlan Elevator until Wed 17:22, 2 min late.",
@@ -74,24 +75,17 @@ test "a booking without trips is remarked on at its due time" {
   var plan = first_draft()
   plan.remove_trip(egret)
   expect remarks_on(plan, passage.voyages(plan)).last()
-    == Remark { trip: none, place: :marlow, time: at(:sun, 0), trouble: :left_ashore(corn, 7400) }
+    == Remark { place: :marlow, time: at(:sun, 0), trouble: :left_ashore(none, corn, 7400) }
   expect sentences(plan).last() == "7,400 t of corn is still at Marlow Landing, with no tow."
 }
 
 test "wheat ashore isn't new for naming the other wheat tow, but gravel at the same quarry is" {
-  grain = Remark { trip: big_otter, place: :harlan, time: 0, trouble: :left_ashore(wheat, 500) }
-  gravel = Remark {
-    trip: cora_lee,
-    place: :kettle,
-    time: 0,
-    trouble: :left_ashore(road_gravel, 500),
-  }
-
-  expect not Remark { ..grain, trip: ada_mae, time: 90 }.is_new([gravel, grain])
-  expect Remark { ..gravel, trip: fair_dealer, trouble: :left_ashore(pea_gravel, 500) }.is_new([
-    gravel,
-    grain,
-  ])
+  grain = Remark { place: :harlan, time: 0, trouble: :left_ashore(big_otter, wheat, 500) }
+  gravel = Remark { place: :kettle, time: 0, trouble: :left_ashore(cora_lee, road_gravel, 500) }
+  same_grain = Remark { ..grain, time: 90, trouble: :left_ashore(ada_mae, wheat, 500) }
+  other_gravel = Remark { ..gravel, trouble: :left_ashore(fair_dealer, pea_gravel, 500) }
+  expect not same_grain.is_new([gravel, grain])
+  expect other_gravel.is_new([gravel, grain])
   expect grain.is_new([])
 }
 
@@ -165,12 +159,12 @@ test "any plan has the remarks that are worked out by hand, once each" (seed: In
 test "the sample plans include a clear sheet, every kind of trouble, and a queue of three" {
   sheets = List.filled_by(200, varied_plan).map(plan => remarks_on(plan, passage.voyages(plan)))
   expect sheets.any(remarks => remarks.is_empty())
-  expect sheets.any(remarks => remarks.any(remark => remark.trip is none))
+  expect sheets.any(remarks => remarks.any(remark => remark.trip() is none))
   for title in ["Aground", "Berth busy", "Boat late", "Late", "Left ashore"] {
     expect sheets.any(remarks => remarks.any(remark => remark.trouble.title == title))
   }
 
   expect sheets.any(
-    remarks => remarks.any(it => it.trouble is :berth_busy(_, behind) and behind.size > 1)
+    remarks => remarks.any(it => it.trouble is :berth_busy(_, _, behind) and behind.size > 1)
   )
 }
