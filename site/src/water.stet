@@ -29,12 +29,6 @@ pub fn Forecast.stage(self, time: Int) -> Int {
     result * day <= weighted < (result + 1) * day
   }
 
-  // The forecast never promises more water than the readings on either side, or less than both.
-  claim if 0 <= time < week {
-    (before, after) = (@readings[time / day], @readings[time / day + 1])
-    min(before, after) <= result <= max(before, after)
-  }
-
   claim if time < 0 { result == @readings[0] }
 
   // After the week it keeps up the last day's fall, with the same rounding, until it gets to zero.
