@@ -8,7 +8,7 @@ import ./knock_on { FormerLines }
 import ./names
 import ./reach { distance_to_tow, tow_taken }
 import ./remark_views { RemarkMarks }
-import ./scale { Point, bottom, left, minutes_across, right, width }
+import ./scale { Point, frame_bottom, frame_top, left, minutes_across, right, width }
 import ./scroller { Margin }
 import ./selection
 import ./shallows { ClosingTimes, Hatching, Soundings }
@@ -17,7 +17,7 @@ import ./tow { Identity, departure_step, last_departure }
 import ./tow_line { Deadlines, TowLine, Waits }
 import ./units { day_and_time, hour }
 
-const height = bottom + 28.0
+const height = frame_bottom + 1.0
 
 live name_patches = names.name_patches(desk.current, remark_views.mark_patches)
 
@@ -45,7 +45,7 @@ view Plot() {
     on.tap={if value is :departure(trip) { choose(trip) }}
   >
     <DayHeadings/>
-    <TimeRules from_y={30.0} to_y={height - 1.0}/>
+    <TimeRules from_y={frame_top} to_y={frame_bottom}/>
     <PlaceRows/>
     <Hatching/>
     if selection.trip is some(trip) { <Deadlines trip={trip}/> }

@@ -1,6 +1,6 @@
 // The printed part of the form: days across the top, and river miles down the side.
 import ./river { Place }
-import ./scale { left, right, x_of, y_of }
+import ./scale { band_height, band_top, left, right, x_of, y_of }
 import ./units { Weekday, at, day, hour, week }
 
 // A rule for every six hours, and a heavier one at each midnight.
@@ -32,7 +32,7 @@ pub view PlaceRows() {
     y = y_of(place)
     <g class="place {place.kind.name}">
       if place.kind == :shoal {
-        <rect x={left} y={y - 11.0} width={right - left} height="22"/>
+        <rect x={left} y={band_top(place)} width={right - left} height={band_height}/>
       }
       <line x1={left} x2={right} y1={y} y2={y}/>
     </g>

@@ -1,19 +1,17 @@
 // The remarks, as a numbered list and as the same numbers on the chart.
 import ./desk
 import ./knock_on { KnockOn }
-import ./names { Patch }
+import ./patches { Patch }
 import ./plan { Plan }
 import ./remarks { Remark }
-import ./scale { right, width, x_of, y_of }
+import ./scale { Point, right, width, x_of, y_of }
 import ./selection
 import ./units { week }
 
 const mark_width = 15.0
 
-data Spot { x: F64, y: F64 }
-
 // What the numbers cover on the chart.
-pub live mark_patches = patches(desk.current, desk.numbered_remarks)
+pub live mark_patches = place_marks(desk.current, desk.numbered_remarks)
 
 pub view RemarkList() {
   <section class="remarks part" aria-label="Remarks">
@@ -47,39 +45,28 @@ fn show(remark: Remark) {
 
 pub view RemarkMarks() {
   for i, patch in @mark_patches key i {
-    spot = middle(patch)
+    middle = patch.middle()
     <g class="mark" class.three-digits={i + 1 >= 100}>
-      <circle cx={spot.x.to_fixed(1)} cy={spot.y.to_fixed(1)} r={mark_width / 2.0}/>
-      <text x={spot.x} y={spot.y + 3.5}>"{i + 1}"</text>
+      <circle cx={middle.x.to_fixed(1)} cy={middle.y.to_fixed(1)} r={mark_width / 2.0}/>
+      <text x={middle.x} y={middle.y + 3.5}>"{i + 1}"</text>
     </g>
   }
 }
 
 // A number that would cover an earlier one moves aside.
-fn patches(plan: Plan, all: [Remark]) -> List<Patch> {
+fn place_marks(plan: Plan, all: [Remark]) -> List<Patch> {
   var taken = List<Patch>()
   for remark in all {
-    spot = natural_spot(plan, remark)
-    wanted = Patch {
-      left: spot.x - mark_width / 2.0,
-      top: spot.y - mark_width / 2.0,
-      width: mark_width,
-      height: mark_width,
-    }
-
+    wanted = Patch.square_around(natural_point(plan, remark), mark_width)
     taken.push(wanted.moved_clear(taken, width))
   }
 
   taken
 }
 
-fn middle(patch: Patch) -> Spot {
-  Spot { x: patch.left + mark_width / 2.0, y: patch.top + mark_width / 2.0 }
-}
-
 // A number stands on the side of its tow's line that has no labels. One that falls after the end of
 // the week goes in the margin.
-fn natural_spot(plan: Plan, remark: Remark) -> Spot {
+fn natural_point(plan: Plan, remark: Remark) -> Point {
   ahead = if remark.trip() is some(trip) and plan.booking_of(trip).is_upbound() {
     -1.0
   } else {
@@ -94,5 +81,5 @@ fn natural_spot(plan: Plan, remark: Remark) -> Spot {
   }
 
   x = if remark.time > week { right + 9.0 } else { x_of(remark.time) + across }
-  Spot { x, y: y_of(remark.place) + down }
+  Point { x, y: y_of(remark.place) + down }
 }

@@ -30,7 +30,7 @@ test "choosing a remark selects its tow" {
 
 test "two numbers for the same place and time stand side by side" {
   late = Remark { place: :port_ansel, time: 2 * week, trouble: :late(egret) }
-  expect patches(cleared_plan(), [late, late]).map(it => middle(it).x) == [991.0, 975.0]
+  expect place_marks(cleared_plan(), [late, late]).map(it => it.middle().x) == [991.0, 975.0]
 }
 
 test "the page lists a plan's remarks, and is cleared to sail only if there are none" {

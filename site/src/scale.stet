@@ -11,7 +11,10 @@ const minutes_per_unit = 12.0
 const units_per_mile = 1.6
 
 pub const right = x_of(week)
-pub const bottom = y_of(:port_ansel)
+
+// The chart's frame, which leaves room for names and numbers beyond the first and last docks.
+pub const frame_top = 30.0
+pub const frame_bottom = y_of(:port_ansel) + 27.0
 
 pub fn x_of(time: Int) -> F64 { left + F64(time) / minutes_per_unit }
 
@@ -20,6 +23,11 @@ pub fn minutes_across(distance: F64) -> Int {
 }
 
 pub fn y_of(place: Place) -> F64 { top + F64(river.length - place.mile) * units_per_mile }
+
+// A shoal is drawn as a band across the week, which its hatching fills.
+pub const band_height = 22.0
+
+pub fn band_top(shoal: Place) -> F64 { y_of(shoal) - band_height / 2.0 }
 
 pub data Point { x: F64, y: F64 }
 

@@ -2,7 +2,7 @@
 import ./desk
 import ./passage { water_found }
 import ./river { Place, shoals }
-import ./scale { x_of, y_of }
+import ./scale { band_height, band_top, x_of, y_of }
 import ./selection
 import ./units { day_and_time, signed_feet, week }
 import ./water { Span }
@@ -32,9 +32,9 @@ pub view Hatching() {
         <rect
           fill="url(#hatch)"
           x={x_of(span.from).to_fixed(1)}
-          y={y_of(shoal) - 11.0}
+          y={band_top(shoal)}
           width={(x_of(span.to) - x_of(span.from)).to_fixed(1)}
-          height="22"
+          height={band_height}
         />
       }
     </g>

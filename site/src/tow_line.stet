@@ -1,7 +1,8 @@
 // One tow on the chart: a sloping line, with a bar for each stop and a yellow one for each wait.
 // Its empty run is dashed.
 import ./desk
-import ./names { Patch, ascent }
+import ./names { ascent }
+import ./patches { Patch }
 import ./scale { departure_dot, track, x_of, y_of }
 import ./trips { earliest_departure }
 import ./units { week }
