@@ -3,7 +3,7 @@ import widgets/dialog
 import widgets/toasts
 import ./chart { Chart, Legend }
 import ./commands
-import ./gauge { Gauge, Outlooks }
+import ./gauge { ForecastsToTry, Gauge }
 import ./gestures
 import ./masthead { Masthead }
 import ./printer { BrowserPrinter, Printer }
@@ -27,7 +27,7 @@ view Page() {
         </Scroller>
         <div class="footing">
           <Legend/>
-          <Outlooks/>
+          <ForecastsToTry/>
         </div>
       </div>
       <div class="beside"><TowPanel/></div>

@@ -2,7 +2,7 @@
 import ./desk
 import ./gestures { Drag, Drawing }
 import ./grid { TimeRules }
-import ./opening_week { Outlook }
+import ./opening_week { ForecastToTry }
 import ./refusals { Figure }
 import ./scale { left, right, width, x_of }
 import ./scroller { Margin }
@@ -78,16 +78,16 @@ view GaugeScale() {
   </Margin>
 }
 
-pub view Outlooks() {
+pub view ForecastsToTry() {
   <div class="line" role="group" aria-label="Forecasts to try">
     <span class="hint">"Try a forecast:"</span>
-    for outlook in Outlook.all {
+    for choice in ForecastToTry.all {
       <button
         class="small"
-        aria-pressed={desk.current.forecast == outlook.forecast()}
-        on.click={desk.change(plan => plan.set_forecast(outlook.forecast()))}
+        aria-pressed={desk.current.forecast == choice.forecast()}
+        on.click={desk.change(plan => plan.set_forecast(choice.forecast()))}
       >
-        {outlook.title}
+        {choice.title}
       </button>
     }
   </div>

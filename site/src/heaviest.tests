@@ -1,5 +1,5 @@
 import ./barges { Hull }
-import ./opening_week { Outlook }
+import ./opening_week { ForecastToTry }
 import ./passage { groundings, voyages }
 import ./plan { first_draft }
 import ./samples { ada_mae, big_otter, egret, varied_plan }
@@ -57,7 +57,7 @@ test "the answer is right for a later trip, which waits on the boat's earlier on
 
 // Generated plans seldom have a tow this heavy.
 test "the answer is also right for nine barges with all the wheat to draw on" {
-  var plan = with_readings(Outlook.all[each(0..3)].readings)
+  var plan = with_readings(ForecastToTry.all[each(0..3)].readings)
   plan.stow(ada_mae, 0)
   for _ in 0..2 { plan.add_barge(:big_otter, :box) }
   for hours in 24..168 by 7 {

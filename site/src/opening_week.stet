@@ -74,13 +74,13 @@ fn alike(count: Int, hull: Hull, tons: Int) -> List<Barge> {
 }
 
 // The week opens with the forecast as issued.
-pub table Outlook | title: Str  | readings: [Stage; 8] {
-  issued          | "As issued" | [62, 56, 48, 41, 38, 28, 21, 16]
-  drought         | "Drought"   | [62, 52, 43, 35, 28, 21, 14, 8]
-  rain            | "Late rain" | [62, 52, 40, 30, 34, 58, 44, 28]
+pub table ForecastToTry | title: Str  | readings: [Stage; 8] {
+  issued                | "As issued" | [62, 56, 48, 41, 38, 28, 21, 16]
+  drought               | "Drought"   | [62, 52, 43, 35, 28, 21, 14, 8]
+  rain                  | "Late rain" | [62, 52, 40, 30, 34, 58, 44, 28]
 }
 
-pub fn Outlook.forecast(self) -> Forecast { Forecast { readings: @readings } }
+pub fn ForecastToTry.forecast(self) -> Forecast { Forecast { readings: @readings } }
 
 // The prover can work out the keys of a plain list of names, but not of the bookings themselves.
 const opening_names: List<Text> = opening_bookings.map(booking => copy booking.name)

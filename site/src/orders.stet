@@ -4,7 +4,7 @@ import extra/data_table { column }
 import widgets/dialog
 import ./cautions { caution_of, groundings_ahead }
 import ./desk
-import ./log
+import ./itinerary
 import ./printer { Printer }
 import ./units { day_and_time, feet, tonnage }
 
@@ -80,7 +80,7 @@ view Itinerary(trip: Int) {
     column("order", "Orders", sortable: false, cell_class: "wrap"),
   ]
   live table = data_table.table(
-    log.entries(desk.current, desk.voyages, trip),
+    itinerary.entries(desk.current, desk.voyages, trip),
     entry => "{entry.step}",
     @columns,
   )

@@ -203,7 +203,7 @@ fn expect_stowage(tab: BrowserTab, plan: Plan, trip: Int) {
 
 fn expect_itinerary(tab: BrowserTab, plan: Plan, trip: Int) {
   voyages = passage.voyages(plan)
-  lines = log.entries(plan, voyages, trip)
+  lines = itinerary.entries(plan, voyages, trip)
   expect tab.texts(css("dialog tbody tr > *"))
     == lines.flat_map(line => [line.place, "{line.mile}", line.time, line.order])
   expect tab.texts(css(".cautions p"))

@@ -7,7 +7,7 @@ import ./barges { Barge, Hull, greatest_draft, room_at, room_goes_by_hulls, tons
 import ./bookings { Booking, BookingId, Refusal, is_same_name, most_bookings }
 import ./fleet { Boat }
 import ./old_save { PlanV1, booking_carried_by }
-import ./opening_week { Outlook, opening_bookings, opening_names_differ, opening_tows }
+import ./opening_week { ForecastToTry, opening_bookings, opening_names_differ, opening_tows }
 import ./tow { Identity, Tow, departure_step, last_departure, most_barges }
 import ./water { Forecast, Stage }
 

@@ -14,7 +14,7 @@ fn troubles(plan: Plan, trip: Int) -> List<Trouble> {
   remarks_on(plan, passage.voyages(plan)).filter(it => it.trip() == trip).map(it => it.trouble)
 }
 
-test "the first draft has trouble of every kind, in the order that it happens" {
+test "the first draft's six remarks are in the order that they happen" {
   expect sentences(first_draft()) == [
     "500 t of wheat is still at Harlan Elevator when Big Otter sails.",
     "Egret reaches Crow Crossing Fri 03:12, needs 9.5 ft and finds 9.3 ft.",

@@ -9,7 +9,7 @@ import ./helpers {
   agree_to_start_over, departure_of, enter, give_trip, hand_to, remarks_shown, save_booking,
   select_tow, select_trip, tally,
 }
-import ./opening_week { Outlook }
+import ./opening_week { ForecastToTry }
 import ./passage
 import ./plan { Hold, Plan, first_draft }
 import ./pointing { drag, on_chart, on_gauge }
@@ -33,7 +33,7 @@ type Change =
   | heaviest
   | type_reading
   | drag_reading
-  | outlook
+  | try_forecast
   | start_over
   | give_trip
   | remove_trip
@@ -162,10 +162,10 @@ fn make(change: Change, tab: BrowserTab, edit plan: Plan, edit rng: Rng) {
       drag(tab, reading, [reading.moved(down: 3.5), reading.moved(down: 7.0)])
       plan.set_reading(midnight, max(stage - 7, 0))
     }
-    :outlook => {
-      outlook = Outlook.all[rng.below(3)]
-      tab.click(outlook.title)
-      plan.set_forecast(outlook.forecast())
+    :try_forecast => {
+      choice = ForecastToTry.all[rng.below(3)]
+      tab.click(choice.title)
+      plan.set_forecast(choice.forecast())
     }
     :start_over => {
       agree_to_start_over(tab)

@@ -44,13 +44,13 @@ pub view Hatching() {
 pub view ClosingTimes() {
   for (shoal, spans) in @closures key shoal {
     <g class="closures {shoal.name}">
-      <text class.open={spans.is_empty()} x="31" y={y_of(shoal) + 14.0}>{outlook(spans)}</text>
+      <text class.open={spans.is_empty()} x="31" y={y_of(shoal) + 14.0}>{closing_time(spans)}</text>
     </g>
   }
 }
 
-// The first thing that happens to a shoal.
-fn outlook(spans: [Span]) -> Text {
+// The words under a shoal's name, which say the first thing that happens to it.
+fn closing_time(spans: [Span]) -> Text {
   first = spans.first() else return "open all week"
   if first.from > 0 { return "closes {day_and_time(first.from)}" }
   if first.to < week { "opens {day_and_time(first.to)}" } else { "closed all week" }
@@ -70,6 +70,6 @@ pub view Soundings(trip: Int) {
   }
 }
 
-expect outlook([]) == "open all week"
-expect outlook([Span { from: 0, to: 90 }]) == "opens Mon 01:30"
-expect outlook([Span { from: 0, to: week }]) == "closed all week"
+expect closing_time([]) == "open all week"
+expect closing_time([Span { from: 0, to: 90 }]) == "opens Mon 01:30"
+expect closing_time([Span { from: 0, to: week }]) == "closed all week"

@@ -146,7 +146,8 @@ pub fn Voyage.at_dock(self) -> Int {
 
 pub fn Voyage.loading(self) -> Call { @calls[@sailing.loads_at] }
 
-// When the tow really leaves its dock, which is later than ordered if the berth was busy.
+// When the tow really leaves its dock, which is later than ordered if the boat was late or the
+// berth was busy.
 pub fn Voyage.casts_off(self) -> Int { @loading().leaves }
 
 // When the last of its cargo is ashore.

@@ -1,7 +1,8 @@
 // Loading a barge, shifting cargo between barges, and trimming a tow level.
 part of plan
 
-// Every change to a tow's loads comes through here, and settles up with the pile on the bank.
+// Puts other loads in a tow's present barges, and settles up with the pile on the bank. A change
+// that takes barges away, as `drop_barge` and `remove_trip` do, settles the pile itself.
 fn Plan.set_barges(edit self, trip: Int, barges: List<Barge>) {
   proved require tons_aboard(barges) <= @available(trip)
   proved require barges.map(barge => barge.hull) == @tow(trip).hulls()

@@ -3,7 +3,7 @@ part of plan
 
 // The plan that a fresh sheet has.
 pub fn first_draft() -> Plan {
-  Plan.of(opening_tows, Outlook.issued.forecast())
+  Plan.of(opening_tows, ForecastToTry.issued.forecast())
     else panic("the first draft has more cargo or barges than there are")
 }
 

@@ -1,4 +1,4 @@
-// A tow's trip in words, a line for each place, as its captain is given it.
+// The itinerary in a captain's orders: the trip in words, with a line for each place.
 import fields
 import ./passage { water_found }
 import ./plan { Plan }
