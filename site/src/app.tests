@@ -4,16 +4,31 @@ import ./samples { crowded_plan, show_plan }
 
 with test_tabs
 
+// This is the example in README.md.
 test "the week can be cleared without touching the forecast" {
   tab = open_tab("/")
+  expect remarks_shown(tab).size == 6
   tab.click("Add a rake barge")
+  expect tab.texts(css(".knock-on")) == ["With that change: Egret finishes 40 min later."]
   tab.click("Heaviest load")
+  expect tab.name_of(css(".bars button:nth-child(4)")) == "Thu 12:00: 7,400 t"
   tab.click("Thu 12:00: 7,400 t")
+  expect tab.texts(css(".answer")) == [
+    "Leaving Thu 12:00, she clears the whole trip with 7,400 t, trimmed to 7.8 ft. "
+      + "There’s no more corn to load.",
+  ]
   tab.click("Load 7,400 t for Thu 12:00")
+  expect remarks_shown(tab).size == 2
 
   select_tow(tab, "Ada Mae")
   tab.click("Heaviest load")
+  expect tab.texts(css(".answer")) == [
+    "Leaving Mon 10:00, she clears the whole trip with 7,780 t, trimmed to 9.1 ft. "
+      + "There’s no more wheat to load.",
+  ]
   tab.click("Load 7,780 t for Mon 10:00")
+  expect remarks_shown(tab)
+    == ["Dutchman is unloaded at Marlow Landing Fri 22:04, 4 h 4 min after she’s due."]
   expect not tab.is_visible("Cleared to sail")
 
   select_tow(tab, "Dutchman")
